@@ -1,0 +1,50 @@
+# Notes
+
+## Open questions
+The brief leaves these open. Each says what the app does for now.
+
+- **May a backer's undecided points reach their own answer when a question closes?** For now, yes. The brief asks for a division in proportion to the awards, and nobody's answer has a share unless someone else rewarded it. But a backer whose answer has won something gains by not deciding.
+- **Is "the earliest of the rewarded answers" the first one written, or the first one rewarded?** The first one written.
+- **Are undecided pledges divided one by one, or together?** Together, so there's one remainder, and it's as small as it can be.
+- **When do the two weeks begin?** When the question is asked. A late pledge or answer doesn't extend them.
+- **May a moderator close a question that they have a stake in?** Yes, since a board may have only one moderator. They choose the moment, but not the shares, and their name is shown.
+- **How large is the purse?** 100 points.
+- **What stops one person from joining twice, to award themselves points?** Only that each account needs its own email address, that every award is public, and that a moderator can disable an account. A board that needs more should be by invitation (share/joining.stet).
+
+## Rules that must always hold
+### Points
+- Every member gets one purse of 100 points, when they join.
+- No point is created or lost after that. Each is in a purse, or is pledged to an open question.
+- Nobody pledges the same points twice, or more than they have.
+- Nobody spends someone else's points, or awards someone else's pledge.
+- A pledge is awarded once, whole, to an answer to its own question, and that's final.
+- Nobody awards points to their own answer.
+- A member's statement adds up to their purse, and its lines never change.
+
+### Closing
+- Only a moderator closes a question, and not until two weeks after it was asked.
+- Undecided pledges are then divided in proportion to what each answer was awarded, rounding down. The remainder goes to the earliest of the rewarded answers.
+- If nothing was awarded, each pledge goes back to its backer.
+- A question closes once, and then takes no more pledges, answers or awards.
+
+### Who may see and do what
+- **A visitor** can join or sign in, and sees nothing of the board.
+- **A member** sees every question, answer, comment, pledge and award, with the name of who made it. They can ask, answer, comment, pledge and award, and only in their own name. Only they can open their statement, though others could work it out from the board.
+- **A moderator** is a member who can also close questions, hide and restore questions and answers, delete comments, and invite or disable members. Only moderators see email addresses.
+- **An admin** is a moderator who can also give roles.
+- Only its author can reword a question or an answer.
+- Only its author and the moderators can read what has been hidden.
+
+## Other rules
+- A question's reward, by which the board is ordered, is what can still be won: its undecided pledges. A closed question shows all that its answers won.
+- A pledge can't be taken back, since someone may be working on an answer for it.
+- Pledging again adds to your undecided pledge. Once you've awarded that, it starts a new one, so you can reward a second answer.
+- An award is paid at once, and points that you win can be pledged like any others.
+- You can answer a question that you asked or backed, and can answer more than once.
+- A question stays open, past its two weeks, until a moderator closes it.
+- A question can be reworded until someone else backs or answers it, and an answer until it's rewarded. Neither can be once it's hidden or the question is closed, and neither is ever deleted.
+- A pledge, an award or a closing is refused if the text or the points that it was decided on have changed since they were shown.
+- Comments earn nothing, and can still be added after closing. Their author can delete them.
+- Hiding moves no points. A hidden question leaves the board and takes no new pledges, answers or comments, but its pledges are awarded and it's closed as usual. A hidden answer takes no new awards or comments, but keeps its awards, and its share at closing.
+- Someone who is invited gets their purse when they first choose a password.
+- A question has up to four topics, which are saved in lower case.
