@@ -1,0 +1,10 @@
+// What members write, as it's saved. A form shows the message that follows each `where`.
+
+pub type Title = Text
+  where not it.is_blank() and it.char_count() <= 150, "Ask your question in up to 150 characters."
+
+pub type Details = Text where it.char_count() <= 10_000, "Keep the details to 10,000 characters."
+
+pub data Wording { title: Title, details: Details }
+
+pub data Question { author_id: Text, asked_at: Moment, wording: Wording }

@@ -1,0 +1,45 @@
+// These tests break each rule on purpose. The mutations never do, so nothing else would notice if a
+// rule were weakened or removed.
+import ./posts { Question, Wording }
+
+const start = Moment.epoch()
+
+fn question_by(author_id: Str, asked_at: Moment = start) -> Question {
+  Question { author_id, asked_at, wording: Wording { title: "Why?", details: "" } }
+}
+
+// Ann has asked question 1.
+fn sample() -> State {
+  var db = State {}
+  db.questions.insert(1, question_by("ann"))
+  db
+}
+
+// Returns the name of the first rule that this edit of the sample breaks, or else "allowed".
+fn verdict(
+  user_id: Str,
+  role: Role = :member,
+  now: Moment = start,
+  make_edit: fn(edit State),
+) -> Text {
+  before = sample()
+  var after = copy before, tx = saved_state.fake_tx(user_id, now, role.rank())
+  make_edit(edit after)
+  saved_state.run_rules(before, after, edit tx)
+  if tx.broken_rule is some(rule) { "{rule.text()}" } else { "allowed" }
+}
+
+test "only staff can set someone else's name" {
+  expect verdict("ann", db => db.names.put("ann", "Ann")) == "allowed"
+  expect verdict("bo", role: :staff, db => db.names.put("ann", "Ann")) == "allowed"
+  expect verdict("bo", db => db.names.put("ann", "Ann")) == "only staff can set someone else's name"
+}
+
+test "a question can't be forged, backdated or removed" {
+  rule = "a question stays, with who asked it and when"
+  expect verdict("bo", db => db.questions.put(2, question_by("bo"))) == "allowed"
+  expect verdict("bo", db => db.questions.put(2, question_by("ann"))) == rule
+  expect verdict("bo", db => db.questions.put(1, question_by("bo"))) == rule
+  expect verdict("ann", db => db.questions.put(each(1, 2), question_by("ann", start - 1h))) == rule
+  expect verdict("ann", db => db.questions.remove(1)) == rule
+}
