@@ -15,10 +15,17 @@ pub fn member(db: State, id: Str) -> Member { Member { id, name: name_of(db, id)
 
 pub fn name_of(db: State, user_id: Str) -> Text { db.names.get(user_id) else "" }
 
-export query my_name(user: User, db: State) -> Text { name_of(db, user.id) }
+// What the page knows about whoever is signed in.
+pub data Me { id: Text, name: Text, is_moderator: Bool, is_admin: Bool }
 
-export query is_staff(user: User) -> Bool { user.role >= Role.staff.rank() }
-export query is_admin(user: User) -> Bool { user.role >= Role.admin.rank() }
+export query me(user: User, db: State) -> Me {
+  Me {
+    id: user.id,
+    name: name_of(db, user.id),
+    is_moderator: roles.can_moderate(user.role),
+    is_admin: user.role >= Role.admin.rank(),
+  }
+}
 
 // The page calls this twice: the first call mails a code, and the second brings it. Without that, a
 // stranger could take someone's address, and be given their records by staff who go by it. The

@@ -31,7 +31,9 @@ test "a sign-out clears every tab, and a visitor can't read or ask" with scenari
     join_by_form(tab, "ann")
     expect tab.is_visible("Why?")
 
-    open_tab("/").click("Sign out")
+    other = open_tab("/")
+    other.click("Account menu")
+    other.click("Sign out")
     expect tab.is_visible("Sign in") and not tab.is_visible("Why?")
     expect anonymous().send(Server.thread.get(id)) fails e and e.kind is :signed_out
     expect anonymous().send(asking) fails e and e.kind is :signed_out

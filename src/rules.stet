@@ -1,11 +1,11 @@
 // The rules that every change has to keep. Each compares the State before a change with the State
 // after it. state.stet names them, and has them proved.
 import server/saved_state { Tx }
-import ./roles { Role }
+import ./roles
 import ./state { State }
 
 pub fn names_are_their_own(before: State, after: State, tx: Tx) -> Bool {
-  tx.role >= Role.staff.rank()
+  roles.can_moderate(tx.role)
     or after.names.all_changes(before.names, (id, _, _) => id == tx.user_id)
 }
 

@@ -1,6 +1,7 @@
 // These tests break each rule on purpose. The mutations never do, so nothing else would notice if a
 // rule were weakened or removed.
 import ./posts { Question, Wording }
+import ./roles { Role }
 
 const start = Moment.epoch()
 
@@ -29,10 +30,11 @@ fn verdict(
   if tx.broken_rule is some(rule) { "{rule.text()}" } else { "allowed" }
 }
 
-test "only staff can set someone else's name" {
+test "only a moderator can set someone else's name" {
   expect verdict("ann", db => db.names.put("ann", "Ann")) == "allowed"
-  expect verdict("bo", role: :staff, db => db.names.put("ann", "Ann")) == "allowed"
-  expect verdict("bo", db => db.names.put("ann", "Ann")) == "only staff can set someone else's name"
+  expect verdict("bo", role: :moderator, db => db.names.put("ann", "Ann")) == "allowed"
+  expect verdict("bo", db => db.names.put("ann", "Ann"))
+    == "only a moderator can set someone else's name"
 }
 
 test "a question can't be forged, backdated or removed" {

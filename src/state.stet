@@ -35,7 +35,7 @@ pub const store_options: saved_state.Options = saved_state.Options {
 pub State is saved_state.Stored {
   keeps_members = true
   keeps_jobs = true
-  staff_role = Role.staff.rank()  // The lowest rank for an export that takes `Staff`.
+  staff_role = Role.moderator.rank()  // The lowest rank for an export that takes `Staff`.
 
   // This runs after every change, whichever mutation or sign-up made it, and nothing is saved if a
   // rule is broken. Each `proved require` also has `stet prove` show that no change can break it.
@@ -44,7 +44,7 @@ pub State is saved_state.Stored {
     State { names: _, questions: _ } = after
 
     tx.guard_rule(
-      "only staff can set someone else's name",
+      "only a moderator can set someone else's name",
       rules.names_are_their_own(before, after, tx),
     )
 

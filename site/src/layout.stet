@@ -1,5 +1,12 @@
-// What the screens share.
-import ../../src/account
+// What goes around the screens.
+import avatar { Avatar }
+import drafts
+import icons { Icon }
+import router
+import widgets/dialog
+import widgets/menus
+import widgets/toasts
+import ../../src/account { Me }
 import ./sign_in { SignInAgain }
 
 // Goes around every screen.
@@ -7,24 +14,58 @@ pub view Layout(children: view()) {
   <title>"Points on Hard Questions"</title>
   if Server.session_ended { <SignInAgain/> }
 
-  // Put any header in here too. An invisible screen keeps its typing and its scroll position.
-  <div class.signed-out={Server.session_ended}>
-    <main class="flow narrow">children()</main>
-  </div>
+  // An invisible screen keeps its typing and its scroll position.
+  <div class.signed-out={Server.session_ended}>children()</div>
 
   // The last title wins, and the screen's may be private.
   if Server.session_ended { <title>"Sign in again"</title> }
 }
 
+// Goes around the screens that a visitor can open.
+pub view Plain(children: view()) in Layout { <main class="flow narrow">children()</main> }
+
 // Goes around the screens that need an account.
 pub view Shell(children: view()) in Layout {
-  live name = await Server.account.my_name()
+  live me = await Server.account.me()
 
-  <header>
-    <a href="/account">{@name}</a>
-    <button on.click={Server.sign_out("/")}>"Sign out"</button>
-  </header>
-  children()
+  task live { await Server.follow_changes() }
+
+  <div class="shell">
+    <header>
+      <a class="brand" href="/">
+        <Icon name={icons.message_circle_question_mark}/>"Hard Questions"
+      </a>
+      <nav>
+        <a href="/" aria-current={current("")}><Icon name={icons.messages_square}/>"Questions"</a>
+      </nav>
+      <div class="row">
+        <AccountMenu me={@me}/>
+      </div>
+    </header>
+    <main class="flow">
+      children()
+      <drafts.UnsavedDrafts/>
+    </main>
+  </div>
+  <dialog.ConfirmDialog/>
+  <toasts.ToastList/>
+}
+
+// Marks the link to the part of the app that's open.
+fn current(section: Str) -> Literal? {
+  if (router.segments().first() else "") == section { "page" } else { none }
+}
+
+view AccountMenu(me: Me) {
+  <menus.Menu class="ghost" aria-label="Account menu">
+    view label() {
+      <Avatar name={me.name}/>
+      <span class="wide-only own-name">{me.name}</span>
+    }
+    <menus.MenuLink href="/account">"Your account"</menus.MenuLink>
+    if me.is_moderator { <menus.MenuLink href="/people">"People"</menus.MenuLink> }
+    <menus.MenuItem on.click={Server.sign_out("/")}>"Sign out"</menus.MenuItem>
+  </menus.Menu>
 }
 
 // An input and its label. If what's typed is refused, Stet puts the reason after the label, inside

@@ -1,0 +1,9 @@
+// The board's terms, which the server holds people to and the page explains.
+
+// The points that each member is given when they join.
+pub const starting_purse = 100
+
+// How long a question stays open before a moderator may close it.
+pub const two_weeks = 24h * 14
+
+pub fn in_points(count: Int) -> Text { count.with_noun("point", "points") }
