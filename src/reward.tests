@@ -1,0 +1,38 @@
+const authors: List<Text> = ["xi", "yan", "zed"]
+
+fn with_pledges(pledges: [(Text, Amount)]) -> Reward {
+  Reward { undecided: Map.of(pledges, pledge => pledge) }
+}
+
+fn award_to(answer: Int, points: Amount) -> Award {
+  Award { backer_id: "someone", answer, winner_id: authors[answer - 1], points }
+}
+
+fn paid(reward: Reward) -> List<Text> {
+  reward.payouts(authors).map(payout => "{payout.member_id} {payout.points}")
+}
+
+test "with no awards, pledges go back, even if there are answers" {
+  expect paid(with_pledges([("ann", 30), ("bo", 5)])) == ["ann 30", "bo 5"]
+  expect paid(Reward {}).is_empty()
+}
+
+test "the remainder goes to the first answer written of those rewarded, not the first rewarded" {
+  var reward = with_pledges([("ann", 10)])
+  reward.awards = [award_to(3, 15), award_to(2, 10), award_to(3, 5)]
+  expect paid(reward) == ["xi 0", "yan 4", "zed 6"]
+}
+
+test "pledges are divided together, so small ones don't all become remainders" {
+  var reward = with_pledges([("ann", 1), ("bo", 1)])
+  reward.awards = [award_to(1, 5), award_to(2, 5)]
+  expect paid(reward) == ["xi 1", "yan 1", "zed 0"]
+}
+
+test "a backer's own answer has a share only if someone else rewarded it" {
+  var reward = with_pledges([("xi", 20)])
+  reward.awards = [award_to(2, 5)]
+  expect paid(reward) == ["xi 0", "yan 20", "zed 0"]
+  reward.awards.push(award_to(1, 5))
+  expect paid(reward) == ["xi 10", "yan 10", "zed 0"]
+}
