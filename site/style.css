@@ -18,6 +18,20 @@
   text-transform: uppercase;
 }
 
+.points {
+  display: inline-flex;
+  gap: 0.35rem;
+  align-items: center;
+  padding: 0.2rem 0.65rem;
+  border-radius: 1rem;
+  background: var(--gold-wash);
+  color: var(--gold-text);
+  font-size: 0.9rem;
+  font-weight: 600;
+  text-decoration: none;
+  white-space: nowrap;
+}
+
 .own-name { max-width: 10rem; overflow: hidden; text-overflow: ellipsis; white-space: nowrap }
 .short-form { max-width: 28rem }
 

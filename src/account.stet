@@ -3,6 +3,7 @@ import calls
 import server/backend { Password, Session, User }
 import ../share/joining { anyone_may_join }
 import ./account_mail
+import ./bank
 import ./roles { Role }
 import ./state { database, State }
 
@@ -16,12 +17,13 @@ pub fn member(db: State, id: Str) -> Member { Member { id, name: name_of(db, id)
 pub fn name_of(db: State, user_id: Str) -> Text { db.names.get(user_id) else "" }
 
 // What the page knows about whoever is signed in.
-pub data Me { id: Text, name: Text, is_moderator: Bool, is_admin: Bool }
+pub data Me { id: Text, name: Text, purse: Int, is_moderator: Bool, is_admin: Bool }
 
 export query me(user: User, db: State) -> Me {
   Me {
     id: user.id,
     name: name_of(db, user.id),
+    purse: db.purse(user.id),
     is_moderator: roles.can_moderate(user.role),
     is_admin: user.role >= Role.admin.rank(),
   }
@@ -44,6 +46,7 @@ export mutation join(
   account_mail.check_can_send()
   backend.sign_up_with_code(edit session, email, password, code, database, (draft, user) => {
     draft.state.names.insert(user.id, name)
+    bank.open_purse(edit draft.state, user.id, draft.tx.now)
   })
 }
 

@@ -18,7 +18,9 @@ pub fn divide(pot: Size, awarded: [Size]) -> List<Size> {
   claim is_fair(pot, awarded, result)
 
   // An answer that nobody rewarded gets nothing.
-  claim every i in 0..awarded.size { if awarded[i] == 0 { result[i] == 0 } }
+  claim every i in 0..awarded.size {
+    if awarded[i] == 0 { result[i] == 0 }
+  }
 
   var shares = rounded_down(pot, awarded)
   earliest = awarded.find_where(points => points > 0) else never

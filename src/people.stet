@@ -11,6 +11,7 @@ import server/password_reset
 import ./account
 import ./account { UserName }
 import ./account_mail
+import ./bank
 import ./roles
 import ./roles { Role }
 import ./state { database, State }
@@ -23,7 +24,10 @@ pub fn add_first_admin() {
     "ADMIN_PASSWORD",
     database,
     Role.admin.rank(),
-    (draft, admin) => { draft.state.names.insert(admin.id, "Admin") },
+    (draft, admin) => {
+      draft.state.names.insert(admin.id, "Admin")
+      bank.open_purse(edit draft.state, admin.id, draft.tx.now)
+    },
   )
 }
 

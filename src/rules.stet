@@ -1,6 +1,7 @@
 // The rules that every change has to keep. Each compares the State before a change with the State
 // after it. state.stet names them, and has them proved.
 import server/saved_state { Tx }
+import ../share/terms { starting_purse }
 import ./roles
 import ./state { State }
 
@@ -15,4 +16,26 @@ pub fn questions_keep_their_origin(before: State, after: State, tx: Tx) -> Bool 
     question.author_id == (old_question?.author_id else tx.user_id)
       and question.asked_at == (old_question?.asked_at else tx.now)
   })
+}
+
+pub fn only_own_purse_shrinks(before: State, after: State, tx: Tx) -> Bool {
+  after.purses.all_changes(before.purses, (id, old_purse, new_purse) => {
+    new_purse is some(points) and (id == tx.user_id or points >= (old_purse else 0))
+  })
+}
+
+// A new purse brings its starting points, and every other change adds up to nothing.
+pub fn points_are_conserved(before: State, after: State) -> Bool {
+  after.purses.total_change(before.purses, points => Int(points) - starting_purse) == 0
+}
+
+pub fn statements_add_up(before: State, after: State) -> Bool {
+  after.ledger.totals_match(
+    before.ledger,
+    key: entry => entry.member_id,
+    amount: entry => entry.points,
+    totals: after.purses,
+    totals_before: before.purses,
+    total: points => points,
+  )
 }

@@ -1,5 +1,7 @@
 // These tests break each rule on purpose. The mutations never do, so nothing else would notice if a
 // rule were weakened or removed.
+import ./bank
+import ./ledger { Entry }
 import ./posts { Question, Wording }
 import ./roles { Role }
 
@@ -12,8 +14,16 @@ fn question_by(author_id: Str, asked_at: Moment = start) -> Question {
 // Ann has asked question 1.
 fn sample() -> State {
   var db = State {}
+  for id in ["ann", "bo", "cy"] { bank.open_purse(edit db, id, start) }
   db.questions.insert(1, question_by("ann"))
   db
+}
+
+// Changes a purse and its statement, with none of the bank's care.
+fn adjust(edit db: State, member_id: Str, points: Int) {
+  db.purses.put(member_id, db.purse(member_id) + points)
+  entry = Entry { member_id, reason: :awarded, question_id: 1, points, at: start }
+  db.ledger.insert(db.ledger.size() + 1, entry)
 }
 
 // Returns the name of the first rule that this edit of the sample breaks, or else "allowed".
@@ -44,4 +54,28 @@ test "a question can't be forged, backdated or removed" {
   expect verdict("bo", db => db.questions.put(1, question_by("bo"))) == rule
   expect verdict("ann", db => db.questions.put(each(1, 2), question_by("ann", start - 1h))) == rule
   expect verdict("ann", db => db.questions.remove(1)) == rule
+}
+
+test "nobody spends someone else's points" {
+  rule = "nobody spends someone else's points"
+  expect verdict("bo", :admin, db => {
+    adjust(edit db, "ann", -5)
+    adjust(edit db, "bo", 5)
+  }) == rule
+
+  expect verdict("bo", db => db.purses.remove("bo")) == rule
+}
+
+test "no point is created or lost" {
+  rule = "no point is created or lost"
+  expect verdict("di", db => adjust(edit db, "di", 100)) == "allowed"
+  expect verdict("di", db => adjust(edit db, "di", each(99, 101))) == rule
+  expect verdict("ann", db => adjust(edit db, "ann", each(-1, 1, 100))) == rule
+}
+
+test "a statement adds up, and its lines never change" {
+  expect verdict("di", db => db.purses.put("di", 100)) == "a statement adds up to its purse"
+  expect verdict("ann", db => {
+    _ = db.ledger.update(1, entry => { entry.at = start + 1h })
+  }) == "a statement's lines never change"
 }

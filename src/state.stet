@@ -3,6 +3,7 @@
 import server/members
 import server/saved_state
 import server/store
+import ./ledger { Entry, EntryIndexes }
 import ./posts { Question }
 import ./roles { Role }
 import ./rules
@@ -15,9 +16,14 @@ pub type State {
   // By user id. Show these to others, and not email addresses.
   pub names: store.Table<Text, UserName> = store.Table(),
   pub questions: store.Table<Int, Question> = store.Table(),  // by id, counting from 1
+
+  pub purses: store.Table<Text, Size> = store.Table(),  // by user id. A Size can't be negative.
+  pub ledger: store.Table<Int, Entry, store.InMemory, EntryIndexes> = store.Table(),
 }
 
 pub State is store.Tables
+
+pub fn State.purse(self, member_id: Str) -> Size { @purses.get(member_id) else 0 }
 
 pub const database = saved_state.Database<State>.new()
 
@@ -41,7 +47,7 @@ pub State is saved_state.Stored {
   // rule is broken. Each `proved require` also has `stet prove` show that no change can break it.
   fn rules(before: State, after: State, edit tx: saved_state.Tx) {
     // A new table won't compile until it's listed here, as a reminder to give it a rule.
-    State { names: _, questions: _ } = after
+    State { names: _, questions: _, purses: _, ledger: _ } = after
 
     tx.guard_rule(
       "only a moderator can set someone else's name",
@@ -53,5 +59,28 @@ pub State is saved_state.Stored {
       rules.questions_keep_their_origin(before, after, tx),
     )
     proved require kept_questions
+
+    kept_purses = tx.keeps_rule(
+      "nobody spends someone else's points",
+      rules.only_own_purse_shrinks(before, after, tx),
+    )
+    proved require kept_purses
+
+    kept_ledger = tx.keeps_rule(
+      "a statement's lines never change",
+      after.ledger.all_old_rows(before.ledger, _ => false),
+    )
+    proved require kept_ledger
+  }
+
+  // These are also tested on the rows that a new release starts with.
+  fn invariants(before: State, after: State, edit checks: saved_state.Checks) {
+    kept_points =
+      checks.keeps_rule("no point is created or lost", rules.points_are_conserved(before, after))
+    proved require kept_points
+
+    kept_statements =
+      checks.keeps_rule("a statement adds up to its purse", rules.statements_add_up(before, after))
+    proved require kept_statements
   }
 }

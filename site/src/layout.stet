@@ -6,6 +6,7 @@ import router
 import widgets/dialog
 import widgets/menus
 import widgets/toasts
+import ../../share/terms { in_points }
 import ../../src/account { Me }
 import ./sign_in { SignInAgain }
 
@@ -39,6 +40,7 @@ pub view Shell(children: view()) in Layout {
         <a href="/" aria-current={current("")}><Icon name={icons.messages_square}/>"Questions"</a>
       </nav>
       <div class="row">
+        <span class="points purse"><Icon name={icons.coins}/>{in_points(@me.purse)}</span>
         <AccountMenu me={@me}/>
       </div>
     </header>

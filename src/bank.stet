@@ -1,0 +1,23 @@
+// Every movement of points. access.stet says who may ask for one.
+import ../share/terms { starting_purse }
+import ./ledger { Entry }
+import ./state { State }
+
+// Gives a member their points, unless they've had them.
+pub fn open_purse(edit db: State, member_id: Str, now: Moment) {
+  if db.purses.has(member_id) { return }
+  db.purses.insert(member_id, 0)
+  record(edit db, Entry {
+    member_id,
+    reason: :joined,
+    question_id: none,
+    points: starting_purse,
+    at: now,
+  })
+}
+
+fn record(edit db: State, take entry: Entry) {
+  purse = db.purses.get(entry.member_id) else panic("every member has a purse")
+  db.purses.put(entry.member_id, purse + entry.points)
+  db.ledger.insert(db.ledger.size() + 1, entry)
+}

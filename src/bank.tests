@@ -1,0 +1,23 @@
+import test_tabs { css }
+import server/scenarios { anonymous, checkpoint }
+import ./account { joined, mailed_code, signed_in }
+import ./main { play }
+import ./people { invited }
+import ./reset
+
+test "everyone starts with 100 points, however they came in" with scenarios, test_tabs {
+  play(() => {
+    for member in [joined("ann"), invited("bo").0, signed_in("admin")] {
+      expect member.open_tab("/").texts(css(".purse")) == ["100 points"]
+    }
+  })
+}
+
+test "resetting a password doesn't bring a second purse" with scenarios {
+  play(() => {
+    (_, since) = (joined("ann"), checkpoint())
+    anonymous().send(Server.reset.send_link("ann@example.com"))
+    anonymous().send(Server.reset.set_password(mailed_code("ann", since), "a-password"))
+    expect signed_in("ann").send(Server.account.me()).purse == 100
+  })
+}
