@@ -35,6 +35,21 @@
 .own-name { max-width: 10rem; overflow: hidden; text-overflow: ellipsis; white-space: nowrap }
 .short-form { max-width: 28rem }
 
+/* A main column with an aside, which on a phone comes between the column's first and second parts. */
+.with-aside { display: grid; grid-template-columns: minmax(0, 1fr); gap: 1.75rem 2.5rem; align-items: start }
+
+@media (width > 56rem) {
+  .with-aside { grid-template: auto 1fr / minmax(0, 1fr) 20rem }
+  .with-aside > aside { grid-area: 1 / 2 / 3 }
+}
+
+h1, .name, .prose { overflow-wrap: anywhere }
+textarea { min-height: 8rem }
+.byline { display: flex; gap: 0.5rem; align-items: center; color: var(--muted-foreground); font-size: 0.875rem }
+.name { color: var(--foreground); font-weight: 600; text-decoration: none }
+.prose { display: grid; grid-template-columns: minmax(0, 1fr); gap: 0.75rem; line-height: 1.6 }
+.prose > p { white-space: pre-wrap }
+
 .sign-in { width: 100%; max-width: 24rem; margin-inline: auto }
 .signed-out { visibility: hidden }
 .sign-in-again { width: 26rem; border: 0; background: none; box-shadow: none }

@@ -5,6 +5,11 @@ pub type Title = Text
 
 pub type Details = Text where it.char_count() <= 10_000, "Keep the details to 10,000 characters."
 
+pub type AnswerText = Text
+  where not it.is_blank() and it.char_count() <= 10_000,
+    "Write an answer of up to 10,000 characters."
+
 pub data Wording { title: Title, details: Details }
 
 pub data Question { author_id: Text, asked_at: Moment, wording: Wording }
+pub data Answer { author_id: Text, written_at: Moment, text: AnswerText }

@@ -18,6 +18,12 @@ pub fn questions_keep_their_origin(before: State, after: State, tx: Tx) -> Bool 
   })
 }
 
+pub fn answers_keep_their_author(before: State, after: State, tx: Tx) -> Bool {
+  after.answers.all_changes(before.answers, (_, old_answer, new_answer) => {
+    new_answer is some(answer) and answer.author_id == (old_answer?.author_id else tx.user_id)
+  })
+}
+
 pub fn only_own_purse_shrinks(before: State, after: State, tx: Tx) -> Bool {
   after.purses.all_changes(before.purses, (id, old_purse, new_purse) => {
     new_purse is some(points) and (id == tx.user_id or points >= (old_purse else 0))

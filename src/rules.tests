@@ -2,7 +2,7 @@
 // rule were weakened or removed.
 import ./bank
 import ./ledger { Entry }
-import ./posts { Question, Wording }
+import ./posts { Answer, Question, Wording }
 import ./roles { Role }
 
 const start = Moment.epoch()
@@ -11,11 +11,14 @@ fn question_by(author_id: Str, asked_at: Moment = start) -> Question {
   Question { author_id, asked_at, wording: Wording { title: "Why?", details: "" } }
 }
 
-// Ann has asked question 1.
+fn answer_by(author_id: Str) -> Answer { Answer { author_id, written_at: start, text: "Because." } }
+
+// Ann has asked question 1, and Bo has answered it.
 fn sample() -> State {
   var db = State {}
   for id in ["ann", "bo", "cy"] { bank.open_purse(edit db, id, start) }
   db.questions.insert(1, question_by("ann"))
+  db.answers.insert((1, 1), answer_by("bo"))
   db
 }
 
@@ -54,6 +57,14 @@ test "a question can't be forged, backdated or removed" {
   expect verdict("bo", db => db.questions.put(1, question_by("bo"))) == rule
   expect verdict("ann", db => db.questions.put(each(1, 2), question_by("ann", start - 1h))) == rule
   expect verdict("ann", db => db.questions.remove(1)) == rule
+}
+
+test "an answer can't be forged, taken over or removed" {
+  rule = "an answer stays, with who wrote it"
+  expect verdict("cy", db => db.answers.put((1, 9), answer_by("cy"))) == "allowed"
+  expect verdict("cy", db => db.answers.put((1, 9), answer_by("bo"))) == rule
+  expect verdict("cy", db => db.answers.put((1, 1), answer_by("cy"))) == rule
+  expect verdict("bo", db => db.answers.remove((1, 1))) == rule
 }
 
 test "nobody spends someone else's points" {

@@ -4,7 +4,7 @@ import server/members
 import server/saved_state
 import server/store
 import ./ledger { Entry, EntryIndexes }
-import ./posts { Question }
+import ./posts { Answer, Question }
 import ./roles { Role }
 import ./rules
 
@@ -16,6 +16,9 @@ pub type State {
   // By user id. Show these to others, and not email addresses.
   pub names: store.Table<Text, UserName> = store.Table(),
   pub questions: store.Table<Int, Question> = store.Table(),  // by id, counting from 1
+
+  // By the question's id and the answer's number, which counts from 1 for each question.
+  pub answers: store.Table<(Int, Int), Answer> = store.Table(),
 
   pub purses: store.Table<Text, Size> = store.Table(),  // by user id. A Size can't be negative.
   pub ledger: store.Table<Int, Entry, store.InMemory, EntryIndexes> = store.Table(),
@@ -47,7 +50,7 @@ pub State is saved_state.Stored {
   // rule is broken. Each `proved require` also has `stet prove` show that no change can break it.
   fn rules(before: State, after: State, edit tx: saved_state.Tx) {
     // A new table won't compile until it's listed here, as a reminder to give it a rule.
-    State { names: _, questions: _, purses: _, ledger: _ } = after
+    State { names: _, questions: _, answers: _, purses: _, ledger: _ } = after
 
     tx.guard_rule(
       "only a moderator can set someone else's name",
@@ -59,6 +62,12 @@ pub State is saved_state.Stored {
       rules.questions_keep_their_origin(before, after, tx),
     )
     proved require kept_questions
+
+    kept_answers = tx.keeps_rule(
+      "an answer stays, with who wrote it",
+      rules.answers_keep_their_author(before, after, tx),
+    )
+    proved require kept_answers
 
     kept_purses = tx.keeps_rule(
       "nobody spends someone else's points",

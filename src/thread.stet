@@ -5,7 +5,15 @@ import ./account { Member }
 import ./posts { Wording }
 import ./state { State }
 
-pub data Thread { id: Int, author: Member, asked_at: Moment, wording: Wording }
+pub data Thread {
+  id: Int,
+  author: Member,
+  asked_at: Moment,
+  wording: Wording,
+  answers: List<ShownAnswer>,
+}
+
+pub data ShownAnswer { key number: Int, author: Member, written_at: Moment, text: Text }
 
 export query get(user: User, db: State, id: Int) -> Thread {
   question = access.question(db, user, id)
@@ -14,5 +22,21 @@ export query get(user: User, db: State, id: Int) -> Thread {
     author: account.member(db, question.author_id),
     asked_at: question.asked_at,
     wording: question.wording,
+    answers: shown_answers(db, user, id),
   }
+}
+
+fn shown_answers(db: State, user: User, id: Int) -> List<ShownAnswer> {
+  var shown = List<ShownAnswer>()
+  for i, answer in access.answers(db, user, id) {
+    number = i + 1
+    shown.push(ShownAnswer {
+      number,
+      author: account.member(db, answer.author_id),
+      written_at: answer.written_at,
+      text: answer.text,
+    })
+  }
+
+  shown
 }

@@ -1,15 +1,35 @@
-// One question.
-import widgets/relative_time { RelativeTime }
-import ../../src/thread
+// One question, with its answers.
+import ../../src/thread { Thread }
+import ./answer_card { AnswerCard, AnswerForm }
 import ./layout { Shell }
+import ./post_parts { Byline, Prose }
 
 view QuestionScreen(id: Int) at "/questions/{id}" in Shell {
   live question = await Server.thread.get(id)
 
   <title>{@question.wording.title}</title>
-  <h1>{@question.wording.title}</h1>
-  <p class="byline">
-    "{@question.author.name} asked " <RelativeTime at={@question.asked_at} is_past={true}/>
-  </p>
-  <p class="prose">{@question.wording.details}</p>
+  <div class="with-aside">
+    <QuestionPost question={@question}/>
+    <Answers question={@question}/>
+  </div>
+}
+
+view QuestionPost(question: Thread) {
+  <article class="stack question">
+    <h1>{question.wording.title}</h1>
+    <Byline author={question.author} verb="asked" at={question.asked_at}/>
+    <Prose text={question.wording.details}/>
+  </article>
+}
+
+view Answers(question: Thread) {
+  live count = question.answers.size
+
+  <div class="stack">
+    <h2>
+      if @count == 0 { "No answers yet" } else { {@count.with_noun("answer", "answers")} }
+    </h2>
+    for answer in question.answers { <AnswerCard answer={answer}/> }
+    <AnswerForm question_id={question.id}/>
+  </div>
 }

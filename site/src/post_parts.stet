@@ -1,0 +1,16 @@
+// What questions and answers have in common.
+import avatar { Avatar }
+import widgets/relative_time { RelativeTime }
+import ../../src/account { Member }
+
+pub view Name(member: Member) { <span class="name">{member.name}</span> }
+
+// As in "Ann asked 3 days ago".
+pub view Byline(author: Member, verb: Str, at: Moment) {
+  <p class="byline">
+    <Avatar name={author.name}/>
+    <span><Name member={author}/> " {verb} " <RelativeTime at={at} is_past={true}/></span>
+  </p>
+}
+
+pub view Prose(text: Str) { <div class="prose"><p>{text}</p></div> }

@@ -1,0 +1,42 @@
+import test_tabs { css }
+import server/scenarios { becomes_true, wait }
+import ./account { joined }
+import ./main { play }
+import ./scenes { asks, outcome, replies, sees }
+
+test "answers reach the asker's screen as they're written, earliest first"
+    with scenarios, test_tabs {
+  play(() => {
+    ann = joined("ann")
+    id = asks(ann)
+    (asker, helper) = (ann.open_tab("/questions/{id}"), joined("bo").open_tab("/questions/{id}"))
+    expect asker.is_visible("No answers yet")
+
+    helper.type("Your answer", "An element has failed.")
+    helper.click("Post answer")
+    expect helper.value("Your answer") == ""
+    replies(joined("cy"), id, "It's the relay.")
+
+    expect becomes_true(5s, () => asker.is_visible("2 answers"))
+    expect asker.texts(css(".answer .prose")) == ["An element has failed.", "It's the relay."]
+    expect asker.texts(css(".answer .byline .name")) == ["bo", "cy"]
+  })
+}
+
+test "an answer is posted once, even if its reply is lost" with scenarios, test_tabs {
+  play(() => {
+    ann = joined("ann")
+    tab = ann.open_tab("/questions/{asks(ann)}")
+    tab.type("Your answer", "It was the fuse.")
+    tab.set_network(:lost_reply(1))
+    tab.click("Post answer")
+    wait(45s)
+    expect sees(ann, 1).answers.size == 1
+  })
+}
+
+test "there's no answering a question that hasn't been asked" with scenarios {
+  play(() => {
+    expect outcome(joined("ann"), Server.answers.add(1, "First!")) == "There's no such question."
+  })
+}

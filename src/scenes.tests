@@ -1,0 +1,23 @@
+// What members do in many scenes, by the calls that the page would send.
+import calls { ExportCall }
+import server/scenarios { TestClient }
+import ./answers
+import ./posts { AnswerText, Title, Wording }
+import ./questions
+import ./thread { Thread }
+
+pub fn asks(member: TestClient, title: Title = "Why does my kiln stall?") -> Int {
+  member.send(Server.questions.ask(Wording { title, details: "" }))
+}
+
+pub fn replies(member: TestClient, id: Int, text: AnswerText = "Check the relay.") {
+  member.send(Server.answers.add(id, text))
+}
+
+pub fn sees(member: TestClient, id: Int) -> Thread { member.send(Server.thread.get(id)) }
+
+// What the member is told when they send this call.
+pub fn outcome<T: Owned>(member: TestClient, call: ExportCall<T>) -> Text {
+  _ = member.send(call) catch refusal { return copy refusal.message }
+  "accepted"
+}
