@@ -50,6 +50,16 @@ textarea { min-height: 8rem }
 .prose { display: grid; grid-template-columns: minmax(0, 1fr); gap: 0.75rem; line-height: 1.6 }
 .prose > p { white-space: pre-wrap }
 
+button.gold { border-color: var(--gold); background: var(--gold); color: #2b1d00; font-weight: 600 }
+button.gold:hover { filter: brightness(1.07) }
+
+/* Names down the left, and their points down the right. */
+.tally { display: grid; gap: 0.6rem; margin: 0.75rem 0 0; padding: 0; list-style: none }
+.tally li { display: flex; gap: 1rem; align-items: baseline; justify-content: space-between }
+.tally li > :first-child { min-width: 0; overflow-wrap: anywhere }
+.tally small { color: var(--muted-foreground) }
+.tally b { font-variant-numeric: tabular-nums }
+
 .sign-in { width: 100%; max-width: 24rem; margin-inline: auto }
 .signed-out { visibility: hidden }
 .sign-in-again { width: 26rem; border: 0; background: none; box-shadow: none }

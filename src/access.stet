@@ -5,11 +5,30 @@ import server/backend { User }
 import ./posts { Answer, Question }
 import ./state { State }
 
+const closed: Literal = "This question has been closed."
+
 // ## Questions
 
-// Every member may read every question.
-pub fn question(db: State, _user: User, id: Int) -> Question {
-  db.questions.get(id) else fail calls.not_found("There's no such question.")
+pub type QuestionAction = read | answer | pledge
+
+// Returns the question if `user` may do `action` to it. Otherwise the page shows why they may not.
+pub fn question(db: State, user: User, id: Int, action: QuestionAction) -> Question {
+  saved = db.questions.get(id) else fail calls.not_found("There's no such question.")
+  if question_refusal(db, user, id, action) is some(reason) { fail calls.forbidden(reason) }
+  saved
+}
+
+pub fn question_actions(db: State, user: User, id: Int) -> List<QuestionAction> {
+  QuestionAction.all.filter(action => question_refusal(db, user, id, action) is none)
+}
+
+// The first arm that fits gives the reason, and none means that they may.
+fn question_refusal(db: State, _user: User, id: Int, action: QuestionAction) -> Literal? {
+  reward = db.reward(id)
+  match action {
+    :answer | :pledge if not reward.is_open() => closed
+    :read | :answer | :pledge => none
+  }
 }
 
 // ## Answers

@@ -15,6 +15,7 @@ test "each route keeps users apart" with scenarios {
     :shared("/_calls/reset/*"),
     :shared("/_calls/thread/get"),
     :shared("/_calls/answers/add"),
+    :shared("/_calls/pledges/add"),
   ])
 }
 

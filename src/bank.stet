@@ -1,6 +1,7 @@
 // Every movement of points. access.stet says who may ask for one.
 import ../share/terms { starting_purse }
 import ./ledger { Entry }
+import ./reward { Amount }
 import ./state { State }
 
 // Gives a member their points, unless they've had them.
@@ -12,6 +13,24 @@ pub fn open_purse(edit db: State, member_id: Str, now: Moment) {
     reason: :joined,
     question_id: none,
     points: starting_purse,
+    at: now,
+  })
+}
+
+pub fn pledge(edit db: State, backer_id: Str, question_id: Int, points: Amount, now: Moment) {
+  proved require points <= db.purse(backer_id) and db.reward(question_id).is_open()
+  claim db.purse(backer_id) == (old db).purse(backer_id) - points
+  claim db.reward(question_id).pledge_of(backer_id)
+    == (old db).reward(question_id).pledge_of(backer_id) + points
+
+  var reward = db.reward(question_id)
+  reward.add_pledge(backer_id, points)
+  db.rewards.put(question_id, reward)
+  record(edit db, Entry {
+    member_id: backer_id,
+    reason: :pledged,
+    question_id,
+    points: -points,
     at: now,
   })
 }

@@ -1,7 +1,7 @@
 // The points that ride on one question, and what closing it pays out.
 import ./division
 
-pub type Amount = Size where it >= 1
+pub type Amount = Int where it >= 1, "Pledge at least 1 point."
 
 // Answers are numbered from 1, in the order that they were written.
 pub data Award { backer_id: Text, answer: Int, winner_id: Text, points: Amount }
@@ -13,12 +13,13 @@ pub data Closing { moderator_id: Text, at: Moment, payouts: List<Payout> }
 
 pub data Reward {
   undecided: Map<Text, Amount> = Map(),  // by backer. Closing leaves it as a record.
+  pot: Int = 0,
   awards: List<Award> = [],
   closing: Closing? = none,
-}
+} where pot == undecided.values().sum()
 
 pub fn Reward.is_open(self) -> Bool { @closing is none }
-pub fn Reward.undecided_total(self) -> Int { @undecided.values().sum() }
+pub fn Reward.pledge_of(self, backer_id: Str) -> Int { @undecided.get(backer_id) else 0 }
 pub fn Reward.awarded_total(self) -> Int { @awards.sum(award => award.points) }
 
 pub fn Reward.awarded_to(self, answer: Int) -> Int {
@@ -27,15 +28,20 @@ pub fn Reward.awarded_to(self, answer: Int) -> Int {
 
 // The points that are out of everyone's purse, and can still be won.
 pub fn Reward.held(self) -> Int {
-  if @is_open() { @undecided_total() } else { 0 }
+  if @is_open() { @pot } else { 0 }
+}
+
+pub fn Reward.add_pledge(edit self, backer_id: Str, points: Amount) {
+  var undecided = copy @undecided
+  undecided[backer_id] = @pledge_of(backer_id) + points
+  self = Reward { ..self, undecided, pot: @pot + points }
 }
 
 // What closing the question now would pay. `authors` has who wrote each answer, in order.
 pub fn Reward.payouts(self, authors: [Text]) -> List<Payout> {
-  spec pot = @undecided.values().sum()
   spec awarded = range_list(0, authors.size).map(i => @awarded_to(i + 1))
 
-  claim result.sum(payout => payout.points) == pot
+  claim result.sum(payout => payout.points) == @pot
 
   // With no awards, each backer gets back just what they pledged.
   claim if @awards.is_empty() {
@@ -45,7 +51,7 @@ pub fn Reward.payouts(self, authors: [Text]) -> List<Payout> {
   // Otherwise each answer's author gets its share.
   claim if not @awards.is_empty() {
     result.map(payout => payout.member_id) == authors
-      and division.is_fair(pot, awarded, result.map(payout => Int(payout.points)))
+      and division.is_fair(@pot, awarded, result.map(payout => Int(payout.points)))
   }
 
   if @awards.is_empty() { @returned_pledges() } else { @shares(authors) }
@@ -63,7 +69,7 @@ fn Reward.returned_pledges(self) -> List<Payout> {
 fn Reward.shares(self, authors: [Text]) -> List<Payout> {
   awarded = List.filled_by(authors.size, i => Size(@awarded_to(i + 1)))
   var payouts = List<Payout>()
-  for i, points in division.divide(@undecided_total(), awarded) {
+  for i, points in division.divide(@pot, awarded) {
     payouts.push(Payout { member_id: authors[i], answer: i + 1, points })
   }
 

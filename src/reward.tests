@@ -1,7 +1,9 @@
 const authors: List<Text> = ["xi", "yan", "zed"]
 
 fn with_pledges(pledges: [(Text, Amount)]) -> Reward {
-  Reward { undecided: Map.of(pledges, pledge => pledge) }
+  var reward = Reward {}
+  for (backer_id, points) in pledges { reward.add_pledge(backer_id, points) }
+  reward
 }
 
 fn award_to(answer: Int, points: Amount) -> Award {

@@ -5,6 +5,7 @@ import ./account
 import ./account_mail
 import ./answers
 import ./people
+import ./pledges
 import ./questions
 import ./reset
 import ./state { database }
@@ -22,6 +23,7 @@ pub fn add(edit router: backend.Router) {
   account.add_routes(edit router)
   answers.add_routes(edit router)
   people.add_routes(edit router)
+  pledges.add_routes(edit router)
   questions.add_routes(edit router)
   reset.add_routes(edit router)
   thread.add_routes(edit router)

@@ -30,9 +30,19 @@ pub fn only_own_purse_shrinks(before: State, after: State, tx: Tx) -> Bool {
   })
 }
 
+pub fn only_own_pledge_changes(before: State, after: State, tx: Tx) -> Bool {
+  after.rewards.all_changes(before.rewards, (id, _, _) => {
+    (was, now) = (before.reward(id), after.reward(id))
+    was.undecided.all((backer, points) => backer == tx.user_id or now.pledge_of(backer) == points)
+      and now.undecided.all((backer, _) => backer == tx.user_id or was.undecided.has(backer))
+  })
+}
+
 // A new purse brings its starting points, and every other change adds up to nothing.
 pub fn points_are_conserved(before: State, after: State) -> Bool {
-  after.purses.total_change(before.purses, points => Int(points) - starting_purse) == 0
+  after.purses.total_change(before.purses, points => Int(points) - starting_purse)
+      + after.rewards.total_change(before.rewards, reward => reward.held())
+    == 0
 }
 
 pub fn statements_add_up(before: State, after: State) -> Bool {

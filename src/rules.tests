@@ -3,6 +3,7 @@
 import ./bank
 import ./ledger { Entry }
 import ./posts { Answer, Question, Wording }
+import ./reward { Reward }
 import ./roles { Role }
 
 const start = Moment.epoch()
@@ -13,12 +14,13 @@ fn question_by(author_id: Str, asked_at: Moment = start) -> Question {
 
 fn answer_by(author_id: Str) -> Answer { Answer { author_id, written_at: start, text: "Because." } }
 
-// Ann has asked question 1, and Bo has answered it.
+// Ann has asked question 1, and Bo has answered it. Each of them has pledged 10.
 fn sample() -> State {
   var db = State {}
   for id in ["ann", "bo", "cy"] { bank.open_purse(edit db, id, start) }
   db.questions.insert(1, question_by("ann"))
   db.answers.insert((1, 1), answer_by("bo"))
+  for id in ["ann", "bo"] { set_pledge(edit db, id, 10, paid_by: id) }
   db
 }
 
@@ -27,6 +29,14 @@ fn adjust(edit db: State, member_id: Str, points: Int) {
   db.purses.put(member_id, db.purse(member_id) + points)
   entry = Entry { member_id, reason: :awarded, question_id: 1, points, at: start }
   db.ledger.insert(db.ledger.size() + 1, entry)
+}
+
+fn set_pledge(edit db: State, backer_id: Str, points: Int, paid_by: Str) {
+  reward = db.reward(1)
+  adjust(edit db, paid_by, reward.pledge_of(backer_id) - points)
+  var undecided = copy reward.undecided
+  if points > 0 { undecided[backer_id] = points } else { _ = undecided.swap_remove(backer_id) }
+  db.rewards.put(1, Reward { ..reward, pot: undecided.values().sum(), undecided })
 }
 
 // Returns the name of the first rule that this edit of the sample breaks, or else "allowed".
@@ -77,11 +87,22 @@ test "nobody spends someone else's points" {
   expect verdict("bo", db => db.purses.remove("bo")) == rule
 }
 
+test "only its backer can change a pledge" {
+  rule = "only its backer can change a pledge"
+  expect verdict("ann", db => set_pledge(edit db, "ann", 15, paid_by: "ann")) == "allowed"
+  expect verdict("bo", db => set_pledge(edit db, each("ann", "cy"), each(5, 15), paid_by: "bo"))
+    == rule
+}
+
 test "no point is created or lost" {
   rule = "no point is created or lost"
   expect verdict("di", db => adjust(edit db, "di", 100)) == "allowed"
   expect verdict("di", db => adjust(edit db, "di", each(99, 101))) == rule
   expect verdict("ann", db => adjust(edit db, "ann", each(-1, 1, 100))) == rule
+  expect verdict("ann", db => {
+    set_pledge(edit db, "ann", 11, paid_by: "ann")
+    adjust(edit db, "ann", 1)
+  }) == rule
 }
 
 test "a statement adds up, and its lines never change" {

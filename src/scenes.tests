@@ -1,7 +1,9 @@
 // What members do in many scenes, by the calls that the page would send.
 import calls { ExportCall }
 import server/scenarios { TestClient }
+import ./account
 import ./answers
+import ./pledges
 import ./posts { AnswerText, Title, Wording }
 import ./questions
 import ./thread { Thread }
@@ -14,6 +16,11 @@ pub fn replies(member: TestClient, id: Int, text: AnswerText = "Check the relay.
   member.send(Server.answers.add(id, text))
 }
 
+pub fn backs(member: TestClient, id: Int, points: Int) {
+  member.send(Server.pledges.add(id, points))
+}
+
+pub fn purse_of(member: TestClient) -> Int { member.send(Server.account.me()).purse }
 pub fn sees(member: TestClient, id: Int) -> Thread { member.send(Server.thread.get(id)) }
 
 // What the member is told when they send this call.

@@ -5,6 +5,7 @@ import server/saved_state
 import server/store
 import ./ledger { Entry, EntryIndexes }
 import ./posts { Answer, Question }
+import ./reward { Reward }
 import ./roles { Role }
 import ./rules
 
@@ -20,13 +21,15 @@ pub type State {
   // By the question's id and the answer's number, which counts from 1 for each question.
   pub answers: store.Table<(Int, Int), Answer> = store.Table(),
 
-  pub purses: store.Table<Text, Size> = store.Table(),  // by user id. A Size can't be negative.
+  pub purses: store.Table<Text, Size> = store.Table(),    // by user id. A Size can't be negative.
+  pub rewards: store.Table<Int, Reward> = store.Table(),  // by question, once it has a pledge
   pub ledger: store.Table<Int, Entry, store.InMemory, EntryIndexes> = store.Table(),
 }
 
 pub State is store.Tables
 
 pub fn State.purse(self, member_id: Str) -> Size { @purses.get(member_id) else 0 }
+pub fn State.reward(self, question_id: Int) -> Reward { @rewards.get(question_id) else Reward {} }
 
 pub const database = saved_state.Database<State>.new()
 
@@ -50,7 +53,7 @@ pub State is saved_state.Stored {
   // rule is broken. Each `proved require` also has `stet prove` show that no change can break it.
   fn rules(before: State, after: State, edit tx: saved_state.Tx) {
     // A new table won't compile until it's listed here, as a reminder to give it a rule.
-    State { names: _, questions: _, answers: _, purses: _, ledger: _ } = after
+    State { names: _, questions: _, answers: _, purses: _, rewards: _, ledger: _ } = after
 
     tx.guard_rule(
       "only a moderator can set someone else's name",
@@ -80,6 +83,12 @@ pub State is saved_state.Stored {
       after.ledger.all_old_rows(before.ledger, _ => false),
     )
     proved require kept_ledger
+
+    kept_pledges = tx.keeps_rule(
+      "only its backer can change a pledge",
+      rules.only_own_pledge_changes(before, after, tx),
+    )
+    proved require kept_pledges
   }
 
   // These are also tested on the rows that a new release starts with.

@@ -1,8 +1,9 @@
 // All that a question's screen shows.
 import server/backend { User }
-import ./access
+import ./access { QuestionAction }
 import ./account { Member }
 import ./posts { Wording }
+import ./shown_reward { ShownReward }
 import ./state { State }
 
 pub data Thread {
@@ -11,18 +12,22 @@ pub data Thread {
   asked_at: Moment,
   wording: Wording,
   answers: List<ShownAnswer>,
+  reward: ShownReward,
+  may: List<QuestionAction>,
 }
 
 pub data ShownAnswer { key number: Int, author: Member, written_at: Moment, text: Text }
 
 export query get(user: User, db: State, id: Int) -> Thread {
-  question = access.question(db, user, id)
+  question = access.question(db, user, id, :read)
   Thread {
     id,
     author: account.member(db, question.author_id),
     asked_at: question.asked_at,
     wording: question.wording,
     answers: shown_answers(db, user, id),
+    reward: shown_reward.of(db, user, id),
+    may: access.question_actions(db, user, id),
   }
 }
 

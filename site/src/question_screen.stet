@@ -3,6 +3,7 @@ import ../../src/thread { Thread }
 import ./answer_card { AnswerCard, AnswerForm }
 import ./layout { Shell }
 import ./post_parts { Byline, Prose }
+import ./reward_panel { RewardPanel }
 
 view QuestionScreen(id: Int) at "/questions/{id}" in Shell {
   live question = await Server.thread.get(id)
@@ -10,6 +11,7 @@ view QuestionScreen(id: Int) at "/questions/{id}" in Shell {
   <title>{@question.wording.title}</title>
   <div class="with-aside">
     <QuestionPost question={@question}/>
+    <RewardPanel question={@question}/>
     <Answers question={@question}/>
   </div>
 }
@@ -30,6 +32,6 @@ view Answers(question: Thread) {
       if @count == 0 { "No answers yet" } else { {@count.with_noun("answer", "answers")} }
     </h2>
     for answer in question.answers { <AnswerCard answer={answer}/> }
-    <AnswerForm question_id={question.id}/>
+    if question.may.has(:answer) { <AnswerForm question_id={question.id}/> }
   </div>
 }

@@ -1,0 +1,43 @@
+// The reward beside a question: how large it is, who is behind it, and how to add to it.
+import ../../share/terms { in_points }
+import ../../src/shown_reward { ShownPledge }
+import ../../src/thread { Thread }
+import ./pledge_form { PledgeForm }
+import ./post_parts { Name }
+
+pub view RewardPanel(question: Thread) {
+  live reward = question.reward
+
+  <aside class="stack" aria-label="Reward">
+    <div class="card stack reward">
+      <Total points={@reward.undecided} caption="to be won"/>
+      if @reward.my_pledge > 0 {
+        <p>"You have " <b>{in_points(@reward.my_pledge)}</b> " here to award."</p>
+      }
+      if question.may.has(:pledge) { <PledgeForm question={question}/> }
+    </div>
+    if not @reward.pledges.is_empty() { <Backers pledges={@reward.pledges}/> }
+  </aside>
+}
+
+view Total(points: Int, caption: Str) {
+  <p class="total">
+    <strong>{points.with_commas()}</strong>
+    if points == 1 { " point {caption}" } else { " points {caption}" }
+  </p>
+}
+
+view Backers(pledges: [ShownPledge]) {
+  <div class="card">
+    <h2 class="eyebrow">"Backers"</h2>
+    <ul class="tally backers">
+      for i, pledge in pledges key i {
+        <li>
+          <span><Name member={pledge.backer}/> " " <small>"undecided"</small></span>
+          " "
+          <b>{pledge.points.with_commas()}</b>
+        </li>
+      }
+    </ul>
+  </div>
+}
