@@ -3,6 +3,7 @@
 import calls
 import server/backend { User }
 import ./posts { Answer, Question }
+import ./reward { Reward }
 import ./state { State }
 
 const closed: Literal = "This question has been closed."
@@ -36,4 +37,36 @@ fn question_refusal(db: State, _user: User, id: Int, action: QuestionAction) -> 
 // A question's answers, from the earliest to the latest. Every member may read them.
 pub fn answers(db: State, _user: User, question_id: Int) -> List<Answer> {
   db.answers.all().under(question_id).values()
+}
+
+pub type AnswerAction = read | award
+
+// Returns the answer if `user` may do `action` to it.
+pub fn answer(
+  db: State,
+  user: User,
+  question_id: Int,
+  number: Int,
+  action: AnswerAction,
+) -> Answer {
+  saved = db.answers.get((question_id, number)) else fail calls.not_found("There's no such answer.")
+  if answer_refusal(user, db.reward(question_id), saved, action) is some(reason) {
+    fail calls.forbidden(reason)
+  }
+
+  saved
+}
+
+pub fn answer_actions(user: User, reward: Reward, saved: Answer) -> List<AnswerAction> {
+  AnswerAction.all.filter(action => answer_refusal(user, reward, saved, action) is none)
+}
+
+fn answer_refusal(user: User, reward: Reward, saved: Answer, action: AnswerAction) -> Literal? {
+  is_author = saved.author_id == user.id
+  match action {
+    :award if not reward.is_open() => closed
+    :award if is_author => "You can't award points to your own answer."
+    :award if not reward.undecided.has(user.id) => "You have no undecided pledge on this question."
+    :read | :award => none
+  }
 }

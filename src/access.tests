@@ -16,6 +16,7 @@ test "each route keeps users apart" with scenarios {
     :shared("/_calls/thread/get"),
     :shared("/_calls/answers/add"),
     :shared("/_calls/pledges/add"),
+    :shared("/_calls/awards/give"),
   ])
 }
 

@@ -1,7 +1,7 @@
 // Every movement of points. access.stet says who may ask for one.
 import ../share/terms { starting_purse }
 import ./ledger { Entry }
-import ./reward { Amount }
+import ./reward { Amount, Award }
 import ./state { State }
 
 // Gives a member their points, unless they've had them.
@@ -31,6 +31,24 @@ pub fn pledge(edit db: State, backer_id: Str, question_id: Int, points: Amount, 
     reason: :pledged,
     question_id,
     points: -points,
+    at: now,
+  })
+}
+
+pub fn pay_award(edit db: State, question_id: Int, award: Award, now: Moment) {
+  // The winner gets all of it, and no other purse changes.
+  claim every id: Text {
+    db.purse(id) == (old db).purse(id) + if id == award.winner_id { award.points } else { 0 }
+  }
+
+  var reward = db.reward(question_id)
+  reward.add_award(award)
+  db.rewards.put(question_id, reward)
+  record(edit db, Entry {
+    member_id: award.winner_id,
+    reason: :awarded,
+    question_id,
+    points: award.points,
     at: now,
   })
 }

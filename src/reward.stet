@@ -37,6 +37,15 @@ pub fn Reward.add_pledge(edit self, backer_id: Str, points: Amount) {
   self = Reward { ..self, undecided, pot: @pot + points }
 }
 
+pub fn Reward.add_award(edit self, award: Award) {
+  require @undecided.get(award.backer_id) == award.points
+
+  var undecided = copy @undecided
+  _ = undecided.swap_remove(award.backer_id)
+  self = Reward { ..self, undecided, pot: @pot - award.points }
+  @awards.push(award)
+}
+
 // What closing the question now would pay. `authors` has who wrote each answer, in order.
 pub fn Reward.payouts(self, authors: [Text]) -> List<Payout> {
   spec awarded = range_list(0, authors.size).map(i => @awarded_to(i + 1))

@@ -4,6 +4,7 @@ import server/http
 import ./account
 import ./account_mail
 import ./answers
+import ./awards
 import ./people
 import ./pledges
 import ./questions
@@ -22,6 +23,7 @@ pub fn config() -> http.Config {
 pub fn add(edit router: backend.Router) {
   account.add_routes(edit router)
   answers.add_routes(edit router)
+  awards.add_routes(edit router)
   people.add_routes(edit router)
   pledges.add_routes(edit router)
   questions.add_routes(edit router)

@@ -38,6 +38,35 @@ pub fn only_own_pledge_changes(before: State, after: State, tx: Tx) -> Bool {
   })
 }
 
+// A change can add one award, which takes the place of the user's pledge. Nothing else shrinks
+// that.
+pub fn awards_are_whole_and_final(before: State, after: State, tx: Tx) -> Bool {
+  after.rewards.all_changes(before.rewards, (id, _, _) => {
+    (was, now) = (before.reward(id), after.reward(id))
+    if now.awards == was.awards {
+      return now.pledge_of(tx.user_id) >= was.pledge_of(tx.user_id)
+    }
+
+    award = now.awards.last() else return false
+    now.awards[..now.awards.size - 1] == was.awards
+      and award.backer_id == tx.user_id
+      and award.points == was.pledge_of(tx.user_id)
+      and not now.undecided.has(tx.user_id)
+  })
+}
+
+pub fn awards_go_to_others(before: State, after: State) -> Bool {
+  after.rewards.all_changes(before.rewards, (id, _, _) => {
+    (was, now) = (before.reward(id), after.reward(id))
+    added = now.awards[min(was.awards.size, now.awards.size)..]
+    added.all(award => {
+      after.answers.get((id, award.answer)) is some(answer)
+        and answer.author_id == award.winner_id
+        and answer.author_id != award.backer_id
+    })
+  })
+}
+
 // A new purse brings its starting points, and every other change adds up to nothing.
 pub fn points_are_conserved(before: State, after: State) -> Bool {
   after.purses.total_change(before.purses, points => Int(points) - starting_purse)

@@ -3,7 +3,7 @@
 import ./bank
 import ./ledger { Entry }
 import ./posts { Answer, Question, Wording }
-import ./reward { Reward }
+import ./reward { Award, Reward }
 import ./roles { Role }
 
 const start = Moment.epoch()
@@ -14,13 +14,15 @@ fn question_by(author_id: Str, asked_at: Moment = start) -> Question {
 
 fn answer_by(author_id: Str) -> Answer { Answer { author_id, written_at: start, text: "Because." } }
 
-// Ann has asked question 1, and Bo has answered it. Each of them has pledged 10.
+// Ann has asked question 1, and Bo has answered it. Each of them has pledged 10, and Cy has
+// awarded 10.
 fn sample() -> State {
   var db = State {}
   for id in ["ann", "bo", "cy"] { bank.open_purse(edit db, id, start) }
   db.questions.insert(1, question_by("ann"))
   db.answers.insert((1, 1), answer_by("bo"))
-  for id in ["ann", "bo"] { set_pledge(edit db, id, 10, paid_by: id) }
+  for id in ["ann", "bo", "cy"] { set_pledge(edit db, id, 10, paid_by: id) }
+  force_award(edit db, "cy")
   db
 }
 
@@ -37,6 +39,19 @@ fn set_pledge(edit db: State, backer_id: Str, points: Int, paid_by: Str) {
   var undecided = copy reward.undecided
   if points > 0 { undecided[backer_id] = points } else { _ = undecided.swap_remove(backer_id) }
   db.rewards.put(1, Reward { ..reward, pot: undecided.values().sum(), undecided })
+}
+
+// Pays `points` of a pledge to Bo, unless another winner is named, for the first answer.
+fn force_award(
+  edit db: State,
+  backer_id: Str,
+  points: Int = 10,
+  winner_id: Str = "bo",
+  answer: Int = 1,
+) {
+  left = db.reward(1).pledge_of(backer_id) - points
+  set_pledge(edit db, backer_id, left, paid_by: winner_id)
+  _ = db.rewards.update(1, it => it.awards.push(Award { backer_id, answer, winner_id, points }))
 }
 
 // Returns the name of the first rule that this edit of the sample breaks, or else "allowed".
@@ -92,6 +107,22 @@ test "only its backer can change a pledge" {
   expect verdict("ann", db => set_pledge(edit db, "ann", 15, paid_by: "ann")) == "allowed"
   expect verdict("bo", db => set_pledge(edit db, each("ann", "cy"), each(5, 15), paid_by: "bo"))
     == rule
+}
+
+test "a pledge can't be taken back or split, and an award can't be undone" {
+  rule = "a pledge is awarded whole, by its backer, and for good"
+  expect verdict("ann", db => force_award(edit db, "ann")) == "allowed"
+  expect verdict("bo", db => force_award(edit db, "ann")) == "only its backer can change a pledge"
+  expect verdict("ann", db => force_award(edit db, "ann", points: 4)) == rule
+  expect verdict("ann", db => set_pledge(edit db, "ann", each(0, 9), paid_by: "ann")) == rule
+  expect verdict("cy", db => { _ = db.rewards.update(1, it => it.awards.clear()) }) == rule
+}
+
+test "an award goes to whoever wrote the answer, who can't be its backer" {
+  rule = "nobody awards points to their own answer"
+  expect verdict("bo", db => force_award(edit db, "bo")) == rule
+  expect verdict("ann", db => force_award(edit db, "ann", winner_id: each("ann", "cy"))) == rule
+  expect verdict("ann", db => force_award(edit db, "ann", answer: 9)) == rule
 }
 
 test "no point is created or lost" {

@@ -1,8 +1,9 @@
 // What members do in many scenes, by the calls that the page would send.
-import calls { ExportCall }
+import calls { ExportCall, Seen }
 import server/scenarios { TestClient }
 import ./account
 import ./answers
+import ./awards { Choice }
 import ./pledges
 import ./posts { AnswerText, Title, Wording }
 import ./questions
@@ -18,6 +19,17 @@ pub fn replies(member: TestClient, id: Int, text: AnswerText = "Check the relay.
 
 pub fn backs(member: TestClient, id: Int, points: Int) {
   member.send(Server.pledges.add(id, points))
+}
+
+// The call that an answer's Award button would send, if the member's screen were drawn now.
+pub fn awarding(member: TestClient, id: Int, answer: Int) -> ExportCall<()> {
+  shown = sees(member, id)
+  (text, points) = (shown.answers[answer - 1].text, shown.reward.my_pledge)
+  Server.awards.give(Seen.of(Choice { question_id: id, answer, text, points }))
+}
+
+pub fn rewards(member: TestClient, id: Int, answer: Int) {
+  member.send(awarding(member, id, answer))
 }
 
 pub fn purse_of(member: TestClient) -> Int { member.send(Server.account.me()).purse }

@@ -1,23 +1,43 @@
 // A question's reward, as its screen shows it.
 import server/backend { User }
 import ./account { Member }
+import ./reward { Reward }
 import ./state { State }
 
 pub data ShownReward {
   undecided: Int,
   my_pledge: Int,  // The user's own part of `undecided`.
+  awarded: Int,
   pledges: List<ShownPledge>,
 }
 
-pub data ShownPledge { backer: Member, points: Int }
+// `chose` is none while the pledge is undecided.
+pub data ShownPledge { backer: Member, points: Int, chose: Winner? }
+pub data Winner { answer: Int, name: Text }
 
 pub fn of(db: State, user: User, question_id: Int) -> ShownReward {
   reward = db.reward(question_id)
-  pledges =
-    reward.undecided.map((id, points) => ShownPledge { backer: account.member(db, id), points })
   ShownReward {
     undecided: reward.pot,
     my_pledge: reward.pledge_of(user.id),
-    pledges: pledges.sorted_by(pledge => -pledge.points),
+    awarded: reward.awarded_total(),
+    pledges: pledges(db, reward),
   }
+}
+
+// From the largest to the smallest.
+fn pledges(db: State, reward: Reward) -> List<ShownPledge> {
+  awarded = reward.awards.map(award => ShownPledge {
+    backer: account.member(db, award.backer_id),
+    points: award.points,
+    chose: Winner { answer: award.answer, name: account.name_of(db, award.winner_id) },
+  })
+
+  undecided = reward.undecided.map((id, points) => ShownPledge {
+    backer: account.member(db, id),
+    points,
+    chose: none,
+  })
+
+  (awarded + undecided).sorted_by(pledge => -pledge.points)
 }

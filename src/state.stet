@@ -89,6 +89,18 @@ pub State is saved_state.Stored {
       rules.only_own_pledge_changes(before, after, tx),
     )
     proved require kept_pledges
+
+    kept_awards = tx.keeps_rule(
+      "a pledge is awarded whole, by its backer, and for good",
+      rules.awards_are_whole_and_final(before, after, tx),
+    )
+    proved require kept_awards
+
+    kept_winners = tx.keeps_rule(
+      "nobody awards points to their own answer",
+      rules.awards_go_to_others(before, after),
+    )
+    proved require kept_winners
   }
 
   // These are also tested on the rows that a new release starts with.

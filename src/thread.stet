@@ -1,6 +1,6 @@
 // All that a question's screen shows.
 import server/backend { User }
-import ./access { QuestionAction }
+import ./access { AnswerAction, QuestionAction }
 import ./account { Member }
 import ./posts { Wording }
 import ./shown_reward { ShownReward }
@@ -16,7 +16,14 @@ pub data Thread {
   may: List<QuestionAction>,
 }
 
-pub data ShownAnswer { key number: Int, author: Member, written_at: Moment, text: Text }
+pub data ShownAnswer {
+  key number: Int,
+  author: Member,
+  written_at: Moment,
+  text: Text,
+  won: Int,
+  may: List<AnswerAction>,
+}
 
 export query get(user: User, db: State, id: Int) -> Thread {
   question = access.question(db, user, id, :read)
@@ -32,6 +39,7 @@ export query get(user: User, db: State, id: Int) -> Thread {
 }
 
 fn shown_answers(db: State, user: User, id: Int) -> List<ShownAnswer> {
+  reward = db.reward(id)
   var shown = List<ShownAnswer>()
   for i, answer in access.answers(db, user, id) {
     number = i + 1
@@ -40,6 +48,8 @@ fn shown_answers(db: State, user: User, id: Int) -> List<ShownAnswer> {
       author: account.member(db, answer.author_id),
       written_at: answer.written_at,
       text: answer.text,
+      won: reward.awarded_to(number),
+      may: access.answer_actions(user, reward, answer),
     })
   }
 

@@ -1,18 +1,65 @@
 // One answer, and the form for writing another.
+import calls
 import drafts
 import editing { Draft }
+import icons { Icon }
+import locale
+import widgets/dialog
+import ../../share/terms { in_points }
 import ../../src/answers
+import ../../src/awards { Choice }
 import ../../src/posts { AnswerText }
-import ../../src/thread { ShownAnswer }
+import ../../src/thread { ShownAnswer, Thread }
 import ./post_parts { Byline, Prose }
 
-pub view AnswerCard(answer: ShownAnswer) {
-  <article id="answer-{answer.number}" class="card stack answer">
+pub view AnswerCard(question: Thread, answer: ShownAnswer) {
+  <article id="answer-{answer.number}" class="card stack answer" class.rewarded={answer.won > 0}>
     <header class="row">
       <Byline author={answer.author} verb="answered" at={answer.written_at}/>
+      if answer.won > 0 {
+        <span class="points end"><Icon name={icons.award}/>"Won {in_points(answer.won)}"</span>
+      }
     </header>
     <Prose text={answer.text}/>
+    <footer class="row">
+      if answer.may.has(:award) { <AwardButton question={question} answer={answer}/> }
+      if answer.won > 0 {
+        <small class="muted winnings">{winnings(question, answer)}</small>
+      }
+    </footer>
   </article>
+}
+
+// Where an answer's points came from.
+fn winnings(question: Thread, answer: ShownAnswer) -> Text {
+  awarded = question.reward.pledges.filter(pledge => pledge.chose?.answer == answer.number)
+  locale.list(awarded.map(pledge => "{pledge.points} from {pledge.backer.name}"))
+}
+
+view AwardButton(question: Thread, answer: ShownAnswer) {
+  live points = question.reward.my_pledge
+  live label = "Award {in_points(@points)} to {answer.author.name}"
+  live decision = calls.deciding_on(Choice {
+    question_id: question.id,
+    answer: answer.number,
+    text: answer.text,
+    points: @points,
+  })
+
+  <button
+    class="gold"
+    on.click={
+      if await dialog.confirm(
+        "{@label}?",
+        detail: "They're paid at once, and it can't be undone.",
+        accept: "Award",
+      ) {
+        await Server.awards.give(@decision.seen)
+      }
+    }
+  >
+    {@label}
+  </button>
 }
 
 pub view AnswerForm(question_id: Int) {

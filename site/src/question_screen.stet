@@ -31,7 +31,7 @@ view Answers(question: Thread) {
     <h2>
       if @count == 0 { "No answers yet" } else { {@count.with_noun("answer", "answers")} }
     </h2>
-    for answer in question.answers { <AnswerCard answer={answer}/> }
+    for answer in question.answers { <AnswerCard question={question} answer={answer}/> }
     if question.may.has(:answer) { <AnswerForm question_id={question.id}/> }
   </div>
 }

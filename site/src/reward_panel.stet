@@ -11,6 +11,9 @@ pub view RewardPanel(question: Thread) {
   <aside class="stack" aria-label="Reward">
     <div class="card stack reward">
       <Total points={@reward.undecided} caption="to be won"/>
+      if @reward.awarded > 0 {
+        <p class="muted">"{@reward.awarded.with_commas()} more already awarded"</p>
+      }
       if @reward.my_pledge > 0 {
         <p>"You have " <b>{in_points(@reward.my_pledge)}</b> " here to award."</p>
       }
@@ -33,7 +36,16 @@ view Backers(pledges: [ShownPledge]) {
     <ul class="tally backers">
       for i, pledge in pledges key i {
         <li>
-          <span><Name member={pledge.backer}/> " " <small>"undecided"</small></span>
+          <span>
+            <Name member={pledge.backer}/> " "
+            <small>
+              if pledge.chose is some(winner) {
+                "chose " <a href="#answer-{winner.answer}">{winner.name}</a>
+              } else {
+                "undecided"
+              }
+            </small>
+          </span>
           " "
           <b>{pledge.points.with_commas()}</b>
         </li>

@@ -1,0 +1,23 @@
+// A backer's choice of the answer that helped them.
+import calls { Seen }
+import server/backend { Now, User }
+import ./access
+import ./bank
+import ./reward { Award }
+import ./state { State }
+
+// What the backer was looking at. They may since have added to their pledge in another tab.
+pub data Choice { question_id: Int, answer: Int, text: Text, points: Int }
+
+export mutation give(user: User, edit db: State, now: Now, seen: Seen<Choice>) {
+  (question_id, number) = (seen.value.question_id, seen.value.answer)
+  answer = access.answer(db, user, question_id, number, :award)
+  points = db.reward(question_id).pledge_of(user.id)
+  seen.check_unchanged(
+    Choice { question_id, answer: number, text: answer.text, points },
+    message: "That answer or your pledge has changed since you saw it. Take another look.",
+  )
+
+  award = Award { backer_id: user.id, answer: number, winner_id: answer.author_id, points }
+  bank.pay_award(edit db, question_id, award, now)
+}
