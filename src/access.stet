@@ -4,6 +4,7 @@ import calls
 import server/backend { User }
 import ./posts { Answer, Question }
 import ./reward { Reward }
+import ./roles
 import ./state { State }
 
 const closed: Literal = "This question has been closed."
@@ -30,6 +31,18 @@ fn question_refusal(db: State, _user: User, id: Int, action: QuestionAction) -> 
     :answer | :pledge if not reward.is_open() => closed
     :read | :answer | :pledge => none
   }
+}
+
+pub fn check_may_close(db: State, user: User, now: Moment, id: Int) {
+  if closing_refusal(db, user, now, id) is some(reason) { fail calls.forbidden(reason) }
+}
+
+pub fn closing_refusal(db: State, user: User, now: Moment, id: Int) -> Literal? {
+  saved = question(db, user, id, :read)
+  if not roles.can_moderate(user.role) { return "Only a moderator can close a question." }
+  if not db.reward(id).is_open() { return closed }
+  if now < saved.closes_from() { return "A question stays open for at least two weeks." }
+  none
 }
 
 // ## Answers

@@ -1,9 +1,11 @@
 import server/access_test { Customer }
-import server/scenarios { anonymous }
+import server/scenarios { anonymous, move_clock }
 import server/two_worlds
+import ../share/terms { two_weeks }
 import ./account { joined, signed_in }
 import ./main { play }
 import ./people { invited }
+import ./scenes { asks, closes }
 
 // This fails if a user can see or change what's another's, or use what's only for staff. It finds
 // each export by itself, so keep it when you replace the example. If the app is meant to share
@@ -49,10 +51,15 @@ fn set_up_users(name: Str) -> Customer {
   expect signed_out.post("/_calls/sign_out", "").status() == 204
   ((clerk, _), (leaver, leaver_id)) =
     (invited("clerk-{name}", :moderator), invited("left-{name}", :moderator))
+  old_question = asks(user)
+  _ = asks(user)
+  move_clock(two_weeks)
+  closes(clerk, old_question)
+
   Customer {
     people: [user],
     staff: [copy admin, copy clerk],  // They may see every user's data.
-    staff_only: ["/_calls/people/*"],
+    staff_only: ["/_calls/people/*", "/_calls/closing/*"],
     refused: [(signed_out, "/_calls/account/me"), (clerk, only_for_admins)],
     leavers: [(leaver, admin.new_call(Server.people.set_disabled(leaver_id, true)))],
   }

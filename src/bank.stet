@@ -1,7 +1,8 @@
 // Every movement of points. access.stet says who may ask for one.
 import ../share/terms { starting_purse }
 import ./ledger { Entry }
-import ./reward { Amount, Award }
+import ./reward { Amount, Award, Closing, Payout, paid_to }
+import ./rules
 import ./state { State }
 
 // Gives a member their points, unless they've had them.
@@ -51,6 +52,42 @@ pub fn pay_award(edit db: State, question_id: Int, award: Award, now: Moment) {
     points: award.points,
     at: now,
   })
+}
+
+pub fn close(edit db: State, question_id: Int, moderator_id: Str, now: Moment) {
+  // Each purse gains just what the closing says that it paid to that member.
+  claim db.reward(question_id).closing is some(closing) and every id: Text {
+    db.purse(id) == (old db).purse(id) + paid_to(closing.payouts, id)
+  }
+
+  var reward = db.reward(question_id)
+  payouts = reward.payouts(db.answerers(question_id))
+  pay_out(edit db, question_id, payouts, now)
+  reward.closing = Closing { moderator_id, at: now, payouts }
+  db.rewards.put(question_id, reward)
+}
+
+fn pay_out(edit db: State, question_id: Int, payouts: [Payout], now: Moment) {
+  claim every id: Text { db.purse(id) == (old db).purse(id) + paid_to(payouts, id) }
+  claim db.purses.sum_change(old db.purses, rules.gain) == payouts.sum(payout => payout.points)
+
+  for done, payout in payouts {
+    invariant every id: Text {
+      db.purse(id) == (old db).purse(id) + paid_to(payouts[..done], id)
+    }
+
+    invariant db.purses.sum_change(old db.purses, rules.gain)
+      == payouts[..done].sum(it => it.points)
+
+    if payout.points == 0 { continue }
+    record(edit db, Entry {
+      member_id: payout.member_id,
+      reason: if payout.answer is none { :returned } else { :shared },
+      question_id,
+      points: payout.points,
+      at: now,
+    })
+  }
 }
 
 fn record(edit db: State, take entry: Entry) {

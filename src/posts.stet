@@ -1,4 +1,5 @@
 // What members write, as it's saved. A form shows the message that follows each `where`.
+import ../share/terms { two_weeks }
 
 pub type Title = Text
   where not it.is_blank() and it.char_count() <= 150, "Ask your question in up to 150 characters."
@@ -13,3 +14,5 @@ pub data Wording { title: Title, details: Details }
 
 pub data Question { author_id: Text, asked_at: Moment, wording: Wording }
 pub data Answer { author_id: Text, written_at: Moment, text: AnswerText }
+
+pub fn Question.closes_from(self) -> Moment { @asked_at + two_weeks }

@@ -5,6 +5,7 @@ import ./account
 import ./account_mail
 import ./answers
 import ./awards
+import ./closing
 import ./people
 import ./pledges
 import ./questions
@@ -24,6 +25,7 @@ pub fn add(edit router: backend.Router) {
   account.add_routes(edit router)
   answers.add_routes(edit router)
   awards.add_routes(edit router)
+  closing.add_routes(edit router)
   people.add_routes(edit router)
   pledges.add_routes(edit router)
   questions.add_routes(edit router)

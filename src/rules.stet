@@ -1,7 +1,7 @@
 // The rules that every change has to keep. Each compares the State before a change with the State
 // after it. state.stet names them, and has them proved.
 import server/saved_state { Tx }
-import ../share/terms { starting_purse }
+import ../share/terms { starting_purse, two_weeks }
 import ./roles
 import ./state { State }
 
@@ -67,9 +67,27 @@ pub fn awards_go_to_others(before: State, after: State) -> Bool {
   })
 }
 
+pub fn closings_are_due(before: State, after: State, tx: Tx) -> Bool {
+  after.rewards.all_changes(before.rewards, (id, _, _) => {
+    closing = after.reward(id).closing else return true
+    closing.moderator_id == tx.user_id
+      and roles.can_moderate(tx.role)
+      and after.questions.get(id) is some(question)
+      and tx.now >= question.asked_at + two_weeks
+  })
+}
+
+pub fn closed_is_final(before: State, after: State) -> Bool {
+  after.rewards.all_old_rows(before.rewards, reward => reward.is_open())
+    and after.answers.all_changes(before.answers, (key, _, _) => before.reward(key.0).is_open())
+}
+
+// How far a purse is above what it began with.
+pub fn gain(purse: Size) -> Int { Int(purse) - starting_purse }
+
 // A new purse brings its starting points, and every other change adds up to nothing.
 pub fn points_are_conserved(before: State, after: State) -> Bool {
-  after.purses.total_change(before.purses, points => Int(points) - starting_purse)
+  after.purses.total_change(before.purses, gain)
       + after.rewards.total_change(before.rewards, reward => reward.held())
     == 0
 }

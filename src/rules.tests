@@ -59,9 +59,11 @@ fn verdict(
   user_id: Str,
   role: Role = :member,
   now: Moment = start,
+  is_closed: Bool = false,
   make_edit: fn(edit State),
 ) -> Text {
-  before = sample()
+  var before = sample()
+  if is_closed { bank.close(edit before, 1, "cy", now) }
   var after = copy before, tx = saved_state.fake_tx(user_id, now, role.rank())
   make_edit(edit after)
   saved_state.run_rules(before, after, edit tx)
@@ -123,6 +125,21 @@ test "an award goes to whoever wrote the answer, who can't be its backer" {
   expect verdict("bo", db => force_award(edit db, "bo")) == rule
   expect verdict("ann", db => force_award(edit db, "ann", winner_id: each("ann", "cy"))) == rule
   expect verdict("ann", db => force_award(edit db, "ann", answer: 9)) == rule
+}
+
+test "only a moderator closes a question, in their own name, and only after two weeks" {
+  rule = "only a moderator closes a question, and only after two weeks"
+  due = start + 336h
+  expect verdict("cy", :moderator, due, db => bank.close(edit db, 1, "cy", due)) == "allowed"
+  expect verdict("cy", :moderator, due - 1ms, db => bank.close(edit db, 1, "cy", due)) == rule
+  expect verdict("cy", :member, due, db => bank.close(edit db, 1, "cy", due)) == rule
+  expect verdict("cy", :moderator, due, db => bank.close(edit db, 1, "bo", due)) == rule
+}
+
+test "a closed question can't be reopened or answered" {
+  rule = "a closed question takes no more pledges, awards or answers"
+  expect verdict("cy", :admin, is_closed: true, db => db.rewards.put(1, sample().reward(1))) == rule
+  expect verdict("cy", is_closed: true, db => db.answers.put((1, 2), answer_by("cy"))) == rule
 }
 
 test "no point is created or lost" {

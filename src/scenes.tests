@@ -4,6 +4,7 @@ import server/scenarios { TestClient }
 import ./account
 import ./answers
 import ./awards { Choice }
+import ./closing
 import ./pledges
 import ./posts { AnswerText, Title, Wording }
 import ./questions
@@ -31,6 +32,12 @@ pub fn awarding(member: TestClient, id: Int, answer: Int) -> ExportCall<()> {
 pub fn rewards(member: TestClient, id: Int, answer: Int) {
   member.send(awarding(member, id, answer))
 }
+
+pub fn settling(moderator: TestClient, id: Int) -> ExportCall<()> {
+  Server.closing.close(id, Seen.of(sees(moderator, id).reward.payouts))
+}
+
+pub fn closes(moderator: TestClient, id: Int) { moderator.send(settling(moderator, id)) }
 
 pub fn purse_of(member: TestClient) -> Int { member.send(Server.account.me()).purse }
 pub fn sees(member: TestClient, id: Int) -> Thread { member.send(Server.thread.get(id)) }

@@ -9,11 +9,17 @@ pub data ShownReward {
   my_pledge: Int,  // The user's own part of `undecided`.
   awarded: Int,
   pledges: List<ShownPledge>,
+  payouts: List<ShownPayout>,
+  closed: Closed?,
 }
 
 // `chose` is none while the pledge is undecided.
 pub data ShownPledge { backer: Member, points: Int, chose: Winner? }
 pub data Winner { answer: Int, name: Text }
+
+// `answer` is none for a pledge that goes back to its backer.
+pub data ShownPayout { member: Member, answer: Int?, points: Int }
+pub data Closed { by: Member, at: Moment }
 
 pub fn of(db: State, user: User, question_id: Int) -> ShownReward {
   reward = db.reward(question_id)
@@ -22,6 +28,8 @@ pub fn of(db: State, user: User, question_id: Int) -> ShownReward {
     my_pledge: reward.pledge_of(user.id),
     awarded: reward.awarded_total(),
     pledges: pledges(db, reward),
+    payouts: payouts(db, question_id),
+    closed: reward.closing.map(it => Closed { by: account.member(db, it.moderator_id), at: it.at }),
   }
 }
 
@@ -40,4 +48,15 @@ fn pledges(db: State, reward: Reward) -> List<ShownPledge> {
   })
 
   (awarded + undecided).sorted_by(pledge => -pledge.points)
+}
+
+// What closing the question paid, or else what it would pay now.
+pub fn payouts(db: State, question_id: Int) -> List<ShownPayout> {
+  reward = db.reward(question_id)
+  all = reward.closing?.payouts else reward.payouts(db.answerers(question_id))
+  all.filter(payout => payout.points > 0).map(payout => ShownPayout {
+    member: account.member(db, payout.member_id),
+    answer: payout.answer,
+    points: payout.points,
+  })
 }

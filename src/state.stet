@@ -31,6 +31,11 @@ pub State is store.Tables
 pub fn State.purse(self, member_id: Str) -> Size { @purses.get(member_id) else 0 }
 pub fn State.reward(self, question_id: Int) -> Reward { @rewards.get(question_id) else Reward {} }
 
+// Who wrote each of a question's answers, from the earliest to the latest.
+pub fn State.answerers(self, question_id: Int) -> List<Text> {
+  @answers.all().under(question_id).values().map(answer => answer.author_id)
+}
+
 pub const database = saved_state.Database<State>.new()
 
 // Users sign in with an email address that they've shown is theirs. Their session is in a cookie.
@@ -101,6 +106,18 @@ pub State is saved_state.Stored {
       rules.awards_go_to_others(before, after),
     )
     proved require kept_winners
+
+    kept_closings = tx.keeps_rule(
+      "only a moderator closes a question, and only after two weeks",
+      rules.closings_are_due(before, after, tx),
+    )
+    proved require kept_closings
+
+    kept_closed = tx.keeps_rule(
+      "a closed question takes no more pledges, awards or answers",
+      rules.closed_is_final(before, after),
+    )
+    proved require kept_closed
   }
 
   // These are also tested on the rows that a new release starts with.
