@@ -26,6 +26,17 @@ pub fn Reward.awarded_to(self, answer: Int) -> Int {
   @awards.sum(award => if award.answer == answer { award.points } else { 0 })
 }
 
+// An answer's awards, and its share at closing.
+pub fn Reward.won_by(self, answer: Int) -> Int {
+  share = @closing?.payouts.first_where(payout => payout.answer == answer)
+  @awarded_to(answer) + (share?.points else 0)
+}
+
+// What all of the answers have won.
+pub fn Reward.won(self) -> Int {
+  if @is_open() or @awards.is_empty() { @awarded_total() } else { @awarded_total() + @pot }
+}
+
 // The points that are out of everyone's purse, and can still be won.
 pub fn Reward.held(self) -> Int {
   if @is_open() { @pot } else { 0 }

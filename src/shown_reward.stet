@@ -8,6 +8,7 @@ pub data ShownReward {
   undecided: Int,
   my_pledge: Int,  // The user's own part of `undecided`.
   awarded: Int,
+  won: Int,
   pledges: List<ShownPledge>,
   payouts: List<ShownPayout>,
   closed: Closed?,
@@ -27,6 +28,7 @@ pub fn of(db: State, user: User, question_id: Int) -> ShownReward {
     undecided: reward.pot,
     my_pledge: reward.pledge_of(user.id),
     awarded: reward.awarded_total(),
+    won: reward.won(),
     pledges: pledges(db, reward),
     payouts: payouts(db, question_id),
     closed: reward.closing.map(it => Closed { by: account.member(db, it.moderator_id), at: it.at }),

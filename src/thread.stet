@@ -1,5 +1,5 @@
 // All that a question's screen shows.
-import server/backend { User }
+import server/backend { Now, User }
 import ./access { AnswerAction, QuestionAction }
 import ./account { Member }
 import ./posts { Wording }
@@ -13,7 +13,10 @@ pub data Thread {
   wording: Wording,
   answers: List<ShownAnswer>,
   reward: ShownReward,
+  closes_from: Moment,
+  is_due: Bool,
   may: List<QuestionAction>,
+  may_close: Bool,
 }
 
 pub data ShownAnswer {
@@ -25,7 +28,7 @@ pub data ShownAnswer {
   may: List<AnswerAction>,
 }
 
-export query get(user: User, db: State, id: Int) -> Thread {
+export query get(user: User, db: State, now: Now, id: Int) -> Thread {
   question = access.question(db, user, id, :read)
   Thread {
     id,
@@ -34,7 +37,10 @@ export query get(user: User, db: State, id: Int) -> Thread {
     wording: question.wording,
     answers: shown_answers(db, user, id),
     reward: shown_reward.of(db, user, id),
+    closes_from: question.closes_from(),
+    is_due: now >= question.closes_from(),
     may: access.question_actions(db, user, id),
+    may_close: access.closing_refusal(db, user, now, id) is none,
   }
 }
 
@@ -48,7 +54,7 @@ fn shown_answers(db: State, user: User, id: Int) -> List<ShownAnswer> {
       author: account.member(db, answer.author_id),
       written_at: answer.written_at,
       text: answer.text,
-      won: reward.awarded_to(number),
+      won: reward.won_by(number),
       may: access.answer_actions(user, reward, answer),
     })
   }

@@ -33,7 +33,13 @@ pub view AnswerCard(question: Thread, answer: ShownAnswer) {
 // Where an answer's points came from.
 fn winnings(question: Thread, answer: ShownAnswer) -> Text {
   awarded = question.reward.pledges.filter(pledge => pledge.chose?.answer == answer.number)
-  locale.list(awarded.map(pledge => "{pledge.points} from {pledge.backer.name}"))
+  shared = question.reward.payouts.filter(
+    payout => question.reward.closed is not none and payout.answer == answer.number
+  )
+  locale.list(
+    awarded.map(pledge => "{pledge.points} from {pledge.backer.name}")
+      + shared.map(payout => "{payout.points} at closing")
+  )
 }
 
 view AwardButton(question: Thread, answer: ShownAnswer) {

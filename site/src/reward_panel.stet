@@ -2,6 +2,7 @@
 import ../../share/terms { in_points }
 import ../../src/shown_reward { ShownPledge }
 import ../../src/thread { Thread }
+import ./closing_card { ClosingCard }
 import ./pledge_form { PledgeForm }
 import ./post_parts { Name }
 
@@ -10,17 +11,31 @@ pub view RewardPanel(question: Thread) {
 
   <aside class="stack" aria-label="Reward">
     <div class="card stack reward">
-      <Total points={@reward.undecided} caption="to be won"/>
-      if @reward.awarded > 0 {
-        <p class="muted">"{@reward.awarded.with_commas()} more already awarded"</p>
+      if @reward.closed is none {
+        <OpenReward question={question}/>
+      } else {
+        <h2 class="eyebrow">"Closed"</h2>
+        <Total points={@reward.won} caption="won"/>
       }
-      if @reward.my_pledge > 0 {
-        <p>"You have " <b>{in_points(@reward.my_pledge)}</b> " here to award."</p>
-      }
-      if question.may.has(:pledge) { <PledgeForm question={question}/> }
     </div>
     if not @reward.pledges.is_empty() { <Backers pledges={@reward.pledges}/> }
+    <ClosingCard question={question}/>
   </aside>
+}
+
+view OpenReward(question: Thread) {
+  live reward = question.reward
+
+  <div>
+    <Total points={@reward.undecided} caption="to be won"/>
+    if @reward.awarded > 0 {
+      <p class="muted">"{@reward.awarded.with_commas()} more already awarded"</p>
+    }
+  </div>
+  if @reward.my_pledge > 0 {
+    <p>"You have " <b>{in_points(@reward.my_pledge)}</b> " here to award."</p>
+  }
+  if question.may.has(:pledge) { <PledgeForm question={question}/> }
 }
 
 view Total(points: Int, caption: Str) {
