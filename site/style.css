@@ -60,6 +60,9 @@ button.gold:hover { filter: brightness(1.07) }
 .tally small { color: var(--muted-foreground) }
 .tally b { font-variant-numeric: tabular-nums }
 
+.labels { display: flex; flex-wrap: wrap; gap: 0.35rem }
+.labels:not(:has(*)) { display: none }
+
 .sign-in { width: 100%; max-width: 24rem; margin-inline: auto }
 .signed-out { visibility: hidden }
 .sign-in-again { width: 26rem; border: 0; background: none; box-shadow: none }

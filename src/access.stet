@@ -11,6 +11,11 @@ const closed: Literal = "This question has been closed."
 
 // ## Questions
 
+// The questions on this user's board, with their ids, from the oldest to the newest.
+pub fn listed_questions(db: State, _user: User) -> List<(Int, Question)> {
+  db.questions.all().to_list()
+}
+
 pub type QuestionAction = read | answer | pledge
 
 // Returns the question if `user` may do `action` to it. Otherwise the page shows why they may not.

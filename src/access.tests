@@ -19,6 +19,7 @@ test "each route keeps users apart" with scenarios {
     :shared("/_calls/answers/add"),
     :shared("/_calls/pledges/add"),
     :shared("/_calls/awards/give"),
+    :shared("/_calls/board/*"),
   ])
 }
 

@@ -5,6 +5,7 @@ import ./account
 import ./account_mail
 import ./answers
 import ./awards
+import ./board
 import ./closing
 import ./people
 import ./pledges
@@ -25,6 +26,7 @@ pub fn add(edit router: backend.Router) {
   account.add_routes(edit router)
   answers.add_routes(edit router)
   awards.add_routes(edit router)
+  board.add_routes(edit router)
   closing.add_routes(edit router)
   people.add_routes(edit router)
   pledges.add_routes(edit router)

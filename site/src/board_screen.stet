@@ -1,9 +1,92 @@
-// The first screen.
+// The first screen. What's chosen on it is kept in the address.
+import icons { Icon }
+import extra/data_table/pagination { Pagination }
+import widgets/tabs
+import ../../src/board { Filter, Order, Shelf }
 import ./layout { Shell }
+import ./question_row { QuestionRow }
+import ./welcome { HowItWorks }
 
-view BoardScreen() at "/" in Shell {
+table shelf_label(shelf: Shelf) -> Str {
+  :open       => "Open"
+  :unanswered => "Unanswered"
+  :due        => "Due to close"
+  :closed     => "Closed"
+}
+
+table when_empty(shelf: Shelf) -> Str {
+  :open       => "There are no open questions. What are you stuck on?"
+  :unanswered => "No question is waiting for its first answer."
+  :due        => "No open question has had its two weeks."
+  :closed     => "No question has been closed yet."
+}
+
+view BoardScreen(
+  edit show: Shelf = :open,
+  edit order: Order = :reward,
+  edit search: Text = "",
+  edit page: Int = 1,
+) at "/" in Shell {
+  live found =
+    await Server.board.list(Filter { shelf: @show, order: @order, search: @search, page: @page })
+
   <header>
-    <h1>"Questions"</h1>
-    <a class="button primary" href="/ask">"Ask a question"</a>
+    <hgroup>
+      <h1>"Questions"</h1>
+      <p>"Answer one to win its points, or add yours to one that you need answered."</p>
+    </hgroup>
+    <a class="button primary" href="/ask"><Icon name={icons.plus}/>"Ask a question"</a>
   </header>
+  <div class="with-aside">
+    <div class="stack">
+      <div class="finder">
+        <input
+          type="search"
+          aria-label="Search"
+          placeholder="Search questions"
+          value={edit @search}
+          on.input={@page = 1}
+        />
+        <select aria-label="Order" value={edit @order} on.change={@page = 1}>
+          <option value="reward">"Largest reward"</option>
+          <option value="newest">"Newest"</option>
+          <option value="oldest">"Oldest"</option>
+        </select>
+      </div>
+      <tabs.Tabs
+        id="shelves"
+        aria-label="Questions to show"
+        items={Shelf.all}
+        selected={@show}
+        on.select={(@show, @page) = (value, 1)}
+      >
+        view label(shelf) {
+          "{shelf_label(shelf)} " <small class="muted">"{@found.counts[Int(shelf)]}"</small>
+        }
+      </tabs.Tabs>
+      <tabs.Panel id="shelves">
+        if @found.cards.is_empty() {
+          <p class="empty">
+            if @search.is_blank() { {when_empty(@show)} } else { "Nothing here matches." }
+          </p>
+        }
+        <ul class="questions">
+          for card in @found.cards { <QuestionRow card={card}/> }
+        </ul>
+      </tabs.Panel>
+      if @found.page_count > 1 {
+        <Pagination
+          page={@found.page}
+          page_count={@found.page_count}
+          on.change={
+            @page = value
+            Window.scroll_into_view("shelves")
+          }
+        />
+      }
+    </div>
+    <aside class="stack">
+      <div class="card stack"><h2 class="eyebrow">"How it works"</h2><HowItWorks/></div>
+    </aside>
+  </div>
 }

@@ -1,0 +1,3 @@
+.finder { display: grid; grid-template-columns: minmax(0, 1fr) auto; gap: 0.5rem }
+.questions { margin: 0; padding: 0; list-style: none }
+aside { font-size: 0.9rem }

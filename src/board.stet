@@ -1,0 +1,93 @@
+// Browsing the questions.
+import text_search
+import server/backend { Now, User }
+import ./access
+import ./account { Member }
+import ./posts { Question, Wording }
+import ./reward { Reward }
+import ./state { State }
+
+// `unanswered` and `due` are parts of `open`. A question is due once it has had its two weeks.
+pub type Shelf = open | unanswered | due | closed
+pub type Order = reward | newest | oldest
+
+pub data Filter { shelf: Shelf = :open, order: Order = :reward, search: Text = "", page: Int = 1 }
+
+pub data Card {
+  key id: Int,
+  title: Text,
+  author: Member,
+  asked_at: Moment,
+  is_open: Bool,
+  points: Int,
+  backer_count: Int,
+  answer_count: Int,
+  my_pledge: Int,
+}
+
+// `counts` has how many questions match on each shelf, in the order of `Shelf.all`.
+pub data Board { cards: List<Card>, counts: List<Int>, page: Size, page_count: Size }
+
+const page_size = 20
+
+export query list(user: User, db: State, now: Now, filter: Filter) -> Board {
+  words = text_search.fold(filter.search).words().list().map(word => Text(word))
+  var found = access.listed_questions(db, user)
+  found.retain(((_, question)) => has_words(question.wording, words))
+  counts = Shelf.all.map(
+    shelf => Int(found.count(((id, question)) => is_on(shelf, db, now, id, question)))
+  )
+
+  found.retain(((id, question)) => is_on(filter.shelf, db, now, id, question))
+  match filter.order {
+    :reward => found.sort_by(((id, _)) => -headline_points(db.reward(id)))
+    :newest => found.reverse()
+    :oldest => {}
+  }
+
+  page_count = max(1, found.size.ceil_div(page_size))
+  page = filter.page.clamp(1, page_count)
+  on_page = found[(page - 1) * page_size..min(page * page_size, found.size)]
+  Board {
+    cards: on_page.map(((id, question)) => card(db, user, id, question)),
+    counts,
+    page,
+    page_count,
+  }
+}
+
+fn has_words(wording: Wording, words: [Text]) -> Bool {
+  if words.is_empty() { return true }
+  text = text_search.fold("{wording.title} {wording.details}")
+  words.all(word => text.contains(word))
+}
+
+fn is_on(shelf: Shelf, db: State, now: Moment, id: Int, question: Question) -> Bool {
+  is_open = db.rewards.read(id, reward => reward.is_open()) else true
+  match shelf {
+    :open => is_open
+    :unanswered => is_open and db.answers.count_under(id) == 0
+    :due => is_open and now >= question.closes_from()
+    :closed => not is_open
+  }
+}
+
+fn headline_points(reward: Reward) -> Int {
+  if reward.is_open() { reward.pot } else { reward.won() }
+}
+
+fn card(db: State, user: User, id: Int, question: Question) -> Card {
+  reward = db.reward(id)
+  backers = Set.of(reward.undecided.keys() + reward.awards.map(award => award.backer_id))
+  Card {
+    id,
+    title: question.wording.title,
+    author: account.member(db, question.author_id),
+    asked_at: question.asked_at,
+    is_open: reward.is_open(),
+    points: headline_points(reward),
+    backer_count: backers.size,
+    answer_count: db.answers.count_under(id),
+    my_pledge: if reward.is_open() { reward.pledge_of(user.id) } else { 0 },
+  }
+}

@@ -1,0 +1,89 @@
+import test_tabs { BrowserTab, css }
+import server/scenarios { TestClient, becomes_true, wait }
+import ../share/terms { two_weeks }
+import ./account { joined, signed_in }
+import ./main { play }
+import ./questions
+import ./scenes { asks, backs, closes, replies, rewards }
+
+fn titles(tab: BrowserTab) -> List<Text> { tab.texts(css(".questions h2")) }
+
+// The most has been pledged to Kilns, but the least of that is left to win.
+fn fill_board(ann: TestClient, bo: TestClient) {
+  (kilns, bees, looms) = (asks(ann, "Kilns"), asks(ann, "Bees"), asks(bo, "Looms"))
+  replies(bo, kilns)
+  backs(ann, kilns, 50)
+  rewards(ann, kilns, 1)
+  backs(ann, kilns, 4)
+  backs(ann, bees, 9)
+  backs(bo, bees, 21)
+  backs(bo, looms, 20)
+}
+
+test "the largest reward comes first, and the order follows new pledges" with scenarios, test_tabs {
+  play(() => {
+    (ann, bo) = (joined("ann"), joined("bo"))
+    fill_board(ann, bo)
+    tab = ann.open_tab("/")
+    expect titles(tab) == ["Bees", "Looms", "Kilns"]
+    expect tab.texts(css(".prize")) == ["30 to win", "20 to win", "4 to win"]
+    expect tab.texts(css(".facts > :nth-child(1)")) == ["0 answers", "0 answers", "1 answer"]
+    expect tab.texts(css(".facts > :nth-child(2)")) == ["2 backers", "1 backer", "1 backer"]
+    expect tab.texts(css(".questions .badge")) == ["You pledged 9", "You pledged 4"]
+
+    // In a tie, the question that has waited longer comes first.
+    backs(bo, 1, 26)
+    expect becomes_true(5s, () => titles(tab) == ["Kilns", "Bees", "Looms"])
+    tab.type("Order", "Newest")
+    expect titles(tab) == ["Looms", "Bees", "Kilns"]
+  })
+}
+
+test "each tab counts and lists its own questions" with scenarios, test_tabs {
+  play(() => {
+    (ann, admin) = (joined("ann"), signed_in("admin"))
+    fill_board(ann, joined("bo"))
+    wait(two_weeks)
+    for id in [1, 2] { closes(admin, id) }
+    replies(ann, asks(ann, "Tides"))
+    _ = asks(ann, "Yeast")
+
+    tab = ann.open_tab("/")
+    expect titles(tab) == ["Looms", "Tides", "Yeast"] and tab.is_visible("Open 3")
+    tab.click("Unanswered 2")
+    expect titles(tab) == ["Looms", "Yeast"]
+    tab.click("Due to close 1")
+    expect titles(tab) == ["Looms"]
+    tab.click("Closed 2")
+    expect titles(tab) == ["Kilns", "Bees"] and tab.texts(css(".prize")) == ["54 won", "0 won"]
+    expect tab.count(css(".questions .badge")) == 0
+  })
+}
+
+test "a search needs all of its words, in the title or the details" with scenarios, test_tabs {
+  play(() => {
+    ann = joined("ann")
+    tab = ann.open_tab("/")
+    expect tab.is_visible("There are no open questions. What are you stuck on?")
+    _ = ann.send(Server.questions.ask(Wording { title: "Crème brûlée", details: "It splits." }))
+    _ = asks(ann, "My glaze splits")
+
+    tab.type("Search", "SPLITS creme")
+    expect becomes_true(5s, () => titles(tab) == ["Crème brûlée"]) and tab.is_visible("Open 1")
+    tab.type("Search", "glaze creme")
+    expect becomes_true(5s, () => tab.is_visible("Nothing here matches."))
+  })
+}
+
+test "the second page starts where the first ends, and there's no third" with scenarios, test_tabs {
+  play(() => {
+    ann = joined("ann")
+    for number in 1..=22 { _ = asks(ann, "Q{number}") }
+    tab = ann.open_tab("/")
+    expect titles(tab).size == 20 and titles(tab).last() == "Q20"
+    tab.click("Next page")
+    expect titles(tab) == ["Q21", "Q22"]
+    expect ann.send(Server.board.list(Filter { page: Int.max_value() })).page == 2
+    expect ann.send(Server.board.list(Filter { page: -1 })).page == 1
+  })
+}
