@@ -33,6 +33,8 @@
 }
 
 .own-name { max-width: 10rem; overflow: hidden; text-overflow: ellipsis; white-space: nowrap }
+.topics-field { display: grid; gap: 0.375rem }
+.long-form { max-width: 46rem }
 .short-form { max-width: 28rem }
 
 /* A main column with an aside, which on a phone comes between the column's first and second parts. */
@@ -60,6 +62,8 @@ button.gold:hover { filter: brightness(1.07) }
 .tally small { color: var(--muted-foreground) }
 .tally b { font-variant-numeric: tabular-nums }
 
+.topic { text-decoration: none }
+.topic:hover { color: var(--primary-text) }
 .labels { display: flex; flex-wrap: wrap; gap: 0.35rem }
 .labels:not(:has(*)) { display: none }
 

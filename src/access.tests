@@ -20,6 +20,7 @@ test "each route keeps users apart" with scenarios {
     :shared("/_calls/pledges/add"),
     :shared("/_calls/awards/give"),
     :shared("/_calls/board/*"),
+    :shared("/_calls/topics/list"),
   ])
 }
 

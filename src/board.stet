@@ -11,11 +11,18 @@ import ./state { State }
 pub type Shelf = open | unanswered | due | closed
 pub type Order = reward | newest | oldest
 
-pub data Filter { shelf: Shelf = :open, order: Order = :reward, search: Text = "", page: Int = 1 }
+pub data Filter {
+  shelf: Shelf = :open,
+  order: Order = :reward,
+  search: Text = "",
+  topic: Text = "",
+  page: Int = 1,
+}
 
 pub data Card {
   key id: Int,
   title: Text,
+  topics: List<Text>,
   author: Member,
   asked_at: Moment,
   is_open: Bool,
@@ -33,6 +40,10 @@ const page_size = 20
 export query list(user: User, db: State, now: Now, filter: Filter) -> Board {
   words = text_search.fold(filter.search).words().list().map(word => Text(word))
   var found = access.listed_questions(db, user)
+  found.retain(
+    ((_, question)) => filter.topic.is_empty()
+      or question.wording.topics.any(topic => topic == filter.topic)
+  )
   found.retain(((_, question)) => has_words(question.wording, words))
   counts = Shelf.all.map(
     shelf => Int(found.count(((id, question)) => is_on(shelf, db, now, id, question)))
@@ -58,7 +69,7 @@ export query list(user: User, db: State, now: Now, filter: Filter) -> Board {
 
 fn has_words(wording: Wording, words: [Text]) -> Bool {
   if words.is_empty() { return true }
-  text = text_search.fold("{wording.title} {wording.details}")
+  text = text_search.fold("{wording.title} {wording.details} {wording.topics.join(" ")}")
   words.all(word => text.contains(word))
 }
 
@@ -82,6 +93,7 @@ fn card(db: State, user: User, id: Int, question: Question) -> Card {
   Card {
     id,
     title: question.wording.title,
+    topics: question.wording.topics.map(topic => Text(topic)),
     author: account.member(db, question.author_id),
     asked_at: question.asked_at,
     is_open: reward.is_open(),

@@ -10,7 +10,12 @@ pub type AnswerText = Text
   where not it.is_blank() and it.char_count() <= 10_000,
     "Write an answer of up to 10,000 characters."
 
-pub data Wording { title: Title, details: Details }
+pub type Topic = Text
+  where not it.is_blank() and it.char_count() <= 24, "Keep each topic to 24 characters."
+
+pub type Topics = List<Topic> where it.size <= 4, "Choose up to four topics."
+
+pub data Wording { title: Title, details: Details, topics: Topics = [] }
 
 pub data Question { author_id: Text, asked_at: Moment, wording: Wording }
 pub data Answer { author_id: Text, written_at: Moment, text: AnswerText }

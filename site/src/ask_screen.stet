@@ -4,14 +4,21 @@ import editing { Draft }
 import router
 import ../../src/posts { Wording }
 import ../../src/questions
-import ./layout { Field, Shell }
+import ./layout { Shell }
+import ./question_fields { QuestionFields }
 
 view AskScreen() at "/ask" in Shell {
   var draft = Draft<Wording>.blank()
 
   <title>"Ask a question"</title>
-  <h1>"Ask a question"</h1>
+  <hgroup>
+    <h1>"Ask a question"</h1>
+    <p>
+      "Asking is free. Once it's posted, you and anyone else who needs the answer can pledge points to it."
+    </p>
+  </hgroup>
   <form
+    class="card long-form"
     edits={edit @draft}
     key={1}
     on.submit={
@@ -20,8 +27,7 @@ view AskScreen() at "/ask" in Shell {
       router.push("/questions/{id}")
     }
   >
-    <Field label="Question" value={edit @draft.title} required/>
-    <div><label>"Details" <textarea value={edit @draft.details}></textarea></label></div>
+    <QuestionFields wording={edit @draft}/>
     <drafts.Autosave name="question"/>
     <footer><button class="primary">"Post question"</button></footer>
   </form>

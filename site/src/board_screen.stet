@@ -3,7 +3,9 @@ import icons { Icon }
 import extra/data_table/pagination { Pagination }
 import widgets/tabs
 import ../../src/board { Filter, Order, Shelf }
+import ../../src/topics { TopicCount }
 import ./layout { Shell }
+import ./post_parts { TopicLink }
 import ./question_row { QuestionRow }
 import ./welcome { HowItWorks }
 
@@ -25,10 +27,18 @@ view BoardScreen(
   edit show: Shelf = :open,
   edit order: Order = :reward,
   edit search: Text = "",
+  edit topic: Text = "",
   edit page: Int = 1,
 ) at "/" in Shell {
-  live found =
-    await Server.board.list(Filter { shelf: @show, order: @order, search: @search, page: @page })
+  live found = await Server.board.list(Filter {
+    shelf: @show,
+    order: @order,
+    search: @search,
+    topic: @topic,
+    page: @page,
+  })
+
+  live in_use = await Server.topics.list()
 
   <header>
     <hgroup>
@@ -53,6 +63,12 @@ view BoardScreen(
           <option value="oldest">"Oldest"</option>
         </select>
       </div>
+      if not @topic.is_empty() {
+        <p class="row">
+          <span>"Questions about " <b>{@topic}</b></span>
+          <button class="link" on.click={(@topic, @page) = ("", 1)}>"Show all topics"</button>
+        </p>
+      }
       <tabs.Tabs
         id="shelves"
         aria-label="Questions to show"
@@ -86,7 +102,19 @@ view BoardScreen(
       }
     </div>
     <aside class="stack">
+      if not @in_use.is_empty() { <CommonTopics counts={@in_use[..min(@in_use.size, 16)]}/> }
       <div class="card stack"><h2 class="eyebrow">"How it works"</h2><HowItWorks/></div>
     </aside>
+  </div>
+}
+
+view CommonTopics(counts: [TopicCount]) {
+  <div class="card stack">
+    <h2 class="eyebrow">"Topics"</h2>
+    <p class="labels">
+      for used in counts {
+        <TopicLink topic={used.topic}>" " <span class="muted">"{used.count}"</span></TopicLink>
+      }
+    </p>
   </div>
 }

@@ -13,4 +13,8 @@ pub view Byline(author: Member, verb: Str, at: Moment) {
   </p>
 }
 
+pub view TopicLink(topic: Str, children: view()) {
+  <a class="badge topic" href="/?topic={topic}">{topic} children()</a>
+}
+
 pub view Prose(text: Str) { <div class="prose"><p>{text}</p></div> }

@@ -1,6 +1,7 @@
 // A question on the board.
 import widgets/relative_time { RelativeTime }
 import ../../src/board { Card }
+import ./post_parts { TopicLink }
 
 pub view QuestionRow(card: Card) {
   <li>
@@ -16,6 +17,7 @@ pub view QuestionRow(card: Card) {
         <span>"{card.author.name} asked " <RelativeTime at={card.asked_at} is_past={true}/></span>
       </p>
       <p class="labels">
+        for topic in card.topics { <TopicLink topic={topic}/> }
         if card.my_pledge > 0 {
           <span class="badge primary">"You pledged {card.my_pledge}"</span>
         }

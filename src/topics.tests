@@ -1,0 +1,45 @@
+import test_tabs { BrowserTab, css }
+import server/scenarios
+import ./account { joined }
+import ./main { play }
+import ./questions
+
+fn ask_about(tab: BrowserTab, topics: [Str]) {
+  tab.type("Question", "Why won't it rise?")
+  for topic in topics {
+    tab.type("Topics", topic)
+    tab.press("enter")
+  }
+
+  tab.click("Post question")
+}
+
+test "a topic is the same however it's typed, and leads to its questions"
+    with scenarios, test_tabs {
+  play(() => {
+    ann = joined("ann")
+    _ = ann.send(Server.questions.ask(Wording { title: "Swarms", details: "", topics: ["bees"] }))
+    _ = ann.send(Server.questions.ask(Wording { title: "Cider", details: "", topics: ["yeast"] }))
+    tab = ann.open_tab("/ask")
+    ask_about(tab, ["Yeast", "YEAST", "Bread & buns"])
+    expect tab.texts(css(".topic")) == ["yeast", "bread & buns"]
+
+    tab.click("bread & buns")
+    expect tab.texts(css(".questions h2")) == ["Why won't it rise?"]
+    expect tab.texts(css("aside .topic")) == ["yeast 2", "bees 1", "bread & buns 1"]
+    tab.click("yeast 2")
+    expect tab.texts(css(".questions h2")) == ["Cider", "Why won't it rise?"]
+    tab.click("Show all topics")
+    expect tab.count(css(".questions h2")) == 3
+  })
+}
+
+test "too many topics, or too long a one, is explained" with scenarios, test_tabs {
+  play(() => {
+    (many, long) = (joined("ann").open_tab("/ask"), joined("bo").open_tab("/ask"))
+    ask_about(many, ["a", "b", "c", "d", "e"])
+    expect many.has_text(css("form"), "Choose up to four topics.")
+    ask_about(long, ["a topic that goes on and on"])
+    expect long.has_text(css("form"), "Keep each topic to 24 characters.")
+  })
+}
