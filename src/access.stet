@@ -16,7 +16,7 @@ pub fn listed_questions(db: State, _user: User) -> List<(Int, Question)> {
   db.questions.all().to_list()
 }
 
-pub type QuestionAction = read | answer | pledge
+pub type QuestionAction = read | answer | pledge | reword
 
 // Returns the question if `user` may do `action` to it. Otherwise the page shows why they may not.
 pub fn question(db: State, user: User, id: Int, action: QuestionAction) -> Question {
@@ -30,12 +30,19 @@ pub fn question_actions(db: State, user: User, id: Int) -> List<QuestionAction> 
 }
 
 // The first arm that fits gives the reason, and none means that they may.
-fn question_refusal(db: State, _user: User, id: Int, action: QuestionAction) -> Literal? {
+fn question_refusal(db: State, user: User, id: Int, action: QuestionAction) -> Literal? {
   reward = db.reward(id)
   match action {
-    :answer | :pledge if not reward.is_open() => closed
-    :read | :answer | :pledge => none
+    :answer | :pledge | :reword if not reward.is_open() => closed
+    :reword if db.questions.get(id)?.author_id != user.id => "That isn't your question."
+    :reword if involves_others(db, user, id) =>
+      "Others have backed or answered this question, so it can't be changed."
+    :read | :answer | :pledge | :reword => none
   }
+}
+
+fn involves_others(db: State, user: User, id: Int) -> Bool {
+  (db.reward(id).backers() + db.answerers(id)).any(member_id => member_id != user.id)
 }
 
 pub fn check_may_close(db: State, user: User, now: Moment, id: Int) {
@@ -57,7 +64,7 @@ pub fn answers(db: State, _user: User, question_id: Int) -> List<Answer> {
   db.answers.all().under(question_id).values()
 }
 
-pub type AnswerAction = read | award
+pub type AnswerAction = read | award | reword
 
 // Returns the answer if `user` may do `action` to it.
 pub fn answer(
@@ -68,23 +75,37 @@ pub fn answer(
   action: AnswerAction,
 ) -> Answer {
   saved = db.answers.get((question_id, number)) else fail calls.not_found("There's no such answer.")
-  if answer_refusal(user, db.reward(question_id), saved, action) is some(reason) {
+  if answer_refusal(user, db.reward(question_id), number, saved, action) is some(reason) {
     fail calls.forbidden(reason)
   }
 
   saved
 }
 
-pub fn answer_actions(user: User, reward: Reward, saved: Answer) -> List<AnswerAction> {
-  AnswerAction.all.filter(action => answer_refusal(user, reward, saved, action) is none)
+pub fn answer_actions(
+  user: User,
+  reward: Reward,
+  number: Int,
+  saved: Answer,
+) -> List<AnswerAction> {
+  AnswerAction.all.filter(action => answer_refusal(user, reward, number, saved, action) is none)
 }
 
-fn answer_refusal(user: User, reward: Reward, saved: Answer, action: AnswerAction) -> Literal? {
+fn answer_refusal(
+  user: User,
+  reward: Reward,
+  number: Int,
+  saved: Answer,
+  action: AnswerAction,
+) -> Literal? {
   is_author = saved.author_id == user.id
   match action {
-    :award if not reward.is_open() => closed
+    :award | :reword if not reward.is_open() => closed
     :award if is_author => "You can't award points to your own answer."
     :award if not reward.undecided.has(user.id) => "You have no undecided pledge on this question."
-    :read | :award => none
+    :reword if not is_author => "That isn't your answer."
+    :reword if reward.is_rewarded(number) =>
+      "This answer has been rewarded, so it can't be changed."
+    :read | :award | :reword => none
   }
 }

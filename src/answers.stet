@@ -1,4 +1,5 @@
-// Answering a question.
+// Writing an answer, and rewording it.
+import calls { Edit }
 import server/backend { Now, User }
 import ./access
 import ./posts { Answer, AnswerText }
@@ -8,4 +9,21 @@ export mutation add(user: User, edit db: State, now: Now, question_id: Int, text
   _ = access.question(db, user, question_id, :answer)
   number = db.answers.count_under(question_id) + 1
   db.answers.insert((question_id, number), Answer { author_id: user.id, written_at: now, text })
+}
+
+export mutation reword(
+  user: User,
+  edit db: State,
+  now: Now,
+  question_id: Int,
+  number: Int,
+  change: Edit<AnswerText>,
+) -> AnswerText {
+  saved = access.answer(db, user, question_id, number, :reword)
+  text = change.over(saved.text)
+  if text != saved.text {
+    db.answers.put((question_id, number), Answer { ..saved, text, edited_at: now })
+  }
+
+  text
 }

@@ -2,7 +2,7 @@ import test_tabs { css }
 import server/scenarios { becomes_true, wait }
 import ./account { joined }
 import ./main { play }
-import ./scenes { asks, outcome, replies, sees }
+import ./scenes { asks, awarding, backs, outcome, replies, rewards, sees }
 
 test "answers reach the asker's screen as they're written, earliest first"
     with scenarios, test_tabs {
@@ -38,5 +38,28 @@ test "an answer is posted once, even if its reply is lost" with scenarios, test_
 test "there's no answering a question that hasn't been asked" with scenarios {
   play(() => {
     expect outcome(joined("ann"), Server.answers.add(1, "First!")) == "There's no such question."
+  })
+}
+
+test "only its author rewords an answer, and only until it's rewarded" with scenarios, test_tabs {
+  play(() => {
+    (ann, bo) = (joined("ann"), joined("bo"))
+    id = asks(ann)
+    backs(ann, id, 5)
+    replies(bo, id)
+    stale = awarding(ann, id, 1)
+
+    tab = bo.open_tab("/questions/{id}")
+    tab.click("Edit answer 1")
+    tab.type("Answer", "Buy a new one.")
+    tab.click("Save")
+    expect tab.texts(css(".answer .prose")) == ["Buy a new one."]
+    expect outcome(ann, stale).contains("has changed since you saw it")
+
+    rewording = Server.answers.reword(id, 1, Edit.of("Buy a new one.", "Ha!"))
+    expect outcome(ann, rewording) == "That isn't your answer."
+    rewards(ann, id, 1)
+    expect outcome(bo, rewording) == "This answer has been rewarded, so it can't be changed."
+    expect becomes_true(5s, () => not tab.is_visible("Edit answer 1"))
   })
 }

@@ -89,7 +89,6 @@ fn headline_points(reward: Reward) -> Int {
 
 fn card(db: State, user: User, id: Int, question: Question) -> Card {
   reward = db.reward(id)
-  backers = Set.of(reward.undecided.keys() + reward.awards.map(award => award.backer_id))
   Card {
     id,
     title: question.wording.title,
@@ -98,7 +97,7 @@ fn card(db: State, user: User, id: Int, question: Question) -> Card {
     asked_at: question.asked_at,
     is_open: reward.is_open(),
     points: headline_points(reward),
-    backer_count: backers.size,
+    backer_count: Set.of(reward.backers()).size,
     answer_count: db.answers.count_under(id),
     my_pledge: if reward.is_open() { reward.pledge_of(user.id) } else { 0 },
   }

@@ -4,9 +4,8 @@ import ../share/terms { two_weeks }
 import ./account { joined, signed_in }
 import ./main { play }
 import ./people { invited }
-import ./pledges
 import ./scenes {
-  asks, awarding, backs, closes, outcome, purse_of, replies, rewards, sees, settling,
+  asks, awarding, backing, backs, closes, outcome, purse_of, replies, rewards, sees, settling,
 }
 import ./answers
 
@@ -83,7 +82,7 @@ test "a closed question refuses whatever an old screen sends" with scenarios {
     (late_award, late_closing) = (awarding(cast.bo, 1, 1), settling(admin, 1))
     closes(admin, 1)
 
-    for call in [late_award, Server.pledges.add(1, 5), Server.answers.add(1, "Wait!")] {
+    for call in [late_award, backing(cast.bo, 1, 5), Server.answers.add(1, "Wait!")] {
       expect outcome(cast.bo, call) == "This question has been closed."
     }
 

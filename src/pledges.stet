@@ -1,14 +1,27 @@
-// What a backer does.
-import calls
+// Backing a question with points.
+import calls { Seen }
 import server/backend { Now, User }
 import ../share/terms { in_points }
 import ./access
 import ./bank
+import ./posts { Wording }
 import ./reward { Amount }
 import ./state { State }
 
-export mutation add(user: User, edit db: State, now: Now, question_id: Int, points: Amount) {
-  _ = access.question(db, user, question_id, :pledge)
+export mutation add(
+  user: User,
+  edit db: State,
+  now: Now,
+  question_id: Int,
+  seen: Seen<Wording>,
+  points: Amount,
+) {
+  question = access.question(db, user, question_id, :pledge)
+  seen.check_unchanged(
+    question.wording,
+    message: "The question has changed since you saw it. Take another look.",
+  )
+
   purse = db.purse(user.id)
   if points > purse {
     fail calls.invalid("You have only {in_points(purse)} in your purse.", field: "points")

@@ -3,7 +3,7 @@ import test_tabs { BrowserTab, css }
 import server/scenarios { becomes_true, wait }
 import ./account { joined }
 import ./main { play }
-import ./scenes { asks, backs, outcome, purse_of, sees }
+import ./scenes { asks, backing, backs, outcome, purse_of, sees }
 
 pub fn pledge_by_form(tab: BrowserTab, points: Int) {
   tab.type(css("[name=points]"), "{points}")
@@ -49,10 +49,13 @@ test "a pledge that's a mistake is explained or called off, and costs nothing"
 test "the server refuses a pledge that the page would never send" with scenarios {
   play(() => {
     ann = joined("ann")
-    expect outcome(ann, Server.pledges.add(1, 5)) == "There's no such question."
-    id = asks(ann)
+    id = asks(ann, "Why?")
+    seen = `{"title":"Why?","details":"","topics":[]}`
+    expect outcome(ann, Server.pledges.add(id + 1, Seen.of(sees(ann, id).wording), 5))
+      == "There's no such question."
     statuses = ["0", "-5", "1.5", "99999999999999999999", "1"].map(points => {
-      ann.post("/_calls/pledges/add", "\{\"question_id\":{id},\"points\":{points}}").status()
+      ann.post("/_calls/pledges/add", "\{\"question_id\":{id},\"seen\":{seen},\"points\":{points}}")
+        .status()
     })
 
     expect statuses == [400, 400, 400, 400, 200]
@@ -64,8 +67,9 @@ test "the same points can't be pledged twice, even at the same moment" with scen
   play(() => {
     ann = joined("ann")
     ids = [asks(ann), asks(ann), asks(ann), asks(ann)]
+    attempts = ids.map(id => backing(ann, id, 50))
     simulate(only: [], () => {
-      replies = tasks.map_index(ids.size, i => ann.post_call(Server.pledges.add(ids[i], 50)))
+      replies = tasks.map_index(ids.size, i => ann.post_call(attempts[i]))
       expect replies.count(reply => reply.status() == 200) == 2
     })
 
@@ -87,8 +91,7 @@ test "a pledge is made once, whatever the network does" with scenarios, test_tab
 test "a pledge is made once, even if the server crashes or its disk fails" with scenarios {
   play(() => {
     ann = joined("ann")
-    (pledging, same_call) =
-      (Server.pledges.add(asks(ann), 30), ann.with_header("idempotency-key", "k"))
+    (pledging, same_call) = (backing(ann, asks(ann), 30), ann.with_header("idempotency-key", "k"))
     _ = simulate(() => same_call.post_call(pledging))
     same_call.send(pledging)
     expect purse_of(ann) == 70 and sees(ann, 1).reward.undecided == 30

@@ -17,7 +17,7 @@ pub type Topics = List<Topic> where it.size <= 4, "Choose up to four topics."
 
 pub data Wording { title: Title, details: Details, topics: Topics = [] }
 
-pub data Question { author_id: Text, asked_at: Moment, wording: Wording }
-pub data Answer { author_id: Text, written_at: Moment, text: AnswerText }
+pub data Question { author_id: Text, asked_at: Moment, wording: Wording, edited_at: Moment? = none }
+pub data Answer { author_id: Text, written_at: Moment, text: AnswerText, edited_at: Moment? = none }
 
 pub fn Question.closes_from(self) -> Moment { @asked_at + two_weeks }

@@ -1,17 +1,35 @@
-// Asking a question.
-import server/backend { Tx }
+// Asking a question, and rewording it.
+import calls { Edit }
+import server/backend { Now, User }
+import ./access
 import ./posts { Question, Wording }
 import ./state { State }
 import ./topics
 
 // Returns the new question's id.
-export mutation ask(edit db: State, edit tx: Tx, wording: Wording) -> Int {
+export mutation ask(user: User, edit db: State, now: Now, wording: Wording) -> Int {
   id = db.questions.size() + 1
   db.questions.insert(id, Question {
-    author_id: tx.user_id,
-    asked_at: tx.now,
+    author_id: user.id,
+    asked_at: now,
     wording: topics.tidied(wording),
   })
 
   id
+}
+
+export mutation reword(
+  user: User,
+  edit db: State,
+  now: Now,
+  id: Int,
+  change: Edit<Wording>,
+) -> Wording {
+  saved = access.question(db, user, id, :reword)
+  wording = topics.tidied(change.over(saved.wording))
+  if wording != saved.wording {
+    db.questions.put(id, Question { ..saved, wording, edited_at: now })
+  }
+
+  wording
 }

@@ -2,6 +2,7 @@ import test_tabs { css, open_tab }
 import server/scenarios { anonymous }
 import ./account { join_by_form, joined }
 import ./main { play }
+import ./scenes { asks, backing, backs, outcome, replies, sees }
 import ./thread
 
 test "a newcomer asks a question, but not a blank one" with scenarios, test_tabs {
@@ -43,5 +44,40 @@ test "a sign-out clears every tab, and a visitor can't read or ask" with scenari
 test "a link to a question that was never asked says so" with scenarios, test_tabs {
   play(() => {
     expect joined("ann").open_tab("/questions/7").is_visible("There's no such question.")
+  })
+}
+
+test "an asker rewords their question, which stops a pledge to the old one"
+    with scenarios, test_tabs {
+  play(() => {
+    (ann, bo) = (joined("ann"), joined("bo"))
+    id = asks(ann)
+    backs(ann, id, 5)
+    stale = backing(bo, id, 50)
+
+    tab = ann.open_tab("/questions/{id}")
+    tab.click("Edit question")
+    tab.type("Question", "Which kiln should I buy?")
+    tab.click("Save")
+    expect tab.texts(css("h1")) == ["Which kiln should I buy?"]
+    expect tab.has_text(css(".byline"), "edited")
+    expect outcome(bo, stale) == "The question has changed since you saw it. Take another look."
+  })
+}
+
+test "nobody else can reword a question, and nor can its asker once others rely on it"
+    with scenarios {
+  play(() => {
+    (ann, bo) = (joined("ann"), joined("bo"))
+    (backed, answered) = (asks(ann), asks(ann))
+    change = Edit.of(sees(ann, backed).wording, Wording { title: "How?", details: "" })
+    expect outcome(bo, Server.questions.reword(backed, change)) == "That isn't your question."
+
+    backs(bo, backed, 1)
+    replies(bo, answered)
+    for id in [backed, answered] {
+      expect not sees(ann, id).may.has(:reword)
+      expect outcome(ann, Server.questions.reword(id, change)).starts_with("Others have backed")
+    }
   })
 }

@@ -22,6 +22,15 @@ pub fn Reward.is_open(self) -> Bool { @closing is none }
 pub fn Reward.pledge_of(self, backer_id: Str) -> Int { @undecided.get(backer_id) else 0 }
 pub fn Reward.awarded_total(self) -> Int { @awards.sum(award => award.points) }
 
+pub fn Reward.is_rewarded(self, answer: Int) -> Bool {
+  @awards.any(award => award.answer == answer)
+}
+
+// Who made each pledge, whether it's undecided or awarded.
+pub fn Reward.backers(self) -> List<Text> {
+  @undecided.keys() + @awards.map(award => award.backer_id)
+}
+
 pub fn Reward.awarded_to(self, answer: Int) -> Int {
   @awards.sum(award => if award.answer == answer { award.points } else { 0 })
 }

@@ -24,6 +24,11 @@ pub fn answers_keep_their_author(before: State, after: State, tx: Tx) -> Bool {
   })
 }
 
+pub fn only_authors_reword(before: State, after: State, tx: Tx) -> Bool {
+  after.questions.all_old_rows(before.questions, question => question.author_id == tx.user_id)
+    and after.answers.all_old_rows(before.answers, answer => answer.author_id == tx.user_id)
+}
+
 pub fn only_own_purse_shrinks(before: State, after: State, tx: Tx) -> Bool {
   after.purses.all_changes(before.purses, (id, old_purse, new_purse) => {
     new_purse is some(points) and (id == tx.user_id or points >= (old_purse else 0))

@@ -94,6 +94,17 @@ test "an answer can't be forged, taken over or removed" {
   expect verdict("bo", db => db.answers.remove((1, 1))) == rule
 }
 
+test "only its author can reword a post, and not even an admin" {
+  rule = "only its author can reword a post"
+  other_words = Wording { title: "How?", details: "" }
+  question = Question { ..question_by("ann"), wording: other_words }
+  answer = Answer { ..answer_by("bo"), text: "No." }
+  expect verdict("ann", db => db.questions.put(1, question)) == "allowed"
+  expect verdict("bo", db => db.answers.put((1, 1), answer)) == "allowed"
+  expect verdict("cy", :admin, db => db.questions.put(1, question)) == rule
+  expect verdict("cy", :admin, db => db.answers.put((1, 1), answer)) == rule
+}
+
 test "nobody spends someone else's points" {
   rule = "nobody spends someone else's points"
   expect verdict("bo", :admin, db => {

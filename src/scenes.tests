@@ -18,9 +18,11 @@ pub fn replies(member: TestClient, id: Int, text: AnswerText = "Check the relay.
   member.send(Server.answers.add(id, text))
 }
 
-pub fn backs(member: TestClient, id: Int, points: Int) {
-  member.send(Server.pledges.add(id, points))
+pub fn backing(member: TestClient, id: Int, points: Int) -> ExportCall<()> {
+  Server.pledges.add(id, Seen.of(sees(member, id).wording), points)
 }
+
+pub fn backs(member: TestClient, id: Int, points: Int) { member.send(backing(member, id, points)) }
 
 // The call that an answer's Award button would send, if the member's screen were drawn now.
 pub fn awarding(member: TestClient, id: Int, answer: Int) -> ExportCall<()> {

@@ -77,6 +77,12 @@ pub State is saved_state.Stored {
     )
     proved require kept_answers
 
+    kept_words = tx.keeps_rule(
+      "only its author can reword a post",
+      rules.only_authors_reword(before, after, tx),
+    )
+    proved require kept_words
+
     kept_purses = tx.keeps_rule(
       "nobody spends someone else's points",
       rules.only_own_purse_shrinks(before, after, tx),

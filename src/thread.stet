@@ -2,7 +2,7 @@
 import server/backend { Now, User }
 import ./access { AnswerAction, QuestionAction }
 import ./account { Member }
-import ./posts { Wording }
+import ./posts { AnswerText, Wording }
 import ./shown_reward { ShownReward }
 import ./state { State }
 
@@ -10,6 +10,7 @@ pub data Thread {
   id: Int,
   author: Member,
   asked_at: Moment,
+  edited_at: Moment?,
   wording: Wording,
   answers: List<ShownAnswer>,
   reward: ShownReward,
@@ -23,7 +24,8 @@ pub data ShownAnswer {
   key number: Int,
   author: Member,
   written_at: Moment,
-  text: Text,
+  edited_at: Moment?,
+  text: AnswerText,
   won: Int,
   may: List<AnswerAction>,
 }
@@ -34,6 +36,7 @@ export query get(user: User, db: State, now: Now, id: Int) -> Thread {
     id,
     author: account.member(db, question.author_id),
     asked_at: question.asked_at,
+    edited_at: question.edited_at,
     wording: question.wording,
     answers: shown_answers(db, user, id),
     reward: shown_reward.of(db, user, id),
@@ -53,9 +56,10 @@ fn shown_answers(db: State, user: User, id: Int) -> List<ShownAnswer> {
       number,
       author: account.member(db, answer.author_id),
       written_at: answer.written_at,
+      edited_at: answer.edited_at,
       text: answer.text,
       won: reward.won_by(number),
-      may: access.answer_actions(user, reward, answer),
+      may: access.answer_actions(user, reward, number, answer),
     })
   }
 

@@ -10,17 +10,43 @@ import ../../src/answers
 import ../../src/awards { Choice }
 import ../../src/posts { AnswerText }
 import ../../src/thread { ShownAnswer, Thread }
+import ./editors { AnswerEditor }
 import ./post_parts { Byline, Prose }
 
 pub view AnswerCard(question: Thread, answer: ShownAnswer) {
+  var is_editing = false
+
   <article id="answer-{answer.number}" class="card stack answer" class.rewarded={answer.won > 0}>
     <header class="row">
-      <Byline author={answer.author} verb="answered" at={answer.written_at}/>
+      <Byline
+        author={answer.author}
+        verb="answered"
+        at={answer.written_at}
+        edited_at={answer.edited_at}
+      />
+      if answer.may.has(:reword) and not @is_editing {
+        <button
+          class="ghost small"
+          aria-label="Edit answer {answer.number}"
+          on.click={@is_editing = true}
+        >
+          "Edit"
+        </button>
+      }
       if answer.won > 0 {
         <span class="points end"><Icon name={icons.award}/>"Won {in_points(answer.won)}"</span>
       }
     </header>
-    <Prose text={answer.text}/>
+    if @is_editing {
+      <AnswerEditor
+        question_id={question.id}
+        number={answer.number}
+        text={answer.text}
+        on.close={@is_editing = false}
+      />
+    } else {
+      <Prose text={answer.text}/>
+    }
     <footer class="row">
       if answer.may.has(:award) { <AwardButton question={question} answer={answer}/> }
       if answer.won > 0 {

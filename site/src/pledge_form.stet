@@ -1,4 +1,5 @@
 // Adding points to a reward.
+import calls
 import widgets/dialog
 import ../../share/terms { in_points }
 import ../../src/pledges
@@ -7,6 +8,7 @@ import ../../src/thread { Thread }
 
 pub view PledgeForm(question: Thread) {
   live my_pledge = question.reward.my_pledge
+  live decision = calls.deciding_on(question.wording)
 
   // Returns false if they think better of it.
   fn pledge(points: Amount) -> Bool {
@@ -15,7 +17,10 @@ pub view PledgeForm(question: Thread) {
       detail: "You can't take a pledge back. It's returned only if the question closes with nothing awarded.",
       accept: "Pledge {in_points(points)}",
     )
-    if is_sure { await Server.pledges.add(question.id, points) }
+    if is_sure {
+      await Server.pledges.add(question.id, @decision.seen, points)
+    }
+
     is_sure
   }
 

@@ -6,10 +6,13 @@ import ../../src/account { Member }
 pub view Name(member: Member) { <span class="name">{member.name}</span> }
 
 // As in "Ann asked 3 days ago".
-pub view Byline(author: Member, verb: Str, at: Moment) {
+pub view Byline(author: Member, verb: Str, at: Moment, edited_at: Moment?) {
   <p class="byline">
     <Avatar name={author.name}/>
-    <span><Name member={author}/> " {verb} " <RelativeTime at={at} is_past={true}/></span>
+    <span>
+      <Name member={author}/> " {verb} " <RelativeTime at={at} is_past={true}/>
+      if edited_at is some(edited) { ", edited " <RelativeTime at={edited} is_past={true}/> }
+    </span>
   </p>
 }
 

@@ -2,7 +2,7 @@
 import ../../src/thread { Thread }
 import ./answer_card { AnswerCard, AnswerForm }
 import ./layout { Shell }
-import ./post_parts { Byline, Prose, TopicLink }
+import ./question_post { QuestionPost }
 import ./reward_panel { RewardPanel }
 
 view QuestionScreen(id: Int) at "/questions/{id}" in Shell {
@@ -14,17 +14,6 @@ view QuestionScreen(id: Int) at "/questions/{id}" in Shell {
     <RewardPanel question={@question}/>
     <Answers question={@question}/>
   </div>
-}
-
-view QuestionPost(question: Thread) {
-  <article class="stack question">
-    <h1>{question.wording.title}</h1>
-    <Byline author={question.author} verb="asked" at={question.asked_at}/>
-    <Prose text={question.wording.details}/>
-    <p class="labels">
-      for topic in question.wording.topics { <TopicLink topic={topic}/> }
-    </p>
-  </article>
 }
 
 view Answers(question: Thread) {

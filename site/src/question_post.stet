@@ -1,0 +1,34 @@
+// The question itself, at the top of its screen.
+import ../../src/thread { Thread }
+import ./editors { QuestionEditor }
+import ./post_parts { Byline, Prose, TopicLink }
+
+pub view QuestionPost(question: Thread) {
+  live wording = question.wording
+  var is_editing = false
+
+  <article class="stack question">
+    <h1>{@wording.title}</h1>
+    <div class="row">
+      <Byline
+        author={question.author}
+        verb="asked"
+        at={question.asked_at}
+        edited_at={question.edited_at}
+      />
+      if question.may.has(:reword) and not @is_editing {
+        <button class="ghost small" aria-label="Edit question" on.click={@is_editing = true}>
+          "Edit"
+        </button>
+      }
+    </div>
+    if @is_editing {
+      <QuestionEditor id={question.id} wording={@wording} on.close={@is_editing = false}/>
+    } else {
+      <Prose text={@wording.details}/>
+      <p class="labels">
+        for topic in @wording.topics { <TopicLink topic={topic}/> }
+      </p>
+    }
+  </article>
+}
