@@ -2,6 +2,7 @@
 // test the user themselves. The screens ask them too, and so offer only what would be allowed.
 import calls
 import server/backend { User }
+import ./ledger { Entry }
 import ./posts { Answer, Question }
 import ./reward { Reward }
 import ./roles
@@ -108,4 +109,11 @@ fn answer_refusal(
       "This answer has been rewarded, so it can't be changed."
     :read | :award | :reword => none
   }
+}
+
+// ## Statements
+
+// From the oldest to the newest.
+pub fn own_entries(db: State, user: User) -> List<Entry> {
+  db.ledger.all_with_key(it => it.member, user.id).values()
 }

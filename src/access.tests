@@ -1,11 +1,12 @@
 import server/access_test { Customer }
-import server/scenarios { anonymous, move_clock }
+import server/scenarios { TestClient, anonymous, move_clock }
 import server/two_worlds
 import ../share/terms { two_weeks }
 import ./account { joined, signed_in }
 import ./main { play }
 import ./people { invited }
-import ./scenes { asks, closes }
+import ./scenes { asks, closes, replies }
+import ./answers
 
 // This fails if a user can see or change what's another's, or use what's only for staff. It finds
 // each export by itself, so keep it when you replace the example. If the app is meant to share
@@ -53,11 +54,7 @@ fn set_up_users(name: Str) -> Customer {
   expect signed_out.post("/_calls/sign_out", "").status() == 204
   ((clerk, _), (leaver, leaver_id)) =
     (invited("clerk-{name}", :moderator), invited("left-{name}", :moderator))
-  old_question = asks(user)
-  _ = asks(user)
-  move_clock(two_weeks)
-  closes(clerk, old_question)
-
+  use_the_board(user, clerk)
   Customer {
     people: [user],
     staff: [copy admin, copy clerk],  // They may see every user's data.
@@ -65,4 +62,13 @@ fn set_up_users(name: Str) -> Customer {
     refused: [(signed_out, "/_calls/account/me"), (clerk, only_for_admins)],
     leavers: [(leaver, admin.new_call(Server.people.set_disabled(leaver_id, true)))],
   }
+}
+
+// Makes the calls that the test can't work out by itself.
+fn use_the_board(user: TestClient, moderator: TestClient) {
+  (old_question, id) = (asks(user), asks(user))
+  replies(user, id, "Yes.")
+  _ = user.send(Server.answers.reword(id, 1, calls.Edit.of("Yes.", "No.")))
+  move_clock(two_weeks)
+  closes(moderator, old_question)
 }

@@ -6,6 +6,12 @@ import ./posts { Question, Wording }
 import ./state { State }
 import ./topics
 
+pub data QuestionLink { id: Int, title: Text }
+
+pub fn link(db: State, user: User, id: Int) -> QuestionLink {
+  QuestionLink { id, title: access.question(db, user, id, :read).wording.title }
+}
+
 // Returns the new question's id.
 export mutation ask(user: User, edit db: State, now: Now, wording: Wording) -> Int {
   id = db.questions.size() + 1

@@ -9,6 +9,7 @@ import ./board
 import ./closing
 import ./people
 import ./pledges
+import ./purse
 import ./questions
 import ./reset
 import ./state { database }
@@ -31,6 +32,7 @@ pub fn add(edit router: backend.Router) {
   closing.add_routes(edit router)
   people.add_routes(edit router)
   pledges.add_routes(edit router)
+  purse.add_routes(edit router)
   questions.add_routes(edit router)
   reset.add_routes(edit router)
   thread.add_routes(edit router)

@@ -7,6 +7,7 @@ import ./account_screen
 import ./ask_screen
 import ./board_screen
 import ./people_screen
+import ./purse_screen
 import ./question_screen
 import ./reset_screens
 import ./welcome { Welcome }

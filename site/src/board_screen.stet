@@ -3,9 +3,11 @@ import icons { Icon }
 import extra/data_table/pagination { Pagination }
 import widgets/tabs
 import ../../src/board { Filter, Order, Shelf }
+import ../../src/purse
 import ../../src/topics { TopicCount }
 import ./layout { Shell }
 import ./post_parts { TopicLink }
+import ./purse_screen { OpenPledges }
 import ./question_row { QuestionRow }
 import ./welcome { HowItWorks }
 
@@ -39,6 +41,7 @@ view BoardScreen(
   })
 
   live in_use = await Server.topics.list()
+  live pledges = await Server.purse.open_pledges()
 
   <header>
     <hgroup>
@@ -102,6 +105,11 @@ view BoardScreen(
       }
     </div>
     <aside class="stack">
+      if not @pledges.is_empty() {
+        <div class="card">
+          <h2 class="eyebrow">"Yours to award"</h2><OpenPledges pledges={@pledges}/>
+        </div>
+      }
       if not @in_use.is_empty() { <CommonTopics counts={@in_use[..min(@in_use.size, 16)]}/> }
       <div class="card stack"><h2 class="eyebrow">"How it works"</h2><HowItWorks/></div>
     </aside>

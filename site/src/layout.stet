@@ -38,9 +38,12 @@ pub view Shell(children: view()) in Layout {
       </a>
       <nav>
         <a href="/" aria-current={current("")}><Icon name={icons.messages_square}/>"Questions"</a>
+        <a href="/purse" aria-current={current("purse")}>
+          <Icon name={icons.wallet}/>"Your points"
+        </a>
       </nav>
       <div class="row">
-        <span class="points purse"><Icon name={icons.coins}/>{in_points(@me.purse)}</span>
+        <a class="points purse" href="/purse"><Icon name={icons.coins}/>{in_points(@me.purse)}</a>
         <AccountMenu me={@me}/>
       </div>
     </header>
@@ -73,3 +76,8 @@ view AccountMenu(me: Me) {
 // An input and its label. If what's typed is refused, Stet puts the reason after the label, inside
 // the div.
 pub view Field(label: Str, ...input) {<div><label>{label} <input .../></label></div>}
+
+// One figure in a `<dl class="stats">`.
+pub view Stat(label: Str, value: Int) {
+  <div><dt>{label}</dt><dd>{value.with_commas()}</dd></div>
+}
