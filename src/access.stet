@@ -3,7 +3,7 @@
 import calls
 import server/backend { User }
 import ./ledger { Entry }
-import ./posts { Answer, Question }
+import ./posts { Answer, Comment, Question }
 import ./reward { Reward }
 import ./roles
 import ./state { State }
@@ -17,7 +17,7 @@ pub fn listed_questions(db: State, _user: User) -> List<(Int, Question)> {
   db.questions.all().to_list()
 }
 
-pub type QuestionAction = read | answer | pledge | reword
+pub type QuestionAction = read | comment | answer | pledge | reword
 
 // Returns the question if `user` may do `action` to it. Otherwise the page shows why they may not.
 pub fn question(db: State, user: User, id: Int, action: QuestionAction) -> Question {
@@ -38,7 +38,7 @@ fn question_refusal(db: State, user: User, id: Int, action: QuestionAction) -> L
     :reword if db.questions.get(id)?.author_id != user.id => "That isn't your question."
     :reword if involves_others(db, user, id) =>
       "Others have backed or answered this question, so it can't be changed."
-    :read | :answer | :pledge | :reword => none
+    :read | :comment | :answer | :pledge | :reword => none
   }
 }
 
@@ -65,7 +65,7 @@ pub fn answers(db: State, _user: User, question_id: Int) -> List<Answer> {
   db.answers.all().under(question_id).values()
 }
 
-pub type AnswerAction = read | award | reword
+pub type AnswerAction = read | comment | award | reword
 
 // Returns the answer if `user` may do `action` to it.
 pub fn answer(
@@ -107,8 +107,25 @@ fn answer_refusal(
     :reword if not is_author => "That isn't your answer."
     :reword if reward.is_rewarded(number) =>
       "This answer has been rewarded, so it can't be changed."
-    :read | :award | :reword => none
+    :read | :comment | :award | :reword => none
   }
+}
+
+// ## Comments
+
+// Every member may read them.
+pub fn comments(db: State, _user: User, question_id: Int) -> List<((Int, Text), Comment)> {
+  db.comments.all().under(question_id).to_list()
+}
+
+pub fn may_delete_comment(user: User, saved: Comment) -> Bool {
+  saved.author_id == user.id or roles.can_moderate(user.role)
+}
+
+pub fn check_may_delete_comment(db: State, user: User, question_id: Int, id: Str) {
+  saved = db.comments.get((question_id, id))
+    else fail calls.not_found("That comment has already been deleted.")
+  if not may_delete_comment(user, saved) { fail calls.forbidden("That isn't your comment.") }
 }
 
 // ## Statements

@@ -5,7 +5,7 @@ import ../share/terms { two_weeks }
 import ./account { joined, signed_in }
 import ./main { play }
 import ./people { invited }
-import ./scenes { asks, closes, replies }
+import ./scenes { asks, backs, closes, replies }
 import ./answers
 
 // This fails if a user can see or change what's another's, or use what's only for staff. It finds
@@ -22,6 +22,8 @@ test "each route keeps users apart" with scenarios {
     :shared("/_calls/awards/give"),
     :shared("/_calls/board/*"),
     :shared("/_calls/topics/list"),
+    :shared("/_calls/comments/list"),
+    :shared("/_calls/comments/add"),
   ])
 }
 
@@ -54,7 +56,7 @@ fn set_up_users(name: Str) -> Customer {
   expect signed_out.post("/_calls/sign_out", "").status() == 204
   ((clerk, _), (leaver, leaver_id)) =
     (invited("clerk-{name}", :moderator), invited("left-{name}", :moderator))
-  use_the_board(user, clerk)
+  use_the_board(name, user, clerk)
   Customer {
     people: [user],
     staff: [copy admin, copy clerk],  // They may see every user's data.
@@ -65,8 +67,9 @@ fn set_up_users(name: Str) -> Customer {
 }
 
 // Makes the calls that the test can't work out by itself.
-fn use_the_board(user: TestClient, moderator: TestClient) {
-  (old_question, id) = (asks(user), asks(user))
+fn use_the_board(name: Str, user: TestClient, moderator: TestClient) {
+  (old_question, id) = (asks(user), asks(user, name))
+  backs(user, id, 5)
   replies(user, id, "Yes.")
   _ = user.send(Server.answers.reword(id, 1, calls.Edit.of("Yes.", "No.")))
   move_clock(two_weeks)

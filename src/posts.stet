@@ -10,6 +10,9 @@ pub type AnswerText = Text
   where not it.is_blank() and it.char_count() <= 10_000,
     "Write an answer of up to 10,000 characters."
 
+pub type CommentText = Text
+  where not it.is_blank() and it.char_count() <= 600, "Write a comment of up to 600 characters."
+
 pub type Topic = Text
   where not it.is_blank() and it.char_count() <= 24, "Keep each topic to 24 characters."
 
@@ -19,5 +22,8 @@ pub data Wording { title: Title, details: Details, topics: Topics = [] }
 
 pub data Question { author_id: Text, asked_at: Moment, wording: Wording, edited_at: Moment? = none }
 pub data Answer { author_id: Text, written_at: Moment, text: AnswerText, edited_at: Moment? = none }
+
+// `answer` is none for a comment on the question itself.
+pub data Comment { answer: Int?, author_id: Text, written_at: Moment, text: CommentText }
 
 pub fn Question.closes_from(self) -> Moment { @asked_at + two_weeks }

@@ -7,6 +7,7 @@ import ./answers
 import ./awards
 import ./board
 import ./closing
+import ./comments
 import ./people
 import ./pledges
 import ./purse
@@ -30,6 +31,7 @@ pub fn add(edit router: backend.Router) {
   awards.add_routes(edit router)
   board.add_routes(edit router)
   closing.add_routes(edit router)
+  comments.add_routes(edit router)
   people.add_routes(edit router)
   pledges.add_routes(edit router)
   purse.add_routes(edit router)

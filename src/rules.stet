@@ -29,6 +29,17 @@ pub fn only_authors_reword(before: State, after: State, tx: Tx) -> Bool {
     and after.answers.all_old_rows(before.answers, answer => answer.author_id == tx.user_id)
 }
 
+pub fn comments_are_their_authors(before: State, after: State, tx: Tx) -> Bool {
+  after.comments.all_changes(
+    before.comments,
+    (_, old_comment, new_comment) => match (old_comment, new_comment) {
+      (none, some(added)) => added.author_id == tx.user_id
+      (some(removed), none) => removed.author_id == tx.user_id or roles.can_moderate(tx.role)
+      else => false
+    },
+  )
+}
+
 pub fn only_own_purse_shrinks(before: State, after: State, tx: Tx) -> Bool {
   after.purses.all_changes(before.purses, (id, old_purse, new_purse) => {
     new_purse is some(points) and (id == tx.user_id or points >= (old_purse else 0))

@@ -2,7 +2,7 @@
 // rule were weakened or removed.
 import ./bank
 import ./ledger { Entry }
-import ./posts { Answer, Question, Wording }
+import ./posts { Answer, Comment, Question, Wording }
 import ./reward { Award, Reward }
 import ./roles { Role }
 
@@ -14,13 +14,18 @@ fn question_by(author_id: Str, asked_at: Moment = start) -> Question {
 
 fn answer_by(author_id: Str) -> Answer { Answer { author_id, written_at: start, text: "Because." } }
 
-// Ann has asked question 1, and Bo has answered it. Each of them has pledged 10, and Cy has
-// awarded 10.
+fn comment_by(author_id: Str) -> Comment {
+  Comment { answer: none, author_id, written_at: start, text: "Hm." }
+}
+
+// Ann has asked question 1, and Bo has answered it and commented. Each of them has pledged 10, and
+// Cy has awarded 10.
 fn sample() -> State {
   var db = State {}
   for id in ["ann", "bo", "cy"] { bank.open_purse(edit db, id, start) }
   db.questions.insert(1, question_by("ann"))
   db.answers.insert((1, 1), answer_by("bo"))
+  db.comments.insert((1, "a"), comment_by("bo"))
   for id in ["ann", "bo", "cy"] { set_pledge(edit db, id, 10, paid_by: id) }
   force_award(edit db, "cy")
   db
@@ -103,6 +108,14 @@ test "only its author can reword a post, and not even an admin" {
   expect verdict("bo", db => db.answers.put((1, 1), answer)) == "allowed"
   expect verdict("cy", :admin, db => db.questions.put(1, question)) == rule
   expect verdict("cy", :admin, db => db.answers.put((1, 1), answer)) == rule
+}
+
+test "a comment can't be forged, or deleted by another member" {
+  rule = "a comment is its author's, though a moderator can delete it"
+  expect verdict("cy", :moderator, db => db.comments.remove((1, "a"))) == "allowed"
+  expect verdict("cy", db => db.comments.remove((1, "a"))) == rule
+  expect verdict("cy", db => db.comments.put((1, "a"), comment_by("cy"))) == rule
+  expect verdict("cy", db => db.comments.put((1, "b"), comment_by("bo"))) == rule
 }
 
 test "nobody spends someone else's points" {

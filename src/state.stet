@@ -4,7 +4,7 @@ import server/members
 import server/saved_state
 import server/store
 import ./ledger { Entry, EntryIndexes }
-import ./posts { Answer, Question }
+import ./posts { Answer, Comment, Question }
 import ./reward { Reward }
 import ./roles { Role }
 import ./rules
@@ -20,6 +20,7 @@ pub type State {
 
   // By the question's id and the answer's number, which counts from 1 for each question.
   pub answers: store.Table<(Int, Int), Answer> = store.Table(),
+  pub comments: store.Table<(Int, Text), Comment> = store.Table(),  // by question and id
 
   pub purses: store.Table<Text, Size> = store.Table(),    // by user id. A Size can't be negative.
   pub rewards: store.Table<Int, Reward> = store.Table(),  // by question, once it has a pledge
@@ -58,7 +59,8 @@ pub State is saved_state.Stored {
   // rule is broken. Each `proved require` also has `stet prove` show that no change can break it.
   fn rules(before: State, after: State, edit tx: saved_state.Tx) {
     // A new table won't compile until it's listed here, as a reminder to give it a rule.
-    State { names: _, questions: _, answers: _, purses: _, rewards: _, ledger: _ } = after
+    State { names: _, questions: _, answers: _, comments: _, purses: _, rewards: _, ledger: _ } =
+      after
 
     tx.guard_rule(
       "only a moderator can set someone else's name",
@@ -82,6 +84,12 @@ pub State is saved_state.Stored {
       rules.only_authors_reword(before, after, tx),
     )
     proved require kept_words
+
+    kept_comments = tx.keeps_rule(
+      "a comment is its author's, though a moderator can delete it",
+      rules.comments_are_their_authors(before, after, tx),
+    )
+    proved require kept_comments
 
     kept_purses = tx.keeps_rule(
       "nobody spends someone else's points",

@@ -8,12 +8,14 @@ import widgets/dialog
 import ../../share/terms { in_points }
 import ../../src/answers
 import ../../src/awards { Choice }
+import ../../src/comments { ShownComment }
 import ../../src/posts { AnswerText }
 import ../../src/thread { ShownAnswer, Thread }
+import ./comment_list { Comments }
 import ./editors { AnswerEditor }
 import ./post_parts { Byline, Prose }
 
-pub view AnswerCard(question: Thread, answer: ShownAnswer) {
+pub view AnswerCard(question: Thread, answer: ShownAnswer, remarks: [ShownComment]) {
   var is_editing = false
 
   <article id="answer-{answer.number}" class="card stack answer" class.rewarded={answer.won > 0}>
@@ -53,6 +55,12 @@ pub view AnswerCard(question: Thread, answer: ShownAnswer) {
         <small class="muted winnings">{winnings(question, answer)}</small>
       }
     </footer>
+    <Comments
+      question_id={question.id}
+      answer={answer.number}
+      all={remarks}
+      may_add={question.may.has(:comment) and answer.may.has(:comment)}
+    />
   </article>
 }
 

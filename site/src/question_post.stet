@@ -1,9 +1,11 @@
 // The question itself, at the top of its screen.
+import ../../src/comments { ShownComment }
 import ../../src/thread { Thread }
+import ./comment_list { Comments }
 import ./editors { QuestionEditor }
 import ./post_parts { Byline, Prose, TopicLink }
 
-pub view QuestionPost(question: Thread) {
+pub view QuestionPost(question: Thread, remarks: [ShownComment]) {
   live wording = question.wording
   var is_editing = false
 
@@ -30,5 +32,11 @@ pub view QuestionPost(question: Thread) {
         for topic in @wording.topics { <TopicLink topic={topic}/> }
       </p>
     }
+    <Comments
+      question_id={question.id}
+      answer={none}
+      all={remarks}
+      may_add={question.may.has(:comment)}
+    />
   </article>
 }
