@@ -2,9 +2,9 @@
 // test the user themselves. The screens ask them too, and so offer only what would be allowed.
 import calls
 import server/backend { User }
+import server/private_rows
 import ./ledger { Entry }
-import ./posts { Answer, Comment, Question }
-import ./reward { Reward }
+import ./posts { Answer, Comment, Hidden, Question }
 import ./roles
 import ./state { State }
 
@@ -12,12 +12,19 @@ const closed: Literal = "This question has been closed."
 
 // ## Questions
 
-// The questions on this user's board, with their ids, from the oldest to the newest.
-pub fn listed_questions(db: State, _user: User) -> List<(Int, Question)> {
-  db.questions.all().to_list()
+// The questions on this user's board, with their ids, from the oldest to the newest. A hidden one
+// stays there for its author, and for the moderators, who still have to close it.
+pub fn listed_questions(db: State, user: User) -> List<(Int, Question)> {
+  var listed = db.questions.all().to_list()
+  listed.retain(((id, _)) => {
+    hidden = db.hidden_questions.get(id) else return true
+    hidden_words(user, hidden) is not none
+  })
+
+  listed
 }
 
-pub type QuestionAction = read | comment | answer | pledge | reword
+pub type QuestionAction = read | comment | answer | pledge | reword | hide
 
 // Returns the question if `user` may do `action` to it. Otherwise the page shows why they may not.
 pub fn question(db: State, user: User, id: Int, action: QuestionAction) -> Question {
@@ -34,11 +41,14 @@ pub fn question_actions(db: State, user: User, id: Int) -> List<QuestionAction> 
 fn question_refusal(db: State, user: User, id: Int, action: QuestionAction) -> Literal? {
   reward = db.reward(id)
   match action {
+    :hide if not roles.can_moderate(user.role) => "Only a moderator can hide a question."
+    :comment | :answer | :pledge | :reword if db.hidden_questions.has(id) =>
+      "A moderator has hidden this question."
     :answer | :pledge | :reword if not reward.is_open() => closed
     :reword if db.questions.get(id)?.author_id != user.id => "That isn't your question."
     :reword if involves_others(db, user, id) =>
       "Others have backed or answered this question, so it can't be changed."
-    :read | :comment | :answer | :pledge | :reword => none
+    :read | :comment | :answer | :pledge | :reword | :hide => none
   }
 }
 
@@ -65,7 +75,7 @@ pub fn answers(db: State, _user: User, question_id: Int) -> List<Answer> {
   db.answers.all().under(question_id).values()
 }
 
-pub type AnswerAction = read | comment | award | reword
+pub type AnswerAction = read | comment | award | reword | hide
 
 // Returns the answer if `user` may do `action` to it.
 pub fn answer(
@@ -76,39 +86,48 @@ pub fn answer(
   action: AnswerAction,
 ) -> Answer {
   saved = db.answers.get((question_id, number)) else fail calls.not_found("There's no such answer.")
-  if answer_refusal(user, db.reward(question_id), number, saved, action) is some(reason) {
+  if answer_refusal(db, user, question_id, number, action) is some(reason) {
     fail calls.forbidden(reason)
   }
 
   saved
 }
 
-pub fn answer_actions(
-  user: User,
-  reward: Reward,
-  number: Int,
-  saved: Answer,
-) -> List<AnswerAction> {
-  AnswerAction.all.filter(action => answer_refusal(user, reward, number, saved, action) is none)
+pub fn answer_actions(db: State, user: User, question_id: Int, number: Int) -> List<AnswerAction> {
+  AnswerAction.all.filter(action => answer_refusal(db, user, question_id, number, action) is none)
 }
 
 fn answer_refusal(
+  db: State,
   user: User,
-  reward: Reward,
+  question_id: Int,
   number: Int,
-  saved: Answer,
   action: AnswerAction,
 ) -> Literal? {
-  is_author = saved.author_id == user.id
+  reward = db.reward(question_id)
+  is_author = db.answers.get((question_id, number))?.author_id == user.id
   match action {
+    :hide if not roles.can_moderate(user.role) => "Only a moderator can hide an answer."
+    :comment | :award | :reword if db.hidden_answers.has((question_id, number)) =>
+      "A moderator has hidden this answer."
     :award | :reword if not reward.is_open() => closed
     :award if is_author => "You can't award points to your own answer."
     :award if not reward.undecided.has(user.id) => "You have no undecided pledge on this question."
     :reword if not is_author => "That isn't your answer."
     :reword if reward.is_rewarded(number) =>
       "This answer has been rewarded, so it can't be changed."
-    :read | :comment | :award | :reword => none
+    :read | :comment | :award | :reword | :hide => none
   }
+}
+
+// ## Hidden posts
+
+pub fn hidden_words<T>(user: User, hidden: Hidden<T>) -> read T? {
+  from hidden
+  claim if result is not none { hidden.owner == user.id or roles.can_moderate(user.role) }
+
+  if hidden.owner != user.id and not roles.can_moderate(user.role) { return none }
+  hidden.read(private_rows.read_as(hidden.owner))?.words
 }
 
 // ## Comments

@@ -1,12 +1,15 @@
 import server/access_test { Customer }
-import server/scenarios { TestClient, anonymous, move_clock }
+import server/scenarios { Reply, TestClient, anonymous, move_clock }
 import server/two_worlds
 import ../share/terms { two_weeks }
 import ./account { joined, signed_in }
 import ./main { play }
 import ./people { invited }
+import ./posts { Wording }
 import ./scenes { asks, backs, closes, replies }
 import ./answers
+import ./questions
+import ./hiding
 
 // This fails if a user can see or change what's another's, or use what's only for staff. It finds
 // each export by itself, so keep it when you replace the example. If the app is meant to share
@@ -43,6 +46,26 @@ test "only moderators can tell what a member's email address is" with scenarios 
   })
 }
 
+test "other members can't tell what a hidden question or answer said" with scenarios {
+  set_time_limit(5m)
+  two_worlds.run(play, worlds => {
+    (admin, ann, bo) = (signed_in("admin"), joined("ann"), joined("bo"))
+    _ = worlds.secretly_either(
+      owner: ann,
+      outsiders: [bo, anonymous()],
+      () => post_and_hide(ann, admin, "watches"),
+      () => post_and_hide(ann, admin, "wallets"),
+    )
+  })
+}
+
+fn post_and_hide(author: TestClient, moderator: TestClient, word: Str) -> Reply {
+  id = author.send(Server.questions.ask(Wording { title: word, details: word, topics: [word] }))
+  replies(author, id, word)
+  moderator.send(Server.hiding.set_answer(id, 1, true))
+  moderator.post_call(Server.hiding.set_question(id, true))
+}
+
 // List what a lower role may use after `except`, so that a route that's added later is refused too.
 const only_for_admins = """
   /_calls/people/* except /_calls/people/list /_calls/people/invite /_calls/people/withdraw
@@ -60,7 +83,7 @@ fn set_up_users(name: Str) -> Customer {
   Customer {
     people: [user],
     staff: [copy admin, copy clerk],  // They may see every user's data.
-    staff_only: ["/_calls/people/*", "/_calls/closing/*"],
+    staff_only: ["/_calls/people/*", "/_calls/closing/*", "/_calls/hiding/*"],
     refused: [(signed_out, "/_calls/account/me"), (clerk, only_for_admins)],
     leavers: [(leaver, admin.new_call(Server.people.set_disabled(leaver_id, true)))],
   }
@@ -72,6 +95,7 @@ fn use_the_board(name: Str, user: TestClient, moderator: TestClient) {
   backs(user, id, 5)
   replies(user, id, "Yes.")
   _ = user.send(Server.answers.reword(id, 1, calls.Edit.of("Yes.", "No.")))
+  moderator.send(Server.hiding.set_answer(id, 1, false))
   move_clock(two_weeks)
   closes(moderator, old_question)
 }

@@ -1,4 +1,5 @@
 // What members write, as it's saved. A form shows the message that follows each `where`.
+import server/private_rows { Private }
 import ../share/terms { two_weeks }
 
 pub type Title = Text
@@ -25,5 +26,17 @@ pub data Answer { author_id: Text, written_at: Moment, text: AnswerText, edited_
 
 // `answer` is none for a comment on the question itself.
 pub data Comment { answer: Int?, author_id: Text, written_at: Moment, text: CommentText }
+
+// The words of a post that a moderator has hidden. Only `access.hidden_words` can read them.
+pub type Hidden<T> = Private<Original<T>>
+pub data Original<T> { words: T }
+
+pub fn hidden<T>(author_id: Str, take words: T) -> Hidden<T> {
+  Private(author_id, Original { words })
+}
+
+// What a post says while it's hidden.
+pub const question_stand_in = Wording { title: "A hidden question", details: "" }
+pub const answer_stand_in: AnswerText = "A hidden answer."
 
 pub fn Question.closes_from(self) -> Moment { @asked_at + two_weeks }

@@ -56,10 +56,9 @@ fn find_open_pledges(db: State, user: User) -> List<OpenPledge> {
 }
 
 fn count_awardable(db: State, user: User, id: Int) -> Int {
-  reward = db.reward(id)
   var count = 0
-  for i, answer in access.answers(db, user, id) {
-    if access.answer_actions(user, reward, i + 1, answer).has(:award) { count += 1 }
+  for number in 1..=db.answers.count_under(id) {
+    if access.answer_actions(db, user, id, number).has(:award) { count += 1 }
   }
 
   count

@@ -8,6 +8,7 @@ import ./awards
 import ./board
 import ./closing
 import ./comments
+import ./hiding
 import ./people
 import ./pledges
 import ./purse
@@ -32,6 +33,7 @@ pub fn add(edit router: backend.Router) {
   board.add_routes(edit router)
   closing.add_routes(edit router)
   comments.add_routes(edit router)
+  hiding.add_routes(edit router)
   people.add_routes(edit router)
   pledges.add_routes(edit router)
   purse.add_routes(edit router)

@@ -2,6 +2,7 @@
 // after it. state.stet names them, and has them proved.
 import server/saved_state { Tx }
 import ../share/terms { starting_purse, two_weeks }
+import ./posts { AnswerText, Hidden, Wording }
 import ./roles
 import ./state { State }
 
@@ -24,9 +25,34 @@ pub fn answers_keep_their_author(before: State, after: State, tx: Tx) -> Bool {
   })
 }
 
+// Someone else can move a post's words to the hidden table or back, but can't change them.
 pub fn only_authors_reword(before: State, after: State, tx: Tx) -> Bool {
-  after.questions.all_old_rows(before.questions, question => question.author_id == tx.user_id)
-    and after.answers.all_old_rows(before.answers, answer => answer.author_id == tx.user_id)
+  after.questions.all_changes(before.questions, (id, _, question) => {
+    question?.author_id == tx.user_id or question_words(after, id) == question_words(before, id)
+  })
+    and after.answers.all_changes(before.answers, (key, _, answer) => {
+      answer?.author_id == tx.user_id or answer_words(after, key) == answer_words(before, key)
+    })
+}
+
+pub fn only_moderators_hide(before: State, after: State, tx: Tx) -> Bool {
+  after.hidden_questions.all_changes(before.hidden_questions, (id, _, _) => {
+    roles.can_moderate(tx.role) and question_words(after, id) == question_words(before, id)
+  })
+    and after.hidden_answers.all_changes(before.hidden_answers, (key, _, _) => {
+      roles.can_moderate(tx.role) and answer_words(after, key) == answer_words(before, key)
+    })
+}
+
+// What the author wrote, wherever it's kept. Private rows can be compared without being read.
+fn question_words(db: State, id: Int) -> Hidden<Wording>? {
+  question = try db.questions.get(id)
+  db.hidden_questions.get(id) else posts.hidden(question.author_id, question.wording)
+}
+
+fn answer_words(db: State, key: (Int, Int)) -> Hidden<AnswerText>? {
+  answer = try db.answers.get(key)
+  db.hidden_answers.get(key) else posts.hidden(answer.author_id, answer.text)
 }
 
 pub fn comments_are_their_authors(before: State, after: State, tx: Tx) -> Bool {
@@ -95,7 +121,10 @@ pub fn closings_are_due(before: State, after: State, tx: Tx) -> Bool {
 
 pub fn closed_is_final(before: State, after: State) -> Bool {
   after.rewards.all_old_rows(before.rewards, reward => reward.is_open())
-    and after.answers.all_changes(before.answers, (key, _, _) => before.reward(key.0).is_open())
+    and after.answers.all_changes(
+      before.answers,
+      (key, _, _) => before.answers.has(key) or before.reward(key.0).is_open(),
+    )
 }
 
 // How far a purse is above what it began with.

@@ -110,6 +110,26 @@ test "only its author can reword a post, and not even an admin" {
   expect verdict("cy", :admin, db => db.answers.put((1, 1), answer)) == rule
 }
 
+fn hide_answer(edit db: State, kept: AnswerText) {
+  db.hidden_answers.put((1, 1), posts.hidden("bo", kept))
+  db.answers.put((1, 1), Answer { ..answer_by("bo"), text: "Hidden." })
+}
+
+test "only a moderator hides a post, and its words are kept" {
+  rule = "only a moderator hides or restores a post"
+  expect verdict("cy", :moderator, db => hide_answer(edit db, "Because.")) == "allowed"
+  expect verdict("cy", db => hide_answer(edit db, "Because.")) == rule
+  expect verdict(
+    "cy",
+    db => db.hidden_questions.put(1, posts.hidden("ann", question_by("ann").wording)),
+  ) == rule
+  expect verdict(
+    "cy",
+    :moderator,
+    db => db.hidden_answers.put((1, 1), posts.hidden<AnswerText>("bo", "No.")),
+  ) == rule
+}
+
 test "a comment can't be forged, or deleted by another member" {
   rule = "a comment is its author's, though a moderator can delete it"
   expect verdict("cy", :moderator, db => db.comments.remove((1, "a"))) == "allowed"

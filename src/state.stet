@@ -4,7 +4,7 @@ import server/members
 import server/saved_state
 import server/store
 import ./ledger { Entry, EntryIndexes }
-import ./posts { Answer, Comment, Question }
+import ./posts { Answer, AnswerText, Comment, Hidden, Question, Wording }
 import ./reward { Reward }
 import ./roles { Role }
 import ./rules
@@ -21,6 +21,10 @@ pub type State {
   // By the question's id and the answer's number, which counts from 1 for each question.
   pub answers: store.Table<(Int, Int), Answer> = store.Table(),
   pub comments: store.Table<(Int, Text), Comment> = store.Table(),  // by question and id
+
+  // The words of each post that a moderator has hidden, under that post's key.
+  pub hidden_questions: store.Table<Int, Hidden<Wording>> = store.Table(),
+  pub hidden_answers: store.Table<(Int, Int), Hidden<AnswerText>> = store.Table(),
 
   pub purses: store.Table<Text, Size> = store.Table(),    // by user id. A Size can't be negative.
   pub rewards: store.Table<Int, Reward> = store.Table(),  // by question, once it has a pledge
@@ -59,8 +63,17 @@ pub State is saved_state.Stored {
   // rule is broken. Each `proved require` also has `stet prove` show that no change can break it.
   fn rules(before: State, after: State, edit tx: saved_state.Tx) {
     // A new table won't compile until it's listed here, as a reminder to give it a rule.
-    State { names: _, questions: _, answers: _, comments: _, purses: _, rewards: _, ledger: _ } =
-      after
+    State {
+      names: _,
+      questions: _,
+      answers: _,
+      comments: _,
+      hidden_questions: _,
+      hidden_answers: _,
+      purses: _,
+      rewards: _,
+      ledger: _,
+    } = after
 
     tx.guard_rule(
       "only a moderator can set someone else's name",
@@ -84,6 +97,12 @@ pub State is saved_state.Stored {
       rules.only_authors_reword(before, after, tx),
     )
     proved require kept_words
+
+    kept_hiding = tx.keeps_rule(
+      "only a moderator hides or restores a post",
+      rules.only_moderators_hide(before, after, tx),
+    )
+    proved require kept_hiding
 
     kept_comments = tx.keeps_rule(
       "a comment is its author's, though a moderator can delete it",

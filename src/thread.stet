@@ -2,7 +2,7 @@
 import server/backend { Now, User }
 import ./access { AnswerAction, QuestionAction }
 import ./account { Member }
-import ./posts { AnswerText, Wording }
+import ./posts { AnswerText, Hidden, Wording }
 import ./shown_reward { ShownReward }
 import ./state { State }
 
@@ -12,6 +12,7 @@ pub data Thread {
   asked_at: Moment,
   edited_at: Moment?,
   wording: Wording,
+  is_hidden: Bool,
   answers: List<ShownAnswer>,
   reward: ShownReward,
   closes_from: Moment,
@@ -26,6 +27,7 @@ pub data ShownAnswer {
   written_at: Moment,
   edited_at: Moment?,
   text: AnswerText,
+  is_hidden: Bool,
   won: Int,
   may: List<AnswerAction>,
 }
@@ -37,7 +39,8 @@ export query get(user: User, db: State, now: Now, id: Int) -> Thread {
     author: account.member(db, question.author_id),
     asked_at: question.asked_at,
     edited_at: question.edited_at,
-    wording: question.wording,
+    wording: words_for(user, db.hidden_questions.get(id), question.wording),
+    is_hidden: db.hidden_questions.has(id),
     answers: shown_answers(db, user, id),
     reward: shown_reward.of(db, user, id),
     closes_from: question.closes_from(),
@@ -57,11 +60,16 @@ fn shown_answers(db: State, user: User, id: Int) -> List<ShownAnswer> {
       author: account.member(db, answer.author_id),
       written_at: answer.written_at,
       edited_at: answer.edited_at,
-      text: answer.text,
+      text: words_for(user, db.hidden_answers.get((id, number)), answer.text),
+      is_hidden: db.hidden_answers.has((id, number)),
       won: reward.won_by(number),
-      may: access.answer_actions(user, reward, number, answer),
+      may: access.answer_actions(db, user, id, number),
     })
   }
 
   shown
+}
+
+fn words_for<T: Copy + Owned>(user: User, hidden: Hidden<T>?, public: T) -> T {
+  if hidden is some(row) and access.hidden_words(user, row) is some(words) { words } else { public }
 }

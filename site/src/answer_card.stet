@@ -9,11 +9,12 @@ import ../../share/terms { in_points }
 import ../../src/answers
 import ../../src/awards { Choice }
 import ../../src/comments { ShownComment }
+import ../../src/hiding
 import ../../src/posts { AnswerText }
 import ../../src/thread { ShownAnswer, Thread }
 import ./comment_list { Comments }
 import ./editors { AnswerEditor }
-import ./post_parts { Byline, Prose }
+import ./post_parts { Byline, HiddenNotice, HideButton, Prose }
 
 pub view AnswerCard(question: Thread, answer: ShownAnswer, remarks: [ShownComment]) {
   var is_editing = false
@@ -35,10 +36,18 @@ pub view AnswerCard(question: Thread, answer: ShownAnswer, remarks: [ShownCommen
           "Edit"
         </button>
       }
+      if answer.may.has(:hide) {
+        <HideButton
+          subject="answer {answer.number}"
+          is_hidden={answer.is_hidden}
+          on.change={await Server.hiding.set_answer(question.id, answer.number, value)}
+        />
+      }
       if answer.won > 0 {
         <span class="points end"><Icon name={icons.award}/>"Won {in_points(answer.won)}"</span>
       }
     </header>
+    if answer.is_hidden { <HiddenNotice/> }
     if @is_editing {
       <AnswerEditor
         question_id={question.id}

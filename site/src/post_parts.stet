@@ -21,3 +21,21 @@ pub view TopicLink(topic: Str, children: view()) {
 }
 
 pub view Prose(text: Str) { <div class="prose"><p>{text}</p></div> }
+
+pub view HideButton(subject: Str, is_hidden: Bool, on.change: Bool) {
+  live verb = if is_hidden { "Restore" } else { "Hide" }
+
+  <button
+    class="ghost small"
+    aria-label="{@verb} {subject}"
+    on.click={await on.change(not is_hidden)}
+  >
+    {@verb}
+  </button>
+}
+
+pub view HiddenNotice() {
+  <p class="alert warning">
+    "A moderator has hidden this. Only its author and the moderators can read it."
+  </p>
+}

@@ -1,9 +1,10 @@
 // The question itself, at the top of its screen.
 import ../../src/comments { ShownComment }
+import ../../src/hiding
 import ../../src/thread { Thread }
 import ./comment_list { Comments }
 import ./editors { QuestionEditor }
-import ./post_parts { Byline, Prose, TopicLink }
+import ./post_parts { Byline, HiddenNotice, HideButton, Prose, TopicLink }
 
 pub view QuestionPost(question: Thread, remarks: [ShownComment]) {
   live wording = question.wording
@@ -23,7 +24,15 @@ pub view QuestionPost(question: Thread, remarks: [ShownComment]) {
           "Edit"
         </button>
       }
+      if question.may.has(:hide) {
+        <HideButton
+          subject="question"
+          is_hidden={question.is_hidden}
+          on.change={await Server.hiding.set_question(question.id, value)}
+        />
+      }
     </div>
+    if question.is_hidden { <HiddenNotice/> }
     if @is_editing {
       <QuestionEditor id={question.id} wording={@wording} on.close={@is_editing = false}/>
     } else {
