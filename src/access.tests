@@ -27,6 +27,7 @@ test "each route keeps users apart" with scenarios {
     :shared("/_calls/topics/list"),
     :shared("/_calls/comments/list"),
     :shared("/_calls/comments/add"),
+    :shared("/_calls/standings/*"),
   ])
 }
 

@@ -1,5 +1,6 @@
 // What members write, as it's saved. A form shows the message that follows each `where`.
 import server/private_rows { Private }
+import server/store
 import ../share/terms { two_weeks }
 
 pub type Title = Text
@@ -23,6 +24,12 @@ pub data Wording { title: Title, details: Details, topics: Topics = [] }
 
 pub data Question { author_id: Text, asked_at: Moment, wording: Wording, edited_at: Moment? = none }
 pub data Answer { author_id: Text, written_at: Moment, text: AnswerText, edited_at: Moment? = none }
+
+pub data AnswerIndexes { author: store.Index<Text> }
+
+pub AnswerIndexes is store.Indexes<(Int, Int), Answer> {
+  fn add_keys(edit self, _key: (Int, Int), answer: Answer) { @author.add(answer.author_id) }
+}
 
 // `answer` is none for a comment on the question itself.
 pub data Comment { answer: Int?, author_id: Text, written_at: Moment, text: CommentText }

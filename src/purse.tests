@@ -6,7 +6,7 @@ import ./closing { contested_question }
 import ./main { play }
 import ./scenes { asks, backs, closes }
 
-fn column(tab: BrowserTab, number: Int) -> List<Text> {
+pub fn column(tab: BrowserTab, number: Int) -> List<Text> {
   tab.texts(css("tbody tr > :nth-child({number})"))
 }
 

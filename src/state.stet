@@ -4,7 +4,7 @@ import server/members
 import server/saved_state
 import server/store
 import ./ledger { Entry, EntryIndexes }
-import ./posts { Answer, AnswerText, Comment, Hidden, Question, Wording }
+import ./posts { Answer, AnswerIndexes, AnswerText, Comment, Hidden, Question, Wording }
 import ./reward { Reward }
 import ./roles { Role }
 import ./rules
@@ -19,7 +19,7 @@ pub type State {
   pub questions: store.Table<Int, Question> = store.Table(),  // by id, counting from 1
 
   // By the question's id and the answer's number, which counts from 1 for each question.
-  pub answers: store.Table<(Int, Int), Answer> = store.Table(),
+  pub answers: store.Table<(Int, Int), Answer, store.InMemory, AnswerIndexes> = store.Table(),
   pub comments: store.Table<(Int, Text), Comment> = store.Table(),  // by question and id
 
   // The words of each post that a moderator has hidden, under that post's key.

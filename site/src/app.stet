@@ -6,6 +6,7 @@ import ./layout { Layout }
 import ./account_screen
 import ./ask_screen
 import ./board_screen
+import ./member_screens
 import ./people_screen
 import ./purse_screen
 import ./question_screen

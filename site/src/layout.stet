@@ -41,6 +41,9 @@ pub view Shell(children: view()) in Layout {
         <a href="/purse" aria-current={current("purse")}>
           <Icon name={icons.wallet}/>"Your points"
         </a>
+        <a href="/members" aria-current={current("members")}>
+          <Icon name={icons.trophy}/>"Members"
+        </a>
       </nav>
       <div class="row">
         <a class="points purse" href="/purse"><Icon name={icons.coins}/>{in_points(@me.purse)}</a>

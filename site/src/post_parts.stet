@@ -3,7 +3,9 @@ import avatar { Avatar }
 import widgets/relative_time { RelativeTime }
 import ../../src/account { Member }
 
-pub view Name(member: Member) { <span class="name">{member.name}</span> }
+pub view Name(member: Member) {
+  <a class="name" href="/members/{member.id}">{member.name}</a>
+}
 
 // As in "Ann asked 3 days ago".
 pub view Byline(author: Member, verb: Str, at: Moment, edited_at: Moment?) {
