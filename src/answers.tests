@@ -63,3 +63,13 @@ test "only its author rewords an answer, and only until it's rewarded" with scen
     expect becomes_true(5s, () => not tab.is_visible("Edit answer 1"))
   })
 }
+
+test "an answer can have code and links, but no markup of its own" with scenarios, test_tabs {
+  play(() => {
+    ann = joined("ann")
+    replies(ann, asks(ann), "Try `reset`, <b>now</b>: https://a.example/kilns.")
+    tab = ann.open_tab("/questions/1")
+    expect tab.texts(css(".prose code")) == ["reset"] and tab.count(css(".prose b")) == 0
+    expect tab.attribute(css(".prose a"), "href") == "https://a.example/kilns"
+  })
+}

@@ -14,7 +14,8 @@ import ../../src/posts { AnswerText }
 import ../../src/thread { ShownAnswer, Thread }
 import ./comment_list { Comments }
 import ./editors { AnswerEditor }
-import ./post_parts { Byline, HiddenNotice, HideButton, Prose }
+import ./post_parts { Byline, HiddenNotice, HideButton }
+import ./prose { Prose, notation_hint }
 
 pub view AnswerCard(question: Thread, answer: ShownAnswer, remarks: [ShownComment]) {
   var is_editing = false
@@ -122,7 +123,10 @@ pub view AnswerForm(question_id: Int) {
       form.reset()
     }
   >
-    <div><label>"Your answer" <textarea value={edit @draft} required></textarea></label></div>
+    <div>
+      <label>"Your answer" <textarea value={edit @draft} required></textarea></label>
+      <small class="muted">{notation_hint}</small>
+    </div>
     <drafts.Autosave name="answer"/>
     <footer><button class="primary">"Post answer"</button></footer>
   </form>

@@ -3,6 +3,7 @@ import widgets/dialog
 import widgets/relative_time { RelativeTime }
 import ../../src/comments { ShownComment }
 import ./post_parts { Name }
+import ./prose { Words }
 
 // `all` has the whole question's comments, and `answer` is none for those on the question itself.
 pub view Comments(question_id: Int, answer: Int?, all: [ShownComment], may_add: Bool) {
@@ -39,7 +40,7 @@ pub view Comments(question_id: Int, answer: Int?, all: [ShownComment], may_add: 
 
 view CommentLine(question_id: Int, comment: ShownComment) {
   <p class="comment">
-    <span class="said"><Name member={comment.author}/> " {comment.text}"</span>
+    <span class="said"><Name member={comment.author}/> " " <Words text={comment.text}/></span>
     " "
     <RelativeTime class="muted" at={comment.written_at} is_past={true}/>
     if comment.may_delete {

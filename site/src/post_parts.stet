@@ -22,8 +22,6 @@ pub view TopicLink(topic: Str, children: view()) {
   <a class="badge topic" href="/?topic={topic}">{topic} children()</a>
 }
 
-pub view Prose(text: Str) { <div class="prose"><p>{text}</p></div> }
-
 pub view HideButton(subject: Str, is_hidden: Bool, on.change: Bool) {
   live verb = if is_hidden { "Restore" } else { "Hide" }
 

@@ -5,6 +5,7 @@ import widgets/combobox { MultiSelect, Option }
 import ../../src/posts { Wording }
 import ../../src/topics
 import ./layout { Field }
+import ./prose { notation_hint }
 
 pub view QuestionFields(edit wording: Draft<Wording>) {
   var typed = ""
@@ -20,6 +21,7 @@ pub view QuestionFields(edit wording: Draft<Wording>) {
         placeholder="What have you tried, and what would a good answer settle?"
       ></textarea>
     </label>
+    <small class="muted">{notation_hint}</small>
   </div>
   <div class="topics-field">
     <label for="topics">"Topics"</label>

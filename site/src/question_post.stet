@@ -4,7 +4,8 @@ import ../../src/hiding
 import ../../src/thread { Thread }
 import ./comment_list { Comments }
 import ./editors { QuestionEditor }
-import ./post_parts { Byline, HiddenNotice, HideButton, Prose, TopicLink }
+import ./post_parts { Byline, HiddenNotice, HideButton, TopicLink }
+import ./prose { Prose }
 
 pub view QuestionPost(question: Thread, remarks: [ShownComment]) {
   live wording = question.wording

@@ -1,0 +1,77 @@
+// The little notation that a post can use: code between backticks, and web addresses.
+
+pub type Block = paragraph(Text) | code(language: Text, text: Text)
+pub type Span = plain(Text) | code(Text) | link(Text)
+
+const fence = "```"
+
+// A blank line ends a paragraph. Code that's never closed runs to the end of the post.
+pub fn blocks(post: Str) -> List<Block> {
+  var found = List<Block>(), lines = List<Text>(), language: Text? = none
+  for line in post.lines() {
+    after_fence = fence_label(line)
+    if after_fence is none and (language is not none or not line.is_blank()) {
+      lines.push(line)
+      continue
+    }
+
+    end_block(edit found, edit lines, language)
+    language = if language is none { after_fence } else { none }
+  }
+
+  end_block(edit found, edit lines, language)
+  found
+}
+
+// Returns the language that a fence names, or none if the line isn't a fence.
+fn fence_label(line: Str) -> Text? {
+  label = (try line.trim().strip_prefix(fence)).trim()
+  if label.has('`') or label.has(' ') { none } else { Text(label) }
+}
+
+fn end_block(edit found: List<Block>, edit lines: List<Text>, language: Text?) {
+  if lines.is_empty() { return }
+  text = lines.join("\n")
+  found.push(if language is some(name) { :code(name, text) } else { :paragraph(text) })
+  lines.clear()
+}
+
+pub fn spans(paragraph: Str) -> List<Span> {
+  var found = List<Span>(), rest = paragraph
+  while rest.cut('`') is (before, some(opened)) and opened.cut('`') is (code, some(after)) {
+    add_words(edit found, before)
+    if not code.is_empty() { found.push(:code(code)) }
+    rest = after
+  }
+
+  add_words(edit found, rest)
+  found
+}
+
+fn add_words(edit found: List<Span>, text: Str) {
+  var rest = text
+  while rest.find_bytes("https://") is some(start) {
+    address = address_at(rest[start..])
+    if start > 0 { found.push(:plain(rest[..start])) }
+    found.push(:link(address))
+    rest = rest[start + address.size..]
+  }
+
+  if not rest.is_empty() { found.push(:plain(rest)) }
+}
+
+const ends_address = ascii_set(" \t\n<>\"")
+const punctuation = ascii_set(".,;:!?'")
+
+// Leaves out the sentence's own punctuation, but not a bracket that the address opened.
+fn address_at(text: Str) -> Str {
+  var address = text[..text.find_in(ends_address) else text.size]
+  while address.bytes.last() is some(last) {
+    is_stray_bracket =
+      last == ')' and address.bytes.count(c => c == ')') > address.bytes.count(c => c == '(')
+    if not punctuation.has(last) and not is_stray_bracket { break }
+    address = address[..address.size - 1]
+  }
+
+  address
+}
