@@ -37,13 +37,16 @@
 .long-form { max-width: 46rem }
 .short-form { max-width: 28rem }
 
-/* A main column with an aside, which on a phone comes between the column's first and second parts. */
+/* A main column with an aside, which become one column on a phone. */
 .with-aside { display: grid; grid-template-columns: minmax(0, 1fr); gap: 1.75rem 2.5rem; align-items: start }
 
 @media (width > 56rem) {
   .with-aside { grid-template: auto 1fr / minmax(0, 1fr) 20rem }
   .with-aside > aside { grid-area: 1 / 2 / 3 }
 }
+
+/* Gaps space these, so the look's margins would double that. */
+:is(article.stack, .prose, .comments, .summary) > * { margin-block: 0 }
 
 h1, .name, .prose { overflow-wrap: anywhere }
 textarea { min-height: 8rem }
@@ -60,6 +63,8 @@ button.gold:hover { filter: brightness(1.07) }
 .tally li { display: flex; gap: 1rem; align-items: baseline; justify-content: space-between }
 .tally li > :first-child { min-width: 0; overflow-wrap: anywhere }
 .tally small { color: var(--muted-foreground) }
+.tally a { text-decoration: none }
+.tally a:hover, .name:hover { text-decoration: underline }
 .tally b { font-variant-numeric: tabular-nums }
 
 .topic { text-decoration: none }

@@ -14,9 +14,12 @@ pub Standing is fields.Fields
 pub data AnswerLink { question: QuestionLink, number: Int, won: Int }
 pub data Profile { standing: Standing, answers: List<AnswerLink>, questions: List<QuestionLink> }
 
-// Everyone who has joined, in no particular order.
+// Everyone who has joined, by name.
 export query list(user: User, db: State) -> List<Standing> {
-  db.purses.all().keys().map(id => standing(db, id, answers_by(db, user, id)))
+  db.purses.all()
+    .keys()
+    .map(id => standing(db, id, answers_by(db, user, id)))
+    .sorted_by(it => it.name[..])
 }
 
 export query profile(user: User, db: State, id: Text) -> Profile {

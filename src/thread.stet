@@ -6,13 +6,16 @@ import ./posts { AnswerText, Hidden, Wording }
 import ./shown_reward { ShownReward }
 import ./state { State }
 
+// A hidden post is `restricted` for those who may still read it, and `withheld` from the rest.
+pub type Visibility = public | restricted | withheld
+
 pub data Thread {
   id: Int,
   author: Member,
   asked_at: Moment,
   edited_at: Moment?,
   wording: Wording,
-  is_hidden: Bool,
+  visibility: Visibility,
   answers: List<ShownAnswer>,
   reward: ShownReward,
   closes_from: Moment,
@@ -27,20 +30,21 @@ pub data ShownAnswer {
   written_at: Moment,
   edited_at: Moment?,
   text: AnswerText,
-  is_hidden: Bool,
+  visibility: Visibility,
   won: Int,
   may: List<AnswerAction>,
 }
 
 export query get(user: User, db: State, now: Now, id: Int) -> Thread {
   question = access.question(db, user, id, :read)
+  (wording, visibility) = words_for(user, db.hidden_questions.get(id), question.wording)
   Thread {
     id,
     author: account.member(db, question.author_id),
     asked_at: question.asked_at,
     edited_at: question.edited_at,
-    wording: words_for(user, db.hidden_questions.get(id), question.wording),
-    is_hidden: db.hidden_questions.has(id),
+    wording,
+    visibility,
     answers: shown_answers(db, user, id),
     reward: shown_reward.of(db, user, id),
     closes_from: question.closes_from(),
@@ -55,13 +59,14 @@ fn shown_answers(db: State, user: User, id: Int) -> List<ShownAnswer> {
   var shown = List<ShownAnswer>()
   for i, answer in access.answers(db, user, id) {
     number = i + 1
+    (text, visibility) = words_for(user, db.hidden_answers.get((id, number)), answer.text)
     shown.push(ShownAnswer {
       number,
       author: account.member(db, answer.author_id),
       written_at: answer.written_at,
       edited_at: answer.edited_at,
-      text: words_for(user, db.hidden_answers.get((id, number)), answer.text),
-      is_hidden: db.hidden_answers.has((id, number)),
+      text,
+      visibility,
       won: reward.won_by(number),
       may: access.answer_actions(db, user, id, number),
     })
@@ -70,6 +75,11 @@ fn shown_answers(db: State, user: User, id: Int) -> List<ShownAnswer> {
   shown
 }
 
-fn words_for<T: Copy + Owned>(user: User, hidden: Hidden<T>?, public: T) -> T {
-  if hidden is some(row) and access.hidden_words(user, row) is some(words) { words } else { public }
+fn words_for<T: Copy + Owned>(user: User, hidden: Hidden<T>?, public: T) -> (T, Visibility) {
+  row = hidden else return (public, :public)
+  if access.hidden_words(user, row) is some(words) {
+    (words, :restricted)
+  } else {
+    (public, :withheld)
+  }
 }

@@ -40,7 +40,7 @@ pub view AnswerCard(question: Thread, answer: ShownAnswer, remarks: [ShownCommen
       if answer.may.has(:hide) {
         <HideButton
           subject="answer {answer.number}"
-          is_hidden={answer.is_hidden}
+          is_hidden={answer.visibility != :public}
           on.change={await Server.hiding.set_answer(question.id, answer.number, value)}
         />
       }
@@ -48,7 +48,7 @@ pub view AnswerCard(question: Thread, answer: ShownAnswer, remarks: [ShownCommen
         <span class="points end"><Icon name={icons.award}/>"Won {in_points(answer.won)}"</span>
       }
     </header>
-    if answer.is_hidden { <HiddenNotice/> }
+    if answer.visibility != :public { <HiddenNotice/> }
     if @is_editing {
       <AnswerEditor
         question_id={question.id}
@@ -56,7 +56,7 @@ pub view AnswerCard(question: Thread, answer: ShownAnswer, remarks: [ShownCommen
         text={answer.text}
         on.close={@is_editing = false}
       />
-    } else {
+    } else if answer.visibility != :withheld {
       <Prose text={answer.text}/>
     }
     <footer class="row">

@@ -37,7 +37,9 @@ pub view Shell(children: view()) in Layout {
         <Icon name={icons.message_circle_question_mark}/>"Hard Questions"
       </a>
       <nav>
-        <a href="/" aria-current={current("")}><Icon name={icons.messages_square}/>"Questions"</a>
+        <a href="/" aria-current={current("questions")}>
+          <Icon name={icons.messages_square}/>"Questions"
+        </a>
         <a href="/purse" aria-current={current("purse")}>
           <Icon name={icons.wallet}/>"Your points"
         </a>
@@ -61,7 +63,7 @@ pub view Shell(children: view()) in Layout {
 
 // Marks the link to the part of the app that's open.
 fn current(section: Str) -> Literal? {
-  if (router.segments().first() else "") == section { "page" } else { none }
+  if (router.segments().first() else "questions") == section { "page" } else { none }
 }
 
 view AccountMenu(me: Me) {
@@ -70,6 +72,7 @@ view AccountMenu(me: Me) {
       <Avatar name={me.name}/>
       <span class="wide-only own-name">{me.name}</span>
     }
+    <menus.MenuLink href="/members/{me.id}">"Your posts"</menus.MenuLink>
     <menus.MenuLink href="/account">"Your account"</menus.MenuLink>
     if me.is_moderator { <menus.MenuLink href="/people">"People"</menus.MenuLink> }
     <menus.MenuItem on.click={Server.sign_out("/")}>"Sign out"</menus.MenuItem>

@@ -12,7 +12,7 @@ view MembersScreen() at "/members" in Shell {
     data_table.column("rewarded_answers", "Rewarded answers"),
     data_table.column("answers", "Answers"),
   ]
-  live table = data_table.table(@members, member => member.id, @columns, default_sort: "-won,name")
+  live table = data_table.table(@members, member => member.id, @columns, default_sort: "-won")
 
   <title>"Members"</title>
   <header>

@@ -1,6 +1,7 @@
 // Adding points to a reward.
 import calls
 import widgets/dialog
+import widgets/toasts
 import ../../share/terms { in_points }
 import ../../src/pledges
 import ../../src/reward { Amount }
@@ -17,19 +18,19 @@ pub view PledgeForm(question: Thread) {
       detail: "You can't take a pledge back. It's returned only if the question closes with nothing awarded.",
       accept: "Pledge {in_points(points)}",
     )
-    if is_sure {
-      await Server.pledges.add(question.id, @decision.seen, points)
-    }
+    if not is_sure { return false }
 
-    is_sure
+    await Server.pledges.add(question.id, @decision.seen, points)
+    toasts.show("You pledged {in_points(points)}.", kind: :success)
+    true
   }
 
   <form on.submit={if await pledge(form) { form.reset() }}>
+    <label for="points">
+      if @my_pledge > 0 { "Add to your pledge" } else { "Need this answered? Add your points" }
+    </label>
     <div>
-      <label>
-        if @my_pledge > 0 { "Add to your pledge" } else { "Need this answered? Add your points" }
-        <input name="points" inputmode="numeric" value="10" autocomplete="off" required/>
-      </label>
+      <input id="points" name="points" inputmode="numeric" value="10" autocomplete="off" required/>
     </div>
     <button class="gold">"Pledge"</button>
   </form>

@@ -35,7 +35,7 @@ pub view HideButton(subject: Str, is_hidden: Bool, on.change: Bool) {
 }
 
 pub view HiddenNotice() {
-  <p class="alert warning">
+  <p class="alert">
     "A moderator has hidden this. Only its author and the moderators can read it."
   </p>
 }

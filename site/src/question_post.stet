@@ -28,12 +28,12 @@ pub view QuestionPost(question: Thread, remarks: [ShownComment]) {
       if question.may.has(:hide) {
         <HideButton
           subject="question"
-          is_hidden={question.is_hidden}
+          is_hidden={question.visibility != :public}
           on.change={await Server.hiding.set_question(question.id, value)}
         />
       }
     </div>
-    if question.is_hidden { <HiddenNotice/> }
+    if question.visibility != :public { <HiddenNotice/> }
     if @is_editing {
       <QuestionEditor id={question.id} wording={@wording} on.close={@is_editing = false}/>
     } else {
