@@ -34,7 +34,6 @@
 
 .own-name { max-width: 10rem; overflow: hidden; text-overflow: ellipsis; white-space: nowrap }
 .topics-field { display: grid; gap: 0.375rem }
-.long-form { max-width: 46rem }
 .short-form { max-width: 28rem }
 
 /* A main column with an aside, which become one column on a phone. */

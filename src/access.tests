@@ -28,6 +28,7 @@ test "each route keeps users apart" with scenarios {
     :shared("/_calls/comments/list"),
     :shared("/_calls/comments/add"),
     :shared("/_calls/standings/*"),
+    :shared("/_calls/similar/to"),
   ])
 }
 

@@ -87,7 +87,7 @@ fn headline_points(reward: Reward) -> Int {
   if reward.is_open() { reward.pot } else { reward.won() }
 }
 
-fn card(db: State, user: User, id: Int, question: Question) -> Card {
+pub fn card(db: State, user: User, id: Int, question: Question) -> Card {
   reward = db.reward(id)
   Card {
     id,

@@ -14,6 +14,7 @@ import ./pledges
 import ./purse
 import ./questions
 import ./reset
+import ./similar
 import ./standings
 import ./state { database }
 import ./thread
@@ -40,6 +41,7 @@ pub fn add(edit router: backend.Router) {
   purse.add_routes(edit router)
   questions.add_routes(edit router)
   reset.add_routes(edit router)
+  similar.add_routes(edit router)
   standings.add_routes(edit router)
   thread.add_routes(edit router)
   topics.add_routes(edit router)
