@@ -38,7 +38,7 @@ pub data Board { cards: List<Card>, counts: List<Int>, page: Size, page_count: S
 const page_size = 20
 
 export query list(user: User, db: State, now: Now, filter: Filter) -> Board {
-  words = text_search.fold(filter.search).words().list().map(word => Text(word))
+  words = Set.of(text_search.fold(filter.search).words().list().map(word => Text(word)))
   var found = access.listed_questions(db, user)
   found.retain(
     ((_, question)) => filter.topic.is_empty()
@@ -67,7 +67,7 @@ export query list(user: User, db: State, now: Now, filter: Filter) -> Board {
   }
 }
 
-fn has_words(wording: Wording, words: [Text]) -> Bool {
+fn has_words(wording: Wording, words: Set<Text>) -> Bool {
   if words.is_empty() { return true }
   text = text_search.fold("{wording.title} {wording.details} {wording.topics.join(" ")}")
   words.all(word => text.contains(word))

@@ -66,10 +66,14 @@ const punctuation = ascii_set(".,;:!?'")
 // Leaves out the sentence's own punctuation, but not a bracket that the address opened.
 fn address_at(text: Str) -> Str {
   var address = text[..text.find_in(ends_address) else text.size]
+  var stray_brackets = address.bytes.count(c => c == ')') - address.bytes.count(c => c == '(')
   while address.bytes.last() is some(last) {
-    is_stray_bracket =
-      last == ')' and address.bytes.count(c => c == ')') > address.bytes.count(c => c == '(')
-    if not punctuation.has(last) and not is_stray_bracket { break }
+    if last == ')' and stray_brackets > 0 {
+      stray_brackets -= 1
+    } else if not punctuation.has(last) {
+      break
+    }
+
     address = address[..address.size - 1]
   }
 

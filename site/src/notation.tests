@@ -30,3 +30,8 @@ test "nothing but backticks is dropped from a paragraph" (picks: List<u8>) {
 
   expect shown.join("").replace("`", "") == paragraph.replace("`", "")
 }
+
+test "a link can be followed by as many brackets as a post can hold" {
+  brackets = ")".repeat(9_980)
+  expect spans("https://a.example{brackets}") == [:link("https://a.example"), :plain(brackets)]
+}
