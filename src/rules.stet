@@ -119,6 +119,14 @@ pub fn closings_are_due(before: State, after: State, tx: Tx) -> Bool {
   })
 }
 
+// The claims on `Reward.payouts` say what that is.
+pub fn closings_follow_the_division(before: State, after: State) -> Bool {
+  after.rewards.all_changes(before.rewards, (id, _, _) => {
+    closing = after.reward(id).closing else return true
+    closing.payouts == before.reward(id).payouts(before.answerers(id))
+  })
+}
+
 pub fn closed_is_final(before: State, after: State) -> Bool {
   after.rewards.all_old_rows(before.rewards, reward => reward.is_open())
     and after.answers.all_changes(

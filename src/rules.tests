@@ -3,7 +3,7 @@
 import ./bank
 import ./ledger { Entry }
 import ./posts { Answer, Comment, Question, Wording }
-import ./reward { Award, Reward }
+import ./reward { Award, Closing, Payout, Reward }
 import ./roles { Role }
 
 const start = Moment.epoch()
@@ -178,6 +178,20 @@ test "only a moderator closes a question, in their own name, and only after two 
   expect verdict("cy", :moderator, due - 1ms, db => bank.close(edit db, 1, "cy", due)) == rule
   expect verdict("cy", :member, due, db => bank.close(edit db, 1, "cy", due)) == rule
   expect verdict("cy", :moderator, due, db => bank.close(edit db, 1, "bo", due)) == rule
+}
+
+test "a moderator can't choose who is paid" {
+  due = start + 336h
+  closing = Closing {
+    moderator_id: "cy",
+    at: due,
+    payouts: [Payout { member_id: "cy", answer: 1, points: 20 }],
+  }
+
+  expect verdict("cy", :moderator, due, db => {
+    adjust(edit db, "cy", 20)
+    db.rewards.put(1, Reward { ..db.reward(1), closing })
+  }) == "closing pays what the division says"
 }
 
 test "a closed question can't be reopened or answered" {

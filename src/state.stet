@@ -146,6 +146,12 @@ pub State is saved_state.Stored {
     )
     proved require kept_closings
 
+    kept_payouts = tx.keeps_rule(
+      "closing pays what the division says",
+      rules.closings_follow_the_division(before, after),
+    )
+    proved require kept_payouts
+
     kept_closed = tx.keeps_rule(
       "a closed question takes no more pledges, awards or answers",
       rules.closed_is_final(before, after),
