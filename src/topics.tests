@@ -29,6 +29,8 @@ test "a topic is the same however it's typed, and leads to its questions"
     expect tab.texts(css("aside .topic")) == ["yeast 2", "bees 1", "bread & buns 1"]
     tab.click("yeast 2")
     expect tab.texts(css(".questions h2")) == ["Cider", "Why won't it rise?"]
+    tab.visit("/?topic=moths")
+    expect tab.is_visible("Nothing here matches.")
     tab.click("Show all topics")
     expect tab.count(css(".questions h2")) == 3
   })
@@ -41,5 +43,15 @@ test "too many topics, or too long a one, is explained" with scenarios, test_tab
     expect many.has_text(css("form"), "Choose up to four topics.")
     ask_about(long, ["a topic that goes on and on"])
     expect long.has_text(css("form"), "Keep each topic to 24 characters.")
+  })
+}
+
+test "a new topic isn't swapped for one that contains it" with scenarios, test_tabs {
+  play(() => {
+    ann = joined("ann")
+    _ = ann.send(Server.questions.ask(Wording { title: "Cider", details: "", topics: ["yeast"] }))
+    tab = ann.open_tab("/ask")
+    ask_about(tab, ["east"])
+    expect tab.texts(css(".topic")) == ["east"]
   })
 }

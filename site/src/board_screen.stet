@@ -86,7 +86,11 @@ view BoardScreen(
       <tabs.Panel id="shelves">
         if @found.cards.is_empty() {
           <p class="empty">
-            if @search.is_blank() { {when_empty(@show)} } else { "Nothing here matches." }
+            if @search.is_blank() and @topic.is_empty() {
+              {when_empty(@show)}
+            } else {
+              "Nothing here matches."
+            }
           </p>
         }
         <ul class="questions">

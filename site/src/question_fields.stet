@@ -3,14 +3,13 @@ import editing { Draft }
 import text_search
 import widgets/combobox { MultiSelect, Option }
 import ../../src/posts { Wording }
-import ../../src/topics
+import ../../src/topics { TopicCount }
 import ./layout { Field }
 import ./prose { notation_hint }
 
 pub view QuestionFields(edit wording: Draft<Wording>) {
   var typed = ""
   live in_use = Server.topics.list()
-  live offered = (@in_use else []).filter(it => text_search.contains(it.topic, @typed))
 
   <Field label="Question" value={edit @wording.title} required/>
   <div>
@@ -29,7 +28,7 @@ pub view QuestionFields(edit wording: Draft<Wording>) {
       id="topics"
       placeholder="Up to four"
       allows_custom={true}
-      options={@offered[..min(@offered.size, 20)].map(it => as_option(it.topic))}
+      options={offered(@typed.trim(), @in_use else [])}
       chosen={@wording.topics.map(topic => as_option(topic.text()))}
       on.search={@typed = value}
       on.change={
@@ -38,6 +37,15 @@ pub view QuestionFields(edit wording: Draft<Wording>) {
       }
     />
   </div>
+}
+
+// Enter picks the first option, so that's what was typed. Otherwise "east" would become "yeast".
+fn offered(typed: Str, in_use: [TopicCount]) -> List<Option> {
+  matching = in_use.filter(it => it.topic != typed and text_search.contains(it.topic, typed))
+  var options = matching.map(it => as_option(it.topic))
+  if not typed.is_empty() { options.insert(0, as_option(typed)) }
+  options.truncate(20)
+  options
 }
 
 fn as_option(topic: Str) -> Option { Option { value: topic, label: topic } }
