@@ -37,7 +37,12 @@
 .short-form { max-width: 28rem }
 
 /* A main column with an aside, which become one column on a phone. */
-.with-aside { display: grid; grid-template-columns: minmax(0, 1fr); gap: 1.75rem 2.5rem; align-items: start }
+.with-aside {
+  display: grid;
+  grid-template-columns: minmax(0, 1fr);
+  gap: 1.75rem 2.5rem;
+  align-items: start;
+}
 
 @media (width > 56rem) {
   .with-aside { grid-template: auto 1fr / minmax(0, 1fr) 20rem }
@@ -49,9 +54,16 @@
 
 h1, .name, .prose { overflow-wrap: anywhere }
 textarea { min-height: 8rem }
-.byline { display: flex; gap: 0.5rem; align-items: center; color: var(--muted-foreground); font-size: 0.875rem }
+.byline {
+  display: flex;
+  gap: 0.5rem;
+  align-items: center;
+  color: var(--muted-foreground);
+  font-size: 0.875rem;
+}
 .name { color: var(--foreground); font-weight: 600; text-decoration: none }
 .prose { display: grid; grid-template-columns: minmax(0, 1fr); gap: 0.75rem; line-height: 1.6 }
+.prose:not(:has(*)) { display: none }
 .prose > p { white-space: pre-wrap }
 
 button.gold { border-color: var(--gold); background: var(--gold); color: #2b1d00; font-weight: 600 }

@@ -38,13 +38,7 @@ pub data Board { cards: List<Card>, counts: List<Int>, page: Size, page_count: S
 const page_size = 20
 
 export query list(user: User, db: State, now: Now, filter: Filter) -> Board {
-  words = Set.of(text_search.fold(filter.search).words().list().map(word => Text(word)))
-  var found = access.listed_questions(db, user)
-  found.retain(
-    ((_, question)) => filter.topic.is_empty()
-      or question.wording.topics.any(topic => topic == filter.topic)
-  )
-  found.retain(((_, question)) => has_words(question.wording, words))
+  var found = matching_questions(db, user, filter)
   counts = Shelf.all.map(
     shelf => Int(found.count(((id, question)) => is_on(shelf, db, now, id, question)))
   )
@@ -65,6 +59,18 @@ export query list(user: User, db: State, now: Now, filter: Filter) -> Board {
     page,
     page_count,
   }
+}
+
+fn matching_questions(db: State, user: User, filter: Filter) -> List<(Int, Question)> {
+  words = Set.of(text_search.fold(filter.search).words().list().map(word => Text(word)))
+  var found = access.listed_questions(db, user)
+  found.retain(((_, question)) => has_topic(question.wording, filter.topic))
+  found.retain(((_, question)) => has_words(question.wording, words))
+  found
+}
+
+fn has_topic(wording: Wording, wanted: Str) -> Bool {
+  wanted.is_empty() or wording.topics.any(topic => topic == wanted)
 }
 
 fn has_words(wording: Wording, words: Set<Text>) -> Bool {

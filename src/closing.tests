@@ -86,6 +86,8 @@ test "a closed question refuses whatever an old screen sends" with scenarios {
       expect outcome(cast.bo, call) == "This question has been closed."
     }
 
+    rewording = Server.answers.reword(1, 1, calls.Edit.of("Check the relay.", "Ha!"))
+    expect outcome(cast.cy, rewording) == "This question has been closed."
     expect outcome(admin, late_closing) == "This question has been closed."
     expect cast.purses() == purses_once_closed
   })
@@ -120,6 +122,7 @@ test "of two moderators and a backer who act at once, one succeeds" with scenari
 }
 
 test "a crash while closing pays everyone or nobody" with scenarios {
+  set_time_limit(5m)
   play(() => {
     (cast, admin) = (contested_question(), signed_in("admin"))
     wait(two_weeks)

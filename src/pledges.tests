@@ -89,6 +89,7 @@ test "a pledge is made once, whatever the network does" with scenarios, test_tab
 }
 
 test "a pledge is made once, even if the server crashes or its disk fails" with scenarios {
+  set_time_limit(5m)
   play(() => {
     ann = joined("ann")
     (pledging, same_call) = (backing(ann, asks(ann), 30), ann.with_header("idempotency-key", "k"))

@@ -17,6 +17,9 @@ pub fn with_rank(rank: Int) -> Role {
 
 pub fn can_moderate(rank: Int) -> Bool { rank >= Role.moderator.rank() }
 
+// The rules and the code both call that, so only this would notice a mistake in it.
+claim every role: Role { can_moderate(role.rank()) == (role != :member) }
+
 pub fn check_at_least(rank: Int, least: Role) {
   if rank < least.rank() { fail calls.forbidden("You aren't allowed to do that.") }
 }

@@ -27,7 +27,7 @@ pub type State {
   pub hidden_answers: store.Table<(Int, Int), Hidden<AnswerText>> = store.Table(),
 
   pub purses: store.Table<Text, Size> = store.Table(),    // by user id. A Size can't be negative.
-  pub rewards: store.Table<Int, Reward> = store.Table(),  // by question, once it has a pledge
+  pub rewards: store.Table<Int, Reward> = store.Table(),  // by question. No row means no pledges.
   pub ledger: store.Table<Int, Entry, store.InMemory, EntryIndexes> = store.Table(),
 }
 
@@ -49,7 +49,7 @@ pub const store_options: saved_state.Options = saved_state.Options {
     token_transport: :cookie,
     names: :confirmed_emails,
     // So that an admin who leaves can be removed by another. Any admin can then demote or disable
-    // the rest, so say that in your README.
+    // the rest.
     top_role: Role.admin.rank(),
   },
 }

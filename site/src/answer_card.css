@@ -2,4 +2,10 @@
 .rewarded { border-color: var(--gold) }
 .answer > footer { justify-content: start; padding: 0 }
 .answer > footer:not(:has(*)) { display: none }
-.gold { max-width: 100%; height: auto; overflow-wrap: anywhere; white-space: normal }
+.gold {
+  max-width: 100%;
+  height: auto;
+  padding-block: 0.3rem;
+  overflow-wrap: anywhere;
+  white-space: normal;
+}
