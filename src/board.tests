@@ -36,6 +36,12 @@ test "the largest reward comes first, and the order follows new pledges" with sc
     expect becomes_true(5s, () => titles(tab) == ["Kilns", "Bees", "Looms"])
     tab.type("Order", "Newest")
     expect titles(tab) == ["Looms", "Bees", "Kilns"]
+
+    // Someone who has awarded their pledge still counts as a backer.
+    rewards(ann, 1, 1)
+    tab.type("Order", "Oldest")
+    expect titles(tab) == ["Kilns", "Bees", "Looms"] and tab.texts(css(".prize"))[0] == "26 to win"
+    expect tab.texts(css(".facts > :nth-child(2)"))[0] == "2 backers"
   })
 }
 

@@ -60,6 +60,7 @@ test "closing returns the pledges if nothing was awarded, and works with none" w
     wait(two_weeks)
     for id in [backed, ignored] { closes(admin, id) }
     expect purse_of(ann) == 100 and purse_of(bo) == 100
+    expect sees(ann, ignored).may == [:read, :comment]
   })
 }
 

@@ -71,14 +71,15 @@ test "an answer that two moderators hide comes back as it was written" with scen
 test "a hidden answer takes no new award, but keeps its share" with scenarios {
   play(() => {
     (cast, admin) = (contested_question(), signed_in("admin"))
-    admin.send(Server.hiding.set_answer(1, 2, true))
+    for number in [1, 2] { admin.send(Server.hiding.set_answer(1, number, true)) }
     for call in [awarding(cast.bo, 1, 2), Server.comments.add(1, 2, "Hm.")] {
       expect outcome(cast.bo, call) == "A moderator has hidden this answer."
     }
 
+    expect not sees(cast.cy, 1).answers[0].may.has(:reword)
     wait(two_weeks)
     closes(admin, 1)
     expect purse_of(cast.di) == 119
-    expect outcome(admin, Server.hiding.set_answer(1, 1, true)) == "accepted"
+    expect outcome(admin, Server.hiding.set_answer(1, 3, true)) == "accepted"
   })
 }

@@ -38,6 +38,7 @@ test "a young question says when it can close, and that its pledges would go bac
   play(() => {
     ann = joined("ann")
     backs(ann, asks(ann), 12)
+    wait(two_weeks - 1h)
     tab = signed_in("admin").open_tab("/questions/1")
     expect tab.has_text(css(".when"), "A moderator can close it from Mar 15, 2027")
     expect tab.is_visible("12 undecided points, returned because nothing was awarded.")
