@@ -36,7 +36,7 @@ The brief leaves these open. Each says what the app does for now.
 - Only its author and the moderators can read what has been hidden.
 
 ## Other rules
-- A question's reward, by which the board is ordered, is what can still be won: its undecided pledges. A closed question shows all that its answers won.
+- A question's reward, by which the board is ordered, is what can still be won: its undecided pledges. In a tie the older question comes first. A closed question shows all that its answers won.
 - A pledge can't be taken back, since someone may be working on an answer for it.
 - Pledging again adds to your undecided pledge. Once you've awarded that, it starts a new one, so you can reward a second answer.
 - An award is paid at once, and points that you win can be pledged like any others.
@@ -45,6 +45,8 @@ The brief leaves these open. Each says what the app does for now.
 - A question can be reworded until someone else backs or answers it, and an answer until it's rewarded. Neither can be once it's hidden or the question is closed, and neither is ever deleted.
 - A pledge, an award or a closing is refused if the text or the points that it was decided on have changed since they were shown.
 - Comments earn nothing, and can still be added after closing. Their author can delete them.
-- Hiding moves no points. A hidden question leaves the board and takes no new pledges, answers or comments, but its pledges are awarded and it's closed as usual. A hidden answer takes no new awards or comments, but keeps its awards, and its share at closing.
+- Hiding moves no points. A hidden question stays on the board only for its asker and the moderators. It takes no new pledges, answers or comments, but its pledges are awarded and it's closed as usual. A hidden answer takes no new awards or comments, but keeps its awards, and its share at closing.
 - Someone who is invited gets their purse when they first choose a password.
 - A question has up to four topics, which are saved in lower case.
+- A search finds the questions that have all of its words in their title, details or topics. It doesn't look at answers.
+- Members are ranked by what their answers have won, in awards and in shares at closing.
