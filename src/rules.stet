@@ -3,6 +3,7 @@
 import server/saved_state { Tx }
 import ../share/terms { starting_purse, two_weeks }
 import ./posts { AnswerText, Hidden, Wording }
+import ./reward { Award, Reward }
 import ./roles
 import ./state { State }
 
@@ -99,14 +100,16 @@ pub fn awards_are_whole_and_final(before: State, after: State, tx: Tx) -> Bool {
 
 pub fn awards_go_to_others(before: State, after: State) -> Bool {
   after.rewards.all_changes(before.rewards, (id, _, _) => {
-    (was, now) = (before.reward(id), after.reward(id))
-    added = now.awards[min(was.awards.size, now.awards.size)..]
-    added.all(award => {
+    added_awards(before.reward(id), after.reward(id)).all(award => {
       after.answers.get((id, award.answer)) is some(answer)
         and answer.author_id == award.winner_id
         and answer.author_id != award.backer_id
     })
   })
+}
+
+fn added_awards(was: Reward, now: Reward) -> [Award] {
+  now.awards[min(was.awards.size, now.awards.size)..]
 }
 
 pub fn closings_are_due(before: State, after: State, tx: Tx) -> Bool {
@@ -133,6 +136,36 @@ pub fn closed_is_final(before: State, after: State) -> Bool {
       before.answers,
       (key, _, _) => before.answers.has(key) or before.reward(key.0).is_open(),
     )
+}
+
+// This looks at each purse that changed, and at each that should have. It holds a purse's whole
+// movement to one reward, so paying out two questions takes two changes.
+pub fn purses_follow_the_board(before: State, after: State, tx: Tx) -> Bool {
+  no_reward_changed = after.rewards.all_changes(before.rewards, (_, _, _) => false)
+  if no_reward_changed { return after.purses.all_old_rows(before.purses, _ => false) }
+
+  after.rewards.all_changes(before.rewards, (question_id, _, _) => {
+    (was, now) = (before.reward(question_id), after.reward(question_id))
+    payouts = now.closing?.payouts else []
+    after.purses.all_changes(before.purses, (id, _, _) => is_square(before, after, was, now, id))
+      and is_square(before, after, was, now, tx.user_id)
+      and added_awards(was, now).all(award => is_square(before, after, was, now, award.winner_id))
+      and payouts.all(payout => is_square(before, after, was, now, payout.member_id))
+  })
+}
+
+// Whether a member's purse has moved by just what a reward has come to record for them.
+fn is_square(before: State, after: State, was: Reward, now: Reward, member_id: Str) -> Bool {
+  Int(after.purse(member_id)) - before.purse(member_id)
+    == net_winnings(now, member_id) - net_winnings(was, member_id)
+}
+
+// What a question has paid a member, less what they've pledged to it.
+fn net_winnings(reward: Reward, member_id: Str) -> Int {
+  won = reward.awards.sum(award => if award.winner_id == member_id { award.points } else { 0 })
+  given = reward.awards.sum(award => if award.backer_id == member_id { award.points } else { 0 })
+  paid = reward.closing?.payouts.sum(it => if it.member_id == member_id { it.points } else { 0 })
+  won + (paid else 0) - given - reward.pledge_of(member_id)
 }
 
 // How far a purse is above what it began with.

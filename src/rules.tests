@@ -200,15 +200,69 @@ test "a closed question can't be reopened or answered" {
   expect verdict("cy", is_closed: true, db => db.answers.put((1, 2), answer_by("cy"))) == rule
 }
 
+const payee_rule = "a purse moves by what the board records for its owner"
+
+fn transfer(edit db: State, from: Str, to: Str, points: Int) {
+  adjust(edit db, from, -points)
+  adjust(edit db, to, points)
+}
+
+test "an award that's recorded for Bo can't be paid to anyone else, in whole or in part" {
+  expect verdict("ann", db => {
+    force_award(edit db, "ann")
+    transfer(edit db, "bo", each("ann", "cy"), each(1, 10))
+  }) == payee_rule
+}
+
+test "a closing can't record the right payouts and pay others" {
+  due = start + 336h
+  expect verdict("cy", :moderator, due, db => {
+    bank.close(edit db, 1, "cy", due)
+    transfer(edit db, "bo", each("ann", "cy"), each(1, 20))
+  }) == payee_rule
+}
+
+test "a pledge, an award or a closing can't leave every purse as it was" {
+  due = start + 336h
+  expect verdict("ann", :moderator, due, db => {
+    var paid = copy db
+    match each(0..3) {
+      0 => set_pledge(edit paid, "ann", 11, paid_by: "ann")
+      1 => force_award(edit paid, "ann")
+      else => bank.close(edit paid, 1, "ann", due)
+    }
+
+    db.rewards.put(1, paid.reward(1))
+  }) == payee_rule
+}
+
+test "points can't change hands off the board, even beside a proper award" {
+  expect verdict("ann", db => transfer(edit db, "ann", "cy", 5)) == payee_rule
+  expect verdict("ann", db => adjust(edit db, "ann", each(-1, 1, 100))) == payee_rule
+  expect verdict("ann", db => {
+    force_award(edit db, "ann")
+    adjust(edit db, "cy", 1)
+  }) == payee_rule
+}
+
 test "no point is created or lost" {
   rule = "no point is created or lost"
   expect verdict("di", db => adjust(edit db, "di", 100)) == "allowed"
   expect verdict("di", db => adjust(edit db, "di", each(99, 101))) == rule
-  expect verdict("ann", db => adjust(edit db, "ann", each(-1, 1, 100))) == rule
-  expect verdict("ann", db => {
+
+  // An earlier rule stops a change like these, but only this one looks at a restored backup.
+  expect not conserves_points(db => adjust(edit db, "ann", each(-1, 1, 100)))
+  expect not conserves_points(db => {
     set_pledge(edit db, "ann", 11, paid_by: "ann")
     adjust(edit db, "ann", 1)
-  }) == rule
+  })
+}
+
+fn conserves_points(make_edit: fn(edit State)) -> Bool {
+  before = sample()
+  var after = copy before
+  make_edit(edit after)
+  points_are_conserved(before, after)
 }
 
 test "a statement adds up, and its lines never change" {

@@ -157,6 +157,12 @@ pub State is saved_state.Stored {
       rules.closed_is_final(before, after),
     )
     proved require kept_closed
+
+    kept_payees = tx.keeps_rule(
+      "a purse moves by what the board records for its owner",
+      rules.purses_follow_the_board(before, after, tx),
+    )
+    proved require kept_payees
   }
 
   // These are also tested on the rows that a new release starts with.
