@@ -67,6 +67,23 @@ pub fn comments_are_their_authors(before: State, after: State, tx: Tx) -> Bool {
   )
 }
 
+// A new purse brings new points, which `points_are_conserved` allows whatever its id.
+pub fn only_own_purse_opens(before: State, after: State, tx: Tx) -> Bool {
+  after.purses.all_changes(before.purses, (id, old_purse, _) => {
+    old_purse is not none or id == tx.user_id
+  })
+}
+
+// The user is "" in a job or in a visitor's call, and that's nobody's account.
+pub fn purses_match_accounts(before: State, after: State, tx: Tx) -> Bool {
+  (after.purses.has(tx.user_id) or not has_joined(tx, tx.user_id))
+    and after.purses.all_changes(before.purses, (id, old_purse, _) => {
+      old_purse is not none or has_joined(tx, id)
+    })
+}
+
+fn has_joined(tx: Tx, id: Str) -> Bool { tx.members.get(id) is some(member) and not member.invited }
+
 pub fn only_own_purse_shrinks(before: State, after: State, tx: Tx) -> Bool {
   after.purses.all_changes(before.purses, (id, old_purse, new_purse) => {
     new_purse is some(points) and (id == tx.user_id or points >= (old_purse else 0))

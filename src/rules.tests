@@ -1,10 +1,16 @@
 // These tests break each rule on purpose. The mutations never do, so nothing else would notice if a
 // rule were weakened or removed.
+import system
+import server/account
+import server/members
 import ./bank
 import ./ledger { Entry }
 import ./posts { Answer, Comment, Question, Wording }
 import ./reward { Award, Closing, Payout, Reward }
 import ./roles { Role }
+import ./state { database, store_options }
+
+with Fs, Disk, FileInfo, FileControl = system.FakeDisk.new()
 
 const start = Moment.epoch()
 
@@ -71,6 +77,30 @@ fn verdict(
   if is_closed { bank.close(edit before, 1, "cy", now) }
   var after = copy before, tx = saved_state.fake_tx(user_id, now, role.rank())
   make_edit(edit after)
+  first_broken_rule(before, after, edit tx)
+}
+
+// The same, for the change that adds a member. The edit is given their id.
+fn joining_verdict(is_only_invited: Bool = false, make_edit: fn(edit State, Str)) -> Text {
+  before = sample()
+  var after = copy before, tx = saved_state.fake_tx("", start)
+  with account.Logins = account.new_logins(account.AttemptLimits {}),
+      saved_state.Store = database.open(store_options) {
+    password = if is_only_invited {
+      members.no_password()
+    } else {
+      members.hash_password("a-password", database)
+    }
+
+    id = copy members.add_account(edit tx, "di@example.com", password, database).id
+    saved_state.act_as(edit tx, id)
+  }
+
+  make_edit(edit after, tx.user_id)
+  first_broken_rule(before, after, edit tx)
+}
+
+fn first_broken_rule(before: State, after: State, edit tx: Tx) -> Text {
   saved_state.run_rules(before, after, edit tx)
   if tx.broken_rule is some(rule) { "{rule.text()}" } else { "allowed" }
 }
@@ -136,6 +166,25 @@ test "a comment can't be forged, or deleted by another member" {
   expect verdict("cy", db => db.comments.remove((1, "a"))) == rule
   expect verdict("cy", db => db.comments.put((1, "a"), comment_by("cy"))) == rule
   expect verdict("cy", db => db.comments.put((1, "b"), comment_by("bo"))) == rule
+}
+
+test "a purse can't be opened under a made-up id, even by an admin or beside a real one" {
+  rule = "nobody opens a purse for someone else"
+  expect verdict("ann", :admin, db => bank.open_purse(edit db, "ghost", start)) == rule
+  expect joining_verdict((db, id) => {
+    for owner_id in [id, "ghost"] { bank.open_purse(edit db, owner_id, start) }
+  }) == rule
+}
+
+test "a purse takes an account, and nobody joins without getting one" {
+  rule = "those who have joined have a purse, and nobody else does"
+  expect joining_verdict((db, id) => bank.open_purse(edit db, id, start)) == "allowed"
+  expect joining_verdict((db, id) => db.names.put(id, "Di")) == rule
+  expect joining_verdict(is_only_invited: true, (db, id) => bank.open_purse(edit db, id, start))
+    == rule
+  for id in ["", "ghost"] {
+    expect verdict(id, db => bank.open_purse(edit db, id, start)) == rule
+  }
 }
 
 test "nobody spends someone else's points" {
@@ -247,8 +296,8 @@ test "points can't change hands off the board, even beside a proper award" {
 
 test "no point is created or lost" {
   rule = "no point is created or lost"
-  expect verdict("di", db => adjust(edit db, "di", 100)) == "allowed"
-  expect verdict("di", db => adjust(edit db, "di", each(99, 101))) == rule
+  expect joining_verdict((db, id) => adjust(edit db, id, 100)) == "allowed"
+  expect joining_verdict((db, id) => adjust(edit db, id, each(99, 101))) == rule
 
   // An earlier rule stops a change like these, but only this one looks at a restored backup.
   expect not conserves_points(db => adjust(edit db, "ann", each(-1, 1, 100)))
@@ -266,7 +315,7 @@ fn conserves_points(make_edit: fn(edit State)) -> Bool {
 }
 
 test "a statement adds up, and its lines never change" {
-  expect verdict("di", db => db.purses.put("di", 100)) == "a statement adds up to its purse"
+  expect joining_verdict((db, id) => db.purses.put(id, 100)) == "a statement adds up to its purse"
   expect verdict("ann", db => {
     _ = db.ledger.update(1, entry => { entry.at = start + 1h })
   }) == "a statement's lines never change"

@@ -110,6 +110,18 @@ pub State is saved_state.Stored {
     )
     proved require kept_comments
 
+    kept_openings = tx.keeps_rule(
+      "nobody opens a purse for someone else",
+      rules.only_own_purse_opens(before, after, tx),
+    )
+    proved require kept_openings
+
+    // A proof doesn't know what a sign-up has done to `tx.members`, so this is only checked.
+    tx.guard_rule(
+      "those who have joined have a purse, and nobody else does",
+      rules.purses_match_accounts(before, after, tx),
+    )
+
     kept_purses = tx.keeps_rule(
       "nobody spends someone else's points",
       rules.only_own_purse_shrinks(before, after, tx),
