@@ -133,3 +133,25 @@ test "a crash while closing pays everyone or nobody" with scenarios {
     expect cast.purses() == if is_closed { purses_once_closed } else { purses_while_open }
   })
 }
+
+test "the second answer is earlier than the tenth, and another question's don't count"
+    with scenarios {
+  play(() => {
+    (ann, bo, cy, admin) = (joined("ann"), joined("bo"), joined("cy"), signed_in("admin"))
+    replies(cy, asks(ann))
+    id = asks(ann)
+    for number in 1..=10 {
+      replies(if number == 2 { bo } else { cy }, id)
+    }
+
+    for number in [10, 2] {
+      backs(ann, id, 5)
+      rewards(ann, id, number)
+    }
+
+    backs(ann, id, 3)
+    wait(two_weeks)
+    closes(admin, id)
+    expect [purse_of(bo), purse_of(cy)] == [107, 106]
+  })
+}

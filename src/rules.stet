@@ -20,9 +20,19 @@ pub fn questions_keep_their_origin(before: State, after: State, tx: Tx) -> Bool 
   })
 }
 
-pub fn answers_keep_their_author(before: State, after: State, tx: Tx) -> Bool {
+pub fn answers_keep_their_origin(before: State, after: State, tx: Tx) -> Bool {
   after.answers.all_changes(before.answers, (_, old_answer, new_answer) => {
-    new_answer is some(answer) and answer.author_id == (old_answer?.author_id else tx.user_id)
+    answer = new_answer else return false
+    answer.author_id == (old_answer?.author_id else tx.user_id)
+      and answer.written_at == (old_answer?.written_at else tx.now)
+  })
+}
+
+// Since none is ever removed, a new answer has to come last, and can't take another's remainder.
+pub fn answers_have_no_gaps(before: State, after: State) -> Bool {
+  after.answers.all_changes(before.answers, (key, old_answer, _) => {
+    (question_id, number) = key
+    old_answer is not none or 1 <= number <= after.answers.count_under(question_id)
   })
 }
 

@@ -121,12 +121,20 @@ test "a question can't be forged, backdated or removed" {
   expect verdict("ann", db => db.questions.remove(1)) == rule
 }
 
-test "an answer can't be forged, taken over or removed" {
-  rule = "an answer stays, with who wrote it"
-  expect verdict("cy", db => db.answers.put((1, 9), answer_by("cy"))) == "allowed"
-  expect verdict("cy", db => db.answers.put((1, 9), answer_by("bo"))) == rule
+test "an answer can't be forged, backdated, taken over or removed" {
+  rule = "an answer stays, with who wrote it and when"
+  expect verdict("cy", db => db.answers.put((1, 2), answer_by("cy"))) == "allowed"
+  expect verdict("cy", db => db.answers.put((1, 2), answer_by("bo"))) == rule
   expect verdict("cy", db => db.answers.put((1, 1), answer_by("cy"))) == rule
   expect verdict("bo", db => db.answers.remove((1, 1))) == rule
+
+  backdated = Answer { ..answer_by("bo"), written_at: start - 1h }
+  expect verdict("bo", db => db.answers.put((1, each(1, 2)), backdated)) == rule
+}
+
+test "a new answer can't go ahead of the others, or leave a place for a later one" {
+  expect verdict("cy", db => db.answers.put((1, each(-1, 0, 3)), answer_by("cy")))
+    == "a question's answers are numbered from 1, with no gaps"
 }
 
 test "only its author can reword a post, and not even an admin" {

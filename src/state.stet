@@ -38,7 +38,13 @@ pub fn State.reward(self, question_id: Int) -> Reward { @rewards.get(question_id
 
 // Who wrote each of a question's answers, from the earliest to the latest.
 pub fn State.answerers(self, question_id: Int) -> List<Text> {
-  @answers.all().under(question_id).values().map(answer => answer.author_id)
+  // The rule on closing calls this too, so only these claims would notice a mistake in it.
+  claim result.size == @answers.count_under(question_id)
+  claim every i in 0..result.size { @answers.row((question_id, i + 1))?.author_id == result[i] }
+
+  List.filled_by(@answers.count_under(question_id), i => {
+    @answers.get((question_id, i + 1))?.author_id else panic("answers are numbered with no gaps")
+  })
 }
 
 pub const database = saved_state.Database<State>.new()
@@ -87,8 +93,8 @@ pub State is saved_state.Stored {
     proved require kept_questions
 
     kept_answers = tx.keeps_rule(
-      "an answer stays, with who wrote it",
-      rules.answers_keep_their_author(before, after, tx),
+      "an answer stays, with who wrote it and when",
+      rules.answers_keep_their_origin(before, after, tx),
     )
     proved require kept_answers
 
@@ -186,5 +192,11 @@ pub State is saved_state.Stored {
     kept_statements =
       checks.keeps_rule("a statement adds up to its purse", rules.statements_add_up(before, after))
     proved require kept_statements
+
+    kept_numbers = checks.keeps_rule(
+      "a question's answers are numbered from 1, with no gaps",
+      rules.answers_have_no_gaps(before, after),
+    )
+    proved require kept_numbers
   }
 }
