@@ -6,6 +6,8 @@ spec fn proportion(pot: Int, points: Int, total: Int) -> Int { pot * points / to
 // What the brief asks of a division. `awarded` has what each answer has been awarded, from the
 // earliest answer to the latest, and `shares` what each gets of `pot`.
 pub spec fn is_fair(pot: Int, awarded: [Int], shares: [Int]) -> Bool {
+  if awarded.sum() <= 0 { return false }
+
   shares.size == awarded.size and shares.sum() == pot and every i in 0..awarded.size {
     due = proportion(pot, awarded[i], awarded.sum())
     is_earliest_rewarded = awarded[i] > 0 and every earlier in 0..i { awarded[earlier] == 0 }

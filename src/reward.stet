@@ -1,4 +1,6 @@
 // The points that ride on one question, and what closing it pays out.
+part proofs/reward
+
 import ./division
 
 pub type Amount = Int where it >= 1, "Pledge at least 1 point."
@@ -32,11 +34,21 @@ pub fn Reward.backers(self) -> List<Text> {
 }
 
 pub fn Reward.awarded_to(self, answer: Int) -> Int {
+  claim result == points_for(@awards, answer)
+
   @awards.sum(award => if award.answer == answer { award.points } else { 0 })
 }
 
 // An answer's awards, and its share at closing.
 pub fn Reward.won_by(self, answer: Int) -> Int {
+  spec payouts = @closing?.payouts else []
+  spec its_payouts = payouts.filter(payout => payout.answer == answer)
+
+  // `Reward.payouts` never names an answer twice.
+  claim if its_payouts.size <= 1 {
+    result == points_for(@awards, answer) + its_payouts.sum(payout => payout.points)
+  }
+
   share = @closing?.payouts.first_where(payout => payout.answer == answer)
   @awarded_to(answer) + (share?.points else 0)
 }
@@ -68,19 +80,31 @@ pub fn Reward.add_award(edit self, award: Award) {
 
 // What closing the question now would pay. `authors` has who wrote each answer, in order.
 pub fn Reward.payouts(self, authors: [Text]) -> List<Payout> {
-  spec awarded = range_list(0, authors.size).map(i => @awarded_to(i + 1))
-
   claim result.sum(payout => payout.points) == @pot
 
-  // With no awards, each backer gets back just what they pledged.
+  // With no awards, each backer gets back just what they pledged, and no answer wins anything.
   claim if @awards.is_empty() {
     every id: Text { paid_to(result, id) == (@undecided.get(id) else 0) }
   }
 
-  // Otherwise each answer's author gets its share.
+  claim if @awards.is_empty() {
+    every payout in result { payout.answer is none }
+  }
+
+  // Otherwise each answer has one payout, which names it, and gives its author its share.
   claim if not @awards.is_empty() {
     result.map(payout => payout.member_id) == authors
-      and division.is_fair(@pot, awarded, result.map(payout => Int(payout.points)))
+      and division.is_fair(
+        @pot,
+        points_by_answer(@awards, authors.size),
+        result.map(payout => Int(payout.points)),
+      )
+  }
+
+  claim if not @awards.is_empty() {
+    every i in 0..result.size {
+      result[i].answer == i + 1 and is_due(@awards, @pot, i + 1, result[i].points)
+    }
   }
 
   if @awards.is_empty() { @returned_pledges() } else { @shares(authors) }
@@ -96,15 +120,49 @@ fn Reward.returned_pledges(self) -> List<Payout> {
 }
 
 fn Reward.shares(self, authors: [Text]) -> List<Payout> {
-  awarded = List.filled_by(authors.size, i => Size(@awarded_to(i + 1)))
   var payouts = List<Payout>()
-  for i, points in division.divide(@pot, awarded) {
+  for i, points in @divided_pot(authors.size) {
     payouts.push(Payout { member_id: authors[i], answer: i + 1, points })
   }
 
   payouts
 }
 
+fn Reward.divided_pot(self, answer_count: Size) -> List<Size> {
+  require @awards.all(award => 1 <= award.answer <= answer_count)
+  claim division.is_fair(@pot, points_by_answer(@awards, answer_count), result)
+  claim every i in 0..result.size { is_due(@awards, @pot, i + 1, result[i]) }
+
+  awarded = List.filled_by(answer_count, i => Size(@awarded_to(i + 1)))
+  shares = division.divide(@pot, awarded)
+  prove awarded == points_by_answer(@awards, answer_count)
+  proof fair_shares_are_due(@awards, @pot, shares)
+  shares
+}
+
 pub spec fn paid_to(payouts: [Payout], member_id: Str) -> Int {
   payouts.sum(payout => if payout.member_id == member_id { payout.points } else { 0 })
+}
+
+// The brief's division, told from the awards alone. An answer gets its part of the pot, rounded
+// down. It can get more only if it was rewarded, and no earlier one was.
+spec fn is_due(awards: [Award], pot: Int, answer: Int, share: Int) -> Bool {
+  total = awards.sum(award => award.points)
+  if total == 0 { return false }
+
+  its_part = pot * points_for(awards, answer) / total
+  is_earliest = (any award in awards { award.answer == answer })
+    and every award in awards { award.answer >= answer }
+  if is_earliest { share >= its_part } else { share == its_part }
+}
+
+// The claims use this and not `Reward.awarded_to`, so that a slip there can't change them too.
+spec fn points_for(awards: [Award], answer: Int) -> Int {
+  claim result >= 0 and (result > 0) == any award in awards { award.answer == answer }
+
+  awards.filter(award => award.answer == answer).sum(award => award.points)
+}
+
+spec fn points_by_answer(awards: [Award], answer_count: Int) -> [Int] {
+  range_list(0, answer_count).map(i => points_for(awards, i + 1))
 }

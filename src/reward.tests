@@ -25,6 +25,16 @@ test "the remainder goes to the first answer written of those rewarded, not the 
   expect paid(reward) == ["xi 0", "yan 4", "zed 6"]
 }
 
+test "an answer has won its awards and its own share, though its author wrote another" {
+  var reward = with_pledges([("ann", 10)])
+  reward.awards = [award_to(3, 15), award_to(2, 10), award_to(3, 5)]
+  expect [1, 2, 3].map(answer => reward.won_by(answer)) == [0, 10, 20] and reward.won() == 30
+
+  payouts = reward.payouts(["zed", "yan", "zed"])
+  reward.closing = Closing { moderator_id: "mo", at: Moment.epoch(), payouts }
+  expect [1, 2, 3].map(answer => reward.won_by(answer)) == [0, 14, 26] and reward.won() == 40
+}
+
 test "pledges are divided together, so small ones don't all become remainders" {
   var reward = with_pledges([("ann", 1), ("bo", 1)])
   reward.awards = [award_to(1, 5), award_to(2, 5)]
