@@ -70,6 +70,7 @@ pub fn close(edit db: State, question_id: Int, moderator_id: Str, now: Moment) {
 fn pay_out(edit db: State, question_id: Int, payouts: [Payout], now: Moment) {
   claim every id: Text { db.purse(id) == (old db).purse(id) + paid_to(payouts, id) }
   claim db.purses.sum_change(old db.purses, rules.gain) == payouts.sum(payout => payout.points)
+  claim new_lines_are_for(payouts, question_id, now, old db, db)
 
   for done, payout in payouts {
     invariant every id: Text {
@@ -79,6 +80,8 @@ fn pay_out(edit db: State, question_id: Int, payouts: [Payout], now: Moment) {
     invariant db.purses.sum_change(old db.purses, rules.gain)
       == payouts[..done].sum(it => it.points)
 
+    invariant new_lines_are_for(payouts, question_id, now, old db, db)
+
     if payout.points == 0 { continue }
     record(edit db, Entry {
       member_id: payout.member_id,
@@ -87,6 +90,17 @@ fn pay_out(edit db: State, question_id: Int, payouts: [Payout], now: Moment) {
       points: payout.points,
       at: now,
     })
+  }
+}
+
+spec fn new_lines_are_for(payouts: [Payout], id: Int, now: Moment, was: State, db: State) -> Bool {
+  every number: Int {
+    if db.ledger.row(number) != was.ledger.row(number) {
+      db.ledger.row(number) is some(entry)
+        and entry.question_id == id
+        and entry.at == now
+        and rules.is_for_a_payout(entry, payouts)
+    }
   }
 }
 

@@ -2,8 +2,9 @@
 // after it. state.stet names them, and has them proved.
 import server/saved_state { Tx }
 import ../share/terms { starting_purse, two_weeks }
+import ./ledger { Entry }
 import ./posts { AnswerText, Hidden, Wording }
-import ./reward { Award, Reward }
+import ./reward { Award, Payout, Reward }
 import ./roles
 import ./state { State }
 
@@ -193,6 +194,41 @@ fn net_winnings(reward: Reward, member_id: Str) -> Int {
   given = reward.awards.sum(award => if award.backer_id == member_id { award.points } else { 0 })
   paid = reward.closing?.payouts.sum(it => if it.member_id == member_id { it.points } else { 0 })
   won + (paid else 0) - given - reward.pledge_of(member_id)
+}
+
+// A statement's totals of what was won and given go by each line's reason.
+pub fn lines_say_what_happened(before: State, after: State, tx: Tx) -> Bool {
+  after.ledger.all_changes(before.ledger, (_, _, new_entry) => {
+    new_entry is some(entry) and entry.at == tx.now and has_just_happened(before, after, entry)
+  })
+}
+
+fn has_just_happened(before: State, after: State, entry: Entry) -> Bool {
+  (member_id, points) = (entry.member_id, entry.points)
+  id = entry.question_id else return entry.reason is :joined and not before.purses.has(member_id)
+  match entry.reason {
+    :joined => false
+    :pledged => points < 0
+      and points == before.reward(id).pledge_of(member_id) - after.reward(id).pledge_of(member_id)
+    :awarded => added_awards(before.reward(id), after.reward(id))
+      .any(award => award.winner_id == member_id and award.points == points)
+    :shared | :returned => closing_paid(after, id, entry) and not closing_paid(before, id, entry)
+  }
+}
+
+// A closing can have a line for each of many backers, so this doesn't copy the reward.
+fn closing_paid(db: State, question_id: Int, entry: Entry) -> Bool {
+  db.rewards.read(question_id, reward => {
+    reward.closing is some(closing) and is_for_a_payout(entry, closing.payouts)
+  }) else false
+}
+
+pub fn is_for_a_payout(entry: Entry, payouts: [Payout]) -> Bool {
+  payouts.any(payout => {
+    payout.member_id == entry.member_id
+      and payout.points == entry.points
+      and entry.reason == if payout.answer is none { :returned } else { :shared }
+  })
 }
 
 // How far a purse is above what it began with.

@@ -4,7 +4,7 @@ import system
 import server/account
 import server/members
 import ./bank
-import ./ledger { Entry }
+import ./ledger { Entry, Reason }
 import ./posts { Answer, Comment, Question, Wording }
 import ./reward { Award, Closing, Payout, Reward }
 import ./roles { Role }
@@ -39,8 +39,17 @@ fn sample() -> State {
 
 // Changes a purse and its statement, with none of the bank's care.
 fn adjust(edit db: State, member_id: Str, points: Int) {
+  reason: Reason = if not db.purses.has(member_id) {
+    :joined
+  } else if points < 0 {
+    :pledged
+  } else {
+    :awarded
+  }
+
+  question_id: Int? = if reason is :joined { none } else { 1 }
   db.purses.put(member_id, db.purse(member_id) + points)
-  entry = Entry { member_id, reason: :awarded, question_id: 1, points, at: start }
+  entry = Entry { member_id, reason, question_id, points, at: start }
   db.ledger.insert(db.ledger.size() + 1, entry)
 }
 
@@ -327,4 +336,32 @@ test "a statement adds up, and its lines never change" {
   expect verdict("ann", db => {
     _ = db.ledger.update(1, entry => { entry.at = start + 1h })
   }) == "a statement's lines never change"
+}
+
+fn edit_last_line(edit db: State, make_edit: fn(edit Entry)) {
+  _ = db.ledger.update(db.ledger.size(), make_edit)
+}
+
+test "a line can't give the wrong reason for a pledge, an award or a share" {
+  (due, reason) = (start + 336h, Reason.all[each(0..Reason.all.size)])
+  truth: Reason = each(:pledged, :awarded, :shared)
+  award = Award { backer_id: "ann", answer: 1, winner_id: "bo", points: 10 }
+  expect verdict("ann", :moderator, due, db => {
+    match truth {
+      :pledged => bank.pledge(edit db, "ann", 1, 5, due)
+      :awarded => bank.pay_award(edit db, 1, award, due)
+      else => bank.close(edit db, 1, "ann", due)
+    }
+
+    edit_last_line(edit db, line => { line.reason = reason })
+  }) == if reason == truth { "allowed" } else { "each line of a statement says what happened" }
+}
+
+test "a line can't name the wrong question or time" {
+  expect verdict("ann", db => {
+    force_award(edit db, "ann")
+    edit_last_line(edit db, line => {
+      if each(true, false) { line.question_id = each(none, some(2)) } else { line.at = start - 1h }
+    })
+  }) == "each line of a statement says what happened"
 }

@@ -181,6 +181,12 @@ pub State is saved_state.Stored {
       rules.purses_follow_the_board(before, after, tx),
     )
     proved require kept_payees
+
+    kept_lines = tx.keeps_rule(
+      "each line of a statement says what happened",
+      rules.lines_say_what_happened(before, after, tx),
+    )
+    proved require kept_lines
   }
 
   // These are also tested on the rows that a new release starts with.
