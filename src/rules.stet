@@ -47,6 +47,28 @@ pub fn only_authors_reword(before: State, after: State, tx: Tx) -> Bool {
     })
 }
 
+// This shares no test with access.stet, apart from `State.answerers`, which has its own claims.
+pub fn words_that_others_rely_on_stay(before: State, after: State) -> Bool {
+  after.questions.all_changes(before.questions, (id, old_question, _) => {
+    asker_id = old_question?.author_id else return true
+    question_words(after, id) == question_words(before, id) or concerns_only(before, id, asker_id)
+  })
+    and after.answers.all_changes(before.answers, (key, old_answer, _) => {
+      reward = before.reward(key.0)
+      old_answer is none
+        or answer_words(after, key) == answer_words(before, key)
+        or (reward.closing is none and reward.awards.all(award => award.answer != key.1))
+    })
+}
+
+fn concerns_only(db: State, question_id: Int, asker_id: Str) -> Bool {
+  reward = db.reward(question_id)
+  reward.closing is none
+    and reward.undecided.all((backer_id, _) => backer_id == asker_id)
+    and reward.awards.all(award => award.backer_id == asker_id)
+    and db.answerers(question_id).all(author_id => author_id == asker_id)
+}
+
 pub fn only_moderators_hide(before: State, after: State, tx: Tx) -> Bool {
   after.hidden_questions.all_changes(before.hidden_questions, (id, _, _) => {
     roles.can_moderate(tx.role) and question_words(after, id) == question_words(before, id)

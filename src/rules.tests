@@ -24,15 +24,20 @@ fn comment_by(author_id: Str) -> Comment {
   Comment { answer: none, author_id, written_at: start, text: "Hm." }
 }
 
-// Ann has asked question 1, and Bo has answered it and commented. Each of them has pledged 10, and
-// Cy has awarded 10.
-fn sample() -> State {
+// Ann has asked question 1, and each backer has pledged 10 to it.
+fn board_with(answerers: [Str] = [], backers: [Str] = []) -> State {
   var db = State {}
   for id in ["ann", "bo", "cy"] { bank.open_purse(edit db, id, start) }
   db.questions.insert(1, question_by("ann"))
-  db.answers.insert((1, 1), answer_by("bo"))
+  for i, id in answerers { db.answers.insert((1, i + 1), answer_by(id)) }
+  for id in backers { set_pledge(edit db, id, 10, paid_by: id) }
+  db
+}
+
+// Bo has answered and commented. Ann and Bo have each pledged 10, and Cy has awarded 10.
+fn sample() -> State {
+  var db = board_with(answerers: ["bo"], backers: ["ann", "bo", "cy"])
   db.comments.insert((1, "a"), comment_by("bo"))
-  for id in ["ann", "bo", "cy"] { set_pledge(edit db, id, 10, paid_by: id) }
   force_award(edit db, "cy")
   db
 }
@@ -75,14 +80,16 @@ fn force_award(
 }
 
 // Returns the name of the first rule that this edit of the sample breaks, or else "allowed".
+// `board` takes the sample's place.
 fn verdict(
   user_id: Str,
   role: Role = :member,
   now: Moment = start,
   is_closed: Bool = false,
+  board: State = sample(),
   make_edit: fn(edit State),
 ) -> Text {
-  var before = sample()
+  var before = copy board
   if is_closed { bank.close(edit before, 1, "cy", now) }
   var after = copy before, tx = saved_state.fake_tx(user_id, now, role.rank())
   make_edit(edit after)
@@ -146,15 +153,46 @@ test "a new answer can't go ahead of the others, or leave a place for a later on
     == "a question's answers are numbered from 1, with no gaps"
 }
 
+fn reword_question(edit db: State) {
+  _ = db.questions.update(1, question => { question.wording.title = "How?" })
+}
+
+fn reword_answer(edit db: State, number: Int = 1) {
+  _ = db.answers.update((1, number), answer => { answer.text = "No." })
+}
+
 test "only its author can reword a post, and not even an admin" {
   rule = "only its author can reword a post"
-  other_words = Wording { title: "How?", details: "" }
-  question = Question { ..question_by("ann"), wording: other_words }
-  answer = Answer { ..answer_by("bo"), text: "No." }
-  expect verdict("ann", db => db.questions.put(1, question)) == "allowed"
-  expect verdict("bo", db => db.answers.put((1, 1), answer)) == "allowed"
-  expect verdict("cy", :admin, db => db.questions.put(1, question)) == rule
-  expect verdict("cy", :admin, db => db.answers.put((1, 1), answer)) == rule
+  (asked, answered) = (board_with(), board_with(answerers: ["bo"]))
+  expect verdict("ann", board: asked, db => reword_question(edit db)) == "allowed"
+  expect verdict("bo", board: answered, db => reword_answer(edit db)) == "allowed"
+  expect verdict("cy", :admin, board: asked, db => reword_question(edit db)) == rule
+  expect verdict("cy", :admin, board: answered, db => reword_answer(edit db)) == rule
+}
+
+const reliance_rule = "a post isn't reworded once others rely on it"
+
+test "a question is fixed once someone else backs or answers it, or it's closed" {
+  own = board_with(answerers: ["ann"], backers: ["ann"])
+  expect verdict("ann", board: own, db => reword_question(edit db)) == "allowed"
+  expect verdict("ann", is_closed: true, board: own, db => reword_question(edit db))
+    == reliance_rule
+
+  // Bo's pledge is no longer undecided, and the only answer is Ann's.
+  var awarded = board_with(answerers: ["ann"], backers: ["bo"])
+  force_award(edit awarded, "bo", winner_id: "ann")
+  for board in [board_with(answerers: ["ann", "bo"]), board_with(backers: ["ann", "bo"]), awarded] {
+    expect verdict("ann", board: board, db => reword_question(edit db)) == reliance_rule
+  }
+}
+
+test "an answer is fixed once it's rewarded, or its question is closed" {
+  var board = sample()
+  board.answers.insert((1, 2), answer_by("bo"))
+  expect verdict("bo", board: board, db => reword_answer(edit db, 2)) == "allowed"
+  expect verdict("bo", board: board, db => reword_answer(edit db, 1)) == reliance_rule
+  expect verdict("bo", is_closed: true, board: board, db => reword_answer(edit db, 2))
+    == reliance_rule
 }
 
 fn hide_answer(edit db: State, kept: AnswerText) {

@@ -104,6 +104,12 @@ pub State is saved_state.Stored {
     )
     proved require kept_words
 
+    kept_reliance = tx.keeps_rule(
+      "a post isn't reworded once others rely on it",
+      rules.words_that_others_rely_on_stay(before, after),
+    )
+    proved require kept_reliance
+
     kept_hiding = tx.keeps_rule(
       "only a moderator hides or restores a post",
       rules.only_moderators_hide(before, after, tx),
