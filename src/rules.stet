@@ -78,6 +78,57 @@ pub fn only_moderators_hide(before: State, after: State, tx: Tx) -> Bool {
     })
 }
 
+// Every member can read a post's own row, and the rules above ignore that while it's hidden.
+// A proof starts from any rows at all, so a post that already broke this rule is let off.
+pub fn hidden_posts_show_stand_ins(before: State, after: State) -> Bool {
+  after.questions.all_changes(before.questions, (id, _, _) => {
+    question_is_masked(after, id) or not question_is_masked(before, id)
+  })
+    and after.answers.all_changes(before.answers, (key, _, _) => {
+      answer_is_masked(after, key) or not answer_is_masked(before, key)
+    })
+    and after.hidden_questions.all_changes(before.hidden_questions, (id, _, _) => {
+      question_is_masked(after, id)
+    })
+    and after.hidden_answers.all_changes(before.hidden_answers, (key, _, _) => {
+      answer_is_masked(after, key)
+    })
+}
+
+fn question_is_masked(db: State, id: Int) -> Bool {
+  not db.hidden_questions.has(id) or db.questions.get(id)?.wording == posts.question_stand_in
+}
+
+fn answer_is_masked(db: State, key: (Int, Int)) -> Bool {
+  not db.hidden_answers.has(key) or db.answers.get(key)?.text == posts.answer_stand_in
+}
+
+// A question that doesn't exist can't be closed, so a pledge to one would never come back.
+pub fn additions_need_a_shown_post(before: State, after: State) -> Bool {
+  after.rewards.all_changes(before.rewards, (id, _, _) => {
+    (was, now) = (before.reward(id), after.reward(id))
+    (now.pot <= was.pot or shows_question(after, id))
+      and added_awards(was, now).all(award => shows_answer(after, (id, award.answer)))
+  })
+    and after.answers.all_changes(before.answers, (key, old_answer, _) => {
+      old_answer is not none or shows_question(after, key.0)
+    })
+    and after.comments.all_changes(before.comments, (key, _, new_comment) => {
+      comment = new_comment else return true
+      if not shows_question(after, key.0) { return false }
+      number = comment.answer else return true
+      shows_answer(after, (key.0, number))
+    })
+}
+
+fn shows_question(db: State, id: Int) -> Bool {
+  db.questions.has(id) and not db.hidden_questions.has(id)
+}
+
+fn shows_answer(db: State, key: (Int, Int)) -> Bool {
+  db.answers.has(key) and not db.hidden_answers.has(key)
+}
+
 // What the author wrote, wherever it's kept. Private rows can be compared without being read.
 fn question_words(db: State, id: Int) -> Hidden<Wording>? {
   question = try db.questions.get(id)
@@ -166,6 +217,7 @@ pub fn closings_are_due(before: State, after: State, tx: Tx) -> Bool {
   after.rewards.all_changes(before.rewards, (id, _, _) => {
     closing = after.reward(id).closing else return true
     closing.moderator_id == tx.user_id
+      and closing.at == tx.now
       and roles.can_moderate(tx.role)
       and after.questions.get(id) is some(question)
       and tx.now >= question.asked_at + two_weeks

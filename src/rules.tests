@@ -197,7 +197,7 @@ test "an answer is fixed once it's rewarded, or its question is closed" {
 
 fn hide_answer(edit db: State, kept: AnswerText) {
   db.hidden_answers.put((1, 1), posts.hidden("bo", kept))
-  db.answers.put((1, 1), Answer { ..answer_by("bo"), text: "Hidden." })
+  db.answers.put((1, 1), Answer { ..answer_by("bo"), text: posts.answer_stand_in })
 }
 
 test "only a moderator hides a post, and its words are kept" {
@@ -213,6 +213,64 @@ test "only a moderator hides a post, and its words are kept" {
     :moderator,
     db => db.hidden_answers.put((1, 1), posts.hidden<AnswerText>("bo", "No.")),
   ) == rule
+}
+
+fn hide_question(edit db: State) {
+  db.hidden_questions.put(1, posts.hidden("ann", question_by("ann").wording))
+  db.questions.put(1, Question { ..question_by("ann"), wording: posts.question_stand_in })
+}
+
+test "hiding can't leave a post's words in sight, and nobody can write in their place" {
+  rule = "a hidden post shows only its stand-in"
+  var hidden = sample()
+  hide_question(edit hidden)
+  hide_answer(edit hidden, "Because.")
+  expect verdict("cy", board: hidden, db => reword_question(edit db)) == rule
+  expect verdict("cy", board: hidden, db => reword_answer(edit db)) == rule
+  expect verdict("cy", :moderator, db => hide_question(edit db)) == "allowed"
+  expect verdict("cy", :moderator, db => {
+    hide_question(edit db)
+    db.questions.put(1, question_by("ann"))
+  }) == rule
+
+  expect verdict("cy", :moderator, db => {
+    hide_answer(edit db, "Because.")
+    db.answers.put((1, 1), answer_by("bo"))
+  }) == rule
+}
+
+const additions_rule = "a hidden or missing post takes nothing new"
+
+fn comment_on(answer: Int?) -> Comment { Comment { ..comment_by("ann"), answer } }
+
+test "a hidden question takes no pledge, answer or comment, but its pledges can be awarded" {
+  var board = sample()
+  hide_question(edit board)
+  expect verdict("ann", board: board, db => force_award(edit db, "ann")) == "allowed"
+  expect verdict("ann", board: board, db => match each(0..3) {
+    0 => bank.pledge(edit db, "ann", 1, 5, start)
+    1 => db.answers.put((1, 2), answer_by("ann"))
+    else => db.comments.put((1, "b"), comment_on(each(none, some(1))))
+  }) == additions_rule
+}
+
+test "a hidden answer takes no award or comment" {
+  var board = sample()
+  hide_answer(edit board, "Because.")
+  expect verdict("ann", board: board, db => db.comments.put((1, "b"), comment_on(none)))
+    == "allowed"
+  expect verdict("ann", board: board, db => db.comments.put((1, "b"), comment_on(1)))
+    == additions_rule
+  expect verdict("ann", board: board, db => force_award(edit db, "ann")) == additions_rule
+}
+
+test "a post that doesn't exist takes no pledge, answer or comment" {
+  expect verdict("ann", db => match each(0..4) {
+    0 => bank.pledge(edit db, "ann", 2, 5, start)
+    1 => db.answers.put((2, 1), answer_by("ann"))
+    2 => db.comments.put((2, "b"), comment_on(none))
+    else => db.comments.put((1, "b"), comment_on(2))
+  }) == additions_rule
 }
 
 test "a comment can't be forged, or deleted by another member" {
@@ -282,6 +340,7 @@ test "only a moderator closes a question, in their own name, and only after two 
   expect verdict("cy", :moderator, due - 1ms, db => bank.close(edit db, 1, "cy", due)) == rule
   expect verdict("cy", :member, due, db => bank.close(edit db, 1, "cy", due)) == rule
   expect verdict("cy", :moderator, due, db => bank.close(edit db, 1, "bo", due)) == rule
+  expect verdict("cy", :moderator, due, db => bank.close(edit db, 1, "cy", start)) == rule
 }
 
 test "a moderator can't choose who is paid" {

@@ -81,10 +81,11 @@ pub State is saved_state.Stored {
       ledger: _,
     } = after
 
-    tx.guard_rule(
+    kept_names = tx.keeps_rule(
       "only a moderator can set someone else's name",
       rules.names_are_their_own(before, after, tx),
     )
+    proved require kept_names
 
     kept_questions = tx.keeps_rule(
       "a question stays, with who asked it and when",
@@ -182,6 +183,12 @@ pub State is saved_state.Stored {
     )
     proved require kept_closed
 
+    kept_additions = tx.keeps_rule(
+      "a hidden or missing post takes nothing new",
+      rules.additions_need_a_shown_post(before, after),
+    )
+    proved require kept_additions
+
     kept_payees = tx.keeps_rule(
       "a purse moves by what the board records for its owner",
       rules.purses_follow_the_board(before, after, tx),
@@ -210,5 +217,11 @@ pub State is saved_state.Stored {
       rules.answers_have_no_gaps(before, after),
     )
     proved require kept_numbers
+
+    kept_stand_ins = checks.keeps_rule(
+      "a hidden post shows only its stand-in",
+      rules.hidden_posts_show_stand_ins(before, after),
+    )
+    proved require kept_stand_ins
   }
 }
