@@ -1,8 +1,8 @@
-import tasks
 import test_tabs { css }
 import server/scenarios { becomes_true, wait }
 import ./account { joined }
 import ./main { play }
+import ./races { race }
 import ./scenes { asks, awarding, backs, outcome, purse_of, replies, rewards }
 
 test "each backer chooses their own winner, who is paid at once" with scenarios, test_tabs {
@@ -65,9 +65,9 @@ test "a pledge that's sent to two answers at once reaches one" with scenarios {
     backs(ann, id, 30)
     replies(bo, id)
     replies(cy, id)
-    attempts = [awarding(ann, id, 1), awarding(ann, id, 2)]
-    simulate(only: [], () => { _ = tasks.map_index(2, i => ann.post_call(attempts[i])) })
-    expect [purse_of(bo), purse_of(cy)].sorted() == [100, 130]
+    worked = race([1, 2].map(answer => ann.new_call(awarding(ann, id, answer))))
+    expect worked[0] != worked[1]
+    expect [purse_of(bo), purse_of(cy)] == if worked[0] { [130, 100] } else { [100, 130] }
   })
 }
 

@@ -1,9 +1,9 @@
-import tasks
-import server/scenarios { TestClient, kill, start, wait }
+import server/scenarios { TestClient, kill, move_clock, start, wait }
 import ../share/terms { two_weeks }
 import ./account { joined, signed_in }
 import ./main { play }
 import ./people { invited }
+import ./races { race }
 import ./scenes {
   asks, awarding, backing, backs, closes, outcome, purse_of, replies, rewards, sees, settling,
 }
@@ -105,20 +105,19 @@ test "a moderator isn't held to payouts that they didn't see" with scenarios {
 }
 
 test "of two moderators and a backer who act at once, one succeeds" with scenarios {
+  set_time_limit(2m)
   play(() => {
     (cast, admin, (moderator, _)) =
       (contested_question(), signed_in("admin"), invited("mo", :moderator))
-    wait(two_weeks)
-    attempts = [
+    move_clock(two_weeks)
+    worked = race([
       cast.bo.new_call(awarding(cast.bo, 1, 1)),
       admin.new_call(settling(admin, 1)),
       moderator.new_call(settling(moderator, 1)),
-    ]
-    simulate(only: [], () => {
-      worked = tasks.map_index(3, i => attempts[i].send().status() == 200)
-      expect worked.count(it => it) == 1
-      expect cast.purses() == if worked[0] { [80, 72, 111, 110, 120] } else { purses_once_closed }
-    })
+    ])
+
+    expect worked.count(it => it) == 1
+    expect cast.purses() == if worked[0] { [80, 72, 111, 110, 120] } else { purses_once_closed }
   })
 }
 

@@ -1,8 +1,8 @@
-import tasks
 import test_tabs { BrowserTab, css }
 import server/scenarios { becomes_true, wait }
 import ./account { joined }
 import ./main { play }
+import ./races { race }
 import ./scenes { asks, backing, backs, outcome, purse_of, sees }
 
 pub fn pledge_by_form(tab: BrowserTab, points: Int) {
@@ -64,16 +64,14 @@ test "the server refuses a pledge that the page would never send" with scenarios
 }
 
 test "the same points can't be pledged twice, even at the same moment" with scenarios {
+  set_time_limit(2m)
   play(() => {
     ann = joined("ann")
     ids = [asks(ann), asks(ann), asks(ann), asks(ann)]
-    attempts = ids.map(id => backing(ann, id, 50))
-    simulate(only: [], () => {
-      replies = tasks.map_index(ids.size, i => ann.post_call(attempts[i]))
-      expect replies.count(reply => reply.status() == 200) == 2
-    })
-
-    expect purse_of(ann) == 0 and ids.sum(id => sees(ann, id).reward.undecided) == 100
+    worked = race(ids.map(id => ann.new_call(backing(ann, id, 50))))
+    expect worked.count(it => it) == 2 and purse_of(ann) == 0
+    expect ids.map(id => sees(ann, id).reward.undecided)
+      == worked.map(it => if it { 50 } else { 0 })
   })
 }
 
