@@ -1,8 +1,8 @@
 import server/access_test { Customer }
-import server/scenarios { Reply, TestClient, anonymous, move_clock }
+import server/scenarios { Reply, TestClient, anonymous, checkpoint, move_clock }
 import server/two_worlds
 import ../share/terms { two_weeks }
-import ./account { joined, signed_in }
+import ./account { joined, mailed_code, signed_in }
 import ./main { play }
 import ./people { invited }
 import ./posts { Wording }
@@ -10,6 +10,8 @@ import ./scenes { asks, backs, closes, replies }
 import ./answers
 import ./questions
 import ./hiding
+import ./pledges
+import ./reset
 
 // This fails if a user can see or change what's another's, or use what's only for staff. It finds
 // each export by itself, so list here whatever is meant to be shared.
@@ -48,22 +50,45 @@ test "only moderators can tell what a member's email address is" with scenarios 
 
 test "other members can't tell what a hidden question or answer said" with scenarios {
   set_time_limit(5m)
+
+  // A hidden question refuses some calls before they reach its answer, so try it both ways.
+  hides_question = each(true, false)
   two_worlds.run(play, worlds => {
     (admin, ann, bo) = (signed_in("admin"), joined("ann"), joined("bo"))
     _ = worlds.secretly_either(
       owner: ann,
       outsiders: [bo, anonymous()],
-      () => post_and_hide(ann, admin, "watches"),
-      () => post_and_hide(ann, admin, "wallets"),
+      () => post_and_hide(ann, bo, admin, "watches", hides_question),
+      () => post_and_hide(ann, bo, admin, "wallets", hides_question),
     )
+
+    // The test can't guess a mailed code. A reset signs its owner out, so these are other accounts.
+    reset_password(bo, "cy")
+    reset_password(anonymous(), "di")
   })
 }
 
-fn post_and_hide(author: TestClient, moderator: TestClient, word: Str) -> Reply {
-  id = author.send(Server.questions.ask(Wording { title: word, details: word, topics: [word] }))
-  replies(author, id, word)
+fn reset_password(caller: TestClient, name: Str) {
+  (_, since) = (joined(name), checkpoint())
+  caller.send(Server.reset.send_link("{name}@example.com"))
+  caller.send(Server.reset.set_password(mailed_code(name, since), "another-password"))
+}
+
+// The pledge puts the question on the backer's statement, and lets them try an award.
+fn post_and_hide(
+  author: TestClient,
+  backer: TestClient,
+  moderator: TestClient,
+  secret: Str,
+  hides_question: Bool,
+) -> Reply {
+  word = if hides_question { secret } else { "kilns" }
+  wording = Wording { title: word, details: word, topics: [word] }
+  id = author.send(Server.questions.ask(wording))
+  backer.send(Server.pledges.add(id, calls.Seen.of(wording), 5))
+  replies(author, id, secret)
   moderator.send(Server.hiding.set_answer(id, 1, true))
-  moderator.post_call(Server.hiding.set_question(id, true))
+  moderator.post_call(Server.hiding.set_question(id, hides_question))
 }
 
 // List what a lower role may use after `except`, so that a route that's added later is refused too.
