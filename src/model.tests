@@ -2,21 +2,27 @@
 // written from the brief and NOTES.md. They have to agree on each refusal, and on what members see.
 import calls { Edit }
 import random
+import test_tabs { BrowserTab, css }
 import server/scenarios { Call, TestClient, move_clock }
 import ./account { joined, signed_in }
 import ./answers
+import ./board { Filter, Shelf }
 import ./comments
 import ./hiding
+import ./ledger { Reason }
 import ./main { play }
 import ./posts { AnswerText, Wording }
+import ./purse { Statement }
 import ./questions
 import ./scenes { asks, awarding, backing, purse_of, sees, settling }
+import ./standings
 import ./thread { Thread }
 
 // ## The model
 
 // Members, questions and answers are all positions here.
-const member_count = 4
+const names: List<Text> = ["Admin", "ann", "bo", "cy"]
+const member_count = names.size
 const moderator = 0
 
 // Where `answer` is none, the move is on the question itself.
@@ -47,15 +53,24 @@ data ModelQuestion {
   undecided: List<Int> = List.filled(member_count, 0),
   answers: List<Post> = [],
   awarded: List<Int> = [],
+  won: List<Int> = [],  // by answer, with its share at closing
+}
+
+fn ModelQuestion.reward(self) -> Int {
+  if @is_open { @undecided.sum() } else { @won.sum() }
 }
 
 fn ModelQuestion.post_at(self, answer: Int?) -> edit Post {
   if answer is some(position) { @answers[position] } else { @post }
 }
 
+data Movement { member: Int, reason: Reason, position: Int, points: Int }
+
 data Model {
   today: Int = 0,
   purses: List<Int> = List.filled(member_count, 100),
+  given: List<Int> = List.filled(member_count, 0),
+  movements: List<Movement> = [],
   questions: List<ModelQuestion> = [],
 
   // These show that a run wasn't too quiet to test anything.
@@ -97,18 +112,21 @@ fn Model.apply(edit self, member: Int, position: Int, move: Move) {
     :answer(words) => {
       question.answers.push(Post { author: member, words })
       question.awarded.push(0)
+      question.won.push(0)
     }
     :pledge(points) => {
-      @purses[member] -= points
+      @pay(member, :pledged, position, -points)
       question.undecided[member] += points
     }
     :award(answer) => {
-      @purses[question.answers[answer].author] += question.undecided[member]
-      question.awarded[answer] += question.undecided[member]
-      question.undecided[member] = 0
+      points = replace(edit question.undecided[member], 0)
+      @pay(question.answers[answer].author, :awarded, position, points)
+      @given[member] += points
+      question.awarded[answer] += points
+      question.won[answer] += points
     }
     :close => {
-      @settle(question)
+      @settle(edit question, position)
       question.is_open = false
     }
     :reword(answer, words) => question.post_at(answer).words = words
@@ -120,21 +138,61 @@ fn Model.apply(edit self, member: Int, position: Int, move: Move) {
   @accepted.push(move)
 }
 
-fn Model.settle(edit self, question: ModelQuestion) {
+fn Model.settle(edit self, edit question: ModelQuestion, position: Int) {
   earliest = question.awarded.find_where(points => points > 0) else {
-    for member, points in question.undecided { @purses[member] += points }
+    for member, points in question.undecided { @pay(member, :returned, position, points) }
     return
   }
 
-  var left = question.undecided.sum()
-  for answer, points in question.awarded {
-    share = question.undecided.sum() * points / question.awarded.sum()
-    @purses[question.answers[answer].author] += share
-    left -= share
+  pot = question.undecided.sum()
+  var shares = question.awarded.map(points => pot * points / question.awarded.sum())
+  left = pot - shares.sum()
+  shares[earliest] += left
+  if left > 0 { @remainders_seen += 1 }
+
+  for member, points in question.undecided { @given[member] += points }
+  for answer, share in shares {
+    @pay(question.answers[answer].author, :shared, position, share)
+    question.won[answer] += share
+  }
+}
+
+fn Model.pay(edit self, member: Int, reason: Reason, position: Int, points: Int) {
+  @purses[member] += points
+  if points != 0 {
+    @movements.push(Movement { member, reason, position, points })
+  }
+}
+
+// The id and the reward of each question on a shelf. In a tie, the older question comes first.
+fn Model.board(self, viewer: Int, shelf: Shelf) -> List<(Int, Int)> {
+  var rows = List<(Int, Int)>()
+  for position, question in @questions {
+    is_on_shelf = match shelf {
+      :open => question.is_open
+      :unanswered => question.is_open and question.answers.is_empty()
+      :due => question.is_open and @today >= question.asked_on + 14
+      :closed => not question.is_open
+    }
+
+    if is_on_shelf and question.post.is_shown_to(viewer) {
+      rows.push((position + 1, question.reward()))
+    }
   }
 
-  @purses[question.answers[earliest].author] += left
-  if left > 0 { @remainders_seen += 1 }
+  rows.sorted_by(((id, reward)) => (-reward, id))
+}
+
+// What each of a member's answers has won.
+fn Model.winnings(self, member: Int) -> List<Int> {
+  var winnings = List<Int>()
+  for question in @questions {
+    for answer, post in question.answers {
+      if post.author == member { winnings.push(question.won[answer]) }
+    }
+  }
+
+  winnings
 }
 
 // ## Comparing it with the server
@@ -175,19 +233,65 @@ fn check_move(edit model: Model, members: [TestClient], who: Int, position: Int,
 fn check_thread(question: ModelQuestion, viewer: Int, shown: Thread) {
   expect shown.reward.undecided == question.undecided.sum()
   expect shown.reward.my_pledge == question.undecided[viewer]
+  expect shown.answers.map(answer => answer.won) == question.won
+  expect shown.reward.won == question.won.sum()
   expect shown.wording.title == question.post.words_for(viewer, "A hidden question")
   expect shown.answers.map(answer => Text(answer.text))
     == question.answers.map(post => post.words_for(viewer, "A hidden answer."))
 }
 
+fn check_overviews(model: Model, members: [TestClient]) {
+  for member, client in members {
+    check_board(model, member, client)
+    check_statement(model, member, client.send(Server.purse.statement()))
+  }
+
+  standings = members[moderator].send(Server.standings.list())
+  expect standings.map(standing => standing.name) == names
+  for member, standing in standings {
+    winnings = model.winnings(member)
+    expect standing.won == winnings.sum() and standing.answers == winnings.size
+    expect standing.rewarded_answers == winnings.count(points => points > 0)
+  }
+}
+
+fn check_board(model: Model, viewer: Int, client: TestClient) {
+  for shelf in Shelf.all {
+    (shown, rows) = (client.send(Server.board.list(Filter { shelf })), model.board(viewer, shelf))
+    expect shown.cards.map(card => (card.id, card.points)) == rows
+    expect shown.counts[Int(shelf)] == rows.size
+  }
+}
+
+fn check_statement(model: Model, member: Int, shown: Statement) {
+  still_open = model.questions.filter(question => question.is_open)
+  expect shown.undecided == still_open.sum(question => question.undecided[member])
+  expect shown.won == model.winnings(member).sum() and shown.given == model.given[member]
+  expect shown.purse == model.purses[member] and shown.lines.last()?.balance == shown.purse
+
+  own = model.movements.filter(movement => movement.member == member)
+  expect shown.lines[1..].map(line => (line.reason, line.question_id, line.points))
+    == own.map(movement => (movement.reason, some(movement.position + 1), movement.points))
+}
+
+// It's the page that puts the members in order.
+fn check_ranking(model: Model, tab: BrowserTab) {
+  ranking = List.filled_by(member_count, member => (-model.winnings(member).sum(), names[member]))
+  expect tab.texts(css(".full-name")) == ranking.sorted().map(((_, name)) => name)
+}
+
 // ## Choosing the moves
+
+// One question is asked each day. Nobody awards anything on the last, so that its pledges go back.
+const question_count = 6
 
 fn points_move(edit rng: random.Rng, question: ModelQuestion, words: Str) -> Move {
   answer_count = question.answers.size
+  takes_awards = answer_count > 0 and question.asked_on < question_count - 1
   match rng.below(10) {
     0 => :pledge(1 + rng.below(110))
     1..=3 => :pledge(1 + rng.below(9))
-    4..=5 if answer_count > 0 => :award(rng.below(answer_count))
+    4..=5 if takes_awards => :award(rng.below(answer_count))
     4..=6 => :answer(words)
     else => :close
   }
@@ -208,7 +312,7 @@ fn post_move(edit rng: random.Rng, question: ModelQuestion, words: Str) -> (Int,
   (if rng.below(4) == 0 { rng.below(member_count) } else { likeliest }, move)
 }
 
-test "three weeks on the board go as the model says" with scenarios {
+test "three weeks on the board go as the model says" with scenarios, test_tabs {
   set_time_limit(5m)
   seed = each(0..6)
   play(() => {
@@ -216,13 +320,13 @@ test "three weeks on the board go as the model says" with scenarios {
     var model = Model {}, rng = random.new(u64(seed))
     for today in 0..21 {
       model.today = today
-      if today < 5 {
+      if today < question_count {
         post = Post { author: rng.below(member_count), words: "Asked on day {today}" }
         _ = asks(members[post.author], post.words)
         model.questions.push(ModelQuestion { asked_on: today, post })
       }
 
-      for turn in 0..12 {
+      for turn in 0..15 {
         (position, words) = (rng.below(model.questions.size), "Day {today}, turn {turn}")
         (who, on_post) = post_move(edit rng, model.questions[position], "{words}, reworded")
         check_move(edit model, members, who, position, on_post)
@@ -230,11 +334,19 @@ test "three weeks on the board go as the model says" with scenarios {
         check_move(edit model, members, rng.below(member_count), position, move)
       }
 
+      check_overviews(model, members)
       move_clock(24h)
     }
 
-    for position in 0..5 { check_move(edit model, members, moderator, position, :close) }
+    for position in 0..question_count {
+      check_move(edit model, members, moderator, position, :close)
+    }
+
+    check_overviews(model, members)
+    check_ranking(model, members[1].open_tab("/members"))
+
     expect model.purses.sum() == 400 and model.remainders_seen > 0
+    expect model.movements.any(movement => movement.reason is :returned)
     expect model.accepted.any(move => move is :reword(none, _))
     expect model.accepted.any(move => move is :reword(some(_), _))
   })
