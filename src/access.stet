@@ -3,6 +3,7 @@
 import calls
 import server/backend { User }
 import server/private_rows
+import ../share/terms { two_weeks }
 import ./ledger { Entry }
 import ./posts { Answer, Comment, Hidden, Question }
 import ./roles
@@ -57,6 +58,12 @@ fn involves_others(db: State, user: User, id: Int) -> Bool {
 }
 
 pub fn check_may_close(db: State, user: User, now: Moment, id: Int) {
+  claim succeeds
+    == (db.questions.row(id) is some(saved)
+      and now >= saved.asked_at + two_weeks
+      and roles.can_moderate(user.role)
+      and db.reward(id).closing is none)
+
   if closing_refusal(db, user, now, id) is some(reason) { fail calls.forbidden(reason) }
 }
 

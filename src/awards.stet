@@ -10,6 +10,21 @@ import ./state { State }
 pub data Choice { question_id: Int, answer: Int, text: Text, points: Int }
 
 export mutation give(user: User, edit db: State, now: Now, seen: Seen<Choice>) {
+  spec choice = seen.value
+  spec key = (choice.question_id, choice.answer)
+  spec was = (old db).reward(choice.question_id)
+  claim succeeds
+    == ((old db).answers.row(key) is some(chosen)
+      and chosen.author_id != user.id
+      and chosen.text == choice.text
+      and (old db).hidden_answers.row(key) is none
+      and was.closing is none
+      and was.undecided.get(user.id) == choice.points)
+  claim if succeeds {
+    awards = db.reward(choice.question_id).awards
+    awards.size == was.awards.size + 1 and awards.last()?.answer == choice.answer
+  }
+
   (question_id, number) = (seen.value.question_id, seen.value.answer)
   answer = access.answer(db, user, question_id, number, :award)
   points = db.reward(question_id).pledge_of(user.id)

@@ -16,6 +16,16 @@ export mutation add(
   seen: Seen<Wording>,
   points: Amount,
 ) {
+  spec was = (old db).reward(question_id)
+  claim succeeds
+    == ((old db).questions.row(question_id)?.wording == seen.value
+      and (old db).hidden_questions.row(question_id) is none
+      and was.closing is none
+      and points <= (old db).purse(user.id))
+  claim if succeeds {
+    db.reward(question_id).pledge_of(user.id) == was.pledge_of(user.id) + points
+  }
+
   question = access.question(db, user, question_id, :pledge)
   seen.check_unchanged(
     question.wording,
