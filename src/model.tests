@@ -226,7 +226,9 @@ fn check_move(edit model: Model, members: [TestClient], who: Int, position: Int,
 
   expect members.map(other => purse_of(other)) == model.purses
   for viewer, client in members {
-    check_thread(model.questions[position], viewer, sees(client, position + 1))
+    shown = sees(client, position + 1)
+    check_thread(model.questions[position], viewer, shown)
+    check_offers(model, viewer, position, shown)
   }
 }
 
@@ -238,6 +240,18 @@ fn check_thread(question: ModelQuestion, viewer: Int, shown: Thread) {
   expect shown.wording.title == question.post.words_for(viewer, "A hidden question")
   expect shown.answers.map(answer => Text(answer.text))
     == question.answers.map(post => post.words_for(viewer, "A hidden answer."))
+}
+
+// The screen offers just the moves that would be accepted.
+fn check_offers(model: Model, viewer: Int, position: Int, shown: Thread) {
+  expect shown.may_close == model.allows(viewer, position, :close)
+  expect shown.may.has(:answer) == model.allows(viewer, position, :answer(""))
+  expect shown.may.has(:pledge) == model.allows(viewer, position, :pledge(0))
+  expect shown.may.has(:reword) == model.allows(viewer, position, :reword(none, ""))
+  for i, answer in shown.answers {
+    expect answer.may.has(:award) == model.allows(viewer, position, :award(i))
+    expect answer.may.has(:reword) == model.allows(viewer, position, :reword(i, ""))
+  }
 }
 
 fn check_overviews(model: Model, members: [TestClient]) {
