@@ -13,13 +13,14 @@ The brief leaves these open. Each says what the app does for now.
 
 ## Rules that must always hold
 ### Points
-- Every member gets one purse of 100 points, when they join.
+- Every member gets one purse of 100 points, when they join. Nobody else has one.
 - No point is created or lost after that. Each is in a purse, or is pledged to an open question.
 - Nobody pledges the same points twice, or more than they have.
 - Nobody spends someone else's points, or awards someone else's pledge.
 - A pledge is awarded once, whole, to an answer to its own question, and that's final.
 - Nobody awards points to their own answer.
-- A member's statement adds up to their purse, and its lines never change.
+- A purse changes only by its owner's pledges, the awards to their answers, and what a closing pays them.
+- A member's statement adds up to their purse. Its lines say what happened, and never change.
 
 ### Closing
 - Only a moderator closes a question, and not until two weeks after it was asked.

@@ -14,29 +14,45 @@ Open http://127.0.0.1:8081, and sign in or create an account. The code that it w
 ## What's proved
 For every change that the server can save (src/rules.stet). These are also checked on each save.
 - The points in purses and in open pledges add up to 100 for each purse, and no purse goes below zero. So nobody pledges the same points twice, and closing never creates or loses one.
+- A purse is opened only for whoever makes the change, and is never removed.
+- After that, a purse moves by just what the board records for its owner: their own pledges, the awards to their answers, and what a closing pays them.
 - Nobody else can make your purse smaller, or change or award your pledge.
 - An award is the backer's whole pledge, is for someone else's answer to that question, and is never undone. A backer's *undecided* points can still reach their own answer at closing, if someone else rewarded it.
 - Only a moderator closes a question, at least two weeks after it was asked. It's never reopened, and takes no more pledges, awards or answers.
-- A closing records the payouts that are described below.
-- The saved lines of a statement add up to its purse, and never change.
-- Nobody posts in someone else's name, or changes their words. Only a moderator hides or restores a post.
+- Answers are numbered in the order that they were written, and a closing records the payouts that are described below.
+- The saved lines of a statement add up to its purse, and never change. Each gives the reason, the question and the time of something that happened.
+- Nobody posts in someone else's name, or changes their words. Only a moderator sets someone else's name.
+- A question isn't reworded once someone else has backed or answered it, nor an answer once it's rewarded, nor either while it's hidden or after closing.
+- Only a moderator hides or restores a post, and a stand-in takes the place of its words. A hidden question takes no pledges, answers or comments, and a hidden answer no awards or comments. Nor does a post that doesn't exist.
 
-For the functions that work out and move points (src/division.stet, src/reward.stet and src/bank.stet):
-- Each answer's share of the undecided points is in proportion to its awards, rounded down, and only the earliest rewarded answer gets more. With no awards, each backer is due just what they pledged. Listing the answers in order, and adding up each one's awards, is only tested.
-- Paying an award or a closing adds to each purse just what it records for that member.
+For the division (src/division.stet, src/reward.stet and `State.answerers`):
+- Each answer's share of the undecided points is in proportion to its awards, rounded down, and only the earliest rewarded answer gets more. Its payout names that answer and its author.
+- With no awards, each backer is due just what they pledged, and no payout names an answer.
 
-One function can read the words of a hidden post, and it gives them only to their owner or a moderator. That hiding leaves no copy elsewhere is only tested.
+For today's calls (src/pledges.stet, src/awards.stet and src/access.stet):
+- A pledge or an award passes the app's checks if the rules allow it and the member's screen was up to date, and only then. It saves the amount or the answer that was sent.
+- A moderator has permission to close any open question that has had its two weeks.
+- One function can read the words of a hidden post, and it gives them only to their owner or a moderator.
 
-The proofs take the word of Stet's store for how it works, and take the 100 points and the two weeks from share/terms.stet.
+### Where the proofs stop
+- They take the word of Stet's store and sign-in for how they work, and take the 100 points and the two weeks from share/terms.stet.
+- They say nothing of a call that panics, which saves nothing. So they don't show that a closing always goes through.
+- They're about this build's changes. Rows from a backup or another release are only checked at the start, and only for the total of points, the statements' sums, the answers' numbers and the stand-ins.
+- They end at what's saved, and don't follow it to a reply or a screen.
+
+## What's checked as it runs
+- On each save: that a new purse belongs to an account that has joined, and that nobody joins without one.
+- Whenever a pot is divided: that each award is for one of the question's answers.
 
 ## What's only tested
-- That a move which is allowed is accepted, and does what was asked. src/model.tests compares long runs of moves with a plain model.
-- Everything on the screens, including their totals, order and search.
-- That visitors see nothing, and that members can't see email addresses or each other's statements.
-- When a post can no longer be reworded, and what a hidden one refuses.
-- Screens that are out of date, people acting at once, lost replies, crashes and restarts.
+- That closing, posting, rewording and hiding go through when they're allowed. src/model.tests plays long runs of these, with pledges and awards, against a plain model.
+- Everything on the screens. The model covers what each member sees of a question, what each answer has won, the board's order by reward, the statements and the ranking. Search and topics have only examples.
+- That visitors see nothing, that members can't see email addresses or each other's statements, and that no reply gives away what a hidden post said.
+- That each rule on saved changes refuses a change that breaks it.
+- Screens that are out of date, lost replies, crashes and restarts.
+- People acting at once. Racing calls are started in every order, and each of those runs with a sample of the orders of the server's own tasks.
 
-The board reads every question each time that it's drawn, which took about 20 ms for 2,000 of the longest. A much larger one would need indexes. There's no limit on how much a member posts.
+The board reads every question each time that it's drawn, which took about 20 ms for 2,000 of the longest. A much larger one would need indexes. There's no limit on how much a member posts. Checking a closing takes time that grows with the square of its payouts, which was about 50 ms for 1,000 in an unoptimized build.
 
 ## Reading the code
 src/ is the server, and site/src/ is the page. Start at src/state.stet, which has the tables and names the rules, and src/access.stet, which says who may do what.
