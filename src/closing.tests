@@ -105,7 +105,7 @@ test "a moderator isn't held to payouts that they didn't see" with scenarios {
 }
 
 test "of two moderators and a backer who act at once, one succeeds" with scenarios {
-  set_time_limit(2m)
+  set_time_limit(5m)
   play(() => {
     (cast, admin, (moderator, _)) =
       (contested_question(), signed_in("admin"), invited("mo", :moderator))

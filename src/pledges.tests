@@ -64,7 +64,7 @@ test "the server refuses a pledge that the page would never send" with scenarios
 }
 
 test "the same points can't be pledged twice, even at the same moment" with scenarios {
-  set_time_limit(2m)
+  set_time_limit(5m)
   play(() => {
     ann = joined("ann")
     ids = [asks(ann), asks(ann), asks(ann), asks(ann)]

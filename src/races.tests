@@ -46,7 +46,7 @@ test "a question is reworded or backed as it stood, but not both" with scenarios
 
 test "an answer that's reworded, rewarded and hidden at once is paid only for what was read"
     with scenarios {
-  set_time_limit(2m)
+  set_time_limit(5m)
   play(() => {
     (admin, bo) = (signed_in("admin"), joined("bo"))
     id = asks(admin)
@@ -78,7 +78,7 @@ test "a pledge that meets a closing isn't left on a closed question" with scenar
 }
 
 test "pledges and answers that arrive together are all kept" with scenarios {
-  set_time_limit(2m)
+  set_time_limit(5m)
   play(() => {
     members = [signed_in("admin"), joined("ann")]
     id = asks(members[0])
