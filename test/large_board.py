@@ -8,7 +8,9 @@ import time
 sys.path.append(str(pathlib.Path(__file__).resolve().parents[1] / "scripts"))
 from built_server import running
 
-QUESTION_COUNT = 2000
+# Together these are larger than the 256 MiB that one request may hold.
+QUESTION_COUNT = 7000
+DETAILS = "It's cold.".ljust(10_000, "🧊")
 
 
 def timed(client, export, **arguments):
@@ -23,7 +25,7 @@ with tempfile.TemporaryDirectory() as folder:
         admin = server.admin
         for number in range(1, QUESTION_COUNT + 1):
             title = f"Why does kiln number{number}x stall? ".ljust(150, "?")
-            wording = {"title": title, "details": "It's cold." * 1000, "topics": ["kilns"]}
+            wording = {"title": title, "details": DETAILS, "topics": ["kilns"]}
             admin.call("questions/ask", wording=wording)
         admin.call("pledges/add", question_id=QUESTION_COUNT, seen=wording, points=100)
 
