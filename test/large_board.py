@@ -1,16 +1,26 @@
 #!/usr/bin/env python3
 """Fills the built server with the longest questions, restarts it, and reads the board back."""
 import pathlib
+import re
 import sys
 import tempfile
 import time
 
-sys.path.append(str(pathlib.Path(__file__).resolve().parents[1] / "scripts"))
+PROJECT = pathlib.Path(__file__).resolve().parents[1]
+sys.path.append(str(PROJECT / "scripts"))
 from built_server import running
 
 # Together these are larger than the 256 MiB that one request may hold.
 QUESTION_COUNT = 7000
 DETAILS = "It's cold.".ljust(10_000, "🧊")
+
+# For the queries that take any.
+ARGUMENTS = {
+    "board/list": {"filter": {}},
+    "comments/list": {"question_id": 1},
+    "similar/to": {"title": "kiln"},
+    "thread/get": {"id": 1},
+}
 
 
 def timed(client, export, **arguments):
@@ -18,6 +28,18 @@ def timed(client, export, **arguments):
     result = client.call(export, **arguments)
     print(f"{export} {arguments}: {(time.monotonic() - start) * 1000:.0f} ms")
     return result
+
+
+def failing_queries(client):
+    """Finds the queries in the source, so that one that's added later is tried too."""
+    arguments = ARGUMENTS | {"standings/profile": {"id": client.call("account/me")["id"]}}
+    queries = [
+        f"{file.stem}/{name}"
+        for file in sorted(PROJECT.glob("src/*.stet"))
+        for name in re.findall(r"^export query (\w+)", file.read_text("utf-8"), re.MULTILINE)
+    ]
+    assert set(arguments) <= set(queries)
+    return [it for it in queries if client.attempt(it, **arguments.get(it, {}))[0] != 200]
 
 
 with tempfile.TemporaryDirectory() as folder:
@@ -31,6 +53,9 @@ with tempfile.TemporaryDirectory() as folder:
 
     with running(folder) as server:
         admin = server.admin
+        failing = failing_queries(admin)
+        assert not failing, failing
+
         board = timed(admin, "board/list", filter={})
         assert board["counts"][0] == QUESTION_COUNT
         assert (board["cards"][0]["id"], board["cards"][0]["points"]) == (QUESTION_COUNT, 100)
