@@ -5,7 +5,7 @@ import server/backend { User }
 import server/private_rows
 import ../share/terms { two_weeks }
 import ./ledger { Entry }
-import ./posts { Answer, Comment, Hidden, Question }
+import ./posts { Answer, Comment, Hidden, Listing, Question }
 import ./roles
 import ./state { State }
 
@@ -13,12 +13,12 @@ const closed: Literal = "This question has been closed."
 
 // ## Questions
 
-// The questions on this user's board, with their ids, from the oldest to the newest. A hidden one
-// stays there for its author, and for the moderators, who still have to close it.
-pub fn listed_questions(db: State, user: User) -> List<(Int, Question)> {
-  var listed = db.questions.all().to_list()
-  listed.retain(((id, _)) => {
-    hidden = db.hidden_questions.get(id) else return true
+// The questions on this user's board, from the oldest to the newest. A hidden one stays there for
+// its author, and for the moderators, who still have to close it.
+pub fn listed_questions(db: State, user: User) -> List<Listing> {
+  var listed = db.questions.all().map(row => row.read(saved => saved.listing(row.key())))
+  listed.retain(listing => {
+    hidden = db.hidden_questions.get(listing.id) else return true
     hidden_words(user, hidden) is not none
   })
 

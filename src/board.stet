@@ -3,7 +3,7 @@ import text_search
 import server/backend { Now, User }
 import ./access
 import ./account { Member }
-import ./posts { Question, Wording }
+import ./posts { Listing, Wording }
 import ./reward { Reward }
 import ./state { State }
 
@@ -39,13 +39,11 @@ const page_size = 20
 
 export query list(user: User, db: State, now: Now, filter: Filter) -> Board {
   var found = matching_questions(db, user, filter)
-  counts = Shelf.all.map(
-    shelf => Int(found.count(((id, question)) => is_on(shelf, db, now, id, question)))
-  )
+  counts = Shelf.all.map(shelf => Int(found.count(question => is_on(shelf, db, now, question))))
 
-  found.retain(((id, question)) => is_on(filter.shelf, db, now, id, question))
+  found.retain(question => is_on(filter.shelf, db, now, question))
   match filter.order {
-    :reward => found.sort_by(((id, _)) => -headline_points(db.reward(id)))
+    :reward => found.sort_by(question => -headline_points(db.reward(question.id)))
     :newest => found.reverse()
     :oldest => {}
   }
@@ -53,38 +51,35 @@ export query list(user: User, db: State, now: Now, filter: Filter) -> Board {
   page_count = max(1, found.size.ceil_div(page_size))
   page = filter.page.clamp(1, page_count)
   on_page = found[(page - 1) * page_size..min(page * page_size, found.size)]
-  Board {
-    cards: on_page.map(((id, question)) => card(db, user, id, question)),
-    counts,
-    page,
-    page_count,
-  }
+  Board { cards: on_page.map(question => card(db, user, question)), counts, page, page_count }
 }
 
-fn matching_questions(db: State, user: User, filter: Filter) -> List<(Int, Question)> {
+fn matching_questions(db: State, user: User, filter: Filter) -> List<Listing> {
   words = Set.of(text_search.fold(filter.search).words().list().map(word => Text(word)))
   var found = access.listed_questions(db, user)
-  found.retain(((_, question)) => has_topic(question.wording, filter.topic))
-  found.retain(((_, question)) => has_words(question.wording, words))
+  found.retain(question => has_topic(question, filter.topic))
+  if not words.is_empty() {
+    found.retain(it => has_words(access.question(db, user, it.id, :read).wording, words))
+  }
+
   found
 }
 
-fn has_topic(wording: Wording, wanted: Str) -> Bool {
-  wanted.is_empty() or wording.topics.any(topic => topic == wanted)
+fn has_topic(question: Listing, wanted: Str) -> Bool {
+  wanted.is_empty() or question.topics.any(topic => topic == wanted)
 }
 
 fn has_words(wording: Wording, words: Set<Text>) -> Bool {
-  if words.is_empty() { return true }
   text = text_search.fold("{wording.title} {wording.details} {wording.topics.join(" ")}")
   words.all(word => text.contains(word))
 }
 
-fn is_on(shelf: Shelf, db: State, now: Moment, id: Int, question: Question) -> Bool {
-  is_open = db.rewards.read(id, reward => reward.is_open()) else true
+fn is_on(shelf: Shelf, db: State, now: Moment, question: Listing) -> Bool {
+  is_open = db.rewards.read(question.id, reward => reward.is_open()) else true
   match shelf {
     :open => is_open
-    :unanswered => is_open and db.answers.count_under(id) == 0
-    :due => is_open and now >= question.closes_from()
+    :unanswered => is_open and db.answers.count_under(question.id) == 0
+    :due => is_open and now >= question.closes_from
     :closed => not is_open
   }
 }
@@ -93,18 +88,18 @@ fn headline_points(reward: Reward) -> Int {
   if reward.is_open() { reward.pot } else { reward.won() }
 }
 
-pub fn card(db: State, user: User, id: Int, question: Question) -> Card {
-  reward = db.reward(id)
+pub fn card(db: State, user: User, question: Listing) -> Card {
+  reward = db.reward(question.id)
   Card {
-    id,
-    title: question.wording.title,
-    topics: question.wording.topics.map(topic => Text(topic)),
+    id: question.id,
+    title: question.title,
+    topics: question.topics.map(topic => Text(topic)),
     author: account.member(db, question.author_id),
     asked_at: question.asked_at,
     is_open: reward.is_open(),
     points: headline_points(reward),
     backer_count: Set.of(reward.backers()).size,
-    answer_count: db.answers.count_under(id),
+    answer_count: db.answers.count_under(question.id),
     my_pledge: if reward.is_open() { reward.pledge_of(user.id) } else { 0 },
   }
 }

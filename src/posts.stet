@@ -47,3 +47,24 @@ pub const question_stand_in = Wording { title: "A hidden question", details: "" 
 pub const answer_stand_in: AnswerText = "A hidden answer."
 
 pub fn Question.closes_from(self) -> Moment { @asked_at + two_weeks }
+
+// A question in a list. All of a board's details together may not fit in one request's memory.
+pub data Listing {
+  id: Int,
+  author_id: Text,
+  asked_at: Moment,
+  closes_from: Moment,
+  title: Title,
+  topics: Topics,
+}
+
+pub fn Question.listing(self, id: Int) -> Listing {
+  Listing {
+    id,
+    author_id: @author_id,
+    asked_at: @asked_at,
+    closes_from: @closes_from(),
+    title: @wording.title,
+    topics: @wording.topics,
+  }
+}

@@ -12,12 +12,10 @@ const max_suggestions = 5
 export query to(user: User, db: State, title: Title) -> List<Card> {
   wanted = key_words(title)
   var matches = List<(Int, Card)>()
-  for (id, question) in access.listed_questions(db, user) {
-    words = key_words(question.wording.title)
+  for question in access.listed_questions(db, user) {
+    words = key_words(question.title)
     in_common = wanted.count(word => words.has(word))
-    if in_common > 0 {
-      matches.push((in_common, board.card(db, user, id, question)))
-    }
+    if in_common > 0 { matches.push((in_common, board.card(db, user, question))) }
   }
 
   matches.sort_by(((in_common, card)) => (-in_common, -card.points))

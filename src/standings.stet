@@ -26,11 +26,11 @@ export query profile(user: User, db: State, id: Text) -> Profile {
   if not db.purses.has(id) { fail calls.not_found("There's no such member.") }
 
   answers = answers_by(db, user, id)
-  asked = access.listed_questions(db, user).filter(((_, question)) => question.author_id == id)
+  asked = access.listed_questions(db, user).filter(question => question.author_id == id)
   Profile {
     standing: standing(db, id, answers),
     answers: answers.sorted_by(answer => -answer.won),
-    questions: asked.map(((question_id, _)) => questions.link(db, user, question_id)).reversed(),
+    questions: asked.map(question => questions.link(db, user, question.id)).reversed(),
   }
 }
 

@@ -11,8 +11,8 @@ pub data TopicCount { key topic: Text, count: Int }
 // The topics in use, from the commonest down.
 export query list(user: User, db: State) -> List<TopicCount> {
   var counts = Map<Text, Int>()
-  for (_, question) in access.listed_questions(db, user) {
-    for topic in question.wording.topics { counts.get_or_insert(topic, 0) += 1 }
+  for question in access.listed_questions(db, user) {
+    for topic in question.topics { counts.get_or_insert(topic, 0) += 1 }
   }
 
   counts
