@@ -25,14 +25,25 @@ pub data Wording { title: Title, details: Details, topics: Topics = [] }
 pub data Question { author_id: Text, asked_at: Moment, wording: Wording, edited_at: Moment? = none }
 pub data Answer { author_id: Text, written_at: Moment, text: AnswerText, edited_at: Moment? = none }
 
-pub data AnswerIndexes { author: store.Index<Text> }
+pub data AnswerIndexes { author: store.Index<Text>, question_and_author: store.Index<(Int, Text)> }
 
 pub AnswerIndexes is store.Indexes<(Int, Int), Answer> {
-  fn add_keys(edit self, _key: (Int, Int), answer: Answer) { @author.add(answer.author_id) }
+  fn add_keys(edit self, key: (Int, Int), answer: Answer) {
+    @author.add(answer.author_id)
+    @question_and_author.add((key.0, answer.author_id))
+  }
 }
 
 // `answer` is none for a comment on the question itself.
 pub data Comment { answer: Int?, author_id: Text, written_at: Moment, text: CommentText }
+
+pub data CommentIndexes { question_and_author: store.Index<(Int, Text)> }
+
+pub CommentIndexes is store.Indexes<(Int, Text), Comment> {
+  fn add_keys(edit self, key: (Int, Text), comment: Comment) {
+    @question_and_author.add((key.0, comment.author_id))
+  }
+}
 
 // The words of a post that a moderator has hidden. Only `access.hidden_words` can read them.
 pub type Hidden<T> = Private<Original<T>>

@@ -1,7 +1,7 @@
 // The rules that every change has to keep. Each compares the State before a change with the State
 // after it. state.stet names them, and has them proved.
 import server/saved_state { Tx }
-import ../share/terms { starting_purse, two_weeks }
+import ../share/terms { max_answers_each, max_comments_each, starting_purse, two_weeks }
 import ./ledger { Entry }
 import ./posts { AnswerText, Hidden, Wording }
 import ./reward { Award, Payout, Reward }
@@ -149,6 +149,18 @@ pub fn comments_are_their_authors(before: State, after: State, tx: Tx) -> Bool {
       else => false
     },
   )
+}
+
+// Only new posts are held to this, so that what was saved under a higher limit can still be hidden.
+pub fn nobody_floods_a_question(before: State, after: State) -> Bool {
+  after.answers.all_changes(before.answers, (key, old_answer, new_answer) => {
+    answer = new_answer else return true
+    old_answer is not none or after.answer_count_by(key.0, answer.author_id) <= max_answers_each
+  })
+    and after.comments.all_changes(before.comments, (key, _, new_comment) => {
+      comment = new_comment else return true
+      after.comment_count_by(key.0, comment.author_id) <= max_comments_each
+    })
 }
 
 // A new purse brings new points, which `points_are_conserved` allows whatever its id.

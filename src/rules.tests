@@ -281,6 +281,23 @@ test "a comment can't be forged, or deleted by another member" {
   expect verdict("cy", db => db.comments.put((1, "b"), comment_by("bo"))) == rule
 }
 
+test "a member's answers and comments on one question are limited, and leave room for others" {
+  rule = "nobody floods a question"
+  var board = sample()
+  for number in 2..=10 { board.answers.insert((1, number), answer_by("bo")) }
+  for number in 2..=100 { board.comments.insert((1, "{number}"), comment_by("bo")) }
+  expect verdict("bo", board: board, db => db.answers.put((1, 11), answer_by("bo"))) == rule
+  expect verdict("bo", board: board, db => db.comments.put((1, "b"), comment_by("bo"))) == rule
+  expect verdict("cy", board: board, db => {
+    db.answers.put((1, 11), answer_by("cy"))
+    db.comments.put((1, "b"), comment_by("cy"))
+  }) == "allowed"
+
+  board.answers.insert((1, 11), answer_by("bo"))
+  expect verdict("cy", :moderator, board: board, db => hide_answer(edit db, "Because."))
+    == "allowed"
+}
+
 test "a purse can't be opened under a made-up id, even by an admin or beside a real one" {
   rule = "nobody opens a purse for someone else"
   expect verdict("ann", :admin, db => bank.open_purse(edit db, "ghost", start)) == rule

@@ -4,7 +4,7 @@ import server/members
 import server/saved_state
 import server/store
 import ./ledger { Entry, EntryIndexes }
-import ./posts { Answer, AnswerIndexes, AnswerText, Comment, Hidden, Question, Wording }
+import ./posts { Answer, AnswerIndexes, AnswerText, Comment, CommentIndexes, Hidden, Question, Wording }
 import ./reward { Reward }
 import ./roles { Role }
 import ./rules
@@ -20,7 +20,9 @@ pub type State {
 
   // By the question's id and the answer's number, which counts from 1 for each question.
   pub answers: store.Table<(Int, Int), Answer, store.InMemory, AnswerIndexes> = store.Table(),
-  pub comments: store.Table<(Int, Text), Comment> = store.Table(),  // by question and id
+
+  // By the question's id and the comment's.
+  pub comments: store.Table<(Int, Text), Comment, store.InMemory, CommentIndexes> = store.Table(),
 
   // The words of each post that a moderator has hidden, under that post's key.
   pub hidden_questions: store.Table<Int, Hidden<Wording>> = store.Table(),
@@ -45,6 +47,14 @@ pub fn State.answerers(self, question_id: Int) -> List<Text> {
   List.filled_by(@answers.count_under(question_id), i => {
     @answers.get((question_id, i + 1))?.author_id else panic("answers are numbered with no gaps")
   })
+}
+
+pub fn State.answer_count_by(self, question_id: Int, author_id: Str) -> Int {
+  @answers.count_by(it => it.question_and_author, (question_id, author_id))
+}
+
+pub fn State.comment_count_by(self, question_id: Int, author_id: Str) -> Int {
+  @comments.count_by(it => it.question_and_author, (question_id, author_id))
 }
 
 pub const database = saved_state.Database<State>.new()
@@ -122,6 +132,12 @@ pub State is saved_state.Stored {
       rules.comments_are_their_authors(before, after, tx),
     )
     proved require kept_comments
+
+    kept_room = tx.keeps_rule(
+      "nobody floods a question",
+      rules.nobody_floods_a_question(before, after),
+    )
+    proved require kept_room
 
     kept_openings = tx.keeps_rule(
       "nobody opens a purse for someone else",
