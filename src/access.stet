@@ -3,7 +3,7 @@
 import calls
 import server/backend { User }
 import server/private_rows
-import ../share/terms { two_weeks }
+import ../share/terms { max_answers_each, max_comments_each, two_weeks }
 import ./ledger { Entry }
 import ./posts { Answer, Comment, Hidden, Listing, Question }
 import ./roles
@@ -46,6 +46,10 @@ fn question_refusal(db: State, user: User, id: Int, action: QuestionAction) -> L
     :comment | :answer | :pledge | :reword if db.hidden_questions.has(id) =>
       "A moderator has hidden this question."
     :answer | :pledge | :reword if not reward.is_open() => closed
+    :answer if db.answer_count_by(id, user.id) >= max_answers_each =>
+      "You've written as many answers to this question as one member may."
+    :comment if db.comment_count_by(id, user.id) >= max_comments_each =>
+      "You've made as many comments here as one member may."
     :reword if db.questions.get(id)?.author_id != user.id => "That isn't your question."
     :reword if involves_others(db, user, id) =>
       "Others have backed or answered this question, so it can't be changed."

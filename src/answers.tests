@@ -73,3 +73,19 @@ test "an answer can have code and links, but no markup of its own" with scenario
     expect tab.attribute(css(".prose a"), "href") == "https://a.example/kilns"
   })
 }
+
+test "a member's tenth answer is their last, to that question" with scenarios, test_tabs {
+  play(() => {
+    (ann, bo) = (joined("ann"), joined("bo"))
+    (id, other) = (asks(ann), asks(ann))
+    for _ in 0..10 { replies(bo, id) }
+    expect outcome(bo, Server.answers.add(id, "And...")).starts_with("You've written as many")
+    expect bo.open_tab("/questions/{id}")
+      .is_visible("One member can write up to 10 answers to a question.")
+
+    rewording = Server.answers.reword(id, 10, Edit.of("Check the relay.", "And..."))
+    expect outcome(bo, rewording) == "accepted"
+    expect outcome(bo, Server.answers.add(other, "Yes.")) == "accepted"
+    expect outcome(ann, Server.answers.add(id, "Yes.")) == "accepted"
+  })
+}

@@ -39,3 +39,19 @@ test "a comment needs a post, and only a moderator deletes someone else's" with 
     expect outcome(bo, deleting) == "That comment has already been deleted."
   })
 }
+
+test "a member can have 100 comments under a question and its answers" with scenarios {
+  play(() => {
+    (ann, bo) = (joined("ann"), joined("bo"))
+    (id, other) = (asks(ann), asks(ann))
+    replies(bo, id)
+    for _ in 0..100 { ann.send(Server.comments.add(id, 1, "Thanks.")) }
+
+    one_more = Server.comments.add(id, none, "Hm.")
+    expect outcome(ann, one_more) == "You've made as many comments here as one member may."
+    expect outcome(bo, one_more) == "accepted"
+    expect outcome(ann, Server.comments.add(other, none, "Hm.")) == "accepted"
+    ann.send(Server.comments.delete(id, ann.send(Server.comments.list(id))[0].id))
+    expect outcome(ann, one_more) == "accepted"
+  })
+}

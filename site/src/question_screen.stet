@@ -1,4 +1,5 @@
 // One question, with its answers.
+import ../../share/terms { max_answers_each }
 import ../../src/comments { ShownComment }
 import ../../src/thread { Thread }
 import ./answer_card { AnswerCard, AnswerForm }
@@ -28,6 +29,10 @@ view Answers(question: Thread, remarks: [ShownComment]) {
     for answer in question.answers {
       <AnswerCard question={question} answer={answer} remarks={remarks}/>
     }
-    if question.may.has(:answer) { <AnswerForm question_id={question.id}/> }
+    if question.may.has(:answer) {
+      <AnswerForm question_id={question.id}/>
+    } else if question.reward.closed is none and question.visibility == :public {
+      <p class="muted">"One member can write up to {max_answers_each} answers to a question."</p>
+    }
   </div>
 }
