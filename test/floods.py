@@ -28,6 +28,14 @@ def a_flooded_question_still_opens(folder):
             assert reader.call("thread/get", id=1)["reward"]["undecided"] == 50
 
 
-for scene in [a_flooded_question_still_opens]:
+def a_flood_leaves_room_for_a_pledge(folder):
+    with running(folder, STET_MEMORY="200M") as server:
+        ann = server.join("ann")
+        ann.call("questions/ask", wording=WORDING)
+        flood(server.join("spammer"), "questions/ask", wording=WORDING | {"details": "🧊" * 10_000})
+        ann.call("pledges/add", question_id=1, seen=WORDING, points=50)
+
+
+for scene in [a_flooded_question_still_opens, a_flood_leaves_room_for_a_pledge]:
     with tempfile.TemporaryDirectory() as folder:
         scene(folder)
