@@ -11,4 +11,7 @@ pub const two_weeks = 24h * 14
 pub const max_answers_each = 10
 pub const max_comments_each = 100
 
+// Questions, answers and comments together. They're all held in memory, and most can't be deleted.
+pub const max_daily_posts = 200
+
 pub fn in_points(count: Int) -> Text { count.with_noun("point", "points") }

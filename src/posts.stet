@@ -1,4 +1,5 @@
 // What members write, as it's saved. A form shows the message that follows each `where`.
+import time
 import server/private_rows { Private }
 import server/store
 import ../share/terms { two_weeks }
@@ -25,11 +26,24 @@ pub data Wording { title: Title, details: Details, topics: Topics = [] }
 pub data Question { author_id: Text, asked_at: Moment, wording: Wording, edited_at: Moment? = none }
 pub data Answer { author_id: Text, written_at: Moment, text: AnswerText, edited_at: Moment? = none }
 
-pub data AnswerIndexes { author: store.Index<Text>, question_and_author: store.Index<(Int, Text)> }
+pub data QuestionIndexes { author_and_day: store.Index<(Text, time.Date)> }
+
+pub QuestionIndexes is store.Indexes<Int, Question> {
+  fn add_keys(edit self, _id: Int, question: Question) {
+    @author_and_day.add((question.author_id, time.date(question.asked_at)))
+  }
+}
+
+pub data AnswerIndexes {
+  author: store.Index<Text>,
+  author_and_day: store.Index<(Text, time.Date)>,
+  question_and_author: store.Index<(Int, Text)>,
+}
 
 pub AnswerIndexes is store.Indexes<(Int, Int), Answer> {
   fn add_keys(edit self, key: (Int, Int), answer: Answer) {
     @author.add(answer.author_id)
+    @author_and_day.add((answer.author_id, time.date(answer.written_at)))
     @question_and_author.add((key.0, answer.author_id))
   }
 }
@@ -37,10 +51,14 @@ pub AnswerIndexes is store.Indexes<(Int, Int), Answer> {
 // `answer` is none for a comment on the question itself.
 pub data Comment { answer: Int?, author_id: Text, written_at: Moment, text: CommentText }
 
-pub data CommentIndexes { question_and_author: store.Index<(Int, Text)> }
+pub data CommentIndexes {
+  author_and_day: store.Index<(Text, time.Date)>,
+  question_and_author: store.Index<(Int, Text)>,
+}
 
 pub CommentIndexes is store.Indexes<(Int, Text), Comment> {
   fn add_keys(edit self, key: (Int, Text), comment: Comment) {
+    @author_and_day.add((comment.author_id, time.date(comment.written_at)))
     @question_and_author.add((key.0, comment.author_id))
   }
 }

@@ -1,7 +1,9 @@
 // The rules that every change has to keep. Each compares the State before a change with the State
 // after it. state.stet names them, and has them proved.
 import server/saved_state { Tx }
-import ../share/terms { max_answers_each, max_comments_each, starting_purse, two_weeks }
+import ../share/terms {
+  max_answers_each, max_comments_each, max_daily_posts, starting_purse, two_weeks,
+}
 import ./ledger { Entry }
 import ./posts { AnswerText, Hidden, Wording }
 import ./reward { Award, Payout, Reward }
@@ -144,7 +146,7 @@ pub fn comments_are_their_authors(before: State, after: State, tx: Tx) -> Bool {
   after.comments.all_changes(
     before.comments,
     (_, old_comment, new_comment) => match (old_comment, new_comment) {
-      (none, some(added)) => added.author_id == tx.user_id
+      (none, some(added)) => added.author_id == tx.user_id and added.written_at == tx.now
       (some(removed), none) => removed.author_id == tx.user_id or roles.can_moderate(tx.role)
       else => false
     },
@@ -161,6 +163,14 @@ pub fn nobody_floods_a_question(before: State, after: State) -> Bool {
       comment = new_comment else return true
       after.comment_count_by(key.0, comment.author_id) <= max_comments_each
     })
+}
+
+// The rules above see to it that a new post is the user's own, and is dated now.
+pub fn posts_keep_to_the_daily_limit(before: State, after: State, tx: Tx) -> Bool {
+  adds_none = after.questions.all_changes(before.questions, (_, was, _) => was is not none)
+    and after.answers.all_changes(before.answers, (_, was, _) => was is not none)
+    and after.comments.all_changes(before.comments, (_, was, _) => was is not none)
+  adds_none or after.posts_today(tx.user_id, tx.now) <= max_daily_posts
 }
 
 // A new purse brings new points, which `points_are_conserved` allows whatever its id.

@@ -273,12 +273,15 @@ test "a post that doesn't exist takes no pledge, answer or comment" {
   }) == additions_rule
 }
 
-test "a comment can't be forged, or deleted by another member" {
+test "a comment can't be forged or backdated, or deleted by another member" {
   rule = "a comment is its author's, though a moderator can delete it"
   expect verdict("cy", :moderator, db => db.comments.remove((1, "a"))) == "allowed"
   expect verdict("cy", db => db.comments.remove((1, "a"))) == rule
   expect verdict("cy", db => db.comments.put((1, "a"), comment_by("cy"))) == rule
   expect verdict("cy", db => db.comments.put((1, "b"), comment_by("bo"))) == rule
+
+  backdated = Comment { ..comment_by("bo"), written_at: start - 1h }
+  expect verdict("bo", db => db.comments.put((1, "b"), backdated)) == rule
 }
 
 test "a member's answers and comments on one question are limited, and leave room for others" {
@@ -296,6 +299,17 @@ test "a member's answers and comments on one question are limited, and leave roo
   board.answers.insert((1, 11), answer_by("bo"))
   expect verdict("cy", :moderator, board: board, db => hide_answer(edit db, "Because."))
     == "allowed"
+}
+
+test "a member's 200th post of the day is their last, whichever kind it is" {
+  (kind, so_far) = (each(0..3), each(199, 200))
+  var board = sample()
+  for id in 3..=so_far { board.questions.insert(id, question_by("bo")) }
+  expect verdict("bo", board: board, db => match kind {
+    0 => db.questions.put(2, question_by("bo"))
+    1 => db.answers.put((1, 2), answer_by("bo"))
+    else => db.comments.put((1, "b"), comment_by("bo"))
+  }) == if so_far == 199 { "allowed" } else { "nobody goes over the day's limit on posts" }
 }
 
 test "a purse can't be opened under a made-up id, even by an admin or beside a real one" {

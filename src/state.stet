@@ -1,10 +1,11 @@
 // What the server saves, and the rules that it follows. Rows are held in memory, and each change is
 // synced to a log on disk before the reply is sent.
+import time
 import server/members
 import server/saved_state
 import server/store
 import ./ledger { Entry, EntryIndexes }
-import ./posts { Answer, AnswerIndexes, AnswerText, Comment, CommentIndexes, Hidden, Question, Wording }
+import ./posts { Answer, AnswerIndexes, AnswerText, Comment, CommentIndexes, Hidden, Question, QuestionIndexes, Wording }
 import ./reward { Reward }
 import ./roles { Role }
 import ./rules
@@ -16,7 +17,9 @@ pub type UserName = Text
 pub type State {
   // By user id. Show these to others, and not email addresses.
   pub names: store.Table<Text, UserName> = store.Table(),
-  pub questions: store.Table<Int, Question> = store.Table(),  // by id, counting from 1
+
+  // By id, counting from 1.
+  pub questions: store.Table<Int, Question, store.InMemory, QuestionIndexes> = store.Table(),
 
   // By the question's id and the answer's number, which counts from 1 for each question.
   pub answers: store.Table<(Int, Int), Answer, store.InMemory, AnswerIndexes> = store.Table(),
@@ -55,6 +58,14 @@ pub fn State.answer_count_by(self, question_id: Int, author_id: Str) -> Int {
 
 pub fn State.comment_count_by(self, question_id: Int, author_id: Str) -> Int {
   @comments.count_by(it => it.question_and_author, (question_id, author_id))
+}
+
+// The day is UTC's.
+pub fn State.posts_today(self, author_id: Str, now: Moment) -> Int {
+  key = (Text(author_id), time.date(now))
+  @questions.count_by(it => it.author_and_day, key)
+    + @answers.count_by(it => it.author_and_day, key)
+    + @comments.count_by(it => it.author_and_day, key)
 }
 
 pub const database = saved_state.Database<State>.new()
@@ -138,6 +149,12 @@ pub State is saved_state.Stored {
       rules.nobody_floods_a_question(before, after),
     )
     proved require kept_room
+
+    kept_pace = tx.keeps_rule(
+      "nobody goes over the day's limit on posts",
+      rules.posts_keep_to_the_daily_limit(before, after, tx),
+    )
+    proved require kept_pace
 
     kept_openings = tx.keeps_rule(
       "nobody opens a purse for someone else",
