@@ -42,6 +42,7 @@ The brief leaves these open. Each says what the app does for now.
 - Pledging again adds to your undecided pledge. Once you've awarded that, it starts a new one, so you can reward a second answer.
 - An award is paid at once, and points that you win can be pledged like any others.
 - You can answer a question that you asked or backed, and can answer more than once. Under one question, each member can have up to 10 answers, counting hidden ones, and 100 comments.
+- A member can add up to 200 posts in a day, counting questions, answers and comments. The day is UTC's. Deleting a comment makes room for another.
 - A question stays open, past its two weeks, until a moderator closes it.
 - A question can be reworded until someone else backs or answers it, and an answer until it's rewarded. Neither can be once it's hidden or the question is closed, and neither is ever deleted.
 - A pledge, an award or a closing is refused if the text or the points that it was decided on have changed since they were shown.

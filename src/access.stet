@@ -3,13 +3,22 @@
 import calls
 import server/backend { User }
 import server/private_rows
-import ../share/terms { max_answers_each, max_comments_each, two_weeks }
+import ../share/terms { max_answers_each, max_comments_each, max_daily_posts, two_weeks }
 import ./ledger { Entry }
 import ./posts { Answer, Comment, Hidden, Listing, Question }
 import ./roles
 import ./state { State }
 
 const closed: Literal = "This question has been closed."
+
+// ## Posting
+
+// The screens don't ask this, so a form stays, and keeps what was typed for the next day.
+pub fn check_daily_limit(db: State, user: User, now: Moment) {
+  if db.posts_today(user.id, now) >= max_daily_posts {
+    fail calls.forbidden("You've posted {max_daily_posts} times today. Try again after midnight UTC.")
+  }
+}
 
 // ## Questions
 

@@ -36,6 +36,7 @@ export mutation add(
 ) {
   _ = access.question(db, user, question_id, :comment)
   if answer is some(number) { _ = access.answer(db, user, question_id, number, :comment) }
+  access.check_daily_limit(db, user, tx.now)
 
   comment = Comment { answer, author_id: user.id, written_at: tx.now, text }
   db.comments.insert((question_id, tx.new_id()), comment)

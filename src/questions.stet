@@ -14,6 +14,7 @@ pub fn link(db: State, user: User, id: Int) -> QuestionLink {
 
 // Returns the new question's id.
 export mutation ask(user: User, edit db: State, now: Now, wording: Wording) -> Int {
+  access.check_daily_limit(db, user, now)
   id = db.questions.size() + 1
   db.questions.insert(id, Question {
     author_id: user.id,

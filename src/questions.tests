@@ -1,6 +1,8 @@
 import test_tabs { css, open_tab }
-import server/scenarios { anonymous }
+import server/scenarios { anonymous, kill, move_clock, start }
 import ./account { join_by_form, joined }
+import ./answers
+import ./comments
 import ./main { play }
 import ./scenes { asks, backing, backs, outcome, replies, sees }
 import ./thread
@@ -79,5 +81,31 @@ test "nobody else can reword a question, and nor can its asker once others rely 
       expect not sees(ann, id).may.has(:reword)
       expect outcome(ann, Server.questions.reword(id, change)).starts_with("Others have backed")
     }
+  })
+}
+
+test "after 200 posts a member can still pledge, and their next post waits for a new day"
+    with scenarios, test_tabs {
+  set_time_limit(5m)
+  play(() => {
+    ann = joined("ann")
+    for _ in 0..198 { _ = asks(ann) }
+    (answering, commenting) = (Server.answers.add(1, "Yes."), Server.comments.add(1, none, "Hm."))
+    for call in [answering, commenting] { ann.send(call) }
+    kill()
+    start([])
+
+    refusal = "You've posted 200 times today. Try again after midnight UTC."
+    for call in [answering, commenting] { expect outcome(ann, call) == refusal }
+    expect outcome(ann, backing(ann, 1, 5)) == "accepted"
+    expect outcome(joined("bo"), answering) == "accepted"
+
+    tab = ann.open_tab("/ask")
+    tab.type("Question", "One more?")
+    tab.click("Post question")
+    expect tab.is_visible(refusal)
+    move_clock(15h)  // A scene starts just after 09:00 UTC.
+    tab.click("Post question")
+    expect tab.texts(css("h1")) == ["One more?"]
   })
 }

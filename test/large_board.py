@@ -13,6 +13,7 @@ from built_server import running
 # Together these are larger than the 256 MiB that one request may hold.
 QUESTION_COUNT = 7000
 DETAILS = "It's cold.".ljust(10_000, "🧊")
+MAX_DAILY_POSTS = 200
 
 # For the queries that take any.
 ARGUMENTS = {
@@ -44,12 +45,13 @@ def failing_queries(client):
 
 with tempfile.TemporaryDirectory() as folder:
     with running(folder) as server:
-        admin = server.admin
         for number in range(1, QUESTION_COUNT + 1):
+            if number % MAX_DAILY_POSTS == 1:
+                asker = server.join(f"asker{number}")
             title = f"Why does kiln number{number}x stall? ".ljust(150, "?")
             wording = {"title": title, "details": DETAILS, "topics": ["kilns"]}
-            admin.call("questions/ask", wording=wording)
-        admin.call("pledges/add", question_id=QUESTION_COUNT, seen=wording, points=100)
+            asker.call("questions/ask", wording=wording)
+        asker.call("pledges/add", question_id=QUESTION_COUNT, seen=wording, points=100)
 
     with running(folder) as server:
         admin = server.admin
