@@ -1,8 +1,10 @@
 #!/usr/bin/env python3
-"""One member posts as much as the built server will take, and the others have to carry on."""
+"""One member sends as much as the built server will take, and the others have to carry on."""
 import pathlib
+import random
 import sys
 import tempfile
+import time
 
 sys.path.append(str(pathlib.Path(__file__).resolve().parents[1] / "scripts"))
 from built_server import running
@@ -36,6 +38,23 @@ def a_flood_leaves_room_for_a_pledge(folder):
         ann.call("pledges/add", question_id=1, seen=WORDING, points=50)
 
 
-for scene in [a_flooded_question_still_opens, a_flood_leaves_room_for_a_pledge]:
+def a_long_search_is_soon_over(folder):
+    # Every word is found, but only late in each question, and after many near misses.
+    details = "".join(random.Random(1).choices("ab", k=10_000))
+    words = [details[start : start + size] for size in range(16, 30) for start in range(5000, 9970)]
+    with running(folder) as server:
+        spammer = server.join("spammer")
+        flood(spammer, "questions/ask", wording=WORDING | {"details": details})
+        start = time.monotonic()
+        for size in [200, 2_000_000]:
+            spammer.attempt("board/list", filter={"search": " ".join(words)[:size]})
+        assert time.monotonic() - start < 10
+
+
+for scene in [
+    a_flooded_question_still_opens,
+    a_flood_leaves_room_for_a_pledge,
+    a_long_search_is_soon_over,
+]:
     with tempfile.TemporaryDirectory() as folder:
         scene(folder)
