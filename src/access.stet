@@ -16,7 +16,9 @@ const closed: Literal = "This question has been closed."
 // The screens don't ask this, so a form stays, and keeps what was typed for the next day.
 pub fn check_daily_limit(db: State, user: User, now: Moment) {
   if db.posts_today(user.id, now) >= max_daily_posts {
-    fail calls.forbidden("You've posted {max_daily_posts} times today. Try again after midnight UTC.")
+    fail calls.forbidden(
+      "You've posted {max_daily_posts} times today. Try again after midnight UTC."
+    )
   }
 }
 

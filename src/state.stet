@@ -5,7 +5,10 @@ import server/members
 import server/saved_state
 import server/store
 import ./ledger { Entry, EntryIndexes }
-import ./posts { Answer, AnswerIndexes, AnswerText, Comment, CommentIndexes, Hidden, Question, QuestionIndexes, Wording }
+import ./posts {
+  Answer, AnswerIndexes, AnswerText, Comment, CommentIndexes, Hidden, Question, QuestionIndexes,
+  Wording,
+}
 import ./reward { Reward }
 import ./roles { Role }
 import ./rules
@@ -144,10 +147,8 @@ pub State is saved_state.Stored {
     )
     proved require kept_comments
 
-    kept_room = tx.keeps_rule(
-      "nobody floods a question",
-      rules.nobody_floods_a_question(before, after),
-    )
+    kept_room =
+      tx.keeps_rule("nobody floods a question", rules.nobody_floods_a_question(before, after))
     proved require kept_room
 
     kept_pace = tx.keeps_rule(
