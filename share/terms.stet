@@ -14,4 +14,7 @@ pub const max_comments_each = 100
 // Questions, answers and comments together. They're all held in memory, and most can't be deleted.
 pub const max_daily_posts = 200
 
+// Each word of a search is looked for in every question.
+pub const max_search_length = 200
+
 pub fn in_points(count: Int) -> Text { count.with_noun("point", "points") }

@@ -1,6 +1,7 @@
 // Browsing the questions.
 import text_search
 import server/backend { Now, User }
+import ../share/terms { max_search_length }
 import ./access
 import ./account { Member }
 import ./posts { Listing, Wording }
@@ -10,6 +11,8 @@ import ./state { State }
 // `unanswered` and `due` are parts of `open`. A question is due once it has had its two weeks.
 pub type Shelf = open | unanswered | due | closed
 pub type Order = reward | newest | oldest
+
+pub type Search = Text where it.char_count() <= max_search_length, "That search is too long."
 
 pub data Filter {
   shelf: Shelf = :open,
@@ -55,7 +58,7 @@ export query list(user: User, db: State, now: Now, filter: Filter) -> Board {
 }
 
 fn matching_questions(db: State, user: User, filter: Filter) -> List<Listing> {
-  words = Set.of(text_search.fold(filter.search).words().list().map(word => Text(word)))
+  words = words_of(filter.search)
   var found = access.listed_questions(db, user)
   found.retain(question => has_topic(question, filter.topic))
   if not words.is_empty() {
@@ -63,6 +66,10 @@ fn matching_questions(db: State, user: User, filter: Filter) -> List<Listing> {
   }
 
   found
+}
+
+fn words_of(search: Search) -> Set<Text> {
+  Set.of(text_search.fold(search).words().list().map(word => Text(word)))
 }
 
 fn has_topic(question: Listing, wanted: Str) -> Bool {
