@@ -50,5 +50,5 @@ The brief leaves these open. Each says what the app does for now.
 - Hiding moves no points. A hidden question stays on the board only for its asker and the moderators. It takes no new pledges, answers or comments, but its pledges are awarded and it's closed as usual. A hidden answer takes no new awards or comments, but keeps its awards, and its share at closing.
 - Someone who is invited gets their purse when they first choose a password.
 - A question has up to four topics, which are saved in lower case.
-- A search finds the questions that have all of its words in their title, details or topics. It doesn't look at answers.
+- A search finds the questions that have all of its words in their title, details or topics. It doesn't look at answers, and can be up to 200 characters long.
 - Members are ranked by what their answers have won, in awards and in shares at closing.

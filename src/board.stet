@@ -17,7 +17,7 @@ pub type Search = Text where it.char_count() <= max_search_length, "That search 
 pub data Filter {
   shelf: Shelf = :open,
   order: Order = :reward,
-  search: Text = "",
+  search: Search = "",
   topic: Text = "",
   page: Int = 1,
 }

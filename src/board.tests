@@ -81,6 +81,19 @@ test "a search needs all of its words, in the title or the details" with scenari
   })
 }
 
+test "the search field takes 200 characters, and no more" with scenarios, test_tabs {
+  play(() => {
+    (ann, longest) = (joined("ann"), "kiln ".repeat(40))
+    _ = (asks(ann, "Kilns"), asks(ann, "Bees"))
+    tab = ann.open_tab("/")
+    tab.type("Search", "{longest}bees")
+    expect becomes_true(5s, () => titles(tab) == ["Kilns"]) and tab.value("Search") == longest
+
+    tab.visit("/?search={"k".repeat(201)}")
+    expect titles(tab) == ["Kilns", "Bees"] and tab.value("Search") == ""
+  })
+}
+
 test "the second page starts where the first ends, and there's no third" with scenarios, test_tabs {
   play(() => {
     ann = joined("ann")

@@ -2,7 +2,8 @@
 import icons { Icon }
 import extra/data_table/pagination { Pagination }
 import widgets/tabs
-import ../../src/board { Filter, Order, Shelf }
+import ../../share/terms { max_search_length }
+import ../../src/board { Filter, Order, Search, Shelf }
 import ../../src/purse
 import ../../src/topics { TopicCount }
 import ./layout { Shell }
@@ -28,7 +29,7 @@ table when_empty(shelf: Shelf) -> Str {
 view BoardScreen(
   edit show: Shelf = :open,
   edit order: Order = :reward,
-  edit search: Text = "",
+  edit search: Search = "",
   edit topic: Text = "",
   edit page: Int = 1,
 ) at "/" in Shell {
@@ -57,6 +58,7 @@ view BoardScreen(
           type="search"
           aria-label="Search"
           placeholder="Search questions"
+          maxlength={max_search_length}
           value={edit @search}
           on.input={@page = 1}
         />
