@@ -55,3 +55,15 @@ test "a new topic isn't swapped for one that contains it" with scenarios, test_t
     expect tab.texts(css(".topic")) == ["east"]
   })
 }
+
+test "topics that look the same are one, however their accents and spaces were typed"
+    with scenarios {
+  play(() => {
+    ann = joined("ann")
+    for topic in ["caf\u{e9} au lait", "cafe\u{301} au lait", "Caf\u{e9}  au\u{a0}lait"] {
+      _ = ann.send(Server.questions.ask(Wording { title: "Why?", details: "", topics: [topic] }))
+    }
+
+    expect ann.send(Server.topics.list()) == [TopicCount { topic: "caf\u{e9} au lait", count: 3 }]
+  })
+}
