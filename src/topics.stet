@@ -20,11 +20,11 @@ export query list(user: User, db: State) -> List<TopicCount> {
     .sorted_by(it => (-it.count, it.topic[..]))
 }
 
-// Makes "Baking" and " baking" the same topic.
+// Makes "Baking" and " baking" the same topic, and likewise the two ways to encode "café".
 pub fn tidied(wording: Wording) -> Wording {
   var topics = List<Topic>()
   for typed in wording.topics {
-    topic = Topic.of(unicode.lower(unicode.trim(typed)))
+    topic = Topic.of(unicode.nfc(unicode.lower(unicode.words(typed).join(" "))))
       else fail calls.invalid("“{typed}” can't be a topic.")
     if not topics.has(topic) { topics.push(topic) }
   }
