@@ -1,5 +1,5 @@
 import test_tabs { css }
-import server/scenarios { becomes_true }
+import server/scenarios { TestClient, becomes_true }
 import ./account { joined }
 import ./main { play }
 import ./scenes { asks, backs }
@@ -16,5 +16,26 @@ test "someone who is asking is shown the closest questions, with their rewards"
     tab.type("Question", "Why does the kiln stall?")
     expected: List<Text> = ["My KILN seems to stall 6 to win", "Which kiln should I buy? 40 to win"]
     expect becomes_true(5s, () => tab.texts(css(".similar li")) == expected)
+  })
+}
+
+fn suggested(member: TestClient, title: Title) -> List<Int> {
+  member.send(Server.similar.to(title)).map(card => card.id)
+}
+
+test "a word counts once, however often the new title has it" with scenarios {
+  play(() => {
+    ann = joined("ann")
+    (kiln, glaze) = (asks(ann, "Which kiln?"), asks(ann, "My glaze cracks"))
+    expect suggested(ann, "Glaze cracks in a gas kiln, a wood kiln or any kiln") == [glaze, kiln]
+  })
+}
+
+test "no language's punctuation is part of a word" with scenarios {
+  play(() => {
+    ann = joined("ann")
+    (spanish, russian) = (asks(ann, "¿Horno roto?"), asks(ann, "Что такое «обжиг»?"))
+    expect suggested(ann, "Mi horno") == [spanish]
+    expect suggested(ann, "Долгий обжиг") == [russian]
   })
 }
