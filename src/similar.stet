@@ -1,5 +1,6 @@
 // Finds the questions that someone may be about to ask again, so that they can back one instead.
 import text_search
+import unicode
 import server/backend { User }
 import ./access
 import ./board { Card }
@@ -23,20 +24,14 @@ export query to(user: User, db: State, title: Title) -> List<Card> {
   matches.map(((_, card)) => card)
 }
 
-// Only ASCII can part two words, so the letters of other alphabets stay together.
-const separators = ascii_set_where(c => c is not 'a'..='z' | '0'..='9')
-
 const filler: [Str] = [
   "and", "any", "are", "but", "can", "does", "for", "from", "get", "has", "have", "how", "not",
   "should", "that", "the", "there", "this", "was", "way", "what", "when", "where", "which", "who",
   "why", "with", "you",
 ]
 
-fn key_words(title: Str) -> List<Text> {
+fn key_words(title: Str) -> Set<Text> {
   folded = text_search.fold(title)
-  spaced = folded.bytes.map(byte => if separators.has(byte) { u8(' ') } else { byte }).utf8_lossy()
-  spaced.words()
-    .list()
-    .filter(word => word.size >= 3 and not filler.has(word))
-    .map(word => Text(word))
+  words = unicode.split_where(folded, c => not unicode.is_word_char(c))
+  Set.of(words.filter(word => word.size >= 3 and not filler.has(word)).map(word => Text(word)))
 }
