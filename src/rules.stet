@@ -49,6 +49,20 @@ pub fn only_authors_reword(before: State, after: State, tx: Tx) -> Bool {
     })
 }
 
+// An early answer has first place and the remainder, so it mustn't copy a later one unnoticed.
+pub fn rewordings_are_dated(before: State, after: State, tx: Tx) -> Bool {
+  after.questions.all_changes(before.questions, (id, old_question, question) => {
+    old_question is none
+      or question_words(after, id) == question_words(before, id)
+      or question?.edited_at == tx.now
+  })
+    and after.answers.all_changes(before.answers, (key, old_answer, answer) => {
+      old_answer is none
+        or answer_words(after, key) == answer_words(before, key)
+        or answer?.edited_at == tx.now
+    })
+}
+
 // This shares no test with access.stet, apart from `State.answerers`, which has its own claims.
 pub fn words_that_others_rely_on_stay(before: State, after: State) -> Bool {
   after.questions.all_changes(before.questions, (id, old_question, _) => {

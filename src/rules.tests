@@ -153,12 +153,18 @@ test "a new answer can't go ahead of the others, or leave a place for a later on
     == "a question's answers are numbered from 1, with no gaps"
 }
 
-fn reword_question(edit db: State) {
-  _ = db.questions.update(1, question => { question.wording.title = "How?" })
+fn reword_question(edit db: State, edited_at: Moment? = start) {
+  _ = db.questions.update(1, question => {
+    question.wording.title = "How?"
+    question.edited_at = edited_at
+  })
 }
 
-fn reword_answer(edit db: State, number: Int = 1) {
-  _ = db.answers.update((1, number), answer => { answer.text = "No." })
+fn reword_answer(edit db: State, number: Int = 1, edited_at: Moment? = start) {
+  _ = db.answers.update((1, number), answer => {
+    answer.text = "No."
+    answer.edited_at = edited_at
+  })
 }
 
 test "only its author can reword a post, and not even an admin" {
@@ -168,6 +174,13 @@ test "only its author can reword a post, and not even an admin" {
   expect verdict("bo", board: answered, db => reword_answer(edit db)) == "allowed"
   expect verdict("cy", :admin, board: asked, db => reword_question(edit db)) == rule
   expect verdict("cy", :admin, board: answered, db => reword_answer(edit db)) == rule
+}
+
+test "a rewording can't be unmarked or backdated" {
+  rule = "a reworded post says when it was edited"
+  (board, edited_at) = (board_with(answerers: ["ann"]), each(none, some(start - 1h)))
+  expect verdict("ann", board: board, db => reword_question(edit db, edited_at)) == rule
+  expect verdict("ann", board: board, db => reword_answer(edit db, 1, edited_at)) == rule
 }
 
 const reliance_rule = "a post isn't reworded once others rely on it"

@@ -135,6 +135,12 @@ pub State is saved_state.Stored {
     )
     proved require kept_reliance
 
+    kept_edits = tx.keeps_rule(
+      "a reworded post says when it was edited",
+      rules.rewordings_are_dated(before, after, tx),
+    )
+    proved require kept_edits
+
     kept_hiding = tx.keeps_rule(
       "only a moderator hides or restores a post",
       rules.only_moderators_hide(before, after, tx),
