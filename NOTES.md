@@ -1,15 +1,19 @@
 # Notes
 
 ## Open questions
-The brief leaves these open. Each says what the app does for now.
+The brief leaves these open. Each says what the app does for now. The first five let someone gain points unfairly, so settle them before a release.
 
-- **May a backer's undecided points reach their own answer when a question closes?** For now, yes. The brief asks for a division in proportion to the awards, and nobody's answer has a share unless someone else rewarded it. But a backer whose answer has won something gains by not deciding.
+- **May a backer's undecided points reach their own answer when a question closes?** For now, yes. The brief asks for a division in proportion to the awards, and nobody's answer has a share unless someone else rewarded it. But a backer whose answer has won something gains by not deciding. If Bo pledges 100 and Ann 10, and a friend awards Bo's answer 1, closing pays Bo all 110. The alternative is to divide each backer's points among other people's answers only, and return them if none was rewarded.
+- **What stops one person from joining twice, to award themselves points?** Very little. Each account needs its own address, but bo+1@example.com counts as one, and brings another 100 points. Awards are public, and a moderator can disable an account, though that takes no points back. The alternative is a board by invitation (share/joining.stet).
+- **Should an answer that's hidden as spam be paid at closing?** For now it is, so if it has the only award, of even 1 point, it takes every undecided pledge. The alternative is to leave it out of the division, which gives moderators more say over who is paid.
+- **May a moderator hide answers on, or close, a question that they have a stake in?** Yes, since a board may have only one moderator. So they can hide a rival answer, which stops awards to it, and close while their own is the only one rewarded. The screen says who closed, but not who hid. The alternative is to require another moderator.
+- **May two members have the same name?** Yes, even "Admin". So someone who copies Bo's name and answer gets the same "Award 10 points to Bo" button. A name or a title can also be made of invisible characters. No call renames a member who has joined, though the rules would let a moderator do so. The alternative is unique names that a moderator can correct.
 - **Is "the earliest of the rewarded answers" the first one written, or the first one rewarded?** The first one written.
 - **Are undecided pledges divided one by one, or together?** Together, so there's one remainder, and it's as small as it can be.
 - **When do the two weeks begin?** When the question is asked. A late pledge or answer doesn't extend them.
-- **May a moderator close a question that they have a stake in?** Yes, since a board may have only one moderator. They choose the moment, but not the shares, and their name is shown.
 - **How large is the purse?** 100 points.
-- **What stops one person from joining twice, to award themselves points?** Only that each account needs its own email address, that every award is public, and that a moderator can disable an account. A board that needs more should be by invitation (share/joining.stet).
+- **May two members award the same points back and forth without end?** For now, yes. Each pass raises them in the ranking, and makes that question slower to save. The alternative is to limit each backer's awards on a question, and rank by what's won less what's given.
+- **Are the limits on posting right?** The brief has none, but without them one member could shut a question or fill the server. They're below, and in share/terms.stet.
 
 ## Rules that must always hold
 ### Points
@@ -30,7 +34,7 @@ The brief leaves these open. Each says what the app does for now.
 
 ### Who may see and do what
 - **A visitor** can join or sign in, and sees nothing of the board.
-- **A member** sees every question, answer, comment, pledge and award, with the name of who made it. They can ask, answer, comment, pledge and award, and only in their own name. Only they can open their statement, though others could work it out from the board.
+- **A member** sees every question, answer, comment, pledge and award, with the name of who made it. They can ask, answer, comment, pledge and award, and only from their own account. Only they can open their statement, though others could work it out from the board.
 - **A moderator** is a member who can also close questions, hide and restore questions and answers, delete comments, and invite or disable members. Only moderators see email addresses.
 - **An admin** is a moderator who can also give roles.
 - Only its author can reword a question or an answer.
@@ -47,7 +51,7 @@ The brief leaves these open. Each says what the app does for now.
 - A question can be reworded until someone else backs or answers it, and an answer until it's rewarded. Neither can be once it's hidden or the question is closed, and neither is ever deleted.
 - A pledge, an award or a closing is refused if the text or the points that it was decided on have changed since they were shown.
 - Comments earn nothing, and can still be added after closing. Their author can delete them.
-- Hiding moves no points. A hidden question stays on the board only for its asker and the moderators. It takes no new pledges, answers or comments, but its pledges are awarded and it's closed as usual. A hidden answer takes no new awards or comments, but keeps its awards, and its share at closing.
+- Hiding moves no points. A hidden question stays on the board only for its asker and the moderators. It takes no new pledges, answers or comments, but its pledges are awarded and it's closed as usual. Its answers and comments can still be read. A hidden answer takes no new awards or comments, but keeps its awards and its share at closing, and keeps its question off the Unanswered tab.
 - Someone who is invited gets their purse when they first choose a password.
 - A question has up to four topics, which are saved in lower case.
 - A search finds the questions that have all of its words in their title, details or topics. It doesn't look at answers, and can be up to 200 characters long.

@@ -9,7 +9,7 @@ Each question shows what closing it now would pay, and each member has a stateme
 
 Open http://127.0.0.1:8081, and sign in or create an account. The code that it would mail you is printed. The admin is a moderator, and can make others under People, in the account menu. Any admin can demote or disable another.
 
-`stet prove --thorough` and `stet test --thorough --scripts` check it. Running and testing need Node 22.15 or later, and one script needs Python 3.9.
+`stet prove --thorough` and `stet test --thorough --scripts` check it. Running and testing need Node 22.15 or later, and the scripts need Python 3.9.
 
 ## What's proved
 For every change that the server can save (src/rules.stet). These are also checked on each save.
@@ -21,7 +21,9 @@ For every change that the server can save (src/rules.stet). These are also check
 - Only a moderator closes a question, at least two weeks after it was asked. It's never reopened, and takes no more pledges, awards or answers.
 - Answers are numbered in the order that they were written, and a closing records the payouts that are described below.
 - The saved lines of a statement add up to its purse, and never change. Each gives the reason, the question and the time of something that happened.
-- Nobody posts in someone else's name, or changes their words. Only a moderator sets someone else's name.
+- Nobody posts from someone else's account, or changes their words. Only a moderator sets someone else's name, but two accounts can have the same one.
+- Nobody adds a post that takes them over 200 for the day, or over 10 answers or 100 comments under one question.
+- Rewording a post saves when it was edited.
 - A question isn't reworded once someone else has backed or answered it, nor an answer once it's rewarded, nor either while it's hidden or after closing.
 - Only a moderator hides or restores a post, and a stand-in takes the place of its words. A hidden question takes no pledges, answers or comments, and a hidden answer no awards or comments. Nor does a post that doesn't exist.
 
@@ -35,8 +37,8 @@ For today's calls (src/pledges.stet, src/awards.stet and src/access.stet):
 - One function can read the words of a hidden post, and it gives them only to their owner or a moderator.
 
 ### Where the proofs stop
-- They take the word of Stet's store and sign-in for how they work, and take the 100 points and the two weeks from share/terms.stet.
-- They say nothing of a call that panics, which saves nothing. So they don't show that a closing always goes through.
+- They take the word of Stet's store and sign-in for how they work, and take the 100 points, the two weeks and the limits from share/terms.stet. The rules and the code count a member's posts with the same functions, which are only tested.
+- They say nothing of a call that panics, or runs out of time or memory, which saves nothing. So they don't show that a closing always goes through.
 - They're about this build's changes. Rows from a backup or another release are only checked at the start, and only for the total of points, the statements' sums, the answers' numbers and the stand-ins.
 - They end at what's saved, and don't follow it to a reply or a screen.
 
@@ -47,12 +49,17 @@ For today's calls (src/pledges.stet, src/awards.stet and src/access.stet):
 ## What's only tested
 - That closing, posting, rewording and hiding go through when they're allowed. src/model.tests plays long runs of these, with pledges and awards, against a plain model.
 - Everything on the screens. The model covers what each member sees of a question, what each answer has won, the board's order by reward, the statements and the ranking. Search and topics have only examples.
-- That visitors see nothing, that members can't see email addresses or each other's statements, and that no reply gives away what a hidden post said.
+- That only an admin gives roles, that visitors see nothing, that members can't see email addresses or each other's statements, and that no reply gives away what a hidden post said.
 - That each rule on saved changes refuses a change that breaks it.
+- That one member's flood of posts leaves a question readable and the server with room, and that every query works on a large board (test/).
 - Screens that are out of date, lost replies, crashes and restarts.
 - People acting at once. Racing calls are started in every order, and each of those runs with a sample of the orders of the server's own tasks.
 
-The board reads every question each time that it's drawn, which took about 20 ms for 2,000 of the longest. A much larger one would need indexes. There's no limit on how much a member posts. Checking a closing takes time that grows with the square of its payouts, which was about 50 ms for 1,000 in an unoptimized build.
+## How far it scales
+- The board reads every question each time that it's drawn, which took about 10 ms for 7,000. A search reads their details too, which took 2 s when each was 10,000 emoji. A much larger board would need indexes.
+- A question's screen loads all of its posts, and can't be opened past about 4,000 of the largest answers. Checking a closing takes time that grows with the square of its payouts: 80 ms for 2,500 answers, and over the server's limit for 40,000.
+- One account can add about 8 MB of posts a day, and 1 MB to a question's screen. So someone with hundreds of accounts could still shut a question.
+- Nothing limits how often a member reads, pledges or awards. A pledge or an award takes about 20 ms once its question has 5,000 awards.
 
 ## Reading the code
 src/ is the server, and site/src/ is the page. Start at src/state.stet, which has the tables and names the rules, and src/access.stet, which says who may do what.
