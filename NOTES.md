@@ -1,19 +1,12 @@
 # Notes
 
 ## Open questions
-The brief leaves these open. Each says what the app does for now. The first five let someone gain points unfairly, so settle them before a release.
+The brief leaves these open. Each says what the app does for now. They let someone gain points unfairly, and TICKET.md settles them.
 
-- **May a backer's undecided points reach their own answer when a question closes?** For now, yes. The brief asks for a division in proportion to the awards, and nobody's answer has a share unless someone else rewarded it. But a backer whose answer has won something gains by not deciding. If Bo pledges 100 and Ann 10, and a friend awards Bo's answer 1, closing pays Bo all 110. The alternative is to divide each backer's points among other people's answers only, and return them if none was rewarded.
 - **What stops one person from joining twice, to award themselves points?** Very little. Each account needs its own address, but bo+1@example.com counts as one, and brings another 100 points. Awards are public, and a moderator can disable an account, though that takes no points back. The alternative is a board by invitation (share/joining.stet).
 - **Should an answer that's hidden as spam be paid at closing?** For now it is, so if it has the only award, of even 1 point, it takes every undecided pledge. The alternative is to leave it out of the division, which gives moderators more say over who is paid.
 - **May a moderator hide answers on, or close, a question that they have a stake in?** Yes, since a board may have only one moderator. So they can hide a rival answer, which stops awards to it, and close while their own is the only one rewarded. The screen says who closed, but not who hid. The alternative is to require another moderator.
 - **May two members have the same name?** Yes, even "Admin". So someone who copies Bo's name and answer gets the same "Award 10 points to Bo" button. A name or a title can also be made of invisible characters. No call renames a member who has joined, though the rules would let a moderator do so. The alternative is unique names that a moderator can correct.
-- **Is "the earliest of the rewarded answers" the first one written, or the first one rewarded?** The first one written.
-- **Are undecided pledges divided one by one, or together?** Together, so there's one remainder, and it's as small as it can be.
-- **When do the two weeks begin?** When the question is asked. A late pledge or answer doesn't extend them.
-- **How large is the purse?** 100 points.
-- **May two members award the same points back and forth without end?** For now, yes. Each pass raises them in the ranking, and makes that question slower to save. The alternative is to limit each backer's awards on a question, and rank by what's won less what's given.
-- **Are the limits on posting right?** The brief has none, but without them one member could shut a question or fill the server. They're below, and in share/terms.stet.
 
 ## Rules that must always hold
 ### Points
@@ -27,8 +20,8 @@ The brief leaves these open. Each says what the app does for now. The first five
 - A member's statement adds up to their purse. Its lines say what happened, and never change.
 
 ### Closing
-- Only a moderator closes a question, and not until two weeks after it was asked.
-- Undecided pledges are then divided in proportion to what each answer was awarded, rounding down. The remainder goes to the earliest of the rewarded answers.
+- Only a moderator closes a question, and not until two weeks after it was asked. A late pledge or answer doesn't extend them.
+- Undecided pledges are then divided together, in proportion to what each answer was awarded, rounding down. The one remainder goes to the first written of the rewarded answers.
 - If nothing was awarded, each pledge goes back to its backer.
 - A question closes once, and then takes no more pledges, answers or awards.
 
@@ -44,6 +37,7 @@ The brief leaves these open. Each says what the app does for now. The first five
 - A question's reward, by which the board is ordered, is what can still be won: its undecided pledges. In a tie the older question comes first. A closed question shows all that its answers won.
 - A pledge can't be taken back, since someone may be working on an answer for it.
 - Pledging again adds to your undecided pledge. Once you've awarded that, it starts a new one, so you can reward a second answer.
+- A backer's undecided points can reach their own answer at closing, if someone else rewarded it.
 - An award is paid at once, and points that you win can be pledged like any others.
 - You can answer a question that you asked or backed, and can answer more than once. Under one question, each member can have up to 10 answers, counting hidden ones, and 100 comments.
 - A member can add up to 200 posts in a day, counting questions, answers and comments. The day is UTC's. Deleting a comment makes room for another.

@@ -59,7 +59,7 @@ For today's calls (src/pledges.stet, src/awards.stet and src/access.stet):
 - The board reads every question each time that it's drawn, which took about 10 ms for 7,000. A search reads their details too, which took 2 s when each was 10,000 emoji. A much larger board would need indexes.
 - A question's screen loads all of its posts, and can't be opened past about 4,000 of the largest answers. Checking a closing takes time that grows with the square of its payouts: 80 ms for 2,500 answers, and over the server's limit for 40,000.
 - One account can add about 8 MB of posts a day, and 1 MB to a question's screen. So someone with hundreds of accounts could still shut a question.
-- Nothing limits how often a member reads, pledges or awards. A pledge or an award takes about 20 ms once its question has 5,000 awards.
+- Nothing limits how often a member reads, pledges or awards. So two members can pass the same points back and forth without end, which raises both in the ranking. A pledge or an award takes about 20 ms once its question has 5,000 awards.
 
 ## Reading the code
 src/ is the server, and site/src/ is the page. Start at src/state.stet, which has the tables and names the rules, and src/access.stet, which says who may do what.
