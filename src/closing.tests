@@ -1,3 +1,4 @@
+import test_tabs { css }
 import server/scenarios { TestClient, kill, move_clock, start, wait }
 import ../share/terms { two_weeks }
 import ./account { joined, signed_in }
@@ -8,22 +9,29 @@ import ./scenes {
   asks, awarding, backing, backs, closes, outcome, purse_of, replies, rewards, sees, settling,
 }
 import ./answers
+import ./board { Filter }
+import ./hiding
+import ./purse
+import ./standings
 
 pub data Cast { ann: TestClient, bo: TestClient, cy: TestClient, di: TestClient, ed: TestClient }
 
-fn Cast.purses(self) -> List<Int> { [@ann, @bo, @cy, @di, @ed].map(member => purse_of(member)) }
-
-// Cy, Di and Ed answer question 1, in that order. Ed is awarded 20, and then Di 10. That leaves 25
-// undecided: a third is 8, two thirds are 16, and the last point is Di's, for the earlier answer.
-pub fn contested_question() -> Cast {
-  cast = Cast {
+fn new_cast() -> Cast {
+  Cast {
     ann: joined("ann"),
     bo: joined("bo"),
     cy: joined("cy"),
     di: joined("di"),
     ed: joined("ed"),
   }
+}
 
+fn Cast.purses(self) -> List<Int> { [@ann, @bo, @cy, @di, @ed].map(member => purse_of(member)) }
+
+// Cy, Di and Ed answer question 1, in that order. Ed is awarded 20, and then Di 10. That leaves 25
+// undecided: a third is 8, two thirds are 16, and the last point is Di's, for the earlier answer.
+pub fn contested_question() -> Cast {
+  cast = new_cast()
   id = asks(cast.ann)
   for author in [cast.cy, cast.di, cast.ed] { replies(author, id) }
   backs(cast.ann, id, 20)
@@ -152,5 +160,106 @@ test "the second answer is earlier than the tenth, and another question's don't 
     wait(two_weeks)
     closes(admin, id)
     expect [purse_of(bo), purse_of(cy)] == [107, 106]
+  })
+}
+
+// ## Hidden answers
+
+test "pledges go back if the only rewarded answer is hidden, and restoring it changes nothing"
+    with scenarios, test_tabs {
+  play(() => {
+    (ann, bo, cy, (mo, _)) = (joined("ann"), joined("bo"), joined("cy"), invited("mo", :moderator))
+    id = asks(ann)
+    backs(ann, id, 90)
+    replies(bo, id)
+    backs(cy, id, 1)
+    rewards(cy, id, 1)
+    mo.send(Server.hiding.set_answer(id, 1, true))
+    wait(two_weeks)
+    closes(mo, id)
+
+    for is_hidden in [true, false] {
+      mo.send(Server.hiding.set_answer(id, 1, is_hidden))
+      expect [ann, bo, cy].map(member => purse_of(member)) == [100, 101, 99]
+
+      statement = ann.send(Server.purse.statement())
+      expect statement.lines.map(line => (line.reason, line.points))
+        == [(:joined, 100), (:pledged, -90), (:returned, 90)]
+      expect statement.given == 0 and bo.send(Server.purse.statement()).won == 1
+      expect ann.send(Server.board.list(Filter { shelf: :closed })).cards[0].points == 1
+      winners = ann.send(Server.standings.list()).filter(it => it.won > 0)
+      expect winners.map(it => "{it.name} {it.won}") == ["bo 1"]
+
+      tab = ann.open_tab("/questions/{id}")
+      expect tab.is_visible("1 point won") and tab.texts(css(".payouts li")) == ["ann 90"]
+      expect tab.texts(css(".winnings")) == ["1 from cy"]
+    }
+  })
+}
+
+// Ed has awarded 5 to Bo, 10 to Cy and 20 to Di, who answered in that order. Ann's 25 are
+// undecided.
+fn question_whose_first_answer_is_hidden(moderator: TestClient) -> Cast {
+  cast = new_cast()
+  id = asks(cast.ann)
+  for author in [cast.bo, cast.cy, cast.di] { replies(author, id) }
+  for i, points in [5, 10, 20] {
+    backs(cast.ed, id, points)
+    rewards(cast.ed, id, i + 1)
+  }
+
+  backs(cast.ann, id, 25)
+  moderator.send(Server.hiding.set_answer(id, 1, true))
+  move_clock(two_weeks)
+  cast
+}
+
+const purses_without_the_first = [75, 105, 119, 136, 65]
+
+test "a hidden answer has no share, no remainder and no part in the proportions"
+    with scenarios, test_tabs {
+  play(() => {
+    (mo, _) = invited("mo", :moderator)
+    cast = question_whose_first_answer_is_hidden(mo)
+    tab = mo.open_tab("/questions/1")
+    expect tab.texts(css(".payouts li")) == ["cy answer 2 9", "di answer 3 16"]
+
+    tab.click("Close question")
+    tab.click("Close it")
+    expect cast.purses() == purses_without_the_first
+    expect tab.is_visible("60 points won")
+    expect tab.texts(css(".answer .points")) == ["Won 5 points", "Won 19 points", "Won 36 points"]
+  })
+}
+
+test "restoring an answer stops a closing that left it out, and hiding one later changes nothing"
+    with scenarios {
+  play(() => {
+    ((mo, _), (max, _)) = (invited("mo", :moderator), invited("max", :moderator))
+    cast = question_whose_first_answer_is_hidden(mo)
+    stale = settling(mo, 1)
+    max.send(Server.hiding.set_answer(1, 1, false))
+    expect outcome(mo, stale).contains("The payouts have changed")
+
+    closes(mo, 1)
+    paid = sees(cast.ann, 1).reward
+    expect paid.payouts.map(payout => payout.points) == [4, 7, 14] and paid.won == 60
+    mo.send(Server.hiding.set_answer(1, 3, true))
+    expect sees(cast.ann, 1).reward == paid
+    expect sees(cast.ann, 1).answers.map(answer => answer.won) == [9, 17, 34]
+    expect cast.purses() == [75, 109, 117, 134, 65]
+  })
+}
+
+test "a closing that meets a restoring pays what its moderator saw, or nothing" with scenarios {
+  set_time_limit(5m)
+  play(() => {
+    ((mo, _), admin) = (invited("mo", :moderator), signed_in("admin"))
+    cast = question_whose_first_answer_is_hidden(mo)
+    restoring = Server.hiding.set_answer(1, 1, false)
+    worked = race([mo.new_call(settling(mo, 1)), admin.new_call(restoring)])
+    expect worked[1]
+    expect cast.purses()
+      == if worked[0] { purses_without_the_first } else { [75, 105, 110, 120, 65] }
   })
 }

@@ -68,7 +68,7 @@ test "an answer that two moderators hide comes back as it was written" with scen
   })
 }
 
-test "a hidden answer takes no new award, but keeps its share" with scenarios {
+test "a hidden answer takes no new award, and keeps only those that it has" with scenarios {
   play(() => {
     (cast, admin) = (contested_question(), signed_in("admin"))
     for number in [1, 2] { admin.send(Server.hiding.set_answer(1, number, true)) }
@@ -79,7 +79,7 @@ test "a hidden answer takes no new award, but keeps its share" with scenarios {
     expect not sees(cast.cy, 1).answers[0].may.has(:reword)
     wait(two_weeks)
     closes(admin, 1)
-    expect purse_of(cast.di) == 119
+    expect purse_of(cast.di) == 110 and purse_of(cast.ed) == 145
     expect outcome(admin, Server.hiding.set_answer(1, 3, true)) == "accepted"
   })
 }
