@@ -75,6 +75,7 @@ data Model {
 
   // These show that a run wasn't too quiet to test anything.
   remainders_seen: Int = 0,
+  hidden_winners_seen: Int = 0,
   accepted: List<Move> = [],
 }
 
@@ -139,13 +140,19 @@ fn Model.apply(edit self, member: Int, position: Int, move: Move) {
 }
 
 fn Model.settle(edit self, edit question: ModelQuestion, position: Int) {
-  earliest = question.awarded.find_where(points => points > 0) else {
+  var counted = copy question.awarded
+  for answer, post in question.answers {
+    if post.is_hidden { counted[answer] = 0 }
+  }
+
+  if counted != question.awarded { @hidden_winners_seen += 1 }
+  earliest = counted.find_where(points => points > 0) else {
     for member, points in question.undecided { @pay(member, :returned, position, points) }
     return
   }
 
   pot = question.undecided.sum()
-  var shares = question.awarded.map(points => pot * points / question.awarded.sum())
+  var shares = counted.map(points => pot * points / counted.sum())
   left = pot - shares.sum()
   shares[earliest] += left
   if left > 0 { @remainders_seen += 1 }
@@ -360,6 +367,7 @@ test "three weeks on the board go as the model says" with scenarios, test_tabs {
     check_ranking(model, members[1].open_tab("/members"))
 
     expect model.purses.sum() == 400 and model.remainders_seen > 0
+    expect model.hidden_winners_seen > 0
     expect model.movements.any(movement => movement.reason is :returned)
     expect model.accepted.any(move => move is :reword(none, _))
     expect model.accepted.any(move => move is :reword(some(_), _))

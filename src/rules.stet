@@ -260,6 +260,16 @@ pub fn closings_are_due(before: State, after: State, tx: Tx) -> Bool {
   })
 }
 
+pub fn closings_pay_no_hidden_answer(before: State, after: State) -> Bool {
+  after.rewards.all_changes(before.rewards, (id, _, _) => {
+    closing = after.reward(id).closing else return true
+    closing.payouts.all(payout => {
+      number = payout.answer else return true
+      payout.points == 0 or not before.hidden_answers.has((id, number))
+    })
+  })
+}
+
 // The claims on `Reward.payouts` say what that is.
 pub fn closings_follow_the_division(before: State, after: State) -> Bool {
   after.rewards.all_changes(before.rewards, (id, _, _) => {

@@ -401,6 +401,19 @@ test "a moderator can't choose who is paid" {
   }) == "closing pays what the division says"
 }
 
+test "a closing can't pay a hidden answer, as it would have done before the hiding" {
+  due = start + 336h
+  var board = sample()
+  hide_answer(edit board, "Because.")
+  expect verdict("cy", :moderator, due, board: board, db => bank.close(edit db, 1, "cy", due))
+    == "allowed"
+  expect verdict("cy", :moderator, due, board: board, db => {
+    db.hidden_answers.remove((1, 1))
+    bank.close(edit db, 1, "cy", due)
+    hide_answer(edit db, "Because.")
+  }) == "closing pays nothing to a hidden answer"
+}
+
 test "a closed question can't be reopened or answered" {
   rule = "a closed question takes no more pledges, awards or answers"
   expect verdict("cy", :admin, is_closed: true, db => db.rewards.put(1, sample().reward(1))) == rule

@@ -211,6 +211,12 @@ pub State is saved_state.Stored {
     )
     proved require kept_closings
 
+    kept_pot = tx.keeps_rule(
+      "closing pays nothing to a hidden answer",
+      rules.closings_pay_no_hidden_answer(before, after),
+    )
+    proved require kept_pot
+
     kept_payouts = tx.keeps_rule(
       "closing pays what the division says",
       rules.closings_follow_the_division(before, after),
