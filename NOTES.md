@@ -4,7 +4,6 @@
 The brief leaves these open. Each says what the app does for now. They let someone gain points unfairly, and TICKET.md settles them.
 
 - **What stops one person from joining twice, to award themselves points?** Very little. Each account needs its own address, but bo+1@example.com counts as one, and brings another 100 points. Awards are public, and a moderator can disable an account, though that takes no points back. The alternative is a board by invitation (share/joining.stet).
-- **Should an answer that's hidden as spam be paid at closing?** For now it is, so if it has the only award, of even 1 point, it takes every undecided pledge. The alternative is to leave it out of the division, which gives moderators more say over who is paid.
 - **May a moderator hide answers on, or close, a question that they have a stake in?** Yes, since a board may have only one moderator. So they can hide a rival answer, which stops awards to it, and close while their own is the only one rewarded. The screen says who closed, but not who hid. The alternative is to require another moderator.
 - **May two members have the same name?** Yes, even "Admin". So someone who copies Bo's name and answer gets the same "Award 10 points to Bo" button. A name or a title can also be made of invisible characters. No call renames a member who has joined, though the rules would let a moderator do so. The alternative is unique names that a moderator can correct.
 
@@ -22,7 +21,9 @@ The brief leaves these open. Each says what the app does for now. They let someo
 ### Closing
 - Only a moderator closes a question, and not until two weeks after it was asked. A late pledge or answer doesn't extend them.
 - Undecided pledges are then divided together, in proportion to what each answer was awarded, rounding down. The one remainder goes to the first written of the rewarded answers.
-- If nothing was awarded, each pledge goes back to its backer.
+- An answer that's hidden at closing counts as unrewarded. It gets no share and no remainder, and its awards don't count in the proportions.
+- If no rewarded answer is left, each undecided pledge goes back to its backer.
+- Hiding or restoring after a closing changes none of its figures.
 - A question closes once, and then takes no more pledges, answers or awards.
 
 ### Who may see and do what
@@ -45,7 +46,7 @@ The brief leaves these open. Each says what the app does for now. They let someo
 - A question can be reworded until someone else backs or answers it, and an answer until it's rewarded. Neither can be once it's hidden or the question is closed, and neither is ever deleted.
 - A pledge, an award or a closing is refused if the text or the points that it was decided on have changed since they were shown.
 - Comments earn nothing, and can still be added after closing. Their author can delete them.
-- Hiding moves no points. A hidden question stays on the board only for its asker and the moderators. It takes no new pledges, answers or comments, but its pledges are awarded and it's closed as usual. Its answers and comments can still be read. A hidden answer takes no new awards or comments, but keeps its awards and its share at closing, and keeps its question off the Unanswered tab.
+- Hiding moves no points. A hidden question stays on the board only for its asker and the moderators. It takes no new pledges, answers or comments, but its pledges are awarded and it's closed as usual. Its answers and comments can still be read. A hidden answer takes no new awards or comments, but keeps the awards that it was paid, and keeps its question off the Unanswered tab.
 - Someone who is invited gets their purse when they first choose a password.
 - A question has up to four topics, which are saved in lower case.
 - A search finds the questions that have all of its words in their title, details or topics. It doesn't look at answers, and can be up to 200 characters long.

@@ -1,6 +1,6 @@
 # Points on Hard Questions
 
-A question board where everyone who needs the same answer adds points to its reward, and each backer chooses who earned their part. Members join with 100 points. After two weeks a moderator can close a question, which divides the undecided pledges among the rewarded answers, or returns them if there are none.
+A question board where everyone who needs the same answer adds points to its reward, and each backer chooses who earned their part. Members join with 100 points. After two weeks a moderator can close a question, which divides the undecided pledges among the rewarded answers that aren't hidden, or returns them if there are none.
 
 Each question shows what closing it now would pay, and each member has a statement of their points. There are also topics, search, comments, a ranking of members, and a way for moderators to hide abuse. NOTES.md has the rules, and the questions that the brief left open.
 
@@ -20,6 +20,7 @@ For every change that the server can save (src/rules.stet). These are also check
 - An award is the backer's whole pledge, is for someone else's answer to that question, and is never undone. A backer's *undecided* points can still reach their own answer at closing, if someone else rewarded it.
 - Only a moderator closes a question, at least two weeks after it was asked. It's never reopened, and takes no more pledges, awards or answers.
 - Answers are numbered in the order that they were written, and a closing records the payouts that are described below.
+- A closing pays nothing to an answer that's hidden then.
 - The saved lines of a statement add up to its purse, and never change. Each gives the reason, the question and the time of something that happened.
 - Nobody posts from someone else's account, or changes their words. Only a moderator sets someone else's name, but two accounts can have the same one.
 - Nobody adds a post that takes them over 200 for the day, or over 10 answers or 100 comments under one question.
@@ -27,9 +28,10 @@ For every change that the server can save (src/rules.stet). These are also check
 - A question isn't reworded once someone else has backed or answered it, nor an answer once it's rewarded, nor either while it's hidden or after closing.
 - Only a moderator hides or restores a post, and a stand-in takes the place of its words. A hidden question takes no pledges, answers or comments, and a hidden answer no awards or comments. Nor does a post that doesn't exist.
 
-For the division (src/division.stet, src/reward.stet and `State.answerers`):
+For the division (src/division.stet, src/reward.stet, `State.answerers` and `State.hidden_numbers`):
+- The awards to hidden answers are left out, and all the others count.
 - Each answer's share of the undecided points is in proportion to its awards, rounded down, and only the earliest rewarded answer gets more. Its payout names that answer and its author.
-- With no awards, each backer is due just what they pledged, and no payout names an answer.
+- If no award counts, each backer is due just what they pledged, and no payout names an answer.
 
 For today's calls (src/pledges.stet, src/awards.stet and src/access.stet):
 - A pledge or an award passes the app's checks if the rules allow it and the member's screen was up to date, and only then. It saves the amount or the answer that was sent.

@@ -61,9 +61,10 @@ pub fn close(edit db: State, question_id: Int, moderator_id: Str, now: Moment) {
   }
 
   var reward = db.reward(question_id)
-  payouts = reward.payouts(db.answerers(question_id))
+  left_out = db.hidden_numbers(question_id)
+  payouts = reward.payouts(db.answerers(question_id), left_out)
   pay_out(edit db, question_id, payouts, now)
-  reward.closing = Closing { moderator_id, at: now, payouts }
+  reward.closing = Closing { moderator_id, at: now, payouts, left_out }
   db.rewards.put(question_id, reward)
 }
 

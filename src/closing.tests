@@ -193,6 +193,10 @@ test "pledges go back if the only rewarded answer is hidden, and restoring it ch
       tab = ann.open_tab("/questions/{id}")
       expect tab.is_visible("1 point won") and tab.texts(css(".payouts li")) == ["ann 90"]
       expect tab.texts(css(".winnings")) == ["1 from cy"]
+      expect tab.texts(css(".explanation")) == [
+        "90 undecided points, returned because only hidden answers were rewarded.",
+        "That left out answer 1, since it was hidden at closing.",
+      ]
     }
   })
 }
@@ -223,6 +227,7 @@ test "a hidden answer has no share, no remainder and no part in the proportions"
     cast = question_whose_first_answer_is_hidden(mo)
     tab = mo.open_tab("/questions/1")
     expect tab.texts(css(".payouts li")) == ["cy answer 2 9", "di answer 3 16"]
+    expect tab.is_visible("That leaves out answer 1, since it's hidden.")
 
     tab.click("Close question")
     tab.click("Close it")

@@ -11,7 +11,8 @@ pub data Award { backer_id: Text, answer: Int, winner_id: Text, points: Amount }
 // Points that closing pays to a member: an answer's share, or with no answer, a returned pledge.
 pub data Payout { member_id: Text, answer: Int?, points: Size }
 
-pub data Closing { moderator_id: Text, at: Moment, payouts: List<Payout> }
+// `left_out` has the numbers of the answers that the division left out, since they were hidden.
+pub data Closing { moderator_id: Text, at: Moment, payouts: List<Payout>, left_out: List<Int> = [] }
 
 pub data Reward {
   undecided: Map<Text, Amount> = Map(),  // by backer. Closing leaves it as a record.
@@ -55,7 +56,8 @@ pub fn Reward.won_by(self, answer: Int) -> Int {
 
 // What all of the answers have won.
 pub fn Reward.won(self) -> Int {
-  if @is_open() or @awards.is_empty() { @awarded_total() } else { @awarded_total() + @pot }
+  shared = @closing?.payouts.sum(payout => if payout.answer is none { 0 } else { payout.points })
+  @awarded_total() + (shared else 0)
 }
 
 // The points that are out of everyone's purse, and can still be won.
@@ -78,36 +80,44 @@ pub fn Reward.add_award(edit self, award: Award) {
   @awards.push(award)
 }
 
-// What closing the question now would pay. `authors` has who wrote each answer, in order.
-pub fn Reward.payouts(self, authors: [Text]) -> List<Payout> {
+// What closing the question now would pay. `authors` has who wrote each answer, in order, and
+// `hidden` the numbers of those that are hidden, which count as unrewarded.
+pub fn Reward.payouts(self, authors: [Text], hidden: [Int]) -> List<Payout> {
+  spec counted = @awards.filter(award => not hidden.has(award.answer))
+
   claim result.sum(payout => payout.points) == @pot
 
-  // With no awards, each backer gets back just what they pledged, and no answer wins anything.
-  claim if @awards.is_empty() {
+  claim every payout in result {
+    if payout.answer is some(number) and hidden.has(number) { payout.points == 0 }
+  }
+
+  // If no award counts, each backer gets back just what they pledged, and no answer wins anything.
+  claim if counted.is_empty() {
     every id: Text { paid_to(result, id) == (@undecided.get(id) else 0) }
   }
 
-  claim if @awards.is_empty() {
+  claim if counted.is_empty() {
     every payout in result { payout.answer is none }
   }
 
   // Otherwise each answer has one payout, which names it, and gives its author its share.
-  claim if not @awards.is_empty() {
+  claim if not counted.is_empty() {
     result.map(payout => payout.member_id) == authors
       and division.is_fair(
         @pot,
-        points_by_answer(@awards, authors.size),
+        points_by_answer(counted, authors.size),
         result.map(payout => Int(payout.points)),
       )
   }
 
-  claim if not @awards.is_empty() {
+  claim if not counted.is_empty() {
     every i in 0..result.size {
-      result[i].answer == i + 1 and is_due(@awards, @pot, i + 1, result[i].points)
+      result[i].answer == i + 1 and is_due(counted, @pot, i + 1, result[i].points)
     }
   }
 
-  if @awards.is_empty() { @returned_pledges() } else { @shares(authors) }
+  shown = Reward { ..self, awards: @awards.filter(award => not hidden.has(award.answer)) }
+  if shown.awards.is_empty() { @returned_pledges() } else { shown.shares(authors) }
 }
 
 fn Reward.returned_pledges(self) -> List<Payout> {

@@ -274,7 +274,8 @@ pub fn closings_pay_no_hidden_answer(before: State, after: State) -> Bool {
 pub fn closings_follow_the_division(before: State, after: State) -> Bool {
   after.rewards.all_changes(before.rewards, (id, _, _) => {
     closing = after.reward(id).closing else return true
-    closing.payouts == before.reward(id).payouts(before.answerers(id))
+    closing.left_out == before.hidden_numbers(id)
+      and closing.payouts == before.reward(id).payouts(before.answerers(id), closing.left_out)
   })
 }
 

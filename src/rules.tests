@@ -401,6 +401,16 @@ test "a moderator can't choose who is paid" {
   }) == "closing pays what the division says"
 }
 
+test "a closing can't say that it left out an answer that it didn't" {
+  due = start + 336h
+  expect verdict("cy", :moderator, due, db => {
+    bank.close(edit db, 1, "cy", due)
+    _ = db.rewards.update(1, it => {
+      it.closing = it.closing.map(was => Closing { ..was, left_out: [1] })
+    })
+  }) == "closing pays what the division says"
+}
+
 test "a closing can't pay a hidden answer, as it would have done before the hiding" {
   due = start + 336h
   var board = sample()

@@ -11,6 +11,7 @@ pub data ShownReward {
   won: Int,
   pledges: List<ShownPledge>,
   payouts: List<ShownPayout>,
+  left_out: List<Int>,  // The rewarded answers that have no part in `payouts`, for being hidden.
   closed: Closed?,
 }
 
@@ -24,6 +25,7 @@ pub data Closed { by: Member, at: Moment }
 
 pub fn of(db: State, user: User, question_id: Int) -> ShownReward {
   reward = db.reward(question_id)
+  hidden = reward.closing?.left_out else db.hidden_numbers(question_id)
   ShownReward {
     undecided: reward.pot,
     my_pledge: reward.pledge_of(user.id),
@@ -31,6 +33,7 @@ pub fn of(db: State, user: User, question_id: Int) -> ShownReward {
     won: reward.won(),
     pledges: pledges(db, reward),
     payouts: payouts(db, question_id),
+    left_out: hidden.filter(number => reward.is_rewarded(number)),
     closed: reward.closing.map(it => Closed { by: account.member(db, it.moderator_id), at: it.at }),
   }
 }
@@ -55,7 +58,7 @@ fn pledges(db: State, reward: Reward) -> List<ShownPledge> {
 // What closing the question paid, or else what it would pay now.
 pub fn payouts(db: State, question_id: Int) -> List<ShownPayout> {
   reward = db.reward(question_id)
-  all = reward.closing?.payouts else reward.payouts(db.answerers(question_id))
+  all = reward.closing?.payouts else reward.payouts(db.answerers(question_id), db.hidden_numbers(question_id))
   all.filter(payout => payout.points > 0).map(payout => ShownPayout {
     member: account.member(db, payout.member_id),
     answer: payout.answer,

@@ -55,6 +55,15 @@ pub fn State.answerers(self, question_id: Int) -> List<Text> {
   })
 }
 
+// The numbers of a question's hidden answers.
+pub fn State.hidden_numbers(self, question_id: Int) -> List<Int> {
+  claim every number: Int {
+    result.has(number) == (@hidden_answers.row((question_id, number)) is not none)
+  }
+
+  @hidden_answers.all().under(question_id).keys().map(key => key.1)
+}
+
 pub fn State.answer_count_by(self, question_id: Int, author_id: Str) -> Int {
   @answers.count_by(it => it.question_and_author, (question_id, author_id))
 }

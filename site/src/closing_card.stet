@@ -17,6 +17,7 @@ pub view ClosingCard(question: Thread) {
     </h2>
     <p class="explanation">{explanation(@reward)}</p>
     if not @reward.payouts.is_empty() {
+      if not @reward.left_out.is_empty() { <p class="explanation">{left_out_note(@reward)}</p> }
       <Payouts payouts={@reward.payouts} pot={@reward.undecided}/>
     }
     <small class="muted when">
@@ -37,7 +38,26 @@ fn explanation(reward: ShownReward) -> Text {
 
   pot = reward.undecided.with_noun("undecided point", "undecided points")
   if reward.awarded == 0 { return "{pot}, returned because nothing was awarded." }
+  if reward.payouts.all(payout => payout.answer is none) {
+    return "{pot}, returned because only hidden answers were rewarded."
+  }
+
   "{pot}, divided in proportion to the awards, with any remainder to the earliest rewarded answer."
+}
+
+fn left_out_note(reward: ShownReward) -> Text {
+  numbers = locale.list(reward.left_out.map(number => "{number}"))
+  (answers, they_are, they_were) = if reward.left_out.size == 1 {
+    ("answer", "it's", "it was")
+  } else {
+    ("answers", "they're", "they were")
+  }
+
+  if reward.closed is none {
+    "That leaves out {answers} {numbers}, since {they_are} hidden."
+  } else {
+    "That left out {answers} {numbers}, since {they_were} hidden at closing."
+  }
 }
 
 view Payouts(payouts: [ShownPayout], pot: Int) {
