@@ -175,7 +175,8 @@ test "pledges go back if the only rewarded answer is hidden, and restoring it ch
     backs(cy, id, 1)
     rewards(cy, id, 1)
     mo.send(Server.hiding.set_answer(id, 1, true))
-    wait(two_weeks)
+    expect ann.open_tab("/questions/{id}").has_text(css(".answer .alert"), "Hidden by mo.")
+    move_clock(two_weeks)
     closes(mo, id)
 
     for is_hidden in [true, false] {

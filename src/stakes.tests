@@ -1,0 +1,128 @@
+// A moderator who has hidden a post, and who could gain by the closing.
+import test_tabs { css }
+import server/scenarios { TestClient, kill, move_clock, start }
+import ../share/terms { two_weeks }
+import ./account { joined }
+import ./answers
+import ./hiding
+import ./main { play }
+import ./people { invited }
+import ./races { race }
+import ./scenes { asks, backs, closes, outcome, purse_of, replies, rewards, sees, settling }
+
+const barred = "You have a stake in this question and have hidden a post in it, so another moderator must close it."
+
+fn moderators() -> (TestClient, TestClient) {
+  (invited("mo", :moderator).0, invited("max", :moderator).0)
+}
+
+fn award_one_point(id: Int, answer: Int) {
+  cy = joined("cy")
+  backs(cy, id, 1)
+  rewards(cy, id, answer)
+}
+
+test "a moderator who hides a rival and then answers can't close, even after restoring it"
+    with scenarios, test_tabs {
+  play(() => {
+    (ann, (mo, max)) = (joined("ann"), moderators())
+    id = asks(ann)
+    backs(ann, id, 90)
+    replies(joined("bo"), id)
+    mo.send(Server.hiding.set_answer(id, 1, true))
+    replies(mo, id)
+    award_one_point(id, 2)
+    move_clock(two_weeks)
+
+    for is_hidden in [true, false] {
+      mo.send(Server.hiding.set_answer(id, 1, is_hidden))
+      kill()
+      start([])
+      expect outcome(mo, settling(mo, id)) == barred
+      tab = mo.open_tab("/questions/{id}")
+      expect tab.is_visible(barred) and not tab.is_visible("Close question")
+      tab.close()
+    }
+
+    for other in [ann, max] {
+      expect not other.open_tab("/questions/{id}").is_visible(barred)
+    }
+
+    closes(max, id)
+    expect purse_of(mo) == 191 and not mo.open_tab("/questions/{id}").is_visible(barred)
+  })
+}
+
+test "a stake alone bars nobody, but a pledge to a question that they hid does" with scenarios {
+  play(() => {
+    (ann, (mo, max)) = (joined("ann"), moderators())
+    first = asks(ann)
+    backs(ann, first, 90)
+    replies(mo, first)
+    award_one_point(first, 1)
+    move_clock(two_weeks)
+    closes(mo, first)
+    expect purse_of(mo) == 191
+
+    second = asks(joined("bo"))
+    backs(mo, second, 10)
+    mo.send(Server.hiding.set_question(second, true))
+    move_clock(two_weeks)
+    expect outcome(mo, settling(mo, second)) == barred
+    closes(max, second)
+    expect purse_of(mo) == 191
+  })
+}
+
+test "only a moderator's own hiding of another's answer here counts, while they have a stake"
+    with scenarios {
+  play(() => {
+    (ann, (mo, max)) = (joined("ann"), moderators())
+    (id, other) = (asks(ann), asks(ann))
+    for author in [ann, mo] { replies(author, id) }
+    mo.send(Server.hiding.set_answer(id, 2, true))
+    mo.send(Server.hiding.set_question(other, true))
+
+    // Mo's press comes second, and so hides nothing.
+    backs(max, id, 5)
+    for moderator in [max, mo] { moderator.send(Server.hiding.set_answer(id, 1, true)) }
+    mo.send(Server.hiding.set_answer(id, 1, false))
+    move_clock(two_weeks)
+    expect sees(mo, id).may_close and not sees(max, id).may_close
+
+    rewards(max, id, 1)
+    closes(max, id)
+  })
+}
+
+test "a moderator who has hidden an answer can answer or close, but not both at once"
+    with scenarios {
+  play(() => {
+    (ann, (mo, _)) = (joined("ann"), invited("mo", :moderator))
+    id = asks(ann)
+    replies(ann, id)
+    mo.send(Server.hiding.set_answer(id, 1, true))
+    move_clock(two_weeks)
+    worked = race([mo.new_call(Server.answers.add(id, "Mine.")), mo.new_call(settling(mo, id))])
+    expect worked[0] != worked[1] and worked[0] == (sees(ann, id).reward.closed is none)
+  })
+}
+
+test "a hidden post names whoever hid it last, to those who can read it and those who can't"
+    with scenarios, test_tabs {
+  play(() => {
+    (ann, bo, (mo, max)) = (joined("ann"), joined("bo"), moderators())
+    id = asks(ann)
+    replies(bo, id)
+    for moderator in [mo, max] { moderator.send(Server.hiding.set_answer(id, 1, true)) }
+    for is_hidden in [true, false] { mo.send(Server.hiding.set_question(id, is_hidden)) }
+    max.send(Server.hiding.set_question(id, true))
+
+    for reader in [ann, bo] {
+      expect reader.open_tab("/questions/{id}").texts(css(".alert")) == [
+        "Hidden by max. Only its author and the moderators can read it.",
+        "Hidden by mo. Only its author and the moderators can read it.",
+      ]
+    }
+  })
+}
