@@ -33,6 +33,7 @@ The brief leaves these open. Each says what the app does for now. They let someo
 - **An admin** is a moderator who can also give roles.
 - Only its author can reword a question or an answer.
 - Only its author and the moderators can read what has been hidden.
+- A hidden post names who hid it. A hiding from before those names were kept counts as nobody's.
 
 ## Other rules
 - A question's reward, by which the board is ordered, is what can still be won: its undecided pledges. In a tie the older question comes first. A closed question shows all that its answers won.

@@ -26,7 +26,7 @@ For every change that the server can save (src/rules.stet). These are also check
 - Nobody adds a post that takes them over 200 for the day, or over 10 answers or 100 comments under one question.
 - Rewording a post saves when it was edited.
 - A question isn't reworded once someone else has backed or answered it, nor an answer once it's rewarded, nor either while it's hidden or after closing.
-- Only a moderator hides or restores a post, and a stand-in takes the place of its words. A hidden question takes no pledges, answers or comments, and a hidden answer no awards or comments. Nor does a post that doesn't exist.
+- Only a moderator hides or restores a post. A stand-in takes the place of its words, and it records who hid it. A hidden question takes no pledges, answers or comments, and a hidden answer no awards or comments. Nor does a post that doesn't exist.
 
 For the division (src/division.stet, src/reward.stet, `State.answerers` and `State.hidden_numbers`):
 - The awards to hidden answers are left out, and all the others count.

@@ -1,20 +1,21 @@
 // A moderator's way to deal with spam or abuse. A post can't be deleted, since points may depend on
 // it. So its words move to a private table, where no search or list can come across them, and a
 // stand-in takes their place.
-import server/backend { Staff, User }
+import server/backend { Staff, Tx, User }
 import ./access
 import ./posts { Answer, Hidden, Question, answer_stand_in, question_stand_in }
 import ./state { State }
 
-export mutation set_question(staff: Staff, edit db: State, id: Int, is_hidden: Bool) {
+export mutation set_question(staff: Staff, edit db: State, edit tx: Tx, id: Int, is_hidden: Bool) {
   user = User.of_staff(staff)
   saved = access.question(db, user, id, :hide)
   if is_hidden and not db.hidden_questions.has(id) {
     db.hidden_questions.insert(id, posts.hidden(saved.author_id, saved.wording))
-    db.questions.put(id, Question { ..saved, wording: question_stand_in })
+    db.questions.put(id, Question { ..saved, wording: question_stand_in, hidden_by: tx.user_id })
+    db.hiders.put((id, tx.user_id), ())
   } else if not is_hidden and db.hidden_questions.get(id) is some(hidden) {
     wording = original_words(user, hidden, saved.author_id)
-    db.questions.put(id, Question { ..saved, wording })
+    db.questions.put(id, Question { ..saved, wording, hidden_by: none })
     db.hidden_questions.remove(id)
   }
 }
@@ -22,6 +23,7 @@ export mutation set_question(staff: Staff, edit db: State, id: Int, is_hidden: B
 export mutation set_answer(
   staff: Staff,
   edit db: State,
+  edit tx: Tx,
   question_id: Int,
   number: Int,
   is_hidden: Bool,
@@ -31,10 +33,11 @@ export mutation set_answer(
   saved = access.answer(db, user, question_id, number, :hide)
   if is_hidden and not db.hidden_answers.has(key) {
     db.hidden_answers.insert(key, posts.hidden(saved.author_id, saved.text))
-    db.answers.put(key, Answer { ..saved, text: answer_stand_in })
+    db.answers.put(key, Answer { ..saved, text: answer_stand_in, hidden_by: tx.user_id })
+    if saved.author_id != tx.user_id { db.hiders.put((question_id, tx.user_id), ()) }
   } else if not is_hidden and db.hidden_answers.get(key) is some(hidden) {
     text = original_words(user, hidden, saved.author_id)
-    db.answers.put(key, Answer { ..saved, text })
+    db.answers.put(key, Answer { ..saved, text, hidden_by: none })
     db.hidden_answers.remove(key)
   }
 }

@@ -23,8 +23,22 @@ pub type Topics = List<Topic> where it.size <= 4, "Choose up to four topics."
 
 pub data Wording { title: Title, details: Details, topics: Topics = [] }
 
-pub data Question { author_id: Text, asked_at: Moment, wording: Wording, edited_at: Moment? = none }
-pub data Answer { author_id: Text, written_at: Moment, text: AnswerText, edited_at: Moment? = none }
+// `hidden_by` has a moderator's id while a post is hidden, unless that began before ids were kept.
+pub data Question {
+  author_id: Text,
+  asked_at: Moment,
+  wording: Wording,
+  edited_at: Moment? = none,
+  hidden_by: Text? = none,
+}
+
+pub data Answer {
+  author_id: Text,
+  written_at: Moment,
+  text: AnswerText,
+  edited_at: Moment? = none,
+  hidden_by: Text? = none,
+}
 
 pub data QuestionIndexes { author_and_day: store.Index<(Text, time.Date)> }
 

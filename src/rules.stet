@@ -94,6 +94,49 @@ pub fn only_moderators_hide(before: State, after: State, tx: Tx) -> Bool {
     })
 }
 
+// A post names its hider until it's restored, but a row of `hiders` stays for good.
+pub fn hidings_are_recorded(before: State, after: State, tx: Tx) -> Bool {
+  after.questions.all_changes(
+    before.questions,
+    (id, _, _) => question_hider_is_right(before, after, tx, id),
+  )
+    and after.hidden_questions.all_changes(
+      before.hidden_questions,
+      (id, _, _) => question_hider_is_right(before, after, tx, id),
+    )
+    and after.answers.all_changes(
+      before.answers,
+      (key, _, _) => answer_hider_is_right(before, after, tx, key),
+    )
+    and after.hidden_answers.all_changes(
+      before.hidden_answers,
+      (key, _, _) => answer_hider_is_right(before, after, tx, key),
+    )
+    and after.hiders.all_changes(
+      before.hiders,
+      (key, old_row, _) => old_row is none and key.1 == tx.user_id,
+    )
+}
+
+fn question_hider_is_right(before: State, after: State, tx: Tx, id: Int) -> Bool {
+  question = after.questions.get(id) else return false
+  match (before.hidden_questions.has(id), after.hidden_questions.has(id)) {
+    (false, true) => question.hidden_by == tx.user_id and after.hiders.has((id, tx.user_id))
+    (true, false) => question.hidden_by is none
+    else => question.hidden_by == before.questions.get(id)?.hidden_by
+  }
+}
+
+fn answer_hider_is_right(before: State, after: State, tx: Tx, key: (Int, Int)) -> Bool {
+  answer = after.answers.get(key) else return false
+  match (before.hidden_answers.has(key), after.hidden_answers.has(key)) {
+    (false, true) => answer.hidden_by == tx.user_id
+      and (answer.author_id == tx.user_id or after.hiders.has((key.0, tx.user_id)))
+    (true, false) => answer.hidden_by is none
+    else => answer.hidden_by == before.answers.get(key)?.hidden_by
+  }
+}
+
 // Every member can read a post's own row, and the rules above ignore that while it's hidden.
 // A proof starts from any rows at all, so a post that already broke this rule is let off.
 pub fn hidden_posts_show_stand_ins(before: State, after: State) -> Bool {

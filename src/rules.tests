@@ -208,9 +208,11 @@ test "an answer is fixed once it's rewarded, or its question is closed" {
     == reliance_rule
 }
 
+// It's Cy who hides posts in these tests.
 fn hide_answer(edit db: State, kept: AnswerText) {
   db.hidden_answers.put((1, 1), posts.hidden("bo", kept))
-  db.answers.put((1, 1), Answer { ..answer_by("bo"), text: posts.answer_stand_in })
+  db.answers.put((1, 1), Answer { ..answer_by("bo"), text: posts.answer_stand_in, hidden_by: "cy" })
+  db.hiders.put((1, "cy"), ())
 }
 
 test "only a moderator hides a post, and its words are kept" {
@@ -230,7 +232,13 @@ test "only a moderator hides a post, and its words are kept" {
 
 fn hide_question(edit db: State) {
   db.hidden_questions.put(1, posts.hidden("ann", question_by("ann").wording))
-  db.questions.put(1, Question { ..question_by("ann"), wording: posts.question_stand_in })
+  db.questions.put(1, Question {
+    ..question_by("ann"),
+    wording: posts.question_stand_in,
+    hidden_by: "cy",
+  })
+
+  db.hiders.put((1, "cy"), ())
 }
 
 test "hiding can't leave a post's words in sight, and nobody can write in their place" {
@@ -243,13 +251,45 @@ test "hiding can't leave a post's words in sight, and nobody can write in their 
   expect verdict("cy", :moderator, db => hide_question(edit db)) == "allowed"
   expect verdict("cy", :moderator, db => {
     hide_question(edit db)
-    db.questions.put(1, question_by("ann"))
+    db.questions.put(1, Question { ..question_by("ann"), hidden_by: "cy" })
   }) == rule
 
   expect verdict("cy", :moderator, db => {
     hide_answer(edit db, "Because.")
-    db.answers.put((1, 1), answer_by("bo"))
+    db.answers.put((1, 1), Answer { ..answer_by("bo"), hidden_by: "cy" })
   }) == rule
+}
+
+const hider_rule = "a hiding is put down to whoever did it"
+
+fn name_the_hider(edit db: State, is_question: Bool, hider_id: Text?) {
+  _ = if is_question {
+    db.questions.update(1, question => { question.hidden_by = hider_id })
+  } else {
+    db.answers.update((1, 1), answer => { answer.hidden_by = hider_id })
+  }
+}
+
+test "a hiding can't be unsigned, blamed on another, or left off the question's record" {
+  is_question = each(true, false)
+  expect verdict("cy", :moderator, db => {
+    if is_question { hide_question(edit db) } else { hide_answer(edit db, "Because.") }
+    match each(0..3) {
+      0 => name_the_hider(edit db, is_question, each(none, some("ann")))
+      1 => db.hiders.remove((1, "cy"))
+      else => db.hiders.put((1, "ann"), ())
+    }
+  }) == hider_rule
+}
+
+test "a moderator can't cover up a hiding later" {
+  var board = sample()
+  hide_question(edit board)
+  hide_answer(edit board, "Because.")
+  expect verdict("cy", :admin, board: board, db => db.hiders.remove((1, "cy"))) == hider_rule
+  expect verdict("cy", :admin, board: board, db => {
+    name_the_hider(edit db, each(true, false), each(none, some("ann")))
+  }) == hider_rule
 }
 
 const additions_rule = "a hidden or missing post takes nothing new"

@@ -34,6 +34,9 @@ pub type State {
   pub hidden_questions: store.Table<Int, Hidden<Wording>> = store.Table(),
   pub hidden_answers: store.Table<(Int, Int), Hidden<AnswerText>> = store.Table(),
 
+  // A question's id, and a moderator who has ever hidden it or someone else's answer to it.
+  pub hiders: store.Table<(Int, Text), ()> = store.Table(),
+
   pub purses: store.Table<Text, Size> = store.Table(),    // by user id. A Size can't be negative.
   pub rewards: store.Table<Int, Reward> = store.Table(),  // by question. No row means no pledges.
   pub ledger: store.Table<Int, Entry, store.InMemory, EntryIndexes> = store.Table(),
@@ -109,6 +112,7 @@ pub State is saved_state.Stored {
       comments: _,
       hidden_questions: _,
       hidden_answers: _,
+      hiders: _,
       purses: _,
       rewards: _,
       ledger: _,
@@ -155,6 +159,12 @@ pub State is saved_state.Stored {
       rules.only_moderators_hide(before, after, tx),
     )
     proved require kept_hiding
+
+    kept_hiders = tx.keeps_rule(
+      "a hiding is put down to whoever did it",
+      rules.hidings_are_recorded(before, after, tx),
+    )
+    proved require kept_hiders
 
     kept_comments = tx.keeps_rule(
       "a comment is its author's, though a moderator can delete it",

@@ -16,6 +16,7 @@ pub data Thread {
   edited_at: Moment?,
   wording: Wording,
   visibility: Visibility,
+  hidden_by: Member?,
   answers: List<ShownAnswer>,
   reward: ShownReward,
   closes_from: Moment,
@@ -31,6 +32,7 @@ pub data ShownAnswer {
   edited_at: Moment?,
   text: AnswerText,
   visibility: Visibility,
+  hidden_by: Member?,
   won: Int,
   may: List<AnswerAction>,
 }
@@ -45,6 +47,7 @@ export query get(user: User, db: State, now: Now, id: Int) -> Thread {
     edited_at: question.edited_at,
     wording,
     visibility,
+    hidden_by: question.hidden_by.map(hider_id => account.member(db, hider_id)),
     answers: shown_answers(db, user, id),
     reward: shown_reward.of(db, user, id),
     closes_from: question.closes_from(),
@@ -67,6 +70,7 @@ fn shown_answers(db: State, user: User, id: Int) -> List<ShownAnswer> {
       edited_at: answer.edited_at,
       text,
       visibility,
+      hidden_by: answer.hidden_by.map(hider_id => account.member(db, hider_id)),
       won: reward.won_by(number),
       may: access.answer_actions(db, user, id, number),
     })

@@ -48,7 +48,7 @@ pub view AnswerCard(question: Thread, answer: ShownAnswer, remarks: [ShownCommen
         <span class="points end"><Icon name={icons.award}/>"Won {in_points(answer.won)}"</span>
       }
     </header>
-    if answer.visibility != :public { <HiddenNotice/> }
+    if answer.visibility != :public { <HiddenNotice hider={answer.hidden_by}/> }
     if @is_editing {
       <AnswerEditor
         question_id={question.id}

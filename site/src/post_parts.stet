@@ -34,8 +34,12 @@ pub view HideButton(subject: Str, is_hidden: Bool, on.change: Bool) {
   </button>
 }
 
-pub view HiddenNotice() {
+pub view HiddenNotice(hider: Member?) {
   <p class="alert">
-    "A moderator has hidden this. Only its author and the moderators can read it."
+    <span>
+      "Hidden by "
+      if hider is some(moderator) { <Name member={moderator}/> } else { "a moderator" }
+      ". Only its author and the moderators can read it."
+    </span>
   </p>
 }

@@ -33,7 +33,7 @@ pub view QuestionPost(question: Thread, remarks: [ShownComment]) {
         />
       }
     </div>
-    if question.visibility != :public { <HiddenNotice/> }
+    if question.visibility != :public { <HiddenNotice hider={question.hidden_by}/> }
     if @is_editing {
       <QuestionEditor id={question.id} wording={@wording} on.close={@is_editing = false}/>
     } else {
