@@ -11,6 +11,7 @@ import ./comments
 import ./hiding
 import ./ledger { Reason }
 import ./main { play }
+import ./people { invited }
 import ./posts { AnswerText, Wording }
 import ./purse { Statement }
 import ./questions
@@ -21,9 +22,14 @@ import ./thread { Thread }
 // ## The model
 
 // Members, questions and answers are all positions here.
-const names: List<Text> = ["Admin", "ann", "bo", "cy"]
+const names: List<Text> = ["Admin", "ann", "bo", "mo"]
 const member_count = names.size
-const moderator = 0
+
+// Mo is a moderator too, but never hides a post, so there's always someone who can close.
+const admin = 0
+const mo = 3
+
+fn is_moderator(member: Int) -> Bool { member == admin or member == mo }
 
 // Where `answer` is none, the move is on the question itself.
 type Move =
@@ -38,7 +44,7 @@ type Move =
 data Post { author: Int, words: Text, is_hidden: Bool = false }
 
 fn Post.is_shown_to(self, member: Int) -> Bool {
-  not @is_hidden or member == @author or member == moderator
+  not @is_hidden or member == @author or is_moderator(member)
 }
 
 fn Post.words_for(self, member: Int, stand_in: Str) -> Text {
@@ -53,7 +59,15 @@ data ModelQuestion {
   undecided: List<Int> = List.filled(member_count, 0),
   answers: List<Post> = [],
   awarded: List<Int> = [],
-  won: List<Int> = [],  // by answer, with its share at closing
+  won: List<Int> = [],                  // by answer, with its share at closing
+  ever_hidden: List<(Int, Int?)> = [],  // who hid what
+}
+
+fn ModelQuestion.bars(self, member: Int) -> Bool {
+  has_stake = @undecided[member] > 0 or @answers.any(post => post.author == member)
+  has_stake and @ever_hidden.any(((hider, answer)) => {
+    hider == member and (answer is none or @post_at(answer).author != member)
+  })
 }
 
 fn ModelQuestion.reward(self) -> Int {
@@ -92,13 +106,16 @@ fn Model.allows(self, member: Int, position: Int, move: Move) -> Bool {
         and post.author != member
         and not post.is_hidden
     }
-    :close => question.is_open and member == moderator and @today >= question.asked_on + 14
+    :close => question.is_open
+      and is_moderator(member)
+      and @today >= question.asked_on + 14
+      and not question.bars(member)
     :reword(answer, _) => {
       post = question.post_at(answer)
       is_relied_on = answer.map(it => question.awarded[it] > 0) else question.involves_others
       question.is_open and post.author == member and not post.is_hidden and not is_relied_on
     }
-    :set_hidden(_, _) => member == moderator
+    :set_hidden(_, _) => is_moderator(member)
     :comment(answer) => not question.post.is_hidden and not question.post_at(answer).is_hidden
   }
 }
@@ -131,7 +148,13 @@ fn Model.apply(edit self, member: Int, position: Int, move: Move) {
       question.is_open = false
     }
     :reword(answer, words) => question.post_at(answer).words = words
-    :set_hidden(answer, is_hidden) => question.post_at(answer).is_hidden = is_hidden
+    :set_hidden(answer, is_hidden) => {
+      if is_hidden and not question.post_at(answer).is_hidden {
+        question.ever_hidden.push((member, answer))
+      }
+
+      question.post_at(answer).is_hidden = is_hidden
+    }
     :comment(_) => {}
   }
 
@@ -267,7 +290,7 @@ fn check_overviews(model: Model, members: [TestClient]) {
     check_statement(model, member, client.send(Server.purse.statement()))
   }
 
-  standings = members[moderator].send(Server.standings.list())
+  standings = members[admin].send(Server.standings.list())
   expect standings.map(standing => standing.name) == names
   for member, standing in standings {
     winnings = model.winnings(member)
@@ -329,15 +352,16 @@ fn post_move(edit rng: random.Rng, question: ModelQuestion, words: Str) -> (Int,
     else => :comment(answer)
   }
 
-  likeliest = if move is :set_hidden(_, _) { moderator } else { post.author }
-  (if rng.below(4) == 0 { rng.below(member_count) } else { likeliest }, move)
+  likeliest = if move is :set_hidden(_, _) { admin } else { post.author }
+  who = if rng.below(4) == 0 { rng.below(member_count) } else { likeliest }
+  (if who == mo and move is :set_hidden(_, true) { admin } else { who }, move)
 }
 
 test "three weeks on the board go as the model says" with scenarios, test_tabs {
   set_time_limit(5m)
   seed = each(0..6)
   play(() => {
-    members = [signed_in("admin"), joined("ann"), joined("bo"), joined("cy")]
+    members = [signed_in("admin"), joined("ann"), joined("bo"), invited("mo", :moderator).0]
     var model = Model {}, rng = random.new(u64(seed))
     for today in 0..21 {
       model.today = today
@@ -358,7 +382,7 @@ test "three weeks on the board go as the model says" with scenarios, test_tabs {
       // Few answers are hidden by chance, so this hides a winner just before its question can
       // close.
       if today == 13 and model.questions[0].awarded.find_where(it => it > 0) is some(winner) {
-        check_move(edit model, members, moderator, 0, :set_hidden(winner, true))
+        check_move(edit model, members, admin, 0, :set_hidden(winner, true))
       }
 
       check_overviews(model, members)
@@ -366,14 +390,14 @@ test "three weeks on the board go as the model says" with scenarios, test_tabs {
     }
 
     for position in 0..question_count {
-      check_move(edit model, members, moderator, position, :close)
+      for closer in [admin, mo] { check_move(edit model, members, closer, position, :close) }
     }
 
     check_overviews(model, members)
     check_ranking(model, members[1].open_tab("/members"))
 
     expect model.purses.sum() == 400 and model.remainders_seen > 0
-    expect model.hidden_winners_seen > 0
+    expect model.hidden_winners_seen > 0 and model.questions.any(question => question.bars(admin))
     expect model.movements.any(movement => movement.reason is :returned)
     expect model.accepted.any(move => move is :reword(none, _))
     expect model.accepted.any(move => move is :reword(some(_), _))

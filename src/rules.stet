@@ -303,6 +303,16 @@ pub fn closings_are_due(before: State, after: State, tx: Tx) -> Bool {
   })
 }
 
+// A closing leaves the undecided pledges as they were, so `after` still shows who had one.
+pub fn closers_are_impartial(before: State, after: State) -> Bool {
+  after.rewards.all_changes(before.rewards, (id, _, _) => {
+    reward = after.reward(id)
+    closer_id = reward.closing?.moderator_id else return true
+    has_stake = reward.undecided.has(closer_id) or after.answerers(id).has(closer_id)
+    not (has_stake and after.hiders.has((id, closer_id)))
+  })
+}
+
 pub fn closings_pay_no_hidden_answer(before: State, after: State) -> Bool {
   after.rewards.all_changes(before.rewards, (id, _, _) => {
     closing = after.reward(id).closing else return true

@@ -427,6 +427,20 @@ test "only a moderator closes a question, in their own name, and only after two 
   expect verdict("cy", :moderator, due, db => bank.close(edit db, 1, "cy", start)) == rule
 }
 
+test "a moderator who has hidden a post closes its question only if they have no stake in it" {
+  (due, has_hidden, stake) = (start + 336h, each(true, false), each("none", "answer", "pledge"))
+  var board = sample()
+  board.hiders.put((if has_hidden { 1 } else { 2 }, "cy"), ())
+  if stake == "answer" { board.answers.insert((1, 2), answer_by("cy")) }
+  if stake == "pledge" { set_pledge(edit board, "cy", 1, paid_by: "cy") }
+  expect verdict("cy", :moderator, due, board: board, db => bank.close(edit db, 1, "cy", due))
+    == if has_hidden and stake != "none" {
+      "no moderator closes a question in which they have a stake and have hidden a post"
+    } else {
+      "allowed"
+    }
+}
+
 test "a moderator can't choose who is paid" {
   due = start + 336h
   closing = Closing {

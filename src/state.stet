@@ -230,6 +230,12 @@ pub State is saved_state.Stored {
     )
     proved require kept_closings
 
+    kept_closers = tx.keeps_rule(
+      "no moderator closes a question in which they have a stake and have hidden a post",
+      rules.closers_are_impartial(before, after),
+    )
+    proved require kept_closers
+
     kept_pot = tx.keeps_rule(
       "closing pays nothing to a hidden answer",
       rules.closings_pay_no_hidden_answer(before, after),
