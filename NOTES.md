@@ -4,7 +4,6 @@
 The brief leaves these open. Each says what the app does for now. They let someone gain points unfairly, and TICKET.md settles them.
 
 - **What stops one person from joining twice, to award themselves points?** Very little. Each account needs its own address, but bo+1@example.com counts as one, and brings another 100 points. Awards are public, and a moderator can disable an account, though that takes no points back. The alternative is a board by invitation (share/joining.stet).
-- **May a moderator hide answers on, or close, a question that they have a stake in?** Yes, since a board may have only one moderator. So they can hide a rival answer, which stops awards to it, and close while their own is the only one rewarded. The screen says who closed, but not who hid. The alternative is to require another moderator.
 - **May two members have the same name?** Yes, even "Admin". So someone who copies Bo's name and answer gets the same "Award 10 points to Bo" button. A name or a title can also be made of invisible characters. No call renames a member who has joined, though the rules would let a moderator do so. The alternative is unique names that a moderator can correct.
 
 ## Rules that must always hold
@@ -20,6 +19,7 @@ The brief leaves these open. Each says what the app does for now. They let someo
 
 ### Closing
 - Only a moderator closes a question, and not until two weeks after it was asked. A late pledge or answer doesn't extend them.
+- A moderator has a stake in a question if they've answered it or have an undecided pledge on it. One with a stake can't close it if they have ever hidden it, or someone else's answer to it, even if that has been restored or the stake came later. Either alone bars nobody.
 - Undecided pledges are then divided together, in proportion to what each answer was awarded, rounding down. The one remainder goes to the first written of the rewarded answers.
 - An answer that's hidden at closing counts as unrewarded. It gets no share and no remainder, and its awards don't count in the proportions.
 - If no rewarded answer is left, each undecided pledge goes back to its backer.
@@ -43,7 +43,8 @@ The brief leaves these open. Each says what the app does for now. They let someo
 - An award is paid at once, and points that you win can be pledged like any others.
 - You can answer a question that you asked or backed, and can answer more than once. Under one question, each member can have up to 10 answers, counting hidden ones, and 100 comments.
 - A member can add up to 200 posts in a day, counting questions, answers and comments. The day is UTC's. Deleting a comment makes room for another.
-- A question stays open, past its two weeks, until a moderator closes it.
+- A question stays open, past its two weeks, until a moderator closes it. One who is barred from closing it is told so on its screen, even before it's due. If they all are, an admin has to make another.
+- Hiding a post that's already hidden does nothing, and doesn't count as a hiding.
 - A question can be reworded until someone else backs or answers it, and an answer until it's rewarded. Neither can be once it's hidden or the question is closed, and neither is ever deleted.
 - A pledge, an award or a closing is refused if the text or the points that it was decided on have changed since they were shown.
 - Comments earn nothing, and can still be added after closing. Their author can delete them.

@@ -19,6 +19,7 @@ For every change that the server can save (src/rules.stet). These are also check
 - Nobody else can make your purse smaller, or change or award your pledge.
 - An award is the backer's whole pledge, is for someone else's answer to that question, and is never undone. A backer's *undecided* points can still reach their own answer at closing, if someone else rewarded it.
 - Only a moderator closes a question, at least two weeks after it was asked. It's never reopened, and takes no more pledges, awards or answers.
+- No moderator closes a question that they've answered or have an undecided pledge on, if they have ever hidden it or someone else's answer to it. Hidings from before they were recorded don't count.
 - Answers are numbered in the order that they were written, and a closing records the payouts that are described below.
 - A closing pays nothing to an answer that's hidden then.
 - The saved lines of a statement add up to its purse, and never change. Each gives the reason, the question and the time of something that happened.
@@ -35,7 +36,7 @@ For the division (src/division.stet, src/reward.stet, `State.answerers` and `Sta
 
 For today's calls (src/pledges.stet, src/awards.stet and src/access.stet):
 - A pledge or an award passes the app's checks if the rules allow it and the member's screen was up to date, and only then. It saves the amount or the answer that was sent.
-- A moderator has permission to close any open question that has had its two weeks.
+- A moderator has permission to close any open question that has had its two weeks, unless they have a stake in it and are on its record of hidings. That nothing but such a hiding puts them there is only tested.
 - One function can read the words of a hidden post, and it gives them only to their owner or a moderator.
 
 ### Where the proofs stop

@@ -3,7 +3,7 @@
 import calls
 import server/backend { User }
 import server/private_rows
-import ../share/terms { max_answers_each, max_comments_each, max_daily_posts, two_weeks }
+import ../share/terms { another_must_close, max_answers_each, max_comments_each, max_daily_posts, two_weeks }
 import ./ledger { Entry }
 import ./posts { Answer, Comment, Hidden, Listing, Question }
 import ./roles
@@ -77,7 +77,9 @@ pub fn check_may_close(db: State, user: User, now: Moment, id: Int) {
     == (db.questions.row(id) is some(saved)
       and now >= saved.asked_at + two_weeks
       and roles.can_moderate(user.role)
-      and db.reward(id).closing is none)
+      and db.reward(id).closing is none
+      and (db.hiders.row((id, user.id)) is none
+        or not (db.reward(id).undecided.has(user.id) or db.answerers(id).has(user.id))))
 
   if closing_refusal(db, user, now, id) is some(reason) { fail calls.forbidden(reason) }
 }
@@ -87,7 +89,15 @@ pub fn closing_refusal(db: State, user: User, now: Moment, id: Int) -> Literal? 
   if not roles.can_moderate(user.role) { return "Only a moderator can close a question." }
   if not db.reward(id).is_open() { return closed }
   if now < saved.closes_from() { return "A question stays open for at least two weeks." }
+  if needs_another_closer(db, user, id) { return another_must_close }
   none
+}
+
+// Hiding a post stops awards to it, so a moderator with a stake could otherwise steer the payouts.
+pub fn needs_another_closer(db: State, user: User, id: Int) -> Bool {
+  if not roles.can_moderate(user.role) or not db.hiders.has((id, user.id)) { return false }
+  reward = db.reward(id)
+  reward.is_open() and (reward.undecided.has(user.id) or db.answerers(id).has(user.id))
 }
 
 // ## Answers

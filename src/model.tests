@@ -275,6 +275,8 @@ fn check_thread(question: ModelQuestion, viewer: Int, shown: Thread) {
 // The screen offers just the moves that would be accepted.
 fn check_offers(model: Model, viewer: Int, position: Int, shown: Thread) {
   expect shown.may_close == model.allows(viewer, position, :close)
+  question = model.questions[position]
+  expect shown.needs_another_closer == (question.is_open and question.bars(viewer))
   expect shown.may.has(:answer) == model.allows(viewer, position, :answer(""))
   expect shown.may.has(:pledge) == model.allows(viewer, position, :pledge(0))
   expect shown.may.has(:reword) == model.allows(viewer, position, :reword(none, ""))

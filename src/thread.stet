@@ -23,6 +23,7 @@ pub data Thread {
   is_due: Bool,
   may: List<QuestionAction>,
   may_close: Bool,
+  needs_another_closer: Bool,
 }
 
 pub data ShownAnswer {
@@ -54,6 +55,7 @@ export query get(user: User, db: State, now: Now, id: Int) -> Thread {
     is_due: now >= question.closes_from(),
     may: access.question_actions(db, user, id),
     may_close: access.closing_refusal(db, user, now, id) is none,
+    needs_another_closer: access.needs_another_closer(db, user, id),
   }
 }
 
