@@ -115,3 +115,50 @@ test "a question can't be given a title in which nothing shows" with scenarios, 
     expect tab.is_visible(refusal)
   })
 }
+
+const invisibles: [Str] = [
+  " ", "\t", "\u{1}", "\u{7F}", "\u{A0}", "\u{AD}", "\u{34F}", "\u{115F}", "\u{200B}", "\u{200D}",
+  "\u{200E}", "\u{2028}", "\u{2060}", "\u{2800}", "\u{3000}", "\u{3164}", "\u{FE0F}", "\u{FEFF}",
+  "\u{FFA0}", "\u{FFF9}", "\u{FFFC}", "\u{1D159}", "\u{E0041}",
+]
+
+// Each row has the ways to write one letter, with | wherever something invisible could go.
+const letters: [[Str]] = [
+  ["b", "B"],
+  ["e", "E"],
+  ["ë", "Ë", "e|\u{308}", "E|\u{308}"],
+  ["ệ", "Ệ", "e|\u{323}|\u{302}", "E|\u{302}|\u{323}", "ê|\u{323}"],
+  ["σ", "ς", "Σ"],
+  ["ß", "s|s", "S|S"],
+  ["한", "\u{1112}|\u{1161}|\u{11AB}"],
+  ["-"],
+  ["🧊"],
+]
+
+data Keystroke { letter: u8, spelling: u8, padding: List<u8> }
+
+fn Keystroke.row(self) -> Int { @letter % letters.size }
+
+fn typed(keystrokes: [Keystroke]) -> Text {
+  keystrokes
+    .map(it => {
+      (ways, gap) =
+        (letters[it.row()], it.padding.map(n => invisibles[n % invisibles.size]).join(""))
+      "|{ways[it.spelling % ways.size]}|".replace("|", gap)
+    })
+    .join("")
+}
+
+test "names are the same just when they have the same letters" (
+  one: [Keystroke],
+  other: [Keystroke],
+) {
+  plain = one.map(it => Keystroke { letter: it.letter, spelling: 0, padding: [] })
+  expect key(typed(one)) == key(typed(plain))
+  expect (key(typed(one)) == key(typed(other)))
+    == (one.map(it => it.row()) == other.map(it => it.row()))
+  expect shows_something(typed(one)) == not one.is_empty()
+}
+
+expect not shows_something(invisibles.join(""))
+expect key("Zoe") != key("Zoë")

@@ -5,14 +5,40 @@ import ../share/terms {
   max_answers_each, max_comments_each, max_daily_posts, starting_purse, two_weeks,
 }
 import ./ledger { Entry }
+import ./names { shows_something }
 import ./posts { AnswerText, Hidden, Wording }
 import ./reward { Award, Payout, Reward }
-import ./roles
+import ./roles { Role }
 import ./state { State }
 
 pub fn names_are_their_own(before: State, after: State, tx: Tx) -> Bool {
   roles.can_moderate(tx.role)
     or after.names.all_changes(before.names, (id, _, _) => id == tx.user_id)
+}
+
+// Someone joins when their purse is opened, which is later than their naming if they were invited.
+pub fn new_names_are_distinct(before: State, after: State, tx: Tx) -> Bool {
+  if adds_admin_from_settings(before, tx) { return true }
+  after.names.all_changes(before.names, (id, _, _) => not after.has_namesake(id))
+    and after.purses.all_changes(before.purses, (id, old_purse, _) => {
+      old_purse is not none or not after.has_namesake(id)
+    })
+}
+
+// Any other admin was named by an earlier change than the first that they make.
+fn adds_admin_from_settings(before: State, tx: Tx) -> Bool {
+  tx.role == Role.admin.rank() and not before.names.has(tx.user_id)
+}
+
+// A title that was saved earlier can stay through a rewording, and be hidden and restored.
+pub fn new_names_and_titles_show(before: State, after: State) -> Bool {
+  after.names.all_new_values(before.names, name => name, name => shows_something(name))
+    and after.questions.all_changes(before.questions, (id, old_question, new_question) => {
+      title = new_question?.wording.title else return true
+      title == old_question?.wording.title
+        or question_words(after, id) == question_words(before, id)
+        or shows_something(title)
+    })
 }
 
 pub fn questions_keep_their_origin(before: State, after: State, tx: Tx) -> Bool {

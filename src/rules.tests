@@ -128,6 +128,47 @@ test "only a moderator can set someone else's name" {
     == "only a moderator can set someone else's name"
 }
 
+const namesake_rule = "nobody joins or is invited under another account's name"
+
+fn named_board() -> State {
+  var db = sample()
+  for (id, name) in [("ann", "Ann"), ("bo", "Bo"), ("cy", "Admin")] { db.names.put(id, name) }
+  db
+}
+
+test "not even an admin invites someone under a name that's in use, unless the settings add them" {
+  board = named_board()
+  expect verdict("cy", :admin, board: board, db => db.names.put("di", "Di")) == "allowed"
+  expect verdict("cy", :admin, board: board, db => db.names.put("di", each("b O", "Admin")))
+    == namesake_rule
+  expect verdict("di", board: board, db => db.names.put("di", "Admin")) == namesake_rule
+  expect verdict("di", :admin, board: board, db => db.names.put("di", "Admin")) == "allowed"
+}
+
+test "an older invitation doesn't let someone join under a name that's in use" {
+  var board = named_board()
+  board.names.put("di", "Bo")
+  expect verdict("di", board: board, db => bank.open_purse(edit db, "di", start)) == namesake_rule
+  expect verdict("bo", board: board, db => bank.pledge(edit db, "bo", 1, 5, start)) == "allowed"
+}
+
+test "a name or a title can't be invisible, unless it already was" {
+  (rule, blank) = ("something shows in each new name and title", "\u{3164}")
+  expect verdict("cy", :moderator, db => db.names.put("di", blank)) == rule
+
+  question = Question { ..question_by("ann"), wording: Wording { title: blank, details: "" } }
+  var board = board_with()
+  expect verdict("ann", board: board, db => db.questions.put(each(1, 2), question)) == rule
+  board.questions.put(1, question)
+  reworded = Question {
+    ..question,
+    wording: Wording { title: blank, details: "So." },
+    edited_at: start,
+  }
+
+  expect verdict("ann", board: board, db => db.questions.put(1, reworded)) == "allowed"
+}
+
 test "a question can't be forged, backdated or removed" {
   rule = "a question stays, with who asked it and when"
   expect verdict("bo", db => db.questions.put(2, question_by("bo"))) == "allowed"

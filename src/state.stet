@@ -5,6 +5,7 @@ import server/members
 import server/saved_state
 import server/store
 import ./ledger { Entry, EntryIndexes }
+import ./names { NameIndexes }
 import ./posts {
   Answer, AnswerIndexes, AnswerText, Comment, CommentIndexes, Hidden, Question, QuestionIndexes,
   Wording,
@@ -19,7 +20,7 @@ pub type UserName = Text
 
 pub type State {
   // By user id. Show these to others, and not email addresses.
-  pub names: store.Table<Text, UserName> = store.Table(),
+  pub names: store.Table<Text, UserName, store.InMemory, NameIndexes> = store.Table(),
 
   // By id, counting from 1.
   pub questions: store.Table<Int, Question, store.InMemory, QuestionIndexes> = store.Table(),
@@ -46,6 +47,16 @@ pub State is store.Tables
 
 pub fn State.purse(self, member_id: Str) -> Size { @purses.get(member_id) else 0 }
 pub fn State.reward(self, question_id: Int) -> Reward { @rewards.get(question_id) else Reward {} }
+
+// Whether any other account has this one's name, even an invited or disabled one.
+pub fn State.has_namesake(self, id: Str) -> Bool {
+  claim result == (@names.row(id) is some(own) and any other_id: Text {
+    other_id != id and @names.row(other_id) is some(other) and names.key(other) == names.key(own)
+  })
+
+  name = @names.get(id) else return false
+  @names.all_with_key(it => it.key, names.key(name)).keys().any(other_id => other_id != id)
+}
 
 // Who wrote each of a question's answers, from the earliest to the latest.
 pub fn State.answerers(self, question_id: Int) -> List<Text> {
@@ -123,6 +134,18 @@ pub State is saved_state.Stored {
       rules.names_are_their_own(before, after, tx),
     )
     proved require kept_names
+
+    kept_distinct = tx.keeps_rule(
+      "nobody joins or is invited under another account's name",
+      rules.new_names_are_distinct(before, after, tx),
+    )
+    proved require kept_distinct
+
+    kept_visible = tx.keeps_rule(
+      "something shows in each new name and title",
+      rules.new_names_and_titles_show(before, after),
+    )
+    proved require kept_visible
 
     kept_questions = tx.keeps_rule(
       "a question stays, with who asked it and when",
