@@ -4,7 +4,6 @@
 The brief leaves these open. Each says what the app does for now. They let someone gain points unfairly, and TICKET.md settles them.
 
 - **What stops one person from joining twice, to award themselves points?** Very little. Each account needs its own address, but bo+1@example.com counts as one, and brings another 100 points. Awards are public, and a moderator can disable an account, though that takes no points back. The alternative is a board by invitation (share/joining.stet).
-- **May two members have the same name?** Yes, even "Admin". So someone who copies Bo's name and answer gets the same "Award 10 points to Bo" button. A name or a title can also be made of invisible characters. No call renames a member who has joined, though the rules would let a moderator do so. The alternative is unique names that a moderator can correct.
 
 ## Rules that must always hold
 ### Points
@@ -25,6 +24,10 @@ The brief leaves these open. Each says what the app does for now. They let someo
 - If no rewarded answer is left, each undecided pledge goes back to its backer.
 - Hiding or restoring after a closing changes none of its figures.
 - A question closes once, and then takes no more pledges, answers or awards.
+
+### Joining
+- Nobody joins or is invited under a name that another account has, even an invited or disabled one. Names are compared ignoring case, spaces, characters that show nothing, and how accents are encoded. The one exception is an admin added by the server's settings, who is always "Admin".
+- Something shows in every new name and title. Those that were saved earlier stay, even if they're shared or invisible.
 
 ### Who may see and do what
 - **A visitor** can join or sign in, and sees nothing of the board.
@@ -49,6 +52,7 @@ The brief leaves these open. Each says what the app does for now. They let someo
 - A pledge, an award or a closing is refused if the text or the points that it was decided on have changed since they were shown.
 - Comments earn nothing, and can still be added after closing. Their author can delete them.
 - Hiding moves no points. A hidden question stays on the board only for its asker and the moderators. It takes no new pledges, answers or comments, but its pledges are awarded and it's closed as usual. Its answers and comments can still be read. A hidden answer takes no new awards or comments, but keeps the awards that it was paid, and keeps its question off the Unanswered tab.
+- A newcomer whose name is refused can try another with the same code. Withdrawing an invitation frees its name.
 - Someone who is invited gets their purse when they first choose a password.
 - A question has up to four topics, which are saved in lower case.
 - A search finds the questions that have all of its words in their title, details or topics. It doesn't look at answers, and can be up to 200 characters long.

@@ -23,7 +23,8 @@ For every change that the server can save (src/rules.stet). These are also check
 - Answers are numbered in the order that they were written, and a closing records the payouts that are described below.
 - A closing pays nothing to an answer that's hidden then.
 - The saved lines of a statement add up to its purse, and never change. Each gives the reason, the question and the time of something that happened.
-- Nobody posts from someone else's account, or changes their words. Only a moderator sets someone else's name, but two accounts can have the same one.
+- Nobody posts from someone else's account, or changes their words. Only a moderator sets someone else's name.
+- Nobody joins or is invited under another account's name, apart from an admin that the settings add. Something shows in each new name and title. Which names count as the same, and which characters show, is only tested (src/names.stet).
 - Nobody adds a post that takes them over 200 for the day, or over 10 answers or 100 comments under one question.
 - Rewording a post saves when it was edited.
 - A question isn't reworded once someone else has backed or answered it, nor an answer once it's rewarded, nor either while it's hidden or after closing.
@@ -57,6 +58,10 @@ For today's calls (src/pledges.stet, src/awards.stet and src/access.stet):
 - That one member's flood of posts leaves a question readable and the server with room, and that every query works on a large board (test/).
 - Screens that are out of date, lost replies, crashes and restarts.
 - People acting at once. Racing calls are started in every order, and each of those runs with a sample of the orders of the server's own tasks.
+
+## What it doesn't stop
+- Lookalike letters aren't caught, so "Bo" with a Cyrillic о is a different name from "Bo". Nor are letters that a change of writing direction draws in another order.
+- Accounts that shared a name before names were compared still do.
 
 ## How far it scales
 - The board reads every question each time that it's drawn, which took about 10 ms for 7,000. A search reads their details too, which took 2 s when each was 10,000 emoji. A much larger board would need indexes.

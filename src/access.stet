@@ -3,7 +3,9 @@
 import calls
 import server/backend { User }
 import server/private_rows
-import ../share/terms { another_must_close, max_answers_each, max_comments_each, max_daily_posts, two_weeks }
+import ../share/terms {
+  another_must_close, max_answers_each, max_comments_each, max_daily_posts, two_weeks,
+}
 import ./ledger { Entry }
 import ./posts { Answer, Comment, Hidden, Listing, Question }
 import ./roles

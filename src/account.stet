@@ -1,9 +1,11 @@
 // Joining, signing in, and a user's own account.
 import calls
+import error
 import server/backend { Password, Session, User }
 import ../share/joining { anyone_may_join }
 import ./account_mail
 import ./bank
+import ./names
 import ./roles { Role }
 import ./state { database, State }
 
@@ -15,6 +17,18 @@ pub data Member { id: Text, name: Text }
 pub fn member(db: State, id: Str) -> Member { Member { id, name: name_of(db, id) } }
 
 pub fn name_of(db: State, user_id: Str) -> Text { db.names.get(user_id) else "" }
+
+// Names a new account, or corrects an invited one's name.
+pub fn set_name(edit db: State, id: Str, name: UserName) {
+  if not names.shows_something(name) {
+    fail error.with_field(error.bad_request("Enter a name that can be seen."), "name")
+  }
+
+  db.names.put(id, name)
+  if db.has_namesake(id) {
+    fail error.with_field(error.bad_request("Someone else has that name."), "name")
+  }
+}
 
 // What the page knows about whoever is signed in.
 pub data Me { id: Text, name: Text, purse: Int, is_moderator: Bool, is_admin: Bool }
@@ -45,7 +59,7 @@ export mutation join(
   if not anyone_may_join { fail calls.forbidden("You need an invitation to join.") }
   account_mail.check_can_send()
   backend.sign_up_with_code(edit session, email, password, code, database, (draft, user) => {
-    draft.state.names.insert(user.id, name)
+    set_name(edit draft.state, user.id, name)
     bank.open_purse(edit draft.state, user.id, draft.tx.now)
   })
 }

@@ -1,14 +1,14 @@
 // Names that would let one member pass as another, and names and titles in which nothing shows.
 import calls { Edit }
 import test_tabs { open_tab }
-import server/scenarios { anonymous, checkpoint }
+import server/scenarios { anonymous, checkpoint, kill, start }
 import ./account { joined, joining, mailed_code, requested_code, signed_in }
 import ./main { play }
 import ./people { invited }
 import ./posts { Wording }
 import ./questions
 import ./races { race }
-import ./scenes { asks, outcome, sees }
+import ./scenes { asks, outcome, purse_of, sees }
 
 const taken = "Someone else has that name."
 const unseen = "Enter a name that can be seen."
@@ -95,6 +95,14 @@ test "of two who join as Cy at once, and one who is invited as Cy, just one gets
     inviting = signed_in("admin").new_call(Server.people.invite("Cy", "cy@example.com", :member))
     expect race(joinings + [inviting]).count(it => it) == 1
     expect all_names() == ["Admin", "Cy"]
+  })
+}
+
+test "a second admin that the settings add is called Admin too" with scenarios {
+  play(() => {
+    kill()
+    start(["ADMIN_EMAIL=other@example.com"])
+    expect all_names() == ["Admin", "Admin"] and purse_of(signed_in("other")) == 100
   })
 }
 

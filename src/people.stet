@@ -12,6 +12,7 @@ import ./account
 import ./account { UserName }
 import ./account_mail
 import ./bank
+import ./names
 import ./roles
 import ./roles { Role }
 import ./state { database, State }
@@ -25,10 +26,17 @@ pub fn add_first_admin() {
     database,
     Role.admin.rank(),
     (draft, admin) => {
-      draft.state.names.insert(admin.id, "Admin")
+      name_the_admin(edit draft.state, admin.id, draft.tx.role)
       bank.open_purse(edit draft.state, admin.id, draft.tx.now)
     },
   )
+}
+
+// This name is given even if it's in use, which the rules allow for a change with this role.
+fn name_the_admin(edit db: State, id: Str, role: Int) {
+  require role == Role.admin.rank() and names.shows_something("Admin")
+
+  db.names.insert(id, "Admin")
 }
 
 pub data Person {
@@ -71,7 +79,7 @@ Invitation is backend.Change {
     if @role is not :member { roles.check_at_least(staff.role, :admin) }
     member = password_reset.invite(edit tx, @email, members.as_staff(staff), database)
     members.set_role(edit tx, member.id, @role.rank(), members.as_staff(staff), database)
-    db.names.put(member.id, @name)
+    account.set_name(edit db, member.id, @name)
   }
 }
 

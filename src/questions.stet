@@ -2,6 +2,7 @@
 import calls { Edit }
 import server/backend { Now, User }
 import ./access
+import ./names
 import ./posts { Question, Wording }
 import ./state { State }
 import ./topics
@@ -15,13 +16,10 @@ pub fn link(db: State, user: User, id: Int) -> QuestionLink {
 // Returns the new question's id.
 export mutation ask(user: User, edit db: State, now: Now, wording: Wording) -> Int {
   access.check_daily_limit(db, user, now)
+  tidied = topics.tidied(wording)
+  check_title(tidied.title)
   id = db.questions.size() + 1
-  db.questions.insert(id, Question {
-    author_id: user.id,
-    asked_at: now,
-    wording: topics.tidied(wording),
-  })
-
+  db.questions.insert(id, Question { author_id: user.id, asked_at: now, wording: tidied })
   id
 }
 
@@ -34,9 +32,17 @@ export mutation reword(
 ) -> Wording {
   saved = access.question(db, user, id, :reword)
   wording = topics.tidied(change.over(saved.wording))
+  if wording.title != saved.wording.title { check_title(wording.title) }
   if wording != saved.wording {
     db.questions.put(id, Question { ..saved, wording, edited_at: now })
   }
 
   wording
+}
+
+// `Title` can't say this, since older titles have to load.
+fn check_title(title: Str) {
+  if not names.shows_something(title) {
+    fail calls.invalid("Enter a question that can be seen.", field: "title")
+  }
 }

@@ -1,9 +1,10 @@
 // Choosing a password by a mailed link, for someone who has forgotten theirs or has been invited.
+import error
 import server/backend { Password, Session }
 import server/backend_password_reset
 import ./account_mail
 import ./bank
-import ./state { database }
+import ./state { database, State }
 
 // This succeeds whether or not the address has an account, so it can't be used to look for members.
 export mutation send_link(edit session: Session, email: Text) by anyone {
@@ -14,7 +15,16 @@ export mutation send_link(edit session: Session, email: Text) by anyone {
 // A link works once. This signs the member out everywhere, and doesn't sign them in.
 export mutation set_password(edit session: Session, code: Text, password: Password) by anyone {
   backend_password_reset.finish(session, code, password, database, (draft, member) => {
-    // This is when someone who was invited joins.
-    bank.open_purse(edit draft.state, member.id, draft.tx.now)
+    admit(edit draft.state, member.id, draft.tx.now)
   })
+}
+
+// This is when someone who was invited joins. Their invitation may be from before names were
+// compared.
+fn admit(edit db: State, id: Str, now: Moment) {
+  if not db.purses.has(id) and db.has_namesake(id) {
+    fail error.forbidden("Someone else has your name. Ask a moderator to invite you under another.")
+  }
+
+  bank.open_purse(edit db, id, now)
 }

@@ -21,3 +21,16 @@ test "a mailed link replaces a forgotten password, and works once" with scenario
     expect anonymous().send(Server.reset.set_password(code, "a-third-password")) fails _
   })
 }
+
+test "a shared name stops an older invitation until it's corrected, but doesn't stop a reset" {
+  var db = State {}
+  now = Moment.epoch()
+  for id in ["first", "second", "invited"] { db.names.put(id, "Bo") }
+  for id in ["first", "second"] { bank.open_purse(edit db, id, now) }
+  admit(edit db, "second", now)
+  expect admit(edit db, "invited", now) fails e and e.status == 403
+
+  db.names.put("invited", "Bob")
+  admit(edit db, "invited", now)
+  expect db.purses.all().values() == [100, 100, 100]
+}

@@ -58,7 +58,8 @@ fn pledges(db: State, reward: Reward) -> List<ShownPledge> {
 // What closing the question paid, or else what it would pay now.
 pub fn payouts(db: State, question_id: Int) -> List<ShownPayout> {
   reward = db.reward(question_id)
-  all = reward.closing?.payouts else reward.payouts(db.answerers(question_id), db.hidden_numbers(question_id))
+  all = reward.closing?.payouts
+    else reward.payouts(db.answerers(question_id), db.hidden_numbers(question_id))
   all.filter(payout => payout.points > 0).map(payout => ShownPayout {
     member: account.member(db, payout.member_id),
     answer: payout.answer,

@@ -50,9 +50,10 @@ pub fn State.reward(self, question_id: Int) -> Reward { @rewards.get(question_id
 
 // Whether any other account has this one's name, even an invited or disabled one.
 pub fn State.has_namesake(self, id: Str) -> Bool {
-  claim result == (@names.row(id) is some(own) and any other_id: Text {
-    other_id != id and @names.row(other_id) is some(other) and names.key(other) == names.key(own)
-  })
+  claim result
+    == (@names.row(id) is some(own) and any other_id: Text {
+      other_id != id and @names.row(other_id) is some(other) and names.key(other) == names.key(own)
+    })
 
   name = @names.get(id) else return false
   @names.all_with_key(it => it.key, names.key(name)).keys().any(other_id => other_id != id)
