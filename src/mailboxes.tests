@@ -1,6 +1,6 @@
 // Addresses that differ, but reach one mailbox.
-import server/scenarios { anonymous, checkpoint, kill, start }
-import ./account { joined, joining, mailed_code, requested_code, signed_in }
+import server/scenarios { anonymous, kill, start }
+import ./account { joined, joining, requested_code, signed_in }
 import ./main { play }
 import ./people { invited }
 import ./races { race }
@@ -64,4 +64,29 @@ test "of two addresses of one mailbox that join at once, just one gets in" with 
 
     expect race(joinings).count(it => it) == 1 and all_addresses().size == 2
   })
+}
+
+const owners: [Str] = ["bo", "bob", "b.o", "zoë"]
+const tags: [Str] = ["", "+", "+1", "+a+b", "+bob"]
+const domains: [Str] = ["example.com", "example.org", "mail.example.com"]
+
+data Spelling { person: u8, tag: u8, domain: u8, is_upper: Bool }
+
+fn Spelling.owner(self) -> (Str, Str) {
+  (owners[@person % owners.size], domains[@domain % domains.size])
+}
+
+fn Spelling.address(self) -> Text {
+  (person, domain) = @owner()
+  address = "{person}{tags[@tag % tags.size]}@{domain}"
+  if @is_upper { unicode.upper(address) } else { address }
+}
+
+test "addresses share a mailbox just when they differ only in case and tag" (
+  one: Spelling,
+  other: Spelling,
+) {
+  respelled = Spelling { ..other, person: one.person, domain: one.domain }
+  expect mailbox(one.address()) == mailbox(respelled.address())
+  expect (mailbox(one.address()) == mailbox(other.address())) == (one.owner() == other.owner())
 }

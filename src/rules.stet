@@ -5,6 +5,7 @@ import ../share/terms {
   max_answers_each, max_comments_each, max_daily_posts, starting_purse, two_weeks,
 }
 import ./ledger { Entry }
+import ./mailboxes
 import ./names { shows_something }
 import ./posts { AnswerText, Hidden, Wording }
 import ./reward { Award, Payout, Reward }
@@ -272,6 +273,16 @@ pub fn purses_match_accounts(before: State, after: State, tx: Tx) -> Bool {
 }
 
 fn has_joined(tx: Tx, id: Str) -> Bool { tx.members.get(id) is some(member) and not member.invited }
+
+// Someone who already had a name was invited, and a moderator may invite any address.
+pub fn a_mailbox_joins_once(before: State, after: State, tx: Tx) -> Bool {
+  after.purses.all_changes(before.purses, (id, old_purse, _) => {
+    old_purse is not none
+      or before.names.has(id)
+      or adds_admin_from_settings(before, tx)
+      or not mailboxes.is_shared(tx.members, id)
+  })
+}
 
 pub fn only_own_purse_shrinks(before: State, after: State, tx: Tx) -> Bool {
   after.purses.all_changes(before.purses, (id, old_purse, new_purse) => {

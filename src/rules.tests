@@ -96,8 +96,13 @@ fn verdict(
   first_broken_rule(before, after, edit tx)
 }
 
-// The same, for the change that adds a member. The edit is given their id.
-fn joining_verdict(is_only_invited: Bool = false, make_edit: fn(edit State, Str)) -> Text {
+// The same, for the change that adds a member. The edit is given their id, and their address is
+// di@example.com. `other_address` is that of an account that's there already.
+fn joining_verdict(
+  is_only_invited: Bool = false,
+  other_address: Str = "ed@example.com",
+  make_edit: fn(edit State, Str),
+) -> Text {
   before = sample()
   var after = copy before, tx = saved_state.fake_tx("", start)
   with account.Logins = account.new_logins(account.AttemptLimits {}),
@@ -108,6 +113,7 @@ fn joining_verdict(is_only_invited: Bool = false, make_edit: fn(edit State, Str)
       members.hash_password("a-password", database)
     }
 
+    _ = members.add_account(edit tx, other_address, members.no_password(), database)
     id = copy members.add_account(edit tx, "di@example.com", password, database).id
     saved_state.act_as(edit tx, id)
   }
@@ -423,6 +429,13 @@ test "a purse takes an account, and nobody joins without getting one" {
   for id in ["", "ghost"] {
     expect verdict(id, db => bank.open_purse(edit db, id, start)) == rule
   }
+}
+
+test "a mailbox doesn't bring a second purse" {
+  expect joining_verdict(
+    other_address: "Di+1@example.com",
+    (db, id) => bank.open_purse(edit db, id, start),
+  ) == "nobody joins uninvited from another account's mailbox"
 }
 
 test "nobody spends someone else's points" {

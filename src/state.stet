@@ -212,10 +212,15 @@ pub State is saved_state.Stored {
     )
     proved require kept_openings
 
-    // A proof doesn't know what a sign-up has done to `tx.members`, so this is only checked.
+    // A proof doesn't know what a sign-up has done to `tx.members`, so these two are only checked.
     tx.guard_rule(
       "those who have joined have a purse, and nobody else does",
       rules.purses_match_accounts(before, after, tx),
+    )
+
+    tx.guard_rule(
+      "nobody joins uninvited from another account's mailbox",
+      rules.a_mailbox_joins_once(before, after, tx),
     )
 
     kept_purses = tx.keeps_rule(
