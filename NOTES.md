@@ -1,9 +1,11 @@
 # Notes
 
 ## Open questions
-The brief leaves these open. Each says what the app does for now. They let someone gain points unfairly, and TICKET.md settles them.
+Each says what the app does for now.
 
-- **What stops one person from joining twice, to award themselves points?** Very little. Each account needs its own address, but bo+1@example.com counts as one, and brings another 100 points. Awards are public, and a moderator can disable an account, though that takes no points back. The alternative is a board by invitation (share/joining.stet).
+- **May a moderator restore their own hidden answer, and then close?** Yes, since only hiding bars a closing. So if Max hides Mo's rewarded answer as spam, Mo can restore it and collect its share. The alternative is to count that restoring as a hiding.
+- **May someone accept an older invitation, if another account has its name?** No, since nobody may join under another's name. Their saved name stays, and a moderator has to invite them again under another. The alternative is to let them in, like the members who already share a name.
+
 
 ## Rules that must always hold
 ### Points
@@ -27,6 +29,7 @@ The brief leaves these open. Each says what the app does for now. They let someo
 
 ### Joining
 - Nobody joins or is invited under a name that another account has, even an invited or disabled one. Names are compared ignoring case, spaces, characters that show nothing, and how accents are encoded. The one exception is an admin added by the server's settings, who is always "Admin".
+- Nobody joins by themselves from an address that's another account's, even an invited or disabled one's, once case and everything from a + up to the @ are ignored. Only someone who has brought the mailed code is told so. A moderator may still invite such an address, and the settings may name one for an admin.
 - Something shows in every new name and title. Those that were saved earlier stay, even if they're shared or invisible.
 
 ### Who may see and do what

@@ -48,6 +48,7 @@ For today's calls (src/pledges.stet, src/awards.stet and src/access.stet):
 
 ## What's checked as it runs
 - On each save: that a new purse belongs to an account that has joined, and that nobody joins without one.
+- On each save: that nobody joins uninvited from another account's mailbox. Which addresses share one is only tested (src/mailboxes.stet).
 - Whenever a pot is divided: that each award is for one of the question's answers.
 
 ## What's only tested
@@ -61,7 +62,8 @@ For today's calls (src/pledges.stet, src/awards.stet and src/access.stet):
 
 ## What it doesn't stop
 - Lookalike letters aren't caught, so "Bo" with a Cyrillic о is a different name from "Bo". Nor are letters that a change of writing direction draws in another order.
-- Accounts that shared a name before names were compared still do.
+- Someone with two mailboxes can still join twice, and gets two purses.
+- Accounts that shared a name or a mailbox before those were compared still do.
 
 ## How far it scales
 - The board reads every question each time that it's drawn, which took about 10 ms for 7,000. A search reads their details too, which took 2 s when each was 10,000 emoji. A much larger board would need indexes.

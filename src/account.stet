@@ -5,6 +5,7 @@ import server/backend { Password, Session, User }
 import ../share/joining { anyone_may_join }
 import ./account_mail
 import ./bank
+import ./mailboxes
 import ./names
 import ./roles { Role }
 import ./state { database, State }
@@ -59,6 +60,11 @@ export mutation join(
   if not anyone_may_join { fail calls.forbidden("You need an invitation to join.") }
   account_mail.check_can_send()
   backend.sign_up_with_code(edit session, email, password, code, database, (draft, user) => {
+    // Only a right code gets this far, so a stranger can't find out who has an account.
+    if mailboxes.is_shared(draft.tx.members, user.id) {
+      fail error.conflict("That mailbox already has an account.")
+    }
+
     set_name(edit draft.state, user.id, name)
     bank.open_purse(edit draft.state, user.id, draft.tx.now)
   })
