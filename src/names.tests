@@ -1,13 +1,14 @@
 // Names that would let one member pass as another, and names and titles in which nothing shows.
 import calls { Edit }
 import test_tabs { open_tab }
-import server/scenarios { anonymous, checkpoint, kill, start }
+import server/scenarios { anonymous, checkpoint, kill, start, wait }
 import ./account { joined, joining, mailed_code, requested_code, signed_in }
 import ./main { play }
 import ./people { invited }
 import ./posts { Wording }
 import ./questions
 import ./races { race }
+import ./reset
 import ./scenes { asks, outcome, purse_of, sees }
 
 const taken = "Someone else has that name."
@@ -95,6 +96,40 @@ test "of two who join as Cy at once, and one who is invited as Cy, just one gets
     inviting = signed_in("admin").new_call(Server.people.invite("Cy", "cy@example.com", :member))
     expect race(joinings + [inviting]).count(it => it) == 1
     expect all_names() == ["Admin", "Cy"]
+  })
+}
+
+test "a member keeps their name, whatever staff do to their account" with scenarios {
+  play(() => {
+    (admin, (_, id)) = (signed_in("admin"), invited("bo"))
+    admin.send(Server.people.set_role(id, :moderator))
+    for is_disabled in [true, false] { admin.send(Server.people.set_disabled(id, is_disabled)) }
+    for call in [
+      Server.people.invite("Bob", "bo@example.com", :member),
+      Server.people.withdraw(id),
+    ] {
+      expect admin.post_call(call).status() is 400..=499
+    }
+
+    expect all_names() == ["Admin", "bo"]
+  })
+}
+
+test "inviting someone again corrects their name, and frees the old one" with scenarios {
+  play(() => {
+    (mo, _) = invited("mo", :moderator)
+    for name in ["Dy", "Dy"] {
+      mo.send(Server.people.invite(name, "di@example.com", :member))
+    }
+
+    wait(1m)
+    since = checkpoint()
+    mo.send(Server.people.invite("Di", "di@example.com", :member))
+    anonymous().send(Server.reset.set_password(mailed_code("di", since), "a-password"))
+    expect signed_in("di").send(Server.account.me()).name == "Di"
+
+    _ = joined("Dy")
+    expect all_names() == ["Admin", "mo", "Di", "Dy"]
   })
 }
 

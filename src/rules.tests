@@ -142,6 +142,17 @@ fn named_board() -> State {
   db
 }
 
+test "nobody changes or removes a member's name, though an invited one's can be" {
+  (user_id, is_removed) = (each("bo", "cy"), each(true, false))
+  var board = named_board()
+  board.names.put("di", "Dy")
+  for (id, expected) in [("bo", "a member's name never changes"), ("di", "allowed")] {
+    expect verdict(user_id, :admin, board: board, db => {
+      if is_removed { db.names.remove(id) } else { db.names.put(id, "Di") }
+    }) == expected
+  }
+}
+
 test "not even an admin invites someone under a name that's in use, unless the settings add them" {
   board = named_board()
   expect verdict("cy", :admin, board: board, db => db.names.put("di", "Di")) == "allowed"
