@@ -30,6 +30,7 @@ Each says what the app does for now.
 ### Joining
 - Nobody joins or is invited under a name that another account has, even an invited or disabled one. Names are compared ignoring case, spaces, characters that show nothing, and how accents are encoded. The one exception is an admin added by the server's settings, who is always "Admin".
 - Nobody joins by themselves from an address that's another account's, even an invited or disabled one's, once case and everything from a + up to the @ are ignored. Only someone who has brought the mailed code is told so. A moderator may still invite such an address, and the settings may name one for an admin.
+- A member's name never changes once they've joined. Until then, inviting them again can correct it.
 - Something shows in every new name and title. Those that were saved earlier stay, even if they're shared or invisible.
 
 ### Who may see and do what

@@ -23,7 +23,7 @@ For every change that the server can save (src/rules.stet). These are also check
 - Answers are numbered in the order that they were written, and a closing records the payouts that are described below.
 - A closing pays nothing to an answer that's hidden then.
 - The saved lines of a statement add up to its purse, and never change. Each gives the reason, the question and the time of something that happened.
-- Nobody posts from someone else's account, or changes their words. Only a moderator sets someone else's name.
+- Nobody posts from someone else's account, or changes their words. Only a moderator sets someone else's name, and a member's name never changes once they've joined.
 - Nobody joins or is invited under another account's name, apart from an admin that the settings add. Something shows in each new name and title. Which names count as the same, and which characters show, is only tested (src/names.stet).
 - Nobody adds a post that takes them over 200 for the day, or over 10 answers or 100 comments under one question.
 - Rewording a post saves when it was edited.
@@ -49,6 +49,8 @@ For today's calls (src/pledges.stet, src/awards.stet and src/access.stet):
 ## What's checked as it runs
 - On each save: that a new purse belongs to an account that has joined, and that nobody joins without one.
 - On each save: that nobody joins uninvited from another account's mailbox. Which addresses share one is only tested (src/mailboxes.stet).
+- On each joining, invitation or withdrawal of one: that the account has no purse yet. The proof that names never change rests on this.
+- When the settings add an admin: that the change has an admin's role, which is what lets it share a name, and that the name shows.
 - Whenever a pot is divided: that each award is for one of the question's answers.
 
 ## What's only tested

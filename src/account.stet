@@ -21,6 +21,8 @@ pub fn name_of(db: State, user_id: Str) -> Text { db.names.get(user_id) else "" 
 
 // Names a new account, or corrects an invited one's name.
 pub fn set_name(edit db: State, id: Str, name: UserName) {
+  require not db.purses.has(id)
+
   if not names.shows_something(name) {
     fail error.with_field(error.bad_request("Enter a name that can be seen."), "name")
   }

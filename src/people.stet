@@ -86,6 +86,7 @@ Invitation is backend.Change {
 // Removes someone who hasn't accepted, which ends their link and frees their address.
 export mutation withdraw(staff: Staff, edit db: State, edit tx: Tx, id: Text) {
   members.withdraw_invitation(edit tx, id, members.as_staff(staff), database)
+  if db.purses.has(id) { panic("an invitation can't be withdrawn once it's accepted") }
   db.names.remove(id)
 }
 

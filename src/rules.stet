@@ -17,6 +17,13 @@ pub fn names_are_their_own(before: State, after: State, tx: Tx) -> Bool {
     or after.names.all_changes(before.names, (id, _, _) => id == tx.user_id)
 }
 
+// Just those who have joined have a purse. Anyone else's name can still be corrected or withdrawn.
+pub fn members_keep_their_names(before: State, after: State) -> Bool {
+  after.names.all_changes(before.names, (id, old_name, _) => {
+    old_name is none or not before.purses.has(id)
+  })
+}
+
 // Someone joins when their purse is opened, which is later than their naming if they were invited.
 pub fn new_names_are_distinct(before: State, after: State, tx: Tx) -> Bool {
   if adds_admin_from_settings(before, tx) { return true }

@@ -136,6 +136,10 @@ pub State is saved_state.Stored {
     )
     proved require kept_names
 
+    kept_members =
+      tx.keeps_rule("a member's name never changes", rules.members_keep_their_names(before, after))
+    proved require kept_members
+
     kept_distinct = tx.keeps_rule(
       "nobody joins or is invited under another account's name",
       rules.new_names_are_distinct(before, after, tx),
