@@ -55,6 +55,7 @@ For today's calls (src/pledges.stet, src/awards.stet and src/access.stet):
 
 ## What's only tested
 - That closing, posting, rewording and hiding go through when they're allowed. src/model.tests plays long runs of these, with pledges and awards, against a plain model.
+- That a newcomer with an unused name and mailbox gets in, and that only someone with the mailed code is told that a mailbox is in use.
 - Everything on the screens. The model covers what each member sees of a question, what each answer has won, the board's order by reward, the statements and the ranking. Search and topics have only examples.
 - That only an admin gives roles, that visitors see nothing, that members can't see email addresses or each other's statements, and that no reply gives away what a hidden post said.
 - That each rule on saved changes refuses a change that breaks it.
@@ -70,6 +71,7 @@ For today's calls (src/pledges.stet, src/awards.stet and src/access.stet):
 ## How far it scales
 - The board reads every question each time that it's drawn, which took about 10 ms for 7,000. A search reads their details too, which took 2 s when each was 10,000 emoji. A much larger board would need indexes.
 - A question's screen loads all of its posts, and can't be opened past about 4,000 of the largest answers. Checking a closing takes time that grows with the square of its payouts: 80 ms for 2,500 answers, and over the server's limit for 40,000.
+- A joining compares its address with every account's, and took 40 ms with 20,000 of them.
 - One account can add about 8 MB of posts a day, and 1 MB to a question's screen. So someone with hundreds of accounts could still shut a question.
 - Nothing limits how often a member reads, pledges or awards. So two members can pass the same points back and forth without end, which raises both in the ranking. A pledge or an award takes about 20 ms once its question has 5,000 awards.
 

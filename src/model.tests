@@ -381,8 +381,7 @@ test "three weeks on the board go as the model says" with scenarios, test_tabs {
         check_move(edit model, members, rng.below(member_count), position, move)
       }
 
-      // Few answers are hidden by chance, so this hides a winner just before its question can
-      // close.
+      // Few winners are hidden by chance, so this hides one just before its question is due.
       if today == 13 and model.questions[0].awarded.find_where(it => it > 0) is some(winner) {
         check_move(edit model, members, admin, 0, :set_hidden(winner, true))
       }

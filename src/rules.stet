@@ -33,7 +33,7 @@ pub fn new_names_are_distinct(before: State, after: State, tx: Tx) -> Bool {
     })
 }
 
-// Any other admin was named by an earlier change than the first that they make.
+// That change is made as the new admin, who has no name yet. In any other change, an admin has one.
 fn adds_admin_from_settings(before: State, tx: Tx) -> Bool {
   tx.role == Role.admin.rank() and not before.names.has(tx.user_id)
 }
