@@ -3,9 +3,8 @@
 ## Open questions
 Each says what the app does for now.
 
-- **May a moderator restore their own hidden answer, and then close?** Yes, since only hiding bars a closing. So if Max hides Mo's rewarded answer as spam, Mo can restore it and collect its share. The alternative is to count that restoring as a hiding.
-- **May someone accept an older invitation, if another account has its name?** No, since nobody may join under another's name. Their saved name stays, and a moderator has to invite them again under another. The alternative is to let them in, like the members who already share a name.
-
+- **Which points does a reminder give, if the pledge has changed since?** Both, as in "You had 10 points undecided, and now have 3." The first is true of the notice's time, and the second is what the backer has to decide on.
+- **Should a mail that the relay refuses for good be tried for ever?** It is, about every ten minutes, since a full mailbox or a sending limit can be refused in the same words as a dead address. That ends once there's nothing to mail, or the account is disabled. The alternative is to wait for the next 08:00.
 
 ## Rules that must always hold
 ### Points
@@ -21,6 +20,7 @@ Each says what the app does for now.
 ### Closing
 - Only a moderator closes a question, and not until two weeks after it was asked. A late pledge or answer doesn't extend them.
 - A moderator has a stake in a question if they've answered it or have an undecided pledge on it. One with a stake can't close it if they have ever hidden it, or someone else's answer to it, even if that has been restored or the stake came later. Either alone bars nobody.
+- Nor can a moderator close a question once they have restored their own answer to it, unless the hiding that they undid was their own. Restorings from before this rule don't count.
 - Undecided pledges are then divided together, in proportion to what each answer was awarded, rounding down. The one remainder goes to the first written of the rewarded answers.
 - An answer that's hidden at closing counts as unrewarded. It gets no share and no remainder, and its awards don't count in the proportions.
 - If no rewarded answer is left, each undecided pledge goes back to its backer.
@@ -32,6 +32,24 @@ Each says what the app does for now.
 - Nobody joins by themselves from an address that's another account's, even an invited or disabled one's, once case and everything from a + up to the @ are ignored. Only someone who has brought the mailed code is told so. A moderator may still invite such an address, and the settings may name one for an admin.
 - A member's name never changes once they've joined. Until then, inviting them again can correct it.
 - Something shows in every new name and title. Those that were saved earlier stay, even if they're shared or invisible.
+
+### Notices
+Each of these events gives each member that it names exactly one notice, with the true points, even through crashes and repeated calls. Nothing else gives one, and nobody is told of their own action.
+
+| When | Who is told | Of what |
+|-|-|-|
+| A question is answered | Its asker, and everyone who has backed it so far, even if they've awarded | Who answered |
+| A post gets a comment | Its author, and everyone with a comment on that same post | Who commented |
+| A pledge is awarded | The answer's author | Who gave how much |
+| A post is hidden | Its author | Who hid it |
+| 48 hours remain until a question can be closed | Everyone with an undecided pledge on it then | Their undecided points, and when it can be closed |
+| A question is closed | Its asker, backers and answerers | Their answers' total share, and how many of their undecided points were divided or returned, leaving out zeros |
+
+- A question's reminder comes once. If the server was down then, or the question is from before there were notices, it comes on starting. No other event from before then makes a notice.
+- A notice gives its time, the question's title as its reader may see it now, and any answer's number. It quotes nothing else.
+- No notice or mail shows words that are hidden from its reader when it's shown or sent.
+- Only its member can see or mark a notice. Mailing marks nothing read.
+- Notices move no points, and don't delay a closing. Nothing on the board waits for mail, and notices work where it isn't set up.
 
 ### Who may see and do what
 - **A visitor** can join or sign in, and sees nothing of the board.
@@ -57,7 +75,20 @@ Each says what the app does for now.
 - Comments earn nothing, and can still be added after closing. Their author can delete them.
 - Hiding moves no points. A hidden question stays on the board only for its asker and the moderators. It takes no new pledges, answers or comments, but its pledges are awarded and it's closed as usual. Its answers and comments can still be read. A hidden answer takes no new awards or comments, but keeps the awards that it was paid, and keeps its question off the Unanswered tab.
 - A newcomer whose name is refused can try another with the same code. Withdrawing an invitation frees its name.
+- An older invitation can't be accepted while another account has its name. A moderator has to invite them again under another.
 - Someone who is invited gets their purse when they first choose a password.
 - A question has up to four topics, which are saved in lower case.
 - A search finds the questions that have all of its words in their title, details or topics. It doesn't look at answers, and can be up to 200 characters long.
 - Members are ranked by what their answers have won, in awards and in shares at closing.
+- Each answer shows its number on its question's screen.
+
+### Reading notices
+- Three kinds are left out of the list, the count and the mail: that of a new answer while it's hidden, that of a comment once it's deleted, and a reminder while its member has no undecided pledge there or the question is closed. One that comes back is as it was, since it can't be marked or mailed meanwhile.
+- Every screen shows a member how many are unread, and keeps up without reloading. The list is newest first, 20 to a page, with the unread ones marked.
+- Opening a notice, from the list or from a mail, marks it read and goes to its answer, or else its question.
+- "Mark all read" covers every page, but no notice that came, or came back, after the screen was drawn.
+
+### Mail of notices
+- Each day at 08:00 UTC, a member gets one mail of the unread notices that no earlier mail covered, and none if there are none. It lists up to 20 with links, reminders first and then the newest, and says how many more it covers. Its times are in UTC.
+- Mail is on until a member turns it off under Your account, and each mail says so. Disabled accounts get none. Once mail is on again, the next one covers whatever is still unread and unmailed.
+- A mail that fails is tried again. After an outage of the relay or the server, one mail covers all that's waiting, without waiting for 08:00. A crash while sending may repeat that mail.
