@@ -6,8 +6,6 @@ pub const starting_purse = 100
 // How long a question stays open before a moderator may close it.
 pub const two_weeks = 24h * 14
 
-pub const another_must_close: Literal = "You have a stake in this question and have hidden a post in it, so another moderator must close it."
-
 // What one member may have under one question. Its screen loads all of that, and its pledges can
 // only be awarded or paid out from there.
 pub const max_answers_each = 10

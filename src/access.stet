@@ -3,15 +3,15 @@
 import calls
 import server/backend { User }
 import server/private_rows
-import ../share/terms {
-  another_must_close, max_answers_each, max_comments_each, max_daily_posts, two_weeks,
-}
+import ../share/terms { max_answers_each, max_comments_each, max_daily_posts, two_weeks }
 import ./ledger { Entry }
 import ./posts { Answer, Comment, Hidden, Listing, Question }
 import ./roles
 import ./state { State }
 
 const closed: Literal = "This question has been closed."
+const another_must_close: Literal = "You have a stake in this question and have hidden a post in it, so another moderator must close it."
+const restorer_cannot_close: Literal = "You have restored your own answer to this question after someone else hid it, so another moderator must close it."
 
 // ## Posting
 
@@ -80,6 +80,7 @@ pub fn check_may_close(db: State, user: User, now: Moment, id: Int) {
       and now >= saved.asked_at + two_weeks
       and roles.can_moderate(user.role)
       and db.reward(id).closing is none
+      and db.restorers.row((id, user.id)) is none
       and (db.hiders.row((id, user.id)) is none
         or not (db.reward(id).undecided.has(user.id) or db.answerers(id).has(user.id))))
 
@@ -91,15 +92,20 @@ pub fn closing_refusal(db: State, user: User, now: Moment, id: Int) -> Literal? 
   if not roles.can_moderate(user.role) { return "Only a moderator can close a question." }
   if not db.reward(id).is_open() { return closed }
   if now < saved.closes_from() { return "A question stays open for at least two weeks." }
-  if needs_another_closer(db, user, id) { return another_must_close }
-  none
+  closing_bar(db, user, id)
 }
 
-// Hiding a post stops awards to it, so a moderator with a stake could otherwise steer the payouts.
-pub fn needs_another_closer(db: State, user: User, id: Int) -> Bool {
-  if not roles.can_moderate(user.role) or not db.hiders.has((id, user.id)) { return false }
+// Why another moderator has to close an open question. Hiding a post stops awards to it, and
+// restoring one brings back its share, so a moderator with a stake could otherwise steer the
+// payouts.
+pub fn closing_bar(db: State, user: User, id: Int) -> Literal? {
+  (has_hidden, has_restored) = (db.hiders.has((id, user.id)), db.restorers.has((id, user.id)))
+  if not roles.can_moderate(user.role) or not (has_hidden or has_restored) { return none }
   reward = db.reward(id)
-  reward.is_open() and (reward.undecided.has(user.id) or db.answerers(id).has(user.id))
+  if not reward.is_open() { return none }
+  if has_restored { return restorer_cannot_close }
+  has_stake = reward.undecided.has(user.id) or db.answerers(id).has(user.id)
+  if has_stake { another_must_close } else { none }
 }
 
 // ## Answers

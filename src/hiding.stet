@@ -39,6 +39,9 @@ export mutation set_answer(
     text = original_words(user, hidden, saved.author_id)
     db.answers.put(key, Answer { ..saved, text, hidden_by: none })
     db.hidden_answers.remove(key)
+    if saved.author_id == tx.user_id and saved.hidden_by != tx.user_id {
+      db.restorers.put((question_id, tx.user_id), ())
+    }
   }
 }
 

@@ -61,9 +61,11 @@ data ModelQuestion {
   awarded: List<Int> = [],
   won: List<Int> = [],                  // by answer, with its share at closing
   ever_hidden: List<(Int, Int?)> = [],  // who hid what
+  restored_own: List<Int> = [],         // who has undone another's hiding of their answer
 }
 
 fn ModelQuestion.bars(self, member: Int) -> Bool {
+  if @restored_own.has(member) { return true }
   has_stake = @undecided[member] > 0 or @answers.any(post => post.author == member)
   has_stake and @ever_hidden.any(((hider, answer)) => {
     hider == member and (answer is none or @post_at(answer).author != member)
@@ -151,6 +153,12 @@ fn Model.apply(edit self, member: Int, position: Int, move: Move) {
     :set_hidden(answer, is_hidden) => {
       if is_hidden and not question.post_at(answer).is_hidden {
         question.ever_hidden.push((member, answer))
+      }
+
+      post = copy question.post_at(answer)
+      if not is_hidden and post.is_hidden and answer is not none and post.author == member {
+        last_hider = question.ever_hidden.last_where(hiding => hiding.1 == answer)?.0
+        if last_hider != member { question.restored_own.push(member) }
       }
 
       question.post_at(answer).is_hidden = is_hidden
@@ -276,7 +284,7 @@ fn check_thread(question: ModelQuestion, viewer: Int, shown: Thread) {
 fn check_offers(model: Model, viewer: Int, position: Int, shown: Thread) {
   expect shown.may_close == model.allows(viewer, position, :close)
   question = model.questions[position]
-  expect shown.needs_another_closer == (question.is_open and question.bars(viewer))
+  expect (shown.closing_bar is not none) == (question.is_open and question.bars(viewer))
   expect shown.may.has(:answer) == model.allows(viewer, position, :answer(""))
   expect shown.may.has(:pledge) == model.allows(viewer, position, :pledge(0))
   expect shown.may.has(:reword) == model.allows(viewer, position, :reword(none, ""))

@@ -171,6 +171,27 @@ fn answer_hider_is_right(before: State, after: State, tx: Tx, key: (Int, Int)) -
   }
 }
 
+// A hiding from before the names were kept counts as nobody's, and so not as the restorer's own.
+pub fn restorings_are_recorded(before: State, after: State, tx: Tx) -> Bool {
+  none_counts = after.hidden_answers.all_changes(before.hidden_answers, (key, _, _) => {
+    not counts_as_restoring(before, after, tx, key)
+  })
+
+  after.hidden_answers.all_changes(before.hidden_answers, (key, _, _) => {
+    not counts_as_restoring(before, after, tx, key) or after.restorers.has((key.0, tx.user_id))
+  })
+    and after.restorers.all_changes(before.restorers, (key, old_row, _) => {
+      old_row is none and key.1 == tx.user_id and not none_counts
+    })
+}
+
+fn counts_as_restoring(before: State, after: State, tx: Tx, key: (Int, Int)) -> Bool {
+  not after.hidden_answers.has(key)
+    and before.answers.get(key) is some(answer)
+    and answer.author_id == tx.user_id
+    and answer.hidden_by != tx.user_id
+}
+
 // Every member can read a post's own row, and the rules above ignore that while it's hidden.
 // A proof starts from any rows at all, so a post that already broke this rule is let off.
 pub fn hidden_posts_show_stand_ins(before: State, after: State) -> Bool {
@@ -354,6 +375,13 @@ pub fn closers_are_impartial(before: State, after: State) -> Bool {
     closer_id = reward.closing?.moderator_id else return true
     has_stake = reward.undecided.has(closer_id) or after.answerers(id).has(closer_id)
     not (has_stake and after.hiders.has((id, closer_id)))
+  })
+}
+
+pub fn restorers_do_not_close(before: State, after: State) -> Bool {
+  after.rewards.all_changes(before.rewards, (id, _, _) => {
+    closer_id = after.reward(id).closing?.moderator_id else return true
+    not after.restorers.has((id, closer_id))
   })
 }
 

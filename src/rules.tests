@@ -350,6 +350,23 @@ test "a moderator can't cover up a hiding later" {
   }) == hider_rule
 }
 
+test "restoring one's own answer goes on record for good, unless the hiding was one's own" {
+  rule = "a moderator who restores their own answer is on record, unless they hid it"
+  (hider_id, is_recorded) = (each(some("bo"), some("cy"), none), each(true, false))
+  var board = sample()
+  hide_answer(edit board, "Because.")
+  name_the_hider(edit board, false, hider_id)
+  expect verdict("bo", :moderator, board: board, db => {
+    db.hidden_answers.remove((1, 1))
+    db.answers.put((1, 1), answer_by("bo"))
+    if is_recorded { db.restorers.put((1, "bo"), ()) }
+  }) == if is_recorded == (hider_id != "bo") { "allowed" } else { rule }
+
+  board.restorers.put((1, "bo"), ())
+  expect verdict("bo", :admin, board: board, db => db.restorers.remove((1, "bo"))) == rule
+  expect verdict("bo", :admin, board: board, db => db.restorers.put((1, "cy"), ())) == rule
+}
+
 const additions_rule = "a hidden or missing post takes nothing new"
 
 fn comment_on(answer: Int?) -> Comment { Comment { ..comment_by("ann"), answer } }
@@ -501,6 +518,18 @@ test "a moderator who has hidden a post closes its question only if they have no
   expect verdict("cy", :moderator, due, board: board, db => bank.close(edit db, 1, "cy", due))
     == if has_hidden and stake != "none" {
       "no moderator closes a question in which they have a stake and have hidden a post"
+    } else {
+      "allowed"
+    }
+}
+
+test "a moderator who has restored their own answer closes only other questions" {
+  (due, id) = (start + 336h, each(1, 2))
+  var board = sample()
+  board.restorers.put((id, "bo"), ())
+  expect verdict("bo", :moderator, due, board: board, db => bank.close(edit db, 1, "bo", due))
+    == if id == 1 {
+      "no moderator closes a question in which they have restored their own answer"
     } else {
       "allowed"
     }

@@ -1,4 +1,4 @@
-// A moderator who has hidden a post, and who could gain by the closing.
+// A moderator who has hidden a post or restored their own, and who could gain by the closing.
 import test_tabs { css }
 import server/scenarios { TestClient, kill, move_clock, start }
 import ../share/terms { two_weeks }
@@ -105,6 +105,59 @@ test "a moderator who has hidden an answer can answer or close, but not both at 
     move_clock(two_weeks)
     worked = race([mo.new_call(Server.answers.add(id, "Mine.")), mo.new_call(settling(mo, id))])
     expect worked[0] != worked[1] and worked[0] == (sees(ann, id).reward.closed is none)
+  })
+}
+
+const barred_for_restoring = "You have restored your own answer to this question after someone else hid it, so another moderator must close it."
+
+test "a moderator who restores their own answer can't close, unless they had hidden it"
+    with scenarios, test_tabs {
+  (mo_hides, mo_restores) = (each(false, true), each(true, false))
+  play(() => {
+    (ann, (mo, max)) = (joined("ann"), moderators())
+    id = asks(ann)
+    backs(ann, id, 90)
+    replies(mo, id)
+    award_one_point(id, 1)
+    (if mo_hides { mo } else { max }).send(Server.hiding.set_answer(id, 1, true))
+    (if mo_restores { mo } else { max }).send(Server.hiding.set_answer(id, 1, false))
+    move_clock(two_weeks)
+    kill()
+    start([])
+
+    if mo_restores and not mo_hides {
+      expect outcome(mo, settling(mo, id)) == barred_for_restoring
+      tab = mo.open_tab("/questions/{id}")
+      expect tab.is_visible(barred_for_restoring) and not tab.is_visible("Close question")
+      closes(max, id)
+    } else {
+      closes(mo, id)
+    }
+
+    expect purse_of(mo) == 191 and sees(mo, id).closing_bar is none
+  })
+}
+
+test "what counts is whose hiding a moderator undoes, and only on their own answer" with scenarios {
+  play(() => {
+    (ann, (mo, max)) = (joined("ann"), moderators())
+    id = asks(mo)
+    for author in [ann, mo] { replies(author, id) }
+
+    // Neither his question, nor Ann's answer, nor an answer of his that isn't hidden.
+    max.send(Server.hiding.set_question(id, true))
+    mo.send(Server.hiding.set_question(id, false))
+    max.send(Server.hiding.set_answer(id, 1, true))
+    for number in [1, 2] { mo.send(Server.hiding.set_answer(id, number, false)) }
+    for is_hidden in [true, false] { mo.send(Server.hiding.set_answer(id, 2, is_hidden)) }
+    expect sees(mo, id).closing_bar is none
+
+    // Mo has hidden it before, and presses Hide again, but this hiding is Max's.
+    for moderator in [max, mo] { moderator.send(Server.hiding.set_answer(id, 2, true)) }
+    mo.send(Server.hiding.set_answer(id, 2, false))
+    expect sees(mo, id).closing_bar == barred_for_restoring
+    for is_hidden in [true, false] { mo.send(Server.hiding.set_answer(id, 2, is_hidden)) }
+    expect sees(mo, id).closing_bar == barred_for_restoring
   })
 }
 

@@ -38,6 +38,9 @@ pub type State {
   // A question's id, and a moderator who has ever hidden it or someone else's answer to it.
   pub hiders: store.Table<(Int, Text), ()> = store.Table(),
 
+  // A question's id, and a moderator who has undone someone else's hiding of their answer to it.
+  pub restorers: store.Table<(Int, Text), ()> = store.Table(),
+
   pub purses: store.Table<Text, Size> = store.Table(),    // by user id. A Size can't be negative.
   pub rewards: store.Table<Int, Reward> = store.Table(),  // by question. No row means no pledges.
   pub ledger: store.Table<Int, Entry, store.InMemory, EntryIndexes> = store.Table(),
@@ -125,6 +128,7 @@ pub State is saved_state.Stored {
       hidden_questions: _,
       hidden_answers: _,
       hiders: _,
+      restorers: _,
       purses: _,
       rewards: _,
       ledger: _,
@@ -193,6 +197,12 @@ pub State is saved_state.Stored {
       rules.hidings_are_recorded(before, after, tx),
     )
     proved require kept_hiders
+
+    kept_restorers = tx.keeps_rule(
+      "a moderator who restores their own answer is on record, unless they hid it",
+      rules.restorings_are_recorded(before, after, tx),
+    )
+    proved require kept_restorers
 
     kept_comments = tx.keeps_rule(
       "a comment is its author's, though a moderator can delete it",
@@ -268,6 +278,12 @@ pub State is saved_state.Stored {
       rules.closers_are_impartial(before, after),
     )
     proved require kept_closers
+
+    kept_beneficiaries = tx.keeps_rule(
+      "no moderator closes a question in which they have restored their own answer",
+      rules.restorers_do_not_close(before, after),
+    )
+    proved require kept_beneficiaries
 
     kept_pot = tx.keeps_rule(
       "closing pays nothing to a hidden answer",

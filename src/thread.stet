@@ -23,7 +23,7 @@ pub data Thread {
   is_due: Bool,
   may: List<QuestionAction>,
   may_close: Bool,
-  needs_another_closer: Bool,
+  closing_bar: Text?,  // Why this moderator has to leave the closing to another.
 }
 
 pub data ShownAnswer {
@@ -55,7 +55,7 @@ export query get(user: User, db: State, now: Now, id: Int) -> Thread {
     is_due: now >= question.closes_from(),
     may: access.question_actions(db, user, id),
     may_close: access.closing_refusal(db, user, now, id) is none,
-    needs_another_closer: access.needs_another_closer(db, user, id),
+    closing_bar: access.closing_bar(db, user, id).map(reason => Text(reason)),
   }
 }
 

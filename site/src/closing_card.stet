@@ -2,7 +2,7 @@
 import calls
 import locale
 import widgets/dialog
-import ../../share/terms { another_must_close, in_points }
+import ../../share/terms { in_points }
 import ../../src/closing
 import ../../src/shown_reward { ShownPayout, ShownReward }
 import ../../src/thread { Thread }
@@ -29,7 +29,7 @@ pub view ClosingCard(question: Thread) {
         "A moderator can close it from {locale.date_time(question.closes_from)}."
       }
     </small>
-    if question.needs_another_closer { <p class="alert">{another_must_close}</p> }
+    if question.closing_bar is some(reason) { <p class="alert">{reason}</p> }
     if question.may_close { <CloseButton question={question}/> }
   </div>
 }
