@@ -20,6 +20,7 @@ test "answers reach the asker's screen as they're written, earliest first"
     expect becomes_true(5s, () => asker.is_visible("2 answers"))
     expect asker.texts(css(".answer .prose")) == ["An element has failed.", "It's the relay."]
     expect asker.texts(css(".answer .byline .name")) == ["bo", "cy"]
+    expect asker.texts(css(".answer-number")) == ["Answer 1", "Answer 2"]
   })
 }
 

@@ -22,6 +22,7 @@ pub view AnswerCard(question: Thread, answer: ShownAnswer, remarks: [ShownCommen
 
   <article id="answer-{answer.number}" class="card stack answer" class.rewarded={answer.won > 0}>
     <header class="row">
+      <span class="badge answer-number">"Answer {answer.number}"</span>
       <Byline
         author={answer.author}
         verb="answered"
