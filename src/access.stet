@@ -5,6 +5,7 @@ import server/backend { User }
 import server/private_rows
 import ../share/terms { max_answers_each, max_comments_each, max_daily_posts, two_weeks }
 import ./ledger { Entry }
+import ./notice { Notice }
 import ./posts { Answer, Comment, Hidden, Listing, Question }
 import ./roles
 import ./state { State }
@@ -170,6 +171,15 @@ pub fn hidden_words<T>(user: User, hidden: Hidden<T>) -> read T? {
   hidden.read(private_rows.read_as(hidden.owner))?.words
 }
 
+// A question's title, as this user may see it.
+pub fn title(db: State, user: User, id: Int) -> Text {
+  if db.hidden_questions.get(id) is some(hidden) and hidden_words(user, hidden) is some(words) {
+    return words.title
+  }
+
+  question(db, user, id, :read).wording.title
+}
+
 // ## Comments
 
 // Every member may read them.
@@ -192,4 +202,41 @@ pub fn check_may_delete_comment(db: State, user: User, question_id: Int, id: Str
 // From the oldest to the newest.
 pub fn own_entries(db: State, user: User) -> List<Entry> {
   db.ledger.all_with_key(it => it.member, user.id).values()
+}
+
+// ## Notices
+
+pub fn notice(db: State, user: User, id: Str) -> Notice {
+  claim if succeeds { db.notices.row((user.id, id)) == result }
+
+  if db.notices.get((user.id, id)) is some(saved) and not db.leaves_out(user.id, saved) {
+    return saved
+  }
+
+  fail calls.not_found("There's no such notice.")
+}
+
+// Those in the user's list, from the newest to the oldest.
+pub fn notice_ids(db: State, user: User) -> List<Text> {
+  var ids = List<Text>()
+  for row in db.notices.all().under(user.id).reversed() {
+    if not row.read(saved => db.leaves_out(user.id, saved)) { ids.push(row.key().1) }
+  }
+
+  ids
+}
+
+pub data UnreadIds { shown: List<Text> = [], left_out: List<Text> = [] }
+
+pub fn unread_notices(db: State, user: User) -> UnreadIds {
+  var ids = UnreadIds {}
+  for row in db.notices.all_with_key(it => it.unread, user.id) {
+    if row.read(saved => db.leaves_out(user.id, saved)) {
+      ids.left_out.push(row.key().1)
+    } else {
+      ids.shown.push(row.key().1)
+    }
+  }
+
+  ids
 }

@@ -100,7 +100,8 @@ const only_for_admins = """
 // This is called for each of two users, on one server. If the test can't make an export work, it
 // prints a line to add here, and a release waits for that.
 fn set_up_users(name: Str) -> Customer {
-  (user, signed_out, admin) = (joined(name), joined("old-{name}"), signed_in("admin"))
+  (user, signed_out, admin) =
+    (with_changed_password(joined(name)), joined("old-{name}"), signed_in("admin"))
   expect signed_out.post("/_calls/sign_out", "").status() == 204
   ((clerk, _), (leaver, leaver_id)) =
     (invited("clerk-{name}", :moderator), invited("left-{name}", :moderator))
@@ -114,6 +115,11 @@ fn set_up_users(name: Str) -> Customer {
   }
 }
 
+// The test doesn't always find this call by itself. It brings a new session.
+fn with_changed_password(user: TestClient) -> TestClient {
+  user.with_login(user.post_call(Server.account.change_password("a-password", "a-password")))
+}
+
 // Makes the calls that the test can't work out by itself.
 fn use_the_board(name: Str, user: TestClient, moderator: TestClient) {
   (old_question, id) = (asks(user), asks(user, name))
@@ -121,6 +127,7 @@ fn use_the_board(name: Str, user: TestClient, moderator: TestClient) {
   replies(user, id, "Yes.")
   _ = user.send(Server.answers.reword(id, 1, calls.Edit.of("Yes.", "No.")))
   moderator.send(Server.hiding.set_answer(id, 1, false))
+  replies(moderator, id, "Maybe.")
   move_clock(two_weeks)
   closes(moderator, old_question)
 }

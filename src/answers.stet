@@ -1,15 +1,17 @@
 // Writing an answer, and rewording it.
 import calls { Edit }
-import server/backend { Now, User }
+import server/backend { Now, Tx, User }
 import ./access
+import ./notify
 import ./posts { Answer, AnswerText }
 import ./state { State }
 
-export mutation add(user: User, edit db: State, now: Now, question_id: Int, text: AnswerText) {
+export mutation add(user: User, edit db: State, edit tx: Tx, question_id: Int, text: AnswerText) {
   _ = access.question(db, user, question_id, :answer)
-  access.check_daily_limit(db, user, now)
+  access.check_daily_limit(db, user, tx.now)
   number = db.answers.count_under(question_id) + 1
-  db.answers.insert((question_id, number), Answer { author_id: user.id, written_at: now, text })
+  db.answers.insert((question_id, number), Answer { author_id: user.id, written_at: tx.now, text })
+  notify.of_answer(edit db, edit tx, question_id, number)
 }
 
 export mutation reword(

@@ -9,6 +9,7 @@ import ./board
 import ./closing
 import ./comments
 import ./hiding
+import ./notices
 import ./people
 import ./pledges
 import ./purse
@@ -35,6 +36,7 @@ pub fn add(edit router: backend.Router) {
   closing.add_routes(edit router)
   comments.add_routes(edit router)
   hiding.add_routes(edit router)
+  notices.add_routes(edit router)
   people.add_routes(edit router)
   pledges.add_routes(edit router)
   purse.add_routes(edit router)

@@ -5,6 +5,7 @@ import ./account
 import ./answers
 import ./awards { Choice }
 import ./closing
+import ./notices { NoticePage }
 import ./pledges
 import ./posts { AnswerText, Title, Wording }
 import ./questions
@@ -43,6 +44,15 @@ pub fn closes(moderator: TestClient, id: Int) { moderator.send(settling(moderato
 
 pub fn purse_of(member: TestClient) -> Int { member.send(Server.account.me()).purse }
 pub fn sees(member: TestClient, id: Int) -> Thread { member.send(Server.thread.get(id)) }
+
+pub fn notices_of(member: TestClient, page: Int = 1) -> NoticePage {
+  member.send(Server.notices.list(page))
+}
+
+// What the first page of their notices says, starting with the newest.
+pub fn told(member: TestClient) -> List<Text> { notices_of(member).notices.map(it => it.text) }
+
+pub fn unread(member: TestClient) -> Int { member.send(Server.notices.unread_count()) }
 
 // What the member is told when they send this call.
 pub fn outcome<T: Owned>(member: TestClient, call: ExportCall<T>) -> Text {

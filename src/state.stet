@@ -6,6 +6,7 @@ import server/saved_state
 import server/store
 import ./ledger { Entry, EntryIndexes }
 import ./names { NameIndexes }
+import ./notice { Notice, NoticeIndexes }
 import ./posts {
   Answer, AnswerIndexes, AnswerText, Comment, CommentIndexes, Hidden, Question, QuestionIndexes,
   Wording,
@@ -44,6 +45,9 @@ pub type State {
   pub purses: store.Table<Text, Size> = store.Table(),    // by user id. A Size can't be negative.
   pub rewards: store.Table<Int, Reward> = store.Table(),  // by question. No row means no pledges.
   pub ledger: store.Table<Int, Entry, store.InMemory, EntryIndexes> = store.Table(),
+
+  // By the member's id and the event's, which sorts after those of earlier events.
+  pub notices: store.Table<(Text, Text), Notice, store.InMemory, NoticeIndexes> = store.Table(),
 }
 
 pub State is store.Tables
@@ -60,6 +64,17 @@ pub fn State.has_namesake(self, id: Str) -> Bool {
 
   name = @names.get(id) else return false
   @names.all_with_key(it => it.key, names.key(name)).keys().any(other_id => other_id != id)
+}
+
+// Who wrote an answer, or with none, who asked the question.
+pub fn State.author_of(self, question_id: Int, answer: Int?) -> Text {
+  author_id = if answer is some(number) {
+    @answers.read((question_id, number), it => copy it.author_id)
+  } else {
+    @questions.read(question_id, it => copy it.author_id)
+  }
+
+  author_id else panic("a post is never removed")
 }
 
 // Who wrote each of a question's answers, from the earliest to the latest.
@@ -88,6 +103,13 @@ pub fn State.answer_count_by(self, question_id: Int, author_id: Str) -> Int {
 
 pub fn State.comment_count_by(self, question_id: Int, author_id: Str) -> Int {
   @comments.count_by(it => it.question_and_author, (question_id, author_id))
+}
+
+// Whether a member's notice is out of their list and their count, for now.
+pub fn State.leaves_out(self, _member_id: Str, notice: Notice) -> Bool {
+  match notice.event {
+    :answered(number, _) => @hidden_answers.has((notice.question_id, number))
+  }
 }
 
 // The day is UTC's.
@@ -132,6 +154,7 @@ pub State is saved_state.Stored {
       purses: _,
       rewards: _,
       ledger: _,
+      notices: _,
     } = after
 
     kept_names = tx.keeps_rule(

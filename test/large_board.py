@@ -19,6 +19,7 @@ MAX_DAILY_POSTS = 200
 ARGUMENTS = {
     "board/list": {"filter": {}},
     "comments/list": {"question_id": 1},
+    "notices/list": {"page": 1},
     "similar/to": {"title": "kiln"},
     "thread/get": {"id": 1},
 }

@@ -1,0 +1,56 @@
+// Reading one's notices.
+import server/backend { User }
+import ./access
+import ./notice { Notice }
+import ./shown_notice { ShownNotice }
+import ./state { State }
+
+// How far a member's notices went when their screen was drawn. `left_out` has the unread ones that
+// weren't in the list then, and may be back in it by now.
+pub data Drawn { newest: Text, left_out: List<Text> }
+
+pub data NoticePage {
+  notices: List<ShownNotice>,
+  page: Size,
+  page_count: Size,
+  unread: Int,
+  drawn: Drawn,
+}
+
+const page_size = 20
+
+export query unread_count(user: User, db: State) -> Int {
+  access.unread_notices(db, user).shown.size
+}
+
+export query list(user: User, db: State, page: Int) -> NoticePage {
+  (ids, unread) = (access.notice_ids(db, user), access.unread_notices(db, user))
+  page_count = max(1, ids.size.ceil_div(page_size))
+  chosen = page.clamp(1, page_count)
+  on_page = ids[(chosen - 1) * page_size..min(chosen * page_size, ids.size)]
+  NoticePage {
+    notices: on_page.map(id => shown(db, user, id)),
+    page: chosen,
+    page_count,
+    unread: unread.shown.size,
+    drawn: Drawn { newest: ids.first() else "", left_out: unread.left_out },
+  }
+}
+
+fn shown(db: State, user: User, id: Str) -> ShownNotice {
+  notice = access.notice(db, user, id)
+  shown_notice.of(db, id, notice, access.title(db, user, notice.question_id))
+}
+
+export mutation mark_read(user: User, edit db: State, id: Text) { mark(edit db, user, id) }
+
+export mutation mark_all_read(user: User, edit db: State, drawn: Drawn) {
+  left_out = Set.of(drawn.left_out)
+  for id in access.unread_notices(db, user).shown {
+    if id <= drawn.newest and not left_out.has(id) { mark(edit db, user, id) }
+  }
+}
+
+fn mark(edit db: State, user: User, id: Str) {
+  db.notices.put((user.id, id), Notice { ..access.notice(db, user, id), is_read: true })
+}

@@ -1,0 +1,24 @@
+// Who is told of each event. Call these in the change that makes the event, once it's made, so that
+// the two are saved together or not at all.
+import server/saved_state { Tx }
+import ./notice { Event, Notice }
+import ./state { State }
+
+pub fn of_answer(edit db: State, edit tx: Tx, question_id: Int, number: Int) {
+  named = [db.author_of(question_id, none)] + db.reward(question_id).backers()
+  event = Event.answered(number, tx.user_id)
+  tell(edit db, edit tx, question_id, named, _ => event)
+}
+
+// Someone who is named twice is told once, and nobody is told of their own action.
+fn tell(edit db: State, edit tx: Tx, question_id: Int, named: [Text], event_for: fn(Str) -> Event) {
+  id = tx.new_id()
+  for member_id in Set.of(named) {
+    if member_id == tx.user_id { continue }
+    db.notices.insert((member_id, id), Notice {
+      question_id,
+      at: tx.now,
+      event: event_for(member_id),
+    })
+  }
+}
