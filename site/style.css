@@ -32,6 +32,18 @@
   white-space: nowrap;
 }
 
+.unread-count {
+  padding: 0.05rem 0.4rem;
+  border-radius: 1rem;
+  background: var(--primary);
+  color: var(--primary-foreground);
+  font-size: 0.75rem;
+  font-weight: 700;
+}
+
+/* The error page is drawn inside the shell when it takes the place of one of its screens. */
+.shell .way-to-notices { display: none }
+
 .own-name { max-width: 10rem; overflow: hidden; text-overflow: ellipsis; white-space: nowrap }
 .topics-field { display: grid; gap: 0.375rem }
 .short-form { max-width: 28rem }

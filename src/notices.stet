@@ -19,8 +19,10 @@ pub data NoticePage {
 
 const page_size = 20
 
-export query unread_count(user: User, db: State) -> Int {
-  access.unread_notices(db, user).shown.size
+// This is none for a visitor. Every screen asks, including those that a visitor can open.
+export query unread_count(user: User?, db: State) -> Int? by anyone {
+  member = try user
+  access.unread_notices(db, member).shown.size
 }
 
 export query list(user: User, db: State, page: Int) -> NoticePage {

@@ -1,7 +1,9 @@
-import server/scenarios { TestClient }
-import ./account { joined, signed_in }
+import test_tabs { BrowserTab, css, open_tab }
+import server/scenarios { TestClient, anonymous, becomes_true, checkpoint, wait }
+import ./account { joined, mailed_code, signed_in }
 import ./hiding
 import ./main { play }
+import ./reset
 import ./scenes { asks, backs, notices_of, outcome, replies, told, unread }
 
 // Ann has asked question 1, and has a notice for each of its answers.
@@ -80,5 +82,84 @@ test "neither another member nor the admin can read or mark a member's notices" 
     replies(signed_in("bo"), 1)
     cy.send(Server.notices.mark_read(notices_of(ann).notices[0].id))
     expect unread(ann) == 3 and unread(cy) == 0
+  })
+}
+
+// ## The screens
+
+fn counts(tab: BrowserTab, unread: Int) -> Bool {
+  tab.texts(css(".unread-count")) == if unread == 0 { [] } else { ["{unread} unread"] }
+}
+
+test "every screen shows a member how many are unread, and keeps up" with scenarios, test_tabs {
+  address =
+    each("/", "/questions/1", "/account", "/notices", "/forgot-password", "/questions/9", "/x")
+  play(() => {
+    ann = ann_with_notices(0)
+    tab = ann.open_tab(address)
+    expect counts(tab, 0)
+    for count in 1..=2 {
+      replies(signed_in("bo"), 1)
+      expect becomes_true(3s, () => counts(tab, count))
+    }
+
+    wait(1s)
+    tab.click("Notices 2 unread")
+    expect tab.texts(css(".news")) == ["bo wrote answer 2.", "bo wrote answer 1."]
+    expect not open_tab(address).screen().contains("Notices") and unread(anonymous()) is none
+  })
+}
+
+test "a member reads their list, opens a notice, and marks the rest read"
+    with scenarios, test_tabs {
+  play(() => {
+    ann = ann_with_notices(25)
+    tab = ann.open_tab("/notices")
+    expect tab.count(css(".inbox li")) == 20 and tab.count(css(".inbox .badge")) == 20
+    expect tab.texts(css(".inbox li:first-child a > *"))
+      == ["Why does my kiln stall?", "Unread", "di wrote answer 25.", "Mar 1, 2027, 9:00 AM"]
+    tab.click("Next page")
+    expect tab.texts(css(".news")) == List.filled_by(5, i => "bo wrote answer {5 - i}.")
+
+    tab.click(css(".news", text: "bo wrote answer 4."))
+    expect tab.address().starts_with("/questions/1?") and tab.address().ends_with("#answer-4")
+    expect becomes_true(3s, () => counts(tab, 24))
+    tab.back()
+    expect tab.texts(css("li:not(.unread) .news")) == ["bo wrote answer 4."]
+
+    // The 26th doesn't reach this screen before she presses.
+    wait(1s)
+    tab.set_network(:offline)
+    replies(signed_in("di"), 1)
+    tab.click("Mark all read")
+    tab.set_network(:ok)
+    expect becomes_true(30s, () => counts(tab, 1))
+    tab.visit("/notices")
+    expect tab.texts(css(".unread .news")) == ["di wrote answer 26."]
+    tab.click("Mark all read")
+    expect counts(tab, 0) and tab.is_disabled("Mark all read")
+  })
+}
+
+test "a link to someone else's notice just opens the question" with scenarios, test_tabs {
+  play(() => {
+    (ann, bo) = (ann_with_notices(1), signed_in("bo"))
+    expect bo.open_tab("/notices").is_visible("You have no notices.")
+    tab = bo.open_tab("/questions/1?notice={notices_of(ann).notices[0].id}")
+    wait(1s)
+    expect tab.is_visible("1 answer") and not tab.screen().contains("no such") and unread(ann) == 1
+  })
+}
+
+test "keeping the count up doesn't get in the way of resetting a password"
+    with scenarios, test_tabs {
+  play(() => {
+    (ann, since) = (ann_with_notices(1), checkpoint())
+    ann.send(Server.reset.send_link("ann@example.com"))
+    tab = ann.open_tab("/reset#{mailed_code("ann", since)}")
+    tab.type("Password", "another-password")
+    tab.click("Set password")
+    wait(1m)
+    expect tab.is_visible("Your password has been set.") and counts(tab, 0)
   })
 }

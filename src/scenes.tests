@@ -52,7 +52,7 @@ pub fn notices_of(member: TestClient, page: Int = 1) -> NoticePage {
 // What the first page of their notices says, starting with the newest.
 pub fn told(member: TestClient) -> List<Text> { notices_of(member).notices.map(it => it.text) }
 
-pub fn unread(member: TestClient) -> Int { member.send(Server.notices.unread_count()) }
+pub fn unread(member: TestClient) -> Int? { member.send(Server.notices.unread_count()) }
 
 // What the member is told when they send this call.
 pub fn outcome<T: Owned>(member: TestClient, call: ExportCall<T>) -> Text {

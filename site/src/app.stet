@@ -2,11 +2,12 @@
 // import that file here.
 import calls { CallError }
 import site
-import ./layout { Layout }
+import ./layout { Layout, WayToNotices }
 import ./account_screen
 import ./ask_screen
 import ./board_screen
 import ./member_screens
+import ./notices_screen
 import ./people_screen
 import ./purse_screen
 import ./question_screen
@@ -26,6 +27,7 @@ view ErrorPage(error: CallError) at else in Layout {
     <main class="flow narrow">
       <h1>{error.message}</h1>
       <a href="/">"Go to the questions"</a>
+      <WayToNotices/>
     </main>
   }
 }

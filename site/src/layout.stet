@@ -8,6 +8,7 @@ import widgets/menus
 import widgets/toasts
 import ../../share/terms { in_points }
 import ../../src/account { Me }
+import ../../src/notices
 import ./sign_in { SignInAgain }
 
 // Goes around every screen.
@@ -23,11 +24,42 @@ pub view Layout(children: view()) {
 }
 
 // Goes around the screens that a visitor can open.
-pub view Plain(children: view()) in Layout { <main class="flow narrow">children()</main> }
+pub view Plain(children: view()) in Layout {
+  <main class="flow narrow">children() <WayToNotices/></main>
+}
+
+// For a member on a screen that has no Shell.
+pub view WayToNotices() {
+  live unread = Server.notices.unread_count()
+
+  task live {
+    run while @unread is some(some(_))
+
+    await Server.follow_changes()
+  }
+
+  if @unread is some(some(count)) {
+    <p class="way-to-notices">
+      <a class="button" href="/notices"><NoticesLabel unread={count}/></a>
+    </p>
+  }
+}
+
+view NoticesLabel(unread: Int) {
+  <Icon name={icons.bell}/>
+  <span>
+    "Notices"
+    if unread > 0 {
+      " "
+      <span class="unread-count">{unread.with_commas()}<span class="sr-only">" unread"</span></span>
+    }
+  </span>
+}
 
 // Goes around the screens that need an account.
 pub view Shell(children: view()) in Layout {
   live me = await Server.account.me()
+  live unread = await Server.notices.unread_count()
 
   task live { await Server.follow_changes() }
 
@@ -45,6 +77,9 @@ pub view Shell(children: view()) in Layout {
         </a>
         <a href="/members" aria-current={current("members")}>
           <Icon name={icons.trophy}/>"Members"
+        </a>
+        <a href="/notices" aria-current={current("notices")}>
+          if @unread is some(count) { <NoticesLabel unread={count}/> }
         </a>
       </nav>
       <div class="row">
