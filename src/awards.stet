@@ -1,15 +1,16 @@
 // A backer's choice of the answer that helped them.
 import calls { Seen }
-import server/backend { Now, User }
+import server/backend { Tx, User }
 import ./access
 import ./bank
+import ./notify
 import ./reward { Award }
 import ./state { State }
 
 // What the backer was looking at. They may since have added to their pledge in another tab.
 pub data Choice { question_id: Int, answer: Int, text: Text, points: Int }
 
-export mutation give(user: User, edit db: State, now: Now, seen: Seen<Choice>) {
+export mutation give(user: User, edit db: State, edit tx: Tx, seen: Seen<Choice>) {
   spec choice = seen.value
   spec key = (choice.question_id, choice.answer)
   spec was = (old db).reward(choice.question_id)
@@ -34,5 +35,6 @@ export mutation give(user: User, edit db: State, now: Now, seen: Seen<Choice>) {
   )
 
   award = Award { backer_id: user.id, answer: number, winner_id: answer.author_id, points }
-  bank.pay_award(edit db, question_id, award, now)
+  bank.pay_award(edit db, question_id, award, tx.now)
+  notify.of_award(edit db, edit tx, question_id, award)
 }

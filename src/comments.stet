@@ -2,6 +2,7 @@
 import server/backend { Tx, User }
 import ./access
 import ./account { Member }
+import ./notify
 import ./posts { Comment, CommentText }
 import ./state { State }
 
@@ -39,11 +40,14 @@ export mutation add(
   access.check_daily_limit(db, user, tx.now)
 
   comment = Comment { answer, author_id: user.id, written_at: tx.now, text }
-  db.comments.insert((question_id, tx.new_id()), comment)
+  id = tx.new_id()
+  db.comments.insert((question_id, id), comment)
+  notify.of_comment(edit db, edit tx, question_id, answer, id)
 }
 
 // A comment can't be edited, so its id is enough to say what the person saw.
 export mutation delete(user: User, edit db: State, question_id: Int, id: Text) {
   access.check_may_delete_comment(db, user, question_id, id)
   db.comments.remove((question_id, id))
+  notify.withdraw_comment(edit db, question_id, id)
 }

@@ -3,6 +3,7 @@
 // stand-in takes their place.
 import server/backend { Staff, Tx, User }
 import ./access
+import ./notify
 import ./posts { Answer, Hidden, Question, answer_stand_in, question_stand_in }
 import ./state { State }
 
@@ -13,6 +14,7 @@ export mutation set_question(staff: Staff, edit db: State, edit tx: Tx, id: Int,
     db.hidden_questions.insert(id, posts.hidden(saved.author_id, saved.wording))
     db.questions.put(id, Question { ..saved, wording: question_stand_in, hidden_by: tx.user_id })
     db.hiders.put((id, tx.user_id), ())
+    notify.of_hiding(edit db, edit tx, id, none)
   } else if not is_hidden and db.hidden_questions.get(id) is some(hidden) {
     wording = original_words(user, hidden, saved.author_id)
     db.questions.put(id, Question { ..saved, wording, hidden_by: none })
@@ -35,6 +37,7 @@ export mutation set_answer(
     db.hidden_answers.insert(key, posts.hidden(saved.author_id, saved.text))
     db.answers.put(key, Answer { ..saved, text: answer_stand_in, hidden_by: tx.user_id })
     if saved.author_id != tx.user_id { db.hiders.put((question_id, tx.user_id), ()) }
+    notify.of_hiding(edit db, edit tx, question_id, number)
   } else if not is_hidden and db.hidden_answers.get(key) is some(hidden) {
     text = original_words(user, hidden, saved.author_id)
     db.answers.put(key, Answer { ..saved, text, hidden_by: none })

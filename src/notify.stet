@@ -2,11 +2,36 @@
 // the two are saved together or not at all.
 import server/saved_state { Tx }
 import ./notice { Event, Notice }
+import ./reward { Award }
 import ./state { State }
 
 pub fn of_answer(edit db: State, edit tx: Tx, question_id: Int, number: Int) {
   named = [db.author_of(question_id, none)] + db.reward(question_id).backers()
   event = Event.answered(number, tx.user_id)
+  tell(edit db, edit tx, question_id, named, _ => event)
+}
+
+pub fn of_comment(edit db: State, edit tx: Tx, question_id: Int, answer: Int?, id: Str) {
+  named = [db.author_of(question_id, answer)] + db.commenters(question_id, answer)
+  event = Event.commented(answer, tx.user_id, id)
+  tell(edit db, edit tx, question_id, named, _ => event)
+}
+
+// These are removed, and not just left out, since a member can add and delete comments without end.
+pub fn withdraw_comment(edit db: State, question_id: Int, id: Str) {
+  for key in db.notices.all_with_key(it => it.comment, (question_id, id)).keys() {
+    db.notices.remove(key)
+  }
+}
+
+pub fn of_award(edit db: State, edit tx: Tx, question_id: Int, award: Award) {
+  event = Event.awarded(award.answer, award.backer_id, award.points)
+  tell(edit db, edit tx, question_id, [award.winner_id], _ => event)
+}
+
+pub fn of_hiding(edit db: State, edit tx: Tx, question_id: Int, answer: Int?) {
+  named = [db.author_of(question_id, answer)]
+  event = Event.hidden(answer, tx.user_id)
   tell(edit db, edit tx, question_id, named, _ => event)
 }
 

@@ -1,4 +1,5 @@
 // A notice, as its member reads it.
+import ../share/terms { in_points }
 import ./account { name_of }
 import ./notice { Notice }
 import ./state { State }
@@ -29,5 +30,12 @@ pub fn of(db: State, id: Str, notice: Notice, title: Str) -> ShownNotice {
 fn what_happened(db: State, notice: Notice) -> Text {
   match notice.event {
     :answered(number, author_id) => "{name_of(db, author_id)} wrote answer {number}."
+    :commented(none, author_id, _) => "{name_of(db, author_id)} commented on the question."
+    :commented(some(number), author_id, _) =>
+      "{name_of(db, author_id)} commented on answer {number}."
+    :awarded(number, backer_id, points) =>
+      "{name_of(db, backer_id)} awarded you {in_points(points)} for answer {number}."
+    :hidden(none, moderator_id) => "{name_of(db, moderator_id)} hid your question."
+    :hidden(some(number), moderator_id) => "{name_of(db, moderator_id)} hid your answer {number}."
   }
 }

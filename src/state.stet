@@ -88,6 +88,16 @@ pub fn State.answerers(self, question_id: Int) -> List<Text> {
   })
 }
 
+// Who wrote each comment on an answer, or with none, on the question itself.
+pub fn State.commenters(self, question_id: Int, answer: Int?) -> List<Text> {
+  var ids = List<Text>()
+  for row in @comments.all().under(question_id) {
+    if row.read(it => it.answer == answer) { ids.push(row.read(it => copy it.author_id)) }
+  }
+
+  ids
+}
+
 // The numbers of a question's hidden answers.
 pub fn State.hidden_numbers(self, question_id: Int) -> List<Int> {
   claim every number: Int {
@@ -109,6 +119,7 @@ pub fn State.comment_count_by(self, question_id: Int, author_id: Str) -> Int {
 pub fn State.leaves_out(self, _member_id: Str, notice: Notice) -> Bool {
   match notice.event {
     :answered(number, _) => @hidden_answers.has((notice.question_id, number))
+    else => false
   }
 }
 

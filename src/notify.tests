@@ -1,0 +1,104 @@
+import server/scenarios { TestClient, kill, start, stored_rows }
+import ./account { joined }
+import ./comments
+import ./hiding
+import ./main { play }
+import ./people { invited }
+import ./scenes { asks, backs, notices_of, replies, rewards, told, unread }
+import ./notices
+
+pub fn four_members() -> (TestClient, TestClient, TestClient, TestClient) {
+  (joined("ann"), joined("bo"), joined("cy"), joined("di"))
+}
+
+fn counts(members: [TestClient]) -> List<Int> { members.filter_map(member => unread(member)) }
+fn titles(member: TestClient) -> List<Text> { notices_of(member).notices.map(it => it.title) }
+
+test "an answer is told to the asker and those who have backed it so far, and an award to its winner"
+    with scenarios {
+  play(() => {
+    (ann, bo, cy, di) = four_members()
+    id = asks(ann, "Kiln stalls")
+    backs(ann, id, 60)
+    backs(cy, id, 10)
+    replies(bo, id)
+    backs(di, id, 5)
+    expect counts([ann, bo, cy, di]) == [1, 0, 1, 0]
+    for backer in [ann, cy] {
+      expect told(backer) == ["bo wrote answer 1."] and titles(backer) == ["Kiln stalls"]
+    }
+
+    rewards(cy, id, 1)
+    expect told(bo) == ["cy awarded you 10 points for answer 1."]
+    for author in [cy, di] { replies(author, id) }
+    expect counts([ann, bo, cy, di]) == [3, 1, 2, 1]
+
+    lists = [ann, bo, cy, di].map(member => notices_of(member))
+    kill()
+    start([])
+    expect [ann, bo, cy, di].map(member => notices_of(member)) == lists
+  })
+}
+
+fn remarks(member: TestClient, answer: Int?) { member.send(Server.comments.add(1, answer, "Hm.")) }
+
+fn deletes_first_comment(member: TestClient) {
+  member.send(Server.comments.delete(1, member.send(Server.comments.list(1))[0].id))
+}
+
+test "a comment is told to the post's author and its other commenters, until it's deleted"
+    with scenarios {
+  play(() => {
+    (ann, bo, cy, di) = four_members()
+    replies(bo, asks(ann))
+    remarks(cy, 1)
+    expect counts([ann, bo, cy, di]) == [1, 1, 0, 0] and told(bo) == ["cy commented on answer 1."]
+    remarks(bo, 1)
+    expect counts([ann, bo, cy, di]) == [1, 1, 1, 0] and told(cy) == ["bo commented on answer 1."]
+    deletes_first_comment(cy)
+    expect counts([ann, bo, cy, di]) == [1, 0, 1, 0] and told(bo).is_empty()
+    remarks(di, none)
+    expect counts([ann, bo, cy, di]) == [2, 0, 1, 0]
+    expect told(ann) == ["di commented on the question.", "bo wrote answer 1."]
+
+    // Cy no longer has a comment there, and Bo is both its author and a commenter.
+    remarks(di, 1)
+    expect counts([ann, bo, cy, di]) == [2, 1, 1, 0]
+  })
+}
+
+test "adding and deleting comments leaves no notices behind" with scenarios {
+  play(() => {
+    (ann, bo) = (joined("ann"), joined("bo"))
+    _ = asks(ann)
+    for _ in 0..3 { remarks(bo, none) }
+    ann.send(Server.notices.mark_read(notices_of(ann).notices[1].id))
+    expect stored_rows("notices").size == 3
+    for _ in 0..3 { deletes_first_comment(bo) }
+    expect stored_rows("notices").is_empty()
+  })
+}
+
+test "a hiding is told to the author, and takes a hidden answer's notice and a hidden title away"
+    with scenarios {
+  play(() => {
+    ((ann, bo, cy, di), (mo, _)) = (four_members(), invited("mo", :moderator))
+    id = asks(ann, "Kiln stalls")
+    backs(ann, id, 60)
+    replies(bo, id)
+    at_first = notices_of(ann)
+    for _ in 0..2 { mo.send(Server.hiding.set_answer(id, 1, true)) }
+    expect told(ann).is_empty() and unread(ann) == 0 and told(bo) == ["mo hid your answer 1."]
+    mo.send(Server.hiding.set_answer(id, 1, false))
+    expect notices_of(ann) == at_first and counts([ann, bo]) == [1, 1]
+
+    for backer in [cy, mo] { backs(backer, id, 5) }
+    replies(di, id)
+    mo.send(Server.hiding.set_question(id, true))
+    expect told(ann) == ["mo hid your question.", "di wrote answer 2.", "bo wrote answer 1."]
+    expect titles(ann) == List.filled(3, Text("Kiln stalls")) and titles(mo) == ["Kiln stalls"]
+    for other in [bo, cy] { expect titles(other) == ["A hidden question"] }
+    mo.send(Server.hiding.set_question(id, false))
+    expect titles(cy) == ["Kiln stalls"]
+  })
+}
