@@ -2,7 +2,7 @@
 // the two are saved together or not at all.
 import server/saved_state { Tx }
 import ./notice { Event, Notice }
-import ./reward { Award }
+import ./reward { Award, Payout }
 import ./state { State }
 
 pub fn of_answer(edit db: State, edit tx: Tx, question_id: Int, number: Int) {
@@ -33,6 +33,23 @@ pub fn of_hiding(edit db: State, edit tx: Tx, question_id: Int, answer: Int?) {
   named = [db.author_of(question_id, answer)]
   event = Event.hidden(answer, tx.user_id)
   tell(edit db, edit tx, question_id, named, _ => event)
+}
+
+pub fn of_closing(edit db: State, edit tx: Tx, question_id: Int) {
+  reward = db.reward(question_id)
+  payouts = reward.closing?.payouts else panic("the question has just been closed")
+  named = [db.author_of(question_id, none)] + reward.backers() + db.answerers(question_id)
+  tell(edit db, edit tx, question_id, named, id => outcome_for(id, reward.pledge_of(id), payouts))
+}
+
+fn outcome_for(member_id: Str, undecided: Int, payouts: [Payout]) -> Event {
+  var share = 0, returned = 0
+  for payout in payouts {
+    if payout.member_id != member_id { continue }
+    if payout.answer is none { returned += payout.points } else { share += payout.points }
+  }
+
+  :closed(share, undecided - returned, returned)
 }
 
 // Someone who is named twice is told once, and nobody is told of their own action.

@@ -1,10 +1,11 @@
-import server/scenarios { TestClient, kill, start, stored_rows }
+import server/scenarios { TestClient, kill, move_clock, start, stored_rows }
+import ../share/terms { two_weeks }
 import ./account { joined }
 import ./comments
 import ./hiding
 import ./main { play }
 import ./people { invited }
-import ./scenes { asks, backs, notices_of, replies, rewards, told, unread }
+import ./scenes { asks, backs, closes, notices_of, replies, rewards, told, unread }
 import ./notices
 
 pub fn four_members() -> (TestClient, TestClient, TestClient, TestClient) {
@@ -100,5 +101,63 @@ test "a hiding is told to the author, and takes a hidden answer's notice and a h
     for other in [bo, cy] { expect titles(other) == ["A hidden question"] }
     mo.send(Server.hiding.set_question(id, false))
     expect titles(cy) == ["Kiln stalls"]
+  })
+}
+
+const closed = "The question was closed."
+
+fn closings_told(member: TestClient) -> List<Text> {
+  told(member).filter(text => text.starts_with(closed))
+}
+
+test "a closing is told once to its asker, backers and answerers, with their own points"
+    with scenarios {
+  play(() => {
+    ((ann, bo, cy, di), ed, (mo, _)) = (four_members(), joined("ed"), invited("mo", :moderator))
+    id = asks(ann)
+    for author in [bo, cy, cy, di] { replies(author, id) }
+    for i, points in [5, 10, 20] {
+      backs(ed, id, points)
+      rewards(ed, id, i + 1)
+    }
+
+    backs(ann, id, 25)
+    move_clock(two_weeks)
+    closes(mo, id)
+    expect closings_told(bo) == ["{closed} Your answers' share was 4 points."]
+    expect closings_told(cy) == ["{closed} Your answers' share was 21 points."]
+    expect closings_told(ann) == ["{closed} Your 25 undecided points were divided."]
+    for other in [di, ed] { expect closings_told(other) == [closed] }
+    expect told(mo).is_empty()
+
+    second = asks(ann)
+    backs(ann, second, 40)
+    backs(mo, second, 3)
+    move_clock(two_weeks)
+    closes(mo, second)
+    expect told(ann)[0] == "{closed} Your 40 undecided points were returned."
+    expect closings_told(ann).size == 2 and closings_told(bo).size == 1 and told(mo).is_empty()
+  })
+}
+
+test "a closing's notice gives both a share and a pledge, and no share for a hidden answer"
+    with scenarios {
+  is_hidden = each(false, true)
+  play(() => {
+    (ann, bo, (mo, _)) = (joined("ann"), joined("bo"), invited("mo", :moderator))
+    id = asks(ann)
+    replies(bo, id)
+    backs(ann, id, 7)
+    rewards(ann, id, 1)
+    backs(bo, id, 1)
+    mo.send(Server.hiding.set_answer(id, 1, is_hidden))
+    move_clock(two_weeks)
+    closes(mo, id)
+    expect told(bo)[0]
+      == if is_hidden {
+        "{closed} Your 1 undecided point was returned."
+      } else {
+        "{closed} Your answers' share was 1 point. Your 1 undecided point was divided."
+      }
   })
 }

@@ -37,5 +37,18 @@ fn what_happened(db: State, notice: Notice) -> Text {
       "{name_of(db, backer_id)} awarded you {in_points(points)} for answer {number}."
     :hidden(none, moderator_id) => "{name_of(db, moderator_id)} hid your question."
     :hidden(some(number), moderator_id) => "{name_of(db, moderator_id)} hid your answer {number}."
+    :closed(share, divided, returned) => closing_text(share, divided, returned)
   }
+}
+
+fn closing_text(share: Int, divided: Int, returned: Int) -> Text {
+  var text = "The question was closed."
+  if share > 0 { text.add(" Your answers' share was {in_points(share)}.") }
+  if divided > 0 { text.add(" Your {undecided_were(divided)} divided.") }
+  if returned > 0 { text.add(" Your {undecided_were(returned)} returned.") }
+  text
+}
+
+fn undecided_were(points: Int) -> Text {
+  points.with_noun("undecided point was", "undecided points were")
 }

@@ -8,7 +8,7 @@ import ./hiding
 import ./main { play }
 import ./people { invited }
 import ./races { race }
-import ./scenes { asks, backs, closes, outcome, purse_of, replies, rewards, sees, settling }
+import ./scenes { asks, backs, closes, outcome, purse_of, replies, rewards, sees, settling, told }
 
 const barred = "You have a stake in this question and have hidden a post in it, so another moderator must close it."
 
@@ -130,6 +130,7 @@ test "a moderator who restores their own answer can't close, unless they had hid
       tab = mo.open_tab("/questions/{id}")
       expect tab.is_visible(barred_for_restoring) and not tab.is_visible("Close question")
       closes(max, id)
+      expect told(mo)[0] == "The question was closed. Your answers' share was 90 points."
     } else {
       closes(mo, id)
     }
