@@ -6,6 +6,9 @@ pub const starting_purse = 100
 // How long a question stays open before a moderator may close it.
 pub const two_weeks = 24h * 14
 
+// How long before that its undecided backers are reminded.
+pub const reminder_lead = 48h
+
 // What one member may have under one question. Its screen loads all of that, and its pledges can
 // only be awarded or paid out from there.
 pub const max_answers_each = 10

@@ -7,13 +7,14 @@ pub type Event =
   | commented(answer: Int?, author_id: Text, comment_id: Text)
   | awarded(answer: Int, backer_id: Text, points: Int)
   | hidden(answer: Int?, moderator_id: Text)
+  | reminder(undecided: Int)
   | closed(share: Int, divided: Int, returned: Int)
 
 pub fn Event.answer(self) -> Int? {
   match self {
     :answered(number, _) | :awarded(number, _, _) => number
     :commented(answer, _, _) | :hidden(answer, _) => answer
-    :closed(_, _, _) => none
+    :reminder(_) | :closed(_, _, _) => none
   }
 }
 

@@ -41,7 +41,7 @@ export query list(user: User, db: State, page: Int) -> NoticePage {
 
 fn shown(db: State, user: User, id: Str) -> ShownNotice {
   notice = access.notice(db, user, id)
-  shown_notice.of(db, id, notice, access.title(db, user, notice.question_id))
+  shown_notice.of(db, user.id, id, notice, access.title(db, user, notice.question_id))
 }
 
 export mutation mark_read(user: User, edit db: State, id: Text) { mark(edit db, user, id) }

@@ -35,6 +35,18 @@ pub fn of_hiding(edit db: State, edit tx: Tx, question_id: Int, answer: Int?) {
   tell(edit db, edit tx, question_id, named, _ => event)
 }
 
+pub fn of_reminder(edit db: State, edit tx: Tx, question_id: Int) {
+  reward = db.reward(question_id)
+  if not reward.is_open() { return }
+  tell(
+    edit db,
+    edit tx,
+    question_id,
+    reward.undecided.keys(),
+    id => :reminder(reward.pledge_of(id)),
+  )
+}
+
 pub fn of_closing(edit db: State, edit tx: Tx, question_id: Int) {
   reward = db.reward(question_id)
   payouts = reward.closing?.payouts else panic("the question has just been closed")

@@ -1,4 +1,4 @@
-import server/scenarios { TestClient, kill, move_clock, start, stored_rows }
+import server/scenarios { TestClient, kill, move_clock, start, stored_rows, wait }
 import ../share/terms { two_weeks }
 import ./account { joined }
 import ./comments
@@ -122,8 +122,10 @@ test "a closing is told once to its asker, backers and answerers, with their own
     }
 
     backs(ann, id, 25)
-    move_clock(two_weeks)
+    wait(two_weeks)
+    expect told(ann)[0].starts_with("You have 25 points undecided.")
     closes(mo, id)
+    expect not told(ann).any(text => text.starts_with("You ha"))
     expect closings_told(bo) == ["{closed} Your answers' share was 4 points."]
     expect closings_told(cy) == ["{closed} Your answers' share was 21 points."]
     expect closings_told(ann) == ["{closed} Your 25 undecided points were divided."]

@@ -2,7 +2,7 @@
 import time
 import server/private_rows { Private }
 import server/store
-import ../share/terms { two_weeks }
+import ../share/terms { reminder_lead, two_weeks }
 
 pub type Title = Text
   where not it.is_blank() and it.char_count() <= 150, "Ask your question in up to 150 characters."
@@ -30,6 +30,7 @@ pub data Question {
   wording: Wording,
   edited_at: Moment? = none,
   hidden_by: Text? = none,
+  is_reminded: Bool = false,  // Whether its reminder has come, even if there was nobody to tell.
 }
 
 pub data Answer {
@@ -40,11 +41,12 @@ pub data Answer {
   hidden_by: Text? = none,
 }
 
-pub data QuestionIndexes { author_and_day: store.Index<(Text, time.Date)> }
+pub data QuestionIndexes { author_and_day: store.Index<(Text, time.Date)>, reminder: store.Due }
 
 pub QuestionIndexes is store.Indexes<Int, Question> {
   fn add_keys(edit self, _id: Int, question: Question) {
     @author_and_day.add((question.author_id, time.date(question.asked_at)))
+    if not question.is_reminded { @reminder.add(question.reminder_time()) }
   }
 }
 
@@ -90,6 +92,7 @@ pub const question_stand_in = Wording { title: "A hidden question", details: "" 
 pub const answer_stand_in: AnswerText = "A hidden answer."
 
 pub fn Question.closes_from(self) -> Moment { @asked_at + two_weeks }
+pub fn Question.reminder_time(self) -> Moment { @closes_from() - reminder_lead }
 
 // A question in a list. All of a board's details together may not fit in one request's memory.
 pub data Listing {

@@ -14,6 +14,7 @@ import ./people
 import ./pledges
 import ./purse
 import ./questions
+import ./reminders
 import ./reset
 import ./similar
 import ./standings
@@ -49,6 +50,7 @@ pub fn add(edit router: backend.Router) {
   backend.add_sign_out(edit router, database)
   router.background(() => account_mail.send_codes(database))
   router.background(() => account_mail.send_links(database))
+  router.background(() => reminders.run())
 }
 
 // Says who sent each request.

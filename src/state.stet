@@ -116,11 +116,17 @@ pub fn State.comment_count_by(self, question_id: Int, author_id: Str) -> Int {
 }
 
 // Whether a member's notice is out of their list and their count, for now.
-pub fn State.leaves_out(self, _member_id: Str, notice: Notice) -> Bool {
+pub fn State.leaves_out(self, member_id: Str, notice: Notice) -> Bool {
   match notice.event {
     :answered(number, _) => @hidden_answers.has((notice.question_id, number))
+    :reminder(_) => @open_pledge(notice.question_id, member_id) == 0
     else => false
   }
+}
+
+// What a member still has to award on a question.
+pub fn State.open_pledge(self, question_id: Int, member_id: Str) -> Int {
+  @rewards.read(question_id, it => if it.is_open() { it.pledge_of(member_id) } else { 0 }) else 0
 }
 
 // The day is UTC's.
