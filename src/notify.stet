@@ -6,13 +6,13 @@ import ./reward { Award, Payout }
 import ./state { State }
 
 pub fn of_answer(edit db: State, edit tx: Tx, question_id: Int, number: Int) {
-  named = [db.author_of(question_id, none)] + db.reward(question_id).backers()
+  named = [author(db, question_id, none)] + db.reward(question_id).backers()
   event = Event.answered(number, tx.user_id)
   tell(edit db, edit tx, question_id, named, _ => event)
 }
 
 pub fn of_comment(edit db: State, edit tx: Tx, question_id: Int, answer: Int?, id: Str) {
-  named = [db.author_of(question_id, answer)] + db.commenters(question_id, answer)
+  named = [author(db, question_id, answer)] + db.commenters(question_id, answer)
   event = Event.commented(answer, tx.user_id, id)
   tell(edit db, edit tx, question_id, named, _ => event)
 }
@@ -30,7 +30,7 @@ pub fn of_award(edit db: State, edit tx: Tx, question_id: Int, award: Award) {
 }
 
 pub fn of_hiding(edit db: State, edit tx: Tx, question_id: Int, answer: Int?) {
-  named = [db.author_of(question_id, answer)]
+  named = [author(db, question_id, answer)]
   event = Event.hidden(answer, tx.user_id)
   tell(edit db, edit tx, question_id, named, _ => event)
 }
@@ -50,7 +50,7 @@ pub fn of_reminder(edit db: State, edit tx: Tx, question_id: Int) {
 pub fn of_closing(edit db: State, edit tx: Tx, question_id: Int) {
   reward = db.reward(question_id)
   payouts = reward.closing?.payouts else panic("the question has just been closed")
-  named = [db.author_of(question_id, none)] + reward.backers() + db.answerers(question_id)
+  named = [author(db, question_id, none)] + reward.backers() + db.answerers(question_id)
   tell(edit db, edit tx, question_id, named, id => outcome_for(id, reward.pledge_of(id), payouts))
 }
 
@@ -62,6 +62,10 @@ fn outcome_for(member_id: Str, undecided: Int, payouts: [Payout]) -> Event {
   }
 
   :closed(share, undecided - returned, returned)
+}
+
+fn author(db: State, question_id: Int, answer: Int?) -> Text {
+  db.author_of(question_id, answer) else panic("a post is never removed")
 }
 
 // Someone who is named twice is told once, and nobody is told of their own action.

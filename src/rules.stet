@@ -353,7 +353,7 @@ pub fn awards_go_to_others(before: State, after: State) -> Bool {
   })
 }
 
-fn added_awards(was: Reward, now: Reward) -> [Award] {
+pub fn added_awards(was: Reward, now: Reward) -> [Award] {
   now.awards[min(was.awards.size, now.awards.size)..]
 }
 

@@ -5,6 +5,7 @@ import server/account
 import server/members
 import ./bank
 import ./ledger { Entry, Reason }
+import ./notify
 import ./posts { Answer, Comment, Question, Wording }
 import ./reward { Award, Closing, Payout, Reward }
 import ./roles { Role }
@@ -12,15 +13,17 @@ import ./state { database, store_options }
 
 with Fs, Disk, FileInfo, FileControl = system.FakeDisk.new()
 
-const start = Moment.epoch()
+pub const start = Moment.epoch()
 
 fn question_by(author_id: Str, asked_at: Moment = start) -> Question {
   Question { author_id, asked_at, wording: Wording { title: "Why?", details: "" } }
 }
 
-fn answer_by(author_id: Str) -> Answer { Answer { author_id, written_at: start, text: "Because." } }
+pub fn answer_by(author_id: Str) -> Answer {
+  Answer { author_id, written_at: start, text: "Because." }
+}
 
-fn comment_by(author_id: Str) -> Comment {
+pub fn comment_by(author_id: Str) -> Comment {
   Comment { answer: none, author_id, written_at: start, text: "Hm." }
 }
 
@@ -35,7 +38,7 @@ fn board_with(answerers: [Str] = [], backers: [Str] = []) -> State {
 }
 
 // Bo has answered and commented. Ann and Bo have each pledged 10, and Cy has awarded 10.
-fn sample() -> State {
+pub fn sample() -> State {
   var db = board_with(answerers: ["bo"], backers: ["ann", "bo", "cy"])
   db.comments.insert((1, "a"), comment_by("bo"))
   force_award(edit db, "cy")
@@ -80,7 +83,7 @@ fn force_award(
 }
 
 // Returns the name of the first rule that this edit of the sample breaks, or else "allowed".
-// `board` takes the sample's place.
+// `board` takes the sample's place. The edit's notices are given for it.
 fn verdict(
   user_id: Str,
   role: Role = :member,
@@ -92,6 +95,40 @@ fn verdict(
   var before = copy board
   if is_closed { bank.close(edit before, 1, "cy", now) }
   var after = copy before, tx = saved_state.fake_tx(user_id, now, role.rank())
+  make_edit(edit after)
+  give_notices(before, edit after, edit tx)
+  first_broken_rule(before, after, edit tx)
+}
+
+// Every event in these tests is on question 1, unless it breaks an earlier rule.
+fn give_notices(before: State, edit after: State, edit tx: Tx) {
+  if not after.questions.has(1) { return }
+  for (_, number) in after.answers.all().under(1).keys() {
+    if not before.answers.has((1, number)) { notify.of_answer(edit after, edit tx, 1, number) }
+    if after.hidden_answers.has((1, number)) and not before.hidden_answers.has((1, number)) {
+      notify.of_hiding(edit after, edit tx, 1, number)
+    }
+  }
+
+  for (key, comment) in after.comments.all().under(1).to_list() {
+    has_post = comment.answer.map(number => after.answers.has((1, number))) else true
+    if has_post and not before.comments.has(key) {
+      notify.of_comment(edit after, edit tx, 1, comment.answer, key.1)
+    }
+  }
+
+  if after.hidden_questions.has(1) and not before.hidden_questions.has(1) {
+    notify.of_hiding(edit after, edit tx, 1, none)
+  }
+
+  (was, now) = (before.reward(1), after.reward(1))
+  for award in added_awards(was, now) { notify.of_award(edit after, edit tx, 1, award) }
+  if was.is_open() and not now.is_open() { notify.of_closing(edit after, edit tx, 1) }
+}
+
+// The same as `verdict`, for a moderator's edit that has to give its own notices.
+pub fn raw_verdict(user_id: Str, now: Moment, before: State, make_edit: fn(edit State)) -> Text {
+  var after = copy before, tx = saved_state.fake_tx(user_id, now, Role.moderator.rank())
   make_edit(edit after)
   first_broken_rule(before, after, edit tx)
 }
@@ -267,7 +304,7 @@ test "an answer is fixed once it's rewarded, or its question is closed" {
 }
 
 // It's Cy who hides posts in these tests.
-fn hide_answer(edit db: State, kept: AnswerText) {
+pub fn hide_answer(edit db: State, kept: AnswerText) {
   db.hidden_answers.put((1, 1), posts.hidden("bo", kept))
   db.answers.put((1, 1), Answer { ..answer_by("bo"), text: posts.answer_stand_in, hidden_by: "cy" })
   db.hiders.put((1, "cy"), ())
@@ -288,7 +325,7 @@ test "only a moderator hides a post, and its words are kept" {
   ) == rule
 }
 
-fn hide_question(edit db: State) {
+pub fn hide_question(edit db: State) {
   db.hidden_questions.put(1, posts.hidden("ann", question_by("ann").wording))
   db.questions.put(1, Question {
     ..question_by("ann"),
@@ -419,10 +456,8 @@ test "a member's answers and comments on one question are limited, and leave roo
   for number in 2..=100 { board.comments.insert((1, "{number}"), comment_by("bo")) }
   expect verdict("bo", board: board, db => db.answers.put((1, 11), answer_by("bo"))) == rule
   expect verdict("bo", board: board, db => db.comments.put((1, "b"), comment_by("bo"))) == rule
-  expect verdict("cy", board: board, db => {
-    db.answers.put((1, 11), answer_by("cy"))
-    db.comments.put((1, "b"), comment_by("cy"))
-  }) == "allowed"
+  expect verdict("cy", board: board, db => db.answers.put((1, 11), answer_by("cy"))) == "allowed"
+  expect verdict("cy", board: board, db => db.comments.put((1, "b"), comment_by("cy"))) == "allowed"
 
   board.answers.insert((1, 11), answer_by("bo"))
   expect verdict("cy", :moderator, board: board, db => hide_answer(edit db, "Because."))

@@ -7,6 +7,7 @@ import server/store
 import ./ledger { Entry, EntryIndexes }
 import ./names { NameIndexes }
 import ./notice { Notice, NoticeIndexes }
+import ./notice_rules
 import ./posts {
   Answer, AnswerIndexes, AnswerText, Comment, CommentIndexes, Hidden, Question, QuestionIndexes,
   Wording,
@@ -67,14 +68,12 @@ pub fn State.has_namesake(self, id: Str) -> Bool {
 }
 
 // Who wrote an answer, or with none, who asked the question.
-pub fn State.author_of(self, question_id: Int, answer: Int?) -> Text {
-  author_id = if answer is some(number) {
+pub fn State.author_of(self, question_id: Int, answer: Int?) -> Text? {
+  if answer is some(number) {
     @answers.read((question_id, number), it => copy it.author_id)
   } else {
     @questions.read(question_id, it => copy it.author_id)
   }
-
-  author_id else panic("a post is never removed")
 }
 
 // Who wrote each of a question's answers, from the earliest to the latest.
@@ -360,6 +359,36 @@ pub State is saved_state.Stored {
       rules.lines_say_what_happened(before, after, tx),
     )
     proved require kept_lines
+
+    kept_reminders = tx.keeps_rule(
+      "a question's reminder comes once, and not early",
+      notice_rules.reminders_come_once(before, after, tx),
+    )
+    proved require kept_reminders
+
+    kept_telling = tx.keeps_rule(
+      "each event gives one true notice to each member that it names",
+      notice_rules.events_are_told(before, after, tx),
+    )
+    proved require kept_telling
+
+    kept_quiet = tx.keeps_rule(
+      "nothing but an event gives a notice",
+      notice_rules.notices_have_an_event(before, after),
+    )
+    proved require kept_quiet
+
+    kept_marks = tx.keeps_rule(
+      "only its member marks a notice read, and what it says never changes",
+      notice_rules.only_its_member_marks_a_notice(before, after, tx),
+    )
+    proved require kept_marks
+
+    kept_notices = tx.keeps_rule(
+      "a notice is removed with its comment, and only then",
+      notice_rules.notices_go_only_with_their_comment(before, after),
+    )
+    proved require kept_notices
   }
 
   // These are also tested on the rows that a new release starts with.
