@@ -162,3 +162,12 @@ test "a notice is removed when its comment is deleted, and only then" {
 
   expect raw_verdict("bo", due, notified_board(), db => db.comments.remove((1, "a"))) == rule
 }
+
+test "nobody turns someone else's mail off or on" {
+  var board = sample()
+  board.mail_off.put("bo", ())
+  expect raw_verdict("ann", due, board, db => db.mail_off.put("ann", ())) == "allowed"
+  expect raw_verdict(each("ann", ""), due, board, db => {
+    if each(true, false) { db.mail_off.put("cy", ()) } else { db.mail_off.remove("bo") }
+  }) == "only its member turns mail on or off"
+}

@@ -56,3 +56,10 @@ export mutation mark_all_read(user: User, edit db: State, drawn: Drawn) {
 fn mark(edit db: State, user: User, id: Str) {
   db.notices.put((user.id, id), Notice { ..access.notice(db, user, id), is_read: true })
 }
+
+// Whether the user's unread notices are mailed to them each day.
+export query wants_mail(user: User, db: State) -> Bool { not db.mail_off.has(user.id) }
+
+export mutation set_mail(user: User, edit db: State, is_on: Bool) {
+  if is_on { db.mail_off.remove(user.id) } else { db.mail_off.put(user.id, ()) }
+}

@@ -163,3 +163,16 @@ test "keeping the count up doesn't get in the way of resetting a password"
     expect tab.is_visible("Your password has been set.") and counts(tab, 0)
   })
 }
+
+test "mail is on until a member turns it off" with scenarios, test_tabs {
+  play(() => {
+    (ann, bo) = (joined("ann"), joined("bo"))
+    (tab, switch) = (ann.open_tab("/account"), "Mail me my unread notices each day at 08:00 UTC")
+    for is_on in [true, false, true] {
+      expect tab.is_checked(switch) == is_on and ann.send(Server.notices.wants_mail()) == is_on
+      expect bo.send(Server.notices.wants_mail())
+      tab.click(switch)
+      tab.reload()
+    }
+  })
+}

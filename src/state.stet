@@ -49,6 +49,9 @@ pub type State {
 
   // By the member's id and the event's, which sorts after those of earlier events.
   pub notices: store.Table<(Text, Text), Notice, store.InMemory, NoticeIndexes> = store.Table(),
+
+  // The ids of those who don't want their notices mailed.
+  pub mail_off: store.Table<Text, ()> = store.Table(),
 }
 
 pub State is store.Tables
@@ -171,6 +174,7 @@ pub State is saved_state.Stored {
       rewards: _,
       ledger: _,
       notices: _,
+      mail_off: _,
     } = after
 
     kept_names = tx.keeps_rule(
@@ -389,6 +393,12 @@ pub State is saved_state.Stored {
       notice_rules.notices_go_only_with_their_comment(before, after),
     )
     proved require kept_notices
+
+    kept_mail = tx.keeps_rule(
+      "only its member turns mail on or off",
+      after.mail_off.all_changes(before.mail_off, (id, _, _) => id == tx.user_id),
+    )
+    proved require kept_mail
   }
 
   // These are also tested on the rows that a new release starts with.
