@@ -1,8 +1,8 @@
 // Where a notice leads. The question's screen marks it read.
-pub fn to_notice(id: Str, question_id: Int, answer: Int?) -> Href {
+pub fn to_notice(id: Str, question_id: Int, answer: Int?, site: Href = "/") -> Href {
   if answer is some(number) {
-    "/questions/{question_id}?notice={id}#answer-{number}"
+    "{site}/questions/{question_id}?notice={id}#answer-{number}"
   } else {
-    "/questions/{question_id}?notice={id}"
+    "{site}/questions/{question_id}?notice={id}"
   }
 }

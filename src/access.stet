@@ -2,6 +2,7 @@
 // test the user themselves. The screens ask them too, and so offer only what would be allowed.
 import calls
 import server/backend { User }
+import server/members { Member }
 import server/private_rows
 import ../share/terms { max_answers_each, max_comments_each, max_daily_posts, two_weeks }
 import ./ledger { Entry }
@@ -167,7 +168,13 @@ pub fn hidden_words<T>(user: User, hidden: Hidden<T>) -> read T? {
   from hidden
   claim if result is not none { hidden.owner == user.id or roles.can_moderate(user.role) }
 
-  if hidden.owner != user.id and not roles.can_moderate(user.role) { return none }
+  words_for(user.id, user.role, hidden)
+}
+
+fn words_for<T>(reader_id: Str, role: Int, hidden: Hidden<T>) -> read T? {
+  from hidden
+
+  if hidden.owner != reader_id and not roles.can_moderate(role) { return none }
   hidden.read(private_rows.read_as(hidden.owner))?.words
 }
 
@@ -177,7 +184,26 @@ pub fn title(db: State, user: User, id: Int) -> Text {
     return words.title
   }
 
-  question(db, user, id, :read).wording.title
+  public_title(db, id)
+}
+
+// The same for the account that a mail goes to, since a job has no user.
+pub fn title_in_mail(db: State, to: Member, id: Int) -> Text {
+  claim result == db.questions.row(id)?.wording.title
+    or db.hidden_questions.row(id)?.owner == to.id
+    or roles.can_moderate(to.role)
+
+  if db.hidden_questions.get(id) is some(hidden)
+      and words_for(to.id, to.role, hidden) is some(words) {
+    return words.title
+  }
+
+  public_title(db, id)
+}
+
+fn public_title(db: State, id: Int) -> Text {
+  db.questions.read(id, saved => Text(saved.wording.title))
+    else panic("a question is never removed")
 }
 
 // ## Comments
@@ -239,4 +265,17 @@ pub fn unread_notices(db: State, user: User) -> UnreadIds {
   }
 
   ids
+}
+
+// Returns the notice if a mail to this account may cover it now.
+pub fn notice_to_mail(db: State, to: Member, id: Str) -> Notice? {
+  claim if result is some(found) {
+    db.notices.row((to.id, id)) == found
+      and not (found.is_read or found.is_mailed or to.disabled)
+      and db.mail_off.row(to.id) is none
+  }
+
+  if to.disabled or db.mail_off.has(to.id) { return none }
+  saved = try db.notices.get((to.id, id))
+  if saved.is_read or saved.is_mailed or db.leaves_out(to.id, saved) { none } else { saved }
 }

@@ -13,12 +13,16 @@ import server/http
 import server/private_rows
 import server/saved_state
 import ./access
+import ./notice_mail
 import ./people
 import ./routes
 import ./state { database }
 
 // Nothing else can look at the words of a hidden post.
-claim never uses private_rows.read_as except [access.hidden_words]
+claim never uses private_rows.read_as except [access.hidden_words, access.title_in_mail]
+
+// That takes any account, so only the mail may use it, and no query.
+claim never uses access.title_in_mail except [notice_mail.run]
 
 fn main() {
   system.private_file_modes()  // so that this machine's other users can't read what it saves

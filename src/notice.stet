@@ -18,13 +18,24 @@ pub fn Event.answer(self) -> Int? {
   }
 }
 
-pub data Notice { question_id: Int, at: Moment, event: Event, is_read: Bool = false }
+pub data Notice {
+  question_id: Int,
+  at: Moment,
+  event: Event,
+  is_read: Bool = false,
+  is_mailed: Bool = false,
+}
 
-pub data NoticeIndexes { unread: store.Index<Text>, comment: store.Index<(Int, Text)> }
+pub data NoticeIndexes {
+  unread: store.Index<Text>,
+  unmailed: store.Index<Text>,
+  comment: store.Index<(Int, Text)>,
+}
 
 pub NoticeIndexes is store.Indexes<(Text, Text), Notice> {
   fn add_keys(edit self, key: (Text, Text), notice: Notice) {
     if not notice.is_read { @unread.add(key.0) }
+    if not notice.is_read and not notice.is_mailed { @unmailed.add(key.0) }
     if notice.event is :commented(_, _, id) { @comment.add((notice.question_id, id)) }
   }
 }

@@ -161,7 +161,8 @@ pub fn only_its_member_marks_a_notice(before: State, after: State, tx: Tx) -> Bo
   after.notices.all_changes(before.notices, (key, old_notice, new_notice) => {
     was = old_notice else return true
     now = new_notice else return true
-    now == Notice { ..was, is_read: true } and key.0 == tx.user_id
+    now == Notice { ..was, is_mailed: true }
+      or (now == Notice { ..was, is_read: true } and key.0 == tx.user_id)
   })
 }
 

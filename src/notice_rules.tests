@@ -84,6 +84,7 @@ test "an event's notice can't be missing, doubled, misdated, already read or som
       Notice { ..right, at: start },
       Notice { ..right, question_id: 2 },
       Notice { ..right, is_read: true },
+      Notice { ..right, is_mailed: true },
     ] {
       expect verdict_on(happening, db => db.notices.put(key, wrong)) == told_rule
     }
@@ -148,6 +149,8 @@ fn verdict_on_edit(user_id: Str, make_edit: fn(edit Notice)) -> Text {
 test "only its member marks a notice read, and nobody rewrites it" {
   rule = "only its member marks a notice read, and what it says never changes"
   expect verdict_on_edit("ann", it => { it.is_read = true }) == "allowed"
+  expect verdict_on_edit("", it => { it.is_mailed = true }) == "allowed"
+  expect verdict_on_edit("", it => { (it.is_mailed, it.is_read) = (true, true) }) == rule
   expect verdict_on_edit(each("bo", ""), it => { it.is_read = true }) == rule
   expect verdict_on_edit("ann", it => { it.event = :answered(1, "cy") }) == rule
 }

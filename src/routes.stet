@@ -9,6 +9,7 @@ import ./board
 import ./closing
 import ./comments
 import ./hiding
+import ./notice_mail
 import ./notices
 import ./people
 import ./pledges
@@ -51,6 +52,7 @@ pub fn add(edit router: backend.Router) {
   router.background(() => account_mail.send_codes(database))
   router.background(() => account_mail.send_links(database))
   router.background(() => reminders.run())
+  router.background(() => notice_mail.run())
 }
 
 // Says who sent each request.

@@ -117,7 +117,7 @@ pub fn State.comment_count_by(self, question_id: Int, author_id: Str) -> Int {
   @comments.count_by(it => it.question_and_author, (question_id, author_id))
 }
 
-// Whether a member's notice is out of their list and their count, for now.
+// Whether a member's notice is out of their list, their count and their mail, for now.
 pub fn State.leaves_out(self, member_id: Str, notice: Notice) -> Bool {
   match notice.event {
     :answered(number, _) => @hidden_answers.has((notice.question_id, number))

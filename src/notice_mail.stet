@@ -1,0 +1,80 @@
+// Mailing members their unread notices each day. A job only names its member, and each try writes
+// the mail afresh. So it covers all that's waiting by then, and shows nothing that's since hidden.
+import error
+import smtp
+import tasks
+import zone
+import server/jobs
+import server/mail
+import server/saved_state { Tx }
+import ./digest { Digest }
+import ./mail_settings { Mailer }
+import ./reminders
+import ./state { database, State }
+
+data Mails {}
+
+Mails is jobs.Queue { name = "notice mails" }
+
+// A relay may refuse a mail for a full mailbox or a sending limit as it does for a dead address.
+const keep_trying = jobs.Options { give_up: :not_ever }
+
+// Sends the mails until the server stops. `account_mail.send_links` logs what's wrong with the
+// settings.
+pub fn run() {
+  (mailer, site_url) = (mail_settings.mailer(), mail_settings.site_url()) catch _ { return }
+  reminders.wait_for_overdue()  // so that the one mail after an outage has them
+  _ = tasks.all(
+    () => jobs.daily(database, "mail notices", zone.Zone.new_utc(), queue_mails, hour: 8),
+    () => Mails {}.run(
+      database,
+      :one_peer,
+      job => send(mailer, site_url, job.value),
+      mark_mailed,
+      keep_trying,
+    ),
+  )
+}
+
+fn queue_mails(edit db: State, edit tx: Tx) {
+  for id in db.purses.all().keys() {
+    has_news = db.notices.count_by(it => it.unmailed, id) > 0 and not db.mail_off.has(id)
+    if has_news and Mails {}.count_for(tx, id) == 0 { Mails {}.add(edit tx, id, id) }
+  }
+}
+
+// Returns the ids of the notices that the mail covered. If this fails, it's called again later.
+fn send(mailer: Mailer, site_url: Href, member_id: Str) -> List<Text> {
+  ids = database.state().notices.all_with_key(it => it.unmailed, member_id).keys().map(key => key.1)
+  written = current_digest(member_id, ids, site_url) else return []
+  message = smtp.Mail {
+    sender: smtp.Mailbox { name: "", address: mailer.sender },
+    to: [smtp.Mailbox { name: "", address: address_of(member_id) }],
+    subject: written.subject,
+    text: written.text,
+  }
+
+  // A relay can take minutes, so the mail is only completed if it's still the right one.
+  jobs.require_sent(mail.try_send_smtp_if(mailer.relay, "", message, confirm: () => {
+    current_digest(member_id, ids, site_url) == written
+  }))
+
+  written.covered
+}
+
+fn current_digest(member_id: Str, ids: [Text], site_url: Href) -> Digest? {
+  member = try database.members().get(member_id)
+  digest.of(database.state(), member, ids, site_url)
+}
+
+fn address_of(member_id: Str) -> smtp.Address {
+  smtp.Address.parse_international(database.members().get(member_id)?.name else "")
+    else fail jobs.give_up(error.other("the account's address can't be mailed"))
+}
+
+// A notice has gone if its comment was deleted meanwhile.
+fn mark_mailed(edit db: State, edit _tx: Tx, member_id: Text, ids: List<Text>) {
+  for id in ids {
+    _ = db.notices.update((member_id, id), notice => { notice.is_mailed = true })
+  }
+}

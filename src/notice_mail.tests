@@ -1,0 +1,155 @@
+import test_tabs { css, open_tab }
+import time
+import server/scenarios { Checkpoint, becomes_true, checkpoint, set_peer, wait }
+import ./account { joined, sign_in_by_form, signed_in }
+import ./comments
+import ./hiding
+import ./main { play }
+import ./notices { ann_with_notices }
+import ./notify { four_members }
+import ./people { id_of, invited }
+import ./scenes { asks, backs, notices_of, replies, rewards, unread }
+
+// Waits until that time, in UTC, on a day of March.
+fn wait_until(day: Int, hour: Int, minute: Int = 0) {
+  first = time.parse("2027-03-01T00:00:00Z") else panic("that's a time")
+  at = first + 24h * (day - 1) + 1h * hour + 1m * minute
+  wait(Duration.from_ms(at.ms() - checkpoint().at))
+}
+
+fn mails(since: Checkpoint, name: Str) -> List<List<Text>> {
+  since.outgoing_calls("MAIL {name}@example.com").map(call => call.body.lines().map(it => Text(it)))
+}
+
+// What each mail's notices say. A notice has a title, its text, its time and a link to a question.
+fn news(since: Checkpoint, name: Str) -> List<List<Text>> {
+  mails(since, name).map(lines => lines.chunks(5).filter_map(entry => {
+    if (try entry.get(3)).contains("/questions/") { copy entry[1] } else { none }
+  }))
+}
+
+test "each morning's mail covers what's unread and unmailed, for those who want it" with scenarios {
+  play(() => {
+    ((ann, bo, cy, di), admin) = (four_members(), signed_in("admin"))
+    (id, since) = (asks(ann), checkpoint())
+    for backer in [cy, di] { backs(backer, id, 5) }
+    di.send(Server.notices.set_mail(false))
+    for _ in 0..2 { replies(bo, id) }
+    ann.send(Server.notices.mark_read(notices_of(ann).notices[1].id))
+
+    wait_until(2, 7, 59)
+    expect since.outgoing_calls("MAIL").is_empty()
+    wait_until(2, 8, 1)
+    expect news(since, "ann") == [["bo wrote answer 2."]]
+    expect news(since, "cy") == [["bo wrote answer 2.", "bo wrote answer 1."]]
+    expect unread(cy) == 2 and unread(di) == 2
+    wait_until(3, 12)
+    expect since.outgoing_calls("MAIL").size == 2
+
+    set_peer("smtp", :down)
+    admin.send(Server.people.set_disabled(id_of(admin, "cy"), true))
+    sent_at = checkpoint().at
+    replies(bo, id)
+    expect checkpoint().at - sent_at < 1000 and unread(ann) == 2
+    wait_until(5, 12)
+    later = checkpoint()
+    set_peer("smtp", :ok)
+    wait_until(6, 9)
+    expect news(later, "ann") == [["bo wrote answer 3."]] and later.outgoing_calls("MAIL").size == 1
+  })
+}
+
+test "a mail's link opens its notice, and the mail says where to turn it off"
+    with scenarios, test_tabs {
+  play(() => {
+    (ann, since) = (ann_with_notices(1), checkpoint())
+    wait_until(2, 8, 1)
+    path = "/questions/1?notice={notices_of(ann).notices[0].id}#answer-1"
+    expect since.outgoing_calls("MAIL")[0].header("subject") == "1 new notice on Hard Questions"
+    expect mails(since, "ann") == [
+      [
+        "Why does my kiln stall?",
+        "bo wrote answer 1.",
+        "09:00 UTC on 1 March",
+        "https://app.example{path}",
+        "",
+        "You can turn this mail off under Your account:",
+        "https://app.example/account",
+      ],
+    ]
+
+    tab = open_tab(path)
+    sign_in_by_form(tab, "ann", "a-password")
+    expect tab.texts(css("#answer-1 .answer-number")) == ["Answer 1"]
+    expect becomes_true(3s, () => unread(ann) == 0)
+  })
+}
+
+test "a mail lists 20, reminders first and then the newest, and covers the rest too"
+    with scenarios {
+  count = each(19, 25)
+  play(() => {
+    ann = ann_with_notices(0)
+    backs(ann, 1, 60)
+    wait_until(13, 10)
+    authors = ["bo", "cy", "di"].map(name => signed_in(name))
+    for i in 0..count { replies(authors[i / 10], 1) }
+    since = checkpoint()
+    wait_until(16, 9)
+
+    [listed] = news(since, "ann") else panic("there's one mail")
+    expect listed[0].starts_with("You have 60 points undecided.")
+    expect listed[1..].map(text => Text(text.cut(' ').1 else ""))
+      == List.filled_by(19, i => "wrote answer {count - i}.")
+    expect mails(since, "ann")[0].filter(line => line.contains("more"))
+      == if count == 25 { ["And 6 more:"] } else { [] }
+  })
+}
+
+test "a mail shows a hidden question's title only to its asker and those who are moderators then"
+    with scenarios {
+  play(() => {
+    ((ann, bo, cy, di), admin) = (four_members(), signed_in("admin"))
+    ((mo, _), (max, max_id)) = (invited("mo", :moderator), invited("max", :moderator))
+    (id, since) = (asks(ann, "Kiln stalls"), checkpoint())
+    replies(bo, id)
+    for is_hidden in [true, false] { mo.send(Server.hiding.set_answer(id, 1, is_hidden)) }
+    for backer in [cy, mo, max] { backs(backer, id, 5) }
+    replies(di, id)
+    mo.send(Server.hiding.set_question(id, true))
+    admin.send(Server.people.set_role(max_id, :member))
+    wait_until(2, 9)
+
+    for name in ["ann", "mo"] { expect mails(since, name)[0][0] == "Kiln stalls" }
+    for name in ["bo", "cy", "max"] {
+      expect mails(since, name)[0][0] == "A hidden question"
+      expect not since.outgoing_calls("MAIL {name}@example.com").any(call => call.contains("Kiln"))
+    }
+  })
+}
+
+test "what's left out isn't mailed, and is if it comes back" with scenarios {
+  play(() => {
+    (ann, bo, admin) = (ann_with_notices(2), signed_in("bo"), signed_in("admin"))
+    since = checkpoint()
+    backs(ann, 1, 60)
+    bo.send(Server.comments.add(1, none, "Hm."))
+    bo.send(Server.comments.delete(1, bo.send(Server.comments.list(1))[0].id))
+    admin.send(Server.hiding.set_answer(1, 1, true))
+    wait_until(13, 10)
+    rewards(ann, 1, 2)
+    expect news(since, "ann") == [["bo wrote answer 2."]]
+    admin.send(Server.hiding.set_answer(1, 1, false))
+    wait_until(16, 9)
+    expect news(since, "ann") == [["bo wrote answer 2."], ["bo wrote answer 1."]]
+  })
+}
+
+test "a title can't add lines to a mail, or stop it" with scenarios {
+  play(() => {
+    (ann, since) = (joined("ann"), checkpoint())
+    replies(joined("bo"), asks(ann, "Why?\r\n.\r\nYou won\u{0}\u{85}\u{2028}🧊"))
+    wait_until(2, 9)
+    expect mails(since, "ann")[0][..2] == ["Why?  .  You won   🧊", "bo wrote answer 1."]
+  })
+}
