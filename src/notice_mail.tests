@@ -1,6 +1,9 @@
 import test_tabs { css, open_tab }
 import time
-import server/scenarios { Checkpoint, becomes_true, checkpoint, set_peer, wait }
+import server/scenarios {
+  Checkpoint, PeerResponse, becomes_true, checkpoint, kill, listen_at, move_clock, set_peer, start,
+  wait, write,
+}
 import ./account { joined, sign_in_by_form, signed_in }
 import ./comments
 import ./hiding
@@ -151,5 +154,112 @@ test "a title can't add lines to a mail, or stop it" with scenarios {
     replies(joined("bo"), asks(ann, "Why?\r\n.\r\nYou won\u{0}\u{85}\u{2028}🧊"))
     wait_until(2, 9)
     expect mails(since, "ann")[0][..2] == ["Why?  .  You won   🧊", "bo wrote answer 1."]
+  })
+}
+
+// ## When things fail
+
+test "however long the relay fails, one mail then covers all that's waiting" with scenarios {
+  failure: PeerResponse = each(:down, :stall, :drop, :status(451), :status(550))
+  play(() => {
+    _ = ann_with_notices(1)
+    set_peer("smtp", failure)
+    wait_until(4, 10)
+    replies(signed_in("cy"), 1)
+    wait_until(9, 10)
+
+    since = checkpoint()
+    set_peer("smtp", :ok)
+    wait_until(9, 11)
+    expect news(since, "ann") == [["cy wrote answer 2.", "bo wrote answer 1."]]
+    wait_until(11, 9)
+    expect since.outgoing_calls("MAIL").size == 1
+  })
+}
+
+test "after the server has been down, one mail covers what's waiting and the late reminders"
+    with scenarios {
+  (relay_was_down, had_a_morning) = (each(false, true), each(false, true))
+  play(() => {
+    if had_a_morning { wait_until(2, 9) }
+    (ann, cy) = (ann_with_notices(1), signed_in("cy"))
+    for backer in [ann, cy] { backs(backer, 1, 5) }
+    if relay_was_down {
+      set_peer("smtp", :down)
+      wait(24h)
+    }
+
+    kill()
+    wait_until(14, 12)
+    since = checkpoint()
+    set_peer("smtp", :ok)
+    start([])
+    wait_until(14, 13)
+    expect news(since, "ann").map(listed => listed.size) == [2]
+    expect news(since, "cy").map(listed => listed.size) == [1]
+    wait_until(16, 9)
+    expect since.outgoing_calls("MAIL").size == 2
+  })
+}
+
+// Plays a relay, from its greeting until it has been sent a mail, and returns that.
+fn take_mail() -> Text {
+  for line in ["220 relay", "250 relay", "250 ok", "250 ok"] {
+    _ = write("relay", "{line}\r\n", 5s)
+  }
+
+  write("relay", "354 go on\r\n", 5s).map(reply => reply.body).join("")
+}
+
+test "a title that's hidden while the relay is slow to answer isn't sent" with scenarios {
+  is_hidden = each(false, true)
+  play(() => {
+    (ann, cy, admin) = (joined("ann"), joined("cy"), signed_in("admin"))
+    id = asks(ann, "Kiln stalls")
+    backs(cy, id, 5)
+    replies(ann, id)
+    listen_at("relay", 2525)
+    start(["SMTP=127.0.0.1:2525"])
+    wait_until(2, 7, 59)
+    wait(65s)
+    admin.send(Server.hiding.set_question(id, is_hidden))
+
+    // A relay throws away a mail that lacks its last line.
+    expect take_mail().ends_with("\r\n.\r\n") == not is_hidden
+  })
+}
+
+test "whatever fails as it's sent, the mail arrives, and marks nothing read" with scenarios {
+  set_time_limit(5m)
+  play(() => {
+    (ann, since) = (ann_with_notices(2), checkpoint())
+    move_clock(22h)
+    wait_until(2, 7, 59)
+    wait(55s)
+    simulate(() => wait(10s))
+    wait(30m)
+
+    sent = news(since, "ann")
+    expect not sent.is_empty() and unread(ann) == 2
+    expect sent.all(listed => listed == ["bo wrote answer 2.", "bo wrote answer 1."])
+    move_clock(24h)
+    wait(10s)
+    expect news(since, "ann") == sent
+  })
+}
+
+test "notices work where mail isn't set up, and are mailed once it is" with scenarios {
+  play(() => {
+    (ann, bo, since) = (joined("ann"), joined("bo"), checkpoint())
+    start(["MAIL_FROM="])
+    id = asks(ann)
+    backs(ann, id, 5)
+    replies(bo, id)
+    wait_until(13, 10)
+    expect unread(ann) == 2 and since.outgoing_calls("MAIL").is_empty()
+
+    start(["MAIL_FROM=app@example.com"])
+    wait_until(14, 9)
+    expect news(since, "ann").map(listed => listed.size) == [2]
   })
 }

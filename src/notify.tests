@@ -1,12 +1,17 @@
+import calls { ExportCall }
 import server/scenarios { TestClient, kill, move_clock, start, stored_rows, wait }
 import ../share/terms { two_weeks }
-import ./account { joined }
+import ./account { joined, signed_in }
 import ./comments
 import ./hiding
 import ./main { play }
 import ./people { invited }
-import ./scenes { asks, backs, closes, notices_of, replies, rewards, told, unread }
+import ./races { race }
+import ./scenes {
+  asks, awarding, backs, closes, notices_of, replies, rewards, settling, told, unread,
+}
 import ./notices
+import ./answers
 
 pub fn four_members() -> (TestClient, TestClient, TestClient, TestClient) {
   (joined("ann"), joined("bo"), joined("cy"), joined("di"))
@@ -161,5 +166,63 @@ test "a closing's notice gives both a share and a pledge, and no share for a hid
       } else {
         "{closed} Your answers' share was 1 point. Your 1 undecided point was divided."
       }
+  })
+}
+
+// ## Crashes, repeats and races
+
+test "each event gives one notice, whatever fails and however often its call is repeated"
+    with scenarios {
+  set_time_limit(5m)
+  kind = each(0..5)
+  play(() => {
+    (ann, bo, admin) = (joined("ann"), joined("bo"), signed_in("admin"))
+    id = asks(ann)
+    replies(bo, id)
+    for backer in [admin, bo] { backs(backer, id, 7) }
+    move_clock(two_weeks)
+    wait(5s)
+
+    (call, news): (ExportCall<()>, Text) = match kind {
+      0 => (Server.answers.add(id, "No."), "Admin wrote answer 2.")
+      1 => (Server.comments.add(id, 1, "Hm."), "Admin commented on answer 1.")
+      2 => (awarding(admin, id, 1), "Admin awarded you 7 points for answer 1.")
+      3 => (Server.hiding.set_answer(id, 1, true), "Admin hid your answer 1.")
+      else => (settling(admin, id), "{closed} Your 7 undecided points were returned.")
+    }
+
+    repeater = admin.with_header("idempotency-key", "the-same-call")
+    simulate(() => { _ = repeater.post_call(call) })
+    for _ in 0..2 { repeater.send(call) }
+    expect told(bo).filter(text => not text.starts_with("You have 7")) == [news]
+  })
+}
+
+test "an answer and a comment that race a marking are each told once, and stay unread"
+    with scenarios {
+  set_time_limit(5m)
+  play(() => {
+    (ann, bo, admin) = (joined("ann"), joined("bo"), signed_in("admin"))
+    id = asks(ann)
+    replies(bo, id)
+    expect race([
+      ann.new_call(Server.notices.mark_all_read(notices_of(ann).drawn)),
+      bo.new_call(Server.answers.add(id, "Or this.")),
+      admin.new_call(Server.comments.add(id, none, "Hm.")),
+    ]).all(it => it)
+
+    fresh = notices_of(ann).notices.filter(notice => not notice.is_read).map(notice => notice.text)
+    expect fresh.sorted() == ["Admin commented on the question.", "bo wrote answer 2."]
+    expect told(ann).size == 3
+  })
+}
+
+test "of two who comment at once, only the first is told of the other" with scenarios {
+  play(() => {
+    (ann, bo, cy) = (joined("ann"), joined("bo"), joined("cy"))
+    id = asks(ann)
+    expect race([bo, cy].map(it => it.new_call(Server.comments.add(id, none, "Hm.")))).all(it => it)
+    is_bo_first = ann.send(Server.comments.list(id))[0].author.name == "bo"
+    expect counts([ann, bo, cy]) == if is_bo_first { [2, 1, 0] } else { [2, 0, 1] }
   })
 }

@@ -76,3 +76,17 @@ test "a hidden question has its one reminder, which doesn't delay the closing" w
     expect reminders_of(cy).is_empty()
   })
 }
+
+test "whatever fails as it falls due, a reminder comes once" with scenarios {
+  set_time_limit(5m)
+  play(() => {
+    (ann, _, cy, _) = backed_question()
+    simulate(() => {
+      move_clock(24h * 12)
+      wait(5s)
+    })
+
+    wait(2m)
+    expect reminders_of(ann) == reminder_for(60) and reminders_of(cy) == reminder_for(10)
+  })
+}
