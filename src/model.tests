@@ -3,7 +3,7 @@
 import calls { Edit }
 import random
 import test_tabs { BrowserTab, css }
-import server/scenarios { Call, TestClient, move_clock }
+import server/scenarios { Call, TestClient, move_clock, wait }
 import ./account { joined, signed_in }
 import ./answers
 import ./board { Filter, Shelf }
@@ -15,9 +15,10 @@ import ./people { invited }
 import ./posts { AnswerText, Wording }
 import ./purse { Statement }
 import ./questions
-import ./scenes { asks, awarding, backing, purse_of, sees, settling }
+import ./scenes { asks, awarding, backing, notices_of, purse_of, sees, settling, unread }
 import ./standings
 import ./thread { Thread }
+import ./notices
 
 // ## The model
 
@@ -62,6 +63,8 @@ data ModelQuestion {
   won: List<Int> = [],                  // by answer, with its share at closing
   ever_hidden: List<(Int, Int?)> = [],  // who hid what
   restored_own: List<Int> = [],         // who has undone another's hiding of their answer
+  backers: List<Int> = [],
+  comments: List<(Int, Int?)> = [],  // who commented on what
 }
 
 fn ModelQuestion.bars(self, member: Int) -> Bool {
@@ -82,12 +85,26 @@ fn ModelQuestion.post_at(self, answer: Int?) -> edit Post {
 
 data Movement { member: Int, reason: Reason, position: Int, points: Int }
 
+type News = answered | commented | awarded | hidden | reminder | closed
+
+// `by` is who did it, and `points` has the figures that the notice gives, in order.
+data Told {
+  member: Int,
+  position: Int,
+  news: News,
+  answer: Int? = none,
+  by: Int? = none,
+  points: List<Int> = [],
+  is_read: Bool = false,
+}
+
 data Model {
   today: Int = 0,
   purses: List<Int> = List.filled(member_count, 100),
   given: List<Int> = List.filled(member_count, 0),
   movements: List<Movement> = [],
   questions: List<ModelQuestion> = [],
+  notices: List<Told> = [],
 
   // These show that a run wasn't too quiet to test anything.
   remainders_seen: Int = 0,
@@ -123,6 +140,12 @@ fn Model.allows(self, member: Int, position: Int, move: Move) -> Bool {
 }
 
 fn Model.apply(edit self, member: Int, position: Int, move: Move) {
+  for other in 0..member_count {
+    if other != member and @news_for(other, member, position, move) is some(told) {
+      @notices.push(told)
+    }
+  }
+
   var question = copy @questions[position]
   if move is :answer(_) | :pledge(_) and member != question.post.author {
     question.involves_others = true
@@ -137,6 +160,7 @@ fn Model.apply(edit self, member: Int, position: Int, move: Move) {
     :pledge(points) => {
       @pay(member, :pledged, position, -points)
       question.undecided[member] += points
+      question.backers.push(member)
     }
     :award(answer) => {
       points = replace(edit question.undecided[member], 0)
@@ -146,7 +170,9 @@ fn Model.apply(edit self, member: Int, position: Int, move: Move) {
       question.won[answer] += points
     }
     :close => {
+      purses_before = copy @purses
       @settle(edit question, position)
+      @tell_of_closing(question, position, member, purses_before)
       question.is_open = false
     }
     :reword(answer, words) => question.post_at(answer).words = words
@@ -163,7 +189,7 @@ fn Model.apply(edit self, member: Int, position: Int, move: Move) {
 
       question.post_at(answer).is_hidden = is_hidden
     }
-    :comment(_) => {}
+    :comment(answer) => question.comments.push((member, answer))
   }
 
   @questions[position] = question
@@ -199,6 +225,87 @@ fn Model.pay(edit self, member: Int, reason: Reason, position: Int, points: Int)
   @purses[member] += points
   if points != 0 {
     @movements.push(Movement { member, reason, position, points })
+  }
+}
+
+// What `member` is told of a move by someone else, which is about to be made.
+fn Model.news_for(self, member: Int, by: Int, position: Int, move: Move) -> Told? {
+  question = @questions[position]
+  match move {
+    :answer(_) if member == question.post.author or question.backers.has(member) => Told {
+      member,
+      position,
+      by,
+      news: :answered,
+      answer: question.answers.size,
+    }
+    :comment(answer)
+      if member == question.post_at(answer).author
+        or question.comments.has((member, answer)) => Told {
+          member,
+          position,
+          by,
+          news: :commented,
+          answer,
+        }
+    :award(answer) if member == question.answers[answer].author => Told {
+      member,
+      position,
+      by,
+      news: :awarded,
+      answer,
+      points: [question.undecided[by]],
+    }
+    :set_hidden(answer, true)
+      if member == question.post_at(answer).author
+        and not question.post_at(answer).is_hidden => Told {
+          member,
+          position,
+          by,
+          news: :hidden,
+          answer,
+        }
+    else => none
+  }
+}
+
+fn Model.tell_of_closing(
+  edit self,
+  question: ModelQuestion,
+  position: Int,
+  closer: Int,
+  purses_before: [Int],
+) {
+  was_divided = question.won != question.awarded
+  for member in 0..member_count {
+    is_named = member == question.post.author
+      or question.backers.has(member)
+      or question.answers.any(post => post.author == member)
+    if member == closer or not is_named { continue }
+    share = if was_divided { @purses[member] - purses_before[member] } else { 0 }
+    points = [share, question.undecided[member]].filter(it => it > 0)
+    @notices.push(Told { member, position, news: :closed, points })
+  }
+}
+
+fn Model.begin_day(edit self, today: Int) {
+  @today = today
+  for position, question in copy @questions {
+    if today != question.asked_on + 12 { continue }
+    for member, points in question.undecided {
+      if points > 0 {
+        @notices.push(Told { member, position, news: :reminder, points: [points] })
+      }
+    }
+  }
+}
+
+fn Model.lists(self, member: Int, told: Told) -> Bool {
+  question = @questions[told.position]
+  told.member == member and match told.news {
+    :answered => not question.post_at(told.answer).is_hidden
+    :reminder => question.is_open and question.undecided[member] > 0
+    else => true
   }
 }
 
@@ -297,6 +404,7 @@ fn check_offers(model: Model, viewer: Int, position: Int, shown: Thread) {
 fn check_overviews(model: Model, members: [TestClient]) {
   for member, client in members {
     check_board(model, member, client)
+    check_notices(model, member, client)
     check_statement(model, member, client.send(Server.purse.statement()))
   }
 
@@ -326,6 +434,50 @@ fn check_statement(model: Model, member: Int, shown: Statement) {
   own = model.movements.filter(movement => movement.member == member)
   expect shown.lines[1..].map(line => (line.reason, line.question_id, line.points))
     == own.map(movement => (movement.reason, some(movement.position + 1), movement.points))
+}
+
+fn check_notices(model: Model, member: Int, client: TestClient) {
+  expected = model.notices.filter(told => model.lists(member, told)).reversed()
+  pages = List.filled_by(notices_of(client).page_count, i => notices_of(client, i + 1))
+  shown = pages.flat_map(page => page.notices)
+  expect shown.size == expected.size and unread(client) == expected.count(told => not told.is_read)
+  for i, told in expected {
+    (notice, question) = (shown[i], model.questions[told.position])
+    expect notice.question_id == told.position + 1 and notice.is_read == told.is_read
+    expect notice.answer == told.answer.map(it => it + 1)
+    expect notice.title == question.post.words_for(member, "A hidden question")
+    expect notice.text.contains(telltale(told.news))
+    if told.by is some(by) { expect notice.text.starts_with("{names[by]} ") }
+    expect points_in(notice.text) == told.points
+  }
+}
+
+table telltale(news: News) -> Str {
+  :answered  => "wrote"
+  :commented => "commented"
+  :awarded   => "awarded"
+  :hidden    => "hid"
+  :reminder  => "can be closed"
+  :closed    => "was closed"
+}
+
+fn points_in(text: Str) -> List<Int> {
+  words = text.words().list()
+  var points = List<Int>()
+  for i in 1..words.size {
+    if words[i].starts_with("point") or words[i] == "undecided" {
+      if words[i - 1].to_int() is some(number) { points.push(number) }
+    }
+  }
+
+  points
+}
+
+fn mark_all_read(edit model: Model, member: Int, client: TestClient) {
+  client.send(Server.notices.mark_all_read(notices_of(client).drawn))
+  for i in 0..model.notices.size {
+    if model.lists(member, model.notices[i]) { model.notices[i].is_read = true }
+  }
 }
 
 // It's the page that puts the members in order.
@@ -374,7 +526,7 @@ test "three weeks on the board go as the model says" with scenarios, test_tabs {
     members = [signed_in("admin"), joined("ann"), joined("bo"), invited("mo", :moderator).0]
     var model = Model {}, rng = random.new(u64(seed))
     for today in 0..21 {
-      model.today = today
+      model.begin_day(today)
       if today < question_count {
         post = Post { author: rng.below(member_count), words: "Asked on day {today}" }
         _ = asks(members[post.author], post.words)
@@ -395,7 +547,9 @@ test "three weeks on the board go as the model says" with scenarios, test_tabs {
       }
 
       check_overviews(model, members)
+      mark_all_read(edit model, today % member_count, members[today % member_count])
       move_clock(24h)
+      wait(3s)  // for the day's reminders
     }
 
     for position in 0..question_count {
@@ -408,6 +562,7 @@ test "three weeks on the board go as the model says" with scenarios, test_tabs {
     expect model.purses.sum() == 400 and model.remainders_seen > 0
     expect model.hidden_winners_seen > 0 and model.questions.any(question => question.bars(admin))
     expect model.movements.any(movement => movement.reason is :returned)
+    expect News.all.all(news => model.notices.any(told => told.news == news))
     expect model.accepted.any(move => move is :reword(none, _))
     expect model.accepted.any(move => move is :reword(some(_), _))
   })
