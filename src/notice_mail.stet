@@ -16,6 +16,14 @@ data Mails {}
 
 Mails is jobs.Queue { name = "notice mails" }
 
+// The morning's mails are queued in batches, since other changes wait for each. A job holds the id
+// of the last member before its batch.
+data Batches {}
+
+Batches is jobs.Queue { name = "notice mail batches" }
+
+const batch_size = 200
+
 // A relay may refuse a mail for a full mailbox or a sending limit as it does for a dead address.
 const keep_trying = jobs.Options { give_up: :not_ever }
 
@@ -25,7 +33,13 @@ pub fn run() {
   (mailer, site_url) = (mail_settings.mailer(), mail_settings.site_url()) catch _ { return }
   reminders.wait_for_overdue()  // so that the one mail after an outage has them
   _ = tasks.all(
-    () => jobs.daily(database, "mail notices", zone.Zone.new_utc(), queue_mails, hour: 8),
+    () => jobs.daily(database, "mail notices", zone.Zone.new_utc(), begin_morning, hour: 8),
+    () => Batches {}.run(
+      database,
+      :exact,
+      _ => (),
+      (db, tx, after, _) => queue_batch(db, edit tx, after),
+    ),
     () => Mails {}.run(
       database,
       :one_peer,
@@ -36,11 +50,16 @@ pub fn run() {
   )
 }
 
-fn queue_mails(edit db: State, edit tx: Tx) {
-  for id in db.purses.all().keys() {
+fn begin_morning(edit _db: State, edit tx: Tx) { Batches {}.add(edit tx, "", "") }
+
+fn queue_batch(db: State, edit tx: Tx, after: Str) {
+  ids = db.purses.all().after(after).limit(batch_size).keys()
+  for id in ids {
     has_news = db.notices.count_by(it => it.unmailed, id) > 0 and not db.mail_off.has(id)
     if has_news and Mails {}.count_for(tx, id) == 0 { Mails {}.add(edit tx, id, id) }
   }
+
+  if ids.size == batch_size { Batches {}.add(edit tx, "", ids[batch_size - 1]) }
 }
 
 // Returns the ids of the notices that the mail covered. If this fails, it's called again later.

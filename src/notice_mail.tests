@@ -8,6 +8,7 @@ import ./account { joined, sign_in_by_form, signed_in }
 import ./comments
 import ./hiding
 import ./main { play }
+import ./notice { Notice }
 import ./notices { ann_with_notices }
 import ./notify { four_members }
 import ./people { id_of, invited }
@@ -155,6 +156,25 @@ test "a title can't add lines to a mail, or stop it" with scenarios {
     wait_until(2, 9)
     expect mails(since, "ann")[0][..2] == ["Why?  .  You won   🧊", "bo wrote answer 1."]
   })
+}
+
+test "the morning's batches queue one mail for each member, however many there are" {
+  ids = List.filled_by(each(0, batch_size, batch_size * 2 + 1), i => "member {i}")
+  var db = State {}, tx = saved_state.fake_tx("", Moment.epoch())
+  for id in ids {
+    db.purses.put(id, 100)
+    db.notices.put((id, "a"), Notice { question_id: 1, at: tx.now, event: :reminder(5) })
+  }
+
+  for _ in 0..2 {
+    begin_morning(edit db, edit tx)
+    while Batches {}.first_for(tx, "") is some(job) {
+      Batches {}.cancel(edit tx, job)
+      queue_batch(db, edit tx, job.value)
+    }
+
+    expect ids.all(id => Mails {}.count_for(tx, id) == 1)
+  }
 }
 
 // ## When things fail
