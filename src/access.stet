@@ -180,6 +180,10 @@ fn words_for<T>(reader_id: Str, role: Int, hidden: Hidden<T>) -> read T? {
 
 // A question's title, as this user may see it.
 pub fn title(db: State, user: User, id: Int) -> Text {
+  claim result == db.questions.row(id)?.wording.title
+    or db.hidden_questions.row(id)?.owner == user.id
+    or roles.can_moderate(user.role)
+
   if db.hidden_questions.get(id) is some(hidden) and hidden_words(user, hidden) is some(words) {
     return words.title
   }

@@ -1,7 +1,7 @@
 // Every movement of points. access.stet says who may ask for one.
 import ../share/terms { starting_purse }
 import ./ledger { Entry }
-import ./reward { Amount, Award, Closing, Payout, paid_to }
+import ./reward { Amount, Award, Closing, Payout, Reward, paid_to }
 import ./rules
 import ./state { State }
 
@@ -59,6 +59,12 @@ pub fn close(edit db: State, question_id: Int, moderator_id: Str, now: Moment) {
   claim db.reward(question_id).closing is some(closing) and every id: Text {
     db.purse(id) == (old db).purse(id) + paid_to(closing.payouts, id)
   }
+
+  claim db.rewards.differs_only_at(old db.rewards, question_id)
+  claim identical(db.reward(question_id), Reward {
+    ..(old db).reward(question_id),
+    closing: db.reward(question_id).closing,
+  })
 
   var reward = db.reward(question_id)
   left_out = db.hidden_numbers(question_id)

@@ -3,7 +3,9 @@ import calls { Seen }
 import server/backend { Tx, User }
 import ./access
 import ./bank
+import ./notice_rules
 import ./notify
+import ./rules
 import ./shown_reward { ShownPayout }
 import ./state { State }
 
@@ -15,6 +17,10 @@ export mutation close(
   id: Int,
   seen: Seen<List<ShownPayout>>,
 ) {
+  // These rules are too long a proof for this change, unless they're taken one at a time here.
+  claim if succeeds and rules.purses_follow_the_board(old db, db, tx) returns it { it }
+  claim if succeeds and notice_rules.events_are_told(old db, db, tx) returns it { it }
+
   access.check_may_close(db, user, tx.now, id)
   seen.check_unchanged(
     shown_reward.payouts(db, id),

@@ -3,7 +3,7 @@
 import server/saved_state { Tx }
 import ../share/terms { two_weeks }
 import ./notice { Event, Notice }
-import ./reward { Payout }
+import ./reward { Payout, paid_for_answers }
 import ./rules { added_awards }
 import ./state { State }
 
@@ -73,23 +73,29 @@ fn reminders_are_told(before: State, after: State, tx: Tx) -> Bool {
   })
 }
 
-// The figures also have to account for what the closing added to the member's purse.
 fn closings_are_told(before: State, after: State, tx: Tx) -> Bool {
   after.rewards.all_changes(before.rewards, (id, _, _) => {
-    reward = after.reward(id)
-    closing = reward.closing else return true
-    asker_id = after.author_of(id, none) else return false
-    named = [asker_id] + reward.backers() + after.answerers(id)
-    tells_just(before, after, tx, id, named, (member_id, event) => {
-      event is :closed(share, divided, returned)
-        and share == shared_to(closing.payouts, member_id)
-        and share + returned == Int(after.purse(member_id)) - before.purse(member_id)
-        and divided + returned == reward.pledge_of(member_id)
-    })
+    after.reward(id).is_open() or tells_of_closing(before, after, tx, id)
+  })
+}
+
+// The figures also have to account for what the closing added to the member's purse.
+fn tells_of_closing(before: State, after: State, tx: Tx, id: Int) -> Bool {
+  reward = after.reward(id)
+  closing = reward.closing else return false
+  asker_id = after.author_of(id, none) else return false
+  named = [asker_id] + reward.backers() + after.answerers(id)
+  tells_just(before, after, tx, id, named, (member_id, event) => {
+    event is :closed(share, divided, returned)
+      and share == shared_to(closing.payouts, member_id)
+      and share + returned == Int(after.purse(member_id)) - before.purse(member_id)
+      and divided + returned == reward.pledge_of(member_id)
   })
 }
 
 fn shared_to(payouts: [Payout], member_id: Str) -> Int {
+  claim result == paid_for_answers(payouts, member_id)
+
   payouts.sum(it => if it.member_id == member_id and it.answer is not none { it.points } else { 0 })
 }
 
@@ -161,8 +167,9 @@ pub fn only_its_member_marks_a_notice(before: State, after: State, tx: Tx) -> Bo
   after.notices.all_changes(before.notices, (key, old_notice, new_notice) => {
     was = old_notice else return true
     now = new_notice else return true
-    now == Notice { ..was, is_mailed: true }
-      or (now == Notice { ..was, is_read: true } and key.0 == tx.user_id)
+    now == Notice { ..was, is_read: now.is_read, is_mailed: now.is_mailed }
+      and (now.is_read == was.is_read or (now.is_read and key.0 == tx.user_id))
+      and (now.is_mailed or not was.is_mailed)
   })
 }
 

@@ -23,6 +23,13 @@ pub data Reward {
 
 pub fn Reward.is_open(self) -> Bool { @closing is none }
 pub fn Reward.pledge_of(self, backer_id: Str) -> Int { @undecided.get(backer_id) else 0 }
+
+// The notices and their rules both call that, so only this would notice a mistake in it.
+pub proof fn backers_are_those_who_pledged(reward: Reward, id: Text) {
+  claim reward.backers().has(id)
+    == (reward.undecided.has(id) or any award in reward.awards { award.backer_id == id })
+}
+
 pub fn Reward.awarded_total(self) -> Int { @awards.sum(award => award.points) }
 
 pub fn Reward.is_rewarded(self, answer: Int) -> Bool {
@@ -152,6 +159,10 @@ fn Reward.divided_pot(self, answer_count: Size) -> List<Size> {
 
 pub spec fn paid_to(payouts: [Payout], member_id: Str) -> Int {
   payouts.sum(payout => if payout.member_id == member_id { payout.points } else { 0 })
+}
+
+pub spec fn paid_for_answers(payouts: [Payout], member_id: Str) -> Int {
+  payouts.sum(it => if it.member_id == member_id and it.answer is not none { it.points } else { 0 })
 }
 
 // The brief's division, told from the awards alone. An answer gets its part of the pot, rounded

@@ -72,6 +72,9 @@ pub fn State.has_namesake(self, id: Str) -> Bool {
 
 // Who wrote an answer, or with none, who asked the question.
 pub fn State.author_of(self, question_id: Int, answer: Int?) -> Text? {
+  claim if answer is none { result == @questions.row(question_id)?.author_id }
+  claim if answer is some(number) { result == @answers.row((question_id, number))?.author_id }
+
   if answer is some(number) {
     @answers.read((question_id, number), it => copy it.author_id)
   } else {
@@ -92,12 +95,18 @@ pub fn State.answerers(self, question_id: Int) -> List<Text> {
 
 // Who wrote each comment on an answer, or with none, on the question itself.
 pub fn State.commenters(self, question_id: Int, answer: Int?) -> List<Text> {
-  var ids = List<Text>()
-  for row in @comments.all().under(question_id) {
-    if row.read(it => it.answer == answer) { ids.push(row.read(it => copy it.author_id)) }
+  claim every id: Text {
+    result.has(id) == any key: (Int, Text) {
+      key.0 == question_id
+        and @comments.row(key) is some(comment)
+        and comment.answer == answer
+        and comment.author_id == id
+    }
   }
 
-  ids
+  rows = @comments.all().under(question_id).to_list()
+  prove every row in rows { row.0.0 == question_id and @comments.row(row.0) == row.1 }
+  rows.filter(row => row.1.answer == answer).map(row => row.1.author_id)
 }
 
 // The numbers of a question's hidden answers.
