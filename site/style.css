@@ -41,6 +41,22 @@
   font-weight: 700;
 }
 
+/* The bar has to leave room for that count, both along the top and along the bottom of a phone. */
+@media (48rem < width < 70rem) {
+  .shell > header :is(nav svg, .own-name) { display: none }
+}
+
+@media (48rem < width < 56rem) {
+  .shell > header { gap: 0.5rem; padding-inline: 1rem }
+}
+
+@media (width <= 48rem) {
+  .shell nav a { position: relative }
+  .shell nav .unread-count { position: absolute; inset: 0.1rem auto auto 52%; font-size: 0.7rem }
+}
+
+.way-to-notices { margin-top: 1.5rem }
+
 /* The error page is drawn inside the shell when it takes the place of one of its screens. */
 .shell .way-to-notices { display: none }
 
