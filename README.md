@@ -2,7 +2,7 @@
 
 A question board where everyone who needs the same answer adds points to its reward, and each backer chooses who earned their part. Members join with 100 points. After two weeks a moderator can close a question, which divides the undecided pledges among the rewarded answers that aren't hidden, or returns them if there are none.
 
-Each question shows what closing it now would pay, and each member has a statement of their points. There are also topics, search, comments, a ranking of members, and a way for moderators to hide abuse. NOTES.md has the rules, and the questions that the brief left open.
+Each question shows what closing it now would pay, and each member has a statement of their points. Members get notices of what happens to their posts and points, and a daily mail of the unread ones. There are also topics, search, comments, a ranking of members, and a way for moderators to hide abuse. NOTES.md has the rules, and the questions that the brief left open.
 
 ## Starting it
     ADMIN_EMAIL=you@example.com ADMIN_PASSWORD=choose-a-password stet run --watch
@@ -12,7 +12,7 @@ Open http://127.0.0.1:8081, and sign in or create an account. The code that it w
 `stet prove --thorough` and `stet test --thorough --scripts` check it. Running and testing need Node 22.15 or later, and the scripts need Python 3.9.
 
 ## What's proved
-For every change that the server can save (src/rules.stet). These are also checked on each save.
+For every change that the server can save (src/rules.stet and src/notice_rules.stet). These are also checked on each save.
 - The points in purses and in open pledges add up to 100 for each purse, and no purse goes below zero. So nobody pledges the same points twice, and closing never creates or loses one.
 - A purse is opened only for whoever makes the change, and is never removed.
 - After that, a purse moves by just what the board records for its owner: their own pledges, the awards to their answers, and what a closing pays them.
@@ -20,6 +20,7 @@ For every change that the server can save (src/rules.stet). These are also check
 - An award is the backer's whole pledge, is for someone else's answer to that question, and is never undone. A backer's *undecided* points can still reach their own answer at closing, if someone else rewarded it.
 - Only a moderator closes a question, at least two weeks after it was asked. It's never reopened, and takes no more pledges, awards or answers.
 - No moderator closes a question that they've answered or have an undecided pledge on, if they have ever hidden it or someone else's answer to it. Hidings from before they were recorded don't count.
+- Nor does one who has restored their own answer to it, unless the hiding that they undid was their own. Restorings from before they were recorded don't count.
 - Answers are numbered in the order that they were written, and a closing records the payouts that are described below.
 - A closing pays nothing to an answer that's hidden then.
 - The saved lines of a statement add up to its purse, and never change. Each gives the reason, the question and the time of something that happened.
@@ -29,6 +30,11 @@ For every change that the server can save (src/rules.stet). These are also check
 - Rewording a post saves when it was edited.
 - A question isn't reworded once someone else has backed or answered it, nor an answer once it's rewarded, nor either while it's hidden or after closing.
 - Only a moderator hides or restores a post. A stand-in takes the place of its words, and it records who hid it. A hidden question takes no pledges, answers or comments, and a hidden answer no awards or comments. Nor does a post that doesn't exist.
+- Each answer, comment, award, hiding, reminder and closing is saved together with exactly one unread notice for each member that NOTES.md names, apart from whoever did it. Nothing else adds one.
+- A saved notice has the right question, time, answer, member and points. A closing's share and returned points add up to what it put in that member's purse.
+- A question's reminder comes at most once, and not before 48 hours remain. That it does come is only tested.
+- What a saved notice says never changes, and only its member marks it read. It's removed only if its comment has been deleted.
+- Nobody turns someone else's mail on or off.
 
 For the division (src/division.stet, src/reward.stet, `State.answerers` and `State.hidden_numbers`):
 - The awards to hidden answers are left out, and all the others count.
@@ -37,8 +43,9 @@ For the division (src/division.stet, src/reward.stet, `State.answerers` and `Sta
 
 For today's calls (src/pledges.stet, src/awards.stet and src/access.stet):
 - A pledge or an award passes the app's checks if the rules allow it and the member's screen was up to date, and only then. It saves the amount or the answer that was sent.
-- A moderator has permission to close any open question that has had its two weeks, unless they have a stake in it and are on its record of hidings. That nothing but such a hiding puts them there is only tested.
-- One function can read the words of a hidden post, and it gives them only to their owner or a moderator.
+- A moderator has permission to close any open question that has had its two weeks, unless they have a stake in it and are on its record of hidings, or are on its record of restorings. That nothing but such a hiding or restoring puts them there is only tested.
+- Two functions can read the words of a hidden post, and they give them only to their owner or a moderator. One is for the screens. The other is for mail alone, and that it's given the account that the mail goes to is only tested.
+- A notice that's fetched for a member's list is their own. One that's fetched for a mail is that account's own, unread and not yet mailed, and the account is enabled and has mail on.
 
 ### Where the proofs stop
 - They take the word of Stet's store and sign-in for how they work, and take the 100 points, the two weeks and the limits from share/terms.stet. The rules and the code count a member's posts with the same functions, which are only tested.
@@ -51,13 +58,17 @@ For today's calls (src/pledges.stet, src/awards.stet and src/access.stet):
 - On each save: that nobody joins uninvited from another account's mailbox. Which addresses share one is only tested (src/mailboxes.stet).
 - On each joining, invitation or withdrawal of one: that the account has no purse yet. The proof that names never change rests on this.
 - When the settings add an admin: that the change has an admin's role, which is what lets it share a name, and that the name shows.
+- On each deletion of a comment: that none of its notices is left.
+- Just before a mail is completed: that it still says what a new one of those notices would. If not, it's dropped and written again.
 - Whenever a pot is divided: that each award is for one of the question's answers.
 
 ## What's only tested
 - That closing, posting, rewording and hiding go through when they're allowed. src/model.tests plays long runs of these, with pledges and awards, against a plain model.
 - That a newcomer with an unused name and mailbox gets in, and that only someone with the mailed code is told that a mailbox is in use.
-- Everything on the screens. The model covers what each member sees of a question, what each answer has won, the board's order by reward, the statements and the ranking. Search and topics have only examples.
+- Everything on the screens. The model covers what each member sees of a question, what each answer has won, the board's order by reward, the statements, the ranking, and each member's notices and their count. Search and topics have only examples.
 - That only an admin gives roles, that visitors see nothing, that members can't see email addresses or each other's statements, and that no reply gives away what a hidden post said.
+- The wording of notices, which are left out, and what "Mark all read" covers.
+- When mail is sent and what's in it, through outages of the relay and the server.
 - That each rule on saved changes refuses a change that breaks it.
 - That one member's flood of posts leaves a question readable and the server with room, and that every query works on a large board (test/).
 - Screens that are out of date, lost replies, crashes and restarts.
@@ -66,19 +77,22 @@ For today's calls (src/pledges.stet, src/awards.stet and src/access.stet):
 ## What it doesn't stop
 - Lookalike letters aren't caught, so "Bo" with a Cyrillic о is a different name from "Bo". Nor are letters that a change of writing direction draws in another order.
 - Someone with two mailboxes can still join twice, and gets two purses.
+- A mail that has been sent keeps a title that's hidden later.
 - Accounts that shared a name or a mailbox before those were compared still do.
 
 ## How far it scales
 - The board reads every question each time that it's drawn, which took about 10 ms for 7,000. A search reads their details too, which took 2 s when each was 10,000 emoji. A much larger board would need indexes.
 - A question's screen loads all of its posts, and can't be opened past about 4,000 of the largest answers. Checking a closing takes time that grows with the square of its payouts: 80 ms for 2,500 answers, and over the server's limit for 40,000.
 - A joining compares its address with every account's, and took 40 ms with 20,000 of them.
+- An event saves a notice for each member that it names, and only those of deleted comments are ever removed. With 2,000 backers, an answer took 17 ms and a closing 90 ms. A crowd that comments on one post makes notices by the square of its size.
+- Counting a member's notices reads each unread one, and their list reads them all, which took 50 ms for 100,000. Marking that many read or mailed is one change, which held up the others for 0.7 s. Several times that many may not fit in a change.
 - One account can add about 8 MB of posts a day, and 1 MB to a question's screen. So someone with hundreds of accounts could still shut a question.
 - Nothing limits how often a member reads, pledges or awards. So two members can pass the same points back and forth without end, which raises both in the ranking. A pledge or an award takes about 20 ms once its question has 5,000 awards.
 
 ## Reading the code
 src/ is the server, and site/src/ is the page. Start at src/state.stet, which has the tables and names the rules, and src/access.stet, which says who may do what.
 
-The page uses Stet's look, data tables, pagination, code view, tabs, menus, dialogs, toasts, icons and MultiSelect. The board is a list and not a data table, since each row is a headline to read, and so are the few backers and payouts beside a question. Posts are mostly prose, so they're typed in a textarea and not in code_view's CodeField. There are no tooltips, since what needs explaining is written out for phones too, and no shortcuts, since nothing is done often enough to need one.
+The page uses Stet's look, data tables, pagination, code view, tabs, menus, dialogs, toasts, icons and MultiSelect. The board is a list and not a data table, since each row is a headline to read, and so are the notices, and the few backers and payouts beside a question. Posts are mostly prose, so they're typed in a textarea and not in code_view's CodeField. There are no tooltips, since what needs explaining is written out for phones too, and no shortcuts, since nothing is done often enough to need one.
 
 ## Putting it online
 For a hosting service, run `stet release --verify --target x86_64-linux-gnu` and then `stet deploy docker`, which adds a Dockerfile and out/backup. Ship everything in out/, and give it these settings. `stet doc DEPLOY BACKUPS` has the rest.
@@ -86,4 +100,4 @@ For a hosting service, run `stet release --verify --target x86_64-linux-gnu` and
 - STET_BEHIND_PROXY=https says that a proxy in front of it handles TLS. With no proxy, as on a local network, set it to `none`. Passwords and cookies then travel unencrypted.
 - DATA is the folder that it saves in, which has to be on a disk that lasts. After the first start, set DATA_THERE=1, so that it won't start empty if that disk is missing. Back it up with `out/backup --from FOLDER --to NEW_FOLDER`, and never with cp.
 - ADMIN_EMAIL and ADMIN_PASSWORD add an admin. Use an address that's yours, since its mail can reset the password. If no admin can sign in, a new address adds another.
-- Nobody can join until mail is set up. SMTP is the mail relay's HOST:PORT, and SMTP_LOGIN is user:password@HOST if it needs a login. MAIL_FROM is the sender's address, and SITE_URL is where a mail's links lead.
+- Nobody can join, and no notice is mailed, until mail is set up. SMTP is the mail relay's HOST:PORT, and SMTP_LOGIN is user:password@HOST if it needs a login. MAIL_FROM is the sender's address, and SITE_URL is where a mail's links lead.
