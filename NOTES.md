@@ -3,8 +3,7 @@
 ## Open questions
 Each says what the app does for now.
 
-- **Which points does a reminder give, if the pledge has changed since?** Both, as in "You had 10 points undecided, and now have 3." The first is true of the notice's time, and the second is what the backer has to decide on.
-- **Should a mail that the relay refuses for good be tried for ever?** It is, about every ten minutes, since a full mailbox or a sending limit can be refused in the same words as a dead address. That ends once there's nothing to mail, or the account is disabled. The alternative is to wait for the next 08:00.
+- **Should "Close all" close a question whose payouts changed while its confirmation was showing?** It doesn't, just as a question's own button wouldn't, even if the totals are the same. The question stays on the tab for the next press, and the moderator is told how many did.
 
 ## Rules that must always hold
 ### Points
@@ -26,6 +25,8 @@ Each says what the app does for now.
 - If no rewarded answer is left, each undecided pledge goes back to its backer.
 - Hiding or restoring after a closing changes none of its figures.
 - A question closes once, and then takes no more pledges, answers or awards.
+- "Close all" pays everyone exactly what closing the same questions one at a time would. Each is an ordinary closing by that moderator, so it never closes one that they're barred from.
+- A second press of it, or a crash partway, never pays a question twice or leaves one half closed.
 
 ### Joining
 - Nobody joins or is invited under a name that another account has, even an invited or disabled one. Names are compared ignoring case, spaces, characters that show nothing, and how accents are encoded. The one exception is an admin added by the server's settings, who is always "Admin".
@@ -82,7 +83,15 @@ Each of these events gives each member that it names exactly one notice, with th
 - Members are ranked by what their answers have won, in awards and in shares at closing.
 - Each answer shows its number on its question's screen.
 
+### Close all
+- It's on the Due to close tab, for a moderator who may close at least one question there. It covers all of the tab's pages, including hidden questions, and a search or a topic narrows it as it does the tab.
+- It first asks them to confirm the number of questions, and the totals to be divided and returned. Those leave out the questions that they're barred from closing, and it says how many those are. Cancelling changes nothing.
+- It closes only the questions that were counted, so one that falls due meanwhile waits. One that has been closed meanwhile is passed over. One whose payouts have changed, or that they're now barred from, stays open.
+- They're then told how many questions that press closed, and the points that it divided and returned, even if it was cut short. Whatever is still open stays on the tab.
+- The page closes the questions one by one, so closing the browser's tab stops it.
+
 ### Reading notices
+- A reminder whose pledge has changed gives both figures, as in "You had 10 points undecided, and now have 3."
 - Three kinds are left out of the list, the count and the mail: that of a new answer while it's hidden, that of a comment once it's deleted, and a reminder while its member has no undecided pledge there or the question is closed. One that comes back is as it was, since it can't be marked or mailed meanwhile.
 - Every screen shows a member how many are unread, and keeps up without reloading. The list is newest first, 20 to a page, with the unread ones marked.
 - Opening a notice, from the list or from a mail, marks it read and goes to its answer, or else its question.
@@ -91,4 +100,5 @@ Each of these events gives each member that it names exactly one notice, with th
 ### Mail of notices
 - Each day at 08:00 UTC, a member gets one mail of the unread notices that no earlier mail covered, and none if there are none. It lists up to 20 with links, reminders first and then the newest, and says how many more it covers. Its times are in UTC.
 - Mail is on until a member turns it off under Your account, and each mail says so. Disabled accounts get none. Once mail is on again, the next one covers whatever is still unread and unmailed.
-- A mail that fails is tried again. After an outage of the relay or the server, one mail covers all that's waiting, without waiting for 08:00. A crash while sending may repeat that mail.
+- A mail that the relay refuses for good, as it would for a dead address, waits for the next 08:00 UTC. One mail then covers all that's waiting.
+- A mail that fails in any other way is tried again. After an outage of the relay or the server, one mail covers all that's waiting, without waiting for 08:00. A crash while sending may repeat that mail.
