@@ -1,6 +1,7 @@
 // Mailing members their unread notices each day. A job only names its member, and each try writes
 // the mail afresh. So it covers all that's waiting by then, and shows nothing that's since hidden.
 import error
+import logging
 import smtp
 import tasks
 import zone
@@ -24,7 +25,7 @@ Batches is jobs.Queue { name = "notice mail batches" }
 
 const batch_size = 200
 
-// A relay may refuse a mail for a full mailbox or a sending limit as it does for a dead address.
+// The mail goes as soon as the relay is back, however long it was down.
 const keep_trying = jobs.Options { give_up: :not_ever }
 
 // Sends the mails until the server stops. `account_mail.send_links` logs what's wrong with the
@@ -40,13 +41,20 @@ pub fn run() {
       _ => (),
       (db, tx, after, _) => queue_batch(db, edit tx, after),
     ),
-    () => Mails {}.run(
-      database,
-      :one_peer,
-      job => send(mailer, site_url, job.value),
-      mark_mailed,
-      keep_trying,
-    ),
+    () => send_queued(mailer, site_url),
+  )
+}
+
+// A morning that the server missed is queued first. Otherwise a mail from before the outage could
+// be refused for good, and then be queued again at once.
+fn send_queued(mailer: Mailer, site_url: Href) {
+  if tasks.sleep(10s) is not :woke { return }
+  Mails {}.run(
+    database,
+    :one_peer,
+    job => send(mailer, site_url, job.value),
+    mark_mailed,
+    keep_trying,
   )
 }
 
@@ -74,10 +82,17 @@ fn send(mailer: Mailer, site_url: Href, member_id: Str) -> List<Text> {
   }
 
   // A relay can take minutes, so the mail is only completed if it's still the right one.
-  jobs.require_sent(mail.try_send_smtp_if(mailer.relay, "", message, confirm: () => {
+  verdict = mail.try_send_smtp_if(mailer.relay, "", message, confirm: () => {
     current_digest(member_id, ids, site_url) == written
-  }))
+  })
 
+  // This ends the job and leaves its notices unmailed, so the next morning queues another.
+  if verdict is :give_up(refusal, _) {
+    logging.warn("a mail of notices was refused for good, and waits for 08:00 UTC: {refusal}")
+    return []
+  }
+
+  jobs.require_sent(verdict)
   written.covered
 }
 

@@ -180,7 +180,7 @@ test "the morning's batches queue one mail for each member, however many there a
 // ## When things fail
 
 test "however long the relay fails, one mail then covers all that's waiting" with scenarios {
-  failure: PeerResponse = each(:down, :stall, :drop, :status(451), :status(550))
+  failure: PeerResponse = each(:down, :stall, :drop, :status(451), :status(535))
   play(() => {
     _ = ann_with_notices(1)
     set_peer("smtp", failure)
@@ -194,6 +194,70 @@ test "however long the relay fails, one mail then covers all that's waiting" wit
     expect news(since, "ann") == [["cy wrote answer 2.", "bo wrote answer 1."]]
     wait_until(11, 9)
     expect since.outgoing_calls("MAIL").size == 1
+  })
+}
+
+fn refusals(since: Checkpoint) -> Int {
+  since.log_lines().count(line => line.contains("refused for good"))
+}
+
+test "a mail that's refused for good waits for the next morning, which covers all that's waiting"
+    with scenarios {
+  is_restarted = each(false, true)
+  play(() => {
+    (ann, since) = (ann_with_notices(1), checkpoint())
+    set_peer("smtp", :status(550))
+    wait_until(2, 8, 1)
+    expect refusals(since) == 1
+
+    // Another try would now go through.
+    later = checkpoint()
+    set_peer("smtp", :ok)
+    if is_restarted {
+      kill()
+      start([])
+    }
+
+    wait_until(2, 12)
+    replies(signed_in("bo"), 1)
+    wait_until(3, 7, 59)
+    expect later.outgoing_calls("MAIL").is_empty()
+    wait_until(3, 8, 1)
+    expect news(later, "ann") == [["bo wrote answer 2.", "bo wrote answer 1."]]
+    wait_until(5, 9)
+    expect later.outgoing_calls("MAIL").size == 1 and unread(ann) == 2
+  })
+}
+
+test "a dead address is tried once each morning, even with nothing new" with scenarios {
+  play(() => {
+    (_, since) = (ann_with_notices(1), checkpoint())
+    set_peer("smtp", :status(550))
+    wait_until(9, 10)
+    expect refusals(since) == 8
+
+    later = checkpoint()
+    set_peer("smtp", :ok)
+    wait_until(10, 7, 59)
+    expect later.outgoing_calls("MAIL").is_empty()
+    wait_until(10, 8, 1)
+    expect news(later, "ann") == [["bo wrote answer 1."]]
+  })
+}
+
+test "a mail that's refused for good as the server comes back isn't queued again by a missed morning"
+    with scenarios {
+  play(() => {
+    _ = ann_with_notices(1)
+    set_peer("smtp", :down)
+    wait_until(2, 10)
+    kill()
+    wait_until(4, 10)
+    since = checkpoint()
+    set_peer("smtp", :status(550))
+    start([])
+    wait_until(5, 7, 59)
+    expect refusals(since) == 1
   })
 }
 
