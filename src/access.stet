@@ -12,6 +12,7 @@ import ./roles
 import ./state { State }
 
 const closed: Literal = "This question has been closed."
+const only_moderators_close: Literal = "Only a moderator can close a question."
 const another_must_close: Literal = "You have a stake in this question and have hidden a post in it, so another moderator must close it."
 const restorer_cannot_close: Literal = "You have restored your own answer to this question after someone else hid it, so another moderator must close it."
 
@@ -91,10 +92,16 @@ pub fn check_may_close(db: State, user: User, now: Moment, id: Int) {
 
 pub fn closing_refusal(db: State, user: User, now: Moment, id: Int) -> Literal? {
   saved = question(db, user, id, :read)
-  if not roles.can_moderate(user.role) { return "Only a moderator can close a question." }
+  if not roles.can_moderate(user.role) { return only_moderators_close }
   if not db.reward(id).is_open() { return closed }
   if now < saved.closes_from() { return "A question stays open for at least two weeks." }
   closing_bar(db, user, id)
+}
+
+pub fn check_may_close_all(user: User) {
+  claim succeeds == roles.can_moderate(user.role)
+
+  if not roles.can_moderate(user.role) { fail calls.forbidden(only_moderators_close) }
 }
 
 // Why another moderator has to close an open question. Hiding a post stops awards to it, and

@@ -57,6 +57,12 @@ export query list(user: User, db: State, now: Now, filter: Filter) -> Board {
   Board { cards: on_page.map(question => card(db, user, question)), counts, page, page_count }
 }
 
+// The questions on all pages of the Due to close tab, from the oldest to the newest.
+pub fn due_ids(db: State, user: User, now: Moment, search: Search, topic: Str) -> List<Int> {
+  found = matching_questions(db, user, Filter { search, topic })
+  found.filter(question => is_on(:due, db, now, question)).map(question => question.id)
+}
+
 fn matching_questions(db: State, user: User, filter: Filter) -> List<Listing> {
   words = words_of(filter.search)
   var found = access.listed_questions(db, user)

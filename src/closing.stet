@@ -1,8 +1,9 @@
 // Closing a question, once it has had its two weeks.
 import calls { Seen }
-import server/backend { Tx, User }
+import server/backend { Now, Tx, User }
 import ./access
 import ./bank
+import ./board { Search }
 import ./notice_rules
 import ./notify
 import ./rules
@@ -29,4 +30,42 @@ export mutation close(
 
   bank.close(edit db, id, user.id, tx.now)
   notify.of_closing(edit db, edit tx, id)
+}
+
+// ## Close all
+// The page sends a call for each question that its moderator confirmed. So each closing is a change
+// of its own, which is saved once and whole, and which holds up the board no more than any other.
+
+pub data DueQuestion { id: Int, payouts: List<ShownPayout> }
+
+// `barred` counts the other questions on the tab, which another moderator has to close.
+pub data Due { questions: List<DueQuestion>, barred: Int }
+
+// What the moderator is asked to confirm.
+export query due(user: User, db: State, now: Now, search: Search, topic: Text) -> Due {
+  access.check_may_close_all(user)
+  on_tab = board.due_ids(db, user, now, search, topic)
+  ids = on_tab.filter(id => access.closing_refusal(db, user, now, id) is none)
+  Due {
+    questions: ids.map(id => DueQuestion { id, payouts: shown_reward.payouts(db, id) }),
+    barred: on_tab.size - ids.size,
+  }
+}
+
+pub type Outcome = closed | already_closed | left_open
+
+// Like `close`, but it's no error if the question has changed since it was confirmed.
+export mutation close_confirmed(
+  user: User,
+  edit db: State,
+  edit tx: Tx,
+  confirmed: DueQuestion,
+) -> Outcome {
+  access.check_may_close_all(user)
+  id = confirmed.id
+  if not db.reward(id).is_open() { return :already_closed }
+  if access.closing_refusal(db, user, tx.now, id) is not none { return :left_open }
+  if shown_reward.payouts(db, id) != confirmed.payouts { return :left_open }
+  close(user, edit db, edit tx, id, Seen.of(confirmed.payouts))
+  :closed
 }
