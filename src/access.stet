@@ -104,6 +104,10 @@ pub fn check_may_close_all(user: User) {
   if not roles.can_moderate(user.role) { fail calls.forbidden(only_moderators_close) }
 }
 
+pub fn may_close_any(db: State, user: User, now: Moment, listed: [Listing]) -> Bool {
+  roles.can_moderate(user.role) and listed.any(it => closing_refusal(db, user, now, it.id) is none)
+}
+
 // Why another moderator has to close an open question. Hiding a post stops awards to it, and
 // restoring one brings back its share, so a moderator with a stake could otherwise steer the
 // payouts.

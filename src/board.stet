@@ -36,7 +36,13 @@ pub data Card {
 }
 
 // `counts` has how many questions match on each shelf, in the order of `Shelf.all`.
-pub data Board { cards: List<Card>, counts: List<Int>, page: Size, page_count: Size }
+pub data Board {
+  cards: List<Card>,
+  counts: List<Int>,
+  page: Size,
+  page_count: Size,
+  may_close_all: Bool,
+}
 
 const page_size = 20
 
@@ -54,7 +60,13 @@ export query list(user: User, db: State, now: Now, filter: Filter) -> Board {
   page_count = max(1, found.size.ceil_div(page_size))
   page = filter.page.clamp(1, page_count)
   on_page = found[(page - 1) * page_size..min(page * page_size, found.size)]
-  Board { cards: on_page.map(question => card(db, user, question)), counts, page, page_count }
+  Board {
+    cards: on_page.map(question => card(db, user, question)),
+    counts,
+    page,
+    page_count,
+    may_close_all: filter.shelf is :due and access.may_close_any(db, user, now, found),
+  }
 }
 
 // The questions on all pages of the Due to close tab, from the oldest to the newest.

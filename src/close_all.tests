@@ -1,13 +1,18 @@
 // Clearing the Due to close tab in one go.
-import server/scenarios { TestClient, move_clock, wait }
+import test_tabs { BrowserTab, css }
+import server/scenarios { TestClient, becomes_true, move_clock, wait }
 import ../share/terms { two_weeks }
 import ./account { joined }
 import ./closing { Due, DueQuestion, Outcome }
 import ./hiding
 import ./main { play }
 import ./people { invited }
+import ./posts { Wording }
+import ./questions
 import ./races { race }
-import ./scenes { asks, awarding, backs, closes, outcome, purse_of, replies, rewards, sees, told }
+import ./scenes {
+  asks, awarding, backs, closes, notices_of, outcome, purse_of, replies, rewards, sees, told,
+}
 
 data Cast {
   ann: TestClient,
@@ -146,5 +151,187 @@ test "two moderators and a backer who act at once pay a question once" with scen
     expect worked[1] and worked[2] and worked[0] == (cast.closers()[0] == "open")
     expect cast.purses() == if worked[0] { [65, 130, 70, 85] } else { [65, 114, 86, 85] }
     expect closing_notices(cast.di).size == if worked[0] { 0 } else { 1 }
+  })
+}
+
+// ## The button
+
+const due_tab = "/?show=due"
+
+fn titles(tab: BrowserTab) -> List<Text> { tab.texts(css(".summary h2")) }
+
+fn is_asked(tab: BrowserTab, questions: Str, divided: Int, returned: Int) -> Bool {
+  tab.is_visible("Close {questions}?")
+    and tab.has_text(css("dialog"), "That divides {divided} points and returns {returned} points.")
+}
+
+fn report(questions: Str, divided: Int, returned: Int) -> Text {
+  "You closed {questions}, with {divided} points divided and {returned} points returned."
+}
+
+// Mo's tab, with the confirmation showing.
+fn Cast.mo_presses(self) -> BrowserTab {
+  move_clock(24h)
+  tab = @mo.open_tab(due_tab)
+  tab.click("Close all")
+  tab
+}
+
+test "a moderator confirms the totals, and is told them again, on a phone too"
+    with scenarios, test_tabs {
+  width = each(1200, 360)
+  play(() => {
+    cast = four_questions()
+    move_clock(24h)
+    tab = cast.mo.open_tab("/")
+    tab.resize(width, 800)
+    expect not tab.is_visible("Close all")
+    tab.click("Due to close 3")
+    tab.click("Close all")
+    expect is_asked(tab, "3 questions", 25, 40)
+    tab.click("Close them")
+    expect tab.is_visible(report("3 questions", 25, 40))
+    expect titles(tab).is_empty() and not tab.is_visible("Close all")
+    expect cast.closers() == ["mo", "mo", "mo", "open"]
+    cast.check_paid_once()
+  })
+}
+
+test "there's no button early or for a member, and cancelling changes nothing"
+    with scenarios, test_tabs {
+  play(() => {
+    cast = four_questions()
+    expect not cast.mo.open_tab(due_tab).is_visible("Close all")
+    (tab, anns) = (cast.mo_presses(), cast.ann.open_tab(due_tab))
+    expect titles(anns).size == 3 and not anns.is_visible("Close all")
+    tab.click("Cancel")
+    wait(5s)
+    expect cast.closers() == ["open", "open", "open", "open"] and cast.purses() == [65, 105, 70, 85]
+    expect tab.is_enabled("Close all")
+  })
+}
+
+test "a question that someone else has closed meanwhile is passed over" with scenarios, test_tabs {
+  play(() => {
+    cast = four_questions()
+    tab = cast.mo_presses()
+    closes(cast.max, 2)
+    wait(3s)
+    tab.click("Close them")
+    expect tab.is_visible(report("2 questions", 25, 0))
+    expect cast.closers() == ["mo", "max", "mo", "open"]
+    cast.check_paid_once()
+  })
+}
+
+test "it's no error if someone else has closed them all" with scenarios, test_tabs {
+  play(() => {
+    cast = four_questions()
+    tab = cast.mo_presses()
+    _ = accept(cast.max, due_for(cast.max))
+    wait(3s)
+    tab.click("Close them")
+    expect tab.is_visible(report("0 questions", 0, 0))
+    cast.check_paid_once()
+  })
+}
+
+test "the moderator is told of those that they're barred from, and those that changed"
+    with scenarios, test_tabs {
+  play(() => {
+    cast = four_questions()
+    replies(cast.mo, 3)
+    cast.mo.send(Server.hiding.set_question(3, true))
+    tab = cast.mo_presses()
+    expect is_asked(tab, "2 questions", 25, 40)
+    expect tab.has_text(css("dialog"), "leaves out 1 question that another moderator must close.")
+    backs(cast.di, 2, 3)
+    wait(3s)
+    tab.click("Close them")
+    expect tab.is_visible(
+      "{report("1 question", 25, 0)} 1 question changed meanwhile, and stayed open."
+    )
+    expect titles(tab).size == 2
+
+    wait(1s)
+    tab.click("Close all")
+    expect is_asked(tab, "1 question", 0, 43)
+    tab.click("Close them")
+    expect titles(tab).size == 1 and not tab.is_visible("Close all")
+    expect cast.closers() == ["mo", "mo", "open", "open"]
+  })
+}
+
+// Ann and Mo, once Ann's questions are due. She has pledged 2 to each.
+fn backlog(count: Int) -> (TestClient, TestClient) {
+  (ann, (mo, _)) = (joined("ann"), invited("mo", :moderator))
+  for _ in 0..count { backs(ann, asks(ann), 2) }
+  move_clock(two_weeks + 3h)
+  (ann, mo)
+}
+
+fn check_cleared(ann: TestClient, count: Int) {
+  pages = List.filled_by(notices_of(ann).page_count, i => notices_of(ann, i + 1))
+  notices = pages.flat_map(page => page.notices)
+  expect notices.map(it => it.question_id).sorted() == List.filled_by(count, i => i + 1)
+  expect notices.all(
+    it => it.text == "The question was closed. Your 2 undecided points were returned."
+  )
+  expect purse_of(ann) == 100
+}
+
+test "it covers all of the tab's pages" with scenarios, test_tabs {
+  play(() => {
+    (ann, mo) = backlog(45)
+    tab = mo.open_tab(due_tab)
+    tab.click("Next page")
+    tab.click("Close all")
+    expect is_asked(tab, "45 questions", 0, 90)
+    tab.click("Close them")
+    expect becomes_true(10s, () => tab.is_visible(report("45 questions", 0, 90)))
+    expect tab.is_visible("No open question has had its two weeks.")
+    check_cleared(ann, 45)
+  })
+}
+
+test "a search and a topic narrow it as they do the tab" with scenarios, test_tabs {
+  play(() => {
+    (ann, (mo, _)) = (joined("ann"), invited("mo", :moderator))
+    asked = [("Kiln stalls", "firing"), ("Glaze runs", "firing"), ("Kiln cracks", "repairs")]
+    for (title, topic) in asked {
+      _ = ann.send(Server.questions.ask(Wording { title, details: "", topics: [topic] }))
+    }
+
+    move_clock(two_weeks + 3h)
+    tab = mo.open_tab(due_tab)
+    tab.type("Search", "bees")
+    expect becomes_true(5s, () => titles(tab).is_empty()) and not tab.is_visible("Close all")
+    tab.type("Search", "kiln")
+    expect becomes_true(5s, () => titles(tab).size == 2)
+    tab.click("Close all")
+    expect is_asked(tab, "2 questions", 0, 0)
+    tab.click("Cancel")
+
+    tab.visit("{due_tab}&search=kiln&topic=firing")
+    tab.click("Close all")
+    expect is_asked(tab, "1 question", 0, 0)
+    tab.click("Close them")
+    expect [1, 2, 3].map(id => sees(ann, id).reward.closed is not none) == [true, false, false]
+  })
+}
+
+test "a question that falls due after the confirmation is shown waits" with scenarios, test_tabs {
+  play(() => {
+    (ann, (mo, _)) = (joined("ann"), invited("mo", :moderator))
+    _ = asks(ann, "First")
+    move_clock(30m)
+    _ = asks(ann, "Second")
+    move_clock(two_weeks - 1m)
+    tab = mo.open_tab(due_tab)
+    tab.click("Close all")
+    wait(2m)
+    expect titles(tab) == ["First", "Second"] and is_asked(tab, "1 question", 0, 0)
+    tab.click("Close them")
+    expect tab.is_visible(report("1 question", 0, 0)) and titles(tab) == ["Second"]
   })
 }

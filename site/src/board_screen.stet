@@ -6,6 +6,7 @@ import ../../share/terms { max_search_length }
 import ../../src/board { Filter, Order, Search, Shelf }
 import ../../src/purse
 import ../../src/topics { TopicCount }
+import ./close_all { CloseAllButton }
 import ./layout { Shell }
 import ./post_parts { TopicLink }
 import ./purse_screen { OpenPledges }
@@ -86,6 +87,7 @@ view BoardScreen(
         }
       </tabs.Tabs>
       <tabs.Panel id="shelves">
+        <CloseAllButton is_offered={@found.may_close_all} search={@search} topic={@topic}/>
         if @found.cards.is_empty() {
           <p class="empty">
             if @search.is_blank() and @topic.is_empty() {

@@ -1,0 +1,1 @@
+.close-all { justify-content: end; margin-bottom: 0.75rem }
