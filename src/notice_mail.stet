@@ -45,17 +45,14 @@ pub fn run() {
   )
 }
 
-// A morning that the server missed is queued first. Otherwise a mail from before the outage could
-// be refused for good, and then be queued again at once.
+// The first tries wait, so that a morning that the server missed is queued before them. Otherwise a
+// mail from before the outage could be refused for good, and then be queued again at once.
 fn send_queued(mailer: Mailer, site_url: Href) {
-  if tasks.sleep(10s) is not :woke { return }
-  Mails {}.run(
-    database,
-    :one_peer,
-    job => send(mailer, site_url, job.value),
-    mark_mailed,
-    keep_trying,
-  )
+  ready_at = Clock.monotonic() + 10s
+  Mails {}.run(database, :one_peer, job => {
+    _ = tasks.sleep(max(0s, ready_at - Clock.monotonic()))
+    send(mailer, site_url, job.value)
+  }, mark_mailed, keep_trying)
 }
 
 fn begin_morning(edit _db: State, edit tx: Tx) { Batches {}.add(edit tx, "", "") }

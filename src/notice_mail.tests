@@ -257,7 +257,7 @@ test "a mail that's refused for good as the server comes back isn't queued again
     set_peer("smtp", :status(550))
     start([])
     wait_until(5, 7, 59)
-    expect refusals(since) == 1
+    expect refusals(since) == 1 and not since.was_logged("nothing runs it")
   })
 }
 
