@@ -1,12 +1,13 @@
 // Clearing the Due to close tab in one go.
+import test_server { NetworkMode }
 import test_tabs { BrowserTab, css }
-import server/scenarios { TestClient, becomes_true, move_clock, wait }
+import server/scenarios { TestClient, becomes_true, kill, move_clock, start, wait }
 import ../share/terms { two_weeks }
-import ./account { joined }
+import ./account { joined, signed_in }
 import ./closing { Due, DueQuestion, Outcome }
 import ./hiding
 import ./main { play }
-import ./people { invited }
+import ./people { id_of, invited }
 import ./posts { Wording }
 import ./questions
 import ./races { race }
@@ -333,5 +334,103 @@ test "a question that falls due after the confirmation is shown waits" with scen
     expect titles(tab) == ["First", "Second"] and is_asked(tab, "1 question", 0, 0)
     tab.click("Close them")
     expect tab.is_visible(report("1 question", 0, 0)) and titles(tab) == ["Second"]
+  })
+}
+
+// ## When things fail
+
+// Accepts, and returns once about a third of 45 questions have been closed.
+fn begin_closing(ann: TestClient, mo: TestClient) -> BrowserTab {
+  tab = mo.open_tab(due_tab)
+  tab.click("Close all")
+  tab.set_network(:late_reply(1s), only: `"id":15`)
+  tab.click("Close them")
+  expect purse_of(ann) == 40 and tab.is_disabled("Close all")
+  expect tab.is_visible("Closing, with 31 to go…")
+  tab
+}
+
+test "it carries on through a short crash, and counts each closing once" with scenarios, test_tabs {
+  play(() => {
+    (ann, mo) = backlog(45)
+    tab = begin_closing(ann, mo)
+    kill()
+    wait(5s)
+    start([])
+    expect becomes_true(30s, () => tab.is_visible(report("45 questions", 0, 90)))
+    check_cleared(ann, 45)
+  })
+}
+
+test "after a long crash it says how far it got, and a second press does the rest"
+    with scenarios, test_tabs {
+  play(() => {
+    (ann, mo) = backlog(45)
+    tab = begin_closing(ann, mo)
+    kill()
+    wait(5m)
+    start([])
+    wait(1m)
+    expect tab.is_visible("{report("15 questions", 0, 30)} It stopped there.")
+
+    tab.click("Close all")
+    expect is_asked(tab, "30 questions", 0, 60)
+    tab.click("Close them")
+    expect becomes_true(10s, () => tab.is_visible(report("30 questions", 0, 60)))
+    check_cleared(ann, 45)
+  })
+}
+
+test "it carries on when the moderator moves to another screen" with scenarios, test_tabs {
+  play(() => {
+    (ann, mo) = backlog(45)
+    tab = begin_closing(ann, mo)
+    tab.click("Members")
+    expect becomes_true(10s, () => tab.is_visible(report("45 questions", 0, 90)))
+    expect tab.address() == "/members"
+    check_cleared(ann, 45)
+  })
+}
+
+test "it stops when its moderator is demoted" with scenarios, test_tabs {
+  play(() => {
+    ((ann, mo), admin) = (backlog(45), signed_in("admin"))
+    tab = begin_closing(ann, mo)
+    admin.send(Server.people.set_role(id_of(admin, "mo"), :member))
+    wait(10s)
+    expect tab.is_visible("{report("15 questions", 0, 30)} It stopped there.")
+    expect purse_of(ann) == 40 and not tab.is_visible("Close all")
+  })
+}
+
+test "lost, late and repeated calls change no figure" with scenarios, test_tabs {
+  fault: NetworkMode = each(:lost_request(2), :lost_reply(2), :late_request(5s), :repeat(5s))
+  play(() => {
+    cast = four_questions()
+    tab = cast.mo_presses()
+    tab.set_network(fault)
+    tab.click("Close them")
+    wait(30s)
+    expect tab.is_visible(report("3 questions", 25, 40))
+    cast.check_paid_once()
+  })
+}
+
+test "whatever fails, each question is closed whole or not at all, and paid once" with scenarios {
+  set_time_limit(5m)
+  play(() => {
+    cast = four_questions()
+    move_clock(24h)
+    attempts = due_for(cast.mo).questions.map(question => Server.closing.close_confirmed(question))
+    simulate(() => {
+      for call in attempts { _ = cast.mo.post_call(call) }
+    })
+
+    closed = cast.closers().map(name => if name == "mo" { 1 } else { 0 })
+    expect cast.purses() == [65, 105 + 9 * closed[0], 70 + 16 * closed[0] + 40 * closed[1], 85]
+    expect cast.members().map(member => closing_notices(member).size)
+      == [closed[0], closed[0] + closed[2], closed[0] + closed[1], closed[0]]
+    _ = accept(cast.mo, due_for(cast.mo))
+    cast.check_paid_once()
   })
 }
