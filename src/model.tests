@@ -4,9 +4,11 @@ import calls { Edit }
 import random
 import test_tabs { BrowserTab, css }
 import server/scenarios { Call, TestClient, move_clock, wait }
+import ../share/terms { in_points }
 import ./account { joined, signed_in }
 import ./answers
 import ./board { Filter, Shelf }
+import ./closing
 import ./comments
 import ./hiding
 import ./ledger { Reason }
@@ -328,6 +330,11 @@ fn Model.board(self, viewer: Int, shelf: Shelf) -> List<(Int, Int)> {
   rows.sorted_by(((id, reward)) => (-reward, id))
 }
 
+// The questions that "Close all" is for.
+fn Model.closable(self, member: Int) -> List<Int> {
+  List.filled_by(@questions.size, i => i).filter(position => @allows(member, position, :close))
+}
+
 // What each of a member's answers has won.
 fn Model.winnings(self, member: Int) -> List<Int> {
   var winnings = List<Int>()
@@ -377,6 +384,27 @@ fn check_move(edit model: Model, members: [TestClient], who: Int, position: Int,
   }
 }
 
+// The model closes the same questions one at a time.
+fn check_close_all(edit model: Model, members: [TestClient], who: Int) {
+  (positions, earlier) = (model.closable(who), model.movements.size)
+  if positions.is_empty() { return }
+  for position in positions { model.apply(who, position, :close) }
+  paid = model.movements[earlier..]
+  divided = paid.sum(it => if it.reason is :shared { it.points } else { 0 })
+  returned = paid.sum(it => if it.reason is :returned { it.points } else { 0 })
+  count = positions.size.with_noun("question", "questions")
+
+  tab = members[who].open_tab("/?show=due")
+  tab.click("Close all")
+  expect tab.is_visible("Close {count}?")
+  expect points_in(tab.texts(css("dialog p"))[0]) == [divided, returned]
+  tab.click("Close them")
+  totals = "{in_points(divided)} divided and {in_points(returned)} returned"
+  expect tab.is_visible("You closed {count}, with {totals}.")
+  tab.close()
+  check_overviews(model, members)
+}
+
 fn check_thread(question: ModelQuestion, viewer: Int, shown: Thread) {
   expect shown.reward.undecided == question.undecided.sum()
   expect shown.reward.my_pledge == question.undecided[viewer]
@@ -422,6 +450,7 @@ fn check_board(model: Model, viewer: Int, client: TestClient) {
     (shown, rows) = (client.send(Server.board.list(Filter { shelf })), model.board(viewer, shelf))
     expect shown.cards.map(card => (card.id, card.points)) == rows
     expect shown.counts[Int(shelf)] == rows.size
+    expect shown.may_close_all == (shelf is :due and not model.closable(viewer).is_empty())
   }
 }
 
@@ -521,7 +550,8 @@ fn post_move(edit rng: random.Rng, question: ModelQuestion, words: Str) -> (Int,
 
 test "three weeks on the board go as the model says" with scenarios, test_tabs {
   set_time_limit(5m)
-  seed = each(0..6)
+  seed = each(0..8)
+  waits_to_close_all = seed >= 6
   play(() => {
     members = [signed_in("admin"), joined("ann"), joined("bo"), invited("mo", :moderator).0]
     var model = Model {}, rng = random.new(u64(seed))
@@ -538,6 +568,7 @@ test "three weeks on the board go as the model says" with scenarios, test_tabs {
         (who, on_post) = post_move(edit rng, model.questions[position], "{words}, reworded")
         check_move(edit model, members, who, position, on_post)
         move = points_move(edit rng, model.questions[position], words)
+        if waits_to_close_all and move is :close { continue }
         check_move(edit model, members, rng.below(member_count), position, move)
       }
 
@@ -550,6 +581,10 @@ test "three weeks on the board go as the model says" with scenarios, test_tabs {
       mark_all_read(edit model, today % member_count, members[today % member_count])
       move_clock(24h)
       wait(3s)  // for the day's reminders
+    }
+
+    if waits_to_close_all {
+      for closer in [admin, mo] { check_close_all(edit model, members, closer) }
     }
 
     for position in 0..question_count {
