@@ -61,6 +61,20 @@ export mutation close_confirmed(
   edit tx: Tx,
   confirmed: DueQuestion,
 ) -> Outcome {
+  // Nothing is paid twice, or without the moderator being told.
+  claim if succeeds {
+    (result is :already_closed) == not (old db).reward(confirmed.id).is_open()
+  }
+
+  claim if succeeds and result is not :closed { identical(db, old db) }
+
+  // It closes only the question that was confirmed, and only if that would still pay the same.
+  claim if succeeds and result is :closed {
+    db.reward(confirmed.id).closing?.moderator_id == user.id
+      and db.rewards.differs_only_at(old db.rewards, confirmed.id)
+      and shown_reward.payouts(old db, confirmed.id) == confirmed.payouts
+  }
+
   access.check_may_close_all(user)
   id = confirmed.id
   if not db.reward(id).is_open() { return :already_closed }

@@ -8,7 +8,6 @@ import ../share/terms { in_points }
 import ./account { joined, signed_in }
 import ./answers
 import ./board { Filter, Shelf }
-import ./closing
 import ./comments
 import ./hiding
 import ./ledger { Reason }

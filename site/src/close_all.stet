@@ -24,9 +24,7 @@ pub view CloseAllButton(is_offered: Bool, search: Search, topic: Text) {
     if @remaining > 0 {
       <span class="muted">"Closing, with {@remaining.with_commas()} to go…"</span>
     }
-    <button disabled={@remaining > 0} on.click={ask_and_close(search, topic)}>
-      "Close all"
-    </button>
+    <button disabled={@remaining > 0} on.click={ask_and_close(search, topic)}>"Close all"</button>
   </div>
 }
 
