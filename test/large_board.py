@@ -18,6 +18,7 @@ MAX_DAILY_POSTS = 200
 # For the queries that take any.
 ARGUMENTS = {
     "board/list": {"filter": {}},
+    "closing/due": {"search": "", "topic": ""},
     "comments/list": {"question_id": 1},
     "notices/list": {"page": 1},
     "similar/to": {"title": "kiln"},
