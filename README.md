@@ -1,6 +1,6 @@
 # Points on Hard Questions
 
-A question board where everyone who needs the same answer adds points to its reward, and each backer chooses who earned their part. Members join with 100 points. After two weeks a moderator can close a question, which divides the undecided pledges among the rewarded answers that aren't hidden, or returns them if there are none.
+A question board where everyone who needs the same answer adds points to its reward, and each backer chooses who earned their part. Members join with 100 points. After two weeks a moderator can close a question, which divides the undecided pledges among the rewarded answers that aren't hidden, or returns them if there are none. "Close all" does that for every question on the Due to close tab.
 
 Each question shows what closing it now would pay, and each member has a statement of their points. Members get notices of what happens to their posts and points, and a daily mail of the unread ones. There are also topics, search, comments, a ranking of members, and a way for moderators to hide abuse. NOTES.md has the rules, and the questions that the brief left open.
 
@@ -41,9 +41,10 @@ For the division (src/division.stet, src/reward.stet, `State.answerers` and `Sta
 - Each answer's share of the undecided points is in proportion to its awards, rounded down, and only the earliest rewarded answer gets more. Its payout names that answer and its author.
 - If no award counts, each backer is due just what they pledged, and no payout names an answer.
 
-For today's calls (src/pledges.stet, src/awards.stet and src/access.stet):
+For today's calls (src/pledges.stet, src/awards.stet, src/closing.stet and src/access.stet):
 - A pledge or an award passes the app's checks if the rules allow it and the member's screen was up to date, and only then. It saves the amount or the answer that was sent.
 - A moderator has permission to close any open question that has had its two weeks, unless they have a stake in it and are on its record of hidings, or are on its record of restorings. That nothing but such a hiding or restoring puts them there is only tested.
+- "Close all" makes a call for each question, which is held to all of the rules above. A call closes only its own question, and only if the payouts that it was sent are the ones that the question's screen would show. One that doesn't report a closing changes nothing on the board, and that's always so if the question was already closed.
 - Two functions can read the words of a hidden post, and they give them only to their owner or a moderator. One is for the screens. The other is for mail alone, and that it's given the account that the mail goes to is only tested.
 - A notice that's fetched for a member's list is their own. One that's fetched for a mail is that account's own, unread and not yet mailed, and the account is enabled and has mail on.
 
@@ -65,10 +66,11 @@ For today's calls (src/pledges.stet, src/awards.stet and src/access.stet):
 ## What's only tested
 - That closing, posting, rewording and hiding go through when they're allowed. src/model.tests plays long runs of these, with pledges and awards, against a plain model.
 - That a newcomer with an unused name and mailbox gets in, and that only someone with the mailed code is told that a mailbox is in use.
+- Which questions "Close all" offers, that it closes each one that it may, and the totals that it shows. It's compared with the model's closing them one at a time, and run through crashes, a bad network and a demotion.
 - Everything on the screens. The model covers what each member sees of a question, what each answer has won, the board's order by reward, the statements, the ranking, and each member's notices and their count. Search and topics have only examples.
 - That only an admin gives roles, that visitors see nothing, that members can't see email addresses or each other's statements, and that no reply gives away what a hidden post said.
 - The wording of notices, which are left out, and what "Mark all read" covers.
-- When mail is sent and what's in it, through outages of the relay and the server.
+- When mail is sent and what's in it, through outages of the relay and the server, and refusals by the relay.
 - That each rule on saved changes refuses a change that breaks it.
 - That one member's flood of posts leaves a question readable and the server with room, and that every query works on a large board (test/).
 - Screens that are out of date, lost replies, crashes and restarts.
@@ -83,6 +85,7 @@ For today's calls (src/pledges.stet, src/awards.stet and src/access.stet):
 ## How far it scales
 - The board reads every question each time that it's drawn, which took about 10 ms for 7,000. A search reads their details too, which took 2 s when each was 10,000 emoji. A much larger board would need indexes.
 - A question's screen loads all of its posts, and can't be opened past about 4,000 of the largest answers. Checking a closing takes time that grows with the square of its payouts: 80 ms for 2,500 answers, and over the server's limit for 40,000.
+- "Close all" takes a round trip for each question, and draws the board again after each. In a browser beside the server, 45 took 0.6 s and 1,000 took 15 s. With 100 ms of delay, 45 took 5 s. With 7,000 of the longest, the confirmation's figures took 85 ms, and it closed about 2,200 a minute. A slow search slows each one.
 - A joining compares its address with every account's, and took 40 ms with 20,000 of them.
 - An event saves a notice for each member that it names, and only those of deleted comments are ever removed. With 2,000 backers, an answer took 17 ms and a closing 90 ms. A crowd that comments on one post makes notices by the square of its size.
 - Counting a member's notices reads each unread one, and their list reads them all, which took 50 ms for 100,000. Marking that many read or mailed is one change, which held up the others for 0.7 s. Several times that many may not fit in a change.
