@@ -12,47 +12,56 @@ Open http://127.0.0.1:8081, and sign in or create an account. The code that it w
 `stet prove --thorough` and `stet test --thorough --scripts` check it. Running and testing need Node 22.15 or later, and the scripts need Python 3.9.
 
 ## What's proved
-For every change that the server can save (src/rules.stet and src/notice_rules.stet). These are also checked on each save.
+### For every change that the server can save
+These are in src/rules.stet and src/notice_rules.stet, and are also checked on each save.
+
+**Points**
 - The points in purses and in open pledges add up to 100 for each purse, and no purse goes below zero. So nobody pledges the same points twice, and closing never creates or loses one.
-- A purse is opened only for whoever makes the change, and is never removed.
-- After that, a purse moves by just what the board records for its owner: their own pledges, the awards to their answers, and what a closing pays them.
-- Nobody else can make your purse smaller, or change or award your pledge.
+- Nobody opens a purse for someone else, and no purse is removed.
+- Once it's open, a purse changes only by its owner's pledges, the awards to their answers, and what a closing pays them.
+- Nobody else can make your purse smaller, or change or award your pledge. Only a closing can settle it for you.
 - An award is the backer's whole pledge, is for someone else's answer to that question, and is never undone. A backer's *undecided* points can still reach their own answer at closing, if someone else rewarded it.
-- Only a moderator closes a question, at least two weeks after it was asked. It's never reopened, and takes no more pledges, awards or answers.
-- No moderator closes a question that they've answered or have an undecided pledge on, if they have ever hidden it or someone else's answer to it. Hidings from before they were recorded don't count.
-- Nor does one who has restored their own answer to it, unless the hiding that they undid was their own. Restorings from before they were recorded don't count.
-- Answers are numbered in the order that they were written, and a closing records the payouts that are described below.
-- A closing pays nothing to an answer that's hidden then.
 - The saved lines of a statement add up to its purse, and never change. Each gives the reason, the question and the time of something that happened.
-- Nobody posts from someone else's account, or changes their words. Only a moderator sets someone else's name, and a member's name never changes once they've joined.
+
+**Closing**
+- Only a moderator closes a question, at least two weeks after it was asked. It's never reopened, and takes no more pledges, awards or answers.
+- A moderator is barred from closing a question in two cases. Hidings and restorings from before the app recorded them don't count.
+  - They've answered it or have an undecided pledge on it, and have ever hidden it or someone else's answer to it.
+  - They've restored their own answer to it, after someone else hid it.
+- A closing divides the undecided points among the answers in proportion to their awards, rounding down. The remainder goes to the first written of the rewarded answers.
+- An answer that's hidden at closing gets none of those points, and its awards don't count in the proportions.
+- If no award counts, each backer gets back just their undecided pledge.
+
+**Posts and names**
+- Nobody posts from someone else's account, or changes their words.
+- A question isn't reworded once someone else has backed or answered it, nor an answer once it's rewarded. Neither is reworded while it's hidden, or after closing. Each rewording saves its time.
+- Only a moderator hides or restores a post. A hidden post records who hid it, and a placeholder takes the place of its words.
+- A hidden question takes no pledges, answers or comments, and a hidden answer no awards or comments. The same goes for a post that doesn't exist.
+- Nobody adds a post that takes them over 200 for the day, or over 10 answers or 100 comments under one question. Counting their posts is only tested.
+- Only a moderator sets someone else's name, and a member's name never changes once they've joined.
 - Nobody joins or is invited under another account's name, apart from an admin that the settings add. Something shows in each new name and title. Which names count as the same, and which characters show, is only tested (src/names.stet).
-- Nobody adds a post that takes them over 200 for the day, or over 10 answers or 100 comments under one question.
-- Rewording a post saves when it was edited.
-- A question isn't reworded once someone else has backed or answered it, nor an answer once it's rewarded, nor either while it's hidden or after closing.
-- Only a moderator hides or restores a post. A stand-in takes the place of its words, and it records who hid it. A hidden question takes no pledges, answers or comments, and a hidden answer no awards or comments. Nor does a post that doesn't exist.
+
+**Notices**
 - Each answer, comment, award, hiding, reminder and closing is saved together with exactly one unread notice for each member that NOTES.md names, apart from whoever did it. Nothing else adds one.
 - A saved notice has the right question, time, answer, member and points. A closing's share and returned points add up to what it put in that member's purse.
-- A question's reminder comes at most once, and not before 48 hours remain. That it does come is only tested.
-- What a saved notice says never changes, and only its member marks it read. It's removed only if its comment has been deleted.
+- A question's reminder comes at most once, and no earlier than 48 hours before it can be closed. That it does come is only tested.
+- A saved notice's facts never change, and only its member marks it read. It's removed only if its comment has been deleted.
 - Nobody turns someone else's mail on or off.
 
-For the division (src/division.stet, src/reward.stet, `State.answerers` and `State.hidden_numbers`):
-- The awards to hidden answers are left out, and all the others count.
-- Each answer's share of the undecided points is in proportion to its awards, rounded down, and only the earliest rewarded answer gets more. Its payout names that answer and its author.
-- If no award counts, each backer is due just what they pledged, and no payout names an answer.
-
-For today's calls (src/pledges.stet, src/awards.stet, src/closing.stet and src/access.stet):
+### For the calls that the server has today
+These are in src/pledges.stet, src/awards.stet, src/closing.stet and src/access.stet.
 - A pledge or an award passes the app's checks if the rules allow it and the member's screen was up to date, and only then. It saves the amount or the answer that was sent.
-- A moderator has permission to close any open question that has had its two weeks, unless they have a stake in it and are on its record of hidings, or are on its record of restorings. That nothing but such a hiding or restoring puts them there is only tested.
-- "Close all" makes a call for each question, which is held to all of the rules above. A call closes only its own question, and only if the payouts that it was sent are the ones that the question's screen would show. One that doesn't report a closing changes nothing on the board, and that's always so if the question was already closed.
-- Two functions can read the words of a hidden post, and they give them only to their owner or a moderator. One is for the screens. The other is for mail alone, and that it's given the account that the mail goes to is only tested.
-- A notice that's fetched for a member's list is their own. One that's fetched for a mail is that account's own, unread and not yet mailed, and the account is enabled and has mail on.
+- A moderator has permission to close any open question that has had its two weeks, unless they're barred. That nobody is barred by mistake, for a hiding or a restoring that shouldn't count, is only tested.
+- Each step of "Close all" closes at most the one question that it was sent, under all of the rules above. If that's already closed, or the step doesn't report a closing, nothing on the board changes.
+- A step closes nothing if the question's list of payouts differs from the one that it was sent. That this list, and the totals that the moderator confirms, match what's really paid is only tested.
+- The words of a hidden post are looked up only for its author or a moderator.
+- A notice that's looked up for a member's list is their own. One that's looked up for an account's mail is its own, unread and not yet mailed, and the account is enabled and has mail on.
 
 ### Where the proofs stop
-- They take the word of Stet's store and sign-in for how they work, and take the 100 points, the two weeks and the limits from share/terms.stet. The rules and the code count a member's posts with the same functions, which are only tested.
+- They trust Stet's store and sign-in, and take the 100 points, the two weeks and the limits from share/terms.stet.
 - They say nothing of a call that panics, or runs out of time or memory, which saves nothing. So they don't show that a closing always goes through.
 - They're about this build's changes. Rows from a backup or another release are only checked at the start, and only for the total of points, the statements' sums, the answers' numbers and the stand-ins.
-- They end at what's saved, and don't follow it to a reply or a screen.
+- They end at what's saved or looked up. That a reply, a screen or a mail then shows it correctly, and only to the right person, is only tested.
 
 ## What's checked as it runs
 - On each save: that a new purse belongs to an account that has joined, and that nobody joins without one.
@@ -78,7 +87,7 @@ For today's calls (src/pledges.stet, src/awards.stet, src/closing.stet and src/a
 
 ## What it doesn't stop
 - Lookalike letters aren't caught, so "Bo" with a Cyrillic о is a different name from "Bo". Nor are letters that a change of writing direction draws in another order.
-- Someone with two mailboxes can still join twice, and gets two purses.
+- Someone with two mailboxes can still join twice, and gets two purses. So can someone with one, if its domain has two spellings, as bücher.example does (see REVIEWS.md).
 - A mail that has been sent keeps a title that's hidden later.
 - Accounts that shared a name or a mailbox before those were compared still do.
 
