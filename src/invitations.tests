@@ -1,9 +1,10 @@
 // An invitation rests on whoever last sent it or set its role.
+import random
 import test_tabs { open_tab }
 import server/scenarios { TestClient, anonymous, checkpoint, kill, start, wait }
 import ./account { mailed_code, signed_in }
 import ./main { play }
-import ./people { id_of, invited }
+import ./people { Person, id_of, invited }
 import ./reset
 import ./roles { Role }
 import ./scenes { outcome, purse_of }
@@ -70,5 +71,70 @@ test "an invitation waits while whoever set its role couldn't send it" with scen
     admin.send(Server.people.set_disabled(al_id, true))
     expect standing(admin, "di") == (some(:moderator), 100)
     expect standing(admin, "ed") == (some(:member), 100)
+  })
+}
+
+// ## Drawn runs
+
+// From the People screen, which offers a moderator only the role of a member.
+fn could_send(sender: Person, role: Role) -> Bool {
+  not sender.is_disabled and match sender.role {
+    :admin => true
+    :moderator => role is :member
+    :member => false
+  }
+}
+
+fn listed(admin: TestClient, name: Str) -> Person {
+  everyone = admin.send(Server.people.list())
+  copy (everyone.first_where(it => it.name == name) else panic("not listed"))
+}
+
+data Pending { code: Text, rests_on: Text }
+
+test "whatever the staff have done, a link works just when its sender could send it now"
+    with scenarios {
+  set_time_limit(2m)
+  seed = each(0..4)
+  play(() => {
+    (admin, senders) = (signed_in("admin"), ["al", "bea", "mo"])
+    var clients = senders.map(name => invited(name, :admin).0), rng = random.new(u64(seed))
+    var pending: Pending? = none, joined_count = 0, refused_count = 0
+    for _ in 0..150 {
+      (guest, who) = ("guest{joined_count}", rng.below(senders.size))
+      (name, role) = (senders[who], Role.all[rng.below(Role.all.size)])
+      match rng.below(10) {
+        0..=1 => admin.send(Server.people.set_role(id_of(admin, name), role))
+        2 => {
+          is_disabled = rng.below(3) == 0
+          admin.send(Server.people.set_disabled(id_of(admin, name), is_disabled))
+          if not is_disabled { clients[who] = signed_in(name) }
+        }
+        3..=5 => {
+          since = checkpoint()
+          inviting = Server.people.invite(guest, "{guest}@example.com", role)
+          if outcome(clients[who], inviting) == "accepted" {
+            pending = Pending { code: mailed_code(guest, since), rests_on: name }
+          }
+        }
+        6..=7 if edit pending is some(invitation) => {
+          giving_role = Server.people.set_role(id_of(admin, guest), role)
+          if outcome(clients[who], giving_role) == "accepted" { invitation.rests_on = name }
+        }
+        8 if pending is some(invitation) => {
+          may_join = could_send(listed(admin, invitation.rests_on), listed(admin, guest).role)
+          expect accepting(invitation.code) == if may_join { "accepted" } else { lapsed }
+          expect listed(admin, guest).is_invited != may_join
+          if may_join {
+            (pending, joined_count) = (none, joined_count + 1)
+          } else {
+            refused_count += 1
+          }
+        }
+        else => {}
+      }
+    }
+
+    expect joined_count > 0 and refused_count > 0
   })
 }
