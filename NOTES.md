@@ -31,6 +31,7 @@ Each says what the app does for now.
 ### Joining
 - Nobody joins or is invited under a name that another account has, even an invited or disabled one. Names are compared ignoring case, spaces, characters that show nothing, and how accents are encoded. The one exception is an admin added by the server's settings, who is always "Admin".
 - Nobody joins by themselves from an address that's another account's, even an invited or disabled one's, once case and everything from a + up to the @ are ignored. Only someone who has brought the mailed code is told so. A moderator may still invite such an address, and the settings may name one for an admin.
+- An invitation rests on whoever last sent it or set its role. Nobody joins by one, in any way, while that person is disabled or lacks a role that could send it: a moderator's to invite a member, and an admin's for any other. Accounts that have joined stay. An invitation from before this rule rests on nobody, until it's sent again or its role is set.
 - A member's name never changes once they've joined. Until then, inviting them again can correct it.
 - Something shows in every new name and title. Those that were saved earlier stay, even if they're shared or invisible.
 
@@ -77,6 +78,7 @@ Each of these events gives each member that it names exactly one notice, with th
 - Hiding moves no points. A hidden question stays on the board only for its asker and the moderators. It takes no new pledges, answers or comments, but its pledges are awarded and it's closed as usual. Its answers and comments can still be read. A hidden answer takes no new awards or comments, but keeps the awards that it was paid, and keeps its question off the Unanswered tab.
 - A newcomer whose name is refused can try another with the same code. Withdrawing an invitation frees its name.
 - An older invitation can't be accepted while another account has its name. A moderator has to invite them again under another.
+- Someone whose invitation is refused for its sender's sake is told to ask for a new one. Their link isn't used up, and works again if the sender gets their standing back in time. "Forgot your password?" doesn't count as sending an invitation.
 - Someone who is invited gets their purse when they first choose a password.
 - A question has up to four topics, which are saved in lower case.
 - A search finds the questions that have all of its words in their title, details or topics. It doesn't look at answers, and can be up to 200 characters long.

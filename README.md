@@ -66,6 +66,7 @@ These are in src/pledges.stet, src/awards.stet, src/closing.stet and src/access.
 ## What's checked as it runs
 - On each save: that a new purse belongs to an account that has joined, and that nobody joins without one.
 - On each save: that nobody joins uninvited from another account's mailbox. Which addresses share one is only tested (src/mailboxes.stet).
+- On each save: that an invitation is put down to whoever sent it or set its role, and that nobody joins by one while that person is disabled or lacks a role that could send it.
 - On each joining, invitation or withdrawal of one: that the account has no purse yet. The proof that names never change rests on this.
 - When the settings add an admin: that the change has an admin's role, which is what lets it share a name, and that the name shows.
 - On each deletion of a comment: that none of its notices is left.
@@ -75,6 +76,7 @@ These are in src/pledges.stet, src/awards.stet, src/closing.stet and src/access.
 ## What's only tested
 - That closing, posting, rewording and hiding go through when they're allowed. src/model.tests plays long runs of these, with pledges and awards, against a plain model.
 - That a newcomer with an unused name and mailbox gets in, and that only someone with the mailed code is told that a mailbox is in use.
+- That an invitation does work while its sender could send it, and what its invitee is told otherwise. src/invitations.tests plays long runs of invitations, changes of role and disablings.
 - Which questions "Close all" offers, that it closes each one that it may, and the totals that it shows. It's compared with the model's closing them one at a time, and run through crashes, a bad network and a demotion.
 - Everything on the screens. The model covers what each member sees of a question, what each answer has won, the board's order by reward, the statements, the ranking, and each member's notices and their count. Search and topics have only examples.
 - That only an admin gives roles, that visitors see nothing, that members can't see email addresses or each other's statements, and that no reply gives away what a hidden post said.

@@ -2,7 +2,7 @@
 // test the user themselves. The screens ask them too, and so offer only what would be allowed.
 import calls
 import server/backend { User }
-import server/members { Member }
+import server/members { Member, Members }
 import server/private_rows
 import ../share/terms { max_answers_each, max_comments_each, max_daily_posts, two_weeks }
 import ./ledger { Entry }
@@ -15,6 +15,16 @@ const closed: Literal = "This question has been closed."
 const only_moderators_close: Literal = "Only a moderator can close a question."
 const another_must_close: Literal = "You have a stake in this question and have hidden a post in it, so another moderator must close it."
 const restorer_cannot_close: Literal = "You have restored your own answer to this question after someone else hid it, so another moderator must close it."
+
+// ## Joining
+
+// Whether this account has yet to join, by an invitation that couldn't be sent now.
+pub fn has_lapsed_invitation(db: State, accounts: Members, account: Member) -> Bool {
+  if db.purses.has(account.id) { return false }
+  inviter_id = db.inviters.get(account.id) else return false
+  inviter = accounts.get(inviter_id) else panic("an account that has joined is never removed")
+  inviter.disabled or inviter.role < roles.with_rank(account.role).invited_by().rank()
+}
 
 // ## Posting
 

@@ -2,9 +2,10 @@
 import random
 import test_tabs { open_tab }
 import server/scenarios { TestClient, anonymous, checkpoint, kill, start, wait }
-import ./account { mailed_code, signed_in }
+import ./account { joining, mailed_code, requested_code, signed_in }
 import ./main { play }
 import ./people { Person, id_of, invited }
+import ./races { race }
 import ./reset
 import ./roles { Role }
 import ./scenes { outcome, purse_of }
@@ -74,6 +75,39 @@ test "an invitation waits while whoever set its role couldn't send it" with scen
   })
 }
 
+test "joining by oneself is no way round it, and a member can still reset their password"
+    with scenarios {
+  play(() => {
+    (admin, (al, al_id)) = (signed_in("admin"), invited("al", :admin))
+    expect accepting(invites(al, "di", :moderator)) == "accepted"
+    _ = invites(al, "al2", :admin)
+    admin.send(Server.people.set_disabled(al_id, true))
+
+    email = "al2@example.com"
+    expect anonymous().send(joining("al2", email, requested_code(email))) fails e
+      and e.code == "invited"
+
+    since = checkpoint()
+    anonymous().send(Server.reset.send_link("di@example.com"))
+    expect accepting(mailed_code("di", since)) == "accepted"
+    expect standing(admin, "di") == (some(:moderator), 100)
+  })
+}
+
+test "a link that meets its sender's disabling brings a whole account or none" with scenarios {
+  play(() => {
+    (admin, (al, al_id)) = (signed_in("admin"), invited("al", :admin))
+    code = invites(al, "al2", :admin)
+    worked = race([
+      anonymous().new_call(Server.reset.set_password(code, "a-password")),
+      admin.new_call(Server.people.set_disabled(al_id, true)),
+    ])
+
+    expect worked[1] and worked[0] != listed(admin, "al2").is_invited
+    expect worked[0] == admin.send(Server.standings.list()).any(it => it.name == "al2")
+  })
+}
+
 // ## Drawn runs
 
 // From the People screen, which offers a moderator only the role of a member.
@@ -97,10 +131,10 @@ test "whatever the staff have done, a link works just when its sender could send
   set_time_limit(2m)
   seed = each(0..4)
   play(() => {
-    (admin, senders) = (signed_in("admin"), ["al", "bea", "mo"])
+    (admin, senders) = (signed_in("admin"), ["al", "bea"])
     var clients = senders.map(name => invited(name, :admin).0), rng = random.new(u64(seed))
     var pending: Pending? = none, joined_count = 0, refused_count = 0
-    for _ in 0..150 {
+    for _ in 0..400 {
       (guest, who) = ("guest{joined_count}", rng.below(senders.size))
       (name, role) = (senders[who], Role.all[rng.below(Role.all.size)])
       match rng.below(10) {

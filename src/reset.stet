@@ -2,6 +2,7 @@
 import error
 import server/backend { Password, Session }
 import server/backend_password_reset
+import ./access
 import ./account_mail
 import ./bank
 import ./state { database, State }
@@ -15,6 +16,11 @@ export mutation send_link(edit session: Session, email: Text) by anyone {
 // A link works once. This signs the member out everywhere, and doesn't sign them in.
 export mutation set_password(edit session: Session, code: Text, password: Password) by anyone {
   backend_password_reset.finish(session, code, password, database, (draft, member) => {
+    // A refusal leaves the link as it was, so it works again if its sender is reinstated.
+    if access.has_lapsed_invitation(draft.state, draft.tx.members, member) {
+      fail error.forbidden("This invitation is no longer valid. Ask for a new one.")
+    }
+
     admit(edit draft.state, member.id, draft.tx.now)
   })
 }

@@ -1,7 +1,10 @@
 import test_tabs { open_tab }
+import server/members { Member }
+import server/saved_state
 import server/scenarios { anonymous, checkpoint }
 import ./account { joined, mailed_code, sign_in_by_form }
 import ./main { play }
+import ./roles { Role }
 
 test "a mailed link replaces a forgotten password, and works once" with scenarios, test_tabs {
   play(() => {
@@ -20,6 +23,12 @@ test "a mailed link replaces a forgotten password, and works once" with scenario
     expect old_session.send(Server.account.me()) fails e and e.kind is :signed_out
     expect anonymous().send(Server.reset.set_password(code, "a-third-password")) fails _
   })
+}
+
+test "an invitation from before its sender was recorded doesn't lapse" {
+  invitee = Member { id: "di", name: "di@example.com", role: Role.admin.rank(), invited: true }
+  accounts = copy saved_state.fake_tx("", Moment.epoch()).members
+  expect not access.has_lapsed_invitation(State {}, accounts, invitee)
 }
 
 test "a shared name stops an older invitation until it's corrected, but doesn't stop a reset" {

@@ -11,6 +11,12 @@ pub table Role.rank(self) -> Int {
   :admin     => 5
 }
 
+// The lowest role that can invite someone to this one.
+pub table Role.invited_by(self) -> Role {
+  :member              => :moderator
+  :moderator or :admin => :admin
+}
+
 pub fn with_rank(rank: Int) -> Role {
   Role.all.filter(role => role.rank() <= rank).max_by(role => role.rank()) else :member
 }

@@ -312,6 +312,29 @@ pub fn a_mailbox_joins_once(before: State, after: State, tx: Tx) -> Bool {
   })
 }
 
+// Sending an invitation sets its role too.
+pub fn inviters_are_recorded(before: State, after: State, tx: Tx) -> Bool {
+  tx.members.new_roles().all(given => {
+    has_joined(tx, given.id) or after.inviters.get(given.id) == tx.user_id
+  })
+    and after.inviters.all_changes(before.inviters, (id, _, inviter_id) => {
+      if inviter_id is none { return tx.members.get(id) is none }
+      inviter_id == tx.user_id and tx.members.new_roles().any(given => given.id == id)
+    })
+}
+
+// This shares no test with access.stet, apart from `roles.can_moderate`, which has its own claim.
+pub fn inviters_could_still_invite(before: State, after: State, tx: Tx) -> Bool {
+  after.purses.all_changes(before.purses, (id, old_purse, _) => {
+    if old_purse is not none { return true }
+    inviter_id = before.inviters.get(id) else return true
+    tx.members.get(inviter_id) is some(inviter)
+      and not inviter.disabled
+      and roles.can_moderate(inviter.role)
+      and (tx.members.get(id)?.role == Role.member.rank() or inviter.role >= Role.admin.rank())
+  })
+}
+
 pub fn only_own_purse_shrinks(before: State, after: State, tx: Tx) -> Bool {
   after.purses.all_changes(before.purses, (id, old_purse, new_purse) => {
     new_purse is some(points) and (id == tx.user_id or points >= (old_purse else 0))

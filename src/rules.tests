@@ -501,6 +501,65 @@ test "a mailbox doesn't bring a second purse" {
   ) == "nobody joins uninvited from another account's mailbox"
 }
 
+// The same, for a change in which Al has the role `inviter`, and Di is given the role `invitee`. It
+// is Di's change if she has just chosen a password, and otherwise Al's. `rests_on` takes Al's id,
+// and gives the row of `inviters` before the change and after it.
+fn invitation_verdict(
+  is_joining: Bool,
+  invitee: Role = :member,
+  inviter: Role = :admin,
+  is_disabled: Bool = false,
+  rests_on: fn(Str) -> (Text?, Text?),
+) -> Text {
+  var before = sample(), after = sample(), tx = saved_state.fake_tx("", start)
+  with account.Logins = account.new_logins(account.AttemptLimits {}),
+      saved_state.Store = database.open(store_options) {
+    password = members.hash_password("a-password", database)
+    al = copy members.add_account(edit tx, "al@example.com", password, database).id
+    her_password = if is_joining { copy password } else { members.no_password() }
+    di = copy members.add_account(edit tx, "di@example.com", her_password, database).id
+    members.set_role(edit tx, al, inviter.rank(), members.allowed_by_app(), database)
+    members.set_role(edit tx, di, invitee.rank(), members.allowed_by_app(), database)
+    if is_disabled {
+      members.disable(edit tx, al, members.allowed_by_app(), database)
+    }
+
+    saved_state.act_as(edit tx, if is_joining { di } else { al })
+
+    bank.open_purse(edit before, al, start)
+    after = copy before
+    (old_row, new_row) = rests_on(al)
+    if old_row is some(id) { before.inviters.put(di, id) }
+    if new_row is some(id) { after.inviters.put(di, id) }
+    if is_joining { bank.open_purse(edit after, di, start) }
+  }
+
+  first_broken_rule(before, after, edit tx)
+}
+
+test "an invitation can't be left unsigned, or put down to someone else" {
+  rule = "an invitation rests on whoever last sent it or set its role"
+  old_row: Text? = each(none, some("bo"))
+  expect invitation_verdict(false, al => (old_row, al)) == "allowed"
+  expect invitation_verdict(false, _ => (old_row, each(none, some("bo")))) == rule
+  expect verdict("bo", :admin, db => db.inviters.put("di", "bo")) == rule
+}
+
+test "an invitee joins only while their inviter could invite them, unless none is on record" {
+  (invitee, inviter) =
+    (each(Role.member, :moderator, :admin), each(Role.member, :moderator, :admin))
+  is_disabled = each(false, true)
+  could_invite = not is_disabled and (invitee, inviter) is (_, :admin) | (:member, :moderator)
+  expect invitation_verdict(true, invitee, inviter, is_disabled, al => (al, al))
+    == if could_invite {
+      "allowed"
+    } else {
+      "nobody joins by an invitation that rests on someone who couldn't send it now"
+    }
+
+  expect invitation_verdict(true, invitee, inviter, is_disabled, _ => (none, none)) == "allowed"
+}
+
 test "nobody spends someone else's points" {
   rule = "nobody spends someone else's points"
   expect verdict("bo", :admin, db => {

@@ -24,6 +24,10 @@ pub type State {
   // By user id. Show these to others, and not email addresses.
   pub names: store.Table<Text, UserName, store.InMemory, NameIndexes> = store.Table(),
 
+  // By an invitee's id, whoever last sent their invitation or set its role. An invitation from
+  // before this was kept has no row.
+  pub inviters: store.Table<Text, Text> = store.Table(),
+
   // By id, counting from 1.
   pub questions: store.Table<Int, Question, store.InMemory, QuestionIndexes> = store.Table(),
 
@@ -172,6 +176,7 @@ pub State is saved_state.Stored {
     // A new table won't compile until it's listed here, as a reminder to give it a rule.
     State {
       names: _,
+      inviters: _,
       questions: _,
       answers: _,
       comments: _,
@@ -278,7 +283,7 @@ pub State is saved_state.Stored {
     )
     proved require kept_openings
 
-    // A proof doesn't know what a sign-up has done to `tx.members`, so these two are only checked.
+    // A proof doesn't know what a sign-up has done to `tx.members`, so these four are only checked.
     tx.guard_rule(
       "those who have joined have a purse, and nobody else does",
       rules.purses_match_accounts(before, after, tx),
@@ -287,6 +292,16 @@ pub State is saved_state.Stored {
     tx.guard_rule(
       "nobody joins uninvited from another account's mailbox",
       rules.a_mailbox_joins_once(before, after, tx),
+    )
+
+    tx.guard_rule(
+      "an invitation rests on whoever last sent it or set its role",
+      rules.inviters_are_recorded(before, after, tx),
+    )
+
+    tx.guard_rule(
+      "nobody joins by an invitation that rests on someone who couldn't send it now",
+      rules.inviters_could_still_invite(before, after, tx),
     )
 
     kept_purses = tx.keeps_rule(
