@@ -1,12 +1,13 @@
-// A moderator who has hidden a post or restored their own, and who could gain by the closing.
+// A moderator who has hidden a post, restored their own or disabled a backer, and who could gain by
+// the closing.
 import test_tabs { css }
 import server/scenarios { TestClient, kill, move_clock, start }
 import ../share/terms { two_weeks }
-import ./account { joined }
+import ./account { joined, signed_in }
 import ./answers
 import ./hiding
 import ./main { play }
-import ./people { invited }
+import ./people { id_of, invited }
 import ./races { race }
 import ./scenes { asks, backs, closes, outcome, purse_of, replies, rewards, sees, settling, told }
 
@@ -178,5 +179,69 @@ test "a hidden post names whoever hid it last, to those who can read it and thos
         "Hidden by mo. Only its author and the moderators can read it.",
       ]
     }
+  })
+}
+
+const barred_for_disabling = "You have a stake in this question and have disabled one of its backers, so another moderator must close it."
+
+fn sets_disabled(moderator: TestClient, name: Str, is_disabled: Bool) {
+  moderator.send(Server.people.set_disabled(id_of(moderator, name), is_disabled))
+}
+
+test "a moderator who locks out a backer and then answers can't close, even once she has awarded"
+    with scenarios, test_tabs {
+  play(() => {
+    (bo, cy, (mo, max)) = (joined("bo"), joined("cy"), moderators())
+    var ann = joined("ann")
+    id = asks(ann)
+    backs(ann, id, 90)
+    sets_disabled(mo, "ann", true)
+    for author in [cy, mo] { replies(author, id) }
+    backs(bo, id, 1)
+    rewards(bo, id, 2)
+    move_clock(two_weeks)
+    kill()
+    start([])
+
+    expect outcome(mo, settling(mo, id)) == barred_for_disabling
+    tab = mo.open_tab("/questions/{id}")
+    expect tab.is_visible(barred_for_disabling) and not tab.is_visible("Close question")
+    tab.close()
+
+    sets_disabled(mo, "ann", false)
+    ann = signed_in("ann")
+    expect outcome(mo, settling(mo, id)) == barred_for_disabling
+    rewards(ann, id, 1)
+    expect outcome(mo, settling(mo, id)) == barred_for_disabling
+    expect told(ann) == ["mo wrote answer 2.", "cy wrote answer 1."]
+
+    closes(max, id)
+    expect [ann, bo, cy, mo].map(member => purse_of(member)) == [10, 99, 190, 101]
+  })
+}
+
+test "Close all leaves out just the question where a disabling met a pledge and a stake"
+    with scenarios, test_tabs {
+  play(() => {
+    (cy, (mo, max)) = (joined("cy"), moderators())
+    var ann = joined("ann")
+    for _ in 0..4 { _ = asks(cy) }
+    for id in 2..=4 { replies(mo, id) }
+    for (id, points) in [(1, 10), (2, 5), (4, 30)] { backs(ann, id, points) }
+    rewards(ann, 2, 1)
+    for is_disabled in [true, false] { sets_disabled(mo, "ann", is_disabled) }
+    ann = signed_in("ann")
+    backs(ann, 3, 20)
+    move_clock(two_weeks)
+
+    tab = mo.open_tab("/?show=due")
+    tab.click("Close all")
+    expect tab.is_visible("Close 3 questions?")
+    expect tab.has_text(css("dialog"), "That divides 0 points and returns 30 points.")
+    expect tab.has_text(css("dialog"), "leaves out 1 question that another moderator must close.")
+    tab.click("Close them")
+    expect purse_of(ann) == 65 and purse_of(mo) == 105
+    closes(max, 4)
+    expect purse_of(ann) == 95
   })
 }
