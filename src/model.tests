@@ -12,7 +12,7 @@ import ./comments
 import ./hiding
 import ./ledger { Reason }
 import ./main { play }
-import ./people { invited }
+import ./people { id_of, invited }
 import ./posts { AnswerText, Wording }
 import ./purse { Statement }
 import ./questions
@@ -27,7 +27,8 @@ import ./notices
 const names: List<Text> = ["Admin", "ann", "bo", "mo"]
 const member_count = names.size
 
-// Mo is a moderator too, but never hides a post, so there's always someone who can close.
+// Mo is a moderator too, but never hides a post, so that hidings always leave someone who can
+// close.
 const admin = 0
 const mo = 3
 
@@ -64,6 +65,7 @@ data ModelQuestion {
   won: List<Int> = [],                  // by answer, with its share at closing
   ever_hidden: List<(Int, Int?)> = [],  // who hid what
   restored_own: List<Int> = [],         // who has undone another's hiding of their answer
+  locked_out_by: List<Int> = [],        // who has disabled a member with an undecided pledge
   backers: List<Int> = [],
   comments: List<(Int, Int?)> = [],  // who commented on what
 }
@@ -71,6 +73,7 @@ data ModelQuestion {
 fn ModelQuestion.bars(self, member: Int) -> Bool {
   if @restored_own.has(member) { return true }
   has_stake = @undecided[member] > 0 or @answers.any(post => post.author == member)
+  if has_stake and @locked_out_by.has(member) { return true }
   has_stake and @ever_hidden.any(((hider, answer)) => {
     hider == member and (answer is none or @post_at(answer).author != member)
   })
@@ -106,6 +109,7 @@ data Model {
   movements: List<Movement> = [],
   questions: List<ModelQuestion> = [],
   notices: List<Told> = [],
+  disabled: List<Bool> = List.filled(member_count, false),
 
   // These show that a run wasn't too quiet to test anything.
   remainders_seen: Int = 0,
@@ -195,6 +199,16 @@ fn Model.apply(edit self, member: Int, position: Int, move: Move) {
 
   @questions[position] = question
   @accepted.push(move)
+}
+
+fn Model.set_disabled(edit self, moderator: Int, member: Int, is_disabled: Bool) {
+  was_disabled = replace(edit @disabled[member], is_disabled)
+  if was_disabled or not is_disabled { return }
+  for edit question in @questions {
+    if question.is_open and question.undecided[member] > 0 {
+      question.locked_out_by.push(moderator)
+    }
+  }
 }
 
 fn Model.settle(edit self, edit question: ModelQuestion, position: Int) {
@@ -599,5 +613,58 @@ test "three weeks on the board go as the model says" with scenarios, test_tabs {
     expect News.all.all(news => model.notices.any(told => told.news == news))
     expect model.accepted.any(move => move is :reword(none, _))
     expect model.accepted.any(move => move is :reword(some(_), _))
+  })
+}
+
+// One moderator disables a member, and then either of them does so again and enables the member.
+fn lock_out(edit model: Model, edit members: List<TestClient>, edit rng: random.Rng) {
+  member = 1 + rng.below(member_count - 1)
+  id = id_of(members[admin], names[member])
+  for is_disabled in [true, true, false] {
+    who = if member == mo or rng.below(2) == 0 { admin } else { mo }
+    members[who].send(Server.people.set_disabled(id, is_disabled))
+    model.set_disabled(who, member, is_disabled)
+  }
+
+  members[member] = signed_in(names[member])
+}
+
+test "disablings among pledges, answers and awards bar those whom the model says"
+    with scenarios, test_tabs {
+  set_time_limit(5m)
+  seed = each(0..4)
+  play(() => {
+    var members: List<TestClient> = [
+      signed_in("admin"),
+      joined("ann"),
+      joined("bo"),
+      invited("mo", :moderator).0,
+    ]
+    var model = Model { today: 14 }, rng = random.new(u64(seed))
+    for position in 0..10 {
+      post = Post { author: rng.below(member_count), words: "Question {position}" }
+      _ = asks(members[post.author], post.words)
+      model.questions.push(ModelQuestion { asked_on: 0, post })
+    }
+
+    move_clock(24h * 14)
+    wait(3s)  // for the reminders, which have no backers to go to
+    for turn in 0..120 {
+      if turn % 20 == 19 { lock_out(edit model, edit members, edit rng) }
+      position = rng.below(model.questions.size)
+      move = points_move(edit rng, model.questions[position], "Turn {turn}")
+      if move is :close and turn < 90 { continue }
+      check_move(edit model, members, rng.below(member_count), position, move)
+    }
+
+    for closer in [mo, admin] {
+      expect model.questions.any(question => question.bars(closer))
+      check_close_all(edit model, members, closer)
+      for position in 0..model.questions.size {
+        check_move(edit model, members, closer, position, :close)
+      }
+    }
+
+    check_overviews(model, members)
   })
 }
