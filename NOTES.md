@@ -19,6 +19,7 @@ Each says what the app does for now.
 ### Closing
 - Only a moderator closes a question, and not until two weeks after it was asked. A late pledge or answer doesn't extend them.
 - A moderator has a stake in a question if they've answered it or have an undecided pledge on it. One with a stake can't close it if they have ever hidden it, or someone else's answer to it, even if that has been restored or the stake came later. Either alone bars nobody.
+- Disabling a member bars a moderator just as a hiding does, on each open question where that member then has an undecided pledge. It still does once the member is enabled again or has awarded. Disabling someone who's already disabled doesn't count, and nor do disablings from before this rule.
 - Nor can a moderator close a question once they have restored their own answer to it, unless the hiding that they undid was their own. Restorings from before this rule don't count.
 - Undecided pledges are then divided together, in proportion to what each answer was awarded, rounding down. The one remainder goes to the first written of the rewarded answers.
 - An answer that's hidden at closing counts as unrewarded. It gets no share and no remainder, and its awards don't count in the proportions.

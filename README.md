@@ -25,8 +25,9 @@ These are in src/rules.stet and src/notice_rules.stet, and are also checked on e
 
 **Closing**
 - Only a moderator closes a question, at least two weeks after it was asked. It's never reopened, and takes no more pledges, awards or answers.
-- A moderator is barred from closing a question in two cases. Hidings and restorings from before the app recorded them don't count.
+- A moderator is barred from closing a question in three cases. Hidings, disablings and restorings from before the app recorded them don't count.
   - They've answered it or have an undecided pledge on it, and have ever hidden it or someone else's answer to it.
+  - They have such a stake in it, and are on record as having disabled one of its backers. That record is never removed, or made in another's name.
   - They've restored their own answer to it, after someone else hid it.
 - A closing divides the undecided points among the answers in proportion to their awards, rounding down. The remainder goes to the first written of the rewarded answers.
 - An answer that's hidden at closing gets none of those points, and its awards don't count in the proportions.
@@ -49,9 +50,10 @@ These are in src/rules.stet and src/notice_rules.stet, and are also checked on e
 - Nobody turns someone else's mail on or off.
 
 ### For the calls that the server has today
-These are in src/pledges.stet, src/awards.stet, src/closing.stet and src/access.stet.
+These are in src/pledges.stet, src/awards.stet, src/closing.stet, src/people.stet and src/access.stet.
 - A pledge or an award passes the app's checks if the rules allow it and the member's screen was up to date, and only then. It saves the amount or the answer that was sent.
 - A moderator has permission to close any open question that has had its two weeks, unless they're barred. That nobody is barred by mistake, for a hiding or a restoring that shouldn't count, is only tested.
+- Disabling a member puts the moderator on record for just the open questions where that member has an undecided pledge, and for none if they were already disabled. No other call disables anyone.
 - Each step of "Close all" closes at most the one question that it was sent, under all of the rules above. If that's already closed, or the step doesn't report a closing, nothing on the board changes.
 - A step closes nothing if the question's list of payouts differs from the one that it was sent. That this list, and the totals that the moderator confirms, match what's really paid is only tested.
 - The words of a hidden post are looked up only for its author or a moderator.

@@ -13,7 +13,8 @@ import ./state { State }
 
 const closed: Literal = "This question has been closed."
 const only_moderators_close: Literal = "Only a moderator can close a question."
-const another_must_close: Literal = "You have a stake in this question and have hidden a post in it, so another moderator must close it."
+const hider_cannot_close: Literal = "You have a stake in this question and have hidden a post in it, so another moderator must close it."
+const disabler_cannot_close: Literal = "You have a stake in this question and have disabled one of its backers, so another moderator must close it."
 const restorer_cannot_close: Literal = "You have restored your own answer to this question after someone else hid it, so another moderator must close it."
 
 // ## Joining
@@ -94,7 +95,7 @@ pub fn check_may_close(db: State, user: User, now: Moment, id: Int) {
       and roles.can_moderate(user.role)
       and db.reward(id).closing is none
       and db.restorers.row((id, user.id)) is none
-      and (db.hiders.row((id, user.id)) is none
+      and ((db.hiders.row((id, user.id)) is none and db.disablers.row((id, user.id)) is none)
         or not (db.reward(id).undecided.has(user.id) or db.answerers(id).has(user.id))))
 
   if closing_refusal(db, user, now, id) is some(reason) { fail calls.forbidden(reason) }
@@ -118,17 +119,19 @@ pub fn may_close_any(db: State, user: User, now: Moment, listed: [Listing]) -> B
   roles.can_moderate(user.role) and listed.any(it => closing_refusal(db, user, now, it.id) is none)
 }
 
-// Why another moderator has to close an open question. Hiding a post stops awards to it, and
-// restoring one brings back its share, so a moderator with a stake could otherwise steer the
-// payouts.
+// Why another moderator has to close an open question. Hiding a post or disabling a backer stops
+// awards, and restoring a post brings back its share, so a moderator with a stake could otherwise
+// steer the payouts.
 pub fn closing_bar(db: State, user: User, id: Int) -> Literal? {
   (has_hidden, has_restored) = (db.hiders.has((id, user.id)), db.restorers.has((id, user.id)))
-  if not roles.can_moderate(user.role) or not (has_hidden or has_restored) { return none }
+  has_stepped_in = has_hidden or has_restored or db.disablers.has((id, user.id))
+  if not roles.can_moderate(user.role) or not has_stepped_in { return none }
   reward = db.reward(id)
   if not reward.is_open() { return none }
   if has_restored { return restorer_cannot_close }
   has_stake = reward.undecided.has(user.id) or db.answerers(id).has(user.id)
-  if has_stake { another_must_close } else { none }
+  if not has_stake { return none }
+  if has_hidden { hider_cannot_close } else { disabler_cannot_close }
 }
 
 // ## Answers

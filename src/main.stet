@@ -10,6 +10,7 @@ import server/compression
 import server/config
 import server/earlier_pages
 import server/http
+import server/members
 import server/private_rows
 import server/saved_state
 import ./access
@@ -23,6 +24,9 @@ claim never uses private_rows.read_as except [access.hidden_words, access.title_
 
 // That takes any account, so only the mail may use it, and no query.
 claim never uses access.title_in_mail except [notice_mail.run]
+
+// Nothing else can lock a backer out, and so leave it off the record.
+claim never uses members.disable except [people.set_disabled]
 
 fn main() {
   system.private_file_modes()  // so that this machine's other users can't read what it saves

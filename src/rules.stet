@@ -192,6 +192,14 @@ fn counts_as_restoring(before: State, after: State, tx: Tx, key: (Int, Int)) -> 
     and answer.hidden_by != tx.user_id
 }
 
+// A rule can't see that an account has just been disabled, so `people.set_disabled` claims that.
+pub fn disablers_stay_on_record(before: State, after: State, tx: Tx) -> Bool {
+  after.disablers.all_changes(
+    before.disablers,
+    (key, old_row, _) => old_row is none and key.1 == tx.user_id,
+  )
+}
+
 // Every member can read a post's own row, and the rules above ignore that while it's hidden.
 // A proof starts from any rows at all, so a post that already broke this rule is let off.
 pub fn hidden_posts_show_stand_ins(before: State, after: State) -> Bool {
@@ -397,7 +405,7 @@ pub fn closers_are_impartial(before: State, after: State) -> Bool {
     reward = after.reward(id)
     closer_id = reward.closing?.moderator_id else return true
     has_stake = reward.undecided.has(closer_id) or after.answerers(id).has(closer_id)
-    not (has_stake and after.hiders.has((id, closer_id)))
+    not (has_stake and (after.hiders.has((id, closer_id)) or after.disablers.has((id, closer_id))))
   })
 }
 

@@ -404,6 +404,15 @@ test "restoring one's own answer goes on record for good, unless the hiding was 
   expect verdict("bo", :admin, board: board, db => db.restorers.put((1, "cy"), ())) == rule
 }
 
+test "a moderator can't cover up a disabling, or blame it on another" {
+  rule = "a disabling stays on record, under whoever did it"
+  var board = sample()
+  board.disablers.put((1, "cy"), ())
+  expect verdict("bo", :admin, board: board, db => db.disablers.put((1, "bo"), ())) == "allowed"
+  expect verdict("bo", :admin, board: board, db => db.disablers.put((1, "ann"), ())) == rule
+  expect verdict("cy", :admin, board: board, db => db.disablers.remove((1, "cy"))) == rule
+}
+
 const additions_rule = "a hidden or missing post takes nothing new"
 
 fn comment_on(answer: Int?) -> Comment { Comment { ..comment_by("ann"), answer } }
@@ -603,15 +612,17 @@ test "only a moderator closes a question, in their own name, and only after two 
   expect verdict("cy", :moderator, due, db => bank.close(edit db, 1, "cy", start)) == rule
 }
 
-test "a moderator who has hidden a post closes its question only if they have no stake in it" {
+test "a moderator who has hidden a post or disabled a backer closes only if they have no stake" {
   (due, has_hidden, stake) = (start + 336h, each(true, false), each("none", "answer", "pledge"))
+  has_disabled = each(true, false)
   var board = sample()
   board.hiders.put((if has_hidden { 1 } else { 2 }, "cy"), ())
+  board.disablers.put((if has_disabled { 1 } else { 2 }, "cy"), ())
   if stake == "answer" { board.answers.insert((1, 2), answer_by("cy")) }
   if stake == "pledge" { set_pledge(edit board, "cy", 1, paid_by: "cy") }
   expect verdict("cy", :moderator, due, board: board, db => bank.close(edit db, 1, "cy", due))
-    == if has_hidden and stake != "none" {
-      "no moderator closes a question in which they have a stake and have hidden a post"
+    == if (has_hidden or has_disabled) and stake != "none" {
+      "no moderator closes a question in which they have a stake and have hidden a post or disabled a backer"
     } else {
       "allowed"
     }

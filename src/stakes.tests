@@ -245,3 +245,15 @@ test "Close all leaves out just the question where a disabling met a pledge and 
     expect purse_of(ann) == 95
   })
 }
+
+test "when two moderators disable a backer at once, only the first is barred" with scenarios {
+  play(() => {
+    (ann, (mo, max)) = (joined("ann"), moderators())
+    id = asks(ann)
+    backs(ann, id, 90)
+    for moderator in [mo, max] { replies(moderator, id) }
+    disabling = Server.people.set_disabled(id_of(mo, "ann"), true)
+    expect race([mo.new_call(disabling), max.new_call(disabling)]) == [true, true]
+    expect [mo, max].count(it => sees(it, id).closing_bar == barred_for_disabling) == 1
+  })
+}

@@ -47,6 +47,9 @@ pub type State {
   // A question's id, and a moderator who has undone someone else's hiding of their answer to it.
   pub restorers: store.Table<(Int, Text), ()> = store.Table(),
 
+  // A question's id, and a moderator who has disabled someone with an undecided pledge on it.
+  pub disablers: store.Table<(Int, Text), ()> = store.Table(),
+
   pub purses: store.Table<Text, Size> = store.Table(),    // by user id. A Size can't be negative.
   pub rewards: store.Table<Int, Reward> = store.Table(),  // by question. No row means no pledges.
   pub ledger: store.Table<Int, Entry, store.InMemory, EntryIndexes> = store.Table(),
@@ -184,6 +187,7 @@ pub State is saved_state.Stored {
       hidden_answers: _,
       hiders: _,
       restorers: _,
+      disablers: _,
       purses: _,
       rewards: _,
       ledger: _,
@@ -260,6 +264,12 @@ pub State is saved_state.Stored {
       rules.restorings_are_recorded(before, after, tx),
     )
     proved require kept_restorers
+
+    kept_disablers = tx.keeps_rule(
+      "a disabling stays on record, under whoever did it",
+      rules.disablers_stay_on_record(before, after, tx),
+    )
+    proved require kept_disablers
 
     kept_comments = tx.keeps_rule(
       "a comment is its author's, though a moderator can delete it",
@@ -341,7 +351,7 @@ pub State is saved_state.Stored {
     proved require kept_closings
 
     kept_closers = tx.keeps_rule(
-      "no moderator closes a question in which they have a stake and have hidden a post",
+      "no moderator closes a question in which they have a stake and have hidden a post or disabled a backer",
       rules.closers_are_impartial(before, after),
     )
     proved require kept_closers
