@@ -1,0 +1,54 @@
+// Where a mail's link leaves the screen. These need layout, so they run in Chromium.
+import test_tabs { BrowserTab, css, open_blank_tab }
+import server/scenarios { TestClient, becomes_true, wait }
+import ../share/links
+import ./account { joined, sign_in_by_form }
+import ./main { play }
+import ./scenes { asks, notices_of, replies, unread }
+
+const height = 800
+
+// Ann has asked question 1, and Bo has written eight answers of six paragraphs each.
+fn long_thread() -> (TestClient, TestClient) {
+  (ann, bo) = (joined("ann"), joined("bo"))
+  id = asks(ann)
+  for _ in 0..8 { replies(bo, id, "Check the relay.\n\n".repeat(6)) }
+  (ann, bo)
+}
+
+fn link_to(member: TestClient, answer: Int) -> Text {
+  notices = notices_of(member).notices
+  notice = notices.first_where(it => it.answer == answer) else panic("no such notice")
+  "{links.to_notice(notice.id, notice.question_id, answer)}"
+}
+
+fn visitor(width: Int, address: Str) -> BrowserTab {
+  tab = open_blank_tab()
+  tab.resize(width, height)
+  tab.visit(address)
+  tab
+}
+
+// All of it is in the window, and below the bar along the top.
+fn shows(tab: BrowserTab, target: Str) -> Bool {
+  (box, bar) = (tab.bounding_box(css(target)), tab.bounding_box(css(".shell > header")))
+  box.y >= max(0.0, bar.y + bar.height) and box.y + box.height <= F64(height)
+}
+
+test "a mail's link goes to its answer after signing in, and only once" with scenarios, test_tabs {
+  set_time_limit(2m)
+  width = each(1200, 390)
+  play(() => {
+    (ann, bo) = long_thread()
+    tab = visitor(width, link_to(ann, 6))
+    sign_in_by_form(tab, "ann", "a-password")
+    expect becomes_true(3s, () => unread(ann) == 7)
+    expect notices_of(ann).notices.filter(it => it.is_read).map(it => it.answer) == [some(6)]
+    expect shows(tab, "#answer-6")
+
+    tab.scroll_by(css("#answer-6"), 0.0, -10_000.0)
+    replies(bo, 1)
+    wait(5s)
+    expect tab.is_visible("9 answers") and shows(tab, "h1")
+  })
+}
