@@ -2,8 +2,9 @@
 import test_tabs { BrowserTab, css, open_blank_tab }
 import server/scenarios { TestClient, becomes_true, wait }
 import ../share/links
-import ./account { joined, sign_in_by_form }
+import ./account { join_by_form, joined, sign_in_by_form, signed_in }
 import ./main { play }
+import ./people { id_of }
 import ./scenes { asks, notices_of, replies, unread }
 
 const height = 800
@@ -50,5 +51,56 @@ test "a mail's link goes to its answer after signing in, and only once" with sce
     replies(bo, 1)
     wait(5s)
     expect tab.is_visible("9 answers") and shows(tab, "h1")
+  })
+}
+
+type WayIn = signed_in | signs_in | mistypes_first | joins | session_ended
+
+fn arrive(way: WayIn, width: Int, address: Str) -> BrowserTab {
+  if way is :signed_in | :session_ended {
+    earlier = visitor(width, "/")
+    sign_in_by_form(earlier, "ann", "a-password")
+    earlier.close()
+  }
+
+  if way is :session_ended {
+    admin = signed_in("admin")
+    for is_disabled in [true, false] {
+      admin.send(Server.people.set_disabled(id_of(admin, "ann"), is_disabled))
+    }
+  }
+
+  tab = visitor(width, address)
+  if way is :signed_in { return tab }
+
+  // The browser remembers how far the visitor's screen was scrolled.
+  tab.scroll_by(css("h1"), 0.0, 300.0)
+  if way is :mistypes_first { sign_in_by_form(tab, "ann", "a-wrong-one") }
+  if way is :joins { join_by_form(tab, "cy") } else { sign_in_by_form(tab, "ann", "a-password") }
+  tab
+}
+
+test "however a member gets in, a link shows its post, and a reload then keeps their place"
+    with scenarios, test_tabs {
+  set_time_limit(5m)
+  way = each(WayIn.signed_in, :signs_in, :mistypes_first, :joins, :session_ended)
+  (width, answer) = each((1200, some(8)), (390, some(3)), (390, none))
+  play(() => {
+    (ann, _) = long_thread()
+    tab = arrive(
+      way,
+      width,
+      if answer is some(number) { link_to(ann, number) } else { "/questions/1" },
+    )
+    wait(1s)
+    post: Text = if answer is some(number) { "#answer-{number}" } else { "h1" }
+    expect shows(tab, post)
+
+    tab.scroll_by(css(post), 0.0, if answer is none { 900.0 } else { -900.0 })
+    wait(1s)
+    place = tab.bounding_box(css(post)).y
+    tab.reload()
+    wait(1s)
+    expect not shows(tab, post) and (tab.bounding_box(css(post)).y - place).abs() < 2.0
   })
 }
