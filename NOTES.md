@@ -97,7 +97,7 @@ Each of these events gives each member that it names exactly one notice, with th
 - A reminder whose pledge has changed gives both figures, as in "You had 10 points undecided, and now have 3."
 - Three kinds are left out of the list, the count and the mail: that of a new answer while it's hidden, that of a comment once it's deleted, and a reminder while its member has no undecided pledge there or the question is closed. One that comes back is as it was, since it can't be marked or mailed meanwhile.
 - Every screen shows a member how many are unread, and keeps up without reloading. The list is newest first, 20 to a page, with the unread ones marked.
-- Opening a notice, from the list or from a mail, marks it read and goes to its answer, or else its question.
+- Opening a notice, from the list or from a mail, marks it read and goes to its answer, or else its question. So it does if they have to sign in first.
 - "Mark all read" covers every page, but no notice that came, or came back, after the screen was drawn.
 
 ### Mail of notices

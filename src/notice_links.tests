@@ -104,3 +104,11 @@ test "however a member gets in, a link shows its post, and a reload then keeps t
     expect not shows(tab, post) and (tab.bounding_box(css(post)).y - place).abs() < 2.0
   })
 }
+
+test "a link to an answer that isn't there shows the question" with scenarios, test_tabs {
+  play(() => {
+    _ = long_thread()
+    tab = arrive(:signs_in, 390, "/questions/1#answer-99")
+    expect shows(tab, "h1") and tab.count(css("[role=alert]")) == 0
+  })
+}

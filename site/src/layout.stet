@@ -9,6 +9,7 @@ import widgets/toasts
 import ../../share/terms { in_points }
 import ../../src/account { Me }
 import ../../src/notices
+import ./arrival
 import ./sign_in { SignInAgain }
 
 // Goes around every screen.
@@ -62,6 +63,7 @@ pub view Shell(children: view()) in Layout {
   live unread = await Server.notices.unread_count()
 
   task live { await Server.follow_changes() }
+  task arrive { await arrival.go_to_fragment() }
 
   <div class="shell">
     <header>

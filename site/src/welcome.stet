@@ -1,8 +1,11 @@
 // What a visitor sees in place of the board.
 import ../../share/terms { starting_purse }
+import ./arrival
 import ./sign_in { SignInForm }
 
 pub view Welcome() {
+  task note_address { arrival.note_address() }
+
   <main class="welcome">
     <hgroup>
       <p class="eyebrow">"Points on Hard Questions"</p>
