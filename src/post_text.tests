@@ -1,4 +1,5 @@
 // How the words of a post show on its screen.
+import random
 import test_tabs { BrowserTab, css }
 import server/scenarios
 import ./account { joined }
@@ -30,5 +31,24 @@ test "a word that directly follows three backticks shows" with scenarios, test_t
       ["Copy reboot"],
       ["sql Copy select 1"],
     ]
+  })
+}
+
+// Numbers its words, as in "w0_ w1_", and puts notation between them.
+fn drawn_post(edit rng: random.Rng, word_count: Int) -> Text {
+  gaps: [Str] = ["\n```", "\n```", "\n```\n", "\n```\n```", "\n", "\n\n", " ", "`", " https://"]
+  List.filled_by(word_count, i => "{gaps[rng.below(gaps.size)]}w{i}_").join("")
+}
+
+test "every word of a drawn answer shows on its screen" with scenarios, test_tabs {
+  seed = each(0..4)
+  play(() => {
+    var rng = random.new(u64(seed))
+    answers = List.filled_by(10, _ => drawn_post(edit rng, 12))
+    tab = reading(answers.map(text => text[..]))
+    for number in 1..=10 {
+      shown = tab.texts(css("#answer-{number} .prose")).join("")
+      for i in 0..12 { expect shown.contains("w{i}_") }
+    }
   })
 }

@@ -31,6 +31,27 @@ test "nothing but backticks is dropped from a paragraph" (picks: List<u8>) {
   expect shown.join("").replace("`", "") == paragraph.replace("`", "")
 }
 
+// What's left of a text without its backticks and white space.
+fn ink(text: Str) -> Text {
+  var left = ""
+  for c in text.chars {
+    if c != '`' and not c.is_space() { left.push_char(c) }
+  }
+
+  left
+}
+
+test "every word of a post is in its blocks, once and in order" (picks: List<u8>) {
+  pieces: [Str] = ["\n```", "\n```", "\n", "\r\n", "```", "`", " ", "\t", "\u{a0}", "a", "é", "."]
+  post = picks.map(pick => Text(pieces[Int(pick) % pieces.size])).join("")
+  shown = blocks(post).map(block => match block {
+    :paragraph(text) => copy text
+    :code(label, text) => "{label} {text}"
+  })
+
+  expect ink(shown.join(" ")) == ink(post)
+}
+
 test "a link can be followed by as many brackets as a post can hold" {
   brackets = ")".repeat(9_980)
   expect spans("https://a.example{brackets}") == [:link("https://a.example"), :plain(brackets)]
