@@ -36,6 +36,9 @@ Each says what the app does for now.
 - A member's name never changes once they've joined. Until then, inviting them again can correct it.
 - Something shows in every new name and title. Those that were saved earlier stay, even if they're shared or invisible.
 
+### Posts
+- Every word of a post that isn't hidden shows on its screen, as prose, as code, or as the label on a block of code.
+
 ### Notices
 Each of these events gives each member that it names exactly one notice, with the true points, even through crashes and repeated calls. Nothing else gives one, and nobody is told of their own action.
 
@@ -84,6 +87,7 @@ Each of these events gives each member that it names exactly one notice, with th
 - A question has up to four topics, which are saved in lower case.
 - A search finds the questions that have all of its words in their title, details or topics. It doesn't look at answers, and can be up to 200 characters long.
 - Members are ranked by what their answers have won, in awards and in shares at closing.
+- A word directly after three backticks labels the code under it, or is shown as the code if there's none. After the backticks that end a block, it begins a paragraph.
 - Each answer shows its number on its question's screen.
 
 ### Close all

@@ -16,21 +16,32 @@ pub fn blocks(post: Str) -> List<Block> {
     }
 
     end_block(edit found, edit lines, language)
-    language = if language is none { after_fence } else { none }
+    if language is none {
+      language = after_fence
+    } else {
+      // A word that follows a closing fence begins the next paragraph.
+      if after_fence is some(word) and not word.is_empty() { lines.push(word) }
+      language = none
+    }
   }
 
   end_block(edit found, edit lines, language)
   found
 }
 
-// Returns the language that a fence names, or none if the line isn't a fence.
+// Returns the word that follows a fence, which may be empty, or none if the line isn't a fence.
 fn fence_label(line: Str) -> Text? {
   label = (try line.trim().strip_prefix(fence)).trim()
   if label.has('`') or label.has(' ') { none } else { Text(label) }
 }
 
 fn end_block(edit found: List<Block>, edit lines: List<Text>, language: Text?) {
-  if lines.is_empty() { return }
+  if lines.is_empty() {
+    // With no code to label, the word after the fence is the code.
+    if language is some(word) and not word.is_empty() { found.push(:code("", word)) }
+    return
+  }
+
   text = lines.join("\n")
   found.push(if language is some(name) { :code(name, text) } else { :paragraph(text) })
   lines.clear()
