@@ -52,3 +52,27 @@ test "every word of a drawn answer shows on its screen" with scenarios, test_tab
     }
   })
 }
+
+test "a link ends with its address, and the rest is plain text" with scenarios, test_tabs {
+  cases: [(Str, Str)] = [
+    ("“https://example.com/q.”", "https://example.com/q"),
+    ("https://example.com/z…", "https://example.com/z"),
+    ("https://example.com/a\u{a0}next word", "https://example.com/a"),
+    (
+      "詳しくはhttps://example.com/kiln、それから温度を確認してください。",
+      "https://example.com/kiln",
+    ),
+    ("[https://example.com/b]", "https://example.com/b"),
+    ("https://example.com/Ofen_für_Ton", "https://example.com/Ofen_für_Ton"),
+    ("https://example.com/?a[]", "https://example.com/?a[]"),
+  ]
+
+  play(() => {
+    tab = reading(cases.map(it => it.0))
+    for i, (typed, address) in cases {
+      link = css("#answer-{i + 1} .prose a")
+      expect tab.texts(link) == [address] and tab.attribute(link, "href") == address
+      expect tab.texts(css("#answer-{i + 1} .prose")) == [typed.replace("\u{a0}", " ")]
+    }
+  })
+}
