@@ -1,3 +1,5 @@
+import unicode
+
 test "blank lines part paragraphs, but not code" {
   expect blocks("One\ntwo\n\n\nThree\n```sql\na\n\n  b\n```\nFour") == [
     :paragraph("One\ntwo"),
@@ -55,4 +57,48 @@ test "every word of a post is in its blocks, once and in order" (picks: List<u8>
 test "a link can be followed by as many brackets as a post can hold" {
   brackets = ")".repeat(9_980)
   expect spans("https://a.example{brackets}") == [:link("https://a.example"), :plain(brackets)]
+}
+
+fn links(paragraph: Str) -> List<Text> {
+  spans(paragraph).filter_map(span => if span is :link(address) { copy address } else { none })
+}
+
+// The characters beyond ASCII in one of Unicode's classes.
+fn members_of(class: Str) -> List<Char> {
+  ranges = unicode.category_ranges(class) else panic("no such class")
+  var found = List<Char>()
+  for range in ranges.chunks(2) {
+    for code in max(range[0], 128)..=range[1] { found.push(Char(code)) }
+  }
+
+  found
+}
+
+test "beyond ASCII, every space and punctuation mark ends a link, and no letter, mark or digit does" {
+  for c in members_of("Z") + members_of("P") + ['\u{85}', '\u{200b}', '\u{feff}'] {
+    expect spans("https://a.example/x{c}y") == [:link("https://a.example/x"), :plain("{c}y")]
+  }
+
+  // Persian and Sinhala spell some words with a joiner or a non-joiner.
+  for c in members_of("L") + members_of("M") + members_of("N") + ['\u{200c}', '\u{200d}'] {
+    expect links("https://a.example/{c}") == ["https://a.example/{c}"]
+  }
+}
+
+test "an address is linked whole and alone, whatever brackets and quotes are put around it" (
+  parts: List<u8>,
+  wrappers: List<u8>,
+) {
+  pieces: [Str] = ["a", "ü", "窯", "(b)", "[]", "[(c)]", ".d", "/"]
+  address = "https://a.example/" + parts.map(pick => Text(pieces[Int(pick) % pieces.size])).join("")
+  pairs: [(Str, Str)] = [
+    ("(", ")"), ("[", "]"), ("“", "”"), ("「", "」"), ("'", "'"), ("", "."), ("", "…"), ("", "!"),
+  ]
+  var sentence = copy address
+  for pick in wrappers {
+    (before, after) = pairs[Int(pick) % pairs.size]
+    sentence = "{before}{sentence}{after}"
+  }
+
+  expect links("See {sentence} for more.") == [address]
 }
