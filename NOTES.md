@@ -88,6 +88,7 @@ Each of these events gives each member that it names exactly one notice, with th
 - A search finds the questions that have all of its words in their title, details or topics. It doesn't look at answers, and can be up to 200 characters long.
 - Members are ranked by what their answers have won, in awards and in shares at closing.
 - A word directly after three backticks labels the code under it, or is shown as the code if there's none. After the backticks that end a block, it begins a paragraph.
+- An https address in a post becomes a link. It ends before a space, <, > or ", and before any space or punctuation mark that isn't ASCII. Letters of every script stay in it. Any . , ; : ! ? or ' at its end is left out, and so is a round or square bracket that it didn't open.
 - Each answer shows its number on its question's screen.
 
 ### Close all

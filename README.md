@@ -82,6 +82,7 @@ These are in src/pledges.stet, src/awards.stet, src/closing.stet, src/people.ste
 - Which questions "Close all" offers, that it closes each one that it may, and the totals that it shows. It's compared with the model's closing them one at a time, and run through crashes, a bad network and a demotion.
 - Everything on the screens. The model covers what each member sees of a question, what each answer has won, the board's order by reward, the statements, the ranking, and each member's notices and their count. Search and topics have only examples.
 - That only an admin gives roles, that visitors see nothing, that members can't see email addresses or each other's statements, and that no reply gives away what a hidden post said.
+- That every word of a post shows, on drawn posts, and where a link ends, for every space, punctuation mark and letter in Unicode.
 - The wording of notices, which are left out, and what "Mark all read" covers.
 - When mail is sent and what's in it, through outages of the relay and the server, and refusals by the relay.
 - That each rule on saved changes refuses a change that breaks it.
@@ -94,6 +95,11 @@ These are in src/pledges.stet, src/awards.stet, src/closing.stet, src/people.ste
 - Someone with two mailboxes can still join twice, and gets two purses. So can someone with one, if its domain has two spellings, as bücher.example does (see REVIEWS.md).
 - A mail that has been sent keeps a title that's hidden later.
 - Accounts that shared a name or a mailbox before those were compared still do.
+
+Where a link ends is a guess, by the rule in NOTES.md.
+- An address that itself has a space or a mark that isn't ASCII, such as the dash in `Michelson–Morley`, is cut short there. So is one that ends in a full stop or the like. It works if that character is percent-encoded, as browsers usually copy it.
+- Letters, digits, emoji and other symbols that directly follow an address become part of it, as the rest of `https://example.com/kilnを見て` does. So does ASCII punctuation with no space after it, as in Markdown's `[https://a.example](https://a.example)`.
+- Brackets are counted, and not paired. A final one is left out if the address closes more of that kind than it opens.
 
 ## How far it scales
 - The board reads every question each time that it's drawn, which took about 10 ms for 7,000. A search reads their details too, which took 2 s when each was 10,000 emoji. A much larger board would need indexes.

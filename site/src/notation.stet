@@ -1,4 +1,5 @@
 // The little notation that a post can use: code between backticks, and web addresses.
+import unicode
 
 pub type Block = paragraph(Text) | code(language: Text, text: Text)
 pub type Span = plain(Text) | code(Text) | link(Text)
@@ -71,16 +72,24 @@ fn add_words(edit found: List<Span>, text: Str) {
   if not rest.is_empty() { found.push(:plain(rest)) }
 }
 
-const ends_address = ascii_set(" \t\n<>\"")
+// ASCII's other punctuation can be part of an address. Unicode doesn't count the two spaces that
+// have no width as white space.
+fn ends_address(c: Char) -> Bool {
+  if u32(c) < 128 { return c is ' ' | '\t' | '\n' | '<' | '>' | '"' }
+  c.is_space() or c is '\u{200b}' | '\u{feff}' or unicode.category(c).label.starts_with("P")
+}
+
 const punctuation = ascii_set(".,;:!?'")
 
 // Leaves out the sentence's own punctuation, but not a bracket that the address opened.
 fn address_at(text: Str) -> Str {
-  var address = text[..text.find_in(ends_address) else text.size]
-  var stray_brackets = address.bytes.count(c => c == ')') - address.bytes.count(c => c == '(')
+  var address = unicode.split_prefix_where(text, c => not ends_address(c)).0
+  var stray_round = unopened(address, '(', ')'), stray_square = unopened(address, '[', ']')
   while address.bytes.last() is some(last) {
-    if last == ')' and stray_brackets > 0 {
-      stray_brackets -= 1
+    if last == ')' and stray_round > 0 {
+      stray_round -= 1
+    } else if last == ']' and stray_square > 0 {
+      stray_square -= 1
     } else if not punctuation.has(last) {
       break
     }
@@ -89,4 +98,8 @@ fn address_at(text: Str) -> Str {
   }
 
   address
+}
+
+fn unopened(text: Str, opening: u8, closing: u8) -> Int {
+  text.bytes.count(c => c == closing) - text.bytes.count(c => c == opening)
 }
