@@ -1,7 +1,7 @@
 // On a narrow screen the links are in a bar along the bottom, where messages also appear. These
 // tests need layout, so they run in Chromium.
 import test_tabs { BrowserTab, css }
-import server/scenarios { move_clock }
+import server/scenarios { move_clock, wait }
 import ../share/terms { two_weeks }
 import ./account { joined }
 import ./main { play }
@@ -38,6 +38,25 @@ test "the bar's links can be seen and pressed while Close all's message shows"
       expect leaves_the_links(tab, ".toasts")
       tab.click(css(".shell nav a[href='{path}']"))
       expect tab.address() == path
+    }
+  })
+}
+
+test "no message covers a link, whether it's the app's or Stet's own" with scenarios, test_tabs {
+  set_time_limit(2m)
+  width = each(320, 390, 768, 769)
+  play(() => {
+    tab = tab_at("/questions/1", width)
+    tab.click("Pledge")
+    tab.click("Pledge 10 points")
+    expect leaves_the_links(tab, ".toasts")
+
+    // It first says that it's waiting, and then that the call has failed.
+    tab.set_network(:offline)
+    tab.click("Hide question")
+    for delay in [10s, 60s] {
+      wait(delay)
+      expect leaves_the_links(tab, "#notices")
     }
   })
 }
