@@ -90,6 +90,7 @@ Each of these events gives each member that it names exactly one notice, with th
 - A word directly after three backticks labels the code under it, or is shown as the code if there's none. After the backticks that end a block, it begins a paragraph.
 - An https address in a post becomes a link. It ends before a space, <, > or ", and before any space or punctuation mark that isn't ASCII. Letters of every script stay in it. Any . , ; : ! ? or ' at its end is left out, and so is a round or square bracket that it didn't open.
 - Each answer shows its number on its question's screen.
+- On a narrow screen, no message covers the links in the bottom bar.
 
 ### Close all
 - It's on the Due to close tab, for a moderator who may close at least one question there. It covers all of the tab's pages, including hidden questions, and a search or a topic narrows it as it does the tab.

@@ -9,7 +9,7 @@ Each question shows what closing it now would pay, and each member has a stateme
 
 Open http://127.0.0.1:8081, and sign in or create an account. The code that it would mail you is printed. The admin is a moderator, and can make others under People, in the account menu. Any admin can demote or disable another.
 
-`stet prove --thorough` and `stet test --thorough --scripts` check it. Running and testing need Node 22.15 or later, and the scripts need Python 3.9.
+`stet prove --thorough` and `stet test --thorough --scripts` check it. Running and testing need Node 22.15 or later, the tests of layout need Chromium, and the scripts need Python 3.9.
 
 ## What's proved
 ### For every change that the server can save
@@ -83,6 +83,7 @@ These are in src/pledges.stet, src/awards.stet, src/closing.stet, src/people.ste
 - Everything on the screens. The model covers what each member sees of a question, what each answer has won, the board's order by reward, the statements, the ranking, and each member's notices and their count. Search and topics have only examples.
 - That only an admin gives roles, that visitors see nothing, that members can't see email addresses or each other's statements, and that no reply gives away what a hidden post said.
 - That every word of a post shows, on drawn posts, and where a link ends, for every space, punctuation mark and letter in Unicode.
+- In Chromium, that a link goes to its answer after signing in, and that no message covers a phone's bottom bar.
 - The wording of notices, which are left out, and what "Mark all read" covers.
 - When mail is sent and what's in it, through outages of the relay and the server, and refusals by the relay.
 - That each rule on saved changes refuses a change that breaks it.

@@ -55,6 +55,16 @@
   .shell nav .unread-count { position: absolute; inset: 0.1rem auto auto 52%; font-size: 0.7rem }
 }
 
+/* Messages go above the bar along the bottom, and not over its links. */
+@media (width <= 48rem) {
+  :root:has(.shell) {
+    --above-bar: calc(4.5rem + env(safe-area-inset-bottom));
+
+    .toasts { --toasts-inset: auto 1rem var(--above-bar) auto }
+    #notices { bottom: var(--above-bar) }
+  }
+}
+
 .way-to-notices { margin-top: 1.5rem }
 
 /* The error page is drawn inside the shell when it takes the place of one of its screens. */
