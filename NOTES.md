@@ -1,9 +1,7 @@
 # Notes
 
 ## Open questions
-Each says what the app does for now.
-
-- **Should "Close all" close a question whose payouts changed while its confirmation was showing?** It doesn't, just as a question's own button wouldn't, even if the totals are the same. The question stays on the tab for the next press, and the moderator is told how many did.
+None.
 
 ## Rules that must always hold
 ### Points
@@ -95,7 +93,7 @@ Each of these events gives each member that it names exactly one notice, with th
 ### Close all
 - It's on the Due to close tab, for a moderator who may close at least one question there. It covers all of the tab's pages, including hidden questions, and a search or a topic narrows it as it does the tab.
 - It first asks them to confirm the number of questions, and the totals to be divided and returned. Those leave out the questions that they're barred from closing, and it says how many those are. Cancelling changes nothing.
-- It closes only the questions that were counted, so one that falls due meanwhile waits. One that has been closed meanwhile is passed over. One whose payouts have changed, or that they're now barred from, stays open.
+- It closes only the questions that were counted, so one that falls due meanwhile waits. One that has been closed meanwhile is passed over. One whose payouts have changed, even if their totals haven't, or that they're now barred from, stays open, and they're told how many did.
 - They're then told how many questions that press closed, and the points that it divided and returned, even if it was cut short. Whatever is still open stays on the tab.
 - The page closes the questions one by one, so closing the browser's tab stops it.
 
@@ -109,5 +107,5 @@ Each of these events gives each member that it names exactly one notice, with th
 ### Mail of notices
 - Each day at 08:00 UTC, a member gets one mail of the unread notices that no earlier mail covered, and none if there are none. It lists up to 20 with links, reminders first and then the newest, and says how many more it covers. Its times are in UTC.
 - Mail is on until a member turns it off under Your account, and each mail says so. Disabled accounts get none. Once mail is on again, the next one covers whatever is still unread and unmailed.
-- A mail that the relay refuses for good, as it would for a dead address, waits for the next 08:00 UTC. One mail then covers all that's waiting.
+- A mail that the relay refuses for good, as it would for a dead address, waits for the next 08:00 UTC. One mail then covers all that's waiting. README.md lists some permanent refusals that aren't taken as such.
 - A mail that fails in any other way is tried again. After an outage of the relay or the server, one mail covers all that's waiting, without waiting for 08:00. A crash while sending may repeat that mail.

@@ -2,7 +2,7 @@
 
 A question board where everyone who needs the same answer adds points to its reward, and each backer chooses who earned their part. Members join with 100 points. After two weeks a moderator can close a question, which divides the undecided pledges among the rewarded answers that aren't hidden, or returns them if there are none. "Close all" does that for every question on the Due to close tab.
 
-Each question shows what closing it now would pay, and each member has a statement of their points. Members get notices of what happens to their posts and points, and a daily mail of the unread ones. There are also topics, search, comments, a ranking of members, and a way for moderators to hide abuse. NOTES.md has the rules, and the questions that the brief left open.
+Each question shows what closing it now would pay, and each member has a statement of their points. Members get notices of what happens to their posts and points, and a daily mail of the unread ones. There are also topics, search, comments, a ranking of members, and a way for moderators to hide abuse. NOTES.md has the rules.
 
 ## Starting it
     ADMIN_EMAIL=you@example.com ADMIN_PASSWORD=choose-a-password stet run --watch
@@ -92,8 +92,13 @@ These are in src/pledges.stet, src/awards.stet, src/closing.stet, src/people.ste
 - People acting at once. Racing calls are started in every order, and each of those runs with a sample of the orders of the server's own tasks.
 
 ## What it doesn't stop
-- Lookalike letters aren't caught, so "Bo" with a Cyrillic о is a different name from "Bo". Nor are letters that a change of writing direction draws in another order.
+- A last-minute answer with one point can win all of the undecided points, as the brief's division says. So can a moderator's own answer that they hid and then restored.
+- Two members can pass the same points back and forth without end, which raises both in the ranking.
+- Lookalike letters aren't caught, so "Bo" with a Cyrillic о or a full-width Ｂ is a different name from "Bo". Nor are letters that a change of writing direction draws in another order.
 - Someone with two mailboxes can still join twice, and gets two purses. So can someone with one, if its domain has two spellings, as bücher.example does (see REVIEWS.md).
+- A moderator can invite their own mailbox, and so get a second purse.
+- "Close all" doesn't mention hidden answers, so only a question's own screen says that a rewarded one is left out. Its report can be one question short after a lost reply.
+- Some permanent refusals of a mail, such as 550 5.4.1, 550 5.7.1 and a bare 554, are retried like other failures.
 - A mail that has been sent keeps a title that's hidden later.
 - Accounts that shared a name or a mailbox before those were compared still do.
 
@@ -110,7 +115,7 @@ Where a link ends is a guess, by the rule in NOTES.md.
 - An event saves a notice for each member that it names, and only those of deleted comments are ever removed. With 2,000 backers, an answer took 17 ms and a closing 90 ms. A crowd that comments on one post makes notices by the square of its size.
 - Counting a member's notices reads each unread one, and their list reads them all, which took 50 ms for 100,000. Marking that many read or mailed is one change, which held up the others for 0.7 s. Several times that many may not fit in a change.
 - One account can add about 8 MB of posts a day, and 1 MB to a question's screen. So someone with hundreds of accounts could still shut a question.
-- Nothing limits how often a member reads, pledges or awards. So two members can pass the same points back and forth without end, which raises both in the ranking. A pledge or an award takes about 20 ms once its question has 5,000 awards.
+- Nothing limits how often a member reads, pledges or awards. A pledge or an award takes about 20 ms once its question has 5,000 awards.
 
 ## Reading the code
 src/ is the server, and site/src/ is the page. Start at src/state.stet, which has the tables and names the rules, and src/access.stet, which says who may do what.

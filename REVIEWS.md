@@ -1,4 +1,5 @@
 # Reviews
+Each describes the program as it was then. Bugs 3 to 5 and questions 7 and 9 have since been mended. The owner has settled the rest, and README.md gives them as limits.
 
 ## 2027-01-08, at 2df0ab9
 Three bugs, all small. None loses a point or pays one twice.
