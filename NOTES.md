@@ -80,7 +80,7 @@ Each of these events gives each member that it names exactly one notice, with th
 - Hiding moves no points. A hidden question stays on the board only for its asker and the moderators. It takes no new pledges, answers or comments, but its pledges are awarded and it's closed as usual. Its answers and comments can still be read. A hidden answer takes no new awards or comments, but keeps the awards that it was paid, and keeps its question off the Unanswered tab.
 - A newcomer whose name is refused can try another with the same code. Withdrawing an invitation frees its name.
 - An older invitation can't be accepted while another account has its name. A moderator has to invite them again under another.
-- Someone whose invitation is refused for its sender's sake is told to ask for a new one. Their link isn't used up, and works again if the sender gets their standing back in time. "Forgot your password?" doesn't count as sending an invitation.
+- Someone whose invitation is refused because of its sender is told to ask for a new one. Their link isn't used up, and works again if the sender gets their standing back in time. "Forgot your password?" doesn't count as sending an invitation.
 - Someone who is invited gets their purse when they first choose a password.
 - A question has up to four topics, which are saved in lower case.
 - A search finds the questions that have all of its words in their title, details or topics. It doesn't look at answers, and can be up to 200 characters long.

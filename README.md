@@ -68,7 +68,7 @@ These are in src/pledges.stet, src/awards.stet, src/closing.stet, src/people.ste
 ## What's checked as it runs
 - On each save: that a new purse belongs to an account that has joined, and that nobody joins without one.
 - On each save: that nobody joins uninvited from another account's mailbox. Which addresses share one is only tested (src/mailboxes.stet).
-- On each save: that an invitation is put down to whoever sent it or set its role, and that nobody joins by one while that person is disabled or lacks a role that could send it.
+- On each save: that an invitation is put down to whoever last set its role, which sending it does too, and that nobody joins by one while that person is disabled or lacks a role that could send it.
 - On each joining, invitation or withdrawal of one: that the account has no purse yet. The proof that names never change rests on this.
 - When the settings add an admin: that the change has an admin's role, which is what lets it share a name, and that the name shows.
 - On each deletion of a comment: that none of its notices is left.
@@ -112,6 +112,7 @@ Where a link ends is a guess, by the rule in NOTES.md.
 - A question's screen loads all of its posts, and can't be opened past about 4,000 of the largest answers. Checking a closing takes time that grows with the square of its payouts: 80 ms for 2,500 answers, and over the server's limit for 40,000.
 - "Close all" takes a round trip for each question, and draws the board again after each. In a browser beside the server, 45 took 0.6 s and 1,000 took 15 s. With 100 ms of delay, 45 took 5 s. With 7,000 of the longest, the confirmation's figures took 85 ms, and it closed about 2,200 a minute. A slow search slows each one.
 - A joining compares its address with every account's, and took 40 ms with 20,000 of them.
+- Disabling a member reads every question's pledges, and took 13 ms for one who had backed 7,000.
 - An event saves a notice for each member that it names, and only those of deleted comments are ever removed. With 2,000 backers, an answer took 17 ms and a closing 90 ms. A crowd that comments on one post makes notices by the square of its size.
 - Counting a member's notices reads each unread one, and their list reads them all, which took 50 ms for 100,000. Marking that many read or mailed is one change, which held up the others for 0.7 s. Several times that many may not fit in a change.
 - One account can add about 8 MB of posts a day, and 1 MB to a question's screen. So someone with hundreds of accounts could still shut a question.

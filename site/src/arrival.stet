@@ -1,5 +1,5 @@
-// Signing in reloads the page, so the browser puts back the scroll position of the visitor's screen,
-// and ignores the address's #fragment. Any other reload should keep the reader's place.
+// Signing in reloads the page, so the browser puts back the scroll position of the visitor's
+// screen, and ignores the address's #fragment. Any other reload should keep the reader's place.
 import router
 
 const key = "waiting-to-sign-in"
