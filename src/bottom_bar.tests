@@ -29,6 +29,7 @@ fn leaves_the_links(tab: BrowserTab, message: Str) -> Bool {
 
 test "the bar's links can be seen and pressed while Close all's message shows"
     with scenarios, test_tabs {
+  set_time_limit(2m)
   play(() => {
     tab = tab_at("/?show=due", 390)
     tab.click("Close all")

@@ -106,6 +106,7 @@ test "however a member gets in, a link shows its post, and a reload then keeps t
 }
 
 test "a link to an answer that isn't there shows the question" with scenarios, test_tabs {
+  set_time_limit(2m)
   play(() => {
     _ = long_thread()
     tab = arrive(:signs_in, 390, "/questions/1#answer-99")

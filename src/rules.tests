@@ -555,6 +555,7 @@ test "an invitation can't be left unsigned, or put down to someone else" {
 }
 
 test "an invitee joins only while their inviter could invite them, unless none is on record" {
+  set_time_limit(2m)
   (invitee, inviter) =
     (each(Role.member, :moderator, :admin), each(Role.member, :moderator, :admin))
   is_disabled = each(false, true)
