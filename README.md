@@ -95,7 +95,7 @@ These are in src/pledges.stet, src/awards.stet, src/closing.stet, src/people.ste
 - A last-minute answer with one point can win all of the undecided points, as the brief's division says. So can a moderator's own answer that they hid and then restored.
 - Two members can pass the same points back and forth without end, which raises both in the ranking.
 - Lookalike letters aren't caught, so "Bo" with a Cyrillic о or a full-width Ｂ is a different name from "Bo". Nor are letters that a change of writing direction draws in another order.
-- Someone with two mailboxes can still join twice, and gets two purses. So can someone with one, if its domain has two spellings, as bücher.example does (see REVIEWS.md).
+- Someone with two mailboxes can still join twice, and gets two purses. So can someone with one, if its domain has two spellings, as bücher.example does.
 - A moderator can invite their own mailbox, and so get a second purse.
 - "Close all" doesn't mention hidden answers, so only a question's own screen says that a rewarded one is left out. Its report can be one question short after a lost reply.
 - Some permanent refusals of a mail, such as 550 5.4.1, 550 5.7.1 and a bare 554, are retried like other failures.
