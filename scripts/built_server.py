@@ -38,6 +38,12 @@ class Client:
         assert status == 200, (export, status, result)
         return result
 
+    def timed_call(self, export, **arguments):
+        start = time.monotonic()
+        result = self.call(export, **arguments)
+        print(f"{export} {arguments}: {(time.monotonic() - start) * 1000:.0f} ms")
+        return result
+
 
 class Server:
     def __init__(self, log):

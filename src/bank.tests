@@ -1,9 +1,8 @@
 import test_tabs { css }
-import server/scenarios { anonymous, checkpoint }
-import ./account { joined, mailed_code, signed_in }
+import server/scenarios
+import ./account { joined, signed_in }
 import ./main { play }
-import ./people { invited }
-import ./reset
+import ./people { follows, invited, invites, reset_code }
 import ./standings
 
 test "everyone starts with 100 points, however they came in" with scenarios, test_tabs {
@@ -16,19 +15,18 @@ test "everyone starts with 100 points, however they came in" with scenarios, tes
 
 test "resetting a password doesn't bring a second purse" with scenarios {
   play(() => {
-    (_, since) = (joined("ann"), checkpoint())
-    anonymous().send(Server.reset.send_link("ann@example.com"))
-    anonymous().send(Server.reset.set_password(mailed_code("ann", since), "a-password"))
+    _ = joined("ann")
+    expect follows(reset_code("ann")) == "accepted"
     expect signed_in("ann").send(Server.account.me()).purse == 100
   })
 }
 
 test "an invitation brings no purse until it's accepted" with scenarios {
   play(() => {
-    (admin, since) = (signed_in("admin"), checkpoint())
-    admin.send(Server.people.invite("bo", "bo@example.com", :member))
+    admin = signed_in("admin")
+    code = invites(admin, "bo")
     expect admin.send(Server.standings.list()).map(it => it.name) == ["Admin"]
-    anonymous().send(Server.reset.set_password(mailed_code("bo", since), "a-password"))
+    expect follows(code) == "accepted"
     expect admin.send(Server.standings.list()).map(it => it.name) == ["Admin", "bo"]
   })
 }

@@ -1,12 +1,10 @@
-import test_tabs { BrowserTab, css }
+import test_tabs { css }
 import server/scenarios { TestClient, becomes_true, wait }
 import ../share/terms { two_weeks }
 import ./account { joined, signed_in }
 import ./main { play }
 import ./questions
-import ./scenes { asks, backs, closes, replies, rewards }
-
-fn titles(tab: BrowserTab) -> List<Text> { tab.texts(css(".questions h2")) }
+import ./scenes { asks, backs, board_titles, closes, replies, rewards }
 
 // The most has been pledged to Kilns, but the least of that is left to win.
 fn fill_board(ann: TestClient, bo: TestClient) {
@@ -25,7 +23,7 @@ test "the largest reward comes first, and the order follows new pledges" with sc
     (ann, bo) = (joined("ann"), joined("bo"))
     fill_board(ann, bo)
     tab = ann.open_tab("/")
-    expect titles(tab) == ["Bees", "Looms", "Kilns"]
+    expect board_titles(tab) == ["Bees", "Looms", "Kilns"]
     expect tab.texts(css(".prize")) == ["30 to win", "20 to win", "4 to win"]
     expect tab.texts(css(".facts > :nth-child(1)")) == ["0 answers", "0 answers", "1 answer"]
     expect tab.texts(css(".facts > :nth-child(2)")) == ["2 backers", "1 backer", "1 backer"]
@@ -33,14 +31,15 @@ test "the largest reward comes first, and the order follows new pledges" with sc
 
     // In a tie, the question that has waited longer comes first.
     backs(bo, 1, 26)
-    expect becomes_true(5s, () => titles(tab) == ["Kilns", "Bees", "Looms"])
+    expect becomes_true(5s, () => board_titles(tab) == ["Kilns", "Bees", "Looms"])
     tab.type("Order", "Newest")
-    expect titles(tab) == ["Looms", "Bees", "Kilns"]
+    expect board_titles(tab) == ["Looms", "Bees", "Kilns"]
 
     // Someone who has awarded their pledge still counts as a backer.
     rewards(ann, 1, 1)
     tab.type("Order", "Oldest")
-    expect titles(tab) == ["Kilns", "Bees", "Looms"] and tab.texts(css(".prize"))[0] == "26 to win"
+    expect board_titles(tab) == ["Kilns", "Bees", "Looms"]
+      and tab.texts(css(".prize"))[0] == "26 to win"
     expect tab.texts(css(".facts > :nth-child(2)"))[0] == "2 backers"
   })
 }
@@ -55,13 +54,14 @@ test "each tab counts and lists its own questions" with scenarios, test_tabs {
     _ = asks(ann, "Yeast")
 
     tab = ann.open_tab("/")
-    expect titles(tab) == ["Looms", "Tides", "Yeast"] and tab.is_visible("Open 3")
+    expect board_titles(tab) == ["Looms", "Tides", "Yeast"] and tab.is_visible("Open 3")
     tab.click("Unanswered 2")
-    expect titles(tab) == ["Looms", "Yeast"]
+    expect board_titles(tab) == ["Looms", "Yeast"]
     tab.click("Due to close 1")
-    expect titles(tab) == ["Looms"]
+    expect board_titles(tab) == ["Looms"]
     tab.click("Closed 2")
-    expect titles(tab) == ["Kilns", "Bees"] and tab.texts(css(".prize")) == ["54 won", "0 won"]
+    expect board_titles(tab) == ["Kilns", "Bees"]
+      and tab.texts(css(".prize")) == ["54 won", "0 won"]
     expect tab.count(css(".questions .badge")) == 0
   })
 }
@@ -75,7 +75,8 @@ test "a search needs all of its words, in the title or the details" with scenari
     _ = asks(ann, "My glaze splits")
 
     tab.type("Search", "SPLITS creme")
-    expect becomes_true(5s, () => titles(tab) == ["Crème brûlée"]) and tab.is_visible("Open 1")
+    expect becomes_true(5s, () => board_titles(tab) == ["Crème brûlée"])
+      and tab.is_visible("Open 1")
     tab.type("Search", "glaze creme")
     expect becomes_true(5s, () => tab.is_visible("Nothing here matches."))
   })
@@ -87,10 +88,10 @@ test "the search field takes 200 characters, and no more" with scenarios, test_t
     _ = (asks(ann, "Kilns"), asks(ann, "Bees"))
     tab = ann.open_tab("/")
     tab.type("Search", "{longest}bees")
-    expect becomes_true(5s, () => titles(tab) == ["Kilns"]) and tab.value("Search") == longest
+    expect becomes_true(5s, () => board_titles(tab) == ["Kilns"]) and tab.value("Search") == longest
 
     tab.visit("/?search={"k".repeat(201)}")
-    expect titles(tab) == ["Kilns", "Bees"] and tab.value("Search") == ""
+    expect board_titles(tab) == ["Kilns", "Bees"] and tab.value("Search") == ""
   })
 }
 
@@ -99,9 +100,9 @@ test "the second page starts where the first ends, and there's no third" with sc
     ann = joined("ann")
     for number in 1..=22 { _ = asks(ann, "Q{number}") }
     tab = ann.open_tab("/")
-    expect titles(tab).size == 20 and titles(tab).last() == "Q20"
+    expect board_titles(tab).size == 20 and board_titles(tab).last() == "Q20"
     tab.click("Next page")
-    expect titles(tab) == ["Q21", "Q22"]
+    expect board_titles(tab) == ["Q21", "Q22"]
     expect ann.send(Server.board.list(Filter { page: Int.max_value() })).page == 2
     expect ann.send(Server.board.list(Filter { page: -1 })).page == 1
   })

@@ -12,7 +12,8 @@ import ./posts { Wording }
 import ./questions
 import ./races { race }
 import ./scenes {
-  asks, awarding, backs, closes, notices_of, outcome, purse_of, replies, rewards, sees, told,
+  asks, awarding, backs, board_titles, closes, closings_told, notices_of, outcome, purse_of,
+  replies, rewards, sees, told,
 }
 
 data Cast {
@@ -52,13 +53,9 @@ fn Cast.closers(self) -> List<Text> {
   List.filled_by(4, i => sees(@ann, i + 1).reward.closed?.by.name else "open")
 }
 
-fn closing_notices(member: TestClient) -> List<Text> {
-  told(member).filter(text => text.starts_with("The question was closed."))
-}
-
 fn Cast.check_paid_once(self) {
   expect @purses() == [65, 114, 126, 85]
-  expect @members().map(member => closing_notices(member).size) == [1, 2, 2, 1]
+  expect @members().map(member => closings_told(member).size) == [1, 2, 2, 1]
 }
 
 fn due_for(moderator: TestClient) -> Due { moderator.send(Server.closing.due("", "")) }
@@ -151,15 +148,13 @@ test "two moderators and a backer who act at once pay a question once" with scen
 
     expect worked[1] and worked[2] and worked[0] == (cast.closers()[0] == "open")
     expect cast.purses() == if worked[0] { [65, 130, 70, 85] } else { [65, 114, 86, 85] }
-    expect closing_notices(cast.di).size == if worked[0] { 0 } else { 1 }
+    expect closings_told(cast.di).size == if worked[0] { 0 } else { 1 }
   })
 }
 
 // ## The button
 
 const due_tab = "/?show=due"
-
-fn titles(tab: BrowserTab) -> List<Text> { tab.texts(css(".summary h2")) }
 
 fn is_asked(tab: BrowserTab, questions: Str, divided: Int, returned: Int) -> Bool {
   tab.is_visible("Close {questions}?")
@@ -192,7 +187,7 @@ test "a moderator confirms the totals, and is told them again, on a phone too"
     expect is_asked(tab, "3 questions", 25, 40)
     tab.click("Close them")
     expect tab.is_visible(report("3 questions", 25, 40))
-    expect titles(tab).is_empty() and not tab.is_visible("Close all")
+    expect board_titles(tab).is_empty() and not tab.is_visible("Close all")
     expect cast.closers() == ["mo", "mo", "mo", "open"]
     cast.check_paid_once()
   })
@@ -204,7 +199,7 @@ test "there's no button early or for a member, and cancelling changes nothing"
     cast = four_questions()
     expect not cast.mo.open_tab(due_tab).is_visible("Close all")
     (tab, anns) = (cast.mo_presses(), cast.ann.open_tab(due_tab))
-    expect titles(anns).size == 3 and not anns.is_visible("Close all")
+    expect board_titles(anns).size == 3 and not anns.is_visible("Close all")
     tab.click("Cancel")
     wait(5s)
     expect cast.closers() == ["open", "open", "open", "open"] and cast.purses() == [65, 105, 70, 85]
@@ -252,13 +247,13 @@ test "the moderator is told of those that they're barred from, and those that ch
     expect tab.is_visible(
       "{report("1 question", 25, 0)} 1 question changed meanwhile, and stayed open."
     )
-    expect titles(tab).size == 2
+    expect board_titles(tab).size == 2
 
     wait(1s)
     tab.click("Close all")
     expect is_asked(tab, "1 question", 0, 43)
     tab.click("Close them")
-    expect titles(tab).size == 1 and not tab.is_visible("Close all")
+    expect board_titles(tab).size == 1 and not tab.is_visible("Close all")
     expect cast.closers() == ["mo", "mo", "open", "open"]
   })
 }
@@ -306,9 +301,9 @@ test "a search and a topic narrow it as they do the tab" with scenarios, test_ta
     move_clock(two_weeks + 3h)
     tab = mo.open_tab(due_tab)
     tab.type("Search", "bees")
-    expect becomes_true(5s, () => titles(tab).is_empty()) and not tab.is_visible("Close all")
+    expect becomes_true(5s, () => board_titles(tab).is_empty()) and not tab.is_visible("Close all")
     tab.type("Search", "kiln")
-    expect becomes_true(5s, () => titles(tab).size == 2)
+    expect becomes_true(5s, () => board_titles(tab).size == 2)
     tab.click("Close all")
     expect is_asked(tab, "2 questions", 0, 0)
     tab.click("Cancel")
@@ -331,9 +326,9 @@ test "a question that falls due after the confirmation is shown waits" with scen
     tab = mo.open_tab(due_tab)
     tab.click("Close all")
     wait(2m)
-    expect titles(tab) == ["First", "Second"] and is_asked(tab, "1 question", 0, 0)
+    expect board_titles(tab) == ["First", "Second"] and is_asked(tab, "1 question", 0, 0)
     tab.click("Close them")
-    expect tab.is_visible(report("1 question", 0, 0)) and titles(tab) == ["Second"]
+    expect tab.is_visible(report("1 question", 0, 0)) and board_titles(tab) == ["Second"]
   })
 }
 
@@ -428,7 +423,7 @@ test "whatever fails, each question is closed whole or not at all, and paid once
 
     closed = cast.closers().map(name => if name == "mo" { 1 } else { 0 })
     expect cast.purses() == [65, 105 + 9 * closed[0], 70 + 16 * closed[0] + 40 * closed[1], 85]
-    expect cast.members().map(member => closing_notices(member).size)
+    expect cast.members().map(member => closings_told(member).size)
       == [closed[0], closed[0] + closed[2], closed[0] + closed[1], closed[0]]
     _ = accept(cast.mo, due_for(cast.mo))
     cast.check_paid_once()

@@ -4,25 +4,13 @@ import test_tabs { open_tab }
 import server/scenarios { TestClient, anonymous, checkpoint, kill, start, wait }
 import ./account { joining, mailed_code, requested_code, signed_in }
 import ./main { play }
-import ./people { Person, id_of, invited }
+import ./people { Person, following, follows, id_of, invited, invites, reset_code }
 import ./races { race }
-import ./reset
 import ./roles { Role }
 import ./scenes { outcome, purse_of }
 import ./standings
 
 const lapsed = "This invitation is no longer valid. Ask for a new one."
-
-// Returns the code in their link.
-fn invites(staff: TestClient, name: Str, role: Role) -> Text {
-  since = checkpoint()
-  staff.send(Server.people.invite(name, "{name}@example.com", role))
-  mailed_code(name, since)
-}
-
-fn accepting(code: Str) -> Text {
-  outcome(anonymous(), Server.reset.set_password(code, "a-password"))
-}
 
 // The role and the purse of someone who has joined.
 fn standing(admin: TestClient, name: Str) -> (Role?, Int) {
@@ -45,13 +33,11 @@ test "a disabled admin can't come back by an invitation that he sent" with scena
     tab.close()
 
     wait(11m)
-    since = checkpoint()
-    anonymous().send(Server.reset.send_link("al2@example.com"))
-    expect accepting(mailed_code("al2", since)) == lapsed
+    expect follows(reset_code("al2")) == lapsed
     expect anonymous().send(Server.account.sign_in("al2@example.com", "a-password")) fails _
     expect admin.send(Server.standings.list()).map(it => it.name) == ["Admin", "al"]
 
-    expect accepting(invites(admin, "al2", :member)) == "accepted"
+    expect follows(invites(admin, "al2", :member)) == "accepted"
     expect standing(admin, "al2") == (some(:member), 100)
   })
 }
@@ -65,9 +51,9 @@ test "an invitation waits while whoever set its role couldn't send it" with scen
     al.send(Server.people.set_role(id_of(al, "fay"), :admin))
 
     admin.send(Server.people.set_role(al_id, :moderator))
-    expect [di, fay, ed].map(code => accepting(code)) == [lapsed, lapsed, "accepted"]
+    expect [di, fay, ed].map(code => follows(code)) == [lapsed, lapsed, "accepted"]
     admin.send(Server.people.set_role(al_id, :admin))
-    expect accepting(di) == "accepted"
+    expect follows(di) == "accepted"
 
     admin.send(Server.people.set_disabled(al_id, true))
     expect standing(admin, "di") == (some(:moderator), 100)
@@ -79,7 +65,7 @@ test "joining by oneself is no way round it, and a member can still reset their 
     with scenarios {
   play(() => {
     (admin, (al, al_id)) = (signed_in("admin"), invited("al", :admin))
-    expect accepting(invites(al, "di", :moderator)) == "accepted"
+    expect follows(invites(al, "di", :moderator)) == "accepted"
     _ = invites(al, "al2", :admin)
     admin.send(Server.people.set_disabled(al_id, true))
 
@@ -87,9 +73,7 @@ test "joining by oneself is no way round it, and a member can still reset their 
     expect anonymous().send(joining("al2", email, requested_code(email))) fails e
       and e.code == "invited"
 
-    since = checkpoint()
-    anonymous().send(Server.reset.send_link("di@example.com"))
-    expect accepting(mailed_code("di", since)) == "accepted"
+    expect follows(reset_code("di")) == "accepted"
     expect standing(admin, "di") == (some(:moderator), 100)
   })
 }
@@ -99,7 +83,7 @@ test "a link that meets its sender's disabling brings a whole account or none" w
     (admin, (al, al_id)) = (signed_in("admin"), invited("al", :admin))
     code = invites(al, "al2", :admin)
     worked = race([
-      anonymous().new_call(Server.reset.set_password(code, "a-password")),
+      anonymous().new_call(following(code)),
       admin.new_call(Server.people.set_disabled(al_id, true)),
     ])
 
@@ -157,7 +141,7 @@ test "whatever the staff have done, a link works just when its sender could send
         }
         8 if pending is some(invitation) => {
           may_join = could_send(listed(admin, invitation.rests_on), listed(admin, guest).role)
-          expect accepting(invitation.code) == if may_join { "accepted" } else { lapsed }
+          expect follows(invitation.code) == if may_join { "accepted" } else { lapsed }
           expect listed(admin, guest).is_invited != may_join
           if may_join {
             (pending, joined_count) = (none, joined_count + 1)

@@ -2,7 +2,7 @@
 import server/scenarios { anonymous, kill, start }
 import ./account { joined, joining, requested_code, signed_in }
 import ./main { play }
-import ./people { invited }
+import ./people { invited, invites }
 import ./races { race }
 import ./scenes { outcome, purse_of }
 import ./standings
@@ -39,7 +39,7 @@ test "a disabled or invited account keeps its mailbox" with scenarios {
   play(() => {
     (admin, (_, bo_id)) = (signed_in("admin"), invited("bo"))
     admin.send(Server.people.set_disabled(bo_id, true))
-    admin.send(Server.people.invite("Di", "di@example.com", :member))
+    _ = invites(admin, "Di")
     for email in ["bo+1@example.com", "di+1@example.com"] {
       expect outcome(anonymous(), joining("Twin", email, requested_code(email))) == in_use
     }

@@ -4,11 +4,10 @@ import test_tabs { open_tab }
 import server/scenarios { anonymous, checkpoint, kill, start, wait }
 import ./account { joined, joining, mailed_code, requested_code, signed_in }
 import ./main { play }
-import ./people { invited }
+import ./people { follows, invited, invites }
 import ./posts { Wording }
 import ./questions
 import ./races { race }
-import ./reset
 import ./scenes { asks, outcome, purse_of, sees }
 
 const taken = "Someone else has that name."
@@ -61,7 +60,7 @@ test "the form says that a name is taken, and takes another" with scenarios, tes
 test "an invitation can't have another account's name, or one that can't be seen" with scenarios {
   play(() => {
     (_, (mo, _)) = (joined("bo"), invited("mo", :moderator))
-    mo.send(Server.people.invite("Di", "di@example.com", :member))
+    _ = invites(mo, "Di")
     email = each("new@example.com", "di@example.com")
     expect outcome(mo, Server.people.invite("BO", email, :member)) == taken
     expect outcome(mo, Server.people.invite("\u{200E}", email, :member)) == unseen
@@ -73,7 +72,7 @@ test "an invited or disabled account keeps its name, but a withdrawn one doesn't
   play(() => {
     (admin, (_, bo_id)) = (signed_in("admin"), invited("bo"))
     admin.send(Server.people.set_disabled(bo_id, true))
-    admin.send(Server.people.invite("Di", "di@example.com", :member))
+    _ = invites(admin, "Di")
     email = "new@example.com"
     code = requested_code(email)
     for name in ["Bo", "Di"] {
@@ -123,9 +122,7 @@ test "inviting someone again corrects their name, and frees the old one" with sc
     }
 
     wait(1m)
-    since = checkpoint()
-    mo.send(Server.people.invite("Di", "di@example.com", :member))
-    anonymous().send(Server.reset.set_password(mailed_code("di", since), "a-password"))
+    expect follows(invites(mo, "Di")) == "accepted"
     expect signed_in("di").send(Server.account.me()).name == "Di"
 
     _ = joined("Dy")

@@ -8,7 +8,8 @@ import ./main { play }
 import ./people { invited }
 import ./races { race }
 import ./scenes {
-  asks, awarding, backs, closes, notices_of, replies, rewards, settling, told, unread,
+  asks, awarding, backs, closes, closings_told, notice_titles, notices_of, replies, rewards,
+  settling, told, unread,
 }
 import ./notices
 import ./answers
@@ -18,7 +19,6 @@ pub fn four_members() -> (TestClient, TestClient, TestClient, TestClient) {
 }
 
 fn counts(members: [TestClient]) -> List<Int> { members.filter_map(member => unread(member)) }
-fn titles(member: TestClient) -> List<Text> { notices_of(member).notices.map(it => it.title) }
 
 test "an answer is told to the asker and those who have backed it so far, and an award to its winner"
     with scenarios {
@@ -31,7 +31,7 @@ test "an answer is told to the asker and those who have backed it so far, and an
     backs(di, id, 5)
     expect counts([ann, bo, cy, di]) == [1, 0, 1, 0]
     for backer in [ann, cy] {
-      expect told(backer) == ["bo wrote answer 1."] and titles(backer) == ["Kiln stalls"]
+      expect told(backer) == ["bo wrote answer 1."] and notice_titles(backer) == ["Kiln stalls"]
     }
 
     rewards(cy, id, 1)
@@ -102,18 +102,15 @@ test "a hiding is told to the author, and takes a hidden answer's notice and a h
     replies(di, id)
     mo.send(Server.hiding.set_question(id, true))
     expect told(ann) == ["mo hid your question.", "di wrote answer 2.", "bo wrote answer 1."]
-    expect titles(ann) == List.filled(3, Text("Kiln stalls")) and titles(mo) == ["Kiln stalls"]
-    for other in [bo, cy] { expect titles(other) == ["A hidden question"] }
+    expect notice_titles(ann) == List.filled(3, Text("Kiln stalls"))
+      and notice_titles(mo) == ["Kiln stalls"]
+    for other in [bo, cy] { expect notice_titles(other) == ["A hidden question"] }
     mo.send(Server.hiding.set_question(id, false))
-    expect titles(cy) == ["Kiln stalls"]
+    expect notice_titles(cy) == ["Kiln stalls"]
   })
 }
 
 const closed = "The question was closed."
-
-fn closings_told(member: TestClient) -> List<Text> {
-  told(member).filter(text => text.starts_with(closed))
-}
 
 test "a closing is told once to its asker, backers and answerers, with their own points"
     with scenarios {

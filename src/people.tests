@@ -1,16 +1,37 @@
-import test_tabs { open_tab }
+import calls { ExportCall }
+import test_tabs
 import server/scenarios { TestClient, anonymous, checkpoint }
 import ./account { mailed_code, signed_in }
 import ./main { play }
 import ./people
 import ./reset
 import ./roles { Role }
+import ./scenes { outcome }
+
+// Returns the code in their link. Their address is their name, in lower case, at example.com.
+pub fn invites(staff: TestClient, name: Str, role: Role = :member) -> Text {
+  since = checkpoint()
+  staff.send(Server.people.invite(name, "{name.lower_ascii()}@example.com", role))
+  mailed_code(name, since)
+}
+
+// Returns the code in the link that "Forgot your password?" mails them.
+pub fn reset_code(name: Str) -> Text {
+  since = checkpoint()
+  anonymous().send(Server.reset.send_link("{name}@example.com"))
+  mailed_code(name, since)
+}
+
+// The call that chooses a password by either kind of link.
+pub fn following(code: Str) -> ExportCall<()> { Server.reset.set_password(code, "a-password") }
+
+// What a visitor is told when they send that.
+pub fn follows(code: Str) -> Text { outcome(anonymous(), following(code)) }
 
 // Returns someone whom the admin has invited, and their account's id.
 pub fn invited(name: Str, role: Role = :member) -> (TestClient, Text) {
-  (admin, since) = (signed_in("admin"), checkpoint())
-  admin.send(Server.people.invite(name, "{name}@example.com", role))
-  anonymous().send(Server.reset.set_password(mailed_code(name, since), "a-password"))
+  admin = signed_in("admin")
+  expect follows(invites(admin, name, role)) == "accepted"
   (signed_in(name), id_of(admin, name))
 }
 
@@ -28,7 +49,7 @@ test "an admin invites a moderator, demotes them, and disables them" with scenar
     office.type("Their email", "ann@example.com")
     office.type("Their role", "moderator")
     office.click("Invite")
-    anonymous().send(Server.reset.set_password(mailed_code("ann", since), "a-password"))
+    expect follows(mailed_code("ann", since)) == "accepted"
 
     ann = signed_in("ann")
     expect ann.send(Server.people.list()).size == 2

@@ -5,7 +5,7 @@ import ./main { play }
 import ./races { race }
 import ./scenes { asks, backing, backs, outcome, purse_of, sees }
 
-pub fn pledge_by_form(tab: BrowserTab, points: Int) {
+fn pledge_by_form(tab: BrowserTab, points: Int) {
   tab.type(css("[name=points]"), "{points}")
   tab.click("Pledge")
   tab.click("Pledge {points} points")

@@ -1,14 +1,10 @@
-import test_tabs { BrowserTab, css }
+import test_tabs { css }
 import server/scenarios { wait }
 import ../share/terms { two_weeks }
 import ./account { joined, signed_in }
 import ./closing { contested_question }
 import ./main { play }
-import ./scenes { asks, backs, closes }
-
-pub fn column(tab: BrowserTab, number: Int) -> List<Text> {
-  tab.texts(css("tbody tr > :nth-child({number})"))
-}
+import ./scenes { asks, backs, closes, column }
 
 test "a statement accounts for every point, newest first" with scenarios, test_tabs {
   play(() => {

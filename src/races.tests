@@ -2,16 +2,15 @@
 // tasks. `race` therefore starts the calls in every order, and simulates each of those.
 import calls { Edit }
 import tasks
-import server/scenarios { Call, anonymous, checkpoint, move_clock, wait }
+import server/scenarios { Call, anonymous, move_clock, wait }
 import ../share/terms { two_weeks }
-import ./account { joined, mailed_code, signed_in }
+import ./account { joined, signed_in }
 import ./answers
 import ./hiding
 import ./main { play }
-import ./people
+import ./people { following, invites }
 import ./posts { Wording }
 import ./questions
-import ./reset
 import ./scenes { asks, awarding, backing, backs, purse_of, replies, sees, settling }
 
 // Returns which calls were accepted. With no gap they arrive together, and with one, each arrives
@@ -95,9 +94,7 @@ test "pledges and answers that arrive together are all kept" with scenarios {
 
 test "an invitation that's accepted twice at once brings one purse" with scenarios {
   play(() => {
-    since = checkpoint()
-    signed_in("admin").send(Server.people.invite("bo", "bo@example.com", :member))
-    accepting = Server.reset.set_password(mailed_code("bo", since), "a-password")
+    accepting = following(invites(signed_in("admin"), "bo"))
     expect race([anonymous().new_call(accepting), anonymous().new_call(accepting)]).has(true)
     expect purse_of(signed_in("bo")) == 100
   })

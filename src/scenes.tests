@@ -1,5 +1,6 @@
-// What members do in many scenes, by the calls that the page would send.
+// What members do and read in many scenes. casts.tests has the set-ups that scenes share.
 import calls { ExportCall, Seen }
+import test_tabs { BrowserTab, css }
 import server/scenarios { TestClient }
 import ./account
 import ./answers
@@ -10,6 +11,8 @@ import ./pledges
 import ./posts { AnswerText, Title, Wording }
 import ./questions
 import ./thread { Thread }
+
+// ## By the calls that the page would send
 
 pub fn asks(member: TestClient, title: Title = "Why does my kiln stall?") -> Int {
   member.send(Server.questions.ask(Wording { title, details: "" }))
@@ -52,10 +55,26 @@ pub fn notices_of(member: TestClient, page: Int = 1) -> NoticePage {
 // What the first page of their notices says, starting with the newest.
 pub fn told(member: TestClient) -> List<Text> { notices_of(member).notices.map(it => it.text) }
 
+pub fn closings_told(member: TestClient) -> List<Text> {
+  told(member).filter(text => text.starts_with("The question was closed."))
+}
+
+pub fn notice_titles(member: TestClient) -> List<Text> {
+  notices_of(member).notices.map(it => it.title)
+}
+
 pub fn unread(member: TestClient) -> Int? { member.send(Server.notices.unread_count()) }
 
 // What the member is told when they send this call.
 pub fn outcome<T: Owned>(member: TestClient, call: ExportCall<T>) -> Text {
   _ = member.send(call) catch refusal { return copy refusal.message }
   "accepted"
+}
+
+// ## On a screen
+
+pub fn board_titles(tab: BrowserTab) -> List<Text> { tab.texts(css(".questions h2")) }
+
+pub fn column(tab: BrowserTab, number: Int) -> List<Text> {
+  tab.texts(css("tbody tr > :nth-child({number})"))
 }

@@ -4,8 +4,7 @@ import ../share/terms { two_weeks }
 import ./account { signed_in }
 import ./closing { contested_question }
 import ./main { play }
-import ./purse { column }
-import ./scenes { asks, backs, closes, replies }
+import ./scenes { asks, backs, closes, column, replies }
 
 test "members are ranked by what they've won, which a returned pledge isn't"
     with scenarios, test_tabs {

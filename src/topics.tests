@@ -3,6 +3,7 @@ import server/scenarios
 import ./account { joined }
 import ./main { play }
 import ./questions
+import ./scenes { board_titles }
 
 fn ask_about(tab: BrowserTab, topics: [Str]) {
   tab.type("Question", "Why won't it rise?")
@@ -25,10 +26,10 @@ test "a topic is the same however it's typed, and leads to its questions"
     expect tab.texts(css(".topic")) == ["yeast", "bread & buns"]
 
     tab.click("bread & buns")
-    expect tab.texts(css(".questions h2")) == ["Why won't it rise?"]
+    expect board_titles(tab) == ["Why won't it rise?"]
     expect tab.texts(css("aside .topic")) == ["yeast 2", "bees 1", "bread & buns 1"]
     tab.click("yeast 2")
-    expect tab.texts(css(".questions h2")) == ["Cider", "Why won't it rise?"]
+    expect board_titles(tab) == ["Cider", "Why won't it rise?"]
     tab.visit("/?topic=moths")
     expect tab.is_visible("Nothing here matches.")
     tab.click("Show all topics")

@@ -4,7 +4,6 @@ import pathlib
 import re
 import sys
 import tempfile
-import time
 
 PROJECT = pathlib.Path(__file__).resolve().parents[1]
 sys.path.append(str(PROJECT / "scripts"))
@@ -24,13 +23,6 @@ ARGUMENTS = {
     "similar/to": {"title": "kiln"},
     "thread/get": {"id": 1},
 }
-
-
-def timed(client, export, **arguments):
-    start = time.monotonic()
-    result = client.call(export, **arguments)
-    print(f"{export} {arguments}: {(time.monotonic() - start) * 1000:.0f} ms")
-    return result
 
 
 def failing_queries(client):
@@ -60,11 +52,11 @@ with tempfile.TemporaryDirectory() as folder:
         failing = failing_queries(admin)
         assert not failing, failing
 
-        board = timed(admin, "board/list", filter={})
+        board = admin.timed_call("board/list", filter={})
         assert board["counts"][0] == QUESTION_COUNT
         assert (board["cards"][0]["id"], board["cards"][0]["points"]) == (QUESTION_COUNT, 100)
 
-        found = timed(admin, "board/list", filter={"search": "cold number77x"})
+        found = admin.timed_call("board/list", filter={"search": "cold number77x"})
         assert [card["id"] for card in found["cards"]] == [77]
-        assert timed(admin, "similar/to", title="kiln number77x")[0]["id"] == 77
-        assert timed(admin, "topics/list") == [{"topic": "kilns", "count": QUESTION_COUNT}]
+        assert admin.timed_call("similar/to", title="kiln number77x")[0]["id"] == 77
+        assert admin.timed_call("topics/list") == [{"topic": "kilns", "count": QUESTION_COUNT}]

@@ -3,7 +3,6 @@
 import pathlib
 import sys
 import tempfile
-import time
 
 sys.path.append(str(pathlib.Path(__file__).resolve().parents[1] / "scripts"))
 from built_server import running
@@ -12,13 +11,6 @@ CROWD = 20
 MAX_COMMENTS_EACH = 100
 QUESTION_COUNT = 2
 TOTAL = CROWD * MAX_COMMENTS_EACH * QUESTION_COUNT
-
-
-def timed(client, export, **arguments):
-    start = time.monotonic()
-    result = client.call(export, **arguments)
-    print(f"{export}: {(time.monotonic() - start) * 1000:.0f} ms")
-    return result
 
 
 with tempfile.TemporaryDirectory() as folder:
@@ -32,13 +24,13 @@ with tempfile.TemporaryDirectory() as folder:
 
     with running(folder) as server:
         asker = server.admin
-        assert timed(asker, "notices/unread_count") == TOTAL
-        last = timed(asker, "notices/list", page=TOTAL)
+        assert asker.timed_call("notices/unread_count") == TOTAL
+        last = asker.timed_call("notices/list", page=TOTAL)
         assert (last["page"], len(last["notices"])) == (TOTAL // 20, 20)
         assert last["notices"][-1]["text"] == "member0 commented on the question."
 
         comment_id = asker.call("comments/list", question_id=1)[-1]["id"]
-        timed(asker, "comments/delete", question_id=1, id=comment_id)
+        asker.timed_call("comments/delete", question_id=1, id=comment_id)
         assert asker.call("notices/unread_count") == TOTAL - 1
-        timed(asker, "notices/mark_all_read", drawn=last["drawn"])
+        asker.timed_call("notices/mark_all_read", drawn=last["drawn"])
         assert asker.call("notices/unread_count") == 0
