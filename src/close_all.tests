@@ -4,6 +4,7 @@ import test_tabs { BrowserTab, css }
 import server/scenarios { TestClient, becomes_true, kill, move_clock, start, wait }
 import ../share/terms { two_weeks }
 import ./account { joined, signed_in }
+import ./casts { Cast, new_cast }
 import ./closing { Due, DueQuestion, Outcome }
 import ./hiding
 import ./main { play }
@@ -16,46 +17,33 @@ import ./scenes {
   replies, rewards, sees, told,
 }
 
-data Cast {
-  ann: TestClient,
-  bo: TestClient,
-  cy: TestClient,
-  di: TestClient,
-  mo: TestClient,
-  max: TestClient,
-}
-
 // At noon on 14 March. A day later, question 1 has 25 points to divide, question 2 has 40 to
 // return, question 3 has none, and question 4 isn't due.
 fn four_questions() -> Cast {
-  (ann, bo, cy, di) = (joined("ann"), joined("bo"), joined("cy"), joined("di"))
-  ((mo, _), (max, _)) = (invited("mo", :moderator), invited("max", :moderator))
-  backs(ann, asks(ann), 25)
-  for author in [bo, cy] { replies(author, 1) }
+  cast = new_cast()
+  backs(cast.ann, asks(cast.ann), 25)
+  for author in [cast.bo, cast.cy] { replies(author, 1) }
   for i, points in [5, 10] {
-    backs(di, 1, points)
-    rewards(di, 1, i + 1)
+    backs(cast.di, 1, points)
+    rewards(cast.di, 1, i + 1)
   }
 
-  backs(cy, asks(cy), 40)
-  _ = asks(bo)
+  backs(cast.cy, asks(cast.cy), 40)
+  _ = asks(cast.bo)
   move_clock(27h)
-  backs(ann, asks(ann), 10)
+  backs(cast.ann, asks(cast.ann), 10)
   move_clock(24h * 12)
-  Cast { ann, bo, cy, di, mo, max }
+  cast
 }
-
-fn Cast.members(self) -> List<TestClient> { [@ann, @bo, @cy, @di] }
-fn Cast.purses(self) -> List<Int> { @members().map(member => purse_of(member)) }
 
 // Who closed each question.
-fn Cast.closers(self) -> List<Text> {
-  List.filled_by(4, i => sees(@ann, i + 1).reward.closed?.by.name else "open")
+fn closers(cast: Cast) -> List<Text> {
+  List.filled_by(4, i => sees(cast.ann, i + 1).reward.closed?.by.name else "open")
 }
 
-fn Cast.check_paid_once(self) {
-  expect @purses() == [65, 114, 126, 85]
-  expect @members().map(member => closings_told(member).size) == [1, 2, 2, 1]
+fn check_paid_once(cast: Cast) {
+  expect cast.purses() == [65, 114, 126, 85, 100]
+  expect cast.members().map(member => closings_told(member).size) == [1, 2, 2, 1, 0]
 }
 
 fn due_for(moderator: TestClient) -> Due { moderator.send(Server.closing.due("", "")) }
@@ -75,7 +63,7 @@ test "a second press pays nothing more" with scenarios {
     expect accept(cast.mo, due) == [:closed, :closed, :closed]
     expect accept(cast.mo, due) == [:already_closed, :already_closed, :already_closed]
     expect due_for(cast.mo).questions.is_empty()
-    cast.check_paid_once()
+    check_paid_once(cast)
   })
 }
 
@@ -91,7 +79,7 @@ test "a member's calls are refused, and a moderator's can't close a question ear
     }
 
     expect cast.mo.send(Server.closing.close_confirmed(early)) == :left_open
-    expect cast.closers() == ["open", "open", "open", "open"]
+    expect closers(cast) == ["open", "open", "open", "open"]
   })
 }
 
@@ -110,7 +98,7 @@ test "a question whose payouts have changed since they were confirmed stays open
     // This changes no payout.
     replies(cast.di, 2)
     expect accept(cast.mo, due) == [:left_open, :closed, :closed]
-    expect cast.closers() == ["open", "mo", "mo", "open"]
+    expect closers(cast) == ["open", "mo", "mo", "open"]
     expect accept(cast.mo, due_for(cast.mo)) == [:closed]
   })
 }
@@ -129,8 +117,8 @@ test "a hidden question is closed, but not by a moderator who is barred from it"
     expect due.questions.map(question => question.id) == [1] and due.barred == 2
     expect accept(cast.mo, earlier) == [:closed, :left_open, :left_open]
     expect accept(cast.max, due_for(cast.max)) == [:closed, :closed]
-    expect cast.closers() == ["mo", "max", "max", "open"]
-    cast.check_paid_once()
+    expect closers(cast) == ["mo", "max", "max", "open"]
+    check_paid_once(cast)
   })
 }
 
@@ -146,8 +134,8 @@ test "two moderators and a backer who act at once pay a question once" with scen
       cast.max.new_call(closing_first),
     ])
 
-    expect worked[1] and worked[2] and worked[0] == (cast.closers()[0] == "open")
-    expect cast.purses() == if worked[0] { [65, 130, 70, 85] } else { [65, 114, 86, 85] }
+    expect worked[1] and worked[2] and worked[0] == (closers(cast)[0] == "open")
+    expect cast.purses() == if worked[0] { [65, 130, 70, 85, 100] } else { [65, 114, 86, 85, 100] }
     expect closings_told(cast.di).size == if worked[0] { 0 } else { 1 }
   })
 }
@@ -166,9 +154,9 @@ fn report(questions: Str, divided: Int, returned: Int) -> Text {
 }
 
 // Mo's tab, with the confirmation showing.
-fn Cast.mo_presses(self) -> BrowserTab {
+fn mo_presses(cast: Cast) -> BrowserTab {
   move_clock(24h)
-  tab = @mo.open_tab(due_tab)
+  tab = cast.mo.open_tab(due_tab)
   tab.click("Close all")
   tab
 }
@@ -188,8 +176,8 @@ test "a moderator confirms the totals, and is told them again, on a phone too"
     tab.click("Close them")
     expect tab.is_visible(report("3 questions", 25, 40))
     expect board_titles(tab).is_empty() and not tab.is_visible("Close all")
-    expect cast.closers() == ["mo", "mo", "mo", "open"]
-    cast.check_paid_once()
+    expect closers(cast) == ["mo", "mo", "mo", "open"]
+    check_paid_once(cast)
   })
 }
 
@@ -198,11 +186,12 @@ test "there's no button early or for a member, and cancelling changes nothing"
   play(() => {
     cast = four_questions()
     expect not cast.mo.open_tab(due_tab).is_visible("Close all")
-    (tab, anns) = (cast.mo_presses(), cast.ann.open_tab(due_tab))
+    (tab, anns) = (mo_presses(cast), cast.ann.open_tab(due_tab))
     expect board_titles(anns).size == 3 and not anns.is_visible("Close all")
     tab.click("Cancel")
     wait(5s)
-    expect cast.closers() == ["open", "open", "open", "open"] and cast.purses() == [65, 105, 70, 85]
+    expect closers(cast) == ["open", "open", "open", "open"]
+      and cast.purses() == [65, 105, 70, 85, 100]
     expect tab.is_enabled("Close all")
   })
 }
@@ -210,25 +199,25 @@ test "there's no button early or for a member, and cancelling changes nothing"
 test "a question that someone else has closed meanwhile is passed over" with scenarios, test_tabs {
   play(() => {
     cast = four_questions()
-    tab = cast.mo_presses()
+    tab = mo_presses(cast)
     closes(cast.max, 2)
     wait(3s)
     tab.click("Close them")
     expect tab.is_visible(report("2 questions", 25, 0))
-    expect cast.closers() == ["mo", "max", "mo", "open"]
-    cast.check_paid_once()
+    expect closers(cast) == ["mo", "max", "mo", "open"]
+    check_paid_once(cast)
   })
 }
 
 test "it's no error if someone else has closed them all" with scenarios, test_tabs {
   play(() => {
     cast = four_questions()
-    tab = cast.mo_presses()
+    tab = mo_presses(cast)
     _ = accept(cast.max, due_for(cast.max))
     wait(3s)
     tab.click("Close them")
     expect tab.is_visible(report("0 questions", 0, 0))
-    cast.check_paid_once()
+    check_paid_once(cast)
   })
 }
 
@@ -238,7 +227,7 @@ test "the moderator is told of those that they're barred from, and those that ch
     cast = four_questions()
     replies(cast.mo, 3)
     cast.mo.send(Server.hiding.set_question(3, true))
-    tab = cast.mo_presses()
+    tab = mo_presses(cast)
     expect is_asked(tab, "2 questions", 25, 40)
     expect tab.has_text(css("dialog"), "leaves out 1 question that another moderator must close.")
     backs(cast.di, 2, 3)
@@ -254,7 +243,7 @@ test "the moderator is told of those that they're barred from, and those that ch
     expect is_asked(tab, "1 question", 0, 43)
     tab.click("Close them")
     expect board_titles(tab).size == 1 and not tab.is_visible("Close all")
-    expect cast.closers() == ["mo", "mo", "open", "open"]
+    expect closers(cast) == ["mo", "mo", "open", "open"]
   })
 }
 
@@ -402,12 +391,12 @@ test "lost, late and repeated calls change no figure" with scenarios, test_tabs 
   fault: NetworkMode = each(:lost_request(2), :lost_reply(2), :late_request(5s), :repeat(5s))
   play(() => {
     cast = four_questions()
-    tab = cast.mo_presses()
+    tab = mo_presses(cast)
     tab.set_network(fault)
     tab.click("Close them")
     wait(30s)
     expect tab.is_visible(report("3 questions", 25, 40))
-    cast.check_paid_once()
+    check_paid_once(cast)
   })
 }
 
@@ -421,11 +410,11 @@ test "whatever fails, each question is closed whole or not at all, and paid once
       for call in attempts { _ = cast.mo.post_call(call) }
     })
 
-    closed = cast.closers().map(name => if name == "mo" { 1 } else { 0 })
-    expect cast.purses() == [65, 105 + 9 * closed[0], 70 + 16 * closed[0] + 40 * closed[1], 85]
+    closed = closers(cast).map(name => if name == "mo" { 1 } else { 0 })
+    expect cast.purses() == [65, 105 + 9 * closed[0], 70 + 16 * closed[0] + 40 * closed[1], 85, 100]
     expect cast.members().map(member => closings_told(member).size)
-      == [closed[0], closed[0] + closed[2], closed[0] + closed[1], closed[0]]
+      == [closed[0], closed[0] + closed[2], closed[0] + closed[1], closed[0], 0]
     _ = accept(cast.mo, due_for(cast.mo))
-    cast.check_paid_once()
+    check_paid_once(cast)
   })
 }

@@ -1,7 +1,8 @@
 import test_tabs { css }
-import server/scenarios { TestClient, kill, move_clock, start, wait }
+import server/scenarios { kill, move_clock, start, wait }
 import ../share/terms { two_weeks }
 import ./account { joined, signed_in }
+import ./casts { Cast, contested_question, new_cast }
 import ./main { play }
 import ./people { invited }
 import ./races { race }
@@ -14,44 +15,15 @@ import ./hiding
 import ./purse
 import ./standings
 
-pub data Cast { ann: TestClient, bo: TestClient, cy: TestClient, di: TestClient, ed: TestClient }
-
-fn new_cast() -> Cast {
-  Cast {
-    ann: joined("ann"),
-    bo: joined("bo"),
-    cy: joined("cy"),
-    di: joined("di"),
-    ed: joined("ed"),
-  }
-}
-
-fn Cast.purses(self) -> List<Int> { [@ann, @bo, @cy, @di, @ed].map(member => purse_of(member)) }
-
-// Cy, Di and Ed answer question 1, in that order. Ed is awarded 20, and then Di 10. That leaves 25
-// undecided: a third is 8, two thirds are 16, and the last point is Di's, for the earlier answer.
-pub fn contested_question() -> Cast {
-  cast = new_cast()
-  id = asks(cast.ann)
-  for author in [cast.cy, cast.di, cast.ed] { replies(author, id) }
-  backs(cast.ann, id, 20)
-  rewards(cast.ann, id, 3)
-  backs(cast.bo, id, 10)
-  rewards(cast.bo, id, 2)
-  backs(cast.bo, id, 18)
-  backs(cast.cy, id, 7)
-  cast
-}
-
 const purses_while_open = [80, 72, 93, 110, 120]
 const purses_once_closed = [80, 72, 93, 119, 136]
 
 test "closing divides the undecided pledges, and lasts through a restart" with scenarios {
   play(() => {
-    (cast, (moderator, _)) = (contested_question(), invited("mo", :moderator))
+    cast = contested_question()
     wait(two_weeks)
     expect cast.purses() == purses_while_open
-    closes(moderator, 1)
+    closes(cast.mo, 1)
     kill()
     start([])
     expect cast.purses() == purses_once_closed
@@ -115,13 +87,12 @@ test "a moderator isn't held to payouts that they didn't see" with scenarios {
 test "of two moderators and a backer who act at once, one succeeds" with scenarios {
   set_time_limit(5m)
   play(() => {
-    (cast, admin, (moderator, _)) =
-      (contested_question(), signed_in("admin"), invited("mo", :moderator))
+    (cast, admin) = (contested_question(), signed_in("admin"))
     move_clock(two_weeks)
     worked = race([
       cast.bo.new_call(awarding(cast.bo, 1, 1)),
       admin.new_call(settling(admin, 1)),
-      moderator.new_call(settling(moderator, 1)),
+      cast.mo.new_call(settling(cast.mo, 1)),
     ])
 
     expect worked.count(it => it) == 1
@@ -203,8 +174,8 @@ test "pledges go back if the only rewarded answer is hidden, and restoring it ch
 }
 
 // Ed has awarded 5 to Bo, 10 to Cy and 20 to Di, who answered in that order. Ann's 25 are
-// undecided.
-fn question_whose_first_answer_is_hidden(moderator: TestClient) -> Cast {
+// undecided, and Mo has hidden Bo's answer.
+fn question_whose_first_answer_is_hidden() -> Cast {
   cast = new_cast()
   id = asks(cast.ann)
   for author in [cast.bo, cast.cy, cast.di] { replies(author, id) }
@@ -214,7 +185,7 @@ fn question_whose_first_answer_is_hidden(moderator: TestClient) -> Cast {
   }
 
   backs(cast.ann, id, 25)
-  moderator.send(Server.hiding.set_answer(id, 1, true))
+  cast.mo.send(Server.hiding.set_answer(id, 1, true))
   move_clock(two_weeks)
   cast
 }
@@ -224,9 +195,8 @@ const purses_without_the_first = [75, 105, 119, 136, 65]
 test "a hidden answer has no share, no remainder and no part in the proportions"
     with scenarios, test_tabs {
   play(() => {
-    (mo, _) = invited("mo", :moderator)
-    cast = question_whose_first_answer_is_hidden(mo)
-    tab = mo.open_tab("/questions/1")
+    cast = question_whose_first_answer_is_hidden()
+    tab = cast.mo.open_tab("/questions/1")
     expect tab.texts(css(".payouts li")) == ["cy answer 2 9", "di answer 3 16"]
     expect tab.is_visible("That leaves out answer 1, since it's hidden.")
 
@@ -241,16 +211,15 @@ test "a hidden answer has no share, no remainder and no part in the proportions"
 test "restoring an answer stops a closing that left it out, and hiding one later changes nothing"
     with scenarios {
   play(() => {
-    ((mo, _), (max, _)) = (invited("mo", :moderator), invited("max", :moderator))
-    cast = question_whose_first_answer_is_hidden(mo)
-    stale = settling(mo, 1)
-    max.send(Server.hiding.set_answer(1, 1, false))
-    expect outcome(mo, stale).contains("The payouts have changed")
+    cast = question_whose_first_answer_is_hidden()
+    stale = settling(cast.mo, 1)
+    cast.max.send(Server.hiding.set_answer(1, 1, false))
+    expect outcome(cast.mo, stale).contains("The payouts have changed")
 
-    closes(mo, 1)
+    closes(cast.mo, 1)
     paid = sees(cast.ann, 1).reward
     expect paid.payouts.map(payout => payout.points) == [4, 7, 14] and paid.won == 60
-    mo.send(Server.hiding.set_answer(1, 3, true))
+    cast.mo.send(Server.hiding.set_answer(1, 3, true))
     expect sees(cast.ann, 1).reward == paid
     expect sees(cast.ann, 1).answers.map(answer => answer.won) == [9, 17, 34]
     expect cast.purses() == [75, 109, 117, 134, 65]
@@ -260,10 +229,9 @@ test "restoring an answer stops a closing that left it out, and hiding one later
 test "a closing that meets a restoring pays what its moderator saw, or nothing" with scenarios {
   set_time_limit(5m)
   play(() => {
-    ((mo, _), admin) = (invited("mo", :moderator), signed_in("admin"))
-    cast = question_whose_first_answer_is_hidden(mo)
+    (cast, admin) = (question_whose_first_answer_is_hidden(), signed_in("admin"))
     restoring = Server.hiding.set_answer(1, 1, false)
-    worked = race([mo.new_call(settling(mo, 1)), admin.new_call(restoring)])
+    worked = race([cast.mo.new_call(settling(cast.mo, 1)), admin.new_call(restoring)])
     expect worked[1]
     expect cast.purses()
       == if worked[0] { purses_without_the_first } else { [75, 105, 110, 120, 65] }

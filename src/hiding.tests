@@ -4,7 +4,7 @@ import server/scenarios { becomes_true, wait }
 import ../share/terms { two_weeks }
 import ./account { joined, signed_in }
 import ./answers
-import ./closing { contested_question }
+import ./casts { contested_question, moderators }
 import ./comments
 import ./main { play }
 import ./questions
@@ -56,11 +56,11 @@ test "a hidden question takes nothing new, and its pledges still come back" with
 
 test "an answer that two moderators hide comes back as it was written" with scenarios, test_tabs {
   play(() => {
-    (ann, admin) = (joined("ann"), signed_in("admin"))
+    (ann, (mo, max)) = (joined("ann"), moderators())
     replies(joined("bo"), asks(ann), "Rude words.")
-    tab = admin.open_tab("/questions/1")
+    tab = mo.open_tab("/questions/1")
     tab.click("Hide answer 1")
-    admin.send(Server.hiding.set_answer(1, 1, true))
+    for moderator in [mo, max] { moderator.send(Server.hiding.set_answer(1, 1, true)) }
     expect not ann.open_tab("/questions/1").screen().contains("Rude")
 
     tab.click("Restore answer 1")

@@ -5,12 +5,12 @@ import server/scenarios {
   wait, write,
 }
 import ./account { joined, sign_in_by_form, signed_in }
+import ./casts { ann_with_notices, four_members }
 import ./comments
 import ./hiding
 import ./main { play }
 import ./notice { Notice }
-import ./notices { ann_with_notices }
-import ./notify { four_members }
+import ./notices
 import ./people { id_of, invited }
 import ./scenes { asks, backs, notices_of, replies, rewards, unread }
 

@@ -1,19 +1,11 @@
 import test_tabs { BrowserTab, css, open_tab }
 import server/scenarios { TestClient, anonymous, becomes_true, checkpoint, wait }
 import ./account { joined, mailed_code, signed_in }
+import ./casts { ann_with_notices }
 import ./hiding
 import ./main { play }
 import ./reset
-import ./scenes { asks, backs, notices_of, outcome, replies, told, unread }
-
-// Ann has asked question 1, and has a notice for each of its answers.
-pub fn ann_with_notices(count: Int) -> TestClient {
-  ann = joined("ann")
-  id = asks(ann)
-  authors = ["bo", "cy", "di"].map(name => joined(name))
-  for i in 0..count { replies(authors[i / 10], id) }
-  ann
-}
+import ./scenes { backs, notices_of, outcome, replies, told, unread }
 
 fn answers_on(member: TestClient, page: Int) -> List<Int> {
   notices_of(member, page).notices.filter_map(notice => notice.answer)

@@ -2,6 +2,7 @@ import calls { ExportCall }
 import server/scenarios { TestClient, kill, move_clock, start, stored_rows, wait }
 import ../share/terms { two_weeks }
 import ./account { joined, signed_in }
+import ./casts { four_members }
 import ./comments
 import ./hiding
 import ./main { play }
@@ -13,10 +14,6 @@ import ./scenes {
 }
 import ./notices
 import ./answers
-
-pub fn four_members() -> (TestClient, TestClient, TestClient, TestClient) {
-  (joined("ann"), joined("bo"), joined("cy"), joined("di"))
-}
 
 fn counts(members: [TestClient]) -> List<Int> { members.filter_map(member => unread(member)) }
 

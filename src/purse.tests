@@ -2,7 +2,7 @@ import test_tabs { css }
 import server/scenarios { wait }
 import ../share/terms { two_weeks }
 import ./account { joined, signed_in }
-import ./closing { contested_question }
+import ./casts { contested_question }
 import ./main { play }
 import ./scenes { asks, backs, closes, column }
 

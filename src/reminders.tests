@@ -1,8 +1,8 @@
 import server/scenarios { TestClient, kill, move_clock, start, wait }
 import ./account { joined, signed_in }
+import ./casts { four_members }
 import ./hiding
 import ./main { play }
-import ./notify { four_members }
 import ./scenes { asks, backs, closes, notices_of, replies, rewards, told, unread }
 
 const deadline = "The question can be closed from 09:00 UTC on 15 March."

@@ -5,6 +5,7 @@ import server/scenarios { TestClient, kill, move_clock, start }
 import ../share/terms { two_weeks }
 import ./account { joined, signed_in }
 import ./answers
+import ./casts { moderators }
 import ./hiding
 import ./main { play }
 import ./people { id_of, invited }
@@ -12,10 +13,6 @@ import ./races { race }
 import ./scenes { asks, backs, closes, outcome, purse_of, replies, rewards, sees, settling, told }
 
 const barred = "You have a stake in this question and have hidden a post in it, so another moderator must close it."
-
-fn moderators() -> (TestClient, TestClient) {
-  (invited("mo", :moderator).0, invited("max", :moderator).0)
-}
 
 fn award_one_point(id: Int, answer: Int) {
   cy = joined("cy")

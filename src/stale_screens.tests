@@ -4,7 +4,7 @@ import test_tabs { css }
 import server/scenarios { becomes_true, wait }
 import ../share/terms { two_weeks }
 import ./account { joined, signed_in }
-import ./closing { contested_question }
+import ./casts { contested_question }
 import ./main { play }
 import ./posts { Wording }
 import ./questions

@@ -2,7 +2,7 @@ import test_tabs { css }
 import server/scenarios { wait }
 import ../share/terms { two_weeks }
 import ./account { signed_in }
-import ./closing { contested_question }
+import ./casts { contested_question }
 import ./main { play }
 import ./scenes { asks, backs, closes, column, replies }
 
@@ -17,10 +17,10 @@ test "members are ranked by what they've won, which a returned pledge isn't"
     for id in [1, bees] { closes(admin, id) }
 
     tab = cast.ann.open_tab("/members")
-    expect tab.texts(css(".full-name")) == ["ed", "di", "Admin", "ann", "bo", "cy"]
-    expect column(tab, 2) == ["36", "19", "0", "0", "0", "0"]
-    expect column(tab, 3) == ["1", "1", "0", "0", "0", "0"]
-    expect column(tab, 4) == ["1", "2", "0", "0", "0", "1"]
+    expect tab.texts(css(".full-name")) == ["ed", "di", "Admin", "ann", "bo", "cy", "max", "mo"]
+    expect column(tab, 2) == ["36", "19", "0", "0", "0", "0", "0", "0"]
+    expect column(tab, 3) == ["1", "1", "0", "0", "0", "0", "0", "0"]
+    expect column(tab, 4) == ["1", "2", "0", "0", "0", "1", "0", "0"]
 
     tab.click(css(".full-name", text: "di"))
     expect tab.texts(css(".stats dd")) == ["19", "1", "2", "1"]
