@@ -2,9 +2,10 @@ import test_tabs { css }
 import server/scenarios { TestClient, becomes_true, wait }
 import ../share/terms { two_weeks }
 import ./account { joined, signed_in }
+import ./comments
 import ./main { play }
 import ./questions
-import ./scenes { asks, backs, board_titles, closes, replies, rewards }
+import ./scenes { asks, backs, board_titles, closes, finds, replies, rewards }
 
 // The most has been pledged to Kilns, but the least of that is left to win.
 fn fill_board(ann: TestClient, bo: TestClient) {
@@ -82,6 +83,17 @@ test "a search needs all of its words, in the title or the details" with scenari
   })
 }
 
+test "a search looks at a question's topics, but not at its answers or comments" with scenarios {
+  play(() => {
+    (ann, bo) = (joined("ann"), joined("bo"))
+    id = asks(ann, "Kiln stalls", ["firing"])
+    replies(bo, id, "Check the relay.")
+    bo.send(Server.comments.add(id, none, "Gas?"))
+    expect finds(ann, "firing") == [id] and finds(ann, "kiln firing") == [id]
+    expect finds(ann, "relay").is_empty() and finds(ann, "gas").is_empty()
+  })
+}
+
 test "the search field takes 200 characters, and no more" with scenarios, test_tabs {
   play(() => {
     (ann, longest) = (joined("ann"), "kiln ".repeat(40))
@@ -105,5 +117,19 @@ test "the second page starts where the first ends, and there's no third" with sc
     expect board_titles(tab) == ["Q21", "Q22"]
     expect ann.send(Server.board.list(Filter { page: Int.max_value() })).page == 2
     expect ann.send(Server.board.list(Filter { page: -1 })).page == 1
+  })
+}
+
+test "asking for page 3 gives the last page, until there are three" with scenarios {
+  // The open questions, the last page, and the questions on it.
+  steps = [(0, 1, 0), (20, 1, 20), (21, 2, 1), (40, 2, 20), (41, 3, 1)]
+  play(() => {
+    ann = joined("ann")
+    var asked = 0
+    for (open, last_page, on_it) in steps {
+      while asked < open { asked = asks(ann) }
+      shown = ann.send(Server.board.list(Filter { page: 3 }))
+      expect shown.page == last_page and shown.page_count == last_page and shown.cards.size == on_it
+    }
   })
 }

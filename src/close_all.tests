@@ -9,8 +9,6 @@ import ./closing { Due, DueQuestion, Outcome }
 import ./hiding
 import ./main { play }
 import ./people { id_of, invited }
-import ./posts { Wording }
-import ./questions
 import ./races { race }
 import ./scenes {
   asks, awarding, backs, board_titles, closes, closings_told, notices_of, outcome, purse_of,
@@ -283,9 +281,7 @@ test "a search and a topic narrow it as they do the tab" with scenarios, test_ta
   play(() => {
     (ann, (mo, _)) = (joined("ann"), invited("mo", :moderator))
     asked = [("Kiln stalls", "firing"), ("Glaze runs", "firing"), ("Kiln cracks", "repairs")]
-    for (title, topic) in asked {
-      _ = ann.send(Server.questions.ask(Wording { title, details: "", topics: [topic] }))
-    }
+    for (title, topic) in asked { _ = asks(ann, title, [topic]) }
 
     move_clock(two_weeks + 3h)
     tab = mo.open_tab(due_tab)

@@ -208,6 +208,22 @@ test "a hidden answer has no share, no remainder and no part in the proportions"
   })
 }
 
+test "the screen names both of two hidden answers, before the closing and after it"
+    with scenarios, test_tabs {
+  play(() => {
+    cast = question_whose_first_answer_is_hidden()
+    cast.mo.send(Server.hiding.set_answer(1, 2, true))
+    tab = cast.mo.open_tab("/questions/1")
+    expect tab.texts(css(".payouts li")) == ["di answer 3 25"]
+    expect tab.is_visible("That leaves out answers 1 and 2, since they're hidden.")
+
+    tab.click("Close question")
+    tab.click("Close it")
+    expect tab.is_visible("That left out answers 1 and 2, since they were hidden at closing.")
+    expect cast.purses() == [75, 105, 110, 145, 65]
+  })
+}
+
 test "restoring an answer stops a closing that left it out, and hiding one later changes nothing"
     with scenarios {
   play(() => {

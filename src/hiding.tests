@@ -7,8 +7,12 @@ import ./answers
 import ./casts { contested_question, moderators }
 import ./comments
 import ./main { play }
+import ./people { id_of, invited }
 import ./questions
-import ./scenes { asks, awarding, backing, backs, closes, outcome, purse_of, replies, sees }
+import ./scenes {
+  asks, awarding, backing, backs, board_titles, closes, column, finds, notice_titles, outcome,
+  purse_of, replies, sees,
+}
 
 test "a hidden question leaves the board, until it's restored" with scenarios, test_tabs {
   play(() => {
@@ -26,6 +30,36 @@ test "a hidden question leaves the board, until it's restored" with scenarios, t
 
     moderator.click("Restore question")
     expect becomes_true(5s, () => board.is_visible("Cheap watches?"))
+  })
+}
+
+test "an asker reads her hidden question's title on its screen and in her notices, and nowhere else"
+    with scenarios, test_tabs {
+  play(() => {
+    (ann, bo, (mo, _)) = (joined("ann"), joined("bo"), invited("mo", :moderator))
+    id = asks(ann, "Kiln stalls", ["firing"])
+    backs(ann, id, 10)
+    replies(bo, id)
+    mo.send(Server.hiding.set_question(id, true))
+
+    tab = ann.open_tab("/questions/{id}")
+    expect tab.texts(css("h1")) == ["Kiln stalls"]
+    expect notice_titles(ann) == ["Kiln stalls", "Kiln stalls"]
+
+    stand_in = "A hidden question"
+    tab.visit("/")
+    expect board_titles(tab) == [stand_in] and tab.texts(css(".open-pledges a")) == [stand_in]
+    expect finds(ann, "kiln").is_empty() and tab.count(css(".topic")) == 0
+    tab.visit("/purse")
+    expect column(tab, 2)[0] == stand_in and tab.texts(css(".open-pledges a")) == [stand_in]
+    profile = "/members/{id_of(mo, "ann")}"
+    tab.visit(profile)
+    expect tab.texts(css(".asked li")) == [stand_in]
+    expect bo.open_tab(profile).is_visible("No questions yet.")
+
+    mo.send(Server.hiding.set_question(id, false))
+    tab.visit("/")
+    expect finds(ann, "kiln") == [id] and tab.texts(css("aside .topic")) == ["firing 1"]
   })
 }
 

@@ -2,7 +2,7 @@
 import random
 import test_tabs { open_tab }
 import server/scenarios { TestClient, anonymous, checkpoint, kill, start, wait }
-import ./account { joining, mailed_code, requested_code, signed_in }
+import ./account { joined, joining, mailed_code, requested_code, signed_in }
 import ./main { play }
 import ./people { Person, following, follows, id_of, invited, invites, reset_code }
 import ./races { race }
@@ -75,6 +75,20 @@ test "joining by oneself is no way round it, and a member can still reset their 
 
     expect follows(reset_code("di")) == "accepted"
     expect standing(admin, "di") == (some(:moderator), 100)
+  })
+}
+
+test "someone whose invitation was withdrawn joins by herself, whatever became of its sender"
+    with scenarios {
+  play(() => {
+    (admin, (al, al_id)) = (signed_in("admin"), invited("al", :admin))
+    code = invites(al, "di", :moderator)
+    admin.send(Server.people.withdraw(id_of(admin, "di")))
+    expect follows(code) == "This link has been used or has expired."
+
+    admin.send(Server.people.set_disabled(al_id, true))
+    _ = joined("di")
+    expect standing(admin, "di") == (some(:member), 100)
   })
 }
 

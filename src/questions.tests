@@ -67,6 +67,27 @@ test "an asker rewords their question, which stops a pledge to the old one"
   })
 }
 
+test "a post that's saved with the same words, or a topic in another case, isn't marked as edited"
+    with scenarios, test_tabs {
+  play(() => {
+    (ann, bo) = (joined("ann"), joined("bo"))
+    id = asks(ann, topics: ["firing"])
+    wording = sees(ann, id).wording
+    change = Edit.of(wording, Wording { ..wording, topics: ["Firing"] })
+    expect ann.send(Server.questions.reword(id, change)) == wording
+
+    replies(bo, id)
+    tab = bo.open_tab("/questions/{id}")
+    tab.click("Edit answer 1")
+    tab.click("Save")
+
+    // The form may not send words that haven't changed, so this does.
+    _ = bo.send(Server.answers.reword(id, 1, Edit.of("Check the relay.", "Check the relay.")))
+    tab.reload()
+    expect tab.count(css(".byline")) == 2 and not tab.screen().contains("edited")
+  })
+}
+
 test "nobody else can reword a question, and nor can its asker once others rely on it"
     with scenarios {
   play(() => {

@@ -5,17 +5,22 @@ import server/scenarios { TestClient }
 import ./account
 import ./answers
 import ./awards { Choice }
+import ./board { Filter, Search }
 import ./closing
 import ./notices { NoticePage }
 import ./pledges
-import ./posts { AnswerText, Title, Wording }
+import ./posts { AnswerText, Title, Topics, Wording }
 import ./questions
 import ./thread { Thread }
 
 // ## By the calls that the page would send
 
-pub fn asks(member: TestClient, title: Title = "Why does my kiln stall?") -> Int {
-  member.send(Server.questions.ask(Wording { title, details: "" }))
+pub fn asks(
+  member: TestClient,
+  title: Title = "Why does my kiln stall?",
+  topics: Topics = [],
+) -> Int {
+  member.send(Server.questions.ask(Wording { title, details: "", topics }))
 }
 
 pub fn replies(member: TestClient, id: Int, text: AnswerText = "Check the relay.") {
@@ -47,6 +52,11 @@ pub fn closes(moderator: TestClient, id: Int) { moderator.send(settling(moderato
 
 pub fn purse_of(member: TestClient) -> Int { member.send(Server.account.me()).purse }
 pub fn sees(member: TestClient, id: Int) -> Thread { member.send(Server.thread.get(id)) }
+
+// The ids of the open questions that a search finds.
+pub fn finds(member: TestClient, search: Search) -> List<Int> {
+  member.send(Server.board.list(Filter { search })).cards.map(card => card.id)
+}
 
 pub fn notices_of(member: TestClient, page: Int = 1) -> NoticePage {
   member.send(Server.notices.list(page))

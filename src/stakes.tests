@@ -5,7 +5,7 @@ import server/scenarios { TestClient, kill, move_clock, start }
 import ../share/terms { two_weeks }
 import ./account { joined, signed_in }
 import ./answers
-import ./casts { moderators }
+import ./casts { moderators, new_cast }
 import ./hiding
 import ./main { play }
 import ./people { id_of, invited }
@@ -252,5 +252,38 @@ test "when two moderators disable a backer at once, only the first is barred" wi
     disabling = Server.people.set_disabled(id_of(mo, "ann"), true)
     expect race([mo.new_call(disabling), max.new_call(disabling)]) == [true, true]
     expect [mo, max].count(it => sees(it, id).closing_bar == barred_for_disabling) == 1
+  })
+}
+
+fn reasons_shown(moderator: TestClient, id: Int) -> List<Text> {
+  tab = moderator.open_tab("/questions/{id}")
+  reasons = tab.texts(css(".closing .alert"))
+  tab.close()
+  reasons
+}
+
+test "a moderator who is barred in several ways is told of a restoring first, and then of a hiding"
+    with scenarios, test_tabs {
+  play(() => {
+    (cast, admin) = (new_cast(), signed_in("admin"))
+    (mo, max, id) = (cast.mo, cast.max, asks(cast.ann))
+    backs(cast.ann, id, 10)
+    for author in [cast.cy, mo] { replies(author, id) }
+
+    sets_disabled(mo, "ann", true)
+    expect reasons_shown(mo, id) == [barred_for_disabling]
+    mo.send(Server.hiding.set_answer(id, 1, true))
+    expect reasons_shown(mo, id) == [barred]
+    max.send(Server.hiding.set_answer(id, 2, true))
+    mo.send(Server.hiding.set_answer(id, 2, false))
+    expect reasons_shown(mo, id) == [barred_for_restoring]
+    expect outcome(mo, settling(mo, id)) == "A question stays open for at least two weeks."
+
+    admin.send(Server.people.set_role(id_of(admin, "mo"), :member))
+    expect reasons_shown(mo, id).is_empty()
+    admin.send(Server.people.set_role(id_of(admin, "mo"), :moderator))
+    move_clock(two_weeks)
+    expect outcome(mo, settling(mo, id)) == barred_for_restoring
+    expect outcome(max, settling(max, id)) == "accepted"
   })
 }

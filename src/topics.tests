@@ -2,8 +2,7 @@ import test_tabs { BrowserTab, css }
 import server/scenarios
 import ./account { joined }
 import ./main { play }
-import ./questions
-import ./scenes { board_titles }
+import ./scenes { asks, board_titles }
 
 fn ask_about(tab: BrowserTab, topics: [Str]) {
   tab.type("Question", "Why won't it rise?")
@@ -19,8 +18,8 @@ test "a topic is the same however it's typed, and leads to its questions"
     with scenarios, test_tabs {
   play(() => {
     ann = joined("ann")
-    _ = ann.send(Server.questions.ask(Wording { title: "Swarms", details: "", topics: ["bees"] }))
-    _ = ann.send(Server.questions.ask(Wording { title: "Cider", details: "", topics: ["yeast"] }))
+    _ = asks(ann, "Swarms", ["bees"])
+    _ = asks(ann, "Cider", ["yeast"])
     tab = ann.open_tab("/ask")
     ask_about(tab, ["Yeast", "YEAST", "Bread & buns"])
     expect tab.texts(css(".topic")) == ["yeast", "bread & buns"]
@@ -50,7 +49,7 @@ test "too many topics, or too long a one, is explained" with scenarios, test_tab
 test "a new topic isn't swapped for one that contains it" with scenarios, test_tabs {
   play(() => {
     ann = joined("ann")
-    _ = ann.send(Server.questions.ask(Wording { title: "Cider", details: "", topics: ["yeast"] }))
+    _ = asks(ann, "Cider", ["yeast"])
     tab = ann.open_tab("/ask")
     ask_about(tab, ["east"])
     expect tab.texts(css(".topic")) == ["east"]
@@ -62,7 +61,7 @@ test "topics that look the same are one, however their accents and spaces were t
   play(() => {
     ann = joined("ann")
     for topic in ["caf\u{e9} au lait", "cafe\u{301} au lait", "Caf\u{e9}  au\u{a0}lait"] {
-      _ = ann.send(Server.questions.ask(Wording { title: "Why?", details: "", topics: [topic] }))
+      _ = asks(ann, "Why?", [topic])
     }
 
     expect ann.send(Server.topics.list()) == [TopicCount { topic: "caf\u{e9} au lait", count: 3 }]
