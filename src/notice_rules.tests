@@ -4,12 +4,18 @@ import ./bank
 import ./notice { Event, Notice }
 import ./posts { Answer, Comment }
 import ./reward { Award }
-import ./rules { answer_by, comment_by, hide_answer, hide_question, raw_verdict, sample, start }
+import ./rules {
+  Change, answer_by, change_by, comment_by, due, hide_answer, hide_question, sample, start, verdict,
+}
 
 with Fs, Disk, FileInfo, FileControl = system.FakeDisk.new()
 
-const due = start + 336h
 const told_rule = "each event gives one true notice to each member that it names"
+
+// A moderator's change, whose edit has to give its own notices.
+fn bare_change_by(user_id: Str, now: Moment = due) -> Change {
+  Change { ..change_by(user_id, :moderator, now), adds_notices: false }
+}
 
 // In the sample, Ann has asked and Bo has answered and commented. They each have 10 undecided, and
 // Cy has awarded 10. Cy makes each of these events, apart from the award and the reminder.
@@ -58,7 +64,7 @@ fn notice_of(event: Event) -> Notice { Notice { question_id: 1, at: due, event }
 
 // The verdict on an event with its right notices, once `spoil` has edited them.
 fn verdict_on(happening: Happening, spoil: fn(edit State)) -> Text {
-  raw_verdict(happening.actor(), due, sample(), db => {
+  verdict(bare_change_by(happening.actor()), db => {
     happening.make(edit db)
     for (member_id, event) in happening.notices() {
       db.notices.put((member_id, "n"), notice_of(event))
@@ -117,7 +123,7 @@ test "no notice is given of what hasn't happened, or happened earlier" {
   var board = sample()
   if has_happened { happening.make(edit board) }
   (member_id, event) = copy happening.notices()[0]
-  expect raw_verdict(happening.actor(), due, board, db => {
+  expect verdict(bare_change_by(happening.actor()), board, db => {
     db.notices.put((member_id, "n"), notice_of(event))
   }) == "nothing but an event gives a notice"
 }
@@ -126,10 +132,12 @@ test "a reminder can't come early, or be set to come again" {
   rule = "a question's reminder comes once, and not early"
   var board = sample()
   board.rewards.remove(1)
-  expect raw_verdict("", due - 48h, board, db => set_reminded(edit db, true)) == "allowed"
-  expect raw_verdict("", due - 48h - 1ms, board, db => set_reminded(edit db, true)) == rule
+  expect verdict(bare_change_by("", due - 48h), board, db => set_reminded(edit db, true))
+    == "allowed"
+  expect verdict(bare_change_by("", due - 48h - 1ms), board, db => set_reminded(edit db, true))
+    == rule
   set_reminded(edit board, true)
-  expect raw_verdict("", due, board, db => set_reminded(edit db, false)) == rule
+  expect verdict(bare_change_by(""), board, db => set_reminded(edit db, false)) == rule
 }
 
 // Ann has a notice "a" of Bo's comment, and a notice "b" of his answer.
@@ -141,7 +149,7 @@ fn notified_board() -> State {
 }
 
 fn verdict_on_edit(user_id: Str, make_edit: fn(edit Notice)) -> Text {
-  raw_verdict(user_id, due, notified_board(), db => {
+  verdict(bare_change_by(user_id), notified_board(), db => {
     _ = db.notices.update(("ann", "b"), make_edit)
   })
 }
@@ -158,19 +166,19 @@ test "only its member marks a notice read, and nobody rewrites it" {
 test "a notice is removed when its comment is deleted, and only then" {
   rule = "a notice is removed with its comment, and only then"
   (deletes, removed) = (each(true, false), each("a", "b"))
-  expect raw_verdict("bo", due, notified_board(), db => {
+  expect verdict(bare_change_by("bo"), notified_board(), db => {
     if deletes { db.comments.remove((1, "a")) }
     db.notices.remove(("ann", removed))
   }) == if deletes and removed == "a" { "allowed" } else { rule }
 
-  expect raw_verdict("bo", due, notified_board(), db => db.comments.remove((1, "a"))) == rule
+  expect verdict(bare_change_by("bo"), notified_board(), db => db.comments.remove((1, "a"))) == rule
 }
 
 test "nobody turns someone else's mail off or on" {
   var board = sample()
   board.mail_off.put("bo", ())
-  expect raw_verdict("ann", due, board, db => db.mail_off.put("ann", ())) == "allowed"
-  expect raw_verdict(each("ann", ""), due, board, db => {
+  expect verdict(bare_change_by("ann"), board, db => db.mail_off.put("ann", ())) == "allowed"
+  expect verdict(bare_change_by(each("ann", "")), board, db => {
     if each(true, false) { db.mail_off.put("cy", ()) } else { db.mail_off.remove("bo") }
   }) == "only its member turns mail on or off"
 }

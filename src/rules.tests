@@ -15,6 +15,9 @@ with Fs, Disk, FileInfo, FileControl = system.FakeDisk.new()
 
 pub const start = Moment.epoch()
 
+// Two weeks later. It's written out, so that these tests would notice a slip in share/terms.stet.
+pub const due = start + 336h
+
 fn question_by(author_id: Str, asked_at: Moment = start) -> Question {
   Question { author_id, asked_at, wording: Wording { title: "Why?", details: "" } }
 }
@@ -43,6 +46,12 @@ pub fn sample() -> State {
   db.comments.insert((1, "a"), comment_by("bo"))
   force_award(edit db, "cy")
   db
+}
+
+// The same board, once Cy has closed its question.
+fn closed(take board: State) -> State {
+  bank.close(edit board, 1, "cy", start)
+  board
 }
 
 // Changes a purse and its statement, with none of the bank's care.
@@ -82,22 +91,43 @@ fn force_award(
   _ = db.rewards.update(1, it => it.awards.push(Award { backer_id, answer, winner_id, points }))
 }
 
-// Returns the name of the first rule that this edit of the sample breaks, or else "allowed".
-// `board` takes the sample's place. The edit's notices are given for it.
-fn verdict(
-  user_id: Str,
-  role: Role = :member,
-  now: Moment = start,
-  is_closed: Bool = false,
-  board: State = sample(),
-  make_edit: fn(edit State),
-) -> Text {
-  var before = copy board
-  if is_closed { bank.close(edit before, 1, "cy", now) }
-  var after = copy before, tx = saved_state.fake_tx(user_id, now, role.rank())
+// Who makes a change and when, and whether the notices of its events are added for it.
+pub data Change { tx: Tx, adds_notices: Bool = true }
+
+pub fn change_by(user_id: Str, role: Role = :member, now: Moment = start) -> Change {
+  Change { tx: saved_state.fake_tx(user_id, now, role.rank()) }
+}
+
+// The change that adds Di's account, which is made as her. `other_address` is that of an account
+// that's there already.
+fn change_adding_di(
+  is_only_invited: Bool = false,
+  other_address: Str = "ed@example.com",
+) -> Change {
+  var tx = saved_state.fake_tx("", start)
+  with account.Logins = account.new_logins(account.AttemptLimits {}),
+      saved_state.Store = database.open(store_options) {
+    password = if is_only_invited {
+      members.no_password()
+    } else {
+      members.hash_password("a-password", database)
+    }
+
+    _ = members.add_account(edit tx, other_address, members.no_password(), database)
+    id = copy members.add_account(edit tx, "di@example.com", password, database).id
+    saved_state.act_as(edit tx, id)
+  }
+
+  Change { tx }
+}
+
+// Returns the name of the first rule that this edit of the board breaks, or else "allowed".
+pub fn verdict(change: Change, board: State = sample(), make_edit: fn(edit State)) -> Text {
+  var after = copy board, tx = copy change.tx
   make_edit(edit after)
-  give_notices(before, edit after, edit tx)
-  first_broken_rule(before, after, edit tx)
+  if change.adds_notices { give_notices(board, edit after, edit tx) }
+  saved_state.run_rules(board, after, edit tx)
+  if tx.broken_rule is some(rule) { "{rule.text()}" } else { "allowed" }
 }
 
 // Every event in these tests is on question 1, unless it breaks an earlier rule.
@@ -126,48 +156,10 @@ fn give_notices(before: State, edit after: State, edit tx: Tx) {
   if was.is_open() and not now.is_open() { notify.of_closing(edit after, edit tx, 1) }
 }
 
-// The same as `verdict`, for a moderator's edit that has to give its own notices.
-pub fn raw_verdict(user_id: Str, now: Moment, before: State, make_edit: fn(edit State)) -> Text {
-  var after = copy before, tx = saved_state.fake_tx(user_id, now, Role.moderator.rank())
-  make_edit(edit after)
-  first_broken_rule(before, after, edit tx)
-}
-
-// The same, for the change that adds a member. The edit is given their id, and their address is
-// di@example.com. `other_address` is that of an account that's there already.
-fn joining_verdict(
-  is_only_invited: Bool = false,
-  other_address: Str = "ed@example.com",
-  make_edit: fn(edit State, Str),
-) -> Text {
-  before = sample()
-  var after = copy before, tx = saved_state.fake_tx("", start)
-  with account.Logins = account.new_logins(account.AttemptLimits {}),
-      saved_state.Store = database.open(store_options) {
-    password = if is_only_invited {
-      members.no_password()
-    } else {
-      members.hash_password("a-password", database)
-    }
-
-    _ = members.add_account(edit tx, other_address, members.no_password(), database)
-    id = copy members.add_account(edit tx, "di@example.com", password, database).id
-    saved_state.act_as(edit tx, id)
-  }
-
-  make_edit(edit after, tx.user_id)
-  first_broken_rule(before, after, edit tx)
-}
-
-fn first_broken_rule(before: State, after: State, edit tx: Tx) -> Text {
-  saved_state.run_rules(before, after, edit tx)
-  if tx.broken_rule is some(rule) { "{rule.text()}" } else { "allowed" }
-}
-
 test "only a moderator can set someone else's name" {
-  expect verdict("ann", db => db.names.put("ann", "Ann")) == "allowed"
-  expect verdict("bo", role: :moderator, db => db.names.put("ann", "Ann")) == "allowed"
-  expect verdict("bo", db => db.names.put("ann", "Ann"))
+  expect verdict(change_by("ann"), db => db.names.put("ann", "Ann")) == "allowed"
+  expect verdict(change_by("bo", :moderator), db => db.names.put("ann", "Ann")) == "allowed"
+  expect verdict(change_by("bo"), db => db.names.put("ann", "Ann"))
     == "only a moderator can set someone else's name"
 }
 
@@ -184,7 +176,7 @@ test "nobody changes or removes a member's name, though an invited one's can be"
   var board = named_board()
   board.names.put("di", "Dy")
   for (id, expected) in [("bo", "a member's name never changes"), ("di", "allowed")] {
-    expect verdict(user_id, :admin, board: board, db => {
+    expect verdict(change_by(user_id, :admin), board, db => {
       if is_removed { db.names.remove(id) } else { db.names.put(id, "Di") }
     }) == expected
   }
@@ -192,27 +184,28 @@ test "nobody changes or removes a member's name, though an invited one's can be"
 
 test "not even an admin invites someone under a name that's in use, unless the settings add them" {
   board = named_board()
-  expect verdict("cy", :admin, board: board, db => db.names.put("di", "Di")) == "allowed"
-  expect verdict("cy", :admin, board: board, db => db.names.put("di", each("b O", "Admin")))
+  expect verdict(change_by("cy", :admin), board, db => db.names.put("di", "Di")) == "allowed"
+  expect verdict(change_by("cy", :admin), board, db => db.names.put("di", each("b O", "Admin")))
     == namesake_rule
-  expect verdict("di", board: board, db => db.names.put("di", "Admin")) == namesake_rule
-  expect verdict("di", :admin, board: board, db => db.names.put("di", "Admin")) == "allowed"
+  expect verdict(change_by("di"), board, db => db.names.put("di", "Admin")) == namesake_rule
+  expect verdict(change_by("di", :admin), board, db => db.names.put("di", "Admin")) == "allowed"
 }
 
 test "an older invitation doesn't let someone join under a name that's in use" {
   var board = named_board()
   board.names.put("di", "Bo")
-  expect verdict("di", board: board, db => bank.open_purse(edit db, "di", start)) == namesake_rule
-  expect verdict("bo", board: board, db => bank.pledge(edit db, "bo", 1, 5, start)) == "allowed"
+  expect verdict(change_by("di"), board, db => bank.open_purse(edit db, "di", start))
+    == namesake_rule
+  expect verdict(change_by("bo"), board, db => bank.pledge(edit db, "bo", 1, 5, start)) == "allowed"
 }
 
 test "a name or a title can't be invisible, unless it already was" {
   (rule, blank) = ("something shows in each new name and title", "\u{3164}")
-  expect verdict("cy", :moderator, db => db.names.put("di", blank)) == rule
+  expect verdict(change_by("cy", :moderator), db => db.names.put("di", blank)) == rule
 
   question = Question { ..question_by("ann"), wording: Wording { title: blank, details: "" } }
   var board = board_with()
-  expect verdict("ann", board: board, db => db.questions.put(each(1, 2), question)) == rule
+  expect verdict(change_by("ann"), board, db => db.questions.put(each(1, 2), question)) == rule
   board.questions.put(1, question)
   reworded = Question {
     ..question,
@@ -220,31 +213,34 @@ test "a name or a title can't be invisible, unless it already was" {
     edited_at: start,
   }
 
-  expect verdict("ann", board: board, db => db.questions.put(1, reworded)) == "allowed"
+  expect verdict(change_by("ann"), board, db => db.questions.put(1, reworded)) == "allowed"
 }
 
 test "a question can't be forged, backdated or removed" {
   rule = "a question stays, with who asked it and when"
-  expect verdict("bo", db => db.questions.put(2, question_by("bo"))) == "allowed"
-  expect verdict("bo", db => db.questions.put(2, question_by("ann"))) == rule
-  expect verdict("bo", db => db.questions.put(1, question_by("bo"))) == rule
-  expect verdict("ann", db => db.questions.put(each(1, 2), question_by("ann", start - 1h))) == rule
-  expect verdict("ann", db => db.questions.remove(1)) == rule
+  expect verdict(change_by("bo"), db => db.questions.put(2, question_by("bo"))) == "allowed"
+  expect verdict(change_by("bo"), db => db.questions.put(2, question_by("ann"))) == rule
+  expect verdict(change_by("bo"), db => db.questions.put(1, question_by("bo"))) == rule
+  expect verdict(
+    change_by("ann"),
+    db => db.questions.put(each(1, 2), question_by("ann", start - 1h)),
+  ) == rule
+  expect verdict(change_by("ann"), db => db.questions.remove(1)) == rule
 }
 
 test "an answer can't be forged, backdated, taken over or removed" {
   rule = "an answer stays, with who wrote it and when"
-  expect verdict("cy", db => db.answers.put((1, 2), answer_by("cy"))) == "allowed"
-  expect verdict("cy", db => db.answers.put((1, 2), answer_by("bo"))) == rule
-  expect verdict("cy", db => db.answers.put((1, 1), answer_by("cy"))) == rule
-  expect verdict("bo", db => db.answers.remove((1, 1))) == rule
+  expect verdict(change_by("cy"), db => db.answers.put((1, 2), answer_by("cy"))) == "allowed"
+  expect verdict(change_by("cy"), db => db.answers.put((1, 2), answer_by("bo"))) == rule
+  expect verdict(change_by("cy"), db => db.answers.put((1, 1), answer_by("cy"))) == rule
+  expect verdict(change_by("bo"), db => db.answers.remove((1, 1))) == rule
 
   backdated = Answer { ..answer_by("bo"), written_at: start - 1h }
-  expect verdict("bo", db => db.answers.put((1, each(1, 2)), backdated)) == rule
+  expect verdict(change_by("bo"), db => db.answers.put((1, each(1, 2)), backdated)) == rule
 }
 
 test "a new answer can't go ahead of the others, or leave a place for a later one" {
-  expect verdict("cy", db => db.answers.put((1, each(-1, 0, 3)), answer_by("cy")))
+  expect verdict(change_by("cy"), db => db.answers.put((1, each(-1, 0, 3)), answer_by("cy")))
     == "a question's answers are numbered from 1, with no gaps"
 }
 
@@ -265,42 +261,40 @@ fn reword_answer(edit db: State, number: Int = 1, edited_at: Moment? = start) {
 test "only its author can reword a post, and not even an admin" {
   rule = "only its author can reword a post"
   (asked, answered) = (board_with(), board_with(answerers: ["bo"]))
-  expect verdict("ann", board: asked, db => reword_question(edit db)) == "allowed"
-  expect verdict("bo", board: answered, db => reword_answer(edit db)) == "allowed"
-  expect verdict("cy", :admin, board: asked, db => reword_question(edit db)) == rule
-  expect verdict("cy", :admin, board: answered, db => reword_answer(edit db)) == rule
+  expect verdict(change_by("ann"), asked, db => reword_question(edit db)) == "allowed"
+  expect verdict(change_by("bo"), answered, db => reword_answer(edit db)) == "allowed"
+  expect verdict(change_by("cy", :admin), asked, db => reword_question(edit db)) == rule
+  expect verdict(change_by("cy", :admin), answered, db => reword_answer(edit db)) == rule
 }
 
 test "a rewording can't be unmarked or backdated" {
   rule = "a reworded post says when it was edited"
   (board, edited_at) = (board_with(answerers: ["ann"]), each(none, some(start - 1h)))
-  expect verdict("ann", board: board, db => reword_question(edit db, edited_at)) == rule
-  expect verdict("ann", board: board, db => reword_answer(edit db, 1, edited_at)) == rule
+  expect verdict(change_by("ann"), board, db => reword_question(edit db, edited_at)) == rule
+  expect verdict(change_by("ann"), board, db => reword_answer(edit db, 1, edited_at)) == rule
 }
 
 const reliance_rule = "a post isn't reworded once others rely on it"
 
 test "a question is fixed once someone else backs or answers it, or it's closed" {
   own = board_with(answerers: ["ann"], backers: ["ann"])
-  expect verdict("ann", board: own, db => reword_question(edit db)) == "allowed"
-  expect verdict("ann", is_closed: true, board: own, db => reword_question(edit db))
-    == reliance_rule
+  expect verdict(change_by("ann"), own, db => reword_question(edit db)) == "allowed"
+  expect verdict(change_by("ann"), closed(own), db => reword_question(edit db)) == reliance_rule
 
   // Bo's pledge is no longer undecided, and the only answer is Ann's.
   var awarded = board_with(answerers: ["ann"], backers: ["bo"])
   force_award(edit awarded, "bo", winner_id: "ann")
   for board in [board_with(answerers: ["ann", "bo"]), board_with(backers: ["ann", "bo"]), awarded] {
-    expect verdict("ann", board: board, db => reword_question(edit db)) == reliance_rule
+    expect verdict(change_by("ann"), board, db => reword_question(edit db)) == reliance_rule
   }
 }
 
 test "an answer is fixed once it's rewarded, or its question is closed" {
   var board = sample()
   board.answers.insert((1, 2), answer_by("bo"))
-  expect verdict("bo", board: board, db => reword_answer(edit db, 2)) == "allowed"
-  expect verdict("bo", board: board, db => reword_answer(edit db, 1)) == reliance_rule
-  expect verdict("bo", is_closed: true, board: board, db => reword_answer(edit db, 2))
-    == reliance_rule
+  expect verdict(change_by("bo"), board, db => reword_answer(edit db, 2)) == "allowed"
+  expect verdict(change_by("bo"), board, db => reword_answer(edit db, 1)) == reliance_rule
+  expect verdict(change_by("bo"), closed(board), db => reword_answer(edit db, 2)) == reliance_rule
 }
 
 // It's Cy who hides posts in these tests.
@@ -312,15 +306,14 @@ pub fn hide_answer(edit db: State, kept: AnswerText) {
 
 test "only a moderator hides a post, and its words are kept" {
   rule = "only a moderator hides or restores a post"
-  expect verdict("cy", :moderator, db => hide_answer(edit db, "Because.")) == "allowed"
-  expect verdict("cy", db => hide_answer(edit db, "Because.")) == rule
+  expect verdict(change_by("cy", :moderator), db => hide_answer(edit db, "Because.")) == "allowed"
+  expect verdict(change_by("cy"), db => hide_answer(edit db, "Because.")) == rule
   expect verdict(
-    "cy",
+    change_by("cy"),
     db => db.hidden_questions.put(1, posts.hidden("ann", question_by("ann").wording)),
   ) == rule
   expect verdict(
-    "cy",
-    :moderator,
+    change_by("cy", :moderator),
     db => db.hidden_answers.put((1, 1), posts.hidden<AnswerText>("bo", "No.")),
   ) == rule
 }
@@ -341,15 +334,15 @@ test "hiding can't leave a post's words in sight, and nobody can write in their 
   var hidden = sample()
   hide_question(edit hidden)
   hide_answer(edit hidden, "Because.")
-  expect verdict("cy", board: hidden, db => reword_question(edit db)) == rule
-  expect verdict("cy", board: hidden, db => reword_answer(edit db)) == rule
-  expect verdict("cy", :moderator, db => hide_question(edit db)) == "allowed"
-  expect verdict("cy", :moderator, db => {
+  expect verdict(change_by("cy"), hidden, db => reword_question(edit db)) == rule
+  expect verdict(change_by("cy"), hidden, db => reword_answer(edit db)) == rule
+  expect verdict(change_by("cy", :moderator), db => hide_question(edit db)) == "allowed"
+  expect verdict(change_by("cy", :moderator), db => {
     hide_question(edit db)
     db.questions.put(1, Question { ..question_by("ann"), hidden_by: "cy" })
   }) == rule
 
-  expect verdict("cy", :moderator, db => {
+  expect verdict(change_by("cy", :moderator), db => {
     hide_answer(edit db, "Because.")
     db.answers.put((1, 1), Answer { ..answer_by("bo"), hidden_by: "cy" })
   }) == rule
@@ -367,7 +360,7 @@ fn name_the_hider(edit db: State, is_question: Bool, hider_id: Text?) {
 
 test "a hiding can't be unsigned, blamed on another, or left off the question's record" {
   is_question = each(true, false)
-  expect verdict("cy", :moderator, db => {
+  expect verdict(change_by("cy", :moderator), db => {
     if is_question { hide_question(edit db) } else { hide_answer(edit db, "Because.") }
     match each(0..3) {
       0 => name_the_hider(edit db, is_question, each(none, some("ann")))
@@ -381,8 +374,8 @@ test "a moderator can't cover up a hiding later" {
   var board = sample()
   hide_question(edit board)
   hide_answer(edit board, "Because.")
-  expect verdict("cy", :admin, board: board, db => db.hiders.remove((1, "cy"))) == hider_rule
-  expect verdict("cy", :admin, board: board, db => {
+  expect verdict(change_by("cy", :admin), board, db => db.hiders.remove((1, "cy"))) == hider_rule
+  expect verdict(change_by("cy", :admin), board, db => {
     name_the_hider(edit db, each(true, false), each(none, some("ann")))
   }) == hider_rule
 }
@@ -393,24 +386,24 @@ test "restoring one's own answer goes on record for good, unless the hiding was 
   var board = sample()
   hide_answer(edit board, "Because.")
   name_the_hider(edit board, false, hider_id)
-  expect verdict("bo", :moderator, board: board, db => {
+  expect verdict(change_by("bo", :moderator), board, db => {
     db.hidden_answers.remove((1, 1))
     db.answers.put((1, 1), answer_by("bo"))
     if is_recorded { db.restorers.put((1, "bo"), ()) }
   }) == if is_recorded == (hider_id != "bo") { "allowed" } else { rule }
 
   board.restorers.put((1, "bo"), ())
-  expect verdict("bo", :admin, board: board, db => db.restorers.remove((1, "bo"))) == rule
-  expect verdict("bo", :admin, board: board, db => db.restorers.put((1, "cy"), ())) == rule
+  expect verdict(change_by("bo", :admin), board, db => db.restorers.remove((1, "bo"))) == rule
+  expect verdict(change_by("bo", :admin), board, db => db.restorers.put((1, "cy"), ())) == rule
 }
 
 test "a moderator can't cover up a disabling, or blame it on another" {
   rule = "a disabling stays on record, under whoever did it"
   var board = sample()
   board.disablers.put((1, "cy"), ())
-  expect verdict("bo", :admin, board: board, db => db.disablers.put((1, "bo"), ())) == "allowed"
-  expect verdict("bo", :admin, board: board, db => db.disablers.put((1, "ann"), ())) == rule
-  expect verdict("cy", :admin, board: board, db => db.disablers.remove((1, "cy"))) == rule
+  expect verdict(change_by("bo", :admin), board, db => db.disablers.put((1, "bo"), ())) == "allowed"
+  expect verdict(change_by("bo", :admin), board, db => db.disablers.put((1, "ann"), ())) == rule
+  expect verdict(change_by("cy", :admin), board, db => db.disablers.remove((1, "cy"))) == rule
 }
 
 const additions_rule = "a hidden or missing post takes nothing new"
@@ -420,8 +413,8 @@ fn comment_on(answer: Int?) -> Comment { Comment { ..comment_by("ann"), answer }
 test "a hidden question takes no pledge, answer or comment, but its pledges can be awarded" {
   var board = sample()
   hide_question(edit board)
-  expect verdict("ann", board: board, db => force_award(edit db, "ann")) == "allowed"
-  expect verdict("ann", board: board, db => match each(0..3) {
+  expect verdict(change_by("ann"), board, db => force_award(edit db, "ann")) == "allowed"
+  expect verdict(change_by("ann"), board, db => match each(0..3) {
     0 => bank.pledge(edit db, "ann", 1, 5, start)
     1 => db.answers.put((1, 2), answer_by("ann"))
     else => db.comments.put((1, "b"), comment_on(each(none, some(1))))
@@ -431,15 +424,15 @@ test "a hidden question takes no pledge, answer or comment, but its pledges can 
 test "a hidden answer takes no award or comment" {
   var board = sample()
   hide_answer(edit board, "Because.")
-  expect verdict("ann", board: board, db => db.comments.put((1, "b"), comment_on(none)))
+  expect verdict(change_by("ann"), board, db => db.comments.put((1, "b"), comment_on(none)))
     == "allowed"
-  expect verdict("ann", board: board, db => db.comments.put((1, "b"), comment_on(1)))
+  expect verdict(change_by("ann"), board, db => db.comments.put((1, "b"), comment_on(1)))
     == additions_rule
-  expect verdict("ann", board: board, db => force_award(edit db, "ann")) == additions_rule
+  expect verdict(change_by("ann"), board, db => force_award(edit db, "ann")) == additions_rule
 }
 
 test "a post that doesn't exist takes no pledge, answer or comment" {
-  expect verdict("ann", db => match each(0..4) {
+  expect verdict(change_by("ann"), db => match each(0..4) {
     0 => bank.pledge(edit db, "ann", 2, 5, start)
     1 => db.answers.put((2, 1), answer_by("ann"))
     2 => db.comments.put((2, "b"), comment_on(none))
@@ -449,13 +442,13 @@ test "a post that doesn't exist takes no pledge, answer or comment" {
 
 test "a comment can't be forged or backdated, or deleted by another member" {
   rule = "a comment is its author's, though a moderator can delete it"
-  expect verdict("cy", :moderator, db => db.comments.remove((1, "a"))) == "allowed"
-  expect verdict("cy", db => db.comments.remove((1, "a"))) == rule
-  expect verdict("cy", db => db.comments.put((1, "a"), comment_by("cy"))) == rule
-  expect verdict("cy", db => db.comments.put((1, "b"), comment_by("bo"))) == rule
+  expect verdict(change_by("cy", :moderator), db => db.comments.remove((1, "a"))) == "allowed"
+  expect verdict(change_by("cy"), db => db.comments.remove((1, "a"))) == rule
+  expect verdict(change_by("cy"), db => db.comments.put((1, "a"), comment_by("cy"))) == rule
+  expect verdict(change_by("cy"), db => db.comments.put((1, "b"), comment_by("bo"))) == rule
 
   backdated = Comment { ..comment_by("bo"), written_at: start - 1h }
-  expect verdict("bo", db => db.comments.put((1, "b"), backdated)) == rule
+  expect verdict(change_by("bo"), db => db.comments.put((1, "b"), backdated)) == rule
 }
 
 test "a member's answers and comments on one question are limited, and leave room for others" {
@@ -463,13 +456,15 @@ test "a member's answers and comments on one question are limited, and leave roo
   var board = sample()
   for number in 2..=10 { board.answers.insert((1, number), answer_by("bo")) }
   for number in 2..=100 { board.comments.insert((1, "{number}"), comment_by("bo")) }
-  expect verdict("bo", board: board, db => db.answers.put((1, 11), answer_by("bo"))) == rule
-  expect verdict("bo", board: board, db => db.comments.put((1, "b"), comment_by("bo"))) == rule
-  expect verdict("cy", board: board, db => db.answers.put((1, 11), answer_by("cy"))) == "allowed"
-  expect verdict("cy", board: board, db => db.comments.put((1, "b"), comment_by("cy"))) == "allowed"
+  expect verdict(change_by("bo"), board, db => db.answers.put((1, 11), answer_by("bo"))) == rule
+  expect verdict(change_by("bo"), board, db => db.comments.put((1, "b"), comment_by("bo"))) == rule
+  expect verdict(change_by("cy"), board, db => db.answers.put((1, 11), answer_by("cy")))
+    == "allowed"
+  expect verdict(change_by("cy"), board, db => db.comments.put((1, "b"), comment_by("cy")))
+    == "allowed"
 
   board.answers.insert((1, 11), answer_by("bo"))
-  expect verdict("cy", :moderator, board: board, db => hide_answer(edit db, "Because."))
+  expect verdict(change_by("cy", :moderator), board, db => hide_answer(edit db, "Because."))
     == "allowed"
 }
 
@@ -477,7 +472,7 @@ test "a member's 200th post of the day is their last, whichever kind it is" {
   (kind, so_far) = (each(0..3), each(199, 200))
   var board = sample()
   for id in 3..=so_far { board.questions.insert(id, question_by("bo")) }
-  expect verdict("bo", board: board, db => match kind {
+  expect verdict(change_by("bo"), board, db => match kind {
     0 => db.questions.put(2, question_by("bo"))
     1 => db.answers.put((1, 2), answer_by("bo"))
     else => db.comments.put((1, "b"), comment_by("bo"))
@@ -486,41 +481,39 @@ test "a member's 200th post of the day is their last, whichever kind it is" {
 
 test "a purse can't be opened under a made-up id, even by an admin or beside a real one" {
   rule = "nobody opens a purse for someone else"
-  expect verdict("ann", :admin, db => bank.open_purse(edit db, "ghost", start)) == rule
-  expect joining_verdict((db, id) => {
-    for owner_id in [id, "ghost"] { bank.open_purse(edit db, owner_id, start) }
+  expect verdict(change_by("ann", :admin), db => bank.open_purse(edit db, "ghost", start)) == rule
+  di = change_adding_di()
+  expect verdict(di, db => {
+    for owner_id in [di.tx.user_id, "ghost"] { bank.open_purse(edit db, owner_id, start) }
   }) == rule
 }
 
 test "a purse takes an account, and nobody joins without getting one" {
   rule = "those who have joined have a purse, and nobody else does"
-  expect joining_verdict((db, id) => bank.open_purse(edit db, id, start)) == "allowed"
-  expect joining_verdict((db, id) => db.names.put(id, "Di")) == rule
-  expect joining_verdict(is_only_invited: true, (db, id) => bank.open_purse(edit db, id, start))
-    == rule
+  (di, invitee) = (change_adding_di(), change_adding_di(is_only_invited: true))
+  expect verdict(di, db => bank.open_purse(edit db, di.tx.user_id, start)) == "allowed"
+  expect verdict(di, db => db.names.put(di.tx.user_id, "Di")) == rule
+  expect verdict(invitee, db => bank.open_purse(edit db, invitee.tx.user_id, start)) == rule
   for id in ["", "ghost"] {
-    expect verdict(id, db => bank.open_purse(edit db, id, start)) == rule
+    expect verdict(change_by(id), db => bank.open_purse(edit db, id, start)) == rule
   }
 }
 
 test "a mailbox doesn't bring a second purse" {
-  expect joining_verdict(
-    other_address: "Di+1@example.com",
-    (db, id) => bank.open_purse(edit db, id, start),
-  ) == "nobody joins uninvited from another account's mailbox"
+  di = change_adding_di(other_address: "Di+1@example.com")
+  expect verdict(di, db => bank.open_purse(edit db, di.tx.user_id, start))
+    == "nobody joins uninvited from another account's mailbox"
 }
 
-// The same, for a change in which Al has the role `inviter`, and Di is given the role `invitee`. It
-// is Di's change if she has just chosen a password, and otherwise Al's. `rests_on` takes Al's id,
-// and gives the row of `inviters` before the change and after it.
-fn invitation_verdict(
+// A change that gives Al the role `inviter`, and Di the role `invitee`, with their two ids. It's
+// Di's change if she has just chosen a password, and otherwise Al's.
+fn change_giving_roles(
   is_joining: Bool,
   invitee: Role = :member,
   inviter: Role = :admin,
   is_disabled: Bool = false,
-  rests_on: fn(Str) -> (Text?, Text?),
-) -> Text {
-  var before = sample(), after = sample(), tx = saved_state.fake_tx("", start)
+) -> (Change, Text, Text) {
+  var tx = saved_state.fake_tx("", start)
   with account.Logins = account.new_logins(account.AttemptLimits {}),
       saved_state.Store = database.open(store_options) {
     password = members.hash_password("a-password", database)
@@ -534,24 +527,27 @@ fn invitation_verdict(
     }
 
     saved_state.act_as(edit tx, if is_joining { di } else { al })
-
-    bank.open_purse(edit before, al, start)
-    after = copy before
-    (old_row, new_row) = rests_on(al)
-    if old_row is some(id) { before.inviters.put(di, id) }
-    if new_row is some(id) { after.inviters.put(di, id) }
-    if is_joining { bank.open_purse(edit after, di, start) }
+    return (Change { tx }, al, di)
   }
+}
 
-  first_broken_rule(before, after, edit tx)
+fn set_inviter(edit db: State, invitee_id: Str, inviter_id: Text?) {
+  if inviter_id is some(id) {
+    db.inviters.put(invitee_id, id)
+  } else {
+    db.inviters.remove(invitee_id)
+  }
 }
 
 test "an invitation can't be left unsigned, or put down to someone else" {
   rule = "an invitation rests on whoever last sent it or set its role"
-  old_row: Text? = each(none, some("bo"))
-  expect invitation_verdict(false, al => (old_row, al)) == "allowed"
-  expect invitation_verdict(false, _ => (old_row, each(none, some("bo")))) == rule
-  expect verdict("bo", :admin, db => db.inviters.put("di", "bo")) == rule
+  (inviting, al, di) = change_giving_roles(is_joining: false)
+  var board = sample()
+  bank.open_purse(edit board, al, start)
+  set_inviter(edit board, di, each(none, some("bo")))
+  expect verdict(inviting, board, db => set_inviter(edit db, di, al)) == "allowed"
+  expect verdict(inviting, board, db => set_inviter(edit db, di, each(none, some("bo")))) == rule
+  expect verdict(change_by("bo", :admin), db => db.inviters.put("di", "bo")) == rule
 }
 
 test "an invitee joins only while their inviter could invite them, unless none is on record" {
@@ -559,69 +555,82 @@ test "an invitee joins only while their inviter could invite them, unless none i
   (invitee, inviter) =
     (each(Role.member, :moderator, :admin), each(Role.member, :moderator, :admin))
   is_disabled = each(false, true)
+  (joining, al, di) = change_giving_roles(true, invitee, inviter, is_disabled)
+  var board = sample()
+  bank.open_purse(edit board, al, start)
+  expect verdict(joining, board, db => bank.open_purse(edit db, di, start)) == "allowed"
+
+  board.inviters.put(di, al)
   could_invite = not is_disabled and (invitee, inviter) is (_, :admin) | (:member, :moderator)
-  expect invitation_verdict(true, invitee, inviter, is_disabled, al => (al, al))
+  expect verdict(joining, board, db => bank.open_purse(edit db, di, start))
     == if could_invite {
       "allowed"
     } else {
       "nobody joins by an invitation that rests on someone who couldn't send it now"
     }
-
-  expect invitation_verdict(true, invitee, inviter, is_disabled, _ => (none, none)) == "allowed"
 }
 
 test "nobody spends someone else's points" {
   rule = "nobody spends someone else's points"
-  expect verdict("bo", :admin, db => {
+  expect verdict(change_by("bo", :admin), db => {
     adjust(edit db, "ann", -5)
     adjust(edit db, "bo", 5)
   }) == rule
 
-  expect verdict("bo", db => db.purses.remove("bo")) == rule
+  expect verdict(change_by("bo"), db => db.purses.remove("bo")) == rule
 }
 
 test "only its backer can change a pledge" {
   rule = "only its backer can change a pledge"
-  expect verdict("ann", db => set_pledge(edit db, "ann", 15, paid_by: "ann")) == "allowed"
-  expect verdict("bo", db => set_pledge(edit db, each("ann", "cy"), each(5, 15), paid_by: "bo"))
-    == rule
+  expect verdict(change_by("ann"), db => set_pledge(edit db, "ann", 15, paid_by: "ann"))
+    == "allowed"
+  expect verdict(
+    change_by("bo"),
+    db => set_pledge(edit db, each("ann", "cy"), each(5, 15), paid_by: "bo"),
+  ) == rule
 }
 
 test "a pledge can't be taken back or split, and an award can't be undone" {
   rule = "a pledge is awarded whole, by its backer, and for good"
-  expect verdict("ann", db => force_award(edit db, "ann")) == "allowed"
-  expect verdict("bo", db => force_award(edit db, "ann")) == "only its backer can change a pledge"
-  expect verdict("ann", db => force_award(edit db, "ann", points: 4)) == rule
-  expect verdict("ann", db => set_pledge(edit db, "ann", each(0, 9), paid_by: "ann")) == rule
-  expect verdict("cy", db => { _ = db.rewards.update(1, it => it.awards.clear()) }) == rule
+  expect verdict(change_by("ann"), db => force_award(edit db, "ann")) == "allowed"
+  expect verdict(change_by("bo"), db => force_award(edit db, "ann"))
+    == "only its backer can change a pledge"
+  expect verdict(change_by("ann"), db => force_award(edit db, "ann", points: 4)) == rule
+  expect verdict(change_by("ann"), db => set_pledge(edit db, "ann", each(0, 9), paid_by: "ann"))
+    == rule
+  expect verdict(change_by("cy"), db => { _ = db.rewards.update(1, it => it.awards.clear()) })
+    == rule
 }
 
 test "an award goes to whoever wrote the answer, who can't be its backer" {
   rule = "nobody awards points to their own answer"
-  expect verdict("bo", db => force_award(edit db, "bo")) == rule
-  expect verdict("ann", db => force_award(edit db, "ann", winner_id: each("ann", "cy"))) == rule
-  expect verdict("ann", db => force_award(edit db, "ann", answer: 9)) == rule
+  expect verdict(change_by("bo"), db => force_award(edit db, "bo")) == rule
+  expect verdict(change_by("ann"), db => force_award(edit db, "ann", winner_id: each("ann", "cy")))
+    == rule
+  expect verdict(change_by("ann"), db => force_award(edit db, "ann", answer: 9)) == rule
 }
 
 test "only a moderator closes a question, in their own name, and only after two weeks" {
   rule = "only a moderator closes a question, and only after two weeks"
-  due = start + 336h
-  expect verdict("cy", :moderator, due, db => bank.close(edit db, 1, "cy", due)) == "allowed"
-  expect verdict("cy", :moderator, due - 1ms, db => bank.close(edit db, 1, "cy", due)) == rule
-  expect verdict("cy", :member, due, db => bank.close(edit db, 1, "cy", due)) == rule
-  expect verdict("cy", :moderator, due, db => bank.close(edit db, 1, "bo", due)) == rule
-  expect verdict("cy", :moderator, due, db => bank.close(edit db, 1, "cy", start)) == rule
+  expect verdict(change_by("cy", :moderator, due), db => bank.close(edit db, 1, "cy", due))
+    == "allowed"
+  expect verdict(change_by("cy", :moderator, due - 1ms), db => bank.close(edit db, 1, "cy", due))
+    == rule
+  expect verdict(change_by("cy", :member, due), db => bank.close(edit db, 1, "cy", due)) == rule
+  expect verdict(change_by("cy", :moderator, due), db => bank.close(edit db, 1, "bo", due)) == rule
+  expect verdict(change_by("cy", :moderator, due), db => bank.close(edit db, 1, "cy", start))
+    == rule
 }
 
 test "a moderator who has hidden a post or disabled a backer closes only if they have no stake" {
-  (due, has_hidden, stake) = (start + 336h, each(true, false), each("none", "answer", "pledge"))
-  has_disabled = each(true, false)
+  (has_hidden, has_disabled) = (each(true, false), each(true, false))
+  stake = each("none", "answer", "pledge")
   var board = sample()
   board.hiders.put((if has_hidden { 1 } else { 2 }, "cy"), ())
   board.disablers.put((if has_disabled { 1 } else { 2 }, "cy"), ())
   if stake == "answer" { board.answers.insert((1, 2), answer_by("cy")) }
   if stake == "pledge" { set_pledge(edit board, "cy", 1, paid_by: "cy") }
-  expect verdict("cy", :moderator, due, board: board, db => bank.close(edit db, 1, "cy", due))
+  expect verdict(change_by("cy", :moderator, due), board, db => bank.close(edit db, 1, "cy", due))
     == if (has_hidden or has_disabled) and stake != "none" {
       "no moderator closes a question in which they have a stake and have hidden a post or disabled a backer"
     } else {
@@ -630,10 +639,10 @@ test "a moderator who has hidden a post or disabled a backer closes only if they
 }
 
 test "a moderator who has restored their own answer closes only other questions" {
-  (due, id) = (start + 336h, each(1, 2))
+  id = each(1, 2)
   var board = sample()
   board.restorers.put((id, "bo"), ())
-  expect verdict("bo", :moderator, due, board: board, db => bank.close(edit db, 1, "bo", due))
+  expect verdict(change_by("bo", :moderator, due), board, db => bank.close(edit db, 1, "bo", due))
     == if id == 1 {
       "no moderator closes a question in which they have restored their own answer"
     } else {
@@ -642,22 +651,20 @@ test "a moderator who has restored their own answer closes only other questions"
 }
 
 test "a moderator can't choose who is paid" {
-  due = start + 336h
   closing = Closing {
     moderator_id: "cy",
     at: due,
     payouts: [Payout { member_id: "cy", answer: 1, points: 20 }],
   }
 
-  expect verdict("cy", :moderator, due, db => {
+  expect verdict(change_by("cy", :moderator, due), db => {
     adjust(edit db, "cy", 20)
     db.rewards.put(1, Reward { ..db.reward(1), closing })
   }) == "closing pays what the division says"
 }
 
 test "a closing can't say that it left out an answer that it didn't" {
-  due = start + 336h
-  expect verdict("cy", :moderator, due, db => {
+  expect verdict(change_by("cy", :moderator, due), db => {
     bank.close(edit db, 1, "cy", due)
     _ = db.rewards.update(1, it => {
       it.closing = it.closing.map(was => Closing { ..was, left_out: [1] })
@@ -666,12 +673,11 @@ test "a closing can't say that it left out an answer that it didn't" {
 }
 
 test "a closing can't pay a hidden answer, as it would have done before the hiding" {
-  due = start + 336h
   var board = sample()
   hide_answer(edit board, "Because.")
-  expect verdict("cy", :moderator, due, board: board, db => bank.close(edit db, 1, "cy", due))
+  expect verdict(change_by("cy", :moderator, due), board, db => bank.close(edit db, 1, "cy", due))
     == "allowed"
-  expect verdict("cy", :moderator, due, board: board, db => {
+  expect verdict(change_by("cy", :moderator, due), board, db => {
     db.hidden_answers.remove((1, 1))
     bank.close(edit db, 1, "cy", due)
     hide_answer(edit db, "Because.")
@@ -680,8 +686,13 @@ test "a closing can't pay a hidden answer, as it would have done before the hidi
 
 test "a closed question can't be reopened or answered" {
   rule = "a closed question takes no more pledges, awards or answers"
-  expect verdict("cy", :admin, is_closed: true, db => db.rewards.put(1, sample().reward(1))) == rule
-  expect verdict("cy", is_closed: true, db => db.answers.put((1, 2), answer_by("cy"))) == rule
+  expect verdict(
+    change_by("cy", :admin),
+    closed(sample()),
+    db => db.rewards.put(1, sample().reward(1)),
+  ) == rule
+  expect verdict(change_by("cy"), closed(sample()), db => db.answers.put((1, 2), answer_by("cy")))
+    == rule
 }
 
 const payee_rule = "a purse moves by what the board records for its owner"
@@ -692,23 +703,21 @@ fn transfer(edit db: State, from: Str, to: Str, points: Int) {
 }
 
 test "an award that's recorded for Bo can't be paid to anyone else, in whole or in part" {
-  expect verdict("ann", db => {
+  expect verdict(change_by("ann"), db => {
     force_award(edit db, "ann")
     transfer(edit db, "bo", each("ann", "cy"), each(1, 10))
   }) == payee_rule
 }
 
 test "a closing can't record the right payouts and pay others" {
-  due = start + 336h
-  expect verdict("cy", :moderator, due, db => {
+  expect verdict(change_by("cy", :moderator, due), db => {
     bank.close(edit db, 1, "cy", due)
     transfer(edit db, "bo", each("ann", "cy"), each(1, 20))
   }) == payee_rule
 }
 
 test "a pledge, an award or a closing can't leave every purse as it was" {
-  due = start + 336h
-  expect verdict("ann", :moderator, due, db => {
+  expect verdict(change_by("ann", :moderator, due), db => {
     var paid = copy db
     match each(0..3) {
       0 => set_pledge(edit paid, "ann", 11, paid_by: "ann")
@@ -721,9 +730,9 @@ test "a pledge, an award or a closing can't leave every purse as it was" {
 }
 
 test "points can't change hands off the board, even beside a proper award" {
-  expect verdict("ann", db => transfer(edit db, "ann", "cy", 5)) == payee_rule
-  expect verdict("ann", db => adjust(edit db, "ann", each(-1, 1, 100))) == payee_rule
-  expect verdict("ann", db => {
+  expect verdict(change_by("ann"), db => transfer(edit db, "ann", "cy", 5)) == payee_rule
+  expect verdict(change_by("ann"), db => adjust(edit db, "ann", each(-1, 1, 100))) == payee_rule
+  expect verdict(change_by("ann"), db => {
     force_award(edit db, "ann")
     adjust(edit db, "cy", 1)
   }) == payee_rule
@@ -731,8 +740,9 @@ test "points can't change hands off the board, even beside a proper award" {
 
 test "no point is created or lost" {
   rule = "no point is created or lost"
-  expect joining_verdict((db, id) => adjust(edit db, id, 100)) == "allowed"
-  expect joining_verdict((db, id) => adjust(edit db, id, each(99, 101))) == rule
+  di = change_adding_di()
+  expect verdict(di, db => adjust(edit db, di.tx.user_id, 100)) == "allowed"
+  expect verdict(di, db => adjust(edit db, di.tx.user_id, each(99, 101))) == rule
 
   // An earlier rule stops a change like these, but only this one looks at a restored backup.
   expect not conserves_points(db => adjust(edit db, "ann", each(-1, 1, 100)))
@@ -750,8 +760,9 @@ fn conserves_points(make_edit: fn(edit State)) -> Bool {
 }
 
 test "a statement adds up, and its lines never change" {
-  expect joining_verdict((db, id) => db.purses.put(id, 100)) == "a statement adds up to its purse"
-  expect verdict("ann", db => {
+  di = change_adding_di()
+  expect verdict(di, db => db.purses.put(di.tx.user_id, 100)) == "a statement adds up to its purse"
+  expect verdict(change_by("ann"), db => {
     _ = db.ledger.update(1, entry => { entry.at = start + 1h })
   }) == "a statement's lines never change"
 }
@@ -761,10 +772,10 @@ fn edit_last_line(edit db: State, make_edit: fn(edit Entry)) {
 }
 
 test "a line can't give the wrong reason for a pledge, an award or a share" {
-  (due, reason) = (start + 336h, Reason.all[each(0..Reason.all.size)])
+  reason = Reason.all[each(0..Reason.all.size)]
   truth: Reason = each(:pledged, :awarded, :shared)
   award = Award { backer_id: "ann", answer: 1, winner_id: "bo", points: 10 }
-  expect verdict("ann", :moderator, due, db => {
+  expect verdict(change_by("ann", :moderator, due), db => {
     match truth {
       :pledged => bank.pledge(edit db, "ann", 1, 5, due)
       :awarded => bank.pay_award(edit db, 1, award, due)
@@ -776,7 +787,7 @@ test "a line can't give the wrong reason for a pledge, an award or a share" {
 }
 
 test "a line can't name the wrong question or time" {
-  expect verdict("ann", db => {
+  expect verdict(change_by("ann"), db => {
     force_award(edit db, "ann")
     edit_last_line(edit db, line => {
       if each(true, false) { line.question_id = each(none, some(2)) } else { line.at = start - 1h }
