@@ -4,7 +4,7 @@ import ./bank
 import ./notice { Event, Notice }
 import ./posts { Answer, Comment }
 import ./reward { Award }
-import ./rules {
+import ./rules/sample {
   Change, answer_by, change_by, comment_by, due, hide_answer, hide_question, sample, start, verdict,
 }
 

@@ -6,48 +6,12 @@ import ../share/terms {
 }
 import ./ledger { Entry }
 import ./mailboxes
-import ./names { shows_something }
+import ./names
 import ./posts { AnswerText, Hidden, Wording }
 import ./reward { Award, Payout, Reward }
 import ./roles { Role }
+import ./rules/naming { adds_admin_from_settings }
 import ./state { State }
-
-pub fn names_are_their_own(before: State, after: State, tx: Tx) -> Bool {
-  roles.can_moderate(tx.role)
-    or after.names.all_changes(before.names, (id, _, _) => id == tx.user_id)
-}
-
-// Just those who have joined have a purse. Anyone else's name can still be corrected or withdrawn.
-pub fn members_keep_their_names(before: State, after: State) -> Bool {
-  after.names.all_changes(before.names, (id, old_name, _) => {
-    old_name is none or not before.purses.has(id)
-  })
-}
-
-// Someone joins when their purse is opened, which is later than their naming if they were invited.
-pub fn new_names_are_distinct(before: State, after: State, tx: Tx) -> Bool {
-  if adds_admin_from_settings(before, tx) { return true }
-  after.names.all_changes(before.names, (id, _, _) => not after.has_namesake(id))
-    and after.purses.all_changes(before.purses, (id, old_purse, _) => {
-      old_purse is not none or not after.has_namesake(id)
-    })
-}
-
-// That change is made as the new admin, who has no name yet. In any other change, an admin has one.
-fn adds_admin_from_settings(before: State, tx: Tx) -> Bool {
-  tx.role == Role.admin.rank() and not before.names.has(tx.user_id)
-}
-
-// A title that was saved earlier can stay through a rewording, and be hidden and restored.
-pub fn new_names_and_titles_show(before: State, after: State) -> Bool {
-  after.names.all_new_values(before.names, name => name, name => shows_something(name))
-    and after.questions.all_changes(before.questions, (id, old_question, new_question) => {
-      title = new_question?.wording.title else return true
-      title == old_question?.wording.title
-        or question_words(after, id) == question_words(before, id)
-        or shows_something(title)
-    })
-}
 
 pub fn questions_keep_their_origin(before: State, after: State, tx: Tx) -> Bool {
   after.questions.all_changes(before.questions, (_, old_question, new_question) => {
@@ -252,7 +216,7 @@ fn shows_answer(db: State, key: (Int, Int)) -> Bool {
 }
 
 // What the author wrote, wherever it's kept. Private rows can be compared without being read.
-fn question_words(db: State, id: Int) -> Hidden<Wording>? {
+pub fn question_words(db: State, id: Int) -> Hidden<Wording>? {
   question = try db.questions.get(id)
   db.hidden_questions.get(id) else posts.hidden(question.author_id, question.wording)
 }

@@ -15,6 +15,7 @@ import ./posts {
 import ./reward { Reward }
 import ./roles { Role }
 import ./rules
+import ./rules/naming
 
 // A form shows the message that follows each `where`.
 pub type UserName = Text
@@ -195,27 +196,7 @@ pub State is saved_state.Stored {
       mail_off: _,
     } = after
 
-    kept_names = tx.keeps_rule(
-      "only a moderator can set someone else's name",
-      rules.names_are_their_own(before, after, tx),
-    )
-    proved require kept_names
-
-    kept_members =
-      tx.keeps_rule("a member's name never changes", rules.members_keep_their_names(before, after))
-    proved require kept_members
-
-    kept_distinct = tx.keeps_rule(
-      "nobody joins or is invited under another account's name",
-      rules.new_names_are_distinct(before, after, tx),
-    )
-    proved require kept_distinct
-
-    kept_visible = tx.keeps_rule(
-      "something shows in each new name and title",
-      rules.new_names_and_titles_show(before, after),
-    )
-    proved require kept_visible
+    naming.check(before, after, edit tx)
 
     kept_questions = tx.keeps_rule(
       "a question stays, with who asked it and when",
