@@ -5,12 +5,11 @@ import ../share/terms {
   max_answers_each, max_comments_each, max_daily_posts, starting_purse, two_weeks,
 }
 import ./ledger { Entry }
-import ./mailboxes
 import ./names
 import ./posts { AnswerText, Hidden, Wording }
 import ./reward { Award, Payout, Reward }
-import ./roles { Role }
-import ./rules/naming { adds_admin_from_settings }
+import ./roles
+import ./rules/naming
 import ./state { State }
 
 pub fn questions_keep_their_origin(before: State, after: State, tx: Tx) -> Bool {
@@ -255,56 +254,6 @@ pub fn posts_keep_to_the_daily_limit(before: State, after: State, tx: Tx) -> Boo
     and after.answers.all_changes(before.answers, (_, was, _) => was is not none)
     and after.comments.all_changes(before.comments, (_, was, _) => was is not none)
   adds_none or after.posts_today(tx.user_id, tx.now) <= max_daily_posts
-}
-
-// A new purse brings new points, which `points_are_conserved` allows whatever its id.
-pub fn only_own_purse_opens(before: State, after: State, tx: Tx) -> Bool {
-  after.purses.all_changes(before.purses, (id, old_purse, _) => {
-    old_purse is not none or id == tx.user_id
-  })
-}
-
-// The user is "" in a job or in a visitor's call, and that's nobody's account.
-pub fn purses_match_accounts(before: State, after: State, tx: Tx) -> Bool {
-  (after.purses.has(tx.user_id) or not has_joined(tx, tx.user_id))
-    and after.purses.all_changes(before.purses, (id, old_purse, _) => {
-      old_purse is not none or has_joined(tx, id)
-    })
-}
-
-fn has_joined(tx: Tx, id: Str) -> Bool { tx.members.get(id) is some(member) and not member.invited }
-
-// Someone who already had a name was invited, and a moderator may invite any address.
-pub fn a_mailbox_joins_once(before: State, after: State, tx: Tx) -> Bool {
-  after.purses.all_changes(before.purses, (id, old_purse, _) => {
-    old_purse is not none
-      or before.names.has(id)
-      or adds_admin_from_settings(before, tx)
-      or not mailboxes.is_shared(tx.members, id)
-  })
-}
-
-// Sending an invitation sets its role too.
-pub fn inviters_are_recorded(before: State, after: State, tx: Tx) -> Bool {
-  tx.members.new_roles().all(given => {
-    has_joined(tx, given.id) or after.inviters.get(given.id) == tx.user_id
-  })
-    and after.inviters.all_changes(before.inviters, (id, _, inviter_id) => {
-      if inviter_id is none { return tx.members.get(id) is none }
-      inviter_id == tx.user_id and tx.members.new_roles().any(given => given.id == id)
-    })
-}
-
-// This shares no test with access.stet, apart from `roles.can_moderate`, which has its own claim.
-pub fn inviters_could_still_invite(before: State, after: State, tx: Tx) -> Bool {
-  after.purses.all_changes(before.purses, (id, old_purse, _) => {
-    if old_purse is not none { return true }
-    inviter_id = before.inviters.get(id) else return true
-    tx.members.get(inviter_id) is some(inviter)
-      and not inviter.disabled
-      and roles.can_moderate(inviter.role)
-      and (tx.members.get(id)?.role == Role.member.rank() or inviter.role >= Role.admin.rank())
-  })
 }
 
 pub fn only_own_purse_shrinks(before: State, after: State, tx: Tx) -> Bool {

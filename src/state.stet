@@ -15,6 +15,7 @@ import ./posts {
 import ./reward { Reward }
 import ./roles { Role }
 import ./rules
+import ./rules/joining
 import ./rules/naming
 
 // A form shows the message that follows each `where`.
@@ -197,6 +198,7 @@ pub State is saved_state.Stored {
     } = after
 
     naming.check(before, after, edit tx)
+    joining.check(before, after, edit tx)
 
     kept_questions = tx.keeps_rule(
       "a question stays, with who asked it and when",
@@ -267,33 +269,6 @@ pub State is saved_state.Stored {
       rules.posts_keep_to_the_daily_limit(before, after, tx),
     )
     proved require kept_pace
-
-    kept_openings = tx.keeps_rule(
-      "nobody opens a purse for someone else",
-      rules.only_own_purse_opens(before, after, tx),
-    )
-    proved require kept_openings
-
-    // A proof doesn't know what a sign-up has done to `tx.members`, so these four are only checked.
-    tx.guard_rule(
-      "those who have joined have a purse, and nobody else does",
-      rules.purses_match_accounts(before, after, tx),
-    )
-
-    tx.guard_rule(
-      "nobody joins uninvited from another account's mailbox",
-      rules.a_mailbox_joins_once(before, after, tx),
-    )
-
-    tx.guard_rule(
-      "an invitation rests on whoever last sent it or set its role",
-      rules.inviters_are_recorded(before, after, tx),
-    )
-
-    tx.guard_rule(
-      "nobody joins by an invitation that rests on someone who couldn't send it now",
-      rules.inviters_could_still_invite(before, after, tx),
-    )
 
     kept_purses = tx.keeps_rule(
       "nobody spends someone else's points",

@@ -51,7 +51,7 @@ fn new_names_are_distinct(before: State, after: State, tx: Tx) -> Bool {
 }
 
 // That change is made as the new admin, who has no name yet. In any other change, an admin has one.
-pub fn adds_admin_from_settings(before: State, tx: Tx) -> Bool {
+internal fn adds_admin_from_settings(before: State, tx: Tx) -> Bool {
   tx.role == Role.admin.rank() and not before.names.has(tx.user_id)
 }
 
