@@ -1,86 +1,15 @@
 // The rules that every change has to keep. Each compares the State before a change with the State
 // after it. state.stet names them, and has them proved.
 import server/saved_state { Tx }
-import ../share/terms {
-  max_answers_each, max_comments_each, max_daily_posts, starting_purse, two_weeks,
-}
+import ../share/terms { starting_purse, two_weeks }
 import ./ledger { Entry }
 import ./names
-import ./posts { AnswerText, Hidden, Wording }
+import ./posts { AnswerText }
 import ./reward { Award, Payout, Reward }
 import ./roles
 import ./rules/naming
+import ./rules/posting { answer_words, question_words }
 import ./state { State }
-
-pub fn questions_keep_their_origin(before: State, after: State, tx: Tx) -> Bool {
-  after.questions.all_changes(before.questions, (_, old_question, new_question) => {
-    question = new_question else return false
-    question.author_id == (old_question?.author_id else tx.user_id)
-      and question.asked_at == (old_question?.asked_at else tx.now)
-  })
-}
-
-pub fn answers_keep_their_origin(before: State, after: State, tx: Tx) -> Bool {
-  after.answers.all_changes(before.answers, (_, old_answer, new_answer) => {
-    answer = new_answer else return false
-    answer.author_id == (old_answer?.author_id else tx.user_id)
-      and answer.written_at == (old_answer?.written_at else tx.now)
-  })
-}
-
-// Since none is ever removed, a new answer has to come last, and can't take another's remainder.
-pub fn answers_have_no_gaps(before: State, after: State) -> Bool {
-  after.answers.all_changes(before.answers, (key, old_answer, _) => {
-    (question_id, number) = key
-    old_answer is not none or 1 <= number <= after.answers.count_under(question_id)
-  })
-}
-
-// Someone else can move a post's words to the hidden table or back, but can't change them.
-pub fn only_authors_reword(before: State, after: State, tx: Tx) -> Bool {
-  after.questions.all_changes(before.questions, (id, _, question) => {
-    question?.author_id == tx.user_id or question_words(after, id) == question_words(before, id)
-  })
-    and after.answers.all_changes(before.answers, (key, _, answer) => {
-      answer?.author_id == tx.user_id or answer_words(after, key) == answer_words(before, key)
-    })
-}
-
-// An early answer has first place and the remainder, so it mustn't copy a later one unnoticed.
-pub fn rewordings_are_dated(before: State, after: State, tx: Tx) -> Bool {
-  after.questions.all_changes(before.questions, (id, old_question, question) => {
-    old_question is none
-      or question_words(after, id) == question_words(before, id)
-      or question?.edited_at == tx.now
-  })
-    and after.answers.all_changes(before.answers, (key, old_answer, answer) => {
-      old_answer is none
-        or answer_words(after, key) == answer_words(before, key)
-        or answer?.edited_at == tx.now
-    })
-}
-
-// This shares no test with access.stet, apart from `State.answerers`, which has its own claims.
-pub fn words_that_others_rely_on_stay(before: State, after: State) -> Bool {
-  after.questions.all_changes(before.questions, (id, old_question, _) => {
-    asker_id = old_question?.author_id else return true
-    question_words(after, id) == question_words(before, id) or concerns_only(before, id, asker_id)
-  })
-    and after.answers.all_changes(before.answers, (key, old_answer, _) => {
-      reward = before.reward(key.0)
-      old_answer is none
-        or answer_words(after, key) == answer_words(before, key)
-        or (reward.closing is none and reward.awards.all(award => award.answer != key.1))
-    })
-}
-
-fn concerns_only(db: State, question_id: Int, asker_id: Str) -> Bool {
-  reward = db.reward(question_id)
-  reward.closing is none
-    and reward.undecided.all((backer_id, _) => backer_id == asker_id)
-    and reward.awards.all(award => award.backer_id == asker_id)
-    and db.answerers(question_id).all(author_id => author_id == asker_id)
-}
 
 pub fn only_moderators_hide(before: State, after: State, tx: Tx) -> Bool {
   after.hidden_questions.all_changes(before.hidden_questions, (id, _, _) => {
@@ -212,48 +141,6 @@ fn shows_question(db: State, id: Int) -> Bool {
 
 fn shows_answer(db: State, key: (Int, Int)) -> Bool {
   db.answers.has(key) and not db.hidden_answers.has(key)
-}
-
-// What the author wrote, wherever it's kept. Private rows can be compared without being read.
-pub fn question_words(db: State, id: Int) -> Hidden<Wording>? {
-  question = try db.questions.get(id)
-  db.hidden_questions.get(id) else posts.hidden(question.author_id, question.wording)
-}
-
-fn answer_words(db: State, key: (Int, Int)) -> Hidden<AnswerText>? {
-  answer = try db.answers.get(key)
-  db.hidden_answers.get(key) else posts.hidden(answer.author_id, answer.text)
-}
-
-pub fn comments_are_their_authors(before: State, after: State, tx: Tx) -> Bool {
-  after.comments.all_changes(
-    before.comments,
-    (_, old_comment, new_comment) => match (old_comment, new_comment) {
-      (none, some(added)) => added.author_id == tx.user_id and added.written_at == tx.now
-      (some(removed), none) => removed.author_id == tx.user_id or roles.can_moderate(tx.role)
-      else => false
-    },
-  )
-}
-
-// Only new posts are held to this, so that what was saved under a higher limit can still be hidden.
-pub fn nobody_floods_a_question(before: State, after: State) -> Bool {
-  after.answers.all_changes(before.answers, (key, old_answer, new_answer) => {
-    answer = new_answer else return true
-    old_answer is not none or after.answer_count_by(key.0, answer.author_id) <= max_answers_each
-  })
-    and after.comments.all_changes(before.comments, (key, _, new_comment) => {
-      comment = new_comment else return true
-      after.comment_count_by(key.0, comment.author_id) <= max_comments_each
-    })
-}
-
-// The rules above see to it that a new post is the user's own, and is dated now.
-pub fn posts_keep_to_the_daily_limit(before: State, after: State, tx: Tx) -> Bool {
-  adds_none = after.questions.all_changes(before.questions, (_, was, _) => was is not none)
-    and after.answers.all_changes(before.answers, (_, was, _) => was is not none)
-    and after.comments.all_changes(before.comments, (_, was, _) => was is not none)
-  adds_none or after.posts_today(tx.user_id, tx.now) <= max_daily_posts
 }
 
 pub fn only_own_purse_shrinks(before: State, after: State, tx: Tx) -> Bool {

@@ -17,6 +17,7 @@ import ./roles { Role }
 import ./rules
 import ./rules/joining
 import ./rules/naming
+import ./rules/posting
 
 // A form shows the message that follows each `where`.
 pub type UserName = Text
@@ -199,36 +200,7 @@ pub State is saved_state.Stored {
 
     naming.check(before, after, edit tx)
     joining.check(before, after, edit tx)
-
-    kept_questions = tx.keeps_rule(
-      "a question stays, with who asked it and when",
-      rules.questions_keep_their_origin(before, after, tx),
-    )
-    proved require kept_questions
-
-    kept_answers = tx.keeps_rule(
-      "an answer stays, with who wrote it and when",
-      rules.answers_keep_their_origin(before, after, tx),
-    )
-    proved require kept_answers
-
-    kept_words = tx.keeps_rule(
-      "only its author can reword a post",
-      rules.only_authors_reword(before, after, tx),
-    )
-    proved require kept_words
-
-    kept_reliance = tx.keeps_rule(
-      "a post isn't reworded once others rely on it",
-      rules.words_that_others_rely_on_stay(before, after),
-    )
-    proved require kept_reliance
-
-    kept_edits = tx.keeps_rule(
-      "a reworded post says when it was edited",
-      rules.rewordings_are_dated(before, after, tx),
-    )
-    proved require kept_edits
+    posting.check(before, after, edit tx)
 
     kept_hiding = tx.keeps_rule(
       "only a moderator hides or restores a post",
@@ -253,22 +225,6 @@ pub State is saved_state.Stored {
       rules.disablers_stay_on_record(before, after, tx),
     )
     proved require kept_disablers
-
-    kept_comments = tx.keeps_rule(
-      "a comment is its author's, though a moderator can delete it",
-      rules.comments_are_their_authors(before, after, tx),
-    )
-    proved require kept_comments
-
-    kept_room =
-      tx.keeps_rule("nobody floods a question", rules.nobody_floods_a_question(before, after))
-    proved require kept_room
-
-    kept_pace = tx.keeps_rule(
-      "nobody goes over the day's limit on posts",
-      rules.posts_keep_to_the_daily_limit(before, after, tx),
-    )
-    proved require kept_pace
 
     kept_purses = tx.keeps_rule(
       "nobody spends someone else's points",
@@ -401,16 +357,11 @@ pub State is saved_state.Stored {
       checks.keeps_rule("a statement adds up to its purse", rules.statements_add_up(before, after))
     proved require kept_statements
 
-    kept_numbers = checks.keeps_rule(
-      "a question's answers are numbered from 1, with no gaps",
-      rules.answers_have_no_gaps(before, after),
-    )
-    proved require kept_numbers
-
     kept_stand_ins = checks.keeps_rule(
       "a hidden post shows only its stand-in",
       rules.hidden_posts_show_stand_ins(before, after),
     )
     proved require kept_stand_ins
+    posting.check_invariants(before, after, edit checks)
   }
 }

@@ -2,8 +2,8 @@
 import server/saved_state { Tx }
 import ../names { shows_something }
 import ../roles { Role }
-import ../rules { question_words }
 import ../state { State }
+import ./posting { question_words }
 
 pub inline fn check(before: State, after: State, edit tx: Tx) {
   kept_names_their_own = tx.keeps_rule(
