@@ -4,7 +4,7 @@ import server/saved_state { Tx }
 import ../share/terms { two_weeks }
 import ./notice { Event, Notice }
 import ./reward { Payout, paid_for_answers }
-import ./rules { added_awards }
+import ./rules/pledging { added_awards }
 import ./state { State }
 
 // A change can hold only one of these events, since all of its new notices have to be of that one.

@@ -1,13 +1,14 @@
 // The rules that every change has to keep. Each compares the State before a change with the State
 // after it. state.stet names them, and has them proved.
 import server/saved_state { Tx }
-import ../share/terms { starting_purse, two_weeks }
+import ../share/terms { starting_purse }
 import ./ledger { Entry }
 import ./names
 import ./posts { AnswerText }
 import ./reward { Award, Payout, Reward }
 import ./roles
 import ./rules/naming
+import ./rules/pledging { added_awards }
 import ./rules/posting { answer_words, question_words }
 import ./state { State }
 
@@ -149,56 +150,6 @@ pub fn only_own_purse_shrinks(before: State, after: State, tx: Tx) -> Bool {
   })
 }
 
-pub fn only_own_pledge_changes(before: State, after: State, tx: Tx) -> Bool {
-  after.rewards.all_changes(before.rewards, (id, _, _) => {
-    (was, now) = (before.reward(id), after.reward(id))
-    was.undecided.all((backer, points) => backer == tx.user_id or now.pledge_of(backer) == points)
-      and now.undecided.all((backer, _) => backer == tx.user_id or was.undecided.has(backer))
-  })
-}
-
-// A change can add one award, which takes the place of the user's pledge. Nothing else shrinks
-// that.
-pub fn awards_are_whole_and_final(before: State, after: State, tx: Tx) -> Bool {
-  after.rewards.all_changes(before.rewards, (id, _, _) => {
-    (was, now) = (before.reward(id), after.reward(id))
-    if now.awards == was.awards {
-      return now.pledge_of(tx.user_id) >= was.pledge_of(tx.user_id)
-    }
-
-    award = now.awards.last() else return false
-    now.awards[..now.awards.size - 1] == was.awards
-      and award.backer_id == tx.user_id
-      and award.points == was.pledge_of(tx.user_id)
-      and not now.undecided.has(tx.user_id)
-  })
-}
-
-pub fn awards_go_to_others(before: State, after: State) -> Bool {
-  after.rewards.all_changes(before.rewards, (id, _, _) => {
-    added_awards(before.reward(id), after.reward(id)).all(award => {
-      after.answers.get((id, award.answer)) is some(answer)
-        and answer.author_id == award.winner_id
-        and answer.author_id != award.backer_id
-    })
-  })
-}
-
-pub fn added_awards(was: Reward, now: Reward) -> [Award] {
-  now.awards[min(was.awards.size, now.awards.size)..]
-}
-
-pub fn closings_are_due(before: State, after: State, tx: Tx) -> Bool {
-  after.rewards.all_changes(before.rewards, (id, _, _) => {
-    closing = after.reward(id).closing else return true
-    closing.moderator_id == tx.user_id
-      and closing.at == tx.now
-      and roles.can_moderate(tx.role)
-      and after.questions.get(id) is some(question)
-      and tx.now >= question.asked_at + two_weeks
-  })
-}
-
 // A closing leaves the undecided pledges as they were, so `after` still shows who had one.
 pub fn closers_are_impartial(before: State, after: State) -> Bool {
   after.rewards.all_changes(before.rewards, (id, _, _) => {
@@ -214,33 +165,6 @@ pub fn restorers_do_not_close(before: State, after: State) -> Bool {
     closer_id = after.reward(id).closing?.moderator_id else return true
     not after.restorers.has((id, closer_id))
   })
-}
-
-pub fn closings_pay_no_hidden_answer(before: State, after: State) -> Bool {
-  after.rewards.all_changes(before.rewards, (id, _, _) => {
-    closing = after.reward(id).closing else return true
-    closing.payouts.all(payout => {
-      number = payout.answer else return true
-      payout.points == 0 or not before.hidden_answers.has((id, number))
-    })
-  })
-}
-
-// The claims on `Reward.payouts` say what that is.
-pub fn closings_follow_the_division(before: State, after: State) -> Bool {
-  after.rewards.all_changes(before.rewards, (id, _, _) => {
-    closing = after.reward(id).closing else return true
-    closing.left_out == before.hidden_numbers(id)
-      and closing.payouts == before.reward(id).payouts(before.answerers(id), closing.left_out)
-  })
-}
-
-pub fn closed_is_final(before: State, after: State) -> Bool {
-  after.rewards.all_old_rows(before.rewards, reward => reward.is_open())
-    and after.answers.all_changes(
-      before.answers,
-      (key, _, _) => before.answers.has(key) or before.reward(key.0).is_open(),
-    )
 }
 
 // This looks at each purse that changed, and at each that should have. It holds a purse's whole

@@ -2,9 +2,9 @@ import system
 import ./bank
 import ./ledger { Entry, Reason }
 import ./posts { Answer, Comment, Question }
-import ./reward { Award, Closing, Payout, Reward }
+import ./reward { Award }
 import ./rules/sample {
-  adjust, answer_by, change_adding_di, change_by, closed, comment_by, due, force_award, hide_answer,
+  adjust, answer_by, change_adding_di, change_by, comment_by, due, force_award, hide_answer,
   hide_question, question_by, reword_answer, reword_question, sample, set_pledge, start, verdict,
 }
 import ./state
@@ -146,48 +146,6 @@ test "nobody spends someone else's points" {
   expect verdict(change_by("bo"), db => db.purses.remove("bo")) == rule
 }
 
-test "only its backer can change a pledge" {
-  rule = "only its backer can change a pledge"
-  expect verdict(change_by("ann"), db => set_pledge(edit db, "ann", 15, paid_by: "ann"))
-    == "allowed"
-  expect verdict(
-    change_by("bo"),
-    db => set_pledge(edit db, each("ann", "cy"), each(5, 15), paid_by: "bo"),
-  ) == rule
-}
-
-test "a pledge can't be taken back or split, and an award can't be undone" {
-  rule = "a pledge is awarded whole, by its backer, and for good"
-  expect verdict(change_by("ann"), db => force_award(edit db, "ann")) == "allowed"
-  expect verdict(change_by("bo"), db => force_award(edit db, "ann"))
-    == "only its backer can change a pledge"
-  expect verdict(change_by("ann"), db => force_award(edit db, "ann", points: 4)) == rule
-  expect verdict(change_by("ann"), db => set_pledge(edit db, "ann", each(0, 9), paid_by: "ann"))
-    == rule
-  expect verdict(change_by("cy"), db => { _ = db.rewards.update(1, it => it.awards.clear()) })
-    == rule
-}
-
-test "an award goes to whoever wrote the answer, who can't be its backer" {
-  rule = "nobody awards points to their own answer"
-  expect verdict(change_by("bo"), db => force_award(edit db, "bo")) == rule
-  expect verdict(change_by("ann"), db => force_award(edit db, "ann", winner_id: each("ann", "cy")))
-    == rule
-  expect verdict(change_by("ann"), db => force_award(edit db, "ann", answer: 9)) == rule
-}
-
-test "only a moderator closes a question, in their own name, and only after two weeks" {
-  rule = "only a moderator closes a question, and only after two weeks"
-  expect verdict(change_by("cy", :moderator, due), db => bank.close(edit db, 1, "cy", due))
-    == "allowed"
-  expect verdict(change_by("cy", :moderator, due - 1ms), db => bank.close(edit db, 1, "cy", due))
-    == rule
-  expect verdict(change_by("cy", :member, due), db => bank.close(edit db, 1, "cy", due)) == rule
-  expect verdict(change_by("cy", :moderator, due), db => bank.close(edit db, 1, "bo", due)) == rule
-  expect verdict(change_by("cy", :moderator, due), db => bank.close(edit db, 1, "cy", start))
-    == rule
-}
-
 test "a moderator who has hidden a post or disabled a backer closes only if they have no stake" {
   (has_hidden, has_disabled) = (each(true, false), each(true, false))
   stake = each("none", "answer", "pledge")
@@ -214,51 +172,6 @@ test "a moderator who has restored their own answer closes only other questions"
     } else {
       "allowed"
     }
-}
-
-test "a moderator can't choose who is paid" {
-  closing = Closing {
-    moderator_id: "cy",
-    at: due,
-    payouts: [Payout { member_id: "cy", answer: 1, points: 20 }],
-  }
-
-  expect verdict(change_by("cy", :moderator, due), db => {
-    adjust(edit db, "cy", 20)
-    db.rewards.put(1, Reward { ..db.reward(1), closing })
-  }) == "closing pays what the division says"
-}
-
-test "a closing can't say that it left out an answer that it didn't" {
-  expect verdict(change_by("cy", :moderator, due), db => {
-    bank.close(edit db, 1, "cy", due)
-    _ = db.rewards.update(1, it => {
-      it.closing = it.closing.map(was => Closing { ..was, left_out: [1] })
-    })
-  }) == "closing pays what the division says"
-}
-
-test "a closing can't pay a hidden answer, as it would have done before the hiding" {
-  var board = sample()
-  hide_answer(edit board, "Because.")
-  expect verdict(change_by("cy", :moderator, due), board, db => bank.close(edit db, 1, "cy", due))
-    == "allowed"
-  expect verdict(change_by("cy", :moderator, due), board, db => {
-    db.hidden_answers.remove((1, 1))
-    bank.close(edit db, 1, "cy", due)
-    hide_answer(edit db, "Because.")
-  }) == "closing pays nothing to a hidden answer"
-}
-
-test "a closed question can't be reopened or answered" {
-  rule = "a closed question takes no more pledges, awards or answers"
-  expect verdict(
-    change_by("cy", :admin),
-    closed(sample()),
-    db => db.rewards.put(1, sample().reward(1)),
-  ) == rule
-  expect verdict(change_by("cy"), closed(sample()), db => db.answers.put((1, 2), answer_by("cy")))
-    == rule
 }
 
 const payee_rule = "a purse moves by what the board records for its owner"

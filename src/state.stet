@@ -15,8 +15,10 @@ import ./posts {
 import ./reward { Reward }
 import ./roles { Role }
 import ./rules
+import ./rules/closing
 import ./rules/joining
 import ./rules/naming
+import ./rules/pledging
 import ./rules/posting
 
 // A form shows the message that follows each `where`.
@@ -201,6 +203,8 @@ pub State is saved_state.Stored {
     naming.check(before, after, edit tx)
     joining.check(before, after, edit tx)
     posting.check(before, after, edit tx)
+    pledging.check(before, after, edit tx)
+    closing.check(before, after, edit tx)
 
     kept_hiding = tx.keeps_rule(
       "only a moderator hides or restores a post",
@@ -238,30 +242,6 @@ pub State is saved_state.Stored {
     )
     proved require kept_ledger
 
-    kept_pledges = tx.keeps_rule(
-      "only its backer can change a pledge",
-      rules.only_own_pledge_changes(before, after, tx),
-    )
-    proved require kept_pledges
-
-    kept_awards = tx.keeps_rule(
-      "a pledge is awarded whole, by its backer, and for good",
-      rules.awards_are_whole_and_final(before, after, tx),
-    )
-    proved require kept_awards
-
-    kept_winners = tx.keeps_rule(
-      "nobody awards points to their own answer",
-      rules.awards_go_to_others(before, after),
-    )
-    proved require kept_winners
-
-    kept_closings = tx.keeps_rule(
-      "only a moderator closes a question, and only after two weeks",
-      rules.closings_are_due(before, after, tx),
-    )
-    proved require kept_closings
-
     kept_closers = tx.keeps_rule(
       "no moderator closes a question in which they have a stake and have hidden a post or disabled a backer",
       rules.closers_are_impartial(before, after),
@@ -273,24 +253,6 @@ pub State is saved_state.Stored {
       rules.restorers_do_not_close(before, after),
     )
     proved require kept_beneficiaries
-
-    kept_pot = tx.keeps_rule(
-      "closing pays nothing to a hidden answer",
-      rules.closings_pay_no_hidden_answer(before, after),
-    )
-    proved require kept_pot
-
-    kept_payouts = tx.keeps_rule(
-      "closing pays what the division says",
-      rules.closings_follow_the_division(before, after),
-    )
-    proved require kept_payouts
-
-    kept_closed = tx.keeps_rule(
-      "a closed question takes no more pledges, awards or answers",
-      rules.closed_is_final(before, after),
-    )
-    proved require kept_closed
 
     kept_additions = tx.keeps_rule(
       "a hidden or missing post takes nothing new",

@@ -9,8 +9,8 @@ import ../notify
 import ../posts { Answer, AnswerText, Comment, Question, Wording }
 import ../reward { Award, Reward }
 import ../roles { Role }
-import ../rules { added_awards }
 import ../state { State, database, store_options }
+import ./pledging { added_awards }
 
 // ## The board
 
