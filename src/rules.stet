@@ -4,166 +4,16 @@ import server/saved_state { Tx }
 import ../share/terms { starting_purse }
 import ./ledger { Entry }
 import ./names
-import ./posts { AnswerText }
 import ./reward { Award, Payout, Reward }
 import ./roles
 import ./rules/naming
 import ./rules/pledging { added_awards }
-import ./rules/posting { answer_words, question_words }
+import ./rules/posting
 import ./state { State }
-
-pub fn only_moderators_hide(before: State, after: State, tx: Tx) -> Bool {
-  after.hidden_questions.all_changes(before.hidden_questions, (id, _, _) => {
-    roles.can_moderate(tx.role) and question_words(after, id) == question_words(before, id)
-  })
-    and after.hidden_answers.all_changes(before.hidden_answers, (key, _, _) => {
-      roles.can_moderate(tx.role) and answer_words(after, key) == answer_words(before, key)
-    })
-}
-
-// A post names its hider until it's restored, but a row of `hiders` stays for good.
-pub fn hidings_are_recorded(before: State, after: State, tx: Tx) -> Bool {
-  after.questions.all_changes(
-    before.questions,
-    (id, _, _) => question_hider_is_right(before, after, tx, id),
-  )
-    and after.hidden_questions.all_changes(
-      before.hidden_questions,
-      (id, _, _) => question_hider_is_right(before, after, tx, id),
-    )
-    and after.answers.all_changes(
-      before.answers,
-      (key, _, _) => answer_hider_is_right(before, after, tx, key),
-    )
-    and after.hidden_answers.all_changes(
-      before.hidden_answers,
-      (key, _, _) => answer_hider_is_right(before, after, tx, key),
-    )
-    and after.hiders.all_changes(
-      before.hiders,
-      (key, old_row, _) => old_row is none and key.1 == tx.user_id,
-    )
-}
-
-fn question_hider_is_right(before: State, after: State, tx: Tx, id: Int) -> Bool {
-  question = after.questions.get(id) else return false
-  match (before.hidden_questions.has(id), after.hidden_questions.has(id)) {
-    (false, true) => question.hidden_by == tx.user_id and after.hiders.has((id, tx.user_id))
-    (true, false) => question.hidden_by is none
-    else => question.hidden_by == before.questions.get(id)?.hidden_by
-  }
-}
-
-fn answer_hider_is_right(before: State, after: State, tx: Tx, key: (Int, Int)) -> Bool {
-  answer = after.answers.get(key) else return false
-  match (before.hidden_answers.has(key), after.hidden_answers.has(key)) {
-    (false, true) => answer.hidden_by == tx.user_id
-      and (answer.author_id == tx.user_id or after.hiders.has((key.0, tx.user_id)))
-    (true, false) => answer.hidden_by is none
-    else => answer.hidden_by == before.answers.get(key)?.hidden_by
-  }
-}
-
-// A hiding from before the names were kept counts as nobody's, and so not as the restorer's own.
-pub fn restorings_are_recorded(before: State, after: State, tx: Tx) -> Bool {
-  none_counts = after.hidden_answers.all_changes(before.hidden_answers, (key, _, _) => {
-    not counts_as_restoring(before, after, tx, key)
-  })
-
-  after.hidden_answers.all_changes(before.hidden_answers, (key, _, _) => {
-    not counts_as_restoring(before, after, tx, key) or after.restorers.has((key.0, tx.user_id))
-  })
-    and after.restorers.all_changes(before.restorers, (key, old_row, _) => {
-      old_row is none and key.1 == tx.user_id and not none_counts
-    })
-}
-
-fn counts_as_restoring(before: State, after: State, tx: Tx, key: (Int, Int)) -> Bool {
-  not after.hidden_answers.has(key)
-    and before.answers.get(key) is some(answer)
-    and answer.author_id == tx.user_id
-    and answer.hidden_by != tx.user_id
-}
-
-// A rule can't see that an account has just been disabled, so `people.set_disabled` claims that.
-pub fn disablers_stay_on_record(before: State, after: State, tx: Tx) -> Bool {
-  after.disablers.all_changes(
-    before.disablers,
-    (key, old_row, _) => old_row is none and key.1 == tx.user_id,
-  )
-}
-
-// Every member can read a post's own row, and the rules above ignore that while it's hidden.
-// A proof starts from any rows at all, so a post that already broke this rule is let off.
-pub fn hidden_posts_show_stand_ins(before: State, after: State) -> Bool {
-  after.questions.all_changes(before.questions, (id, _, _) => {
-    question_is_masked(after, id) or not question_is_masked(before, id)
-  })
-    and after.answers.all_changes(before.answers, (key, _, _) => {
-      answer_is_masked(after, key) or not answer_is_masked(before, key)
-    })
-    and after.hidden_questions.all_changes(before.hidden_questions, (id, _, _) => {
-      question_is_masked(after, id)
-    })
-    and after.hidden_answers.all_changes(before.hidden_answers, (key, _, _) => {
-      answer_is_masked(after, key)
-    })
-}
-
-fn question_is_masked(db: State, id: Int) -> Bool {
-  not db.hidden_questions.has(id) or db.questions.get(id)?.wording == posts.question_stand_in
-}
-
-fn answer_is_masked(db: State, key: (Int, Int)) -> Bool {
-  not db.hidden_answers.has(key) or db.answers.get(key)?.text == posts.answer_stand_in
-}
-
-// A question that doesn't exist can't be closed, so a pledge to one would never come back.
-pub fn additions_need_a_shown_post(before: State, after: State) -> Bool {
-  after.rewards.all_changes(before.rewards, (id, _, _) => {
-    (was, now) = (before.reward(id), after.reward(id))
-    (now.pot <= was.pot or shows_question(after, id))
-      and added_awards(was, now).all(award => shows_answer(after, (id, award.answer)))
-  })
-    and after.answers.all_changes(before.answers, (key, old_answer, _) => {
-      old_answer is not none or shows_question(after, key.0)
-    })
-    and after.comments.all_changes(before.comments, (key, _, new_comment) => {
-      comment = new_comment else return true
-      if not shows_question(after, key.0) { return false }
-      number = comment.answer else return true
-      shows_answer(after, (key.0, number))
-    })
-}
-
-fn shows_question(db: State, id: Int) -> Bool {
-  db.questions.has(id) and not db.hidden_questions.has(id)
-}
-
-fn shows_answer(db: State, key: (Int, Int)) -> Bool {
-  db.answers.has(key) and not db.hidden_answers.has(key)
-}
 
 pub fn only_own_purse_shrinks(before: State, after: State, tx: Tx) -> Bool {
   after.purses.all_changes(before.purses, (id, old_purse, new_purse) => {
     new_purse is some(points) and (id == tx.user_id or points >= (old_purse else 0))
-  })
-}
-
-// A closing leaves the undecided pledges as they were, so `after` still shows who had one.
-pub fn closers_are_impartial(before: State, after: State) -> Bool {
-  after.rewards.all_changes(before.rewards, (id, _, _) => {
-    reward = after.reward(id)
-    closer_id = reward.closing?.moderator_id else return true
-    has_stake = reward.undecided.has(closer_id) or after.answerers(id).has(closer_id)
-    not (has_stake and (after.hiders.has((id, closer_id)) or after.disablers.has((id, closer_id))))
-  })
-}
-
-pub fn restorers_do_not_close(before: State, after: State) -> Bool {
-  after.rewards.all_changes(before.rewards, (id, _, _) => {
-    closer_id = after.reward(id).closing?.moderator_id else return true
-    not after.restorers.has((id, closer_id))
   })
 }
 

@@ -15,7 +15,9 @@ import ./posts {
 import ./reward { Reward }
 import ./roles { Role }
 import ./rules
+import ./rules/bars
 import ./rules/closing
+import ./rules/hiding
 import ./rules/joining
 import ./rules/naming
 import ./rules/pledging
@@ -205,30 +207,8 @@ pub State is saved_state.Stored {
     posting.check(before, after, edit tx)
     pledging.check(before, after, edit tx)
     closing.check(before, after, edit tx)
-
-    kept_hiding = tx.keeps_rule(
-      "only a moderator hides or restores a post",
-      rules.only_moderators_hide(before, after, tx),
-    )
-    proved require kept_hiding
-
-    kept_hiders = tx.keeps_rule(
-      "a hiding is put down to whoever did it",
-      rules.hidings_are_recorded(before, after, tx),
-    )
-    proved require kept_hiders
-
-    kept_restorers = tx.keeps_rule(
-      "a moderator who restores their own answer is on record, unless they hid it",
-      rules.restorings_are_recorded(before, after, tx),
-    )
-    proved require kept_restorers
-
-    kept_disablers = tx.keeps_rule(
-      "a disabling stays on record, under whoever did it",
-      rules.disablers_stay_on_record(before, after, tx),
-    )
-    proved require kept_disablers
+    hiding.check(before, after, edit tx)
+    bars.check(before, after, edit tx)
 
     kept_purses = tx.keeps_rule(
       "nobody spends someone else's points",
@@ -241,24 +221,6 @@ pub State is saved_state.Stored {
       after.ledger.all_old_rows(before.ledger, _ => false),
     )
     proved require kept_ledger
-
-    kept_closers = tx.keeps_rule(
-      "no moderator closes a question in which they have a stake and have hidden a post or disabled a backer",
-      rules.closers_are_impartial(before, after),
-    )
-    proved require kept_closers
-
-    kept_beneficiaries = tx.keeps_rule(
-      "no moderator closes a question in which they have restored their own answer",
-      rules.restorers_do_not_close(before, after),
-    )
-    proved require kept_beneficiaries
-
-    kept_additions = tx.keeps_rule(
-      "a hidden or missing post takes nothing new",
-      rules.additions_need_a_shown_post(before, after),
-    )
-    proved require kept_additions
 
     kept_payees = tx.keeps_rule(
       "a purse moves by what the board records for its owner",
@@ -319,11 +281,7 @@ pub State is saved_state.Stored {
       checks.keeps_rule("a statement adds up to its purse", rules.statements_add_up(before, after))
     proved require kept_statements
 
-    kept_stand_ins = checks.keeps_rule(
-      "a hidden post shows only its stand-in",
-      rules.hidden_posts_show_stand_ins(before, after),
-    )
-    proved require kept_stand_ins
     posting.check_invariants(before, after, edit checks)
+    hiding.check_invariants(before, after, edit checks)
   }
 }

@@ -145,12 +145,12 @@ fn rewordings_are_dated(before: State, after: State, tx: Tx) -> Bool {
 }
 
 // What the author wrote, wherever it's kept. Private rows can be compared without being read.
-pub fn question_words(db: State, id: Int) -> Hidden<Wording>? {
+internal fn question_words(db: State, id: Int) -> Hidden<Wording>? {
   question = try db.questions.get(id)
   db.hidden_questions.get(id) else posts.hidden(question.author_id, question.wording)
 }
 
-pub fn answer_words(db: State, key: (Int, Int)) -> Hidden<AnswerText>? {
+internal fn answer_words(db: State, key: (Int, Int)) -> Hidden<AnswerText>? {
   answer = try db.answers.get(key)
   db.hidden_answers.get(key) else posts.hidden(answer.author_id, answer.text)
 }
