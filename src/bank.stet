@@ -2,7 +2,7 @@
 import ../share/terms { starting_purse }
 import ./ledger { Entry }
 import ./reward { Amount, Award, Closing, Payout, Reward, paid_to }
-import ./rules
+import ./rules/purses as purse_rules
 import ./state { State }
 
 // Gives a member their points, unless they've had them.
@@ -76,7 +76,8 @@ pub fn close(edit db: State, question_id: Int, moderator_id: Str, now: Moment) {
 
 fn pay_out(edit db: State, question_id: Int, payouts: [Payout], now: Moment) {
   claim every id: Text { db.purse(id) == (old db).purse(id) + paid_to(payouts, id) }
-  claim db.purses.sum_change(old db.purses, rules.gain) == payouts.sum(payout => payout.points)
+  claim db.purses.sum_change(old db.purses, purse_rules.gain)
+    == payouts.sum(payout => payout.points)
   claim new_lines_are_for(payouts, question_id, now, old db, db)
 
   for done, payout in payouts {
@@ -84,7 +85,7 @@ fn pay_out(edit db: State, question_id: Int, payouts: [Payout], now: Moment) {
       db.purse(id) == (old db).purse(id) + paid_to(payouts[..done], id)
     }
 
-    invariant db.purses.sum_change(old db.purses, rules.gain)
+    invariant db.purses.sum_change(old db.purses, purse_rules.gain)
       == payouts[..done].sum(it => it.points)
 
     invariant new_lines_are_for(payouts, question_id, now, old db, db)
@@ -106,7 +107,7 @@ spec fn new_lines_are_for(payouts: [Payout], id: Int, now: Moment, was: State, d
       db.ledger.row(number) is some(entry)
         and entry.question_id == id
         and entry.at == now
-        and rules.is_for_a_payout(entry, payouts)
+        and purse_rules.is_for_a_payout(entry, payouts)
     }
   }
 }

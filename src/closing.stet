@@ -6,7 +6,7 @@ import ./bank
 import ./board { Search }
 import ./notice_rules
 import ./notify
-import ./rules
+import ./rules/purses as purse_rules
 import ./shown_reward { ShownPayout }
 import ./state { State }
 
@@ -19,7 +19,7 @@ export mutation close(
   seen: Seen<List<ShownPayout>>,
 ) {
   // These rules are too long a proof for this change, unless they're taken one at a time here.
-  claim if succeeds and rules.purses_follow_the_board(old db, db, tx) returns it { it }
+  claim if succeeds and purse_rules.purses_follow_the_board(old db, db, tx) returns it { it }
   claim if succeeds and notice_rules.events_are_told(old db, db, tx) returns it { it }
 
   access.check_may_close(db, user, tx.now, id)

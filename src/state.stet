@@ -14,7 +14,6 @@ import ./posts {
 }
 import ./reward { Reward }
 import ./roles { Role }
-import ./rules
 import ./rules/bars
 import ./rules/closing
 import ./rules/hiding
@@ -22,6 +21,7 @@ import ./rules/joining
 import ./rules/naming
 import ./rules/pledging
 import ./rules/posting
+import ./rules/purses
 
 // A form shows the message that follows each `where`.
 pub type UserName = Text
@@ -209,30 +209,7 @@ pub State is saved_state.Stored {
     closing.check(before, after, edit tx)
     hiding.check(before, after, edit tx)
     bars.check(before, after, edit tx)
-
-    kept_purses = tx.keeps_rule(
-      "nobody spends someone else's points",
-      rules.only_own_purse_shrinks(before, after, tx),
-    )
-    proved require kept_purses
-
-    kept_ledger = tx.keeps_rule(
-      "a statement's lines never change",
-      after.ledger.all_old_rows(before.ledger, _ => false),
-    )
-    proved require kept_ledger
-
-    kept_payees = tx.keeps_rule(
-      "a purse moves by what the board records for its owner",
-      rules.purses_follow_the_board(before, after, tx),
-    )
-    proved require kept_payees
-
-    kept_lines = tx.keeps_rule(
-      "each line of a statement says what happened",
-      rules.lines_say_what_happened(before, after, tx),
-    )
-    proved require kept_lines
+    purses.check(before, after, edit tx)
 
     kept_reminders = tx.keeps_rule(
       "a question's reminder comes once, and not early",
@@ -273,14 +250,7 @@ pub State is saved_state.Stored {
 
   // These are also tested on the rows that a new release starts with.
   fn invariants(before: State, after: State, edit checks: saved_state.Checks) {
-    kept_points =
-      checks.keeps_rule("no point is created or lost", rules.points_are_conserved(before, after))
-    proved require kept_points
-
-    kept_statements =
-      checks.keeps_rule("a statement adds up to its purse", rules.statements_add_up(before, after))
-    proved require kept_statements
-
+    purses.check_invariants(before, after, edit checks)
     posting.check_invariants(before, after, edit checks)
     hiding.check_invariants(before, after, edit checks)
   }

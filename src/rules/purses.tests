@@ -1,11 +1,10 @@
 import system
-import ./bank
-import ./ledger { Entry, Reason }
-import ./reward { Award }
-import ./rules/sample {
+import ../bank
+import ../ledger { Reason }
+import ../reward { Award }
+import ./sample {
   adjust, change_adding_di, change_by, due, force_award, sample, set_pledge, start, verdict,
 }
-import ./state
 
 with Fs, Disk, FileInfo, FileControl = system.FakeDisk.new()
 

@@ -1,17 +1,48 @@
-// The rules that every change has to keep. Each compares the State before a change with the State
-// after it. state.stet names them, and has them proved.
-import server/saved_state { Tx }
-import ../share/terms { starting_purse }
-import ./ledger { Entry }
-import ./names
-import ./reward { Award, Payout, Reward }
-import ./roles
-import ./rules/naming
-import ./rules/pledging { added_awards }
-import ./rules/posting
-import ./state { State }
+// The rules on how points move between purses and the board, and on the statements that say so.
+import server/saved_state { Checks, Tx }
+import ../../share/terms { starting_purse }
+import ../ledger { Entry }
+import ../reward { Payout, Reward }
+import ../state { State }
+import ./pledging { added_awards }
 
-pub fn only_own_purse_shrinks(before: State, after: State, tx: Tx) -> Bool {
+pub inline fn check(before: State, after: State, edit tx: Tx) {
+  kept_spending_to_owners =
+    tx.keeps_rule("nobody spends someone else's points", only_own_purse_shrinks(before, after, tx))
+  proved require kept_spending_to_owners
+
+  kept_old_lines_unchanged = tx.keeps_rule(
+    "a statement's lines never change",
+    after.ledger.all_old_rows(before.ledger, _ => false),
+  )
+  proved require kept_old_lines_unchanged
+
+  kept_purses_with_the_board = tx.keeps_rule(
+    "a purse moves by what the board records for its owner",
+    purses_follow_the_board(before, after, tx),
+  )
+  proved require kept_purses_with_the_board
+
+  kept_new_lines_true = tx.keeps_rule(
+    "each line of a statement says what happened",
+    lines_say_what_happened(before, after, tx),
+  )
+  proved require kept_new_lines_true
+}
+
+pub inline fn check_invariants(before: State, after: State, edit checks: Checks) {
+  kept_total_of_points =
+    checks.keeps_rule("no point is created or lost", points_are_conserved(before, after))
+  proved require kept_total_of_points
+
+  kept_statements_adding_up =
+    checks.keeps_rule("a statement adds up to its purse", statements_add_up(before, after))
+  proved require kept_statements_adding_up
+}
+
+// ## Purses
+
+fn only_own_purse_shrinks(before: State, after: State, tx: Tx) -> Bool {
   after.purses.all_changes(before.purses, (id, old_purse, new_purse) => {
     new_purse is some(points) and (id == tx.user_id or points >= (old_purse else 0))
   })
@@ -47,8 +78,20 @@ fn net_winnings(reward: Reward, member_id: Str) -> Int {
   won + (paid else 0) - given - reward.pledge_of(member_id)
 }
 
+// A new purse brings its starting points, and every other change adds up to nothing.
+fn points_are_conserved(before: State, after: State) -> Bool {
+  after.purses.total_change(before.purses, gain)
+      + after.rewards.total_change(before.rewards, reward => reward.held())
+    == 0
+}
+
+// How far a purse is above what it began with.
+pub fn gain(purse: Size) -> Int { Int(purse) - starting_purse }
+
+// ## Statements
+
 // A statement's totals of what was won and given go by each line's reason.
-pub fn lines_say_what_happened(before: State, after: State, tx: Tx) -> Bool {
+fn lines_say_what_happened(before: State, after: State, tx: Tx) -> Bool {
   after.ledger.all_changes(before.ledger, (_, _, new_entry) => {
     new_entry is some(entry) and entry.at == tx.now and has_just_happened(before, after, entry)
   })
@@ -82,17 +125,7 @@ pub fn is_for_a_payout(entry: Entry, payouts: [Payout]) -> Bool {
   })
 }
 
-// How far a purse is above what it began with.
-pub fn gain(purse: Size) -> Int { Int(purse) - starting_purse }
-
-// A new purse brings its starting points, and every other change adds up to nothing.
-pub fn points_are_conserved(before: State, after: State) -> Bool {
-  after.purses.total_change(before.purses, gain)
-      + after.rewards.total_change(before.rewards, reward => reward.held())
-    == 0
-}
-
-pub fn statements_add_up(before: State, after: State) -> Bool {
+fn statements_add_up(before: State, after: State) -> Bool {
   after.ledger.totals_match(
     before.ledger,
     key: entry => entry.member_id,
