@@ -4,8 +4,8 @@ import server/backend { Now, Tx, User }
 import ./access
 import ./bank
 import ./board { Search }
-import ./notice_rules
 import ./notify
+import ./rules/notices as notice_rules
 import ./rules/purses as purse_rules
 import ./shown_reward { ShownPayout }
 import ./state { State }

@@ -7,7 +7,6 @@ import server/store
 import ./ledger { Entry, EntryIndexes }
 import ./names { NameIndexes }
 import ./notice { Notice, NoticeIndexes }
-import ./notice_rules
 import ./posts {
   Answer, AnswerIndexes, AnswerText, Comment, CommentIndexes, Hidden, Question, QuestionIndexes,
   Wording,
@@ -19,6 +18,7 @@ import ./rules/closing
 import ./rules/hiding
 import ./rules/joining
 import ./rules/naming
+import ./rules/notices
 import ./rules/pledging
 import ./rules/posting
 import ./rules/purses
@@ -210,42 +210,7 @@ pub State is saved_state.Stored {
     hiding.check(before, after, edit tx)
     bars.check(before, after, edit tx)
     purses.check(before, after, edit tx)
-
-    kept_reminders = tx.keeps_rule(
-      "a question's reminder comes once, and not early",
-      notice_rules.reminders_come_once(before, after, tx),
-    )
-    proved require kept_reminders
-
-    kept_telling = tx.keeps_rule(
-      "each event gives one true notice to each member that it names",
-      notice_rules.events_are_told(before, after, tx),
-    )
-    proved require kept_telling
-
-    kept_quiet = tx.keeps_rule(
-      "nothing but an event gives a notice",
-      notice_rules.notices_have_an_event(before, after),
-    )
-    proved require kept_quiet
-
-    kept_marks = tx.keeps_rule(
-      "only its member marks a notice read, and what it says never changes",
-      notice_rules.only_its_member_marks_a_notice(before, after, tx),
-    )
-    proved require kept_marks
-
-    kept_notices = tx.keeps_rule(
-      "a notice is removed with its comment, and only then",
-      notice_rules.notices_go_only_with_their_comment(before, after),
-    )
-    proved require kept_notices
-
-    kept_mail = tx.keeps_rule(
-      "only its member turns mail on or off",
-      after.mail_off.all_changes(before.mail_off, (id, _, _) => id == tx.user_id),
-    )
-    proved require kept_mail
+    notices.check(before, after, edit tx)
   }
 
   // These are also tested on the rows that a new release starts with.

@@ -1,10 +1,9 @@
-// These tests break each rule about notices on purpose, as rules.tests does for the others.
 import system
-import ./bank
-import ./notice { Event, Notice }
-import ./posts { Answer, Comment }
-import ./reward { Award }
-import ./rules/sample {
+import ../bank
+import ../notice { Event, Notice }
+import ../posts { Answer, Comment }
+import ../reward { Award }
+import ./sample {
   Change, answer_by, change_by, comment_by, due, hide_answer, hide_question, sample, start, verdict,
 }
 

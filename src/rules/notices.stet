@@ -1,11 +1,48 @@
-// The rules that every change has to keep about notices. Like those in rules.stet, they compare the
-// State before a change with the State after it, and so find each event without notify.stet.
+// The rules on notices. They find each event from what has changed, and so without notify.stet.
 import server/saved_state { Tx }
-import ../share/terms { two_weeks }
-import ./notice { Event, Notice }
-import ./reward { Payout, paid_for_answers }
-import ./rules/pledging { added_awards }
-import ./state { State }
+import ../../share/terms { two_weeks }
+import ../notice { Event, Notice }
+import ../reward { Payout, paid_for_answers }
+import ../state { State }
+import ./pledging { added_awards }
+
+pub inline fn check(before: State, after: State, edit tx: Tx) {
+  kept_reminders_to_one = tx.keeps_rule(
+    "a question's reminder comes once, and not early",
+    reminders_come_once(before, after, tx),
+  )
+  proved require kept_reminders_to_one
+
+  kept_events_told = tx.keeps_rule(
+    "each event gives one true notice to each member that it names",
+    events_are_told(before, after, tx),
+  )
+  proved require kept_events_told
+
+  kept_notices_to_events =
+    tx.keeps_rule("nothing but an event gives a notice", notices_have_an_event(before, after))
+  proved require kept_notices_to_events
+
+  kept_marking_to_members = tx.keeps_rule(
+    "only its member marks a notice read, and what it says never changes",
+    only_its_member_marks_a_notice(before, after, tx),
+  )
+  proved require kept_marking_to_members
+
+  kept_notices_from_removal = tx.keeps_rule(
+    "a notice is removed with its comment, and only then",
+    notices_go_only_with_their_comment(before, after),
+  )
+  proved require kept_notices_from_removal
+
+  kept_mail_choice_their_own = tx.keeps_rule(
+    "only its member turns mail on or off",
+    after.mail_off.all_changes(before.mail_off, (id, _, _) => id == tx.user_id),
+  )
+  proved require kept_mail_choice_their_own
+}
+
+// ## Each event is told
 
 // A change can hold only one of these events, since all of its new notices have to be of that one.
 pub fn events_are_told(before: State, after: State, tx: Tx) -> Bool {
@@ -123,8 +160,10 @@ fn tells_just(
     })
 }
 
+// ## Nothing else is
+
 // If there was an event, `events_are_told` says who gets a notice of it, and what that says.
-pub fn notices_have_an_event(before: State, after: State) -> Bool {
+fn notices_have_an_event(before: State, after: State) -> Bool {
   after.notices.all_changes(before.notices, (_, old_notice, new_notice) => {
     old_notice is not none
       or (new_notice is some(notice) and has_just_happened(before, after, notice))
@@ -155,7 +194,9 @@ fn is_reminded(db: State, id: Int) -> Bool {
   db.questions.read(id, it => it.is_reminded) else false
 }
 
-pub fn reminders_come_once(before: State, after: State, tx: Tx) -> Bool {
+// The 48 hours are written out, and aren't `terms.reminder_lead`. The code goes by that, so a slip
+// there would move the reminder and this rule together.
+fn reminders_come_once(before: State, after: State, tx: Tx) -> Bool {
   after.questions.all_changes(before.questions, (id, _, new_question) => {
     question = new_question else return false
     if is_reminded(before, id) { return question.is_reminded }
@@ -163,7 +204,9 @@ pub fn reminders_come_once(before: State, after: State, tx: Tx) -> Bool {
   })
 }
 
-pub fn only_its_member_marks_a_notice(before: State, after: State, tx: Tx) -> Bool {
+// ## Once it's given
+
+fn only_its_member_marks_a_notice(before: State, after: State, tx: Tx) -> Bool {
   after.notices.all_changes(before.notices, (key, old_notice, new_notice) => {
     was = old_notice else return true
     now = new_notice else return true
@@ -173,7 +216,7 @@ pub fn only_its_member_marks_a_notice(before: State, after: State, tx: Tx) -> Bo
   })
 }
 
-pub fn notices_go_only_with_their_comment(before: State, after: State) -> Bool {
+fn notices_go_only_with_their_comment(before: State, after: State) -> Bool {
   after.notices.all_changes(before.notices, (_, old_notice, new_notice) => {
     was = old_notice else return true
     new_notice is not none
