@@ -1,5 +1,5 @@
-// What the server saves, and the rules that it follows. Rows are held in memory, and each change is
-// synced to a log on disk before the reply is sent.
+// What the server saves. Rows are held in memory, and each change is synced to a log on disk before
+// the reply is sent. The rules that it follows are in rules/, with a file for each topic.
 import time
 import server/members
 import server/saved_state
@@ -22,6 +22,8 @@ import ./rules/notices
 import ./rules/pledging
 import ./rules/posting
 import ./rules/purses
+
+// ## The tables
 
 // A form shows the message that follows each `where`.
 pub type UserName = Text
@@ -69,6 +71,8 @@ pub type State {
 }
 
 pub State is store.Tables
+
+// ## Lookups
 
 pub fn State.purse(self, member_id: Str) -> Size { @purses.get(member_id) else 0 }
 pub fn State.reward(self, question_id: Int) -> Reward { @rewards.get(question_id) else Reward {} }
@@ -162,6 +166,8 @@ pub fn State.posts_today(self, author_id: Str, now: Moment) -> Int {
     + @comments.count_by(it => it.author_and_day, key)
 }
 
+// ## The store and its rules
+
 pub const database = saved_state.Database<State>.new()
 
 // Users sign in with an email address that they've shown is theirs. Their session is in a cookie.
@@ -181,7 +187,8 @@ pub State is saved_state.Stored {
   staff_role = Role.moderator.rank()  // The lowest rank for an export that takes `Staff`.
 
   // This runs after every change, whichever mutation or sign-up made it, and nothing is saved if a
-  // rule is broken. Each `proved require` also has `stet prove` show that no change can break it.
+  // rule is broken. Each topic's `check` names its rules, and a `proved require` there also has
+  // `stet prove` show that no change can break one.
   fn rules(before: State, after: State, edit tx: saved_state.Tx) {
     // A new table won't compile until it's listed here, as a reminder to give it a rule.
     State {
