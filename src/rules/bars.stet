@@ -1,6 +1,7 @@
 // The rules on what bars a moderator from closing a question: that it goes on record, and that the
-// record then stops them.
+// record then stops them. ../bars.stet says why.
 import server/saved_state { Tx }
+import server/store
 import ../state { State }
 
 pub inline fn check(before: State, after: State, edit tx: Tx) {
@@ -22,7 +23,7 @@ pub inline fn check(before: State, after: State, edit tx: Tx) {
 
   kept_bar_for_a_stake = tx.keeps_rule(
     "no moderator closes a question in which they have a stake and have hidden a post or disabled a backer",
-    closers_are_impartial(before, after),
+    hiders_and_disablers_close_only_without_a_stake(before, after),
   )
   proved require kept_bar_for_a_stake
 
@@ -34,6 +35,13 @@ pub inline fn check(before: State, after: State, edit tx: Tx) {
 }
 
 // ## The records
+
+type Record = store.Table<(Int, Text), ()>
+
+// No row is removed, and none is added in someone else's name.
+fn only_gains_own_rows(was: Record, now: Record, tx: Tx) -> Bool {
+  now.all_changes(was, (key, old_row, _) => old_row is none and key.1 == tx.user_id)
+}
 
 // A post names its hider until it's restored, but a row of `hiders` stays for good.
 fn hidings_are_recorded(before: State, after: State, tx: Tx) -> Bool {
@@ -53,10 +61,7 @@ fn hidings_are_recorded(before: State, after: State, tx: Tx) -> Bool {
       before.hidden_answers,
       (key, _, _) => answer_hider_is_right(before, after, tx, key),
     )
-    and after.hiders.all_changes(
-      before.hiders,
-      (key, old_row, _) => old_row is none and key.1 == tx.user_id,
-    )
+    and only_gains_own_rows(before.hiders, after.hiders, tx)
 }
 
 fn question_hider_is_right(before: State, after: State, tx: Tx, id: Int) -> Bool {
@@ -78,20 +83,23 @@ fn answer_hider_is_right(before: State, after: State, tx: Tx, key: (Int, Int)) -
   }
 }
 
-// A hiding from before the names were kept counts as nobody's, and so not as the restorer's own.
+// Each restoring that counts goes on record, and a change that has none leaves the record alone.
 fn restorings_are_recorded(before: State, after: State, tx: Tx) -> Bool {
   none_counts = after.hidden_answers.all_changes(before.hidden_answers, (key, _, _) => {
     not counts_as_restoring(before, after, tx, key)
   })
 
-  after.hidden_answers.all_changes(before.hidden_answers, (key, _, _) => {
-    not counts_as_restoring(before, after, tx, key) or after.restorers.has((key.0, tx.user_id))
-  })
-    and after.restorers.all_changes(before.restorers, (key, old_row, _) => {
-      old_row is none and key.1 == tx.user_id and not none_counts
+  if none_counts {
+    return after.restorers.all_changes(before.restorers, (_, _, _) => false)
+  }
+
+  only_gains_own_rows(before.restorers, after.restorers, tx)
+    and after.hidden_answers.all_changes(before.hidden_answers, (key, _, _) => {
+      not counts_as_restoring(before, after, tx, key) or after.restorers.has((key.0, tx.user_id))
     })
 }
 
+// A hiding from before the names were kept counts as nobody's, and so not as the restorer's own.
 fn counts_as_restoring(before: State, after: State, tx: Tx, key: (Int, Int)) -> Bool {
   not after.hidden_answers.has(key)
     and before.answers.get(key) is some(answer)
@@ -101,16 +109,13 @@ fn counts_as_restoring(before: State, after: State, tx: Tx, key: (Int, Int)) -> 
 
 // A rule can't see that an account has just been disabled, so `people.set_disabled` claims that.
 fn disablers_stay_on_record(before: State, after: State, tx: Tx) -> Bool {
-  after.disablers.all_changes(
-    before.disablers,
-    (key, old_row, _) => old_row is none and key.1 == tx.user_id,
-  )
+  only_gains_own_rows(before.disablers, after.disablers, tx)
 }
 
 // ## What they stop
 
 // A closing leaves the undecided pledges as they were, so `after` still shows who had one.
-fn closers_are_impartial(before: State, after: State) -> Bool {
+fn hiders_and_disablers_close_only_without_a_stake(before: State, after: State) -> Bool {
   after.rewards.all_changes(before.rewards, (id, _, _) => {
     reward = after.reward(id)
     closer_id = reward.closing?.moderator_id else return true
