@@ -5,6 +5,7 @@ import server/backend { User }
 import server/members { Member, Members }
 import server/private_rows
 import ../share/terms { max_answers_each, max_comments_each, max_daily_posts, two_weeks }
+import ./bars
 import ./ledger { Entry }
 import ./notice { Notice }
 import ./posts { Answer, Comment, Hidden, Listing, Question }
@@ -13,9 +14,6 @@ import ./state { State }
 
 const closed: Literal = "This question has been closed."
 const only_moderators_close: Literal = "Only a moderator can close a question."
-const hider_cannot_close: Literal = "You have a stake in this question and have hidden a post in it, so another moderator must close it."
-const disabler_cannot_close: Literal = "You have a stake in this question and have disabled one of its backers, so another moderator must close it."
-const restorer_cannot_close: Literal = "You have restored your own answer to this question after someone else hid it, so another moderator must close it."
 
 // ## Joining
 
@@ -88,6 +86,8 @@ fn involves_others(db: State, user: User, id: Int) -> Bool {
   (db.reward(id).backers() + db.answerers(id)).any(member_id => member_id != user.id)
 }
 
+// ## Closing
+
 pub fn check_may_close(db: State, user: User, now: Moment, id: Int) {
   claim succeeds
     == (db.questions.row(id) is some(saved)
@@ -119,19 +119,10 @@ pub fn may_close_any(db: State, user: User, now: Moment, listed: [Listing]) -> B
   roles.can_moderate(user.role) and listed.any(it => closing_refusal(db, user, now, it.id) is none)
 }
 
-// Why another moderator has to close an open question. Hiding a post or disabling a backer stops
-// awards, and restoring a post brings back its share, so a moderator with a stake could otherwise
-// steer the payouts.
+// Why another moderator has to close an open question.
 pub fn closing_bar(db: State, user: User, id: Int) -> Literal? {
-  (has_hidden, has_restored) = (db.hiders.has((id, user.id)), db.restorers.has((id, user.id)))
-  has_stepped_in = has_hidden or has_restored or db.disablers.has((id, user.id))
-  if not roles.can_moderate(user.role) or not has_stepped_in { return none }
-  reward = db.reward(id)
-  if not reward.is_open() { return none }
-  if has_restored { return restorer_cannot_close }
-  has_stake = reward.undecided.has(user.id) or db.answerers(id).has(user.id)
-  if not has_stake { return none }
-  if has_hidden { hider_cannot_close } else { disabler_cannot_close }
+  if not roles.can_moderate(user.role) or not db.is_open(id) { return none }
+  bars.against(db, id, user.id).map(bar => bar.reason())
 }
 
 // ## Answers

@@ -100,7 +100,7 @@ fn has_words(wording: Wording, words: Set<Text>) -> Bool {
 }
 
 fn is_on(shelf: Shelf, db: State, now: Moment, question: Listing) -> Bool {
-  is_open = db.rewards.read(question.id, reward => reward.is_open()) else true
+  is_open = db.is_open(question.id)
   match shelf {
     :open => is_open
     :unanswered => is_open and db.answers.count_under(question.id) == 0

@@ -3,6 +3,7 @@
 // stand-in takes their place.
 import server/backend { Staff, Tx, User }
 import ./access
+import ./bars
 import ./notify
 import ./posts { Answer, Hidden, Question, answer_stand_in, question_stand_in }
 import ./state { State }
@@ -13,7 +14,7 @@ export mutation set_question(staff: Staff, edit db: State, edit tx: Tx, id: Int,
   if is_hidden and not db.hidden_questions.has(id) {
     db.hidden_questions.insert(id, posts.hidden(saved.author_id, saved.wording))
     db.questions.put(id, Question { ..saved, wording: question_stand_in, hidden_by: tx.user_id })
-    db.hiders.put((id, tx.user_id), ())
+    bars.record_hiding_question(edit db, tx.user_id, id)
     notify.of_hiding(edit db, edit tx, id, none)
   } else if not is_hidden and db.hidden_questions.get(id) is some(hidden) {
     wording = original_words(user, hidden, saved.author_id)
@@ -36,15 +37,13 @@ export mutation set_answer(
   if is_hidden and not db.hidden_answers.has(key) {
     db.hidden_answers.insert(key, posts.hidden(saved.author_id, saved.text))
     db.answers.put(key, Answer { ..saved, text: answer_stand_in, hidden_by: tx.user_id })
-    if saved.author_id != tx.user_id { db.hiders.put((question_id, tx.user_id), ()) }
+    bars.record_hiding_answer(edit db, tx.user_id, question_id, saved)
     notify.of_hiding(edit db, edit tx, question_id, number)
   } else if not is_hidden and db.hidden_answers.get(key) is some(hidden) {
     text = original_words(user, hidden, saved.author_id)
     db.answers.put(key, Answer { ..saved, text, hidden_by: none })
     db.hidden_answers.remove(key)
-    if saved.author_id == tx.user_id and saved.hidden_by != tx.user_id {
-      db.restorers.put((question_id, tx.user_id), ())
-    }
+    bars.record_restoring(edit db, tx.user_id, question_id, saved)
   }
 }
 

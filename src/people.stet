@@ -12,6 +12,7 @@ import ./account
 import ./account { UserName }
 import ./account_mail
 import ./bank
+import ./bars
 import ./names
 import ./roles
 import ./roles { Role }
@@ -111,39 +112,13 @@ export mutation set_disabled(
 ) {
   // A disabling goes on record wherever it locks a backer out, and nothing else does.
   spec locks_out = is_disabled and (old tx).members.get(id)?.disabled == false
-  claim if succeeds and locks_out { records_disabling(old db, db, tx.user_id, id) }
+  claim if succeeds and locks_out { bars.records_disabling(old db, db, tx.user_id, id) }
   claim if not locks_out { identical(db, old db) }
 
   if is_disabled {
-    if tx.members.get(id)?.disabled == false { record_disabling(edit db, tx.user_id, id) }
+    if tx.members.get(id)?.disabled == false { bars.record_disabling(edit db, tx.user_id, id) }
     members.disable(edit tx, id, members.as_staff(staff), database)
   } else {
     members.enable(edit tx, id, members.as_staff(staff), database)
-  }
-}
-
-// The member can't award their pledges now, so a moderator with a stake mustn't close over them.
-fn record_disabling(edit db: State, moderator_id: Str, member_id: Str) {
-  claim records_disabling(old db, db, moderator_id, member_id)
-
-  backed = db.rewards.all().keys().filter(id => db.open_pledge(id, member_id) > 0)
-  for done, question_id in backed {
-    invariant every id: Int {
-      (db.disablers.row((id, moderator_id)) is not none)
-        == ((old db).disablers.row((id, moderator_id)) is not none or backed[..done].has(id))
-    }
-
-    db.disablers.put((question_id, moderator_id), ())
-  }
-}
-
-// The moderator is added to just the open questions where the member has an undecided pledge.
-spec fn records_disabling(was: State, db: State, moderator_id: Str, member_id: Str) -> Bool {
-  every id: Int {
-    (db.disablers.row((id, moderator_id)) is not none)
-      == (was.disablers.row((id, moderator_id)) is not none
-        or (was.rewards.row(id) is some(reward)
-          and reward.closing is none
-          and reward.undecided.has(member_id)))
   }
 }

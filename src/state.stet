@@ -50,13 +50,9 @@ pub type State {
   pub hidden_questions: store.Table<Int, Hidden<Wording>> = store.Table(),
   pub hidden_answers: store.Table<(Int, Int), Hidden<AnswerText>> = store.Table(),
 
-  // A question's id, and a moderator who has ever hidden it or someone else's answer to it.
+  // A question's id, and a moderator who is on record there. bars.stet says for what.
   pub hiders: store.Table<(Int, Text), ()> = store.Table(),
-
-  // A question's id, and a moderator who has undone someone else's hiding of their answer to it.
   pub restorers: store.Table<(Int, Text), ()> = store.Table(),
-
-  // A question's id, and a moderator who has disabled someone with an undecided pledge on it.
   pub disablers: store.Table<(Int, Text), ()> = store.Table(),
 
   pub purses: store.Table<Text, Size> = store.Table(),    // by user id. A Size can't be negative.
@@ -151,6 +147,11 @@ pub fn State.leaves_out(self, member_id: Str, notice: Notice) -> Bool {
     :reminder(_) => @open_pledge(notice.question_id, member_id) == 0
     else => false
   }
+}
+
+// This doesn't copy the question's pledges, as `reward` does.
+pub fn State.is_open(self, question_id: Int) -> Bool {
+  @rewards.read(question_id, it => it.is_open()) else true
 }
 
 // What a member still has to award on a question.

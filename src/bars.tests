@@ -12,7 +12,7 @@ import ./people { id_of, invited }
 import ./races { race }
 import ./scenes { asks, backs, closes, outcome, purse_of, replies, rewards, sees, settling, told }
 
-const barred = "You have a stake in this question and have hidden a post in it, so another moderator must close it."
+const barred_for_hiding = "You have a stake in this question and have hidden a post in it, so another moderator must close it."
 
 fn award_one_point(id: Int, answer: Int) {
   cy = joined("cy")
@@ -36,18 +36,18 @@ test "a moderator who hides a rival and then answers can't close, even after res
       mo.send(Server.hiding.set_answer(id, 1, is_hidden))
       kill()
       start([])
-      expect outcome(mo, settling(mo, id)) == barred
+      expect outcome(mo, settling(mo, id)) == barred_for_hiding
       tab = mo.open_tab("/questions/{id}")
-      expect tab.is_visible(barred) and not tab.is_visible("Close question")
+      expect tab.is_visible(barred_for_hiding) and not tab.is_visible("Close question")
       tab.close()
     }
 
     for other in [ann, max] {
-      expect not other.open_tab("/questions/{id}").is_visible(barred)
+      expect not other.open_tab("/questions/{id}").is_visible(barred_for_hiding)
     }
 
     closes(max, id)
-    expect purse_of(mo) == 191 and not mo.open_tab("/questions/{id}").is_visible(barred)
+    expect purse_of(mo) == 191 and not mo.open_tab("/questions/{id}").is_visible(barred_for_hiding)
   })
 }
 
@@ -66,7 +66,7 @@ test "a stake alone bars nobody, but a pledge to a question that they hid does" 
     backs(mo, second, 10)
     mo.send(Server.hiding.set_question(second, true))
     move_clock(two_weeks)
-    expect outcome(mo, settling(mo, second)) == barred
+    expect outcome(mo, settling(mo, second)) == barred_for_hiding
     closes(max, second)
     expect purse_of(mo) == 191
   })
@@ -273,7 +273,7 @@ test "a moderator who is barred in several ways is told of a restoring first, an
     sets_disabled(mo, "ann", true)
     expect reasons_shown(mo, id) == [barred_for_disabling]
     mo.send(Server.hiding.set_answer(id, 1, true))
-    expect reasons_shown(mo, id) == [barred]
+    expect reasons_shown(mo, id) == [barred_for_hiding]
     max.send(Server.hiding.set_answer(id, 2, true))
     mo.send(Server.hiding.set_answer(id, 2, false))
     expect reasons_shown(mo, id) == [barred_for_restoring]
