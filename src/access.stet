@@ -17,12 +17,11 @@ const only_moderators_close: Literal = "Only a moderator can close a question."
 
 // ## Joining
 
-// Whether this account has yet to join, by an invitation that couldn't be sent now.
-pub fn has_lapsed_invitation(db: State, accounts: Members, account: Member) -> Bool {
-  if db.purses.has(account.id) { return false }
-  inviter_id = db.inviters.get(account.id) else return false
+// Whether the invitation of someone who has yet to join couldn't be sent now.
+pub fn has_lapsed_invitation(db: State, accounts: Members, invitee: Member) -> Bool {
+  inviter_id = db.inviters.get(invitee.id) else return false
   inviter = accounts.get(inviter_id) else panic("an account that has joined is never removed")
-  inviter.disabled or inviter.role < roles.with_rank(account.role).invited_by().rank()
+  inviter.disabled or inviter.role < roles.with_rank(invitee.role).invited_by().rank()
 }
 
 // ## Posting

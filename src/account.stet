@@ -4,8 +4,8 @@ import error
 import server/backend { Password, Session, User }
 import ../share/joining { anyone_may_join }
 import ./account_mail
+import ./admission
 import ./bank
-import ./mailboxes
 import ./names
 import ./roles { Role }
 import ./state { database, State }
@@ -21,7 +21,7 @@ pub fn name_of(db: State, user_id: Str) -> Text { db.names.get(user_id) else "" 
 
 // Names a new account, or corrects an invited one's name.
 pub fn set_name(edit db: State, id: Str, name: UserName) {
-  require not db.purses.has(id)
+  require not db.has_joined(id)
 
   if not names.shows_something(name) {
     fail error.with_field(error.bad_request("Enter a name that can be seen."), "name")
@@ -63,12 +63,7 @@ export mutation join(
   account_mail.check_can_send()
   backend.sign_up_with_code(edit session, email, password, code, database, (draft, user) => {
     // Only a right code gets this far, so a stranger can't find out who has an account.
-    if mailboxes.is_shared(draft.tx.members, user.id) {
-      fail error.conflict("That mailbox already has an account.")
-    }
-
-    set_name(edit draft.state, user.id, name)
-    bank.open_purse(edit draft.state, user.id, draft.tx.now)
+    admission.admit_newcomer(edit draft.state, draft.tx.members, user.id, name, draft.tx.now)
   })
 }
 

@@ -11,6 +11,7 @@ import server/password_reset
 import ./account
 import ./account { UserName }
 import ./account_mail
+import ./admission
 import ./bank
 import ./bars
 import ./names
@@ -26,18 +27,13 @@ pub fn add_first_admin() {
     "ADMIN_PASSWORD",
     database,
     Role.admin.rank(),
-    (draft, admin) => {
-      name_the_admin(edit draft.state, admin.id, draft.tx.role)
-      bank.open_purse(edit draft.state, admin.id, draft.tx.now)
-    },
+    (draft, admin) => admission.admit_admin(
+      edit draft.state,
+      admin.id,
+      draft.tx.role,
+      draft.tx.now,
+    ),
   )
-}
-
-// This name is given even if it's in use, which the rules allow for a change with this role.
-fn name_the_admin(edit db: State, id: Str, role: Int) {
-  require role == Role.admin.rank() and names.shows_something("Admin")
-
-  db.names.insert(id, "Admin")
 }
 
 pub data Person {
@@ -87,7 +83,7 @@ Invitation is backend.Change {
 // Removes someone who hasn't accepted, which ends their link and frees their address.
 export mutation withdraw(staff: Staff, edit db: State, edit tx: Tx, id: Text) {
   members.withdraw_invitation(edit tx, id, members.as_staff(staff), database)
-  if db.purses.has(id) { panic("an invitation can't be withdrawn once it's accepted") }
+  if db.has_joined(id) { panic("an invitation can't be withdrawn once it's accepted") }
   db.names.remove(id)
   db.inviters.remove(id)
 }
@@ -99,7 +95,7 @@ export mutation set_role(staff: Staff, edit db: State, edit tx: Tx, id: Text, ro
 
 fn give_role(staff: Staff, edit db: State, edit tx: Tx, id: Str, role: Role) {
   members.set_role(edit tx, id, role.rank(), members.as_staff(staff), database)
-  if tx.members.get(id)?.invited == true { db.inviters.put(id, tx.user_id) }
+  if not db.has_joined(id) { db.inviters.put(id, tx.user_id) }
 }
 
 // For someone who has left. They're signed out and can't sign in, and their rows stay.

@@ -1,8 +1,9 @@
 import test_tabs { open_tab }
-import server/members { Member }
 import server/saved_state
 import server/scenarios { anonymous, checkpoint }
+import ./access
 import ./account { joined, mailed_code, sign_in_by_form }
+import ./bank
 import ./main { play }
 import ./roles { Role }
 
@@ -31,15 +32,20 @@ test "an invitation from before its sender was recorded doesn't lapse" {
   expect not access.has_lapsed_invitation(State {}, accounts, invitee)
 }
 
+fn chooses_password(edit db: State, id: Str) {
+  tx = saved_state.fake_tx("", Moment.epoch())
+  join_if_invited(edit db, tx.members, Member { id, name: "{id}@example.com", role: 0 }, tx.now)
+}
+
 test "a shared name stops an older invitation until it's corrected, but doesn't stop a reset" {
   var db = State {}
   now = Moment.epoch()
   for id in ["first", "second", "invited"] { db.names.put(id, "Bo") }
   for id in ["first", "second"] { bank.open_purse(edit db, id, now) }
-  admit(edit db, "second", now)
-  expect admit(edit db, "invited", now) fails e and e.status == 403
+  chooses_password(edit db, "second")
+  expect chooses_password(edit db, "invited") fails e and e.status == 403
 
   db.names.put("invited", "Bob")
-  admit(edit db, "invited", now)
+  chooses_password(edit db, "invited")
   expect db.purses.all().values() == [100, 100, 100]
 }

@@ -23,7 +23,7 @@ export query list(user: User, db: State) -> List<Standing> {
 }
 
 export query profile(user: User, db: State, id: Text) -> Profile {
-  if not db.purses.has(id) { fail calls.not_found("There's no such member.") }
+  if not db.has_joined(id) { fail calls.not_found("There's no such member.") }
 
   answers = answers_by(db, user, id)
   asked = access.listed_questions(db, user).filter(question => question.author_id == id)

@@ -73,6 +73,9 @@ pub State is store.Tables
 pub fn State.purse(self, member_id: Str) -> Size { @purses.get(member_id) else 0 }
 pub fn State.reward(self, question_id: Int) -> Reward { @rewards.get(question_id) else Reward {} }
 
+// An account gets its purse when it joins, so one that's only invited has none.
+pub fn State.has_joined(self, id: Str) -> Bool { @purses.has(id) }
+
 // Whether any other account has this one's name, even an invited or disabled one.
 pub fn State.has_namesake(self, id: Str) -> Bool {
   claim result
