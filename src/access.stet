@@ -1,7 +1,7 @@
 // Who may see and do what. Queries and mutations get their rows from these functions, and don't
 // test the user themselves. The screens ask them too, and so offer only what would be allowed.
 import calls
-import server/backend { User }
+import server/backend { Staff, User }
 import server/members { Member, Members }
 import server/private_rows
 import ../share/terms { max_answers_each, max_comments_each, max_daily_posts, two_weeks }
@@ -9,13 +9,31 @@ import ./bars
 import ./ledger { Entry }
 import ./notice { Notice }
 import ./posts { Answer, Comment, Hidden, Listing, Question }
-import ./roles
+import ./roles { Role }
 import ./state { State }
 
 const closed: Literal = "This question has been closed."
 const only_moderators_close: Literal = "Only a moderator can close a question."
 
-// ## Joining
+// ## Accounts
+
+pub fn is_moderator(user: User) -> Bool { roles.can_moderate(user.role) }
+pub fn is_admin(user: User) -> Bool { user.role >= Role.admin.rank() }
+
+// Staff can change those of a lower rank, and admins can also demote or disable each other. Nobody
+// can change their own account, so an admin is always left. This is what the screen offers, and
+// Stet's `members.as_staff` holds each change to it.
+pub fn may_change_account(staff: Staff, account: Member) -> Bool {
+  account.role < staff.role
+    or (account.role == staff.role and staff.role >= Role.admin.rank() and account.id != staff.id)
+}
+
+pub fn check_may_invite(staff: Staff, role: Role) { check_at_least(staff, role.invited_by()) }
+pub fn check_may_give_roles(staff: Staff) { check_at_least(staff, :admin) }
+
+fn check_at_least(staff: Staff, least: Role) {
+  if staff.role < least.rank() { fail calls.forbidden("You aren't allowed to do that.") }
+}
 
 // Whether the invitation of someone who has yet to join couldn't be sent now.
 pub fn has_lapsed_invitation(db: State, accounts: Members, invitee: Member) -> Bool {

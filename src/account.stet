@@ -3,11 +3,11 @@ import calls
 import error
 import server/backend { Password, Session, User }
 import ../share/joining { anyone_may_join }
+import ./access
 import ./account_mail
 import ./admission
 import ./bank
 import ./names
-import ./roles { Role }
 import ./state { database, State }
 
 pub type UserName = state.UserName
@@ -41,8 +41,8 @@ export query me(user: User, db: State) -> Me {
     id: user.id,
     name: name_of(db, user.id),
     purse: db.purse(user.id),
-    is_moderator: roles.can_moderate(user.role),
-    is_admin: user.role >= Role.admin.rank(),
+    is_moderator: access.is_moderator(user),
+    is_admin: access.is_admin(user),
   }
 }
 

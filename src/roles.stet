@@ -1,6 +1,5 @@
 // Each account has one role, which is saved as its rank (`user.role`). An export that takes `Staff`
 // in place of `User` refuses anyone whose rank is below a moderator's.
-import calls
 
 pub type Role = member | moderator | admin
 
@@ -25,7 +24,3 @@ pub fn can_moderate(rank: Int) -> Bool { rank >= Role.moderator.rank() }
 
 // The rules and the code both call that, so only this would notice a mistake in it.
 claim every role: Role { can_moderate(role.rank()) == (role != :member) }
-
-pub fn check_at_least(rank: Int, least: Role) {
-  if rank < least.rank() { fail calls.forbidden("You aren't allowed to do that.") }
-}
