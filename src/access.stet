@@ -8,7 +8,7 @@ import ../share/terms { max_answers_each, max_comments_each, max_daily_posts, tw
 import ./bars
 import ./ledger { Entry }
 import ./notice { Notice }
-import ./posts { Answer, Comment, Hidden, Listing, Question }
+import ./posts { Answer, Comment, Hidden, Listing, Question, Wording }
 import ./roles { Role }
 import ./state { State }
 
@@ -196,18 +196,27 @@ fn answer_refusal(
 
 // ## Hidden posts
 
+// A hidden post's words, or none if this user may not read them.
 pub fn hidden_words<T>(user: User, hidden: Hidden<T>) -> read T? {
   from hidden
   claim if result is not none { hidden.owner == user.id or roles.can_moderate(user.role) }
 
-  words_for(user.id, user.role, hidden)
+  words_if_allowed(user.id, user.role, hidden)
 }
 
-fn words_for<T>(reader_id: Str, role: Int, hidden: Hidden<T>) -> read T? {
+fn words_if_allowed<T>(reader_id: Str, role: Int, hidden: Hidden<T>) -> read T? {
   from hidden
 
   if hidden.owner != reader_id and not roles.can_moderate(role) { return none }
   hidden.read(private_rows.read_as(hidden.owner))?.words
+}
+
+// ## Titles
+
+// What every member may see, which is the stand-in while the question is hidden.
+pub fn public_title(db: State, id: Int) -> Text {
+  db.questions.read(id, saved => Text(saved.wording.title))
+    else panic("a question is never removed")
 }
 
 // A question's title, as this user may see it.
@@ -216,11 +225,7 @@ pub fn title(db: State, user: User, id: Int) -> Text {
     or db.hidden_questions.row(id)?.owner == user.id
     or roles.can_moderate(user.role)
 
-  if db.hidden_questions.get(id) is some(hidden) and hidden_words(user, hidden) is some(words) {
-    return words.title
-  }
-
-  public_title(db, id)
+  title_as_read(db, id, hidden => hidden_words(user, hidden).map(words => Text(words.title)))
 }
 
 // The same for the account that a mail goes to, since a job has no user.
@@ -229,17 +234,15 @@ pub fn title_in_mail(db: State, to: Member, id: Int) -> Text {
     or db.hidden_questions.row(id)?.owner == to.id
     or roles.can_moderate(to.role)
 
-  if db.hidden_questions.get(id) is some(hidden)
-      and words_for(to.id, to.role, hidden) is some(words) {
-    return words.title
-  }
-
-  public_title(db, id)
+  title_as_read(db, id, hidden => {
+    words_if_allowed(to.id, to.role, hidden).map(words => Text(words.title))
+  })
 }
 
-fn public_title(db: State, id: Int) -> Text {
-  db.questions.read(id, saved => Text(saved.wording.title))
-    else panic("a question is never removed")
+// The caller does the reading, since main.stet lets only two functions look at a hidden post.
+fn title_as_read(db: State, id: Int, read_hidden: pure fn(Hidden<Wording>) -> Text?) -> Text {
+  hidden = db.hidden_questions.get(id) else return public_title(db, id)
+  read_hidden(hidden) else public_title(db, id)
 }
 
 // ## Comments

@@ -79,7 +79,8 @@ pub CommentIndexes is store.Indexes<(Int, Text), Comment> {
   }
 }
 
-// The words of a post that a moderator has hidden. Only `access.hidden_words` can read them.
+// The words of a post that a moderator has hidden. Only `access.hidden_words` and
+// `access.title_in_mail` can read them, as main.stet claims.
 pub type Hidden<T> = Private<Original<T>>
 pub data Original<T> { words: T }
 

@@ -45,7 +45,7 @@ fn find_open_pledges(db: State, user: User) -> List<OpenPledge> {
     reward = db.reward(id)
     if not reward.is_open() or reward.pledge_of(user.id) == 0 { continue }
     found.push(OpenPledge {
-      question: questions.link(db, user, id),
+      question: questions.link(db, id),
       points: reward.pledge_of(user.id),
       answers_to_choose_from: count_awardable(db, user, id),
       closes_from: access.question(db, user, id, :read).closes_from(),
@@ -73,7 +73,7 @@ fn statement_lines(db: State, user: User) -> List<Line> {
       at: entry.at,
       reason: entry.reason,
       question_id: entry.question_id,
-      title: entry.question_id.map(id => questions.link(db, user, id).title) else "",
+      title: entry.question_id.map(id => questions.link(db, id).title) else "",
       points: entry.points,
       balance,
     })

@@ -9,8 +9,9 @@ import ./topics
 
 pub data QuestionLink { id: Int, title: Text }
 
-pub fn link(db: State, user: User, id: Int) -> QuestionLink {
-  QuestionLink { id, title: access.question(db, user, id, :read).wording.title }
+// For a list. Like the board, it shows a hidden question's stand-in even to those who may read it.
+pub fn link(db: State, id: Int) -> QuestionLink {
+  QuestionLink { id, title: access.public_title(db, id) }
 }
 
 // Returns the new question's id.

@@ -40,7 +40,7 @@ pub data ShownAnswer {
 
 export query get(user: User, db: State, now: Now, id: Int) -> Thread {
   question = access.question(db, user, id, :read)
-  (wording, visibility) = words_for(user, db.hidden_questions.get(id), question.wording)
+  (wording, visibility) = shown_words(user, db.hidden_questions.get(id), question.wording)
   Thread {
     id,
     author: account.member(db, question.author_id),
@@ -64,7 +64,7 @@ fn shown_answers(db: State, user: User, id: Int) -> List<ShownAnswer> {
   var shown = List<ShownAnswer>()
   for i, answer in access.answers(db, user, id) {
     number = i + 1
-    (text, visibility) = words_for(user, db.hidden_answers.get((id, number)), answer.text)
+    (text, visibility) = shown_words(user, db.hidden_answers.get((id, number)), answer.text)
     shown.push(ShownAnswer {
       number,
       author: account.member(db, answer.author_id),
@@ -81,7 +81,8 @@ fn shown_answers(db: State, user: User, id: Int) -> List<ShownAnswer> {
   shown
 }
 
-fn words_for<T: Copy + Owned>(user: User, hidden: Hidden<T>?, public: T) -> (T, Visibility) {
+// What this user is shown of a post, and why. `public` is what its own row says.
+fn shown_words<T: Copy + Owned>(user: User, hidden: Hidden<T>?, public: T) -> (T, Visibility) {
   row = hidden else return (public, :public)
   if access.hidden_words(user, row) is some(words) {
     (words, :restricted)
