@@ -4,6 +4,7 @@ import server/backend { Now, User }
 import ../share/terms { max_search_length }
 import ./access
 import ./account { Member }
+import ./paging
 import ./posts { Listing, Wording }
 import ./reward { Reward }
 import ./state { State }
@@ -44,8 +45,6 @@ pub data Board {
   may_close_all: Bool,
 }
 
-const page_size = 20
-
 export query list(user: User, db: State, now: Now, filter: Filter) -> Board {
   var found = matching_questions(db, user, filter)
   counts = Shelf.all.map(shelf => Int(found.count(question => is_on(shelf, db, now, question))))
@@ -57,14 +56,12 @@ export query list(user: User, db: State, now: Now, filter: Filter) -> Board {
     :oldest => {}
   }
 
-  page_count = max(1, found.size.ceil_div(page_size))
-  page = filter.page.clamp(1, page_count)
-  on_page = found[(page - 1) * page_size..min(page * page_size, found.size)]
+  page = paging.page_of(found, filter.page)
   Board {
-    cards: on_page.map(question => card(db, user, question)),
+    cards: page.items.map(question => card(db, user, question)),
     counts,
-    page,
-    page_count,
+    page: page.number,
+    page_count: page.count,
     may_close_all: filter.shelf is :due and access.may_close_any(db, user, now, found),
   }
 }
@@ -125,6 +122,6 @@ pub fn card(db: State, user: User, question: Listing) -> Card {
     points: headline_points(reward),
     backer_count: Set.of(reward.backers()).size,
     answer_count: db.answers.count_under(question.id),
-    my_pledge: if reward.is_open() { reward.pledge_of(user.id) } else { 0 },
+    my_pledge: db.open_pledge(question.id, user.id),
   }
 }

@@ -2,6 +2,7 @@
 import server/backend { User }
 import ./access
 import ./notice { Notice }
+import ./paging
 import ./shown_notice { ShownNotice }
 import ./state { State }
 
@@ -17,8 +18,6 @@ pub data NoticePage {
   drawn: Drawn,
 }
 
-const page_size = 20
-
 // This is none for a visitor. Every screen asks, including those that a visitor can open.
 export query unread_count(user: User?, db: State) -> Int? by anyone {
   member = try user
@@ -27,13 +26,11 @@ export query unread_count(user: User?, db: State) -> Int? by anyone {
 
 export query list(user: User, db: State, page: Int) -> NoticePage {
   (ids, unread) = (access.notice_ids(db, user), access.unread_notices(db, user))
-  page_count = max(1, ids.size.ceil_div(page_size))
-  chosen = page.clamp(1, page_count)
-  on_page = ids[(chosen - 1) * page_size..min(chosen * page_size, ids.size)]
+  chosen = paging.page_of(ids, page)
   NoticePage {
-    notices: on_page.map(id => shown(db, user, id)),
-    page: chosen,
-    page_count,
+    notices: chosen.items.map(id => shown(db, user, id)),
+    page: chosen.number,
+    page_count: chosen.count,
     unread: unread.shown.size,
     drawn: Drawn { newest: ids.first() else "", left_out: unread.left_out },
   }

@@ -42,11 +42,11 @@ export query statement(user: User, db: State) -> Statement {
 fn find_open_pledges(db: State, user: User) -> List<OpenPledge> {
   var found = List<OpenPledge>()
   for id in Set.of(access.own_entries(db, user).filter_map(entry => entry.question_id)) {
-    reward = db.reward(id)
-    if not reward.is_open() or reward.pledge_of(user.id) == 0 { continue }
+    points = db.open_pledge(id, user.id)
+    if points == 0 { continue }
     found.push(OpenPledge {
       question: questions.link(db, id),
-      points: reward.pledge_of(user.id),
+      points,
       answers_to_choose_from: count_awardable(db, user, id),
       closes_from: access.question(db, user, id, :read).closes_from(),
     })
