@@ -31,7 +31,7 @@ const keep_trying = jobs.Options { give_up: :not_ever }
 // Sends the mails until the server stops. `account_mail.send_links` logs what's wrong with the
 // settings.
 pub fn run() {
-  (mailer, site_url) = (mail_settings.mailer(), mail_settings.site_url()) catch _ { return }
+  mailer = mail_settings.mailer() catch _ { return }
   reminders.wait_for_overdue()  // so that the one mail after an outage has them
   _ = tasks.all(
     () => jobs.daily(database, "mail notices", zone.Zone.new_utc(), begin_morning, hour: 8),
@@ -41,17 +41,17 @@ pub fn run() {
       _ => (),
       (db, tx, after, _) => queue_batch(db, edit tx, after),
     ),
-    () => send_queued(mailer, site_url),
+    () => send_queued(mailer),
   )
 }
 
 // The first tries wait, so that a morning that the server missed is queued before them. Otherwise a
 // mail from before the outage could be refused for good, and then be queued again at once.
-fn send_queued(mailer: Mailer, site_url: Href) {
+fn send_queued(mailer: Mailer) {
   ready_at = Clock.monotonic() + 10s
   Mails {}.run(database, :one_peer, job => {
     _ = tasks.sleep(max(0s, ready_at - Clock.monotonic()))
-    send(mailer, site_url, job.value)
+    send(mailer, job.value)
   }, mark_mailed, keep_trying)
 }
 
@@ -68,19 +68,14 @@ fn queue_batch(db: State, edit tx: Tx, after: Str) {
 }
 
 // Returns the ids of the notices that the mail covered. If this fails, it's called again later.
-fn send(mailer: Mailer, site_url: Href, member_id: Str) -> List<Text> {
+fn send(mailer: Mailer, member_id: Str) -> List<Text> {
   ids = database.state().notices.all_with_key(it => it.unmailed, member_id).keys().map(key => key.1)
-  written = current_digest(member_id, ids, site_url) else return []
-  message = smtp.Mail {
-    sender: smtp.Mailbox { name: "", address: mailer.sender },
-    to: [smtp.Mailbox { name: "", address: address_of(member_id) }],
-    subject: written.subject,
-    text: written.text,
-  }
+  written = current_digest(member_id, ids, mailer.site_url) else return []
+  message = mailer.mail_to(address_of(member_id), written.subject, written.text)
 
   // A relay can take minutes, so the mail is only completed if it's still the right one.
   verdict = mail.try_send_smtp_if(mailer.relay, "", message, confirm: () => {
-    current_digest(member_id, ids, site_url) == written
+    current_digest(member_id, ids, mailer.site_url) == written
   })
 
   // This ends the job and leaves its notices unmailed, so the next morning queues another.
