@@ -6,45 +6,47 @@ pub type Span = plain(Text) | code(Text) | link(Text)
 
 const fence = "```"
 
+// What the lines so far belong to. `label` is the word after the opening fence, and may be empty.
+type Within = prose | code(label: Text)
+
 // A blank line ends a paragraph. Code that's never closed runs to the end of the post.
 pub fn blocks(post: Str) -> List<Block> {
-  var found = List<Block>(), lines = List<Text>(), language: Text? = none
+  var found = List<Block>(), lines = List<Text>(), within = Within.prose
   for line in post.lines() {
-    after_fence = fence_label(line)
-    if after_fence is none and (language is not none or not line.is_blank()) {
-      lines.push(line)
-      continue
-    }
-
-    end_block(edit found, edit lines, language)
-    if language is none {
-      language = after_fence
-    } else {
-      // A word that follows a closing fence begins the next paragraph.
-      if after_fence is some(word) and not word.is_empty() { lines.push(word) }
-      language = none
+    match (within, word_after_fence(line)) {
+      (:prose, none) if line.is_blank() => end_block(edit found, edit lines, within)
+      (_, none) => lines.push(line)
+      (:prose, some(label)) => {
+        end_block(edit found, edit lines, within)
+        within = :code(label)
+      }
+      (:code(_), some(first_word)) => {
+        end_block(edit found, edit lines, within)
+        within = :prose
+        if not first_word.is_empty() { lines.push(first_word) }
+      }
     }
   }
 
-  end_block(edit found, edit lines, language)
+  end_block(edit found, edit lines, within)
   found
 }
 
 // Returns the word that follows a fence, which may be empty, or none if the line isn't a fence.
-fn fence_label(line: Str) -> Text? {
-  label = (try line.trim().strip_prefix(fence)).trim()
-  if label.has('`') or label.has(' ') { none } else { Text(label) }
+fn word_after_fence(line: Str) -> Text? {
+  word = (try line.trim().strip_prefix(fence)).trim()
+  if word.has('`') or word.has(' ') { none } else { Text(word) }
 }
 
-fn end_block(edit found: List<Block>, edit lines: List<Text>, language: Text?) {
-  if lines.is_empty() {
+fn end_block(edit found: List<Block>, edit lines: List<Text>, within: Within) {
+  match within {
+    :prose if not lines.is_empty() => found.push(:paragraph(lines.join("\n")))
+    :code(label) if not lines.is_empty() => found.push(:code(label, lines.join("\n")))
     // With no code to label, the word after the fence is the code.
-    if language is some(word) and not word.is_empty() { found.push(:code("", word)) }
-    return
+    :code(label) if not label.is_empty() => found.push(:code("", label))
+    else => {}
   }
 
-  text = lines.join("\n")
-  found.push(if language is some(name) { :code(name, text) } else { :paragraph(text) })
   lines.clear()
 }
 
