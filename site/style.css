@@ -55,7 +55,9 @@
   .shell nav .unread-count { position: absolute; inset: 0.1rem auto auto 52%; font-size: 0.7rem }
 }
 
-/* Messages go above the bar along the bottom, and not over its links. */
+/* Messages go above the bar along the bottom, and not over its links. The app's are toasts.
+   #notices is Stet's id for its own, such as "Waiting for the server", and isn't about a member's
+   notices, which are styled in src/notices_screen.css. */
 @media (width <= 48rem) {
   :root:has(.shell) {
     --above-bar: calc(4.5rem + env(safe-area-inset-bottom));

@@ -8,6 +8,9 @@ import ./main { play }
 import ./people { invited }
 import ./scenes { asks }
 
+// Stet chooses this id, which has nothing to do with a member's notices.
+const stets_messages = "#notices"
+
 // Mo's tab, with one question that's due.
 fn tab_at(address: Str, width: Int) -> BrowserTab {
   (mo, _) = invited("mo", :moderator)
@@ -57,7 +60,7 @@ test "no message covers a link, whether it's the app's or Stet's own" with scena
     tab.click("Hide question")
     for delay in [10s, 60s] {
       wait(delay)
-      expect leaves_the_links(tab, "#notices")
+      expect leaves_the_links(tab, stets_messages)
     }
   })
 }

@@ -14,7 +14,7 @@ import ../../src/posts { AnswerText }
 import ../../src/thread { ShownAnswer, Thread }
 import ./comment_list { Comments }
 import ./editors { AnswerEditor }
-import ./post_parts { Byline, HiddenNotice, HideButton }
+import ./post_parts { Byline, HiddenBy, HideButton }
 import ./prose { Prose, notation_hint }
 
 pub view AnswerCard(question: Thread, answer: ShownAnswer, remarks: [ShownComment]) {
@@ -49,7 +49,7 @@ pub view AnswerCard(question: Thread, answer: ShownAnswer, remarks: [ShownCommen
         <span class="points end"><Icon name={icons.award}/>"Won {in_points(answer.won)}"</span>
       }
     </header>
-    if answer.visibility != :public { <HiddenNotice hider={answer.hidden_by}/> }
+    if answer.visibility != :public { <HiddenBy hider={answer.hidden_by}/> }
     if @is_editing {
       <AnswerEditor
         question_id={question.id}

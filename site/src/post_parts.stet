@@ -34,7 +34,7 @@ pub view HideButton(subject: Str, is_hidden: Bool, on.change: Bool) {
   </button>
 }
 
-pub view HiddenNotice(hider: Member?) {
+pub view HiddenBy(hider: Member?) {
   <p class="alert">
     <span>
       "Hidden by "

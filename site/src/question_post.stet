@@ -4,7 +4,7 @@ import ../../src/hiding
 import ../../src/thread { Thread }
 import ./comment_list { Comments }
 import ./editors { QuestionEditor }
-import ./post_parts { Byline, HiddenNotice, HideButton, TopicLink }
+import ./post_parts { Byline, HiddenBy, HideButton, TopicLink }
 import ./prose { Prose }
 
 pub view QuestionPost(question: Thread, remarks: [ShownComment]) {
@@ -33,7 +33,7 @@ pub view QuestionPost(question: Thread, remarks: [ShownComment]) {
         />
       }
     </div>
-    if question.visibility != :public { <HiddenNotice hider={question.hidden_by}/> }
+    if question.visibility != :public { <HiddenBy hider={question.hidden_by}/> }
     if @is_editing {
       <QuestionEditor id={question.id} wording={@wording} on.close={@is_editing = false}/>
     } else {
