@@ -222,6 +222,10 @@ pub State is saved_state.Stored {
     bars.check(before, after, edit tx)
     purses.check(before, after, edit tx)
     notices.check(before, after, edit tx)
+
+    // Only a function with such a line hands those of its topics on, to be proved of each change.
+    // Without it, they'd have to be true of any two States at all.
+    proved require true
   }
 
   // These are also tested on the rows that a new release starts with.
@@ -229,5 +233,6 @@ pub State is saved_state.Stored {
     purses.check_invariants(before, after, edit checks)
     posting.check_invariants(before, after, edit checks)
     hiding.check_invariants(before, after, edit checks)
+    proved require true  // for the same reason as in `rules`
   }
 }

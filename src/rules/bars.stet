@@ -4,7 +4,7 @@ import server/saved_state { Tx }
 import server/store
 import ../state { State }
 
-pub inline fn check(before: State, after: State, edit tx: Tx) {
+pub fn check(before: State, after: State, edit tx: Tx) {
   kept_hidings_on_record =
     tx.keeps_rule("a hiding is put down to whoever did it", hidings_are_recorded(before, after, tx))
   proved require kept_hidings_on_record

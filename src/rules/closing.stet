@@ -4,7 +4,7 @@ import ../../share/terms { two_weeks }
 import ../roles
 import ../state { State }
 
-pub inline fn check(before: State, after: State, edit tx: Tx) {
+pub fn check(before: State, after: State, edit tx: Tx) {
   kept_closings_due = tx.keeps_rule(
     "only a moderator closes a question, and only after two weeks",
     closings_are_due(before, after, tx),

@@ -7,7 +7,7 @@ import ../state { State }
 import ./pledging { added_awards }
 import ./posting { answer_words, question_words }
 
-pub inline fn check(before: State, after: State, edit tx: Tx) {
+pub fn check(before: State, after: State, edit tx: Tx) {
   kept_hiding_to_moderators = tx.keeps_rule(
     "only a moderator hides or restores a post",
     only_moderators_hide(before, after, tx),
@@ -21,7 +21,7 @@ pub inline fn check(before: State, after: State, edit tx: Tx) {
   proved require kept_additions_to_shown_posts
 }
 
-pub inline fn check_invariants(before: State, after: State, edit checks: Checks) {
+pub fn check_invariants(before: State, after: State, edit checks: Checks) {
   kept_stand_ins_showing = checks.keeps_rule(
     "a hidden post shows only its stand-in",
     hidden_posts_show_stand_ins(before, after),

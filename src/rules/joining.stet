@@ -5,7 +5,7 @@ import ../roles { Role }
 import ../state { State }
 import ./naming { adds_admin_from_settings }
 
-pub inline fn check(before: State, after: State, edit tx: Tx) {
+pub fn check(before: State, after: State, edit tx: Tx) {
   kept_purse_for_oneself =
     tx.keeps_rule("nobody opens a purse for someone else", only_own_purse_opens(before, after, tx))
   proved require kept_purse_for_oneself

@@ -5,7 +5,7 @@ import ../roles { Role }
 import ../state { State }
 import ./posting { question_words }
 
-pub inline fn check(before: State, after: State, edit tx: Tx) {
+pub fn check(before: State, after: State, edit tx: Tx) {
   kept_names_their_own = tx.keeps_rule(
     "only a moderator can set someone else's name",
     names_are_their_own(before, after, tx),

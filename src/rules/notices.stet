@@ -6,7 +6,7 @@ import ../reward { Payout, paid_for_answers }
 import ../state { State }
 import ./pledging { added_awards }
 
-pub inline fn check(before: State, after: State, edit tx: Tx) {
+pub fn check(before: State, after: State, edit tx: Tx) {
   kept_reminders_to_one = tx.keeps_rule(
     "a question's reminder comes once, and not early",
     reminders_come_once(before, after, tx),

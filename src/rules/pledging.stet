@@ -3,7 +3,7 @@ import server/saved_state { Tx }
 import ../reward { Award, Reward }
 import ../state { State }
 
-pub inline fn check(before: State, after: State, edit tx: Tx) {
+pub fn check(before: State, after: State, edit tx: Tx) {
   kept_pledges_their_own =
     tx.keeps_rule("only its backer can change a pledge", only_own_pledge_changes(before, after, tx))
   proved require kept_pledges_their_own

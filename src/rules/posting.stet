@@ -5,7 +5,7 @@ import ../posts { AnswerText, Hidden, Wording }
 import ../roles
 import ../state { State }
 
-pub inline fn check(before: State, after: State, edit tx: Tx) {
+pub fn check(before: State, after: State, edit tx: Tx) {
   kept_question_origins = tx.keeps_rule(
     "a question stays, with who asked it and when",
     questions_keep_their_origin(before, after, tx),
@@ -51,7 +51,7 @@ pub inline fn check(before: State, after: State, edit tx: Tx) {
   proved require kept_daily_limit
 }
 
-pub inline fn check_invariants(before: State, after: State, edit checks: Checks) {
+pub fn check_invariants(before: State, after: State, edit checks: Checks) {
   kept_answers_numbered = checks.keeps_rule(
     "a question's answers are numbered from 1, with no gaps",
     answers_have_no_gaps(before, after),

@@ -6,7 +6,7 @@ import ../reward { Payout, Reward }
 import ../state { State }
 import ./pledging { added_awards }
 
-pub inline fn check(before: State, after: State, edit tx: Tx) {
+pub fn check(before: State, after: State, edit tx: Tx) {
   kept_spending_to_owners =
     tx.keeps_rule("nobody spends someone else's points", only_own_purse_shrinks(before, after, tx))
   proved require kept_spending_to_owners
@@ -30,7 +30,7 @@ pub inline fn check(before: State, after: State, edit tx: Tx) {
   proved require kept_new_lines_true
 }
 
-pub inline fn check_invariants(before: State, after: State, edit checks: Checks) {
+pub fn check_invariants(before: State, after: State, edit checks: Checks) {
   kept_total_of_points =
     checks.keeps_rule("no point is created or lost", points_are_conserved(before, after))
   proved require kept_total_of_points
