@@ -39,6 +39,22 @@ pub fn of_hiding(edit db: State, edit tx: Tx, question_id: Int, answer: Int?) {
 }
 
 pub fn of_reminder(edit db: State, edit tx: Tx, question_id: Int) {
+  spec was = (old db).reward(question_id)
+  claim every id: Text {
+    count_for(db, id)
+      == count_for(old db, id)
+        + if was.closing is none and was.undecided.has(id) and id != tx.user_id { 1 } else { 0 }
+  }
+
+  claim every key: (Text, Text) {
+    db.notices.row(key) == (old db).notices.row(key)
+      or ((old db).notices.row(key) is none
+        and was.closing is none
+        and was.undecided.get(key.0) is some(points)
+        and key.0 != tx.user_id
+        and db.notices.row(key) == Notice { question_id, at: tx.now, event: :reminder(points) })
+  }
+
   reward = db.reward(question_id)
   if not reward.is_open() { return }
   tell(

@@ -4,6 +4,7 @@ import server/jobs
 import server/saved_state { Tx }
 import ./notify
 import ./posts { Question }
+import ./rules/notices as notice_rules
 import ./state { database, State }
 
 // Gives each question its reminder when that's due, until the server stops.
@@ -12,6 +13,9 @@ pub fn run() {
 }
 
 fn remind(edit db: State, edit tx: Tx, question_id: Int) {
+  // This rule is too long a proof for this change, unless it's taken by itself here.
+  claim if notice_rules.events_are_told(old db, db, tx) returns it { it }
+
   saved = db.questions.get(question_id) else panic("a question is never removed")
   if saved.is_reminded or tx.now < saved.reminder_time() { return }
   db.questions.put(question_id, Question { ..saved, is_reminded: true })
