@@ -1,15 +1,9 @@
-import test_tabs { BrowserTab, css }
+import test_tabs { css }
 import server/scenarios { becomes_true, wait }
 import ./account { joined }
 import ./main { play }
 import ./races { race }
-import ./scenes { asks, backing, backs, outcome, purse_of, sees }
-
-fn pledge_by_form(tab: BrowserTab, points: Int) {
-  tab.type(css("[name=points]"), "{points}")
-  tab.click("Pledge")
-  tab.click("Pledge {points} points")
-}
+import ./scenes { asks, backing, backs, outcome, pledge_by_form, purse_of, sees }
 
 test "pledges leave their backers' purses and add up to the reward" with scenarios, test_tabs {
   play(() => {

@@ -88,3 +88,9 @@ pub fn board_titles(tab: BrowserTab) -> List<Text> { tab.texts(css(".questions h
 pub fn column(tab: BrowserTab, number: Int) -> List<Text> {
   tab.texts(css("tbody tr > :nth-child({number})"))
 }
+
+pub fn pledge_by_form(tab: BrowserTab, points: Int) {
+  tab.type(css("[name=points]"), "{points}")
+  tab.click("Pledge")
+  tab.click("Pledge {points} points")
+}
