@@ -1,19 +1,47 @@
 # Points on Hard Questions
 
-A question board where everyone who needs the same answer adds points to its reward, and each backer chooses who earned their part. Members join with 100 points. After two weeks a moderator can close a question, which divides the undecided pledges among the rewarded answers that aren't hidden, or returns them if there are none. "Close all" does that for every question on the Due to close tab.
+This is a question board for a group whose hardest questions take real work to answer. Everyone who needs the same answer adds points to its reward, so the people who could answer see where they're needed most. Each backer then chooses the answer that earned their part.
 
-Each question shows what closing it now would pay, and each member has a statement of their points. Members get notices of what happens to their posts and points, and a daily mail of the unread ones. There are also topics, search, comments, a ranking of members, and a way for moderators to hide abuse. NOTES.md has the rules.
+Members join with 100 points. After two weeks a moderator can close a question, which divides the undecided pledges among the rewarded answers that aren't hidden, or returns them if there are none. "Close all" does that for every question on the Due to close tab.
 
-## Starting it
+Each question shows what closing it now would pay, and each member has a statement of their points. Members get notices of what happens to their posts and points, and a daily mail of the unread ones. There are also topics, search, comments, a ranking of members, and a way for moderators to hide abuse. SPEC.md is the owner's brief, and NOTES.md has the rules.
+
+## Trying it
+You need Stet, and Node 22.15 or later. Start the board from this folder.
+
     ADMIN_EMAIL=you@example.com ADMIN_PASSWORD=choose-a-password stet run --watch
 
-Open http://127.0.0.1:8081, and sign in or create an account. The code that it would mail you is printed. The admin is a moderator, and can make others under People, in the account menu. Any admin can demote or disable another.
+Once it has compiled, open http://127.0.0.1:8081, and play four people in turn. Each one's purse is at the top of the screen, beside the account menu, where you sign out before you become the next.
 
-`stet prove --thorough` and `stet test --thorough --scripts` check it. Running and testing need Node 22.15 or later, the tests of layout need Chromium, and the scripts need Python 3.9.
+1. **Ann joins.** Press "Create an account". Enter the email ann@example.com, the name Ann and a password such as choose-a-password, and press "Join". No mail is sent on your own machine, so copy her code from the terminal and press "Join" again. She has 100 points.
+2. **Ann asks and pledges.** Press "Ask a question", enter "Why does my kiln stall?" and press "Post question". Beside it, change the points to 25, press "Pledge" and confirm. She has 75 left.
+3. **Bo answers, and then Cy.** Each joins as Ann did, with an address of their own. Each opens the question, writes an answer and presses "Post answer".
+4. **The admin backs it too, and awards.** Sign in as you@example.com, with the password from the command. Open the question, pledge 5 and press "Award 5 points to Bo". Then pledge 10 and press "Award 10 points to Cy". Each award is paid as soon as you confirm it.
+5. **See what closing would pay.** Ann hasn't awarded her 25, so "If it closed now" divides them in the proportion of 5 to 10. Rounded down, that's 8 for Bo and 16 for Cy. The last point goes to the earlier answer, so the screen shows 9 for Bo and 16 for Cy.
+
+| Purse | Now | After a closing |
+|-|-|-|
+| Ann | 75 | 75 |
+| Bo | 105 | 114 |
+| Cy | 110 | 126 |
+| Admin | 85 | 85 |
+
+The admin is a moderator, and will be offered "Close question" once two weeks have passed. They can make other moderators under People, in the account menu, and any admin can demote or disable another. The board is saved in the folder data/, so stop it and delete that to start again.
 
 ## What's proved
+Some of the board's promises are proved, which means that Stet has shown them to hold for every change that the server can save, and not just for examples.
+
+- Points are never created or lost once a member has their 100. Nobody can spend yours, pledge the same points twice or award a pledge to their own answer.
+- Only a moderator can close a question, and only after two weeks. The closing then pays just what the division says.
+- Nobody can post as you or change your words, and a hidden post's words are looked up only for its author and the moderators.
+- Each answer, comment, award, hiding and closing is saved with one true notice for each member who should be told.
+
+The proofs are about what the server saves and looks up. What the screens show, the mail, search, signing in, and that an allowed closing does go through, are only tested. A few rules on joining aren't proved, but are checked on every save.
+
+To check all of this yourself, run `stet prove --thorough` and then `stet test --thorough --scripts`. The tests of layout need Chromium, and the scripts need Python 3.9. The lists below give the fine points.
+
 ### For every change that the server can save
-These are in src/rules.stet and src/notice_rules.stet, and are also checked on each save.
+These are in src/rules/, and are also checked on each save.
 
 **Points**
 - The points in purses and in open pledges add up to 100 for each purse, and no purse goes below zero. So nobody pledges the same points twice, and closing never creates or loses one.
@@ -50,7 +78,7 @@ These are in src/rules.stet and src/notice_rules.stet, and are also checked on e
 - Nobody turns someone else's mail on or off.
 
 ### For the calls that the server has today
-These are in src/pledges.stet, src/awards.stet, src/closing.stet, src/people.stet and src/access.stet.
+These are in src/pledges.stet, src/awards.stet, src/closing.stet, src/people.stet, src/access.stet and src/main.stet.
 - A pledge or an award passes the app's checks if the rules allow it and the member's screen was up to date, and only then. It saves the amount or the answer that was sent.
 - A moderator has permission to close any open question that has had its two weeks, unless they're barred. That nobody is barred by mistake, for a hiding or a restoring that shouldn't count, is only tested.
 - Disabling a member puts the moderator on record for just the open questions where that member has an undecided pledge, and for none if they were already disabled. No other call disables anyone.
@@ -66,30 +94,31 @@ These are in src/pledges.stet, src/awards.stet, src/closing.stet, src/people.ste
 - They end at what's saved or looked up. That a reply, a screen or a mail then shows it correctly, and only to the right person, is only tested.
 
 ## What's checked as it runs
-- On each save: that a new purse belongs to an account that has joined, and that nobody joins without one.
-- On each save: that nobody joins uninvited from another account's mailbox. Which addresses share one is only tested (src/mailboxes.stet).
-- On each save: that an invitation is put down to whoever last set its role, which sending it does too, and that nobody joins by one while that person is disabled or lacks a role that could send it.
-- On each joining, invitation or withdrawal of one: that the account has no purse yet. The proof that names never change rests on this.
-- When the settings add an admin: that the change has an admin's role, which is what lets it share a name, and that the name shows.
-- On each deletion of a comment: that none of its notices is left.
-- Just before a mail is completed: that it still says what a new one of those notices would. If not, it's dropped and written again.
-- Whenever a pot is divided: that each award is for one of the question's answers.
+These aren't proved, but a change or a mail that would break one is stopped.
+- Each save checks that a new purse belongs to an account that has joined, and that nobody joins without one.
+- Each save checks that nobody joins uninvited from another account's mailbox. Which addresses share one is only tested (src/mailboxes.stet).
+- Each save checks that an invitation is put down to whoever last set its role, which sending it does too, and that nobody joins by one while that person is disabled or lacks a role that could send it.
+- Naming an account, or withdrawing its invitation, checks that it hasn't joined yet. The proof that names never change rests on this.
+- When the settings add an admin, it's checked that the change has an admin's role, which is what lets it share a name, and that the name shows.
+- Deleting a comment checks that none of its notices is left.
+- Just before a mail is completed, it's checked that it still says what a new one of those notices would. If not, it's dropped and written again.
+- Dividing a pot checks that each award is for one of the question's answers.
 
 ## What's only tested
-- That closing, posting, rewording and hiding go through when they're allowed. src/model.tests plays long runs of these, with pledges and awards, against a plain model.
-- That a newcomer with an unused name and mailbox gets in, and that only someone with the mailed code is told that a mailbox is in use.
-- That an invitation does work while its sender could send it, and what its invitee is told otherwise. src/invitations.tests plays long runs of invitations, changes of role and disablings.
-- Which questions "Close all" offers, that it closes each one that it may, and the totals that it shows. It's compared with the model's closing them one at a time, and run through crashes, a bad network and a demotion.
-- Everything on the screens. The model covers what each member sees of a question, what each answer has won, the board's order by reward, the statements, the ranking, and each member's notices and their count. Search and topics have only examples.
-- That only an admin gives roles, that visitors see nothing, that members can't see email addresses or each other's statements, and that no reply gives away what a hidden post said.
-- That every word of a post shows, on drawn posts, and where a link ends, for every space, punctuation mark and letter in Unicode.
-- In Chromium, that a link goes to its answer after signing in, and that no message covers a phone's bottom bar.
-- The wording of notices, which are left out, and what "Mark all read" covers.
-- When mail is sent and what's in it, through outages of the relay and the server, and refusals by the relay.
-- That each rule on saved changes refuses a change that breaks it.
-- That one member's flood of posts leaves a question readable and the server with room, and that every query works on a large board (test/).
-- Screens that are out of date, lost replies, crashes and restarts.
-- People acting at once. Racing calls are started in every order, and each of those runs with a sample of the orders of the server's own tasks.
+- Closing, posting, rewording and hiding go through when they're allowed. src/model.tests plays long runs of these, with pledges and awards, against a plain model.
+- A newcomer with an unused name and mailbox gets in, and only someone with the mailed code is told that a mailbox is in use.
+- An invitation does work while its sender could send it, and otherwise its invitee is told why not. src/invitations.tests plays long runs of invitations, changes of role and disablings.
+- "Close all" offers the right questions, closes each one that it may, and shows the right totals. It's compared with the model's closing them one at a time, and run through crashes, a bad network and a demotion.
+- The screens show the right things. The model covers what each member sees of a question, what each answer has won, the board's order by reward, the statements, the ranking, and each member's notices and their count. Search and topics have only examples, and src/readme.tests follows the example above.
+- Only an admin gives roles, visitors see nothing, members can't see email addresses or each other's statements, and no reply gives away what a hidden post said.
+- Every word of a post shows, which is tried on generated posts. Where a link ends is tried for every space, punctuation mark and letter in Unicode.
+- In Chromium, a link goes to its answer after signing in, and no message covers a phone's bottom bar.
+- Notices have the right wording, the right ones are left out, and "Mark all read" covers the right ones.
+- Mail is sent on time and says the right things, through outages of the relay and the server, and refusals by the relay.
+- Each rule on saved changes refuses a change that breaks it.
+- One member's flood of posts leaves a question readable and the server with room, and every query works on a large board (test/).
+- The board copes with screens that are out of date, lost replies, crashes and restarts.
+- It copes with people acting at once. Racing calls are started in every order, and each of those runs with a sample of the orders of the server's own tasks.
 
 ## What it doesn't stop
 - A last-minute answer with one point can win all of the undecided points, as the brief's division says. So can a moderator's own answer that they hid and then restored.
@@ -98,6 +127,7 @@ These are in src/pledges.stet, src/awards.stet, src/closing.stet, src/people.ste
 - Someone with two mailboxes can still join twice, and gets two purses. So can someone with one, if its domain has two spellings, as bücher.example does.
 - A moderator can invite their own mailbox, and so get a second purse.
 - "Close all" doesn't mention hidden answers, so only a question's own screen says that a rewarded one is left out. Its report can be one question short after a lost reply.
+- On a phone, another message, such as "Waiting for the server", can cover the report of "Close all" until that message goes.
 - Some permanent refusals of a mail, such as 550 5.4.1, 550 5.7.1 and a bare 554, are retried like other failures.
 - A mail that has been sent keeps a title that's hidden later.
 - Accounts that shared a name or a mailbox before those were compared still do.
@@ -119,7 +149,7 @@ Where a link ends is a guess, by the rule in NOTES.md.
 - Nothing limits how often a member reads, pledges or awards. A pledge or an award takes about 20 ms once its question has 5,000 awards.
 
 ## Reading the code
-src/ is the server, and site/src/ is the page. Start at src/state.stet, which has the tables and names the rules, and src/access.stet, which says who may do what.
+src/ is the server, and site/src/ is the page. Start at src/state.stet, which has the tables, and src/access.stet, which says who may do what. src/rules/ has the rules that every change has to keep, with a file and its tests for each topic. src/admission.stet has the ways to join, and src/bars.stet says what bars a moderator from closing.
 
 The page uses Stet's look, data tables, pagination, code view, tabs, menus, dialogs, toasts, icons and MultiSelect. The board is a list and not a data table, since each row is a headline to read, and so are the notices, and the few backers and payouts beside a question. Posts are mostly prose, so they're typed in a textarea and not in code_view's CodeField. There are no tooltips, since what needs explaining is written out for phones too, and no shortcuts, since nothing is done often enough to need one.
 
