@@ -122,6 +122,6 @@ pub fn card(db: State, user: User, question: Listing) -> Card {
     points: headline_points(reward),
     backer_count: Set.of(reward.backers()).size,
     answer_count: db.answers.count_under(question.id),
-    my_pledge: db.open_pledge(question.id, user.id),
+    my_pledge: reward.open_pledge(user.id),
   }
 }

@@ -24,6 +24,11 @@ pub data Reward {
 pub fn Reward.is_open(self) -> Bool { @closing is none }
 pub fn Reward.pledge_of(self, backer_id: Str) -> Int { @undecided.get(backer_id) else 0 }
 
+// What a member still has to award. A closing leaves `undecided` as it was, so that can't say.
+pub fn Reward.open_pledge(self, backer_id: Str) -> Int {
+  if @is_open() { @pledge_of(backer_id) } else { 0 }
+}
+
 // The notices and their rules both call that, so only this would notice a mistake in it.
 pub proof fn backers_are_those_who_pledged(reward: Reward, id: Text) {
   claim reward.backers().has(id)

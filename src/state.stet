@@ -159,7 +159,7 @@ pub fn State.is_open(self, question_id: Int) -> Bool {
 
 // What a member still has to award on a question.
 pub fn State.open_pledge(self, question_id: Int, member_id: Str) -> Int {
-  @rewards.read(question_id, it => if it.is_open() { it.pledge_of(member_id) } else { 0 }) else 0
+  @rewards.read(question_id, it => it.open_pledge(member_id)) else 0
 }
 
 // The day is UTC's.
