@@ -1,7 +1,7 @@
 // The people and the set-ups that several features' scenes begin with.
 import server/scenarios { TestClient }
-import ./account { joined }
-import ./people { invited }
+import ./account { joined, signed_in }
+import ./people { follows, invites }
 import ./scenes { asks, backs, purse_of, replies, rewards }
 
 // ## People
@@ -12,7 +12,9 @@ pub fn four_members() -> (TestClient, TestClient, TestClient, TestClient) {
 
 // Mo and Max.
 pub fn moderators() -> (TestClient, TestClient) {
-  (invited("mo", :moderator).0, invited("max", :moderator).0)
+  admin = signed_in("admin")
+  for name in ["mo", "max"] { expect follows(invites(admin, name, :moderator)) == "accepted" }
+  (signed_in("mo"), signed_in("max"))
 }
 
 // Five members and those two moderators.

@@ -87,11 +87,11 @@ test "a moderator isn't held to payouts that they didn't see" with scenarios {
 test "of two moderators and a backer who act at once, one succeeds" with scenarios {
   set_time_limit(5m)
   play(() => {
-    (cast, admin) = (contested_question(), signed_in("admin"))
+    cast = contested_question()
     move_clock(two_weeks)
     worked = race([
       cast.bo.new_call(awarding(cast.bo, 1, 1)),
-      admin.new_call(settling(admin, 1)),
+      cast.max.new_call(settling(cast.max, 1)),
       cast.mo.new_call(settling(cast.mo, 1)),
     ])
 
@@ -103,11 +103,12 @@ test "of two moderators and a backer who act at once, one succeeds" with scenari
 test "a crash while closing pays everyone or nobody" with scenarios {
   set_time_limit(5m)
   play(() => {
-    (cast, admin) = (contested_question(), signed_in("admin"))
-    wait(two_weeks)
-    call = settling(admin, 1)
-    _ = simulate(() => admin.post_call(call))
-    is_closed = sees(admin, 1).reward.closed is not none
+    cast = contested_question()
+    move_clock(two_weeks)
+    wait(5s)  // for the reminders
+    call = settling(cast.mo, 1)
+    _ = simulate(() => cast.mo.post_call(call))
+    is_closed = sees(cast.mo, 1).reward.closed is not none
     expect cast.purses() == if is_closed { purses_once_closed } else { purses_while_open }
   })
 }
@@ -245,9 +246,9 @@ test "restoring an answer stops a closing that left it out, and hiding one later
 test "a closing that meets a restoring pays what its moderator saw, or nothing" with scenarios {
   set_time_limit(5m)
   play(() => {
-    (cast, admin) = (question_whose_first_answer_is_hidden(), signed_in("admin"))
+    cast = question_whose_first_answer_is_hidden()
     restoring = Server.hiding.set_answer(1, 1, false)
-    worked = race([cast.mo.new_call(settling(cast.mo, 1)), admin.new_call(restoring)])
+    worked = race([cast.mo.new_call(settling(cast.mo, 1)), cast.max.new_call(restoring)])
     expect worked[1]
     expect cast.purses()
       == if worked[0] { purses_without_the_first } else { [75, 105, 110, 120, 65] }
