@@ -13,7 +13,10 @@ pub fn four_members() -> (TestClient, TestClient, TestClient, TestClient) {
 // Mo and Max.
 pub fn moderators() -> (TestClient, TestClient) {
   admin = signed_in("admin")
-  for name in ["mo", "max"] { expect follows(invites(admin, name, :moderator)) == "accepted" }
+  for name in ["mo", "max"] {
+    expect follows(invites(admin, name, :moderator)) == "accepted"
+  }
+
   (signed_in("mo"), signed_in("max"))
 }
 
